@@ -10,6 +10,19 @@ pub fn Line.pieces(self) -> List<Piece> {
   if @is_code { [:words(@text)] } else { markers.split(@text) }
 }
 
+// Returns the line with each marker's label replaced by what `relabel` gives for it.
+pub fn Line.relabeled(self, relabel: fn(Str) -> Text) -> Text {
+  var text = ""
+  for piece in @pieces() {
+    match piece {
+      :words(words) => text.add(words)
+      :marker(label) => text.add("[^{relabel(label)}]")
+    }
+  }
+
+  text
+}
+
 // Returns the run of backticks or tildes with which this line opens a block of code.
 fn opening_fence(line: Str) -> Str? {
   text = line.trim_start()

@@ -1,0 +1,48 @@
+// Puts prose and notes back together as a file.
+import ./manuscript { Block, Style }
+
+pub type Writer { style: Style, text: Text = "" }
+
+pub fn Writer.new(style: Style) -> Writer { Writer { style } }
+
+fn Writer.end_line(edit self) {
+  if not @text.is_empty() and not @text.ends_with("\n") { @text.add(@style.newline) }
+}
+
+fn Writer.is_between_paragraphs(self) -> Bool {
+  (_, last_line) = @text.trim_suffix("\n").cut_last('\n')
+  (last_line else @text[..]).is_blank()
+}
+
+fn Writer.add_notes(edit self, notes: [Text]) {
+  for index, note in notes {
+    if index > 0 and @style.has_spaced_notes { @text.add(@style.newline) }
+    @text.add(note)
+    @end_line()
+  }
+}
+
+// Writes the blocks, with all of the notes in the last slot. `relabel` gives each marker's new
+// label.
+pub fn Writer.add_section(edit self, blocks: [Block], notes: [Text], relabel: fn(Str) -> Text) {
+  home = blocks.find_last_where(block => block is :slot(_))
+  for index, block in blocks {
+    match block {
+      :prose(line) => @text.add(line.relabeled(relabel))
+      :slot(blanks) if home == index and not notes.is_empty() => {
+        @add_notes(notes)
+        @text.add(blanks)
+      }
+      // The paragraphs on either side of notes that have moved away mustn't run together.
+      :slot(blanks) => if not @is_between_paragraphs() {
+        @text.add(if blanks.is_empty() { @style.newline } else { blanks[..] })
+      }
+    }
+  }
+}
+
+pub fn Writer.finish(self) -> Text {
+  mark = if @style.has_byte_order_mark { manuscript.byte_order_mark } else { "" }
+  text = if @style.has_final_newline { @text[..] } else { @text.trim_suffix(@style.newline) }
+  "{mark}{text}"
+}

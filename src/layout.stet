@@ -24,7 +24,12 @@ fn Writer.add_notes(edit self, notes: [Text]) {
 
 // Writes the blocks, with all of the notes in the last slot. `relabel` gives each marker's new
 // label.
-pub fn Writer.add_section(edit self, blocks: [Block], notes: [Text], relabel: fn(Str) -> Text) {
+pub fn Writer.add_section<E>(
+  edit self,
+  blocks: [Block],
+  notes: [Text],
+  relabel: fn(Str) -> Text fails E,
+) {
   home = blocks.find_last_where(block => block is :slot(_))
   for index, block in blocks {
     match block {

@@ -11,7 +11,7 @@ pub fn Line.pieces(self) -> List<Piece> {
 }
 
 // Returns the line with each marker's label replaced by what `relabel` gives for it.
-pub fn Line.relabeled(self, relabel: fn(Str) -> Text) -> Text {
+pub fn Line.relabeled<E>(self, relabel: fn(Str) -> Text fails E) -> Text {
   var text = ""
   for piece in @pieces() {
     match piece {

@@ -1,0 +1,41 @@
+fn renumbered(file: Str) -> Text { renumber(file).text }
+
+fn listed(file: Str) -> List<Text> {
+  renumber(file).remarks.map(remark => "{remark.line}: {remark.message}")
+}
+
+test "markers are numbered by first appearance, and their notes follow" {
+  expect renumbered("A[^1] B[^7] C[^3a] D[^7]\n\n[^1]: a\n[^3a]: c\n[^7]: b\n  wrapped\n")
+    == "A[^1] B[^2] C[^3] D[^2]\n\n[^1]: a\n[^2]: b\n  wrapped\n[^3]: c\n"
+}
+
+test "a file with nothing to mend comes back as it was" {
+  file = each("", "\n\n", "No notes", "\u{feff}A[^1][^2]\r\n\r\n[^1]: a\r\n\r\n[^2]: b\r\n\r\nEnd")
+  expect renumber(file) == Outcome { text: file, remarks: [] }
+}
+
+test "unused notes are kept after the others, and listed" {
+  file = "A[^2]\n\n[^1]: a\n[^2]: b\n[^x]: c\n"
+  expect renumbered(file) == "A[^1]\n\n[^1]: b\n[^2]: a\n[^3]: c\n"
+  expect listed(file) == [
+    "3: note [^1] is unused, and is kept as [^2]",
+    "5: note [^x] is unused, and is kept as [^3]",
+  ]
+}
+
+test "a marker without a note is listed, and doesn't gain one" {
+  file = "A[^1] B[^2]\nC[^3a]\n\n[^2]: b\n"
+  expect renumbered(file) == "A[^missing-1] B[^1]\nC[^3a]\n\n[^1]: b\n"
+  expect listed(file)
+    == ["1: marker [^1] has no note, and is now [^missing-1]", "2: marker [^3a] has no note"]
+}
+
+test "a marker that could lead to two notes is refused" {
+  expect renumber("A[^1]\n\n[^1]: a\n[^1]: b\n") fails links.Ambiguous {
+    label: "1",
+    first_line: 3,
+    second_line: 4,
+  }
+
+  expect renumbered("[^1]: a\n[^1]: b\n") == "[^1]: a\n[^2]: b\n"
+}

@@ -2,6 +2,8 @@
 import ./layout { Writer }
 import ./links { Links }
 import ./manuscript { Block }
+import ./notes { Note }
+import ./numbering
 
 // `line` is a line of the input.
 pub data Remark { line: Int, message: Text, needs_attention: Bool = true }
@@ -34,20 +36,38 @@ fn missing_note(line: Int, label: Str) -> Remark {
 pub fn renumber(file: Str) -> Outcome {
   parts = manuscript.read(file)
   targets = Links(parts.notes)
+  contents = parts.notes.map(note => notes.read(note.lines.map(line => line.text).join("")))
   var remarks = List<Remark>()
-  var order = follow_markers(parts.blocks, targets, edit remarks)
-  for index, note in parts.notes {
-    if order.has(index) { continue }
-    order.add(index)
-    message = "note [^{note.label}] is unused, and is kept as [^{order.size}]"
-    remarks.push(Remark { line: note.line_number(), message })
+  used = follow_markers(parts.blocks, targets, edit remarks)
+  var order = used.keys()
+  for index in 0..contents.size {
+    if not used.has(index) { order.push(index) }
   }
 
+  plan = numbering.number(order.map(index => {
+    Note { ..contents[index], may_combine: contents[index].may_combine and used.has(index) }
+  }))
+
   var numbers = Map<Size, Int>(), printed = List<Text>()
-  for index in order {
+  for position, index in order {
     note = parts.notes[index]
-    numbers[index] = printed.size + 1
-    printed.push("{note.indent}[^{numbers[index]}]:{note.lines.map(line => line.text).join("")}")
+    number = plan.numbers[position]
+    numbers[index] = number
+    line = note.line_number()
+    holder = order[plan.entries[number - 1].note]
+    if holder != index {
+      message = "combined [^{note.label}] with [^{parts.notes[holder].label}], now [^{number}]"
+      remarks.push(Remark { line, message, needs_attention: false })
+      continue
+    }
+
+    printed.push("{note.indent}[^{number}]:{contents[index].written}")
+    if not used.has(index) {
+      remarks.push(Remark {
+        line,
+        message: "note [^{note.label}] is unused, and is kept as [^{number}]",
+      })
+    }
   }
 
   var writer = Writer(parts.style)

@@ -39,3 +39,14 @@ test "a marker that could lead to two notes is refused" {
 
   expect renumbered("[^1]: a\n[^1]: b\n") == "[^1]: a\n[^2]: b\n"
 }
+
+test "identical notes are combined, however they're wrapped" {
+  file = "A[^3] B[^2] C[^1]\n\n[^1]: Smith, p. 4.\n[^2]: Smith, p. 5.\n[^3]: Smith,\n  p. 4.\n"
+  expect renumbered(file) == "A[^1] B[^2] C[^1]\n\n[^1]: Smith,\n  p. 4.\n[^2]: Smith, p. 5.\n"
+  expect listed(file) == ["3: combined [^1] with [^3], now [^1]"]
+}
+
+test "unused notes and empty notes are never combined" {
+  file = each("A[^1]\n\n[^1]: a\n[^2]: a\n[^3]: a\n", "A[^1][^2]\n\n[^1]:\n[^2]:\n")
+  expect renumbered(file) == file
+}

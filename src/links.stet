@@ -30,3 +30,46 @@ pub fn Links.find(self, label: Str) -> Size? {
 pub fn missing_label(label: Str) -> Text {
   if label.bytes.all(byte => byte.is_digit()) { "missing-{label}" } else { label }
 }
+
+// Notes can have markers in them too. Notes are compared and copied, so while they're worked on,
+// each such marker is a link that doesn't depend on labels: the position of its note, between two
+// zero bytes. A file has no zero bytes of its own.
+pub fn Links.linked_text(self, note: Note, on_missing: fn(Int, Str)) -> Text {
+  var text = ""
+  for line in note.lines {
+    for piece in line.pieces() {
+      match piece {
+        :words(words) => text.add(words)
+        :marker(label) => if @find(label) is some(target) {
+          text.add("\0{target}\0")
+        } else {
+          on_missing(line.number, label)
+          text.add("[^{missing_label(label)}]")
+        }
+      }
+    }
+  }
+
+  text
+}
+
+fn target_of(link: Str) -> Size { Size(link.to_int() else panic("a link holds a position")) }
+
+pub fn targets_in(linked: Str) -> List<Size> {
+  var targets = List<Size>()
+  for index, part in linked.split(0).list() {
+    if index % 2 == 1 { targets.push(target_of(part)) }
+  }
+
+  targets
+}
+
+// Turns links back into markers, given the new number of each note.
+pub fn with_markers(linked: Str, numbers: Map<Size, Int>) -> Text {
+  var text = ""
+  for index, part in linked.split(0).list() {
+    if index % 2 == 1 { text.add("[^{numbers[target_of(part)]}]") } else { text.add(part) }
+  }
+
+  text
+}

@@ -1,7 +1,7 @@
 // The whole job, from the text of a file to its new text and what the writer should be told.
 import ./layout { Writer }
 import ./links { Links }
-import ./manuscript { Block }
+import ./manuscript { Block, Manuscript }
 import ./notes { Note }
 import ./numbering
 
@@ -9,23 +9,8 @@ import ./numbering
 pub data Remark { line: Int, message: Text, needs_attention: Bool = true }
 pub data Outcome { text: Text, remarks: List<Remark> }
 
-// Returns the notes that the markers lead to, in order of first appearance.
-fn follow_markers(blocks: [Block], targets: Links, edit remarks: List<Remark>) -> Set<Size> {
-  var used = Set<Size>()
-  for block in blocks {
-    :prose(line) = block else continue
-    for piece in line.pieces() {
-      :marker(label) = piece else continue
-      if targets.find(label) is some(note) {
-        used.add(note)
-      } else {
-        remarks.push(missing_note(line.number, label))
-      }
-    }
-  }
-
-  used
-}
+// A note is known by its position in the old order, which is the same in `parts` and in `notes`.
+type Draft { parts: read Manuscript, links: Links, notes: List<Note> }
 
 fn missing_note(line: Int, label: Str) -> Remark {
   new_label = links.missing_label(label)
@@ -33,48 +18,100 @@ fn missing_note(line: Int, label: Str) -> Remark {
   Remark { line, message: "marker [^{label}] has no note{change}" }
 }
 
-pub fn renumber(file: Str) -> Outcome {
-  parts = manuscript.read(file)
+fn Draft.new(parts: Manuscript, edit remarks: List<Remark>) -> Draft {
   targets = Links(parts.notes)
-  contents = parts.notes.map(note => notes.read(note.lines.map(line => line.text).join("")))
-  var remarks = List<Remark>()
-  used = follow_markers(parts.blocks, targets, edit remarks)
-  var order = used.keys()
-  for index in 0..contents.size {
-    if not used.has(index) { order.push(index) }
+  var contents = List<Note>()
+  for note in parts.notes {
+    text = targets.linked_text(note, (line, label) => remarks.push(missing_note(line, label)))
+    contents.push(notes.read(text))
   }
 
+  Draft { parts, links: targets, notes: contents }
+}
+
+// Adds the notes that markers in these notes lead to, and so on.
+fn Draft.with_linked_notes(self, take found: Set<Size>) -> Set<Size> {
+  var queue = found.keys(), at = 0
+  while at < queue.size {
+    for target in links.targets_in(@notes[queue[at]].meaning) {
+      if not found.has(target) { queue.push(target) }
+      found.add(target)
+    }
+
+    at += 1
+  }
+
+  found
+}
+
+// Returns the notes that a reader of these blocks can get to, in order of first appearance.
+fn Draft.used_notes(self, blocks: [Block], edit remarks: List<Remark>) -> Set<Size> {
+  var used = Set<Size>()
+  for block in blocks {
+    :prose(line) = block else continue
+    for piece in line.pieces() {
+      :marker(label) = piece else continue
+      if @links.find(label) is some(note) {
+        used.add(note)
+      } else {
+        remarks.push(missing_note(line.number, label))
+      }
+    }
+  }
+
+  @with_linked_notes(used)
+}
+
+// Numbers the used notes and then the unused ones, and writes the blocks with those notes.
+fn Draft.write_section(
+  self,
+  edit writer: Writer,
+  blocks: [Block],
+  used: Set<Size>,
+  unused: Set<Size>,
+  edit remarks: List<Remark>,
+) {
+  order = @with_linked_notes(used.union(unused)).keys()
   plan = numbering.number(order.map(index => {
-    Note { ..contents[index], may_combine: contents[index].may_combine and used.has(index) }
+    Note { ..@notes[index], may_combine: @notes[index].may_combine and not unused.has(index) }
   }))
 
   var numbers = Map<Size, Int>(), printed = List<Text>()
-  for position, index in order {
-    note = parts.notes[index]
-    number = plan.numbers[position]
-    numbers[index] = number
+  for position, index in order { numbers[index] = plan.numbers[position] }
+  for index, number in numbers {
+    note = @parts.notes[index]
     line = note.line_number()
     holder = order[plan.entries[number - 1].note]
     if holder != index {
-      message = "combined [^{note.label}] with [^{parts.notes[holder].label}], now [^{number}]"
+      message = "combined [^{note.label}] with [^{@parts.notes[holder].label}], now [^{number}]"
       remarks.push(Remark { line, message, needs_attention: false })
       continue
     }
 
-    printed.push("{note.indent}[^{number}]:{contents[index].written}")
-    if not used.has(index) {
-      remarks.push(Remark {
-        line,
-        message: "note [^{note.label}] is unused, and is kept as [^{number}]",
-      })
+    printed.push("{note.indent}[^{number}]:{links.with_markers(@notes[index].written, numbers)}")
+    if unused.has(index) {
+      message = "note [^{note.label}] is unused, and is kept as [^{number}]"
+      remarks.push(Remark { line, message })
     }
   }
 
-  var writer = Writer(parts.style)
-  writer.add_section(parts.blocks, printed, label => {
-    if targets.find(label) is some(note) { "{numbers[note]}" } else { links.missing_label(label) }
+  writer.add_section(blocks, printed, label => {
+    if @links.find(label) is some(note) { "{numbers[note]}" } else { links.missing_label(label) }
   })
+}
 
+pub fn renumber(file: Str) -> Outcome {
+  require not file.has(0)
+
+  parts = manuscript.read(file)
+  var remarks = List<Remark>(), writer = Writer(parts.style), unused = Set<Size>()
+  draft = Draft(parts, edit remarks)
+  used = draft.used_notes(parts.blocks, edit remarks)
+  for index in 0..parts.notes.size {
+    if not used.has(index) { unused.add(index) }
+  }
+
+  draft.write_section(edit writer, parts.blocks, used, unused, edit remarks)
   remarks.sort_by(remark => remark.line)
   Outcome { text: writer.finish(), remarks }
 }

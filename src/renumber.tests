@@ -50,3 +50,16 @@ test "unused notes and empty notes are never combined" {
   file = each("A[^1]\n\n[^1]: a\n[^2]: a\n[^3]: a\n", "A[^1][^2]\n\n[^1]:\n[^2]:\n")
   expect renumbered(file) == file
 }
+
+test "markers in notes are renumbered, and count after those in the prose" {
+  file = "A[^3] B[^1]\n\n[^1]: b\n[^2]: c, and [^3]\n[^3]: a, and [^2][^1]\n  [^9] `[^1]`\n"
+  expect renumbered(file)
+    == "A[^1] B[^2]\n\n[^1]: a, and [^3][^2]\n  [^missing-9] `[^1]`\n[^2]: b\n[^3]: c, and [^1]\n"
+  expect listed(file) == ["6: marker [^9] has no note, and is now [^missing-9]"]
+}
+
+test "a note that only an unused note leads to is unused too" {
+  file = "[^a]: [^b]\n[^b]: b\n"
+  expect renumbered(file) == "[^1]: [^2]\n[^2]: b\n"
+  expect listed(file).size == 2
+}

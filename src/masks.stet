@@ -1,0 +1,99 @@
+// A note's mask is a copy that's easier to search. It has the same length, so a position in one is
+// a position in the other. Titles, quotations and code are filled with T, so that the punctuation
+// in them isn't taken for the note's own. Every kind of space is a space, and every dash a hyphen.
+
+const stand_ins: List<(Text, Text)> = [
+  ("\n", " "),
+  ("\r", " "),
+  ("\t", " "),
+  ("\u{a0}", "  "),
+  ("\u{2009}", "   "),
+  ("\u{202f}", "   "),
+  ("–", "---"),
+  ("—", "---"),
+]
+
+pub data Pair { open: Text, close: Text }
+
+pub const emphases: List<Pair> = [
+  Pair { open: "**", close: "**" },
+  Pair { open: "*", close: "*" },
+  Pair { open: "_", close: "_" },
+  Pair { open: "<i>", close: "</i>" },
+  Pair { open: "<em>", close: "</em>" },
+]
+
+const quotes: List<Pair> = [
+  Pair { open: "\"", close: "\"" },
+  Pair { open: "'", close: "'" },
+  Pair { open: "“", close: "”" },
+  Pair { open: "‘", close: "’" },
+  Pair { open: "«", close: "»" },
+  Pair { open: "`", close: "`" },
+]
+
+pub fn is_word_byte(byte: u8?) -> Bool { byte is some(b) and (b.is_letter() or b.is_digit()) }
+
+// Returns where the pair that opens at `start` closes. It can't close before a letter, since that's
+// an apostrophe.
+fn find_close(mask: [u8], start: Int, pair: Pair) -> Int? {
+  if not mask[start..].starts_with(pair.open) or mask.get(start + pair.open.size) == ' ' {
+    return none
+  }
+
+  var at = start + pair.open.size + 1
+  while at < mask.size {
+    if mask[at..].starts_with(pair.close) and not is_word_byte(mask.get(at + pair.close.size)) {
+      return at
+    }
+
+    at += 1
+  }
+
+  none
+}
+
+// Returns where the title that begins at `start` ends, and the last byte inside it.
+fn title_at(mask: [u8], start: Int) -> (Int, u8)? {
+  starts_word = mask.get(start - 1) is none | some(' ' | '(' | '[' | '-')
+  if not starts_word or is_word_byte(mask[start]) { return none }
+  for pair in quotes {
+    if find_close(mask, start, pair) is some(close) {
+      return (close + pair.close.size, mask[close - 1])
+    }
+  }
+
+  for pair in emphases {
+    close = find_close(mask, start, pair) else continue
+
+    // Ibid. is often in italics, and isn't a title.
+    words = mask[start..close].lower_ascii()
+    if words.contains("ibid") or words.ends_with("{pair.open}ib.") { return none }
+    return (close + pair.close.size, mask[close - 1])
+  }
+
+  none
+}
+
+pub fn mask_of(text: Str) -> List<u8> {
+  var mask = copy text.bytes
+  for (original, stand_in) in stand_ins {
+    if mask.contains(original) { mask = mask.replace(original, stand_in) }
+  }
+
+  var at = 0
+  while at < mask.size {
+    (end, last) = title_at(mask, at) else {
+      at += 1
+      continue
+    }
+
+    for index in at..end { mask[index] = 'T' }
+
+    // In “Title,” 45 the comma is the note's own, though it's inside the quotes.
+    if last is ',' | '.' { mask[end - 1] = last }
+    at = end
+  }
+
+  mask
+}

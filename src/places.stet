@@ -1,0 +1,161 @@
+// Finds the volume and page in a citation, such as "vol. 2, pp. 4-5". It reads masks (masks.stet).
+import ./masks { is_word_byte }
+
+// The volume is at `start..volume_end` and the page at `page_start..end`. One of them may be empty.
+// A chapter, a figure or a section counts as a page.
+pub data Span { start: Int, volume_end: Int, page_start: Int, end: Int }
+
+const volume_labels: List<Text> = ["vol.", "vol ", "vols.", "volume ", "bk.", "book "]
+const page_labels: List<Text> = ["pp.", "pp ", "p.", "p ", "pg."]
+
+const other_labels: List<Text> = [
+  "at ", "page ", "pages ", "ch.", "chap.", "chaps.", "chapter ", "sec.", "section ", "§§", "§",
+  "¶", "para.", "paras.", "paragraph ", "part ", "pt.", "fol.", "fols.", "f.", "ff.", "col.",
+  "cols.", "line ", "lines ", "l.", "ll.", "fig.", "figure ", "table ", "pl.", "plate ", "app.",
+  "appendix ", "loc.",
+]
+
+// These only narrow down a page that has already been given.
+const note_labels: List<Text> = ["n.", "nn.", "note ", "fn."]
+
+const digits = ascii_set("0123456789")
+const word_bytes = ascii_set_where(c => c is 'a'..='z' | 'A'..='Z' | '0'..='9')
+
+fn is_digit_at(mask: [u8], at: Int) -> Bool { mask.get(at) is some('0'..='9') }
+
+// Four digits from 1000 to 2099. To take a year for a page would make two works look like one.
+pub fn is_year_at(mask: [u8], at: Int) -> Bool {
+  0 <= at <= mask.size
+    and not is_digit_at(mask, at - 1)
+    and mask.skip(at, digits) == at + 4
+    and (mask[at] == '1' or mask[at..].starts_with("20"))
+}
+
+// Each of these `_end` functions returns where the thing that begins at `at` ends, if one does.
+fn roman_end(mask: [u8], at: Int, letters: Str) -> Int? {
+  end = mask.skip(at, word_bytes)
+  word = mask[at..end]
+  is_roman = word.all(byte => letters.has(byte)) and not word.lower_ascii().contains("ll")
+  if end > at and is_roman { end } else { none }
+}
+
+// Such as 45, 45n3, 12v, 3.2 or xii.
+fn numeral_end(mask: [u8], at: Int) -> Int? {
+  if not is_digit_at(mask, at) { return roman_end(mask, at, "ivxl") }
+  var end = mask.skip(at, word_bytes)
+  while mask.get(end) is some('.' | ':') and is_digit_at(mask, end + 1) {
+    end = mask.skip(end + 1, word_bytes)
+  }
+
+  end
+}
+
+// A numeral, a range of them, or one with "ff" after it.
+fn range_end(mask: [u8], at: Int) -> Int? {
+  end = try numeral_end(mask, at)
+  next = mask.skip(end, " ")
+  if mask[next..].starts_with("ff.") { return next + "ff".size }
+  if mask.get(next) != '-' { return end }
+  numeral_end(mask, mask.skip(mask.skip(next, "-"), " ")) else end
+}
+
+fn labeled_end(mask: [u8], at: Int, labels: [Text]) -> Int? {
+  label = try labels.first_where(label => mask[at..].starts_with_no_case_ascii(label))
+  number = mask.skip(at + label.size, " ")
+
+  // A short label could be an initial, as in P. L. Travers, so a capital can't follow it.
+  range_end(mask, number) else if label.size > 2 { roman_end(mask, number, "IVXL") } else { none }
+}
+
+// Tells a page from a number in a sentence, a date, or a journal's "12, no. 3" or "12 (1990)".
+fn can_end_page(mask: [u8], end: Int) -> Bool {
+  rest = mask[end..].trim_start()
+  match rest.first() {
+    none | some('.' | ';' | ':' | ')' | ']' | '*' | '_' | '<' | '[' | '-' | 0) => true
+    some('(') => not is_year_at(rest, rest.find_or_end(')') - 4)
+    some(',') => {
+      next = rest[1..].trim_start()
+      next.first() is some('a'..='z') and not next.starts_with("no.")
+    }
+    else => rest.starts_with("and ")
+  }
+}
+
+// Returns where the next item of a list begins, after any comma or "and".
+fn next_item(mask: [u8], end: Int) -> Int {
+  at = mask.skip(if mask[end..].starts_with(", ") { end + 1 } else { end }, " ")
+  if mask[at..].starts_with("and ") { at + "and ".size } else { at }
+}
+
+// Such as "pp. 4, 7-9 and 12" or "ch. 3, p. 45 n. 2".
+fn pages_end(mask: [u8], at: Int) -> Int? {
+  var end = try (labeled_end(mask, at, page_labels)
+    else labeled_end(mask, at, other_labels)
+    else range_end(mask, at))
+
+  is_plural = mask[at..].starts_with("pp")
+  var reached = end
+  loop {
+    next = next_item(mask, reached)
+    labeled = labeled_end(mask, next, page_labels)
+      else labeled_end(mask, next, other_labels)
+      else labeled_end(mask, next, note_labels)
+    if labeled is none and is_year_at(mask, next) { return end }
+    reached = labeled else range_end(mask, next) else return end
+    if labeled is not none or is_plural or can_end_page(mask, reached) { end = reached }
+  }
+}
+
+// Reads a volume, a page or both, starting exactly at `start`.
+pub fn read_at(mask: [u8], start: Int) -> Span? {
+  colon = mask.skip(start, digits)
+  if start < colon <= start + 3 and mask.get(colon) == ':' and is_digit_at(mask, colon + 1) {
+    end = try pages_end(mask, colon + 1)
+    return Span { start, volume_end: colon + 1, page_start: colon + 1, end }
+  }
+
+  labeled = labeled_end(mask, start, volume_labels)
+  if (labeled else roman_end(mask, start, "IVXL")) is some(volume_end) {
+    page_start = next_item(mask, volume_end)
+    if not is_year_at(mask, page_start) and pages_end(mask, page_start) is some(end) {
+      return Span { start, volume_end, page_start, end }
+    }
+
+    if labeled is none { return none }
+    return Span { start, volume_end, page_start: volume_end, end: volume_end }
+  }
+
+  Span { start, volume_end: start, page_start: start, end: try pages_end(mask, start) }
+}
+
+// Whether its label, or what comes after it, shows that this is a place in a source.
+pub fn Span.is_complete(self, mask: [u8]) -> Bool {
+  labeled_end(mask, @page_start, page_labels) is not none or can_end_page(mask, @end)
+}
+
+// Anywhere will do for "p. 4". Anything else has to be set off from the source.
+fn can_start_place(mask: [u8], at: Int) -> Bool {
+  if mask[at] == ' ' or is_word_byte(mask.get(at - 1)) or is_year_at(mask, at) { return false }
+  if mask.get(at - 1) is some(' ' | '(') and labeled_end(mask, at, page_labels) is not none {
+    return true
+  }
+
+  before = mask[..at].trim_end()
+  match before.last() {
+    some(',') => before.size < at
+    some('.') => before.size < at and labeled_end(mask, at, other_labels) is not none
+    some(':') => before.ends_with("):") or is_year_at(mask, before.size - 5)
+    else => false
+  }
+}
+
+// Returns the first place that begins in `from..to`.
+pub fn find(mask: [u8], from: Int, to: Int) -> Span? {
+  for at in from..to {
+    if can_start_place(mask, at) and read_at(mask, at) is some(span) and span.is_complete(mask) {
+      return span
+    }
+  }
+
+  none
+}

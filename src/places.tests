@@ -1,0 +1,32 @@
+// Shows the volume and the page, with a bar between them.
+fn place_in(note: Str) -> Text {
+  span = find(masks.mask_of(note), 0, note.size) else return "none"
+  "{note[span.start..span.volume_end]}|{note[span.page_start..span.end]}"
+}
+
+test place_in {
+  "Smith, History, p. 4."                          => "|p. 4"
+  "Smith 1990 pp. 4–5, 7, 9 and 12 for more"       => "|pp. 4–5, 7, 9 and 12"
+  "Smith, *History* (London, 1990), 45."           => "|45"
+  "Smith, “Apollo, 13,” xii-xiv"                   => "|xii-xiv"
+  "Smith, ch. IV, p. 45 n. 2. He was wrong."       => "|ch. IV, p. 45 n. 2"
+  "Smith, 45 ff."                                  => "|45 ff"
+  "Smith, 45 (emphasis added)"                     => "|45"
+  "Smith, p. 4, 1990"                              => "|p. 4"
+  "Smith, p. 1503"                                 => "|p. 1503"
+  "Smith (1990: 45)"                               => "|45"
+  "Roe v. Wade, 410 U.S. at 153."                  => "|at 153"
+  "Smith, Works, vol. 2, p. 45."                   => "vol. 2|p. 45"
+  "Smith, Works, 2:45."                            => "2:|45"
+  "Smith, Works, II, 45."                          => "II|45"
+  "Smith, Works, vol. II."                         => "vol. II|"
+  "Smith, Mind, 12, no. 3 (1990): 45–67."          => "|45–67"
+  "Smith, Mind, vol. 12, no. 3 (May 1990), 45."    => "|45"
+  "Smith, Mind, 12 (1990), 45."                    => "|45"
+  "Smith, History, 1990."                          => "none"
+  "Smith, History, 2nd ed."                        => "none"
+  "Letter, 3 March 1850"                           => "none"
+  "P. L. Travers, Chapter 11 Bankruptcy, c. 1900." => "none"
+  "By 1850, 1,000 had left, ill. He died at 45."   => "none"
+  "https://example.org/p.4,5"                      => "none"
+}

@@ -72,7 +72,7 @@ fn can_end_page(mask: [u8], end: Int) -> Bool {
   rest = mask[end..].trim_start()
   match rest.first() {
     none | some('.' | ';' | ':' | ')' | ']' | '*' | '_' | '<' | '[' | '-' | 0) => true
-    some('(') => not is_year_at(rest, rest.find_or_end(')') - 4)
+    some('(') => mask[end] == ' ' and not is_year_at(rest, rest.find_or_end(')') - 4)
     some(',') => {
       next = rest[1..].trim_start()
       next.first() is some('a'..='z') and not next.starts_with("no.")
@@ -136,7 +136,7 @@ pub fn Span.is_complete(self, mask: [u8]) -> Bool {
 // Anywhere will do for "p. 4". Anything else has to be set off from the source.
 fn can_start_place(mask: [u8], at: Int) -> Bool {
   if mask[at] == ' ' or is_word_byte(mask.get(at - 1)) or is_year_at(mask, at) { return false }
-  if mask.get(at - 1) is some(' ' | '(') and labeled_end(mask, at, page_labels) is not none {
+  if mask.get(at - 1) is none | some(' ' | '(') and labeled_end(mask, at, page_labels) is not none {
     return true
   }
 
@@ -144,6 +144,7 @@ fn can_start_place(mask: [u8], at: Int) -> Bool {
   match before.last() {
     some(',') => before.size < at
     some('.') => before.size < at and labeled_end(mask, at, other_labels) is not none
+    some(')') => before.size < at and is_year_at(mask, before.size - 5)
     some(':') => before.ends_with("):") or is_year_at(mask, before.size - 5)
     else => false
   }

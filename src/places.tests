@@ -23,6 +23,8 @@ test place_in {
   "Smith, Mind, 12, no. 3 (1990): 45–67."          => "|45–67"
   "Smith, Mind, vol. 12, no. 3 (May 1990), 45."    => "|45"
   "Smith, Mind, 12 (1990), 45."                    => "|45"
+  "Smith, History (OUP 1990) 45."                  => "|45"
+  "Smith (1990) 12(3) MLR 45, 47."                 => "|47"
   "Smith, History, 1990."                          => "none"
   "Smith, History, 2nd ed."                        => "none"
   "Letter, 3 March 1850"                           => "none"

@@ -160,3 +160,28 @@ pub fn find(mask: [u8], from: Int, to: Int) -> Span? {
 
   none
 }
+
+const named_parts: List<Text> = ["introduction", "preface", "conclusion", "passim", "s.v."]
+
+// After "Ibid.," a place may be in words, such as "Preface", "entry 14" or "Jones to Brown". They
+// run to the end of the clause. A remark, such as "emphasis added" or "n. 3", isn't a place.
+pub fn read_words_at(text: Str, mask: [u8], start: Int) -> Span? {
+  first_word = mask.skip(start, word_bytes)
+  is_numbered = first_word > start
+    and is_digit_at(mask, mask.skip(first_word, ascii_set(". ")))
+    and labeled_end(mask, start, note_labels) is none
+  is_named = named_parts.any(name => mask[start..].starts_with(name))
+  if not (is_numbered or is_named or mask.get(start) is some('A'..='Z')) { return none }
+
+  var end = start + 1
+  while end < mask.size and not ends_clause(mask, end) { end += 1 }
+  if end < text.size and text[end] != mask[end] { end += 1 }  // The period is inside a quote.
+  Span { start, volume_end: start, page_start: start, end: mask[..end].trim_end().size }
+}
+
+// A period doesn't, if it ends an initial or comes before a number.
+fn ends_clause(mask: [u8], at: Int) -> Bool {
+  if mask[at] != '.' { return mask[at] is ';' | '(' | ')' | '*' | '_' | '<' | 0 }
+  is_initial = mask[at - 1].is_letter() and not is_word_byte(mask.get(at - 2))
+  not is_initial and not is_digit_at(mask, mask.skip(at + 1, " "))
+}

@@ -1,0 +1,110 @@
+// Finds ibid. in a note, and spells it out.
+import ./citations { Citation, one_line }
+import ./masks { Pair, is_word_byte }
+import ./places
+
+// "Ibid., p. 5", at `start..end` in its note. The volume and the page are empty unless it gives its
+// own. `suffix` is punctuation in that range that has to stay when it's spelled out.
+pub data Ibid { start: Int, end: Int, volume: Text = "", page: Text = "", suffix: Text = "" }
+
+// What this ibid. means, if the note before it cites `previous`.
+pub fn Ibid.read_after(self, previous: Citation) -> Citation {
+  claim result.source == previous.source
+  claim if @volume.is_empty() and @page.is_empty() { result == previous }
+  claim if not @page.is_empty() { result.page == @page }
+  claim result.volume == if @volume.is_empty() { previous.volume } else { @volume }
+
+  if not @volume.is_empty() { return Citation { ..previous, volume: @volume, page: @page } }
+  if @page.is_empty() { previous } else { Citation { ..previous, page: @page } }
+}
+
+pub fn Ibid.spelled_as(self, citation: Citation) -> Text {
+  text = citation.text()
+  if @suffix == "." and citations.ends_sentence(text) { text } else { text + @suffix }
+}
+
+// Returns where the word ends, without its period.
+fn word_end(mask: [u8], at: Int) -> Int? {
+  // These come before it in a web address.
+  if is_word_byte(mask.get(at - 1)) or mask.get(at - 1) is some('/' | '=') { return none }
+  if mask[at..].starts_with_no_case_ascii("ib.") { return at + "ib".size }
+  for word in ["ibidem", "ibid"] {
+    end = at + word.size
+    if mask[at..].starts_with_no_case_ascii(word) and not is_word_byte(mask.get(end)) { return end }
+  }
+
+  none
+}
+
+fn skip_one(mask: [u8], at: Int, byte: u8) -> Int {
+  if mask.get(at) == byte { at + 1 } else { at }
+}
+
+// Takes in italics that close at `end`, or after a period or a comma there.
+fn take_closer(mask: [u8], edit end: Int, edit closed: Pair?) {
+  if closed is not none { return }
+  at = skip_one(mask, skip_one(mask, end, '.'), ',')
+  pair = masks.emphases.first_where(pair => mask[at..].starts_with(pair.close)) else return
+  closed = pair
+  end = at + pair.close.size
+}
+
+// The period of "Ibid." may also be the one that ends its sentence.
+fn ends_sentence(rest: [u8]) -> Bool {
+  rest.trim_start().first() is not some('a'..='z' | ',' | ';' | ':' | '(' | ')' | ']' | '-')
+}
+
+// `done` is where the ibid. before this one ended.
+fn read_at(note: Str, mask: [u8], start: Int, done: Int) -> Ibid? {
+  var ibid = Ibid { start, end: try word_end(mask, start) }, closed: Pair? = none
+  var last_word = ibid.end
+  take_closer(mask, edit ibid.end, edit closed)
+  ibid.end = skip_one(mask, ibid.end, '.')
+  next = mask.skip(skip_one(mask, skip_one(mask, ibid.end, ','), ':'), " ")
+  has_comma = mask[last_word..next].has(',')
+  var span = places.read_at(mask, next)
+
+  // In the middle of a sentence, the words after the comma are more likely the rest of it.
+  if span is none and has_comma and mask[start] == 'I' {
+    span = places.read_words_at(note, mask, next)
+  }
+
+  if span is some(place) and (has_comma or place.is_complete(mask)) {
+    ibid.volume = one_line(note[place.start..place.volume_end])
+    ibid.page = one_line(note[place.page_start..place.end])
+    ibid.end = place.end
+    last_word = place.end
+    take_closer(mask, edit ibid.end, edit closed)
+  }
+
+  marks = mask[last_word..ibid.end]
+  if marks.has(',') {
+    ibid.suffix = ","
+  } else if marks.has('.') and ends_sentence(mask[ibid.end..]) {
+    ibid.suffix = "."
+  }
+
+  // Italics around just the ibid. go with it. Those that began earlier still have to be closed.
+  if closed is some(pair) {
+    if mask[done..start].ends_with(pair.open) {
+      ibid.start -= pair.open.size
+    } else {
+      ibid.suffix.add(pair.close)
+    }
+  }
+
+  ibid
+}
+
+// Returns each ibid. in the note, in order.
+pub fn find_all(note: Str, mask: [u8]) -> List<Ibid> {
+  var found = List<Ibid>(), done = 0
+  for at in 0..mask.size {
+    if at < done or mask[at] is not 'i' | 'I' { continue }
+    ibid = read_at(note, mask, at, done) else continue
+    done = ibid.end
+    found.push(ibid)
+  }
+
+  found
+}

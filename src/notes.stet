@@ -1,13 +1,109 @@
-// What each note says, whatever its number.
-import ./citations { one_line }
+// Works out what each note means, by reading the notes in their old order.
+import ./citations { Citation, one_line }
+import ./ibids { Ibid }
+import ./masks
+import ./places
+
+// What an ibid. after a note would refer to. If the note doesn't cite just one source, `citation`
+// is a placeholder that quotes it.
+pub data Cited { citation: Citation, is_single: Bool }
+
+// A note's first ibid., and what it meant in the old order.
+pub data Lean { ibid: Ibid, meant: Cited }
 
 pub data Note {
   written: Text,
-  meaning: Text,  // Its words with one space between them, so that wrapping makes no difference.
+  spelled: Text,  // The same with ibid. spelled out, which can stand anywhere.
+  meaning: Text,  // `spelled` on one line, so that wrapping makes no difference.
+  lean: Lean?,
+  cited: Cited,
+  doubt: Doubt?,
   may_combine: Bool,
 }
 
-pub fn read(written: Str) -> Note {
-  // Empty notes are still to be written, and needn't turn out the same.
-  Note { written, meaning: one_line(written), may_combine: not written.is_blank() }
+// Why the writer has to look at a note.
+pub table Doubt  | message: Str {
+  unclear_source | "has an ibid. with no single source before it: look for \"[source unclear\""
+  inner_ibid     | "has an ibid. after a citation of its own, which is left as it is"
+}
+
+const placeholder_start = "[source unclear: "
+
+fn unclear(quoted: Str) -> Cited {
+  source = "{placeholder_start}{one_line(quoted).trim_suffix(".")}]"
+  Cited { citation: Citation { source }, is_single: false }
+}
+
+// Returns how many of a note's ibids lean on the note before. One that comes after a citation in
+// its own note, as in "Jones, 7; but see ibid., 9", doesn't.
+fn count_leaning(mask: [u8], found: [Ibid]) -> Size {
+  var done = 0
+  for index, ibid in found {
+    names_source = index > 0 and citations.lead_cites(mask[done..ibid.start])
+    if names_source or places.find(mask, done, ibid.start) is not none { return index }
+    done = ibid.end
+  }
+
+  found.size
+}
+
+fn spell_out(written: Str, leaning: [Ibid], previous: Citation) -> Text {
+  var text = "", done = 0, citation = previous
+  for ibid in leaning {
+    citation = ibid.read_after(citation)
+    text.add(written[done..ibid.start])
+    text.add(ibid.spelled_as(citation))
+    done = ibid.end
+  }
+
+  text + written[done..]
+}
+
+fn cites_only(ibid: Ibid, mask: [u8]) -> Bool {
+  not citations.lead_cites(mask[..ibid.start]) and not citations.remarks_cite(mask[ibid.end..])
+}
+
+fn cited_in_full(text: Str) -> Cited {
+  citation = citations.single_source(text) else return unclear(text)
+  Cited { citation, is_single: not text.contains(placeholder_start) }
+}
+
+fn read(written: Str, previous: Cited) -> Note {
+  mask = masks.mask_of(written)
+  found = ibids.find_all(written, mask)
+  leaning = found[..count_leaning(mask, found)]
+  spelled = spell_out(written, leaning, previous.citation)
+  lean = leaning.first().map(ibid => {
+    Lean { ibid, meant: Cited { ..previous, citation: ibid.read_after(previous.citation) } }
+  })
+
+  cited = if found.is_empty() {
+    cited_in_full(written)
+  } else if found.size == 1 and lean is some(only) and cites_only(only.ibid, mask) {
+    only.meant
+  } else {
+    unclear(spelled)
+  }
+
+  doubt: Doubt? = if spelled.contains(placeholder_start) {
+    :unclear_source
+  } else if leaning.size < found.size {
+    :inner_ibid
+  } else {
+    none
+  }
+
+  // Notes that are in doubt, or are still to be written, needn't turn out to be the same.
+  may_combine = doubt is none and not written.is_blank()
+  Note { written, spelled, meaning: one_line(spelled), lean, cited, doubt, may_combine }
+}
+
+pub fn read_all(texts: [Text]) -> List<Note> {
+  var notes = List<Note>()
+  for text in texts {
+    previous = notes.last()?.cited else unclear("no note before")
+    notes.push(read(text, previous))
+  }
+
+  notes
 }

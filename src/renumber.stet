@@ -1,4 +1,5 @@
 // The whole job, from the text of a file to its new text and what the writer should be told.
+import ./citations
 import ./layout { Writer }
 import ./links { Links }
 import ./manuscript { Block, Manuscript }
@@ -20,13 +21,12 @@ fn missing_note(line: Int, label: Str) -> Remark {
 
 fn Draft.new(parts: Manuscript, edit remarks: List<Remark>) -> Draft {
   targets = Links(parts.notes)
-  var contents = List<Note>()
+  var texts = List<Text>()
   for note in parts.notes {
-    text = targets.linked_text(note, (line, label) => remarks.push(missing_note(line, label)))
-    contents.push(notes.read(text))
+    texts.push(targets.linked_text(note, (line, label) => remarks.push(missing_note(line, label))))
   }
 
-  Draft { parts, links: targets, notes: contents }
+  Draft { parts, links: targets, notes: notes.read_all(texts) }
 }
 
 // Adds the notes that markers in these notes lead to, and so on.
@@ -62,6 +62,31 @@ fn Draft.used_notes(self, blocks: [Block], edit remarks: List<Remark>) -> Set<Si
   @with_linked_notes(used)
 }
 
+// Returns the note as it's printed, and remarks on anything but its new number.
+fn Draft.print_note(
+  self,
+  index: Size,
+  keeps_ibid: Bool,
+  numbers: Map<Size, Int>,
+  edit remarks: List<Remark>,
+) -> Text {
+  original = @parts.notes[index]
+  note = @notes[index]
+  line = original.line_number()
+  name = "note [^{original.label}], now [^{numbers[index]}],"
+  text = links.with_markers(if keeps_ibid { note.written } else { note.spelled }, numbers)
+  if note.lean is not none and not keeps_ibid {
+    message = "{name} is spelled out: {citations.one_line(text)}"
+    remarks.push(Remark { line, message, needs_attention: false })
+  }
+
+  if note.doubt is some(doubt) {
+    remarks.push(Remark { line, message: "{name} {doubt.message}" })
+  }
+
+  "{original.indent}[^{numbers[index]}]:{text}"
+}
+
 // Numbers the used notes and then the unused ones, and writes the blocks with those notes.
 fn Draft.write_section(
   self,
@@ -81,14 +106,15 @@ fn Draft.write_section(
   for index, number in numbers {
     note = @parts.notes[index]
     line = note.line_number()
-    holder = order[plan.entries[number - 1].note]
-    if holder != index {
-      message = "combined [^{note.label}] with [^{@parts.notes[holder].label}], now [^{number}]"
+    entry = plan.entries[number - 1]
+    if order[entry.note] != index {
+      twin = @parts.notes[order[entry.note]]
+      message = "combined [^{note.label}] with [^{twin.label}], now [^{number}]"
       remarks.push(Remark { line, message, needs_attention: false })
       continue
     }
 
-    printed.push("{note.indent}[^{number}]:{links.with_markers(@notes[index].written, numbers)}")
+    printed.push(@print_note(index, entry.keeps_ibid, numbers, edit remarks))
     if unused.has(index) {
       message = "note [^{note.label}] is unused, and is kept as [^{number}]"
       remarks.push(Remark { line, message })

@@ -63,3 +63,74 @@ test "a note that only an unused note leads to is unused too" {
   expect renumbered(file) == "[^1]: [^2]\n[^2]: b\n"
   expect listed(file).size == 2
 }
+
+// Labels the notes from 1, puts markers in the given order, and returns the new notes.
+fn reordered(old_notes: [Text], markers: [Int]) -> List<Text> {
+  var file = markers.map(label => "[^{label}]").join("") + "\n\n"
+  for index, note in old_notes { file.add("[^{index + 1}]: {note}\n") }
+  text = renumbered(file)
+  text.lines()[2..].map(line => "{line.cut(' ').1 else panic("a note has a space")}")
+}
+
+test "ibid. stays while the note before it cites the same source" {
+  old_notes: List<Text> = ["Smith, 4.", "Ibid.", "Ibid., 5.", "Jones, 7.", "Smith, 9."]
+  expect reordered(old_notes, [1, 2, 3, 4, 5]) == old_notes
+  expect reordered(old_notes, [1, 2, 4, 5, 3])
+    == ["Smith, 4.", "Ibid.", "Jones, 7.", "Smith, 9.", "Ibid., 5."]
+}
+
+test "ibid. is spelled out from the old order, through a chain" {
+  old_notes: List<Text> = ["Smith, 4.", "Ibid., 5.", "Ibid. He lied.", "Jones, 7."]
+  expect reordered(old_notes, [3, 4, 2, 1])
+    == ["Smith, 5. He lied.", "Jones, 7.", "Smith, 5.", "Smith, 4."]
+  expect listed("[^2]\n\n[^1]: Smith, 4.\n[^2]: Ibid., 5.\n").last()
+    == "4: note [^2], now [^1], is spelled out: Smith, 5."
+}
+
+test "ibid. is spelled out if it would pick up another page or volume" {
+  expect reordered(["A, 4.", "Ibid., 5.", "Ibid.", "A, 9."], [1, 4, 3, 2])
+    == ["A, 4.", "A, 9.", "A, 5.", "Ibid., 5."]
+  expect reordered(["A, 1:4.", "Ibid., 5.", "A, 2:9."], [1, 3, 2])
+    == ["A, 1:4.", "A, 2:9.", "A, 1:5."]
+}
+
+test "ibid. is spelled out after a note that cites its source among others" {
+  expect reordered(["A, 4.", "Ibid., 5.", "B, 1; A, 4."], [1, 3, 2])
+    == ["A, 4.", "B, 1; A, 4.", "A, 5."]
+}
+
+test "ibid. is spelled out when the note before it is combined away" {
+  expect reordered(["A, 4.", "B, 7.", "A, 4.", "Ibid., 5."], [1, 2, 3, 4])
+    == ["A, 4.", "B, 7.", "A, 5."]
+}
+
+test "two ibids are combined only if they mean the same" {
+  expect reordered(["A, 4.", "Ibid.", "Ibid.", "B, 7.", "Ibid."], [1, 2, 3, 4, 5])
+    == ["A, 4.", "Ibid.", "B, 7.", "Ibid."]
+}
+
+test "every ibid. that leans on the note before is spelled out" {
+  expect reordered(
+    ["A, 4.", "Ibid., 5; B, 7.", "C, 1.", "Ibid., 2; see also ibid., 3."],
+    [4, 2, 1, 3],
+  ) == ["C, 2; see also C, 3.", "A, 5; B, 7.", "A, 4.", "C, 1."]
+}
+
+test "an ibid. with no single source before it is flagged, and not guessed" {
+  expect reordered(["Ibid., 2.", "A, 4; B, 7.", "Ibid., 9.", "Ibid."], [2, 3, 4, 1]) == [
+    "A, 4; B, 7.",
+    "[source unclear: A, 4; B, 7], 9.",
+    "[source unclear: A, 4; B, 7], 9.",
+    "[source unclear: no note before], 2.",
+  ]
+
+  first = renumber("[^1]\n\n[^1]: Ibid.\n")
+  expect first.remarks.any(remark => remark.needs_attention)
+  expect listed(first.text) == ["3: note [^1], now [^1], {notes.Doubt.unclear_source.message}"]
+}
+
+test "an ibid. after a citation in its own note is left, and listed" {
+  file = "[^1][^2]\n\n[^1]: A, 4.\n[^2]: B, 7; but see ibid., 9.\n"
+  expect renumbered(file) == file
+  expect listed(file) == ["4: note [^2], now [^2], {notes.Doubt.inner_ibid.message}"]
+}

@@ -32,6 +32,8 @@ const quotes: List<Pair> = [
   Pair { open: "`", close: "`" },
 ]
 
+const shorthand: List<Text> = ["ib", "id", "idem", "eadem", "op. cit", "loc. cit", "supra", "infra"]
+
 pub fn is_word_byte(byte: u8?) -> Bool { byte is some(b) and (b.is_letter() or b.is_digit()) }
 
 // Returns where the pair that opens at `start` closes. It can't close before a letter, since that's
@@ -66,9 +68,12 @@ fn title_at(mask: [u8], start: Int) -> (Int, u8)? {
   for pair in emphases {
     close = find_close(mask, start, pair) else continue
 
-    // Ibid. is often in italics, and isn't a title.
-    words = mask[start..close].lower_ascii()
-    if words.contains("ibid") or words.ends_with("{pair.open}ib.") { return none }
+    // Shorthand is often in italics, and isn't a title.
+    words = mask[start + pair.open.size..close].lower_ascii()
+    if words.contains("ibid") or shorthand.any(word => words.trim_chars(".") == word.bytes) {
+      return none
+    }
+
     return (close + pair.close.size, mask[close - 1])
   }
 

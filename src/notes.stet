@@ -22,9 +22,10 @@ pub data Note {
 }
 
 // Why the writer has to look at a note.
-pub table Doubt  | message: Str {
-  unclear_source | "has an ibid. with no single source before it: look for \"[source unclear\""
-  inner_ibid     | "has an ibid. after a citation of its own, which is left as it is"
+pub table Doubt   | message: Str {
+  unclear_source  | "has an ibid. with no single source before it: look for \"[source unclear\""
+  inner_ibid      | "has an ibid. after a citation of its own, which is left as it is"
+  cross_reference | "refers to another note in words, which are left as they are"
 }
 
 const placeholder_start = "[source unclear: "
@@ -68,6 +69,33 @@ fn cited_in_full(text: Str) -> Cited {
   Cited { citation, is_single: not text.contains(placeholder_start) }
 }
 
+const other_shorthand: List<Text> = [
+  "id.", "idem", "eadem", "op. cit", "loc. cit", "supra", "infra",
+]
+
+const before_note_number: List<Text> = ["see note ", "see n. ", "see footnote ", "(n ", "(n. "]
+
+// Finds wording that depends on where other notes are, and that this program can't repair.
+fn refers_to_note(mask: [u8]) -> Bool {
+  for at in 0..mask.size {
+    if masks.is_word_byte(mask.get(at - 1)) { continue }
+    rest = mask[at..]
+    if other_shorthand.any(
+      word => rest.starts_with(word) and not masks.is_word_byte(rest.get(word.size))
+    ) {
+      return true
+    }
+
+    if before_note_number.any(
+      words => rest.starts_with(words) and rest.get(words.size) is some('0'..='9')
+    ) {
+      return true
+    }
+  }
+
+  false
+}
+
 fn read(written: Str, previous: Cited) -> Note {
   mask = masks.mask_of(written)
   found = ibids.find_all(written, mask)
@@ -89,6 +117,8 @@ fn read(written: Str, previous: Cited) -> Note {
     :unclear_source
   } else if leaning.size < found.size {
     :inner_ibid
+  } else if refers_to_note(masks.mask_of(spelled).lower_ascii()) {
+    :cross_reference
   } else {
     none
   }

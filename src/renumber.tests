@@ -134,3 +134,17 @@ test "an ibid. after a citation in its own note is left, and listed" {
   expect renumbered(file) == file
   expect listed(file) == ["4: note [^2], now [^2], {notes.Doubt.inner_ibid.message}"]
 }
+
+test "other references to notes are listed, and never combined" {
+  note = each(
+    "*Id.* at 5.",
+    "Smith, op. cit., 5.",
+    "Smith, _supra_ note 3.",
+    "See note 3.",
+    "A (n 3) 5.",
+  )
+  file = "[^1][^2]\n\n[^1]: {note}\n[^2]: {note}\n"
+  expect renumbered(file) == file
+  expect listed(file).first() == "3: note [^1], now [^1], {notes.Doubt.cross_reference.message}"
+  expect listed("[^1]\n\n[^1]: Madrid. Infrared, p. 4 n. 3.\n").is_empty()
+}

@@ -22,18 +22,18 @@ fn Writer.add_notes(edit self, notes: [Text]) {
   }
 }
 
-// Writes the blocks, with all of the notes in the last slot. `relabel` gives each marker's new
-// label.
+// Writes the blocks, with all of the notes in the last slot. `relabel` gives a marker's new
+// label, from its chapter and its old one.
 pub fn Writer.add_section<E>(
   edit self,
   blocks: [Block],
   notes: [Text],
-  relabel: fn(Str) -> Text fails E,
+  relabel: fn(Int, Str) -> Text fails E,
 ) {
   home = blocks.find_last_where(block => block is :slot(_))
   for index, block in blocks {
     match block {
-      :prose(line) => @text.add(line.relabeled(relabel))
+      :prose(line) => @text.add(line.relabeled(label => relabel(line.chapter, label)))
       :slot(blanks) if home == index and not notes.is_empty() => {
         @add_notes(notes)
         @text.add(blanks)

@@ -2,7 +2,7 @@
 fn rewritten(file: Str) -> Text {
   parts = manuscript.read(file)
   var writer = Writer(parts.style)
-  writer.add_section(parts.blocks, ["X", "Y"], label => label.upper_ascii())
+  writer.add_section(parts.blocks, ["X", "Y"], (_, label) => label.upper_ascii())
   writer.finish()
 }
 

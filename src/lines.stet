@@ -2,12 +2,16 @@
 import ./markers { Piece }
 
 // `text` includes the line's ending, and `number` counts from 1.
-pub data Line { number: Int, text: Str, is_code: Bool = false }
+pub data Line { number: Int, text: Str, is_code: Bool = false, chapter: Int = 0 }
 
 pub fn Line.is_blank(self) -> Bool { not @is_code and @text.is_blank() }
 
 pub fn Line.pieces(self) -> List<Piece> {
   if @is_code { [:words(@text)] } else { markers.split(@text) }
+}
+
+pub fn Line.labels(self) -> List<Str> {
+  @pieces().filter_map(piece => if piece is :marker(label) { label } else { none })
 }
 
 // Returns the line with each marker's label replaced by what `relabel` gives for it.

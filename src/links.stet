@@ -1,20 +1,63 @@
 // Works out which note a marker leads to.
-import ./manuscript { Note }
+import ./manuscript { Manuscript, Note }
 
 // A marker that could lead to either of two notes. To pick one might credit the wrong source.
 pub data Ambiguous { label: Text, first_line: Int, second_line: Int }
 
-pub type Links { notes: [Note], by_label: Map<Text, List<Size>> }
-
-pub fn Links.new(notes: [Note]) -> Links {
-  var by_label = Map<Text, List<Size>>()
-  for index, note in notes { by_label.get_or_insert(note.label, []).push(index) }
-  Links { notes, by_label }
+pub type Links {
+  notes: [Note],
+  in_chapter: Map<(Int, Text), List<Size>>,
+  // The notes that a marker in another chapter may lead to.
+  in_book: Map<Text, List<Size>>,
 }
 
-// Returns the position of the note with this label.
-pub fn Links.find(self, label: Str) -> Size? {
-  candidates = try @by_label.get(label)
+// Returns the chapter and the label of each marker.
+fn markers_by_chapter(parts: Manuscript) -> Set<(Int, Text)> {
+  var found = Set<(Int, Text)>()
+  for block in parts.blocks {
+    :prose(line) = block else continue
+    for label in line.labels() { found.add((line.chapter, label)) }
+  }
+
+  for note in parts.notes {
+    for line in note.lines {
+      for label in line.labels() { found.add((line.chapter, label)) }
+    }
+  }
+
+  found
+}
+
+pub fn Links.new(parts: Manuscript) -> Links {
+  var in_chapter = Map<(Int, Text), List<Size>>(), in_book = Map<Text, List<Size>>()
+  var labels = Set<Text>()
+  for index, note in parts.notes {
+    in_chapter.get_or_insert((note.chapter(), note.label), []).push(index)
+    labels.add(note.label)
+  }
+
+  // If labels start again in each chapter, then one chapter's [^3] isn't the note that another
+  // chapter has lost.
+  restarts = labels.size < in_chapter.size
+  spoken_for = if restarts { markers_by_chapter(parts) } else { Set<(Int, Text)>() }
+  for index, note in parts.notes {
+    if not spoken_for.has((note.chapter(), note.label)) {
+      in_book.get_or_insert(note.label, []).push(index)
+    }
+  }
+
+  Links { notes: parts.notes, in_chapter, in_book }
+}
+
+// A note in the marker's own chapter comes first.
+fn Links.candidates(self, chapter: Int, label: Str) -> [Size] {
+  if @in_chapter.get((chapter, label)) is some(own) { return own }
+  if @in_book.get(label) is some(others) { others } else { [] }
+}
+
+// Returns the position of a marker's note.
+pub fn Links.find(self, chapter: Int, label: Str) -> Size? {
+  candidates = @candidates(chapter, label)
   if candidates is [first, second, ..] {
     fail Ambiguous {
       label,
@@ -40,7 +83,7 @@ pub fn Links.linked_text(self, note: Note, on_missing: fn(Int, Str)) -> Text {
     for piece in line.pieces() {
       match piece {
         :words(words) => text.add(words)
-        :marker(label) => if @find(label) is some(target) {
+        :marker(label) => if @find(line.chapter, label) is some(target) {
           text.add("\0{target}\0")
         } else {
           on_missing(line.number, label)

@@ -1,4 +1,5 @@
 // Takes a file apart into its prose and its notes.
+import ./chapters { Level, heading_level }
 import ./lines { Line }
 import ./markers
 
@@ -6,6 +7,8 @@ import ./markers
 pub data Note { label: Str, indent: Str, lines: List<Line> }
 
 pub fn Note.line_number(self) -> Int { @lines[0].number }
+
+pub fn Note.chapter(self) -> Int { @lines[0].chapter }
 
 // A run of notes leaves a slot in the prose, which holds the blank lines that came after the run.
 pub type Block = prose(Line) | slot(Text)
@@ -29,17 +32,10 @@ fn begin_note(line: Line) -> Note? {
   label = try markers.label_at_start(text)
   rest = try text[label.size + "[^]".size..].strip_prefix(":")
   indent = line.text[..line.text.size - text.size]
-  Note { label, indent, lines: [Line { number: line.number, text: rest }] }
+  Note { label, indent, lines: [Line { ..line, text: rest }] }
 }
 
 fn is_indented(line: Line) -> Bool { line.text.starts_with("    ") or line.text.starts_with("\t") }
-
-// Returns the number of #s that make this line a heading.
-fn heading_level(line: Line) -> Int? {
-  level = line.text.bytes.skip(0, "#")
-  is_heading = not line.is_code and level > 0 and line.text.get(level) is some(' ' | '\t')
-  if is_heading { level } else { none }
-}
 
 // A line such as "---" or "* * *".
 fn is_divider(line: Line) -> Bool {
@@ -49,7 +45,7 @@ fn is_divider(line: Line) -> Bool {
 
 // As in Markdown, a note runs to the end of its paragraph, and takes in the indented ones after it.
 fn continues_note(previous: Line, line: Line) -> Bool {
-  if begin_note(line) is not none { return false }
+  if begin_note(line) is not none or line.chapter != previous.chapter { return false }
   if is_indented(line) or (line.is_code and previous.is_code) { return true }
   not (previous.is_blank() or line.is_code or heading_level(line) is not none or is_divider(line))
 }
@@ -68,8 +64,9 @@ fn end_of_note(all: [Line], start: Int) -> Int {
   }
 }
 
-pub fn read(file: Str) -> Manuscript {
-  all = lines.split(file.trim_prefix(byte_order_mark))
+pub fn read(file: Str, chapter_level: Level = 1) -> Manuscript {
+  var all = lines.split(file.trim_prefix(byte_order_mark))
+  chapters.mark(edit all, chapter_level)
   var style = Style {
     newline: if file.cut('\n').0.ends_with("\r") { "\r\n" } else { "\n" },
     has_byte_order_mark: file.starts_with(byte_order_mark),

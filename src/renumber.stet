@@ -20,7 +20,7 @@ fn missing_note(line: Int, label: Str) -> Remark {
 }
 
 fn Draft.new(parts: Manuscript, edit remarks: List<Remark>) -> Draft {
-  targets = Links(parts.notes)
+  targets = Links(parts)
   var texts = List<Text>()
   for note in parts.notes {
     texts.push(targets.linked_text(note, (line, label) => remarks.push(missing_note(line, label))))
@@ -49,9 +49,8 @@ fn Draft.used_notes(self, blocks: [Block], edit remarks: List<Remark>) -> Set<Si
   var used = Set<Size>()
   for block in blocks {
     :prose(line) = block else continue
-    for piece in line.pieces() {
-      :marker(label) = piece else continue
-      if @links.find(label) is some(note) {
+    for label in line.labels() {
+      if @links.find(line.chapter, label) is some(note) {
         used.add(note)
       } else {
         remarks.push(missing_note(line.number, label))
@@ -121,8 +120,12 @@ fn Draft.write_section(
     }
   }
 
-  writer.add_section(blocks, printed, label => {
-    if @links.find(label) is some(note) { "{numbers[note]}" } else { links.missing_label(label) }
+  writer.add_section(blocks, printed, (chapter, label) => {
+    if @links.find(chapter, label) is some(note) {
+      "{numbers[note]}"
+    } else {
+      links.missing_label(label)
+    }
   })
 }
 

@@ -148,3 +148,19 @@ test "other references to notes are listed, and never combined" {
   expect listed(file).first() == "3: note [^1], now [^1], {notes.Doubt.cross_reference.message}"
   expect listed("[^1]\n\n[^1]: Madrid. Infrared, p. 4 n. 3.\n").is_empty()
 }
+
+test "labels may start again in each chapter" {
+  expect renumbered("# A\n[^1]\n\n[^1]: a\n\n# B\n[^1][^x]\n\n[^1]: b\n\n# Notes\n[^x]: x\n")
+    == "# A\n[^1]\n\n# B\n[^2][^3]\n\n# Notes\n[^1]: a\n[^2]: b\n[^3]: x\n"
+}
+
+test "a chapter that has lost a note doesn't borrow another chapter's" {
+  expect listed("# A\n[^1][^2]\n\n[^1]: a\n[^2]: b\n# B\n[^1][^2]\n\n[^1]: c\n")
+    == ["7: marker [^2] has no note, and is now [^missing-2]"]
+  expect renumber("# A\n[^1]\n# B\n[^1]: a\n# C\n[^1]: b\n") fails links.Ambiguous { .. }
+}
+
+test "notes with the same words aren't combined if their markers lead to different notes" {
+  file = "# A\n[^1]\n\n[^1]: [^2]\n[^2]: a\n# B\n[^1]\n\n[^1]: [^2]\n[^2]: b\n"
+  expect renumbered(file).ends_with("[^1]: [^3]\n[^2]: [^4]\n[^3]: a\n[^4]: b\n")
+}

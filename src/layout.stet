@@ -22,8 +22,8 @@ fn Writer.add_notes(edit self, notes: [Text]) {
   }
 }
 
-// Writes the blocks, with all of the notes in the last slot. `relabel` gives a marker's new
-// label, from its chapter and its old one.
+// Writes the blocks, with all of the notes in the last slot, or else after the last paragraph.
+// `relabel` gives a marker's new label, from its chapter and its old one.
 pub fn Writer.add_section<E>(
   edit self,
   blocks: [Block],
@@ -31,6 +31,7 @@ pub fn Writer.add_section<E>(
   relabel: fn(Int, Str) -> Text fails E,
 ) {
   home = blocks.find_last_where(block => block is :slot(_))
+  last_text = blocks.find_last_where(block => block is :prose(line) and not line.is_blank())
   for index, block in blocks {
     match block {
       :prose(line) => @text.add(line.relabeled(label => relabel(line.chapter, label)))
@@ -42,6 +43,12 @@ pub fn Writer.add_section<E>(
       :slot(blanks) => if not @is_between_paragraphs() {
         @text.add(if blanks.is_empty() { @style.newline } else { blanks[..] })
       }
+    }
+
+    if home is none and last_text == index and not notes.is_empty() {
+      @end_line()
+      @text.add(@style.newline)
+      @add_notes(notes)
     }
   }
 }

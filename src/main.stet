@@ -3,13 +3,16 @@ import cli
 import io
 import printf
 import system
-import ./renumber { Remark }
+import ./chapters
+import ./renumber { Remark, Settings }
 
 // Puts the footnotes of a text file back in reading order.
 // A marker looks like [^3a], and its note is a line that begins with [^3a]:
 data Options {
   file: cli.FileOrDash?,  // the text to read, or else standard input
-  output: cli.File?,      // write to this file, which may be FILE itself, instead of printing
+  output: cli.File?,  // write to this file, which may be FILE itself, instead of printing
+  per_chapter: Bool,  // start again from 1 in each chapter, and put its notes with it
+  chapter_level: chapters.Level = 1,  // headings with up to N #s begin chapters
 }
 
 Options is cli.Cli { file as "FILE", output as "-o --output OUT" }
@@ -43,7 +46,8 @@ fn print_remarks(name: Str, remarks: [Remark]) {
 fn run(options: Options) -> Exit {
   name: Text = options.file?.file()?.text() else "stdin"
   input = read_input(options.file, name)
-  outcome = renumber.renumber(input) catch e {
+  settings = Settings { per_chapter: options.per_chapter, chapter_level: options.chapter_level }
+  outcome = renumber.renumber(input, settings) catch e {
     notes = "the note on line {e.first_line} or the one on line {e.second_line}"
     fail Failure { exit: :refused, message: "{name}: marker [^{e.label}] could lead to {notes}" }
   }

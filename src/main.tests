@@ -66,3 +66,15 @@ test "two commands at once act as if one ran after the other" (
 ) with scenarios {
   with_tool(() => check_concurrent(first.arguments, second.arguments))
 }
+
+test "numbers restart at headings of the chosen level" with scenarios {
+  book = "## A\n[^1]\n\n## B\n[^2]\n\n[^1]: a\n[^2]: b\n"
+  with_tool(() => {
+    expect run_command("--per-chapter --chapter-level 2", input: book)
+      == CommandResult { stdout: "## A\n[^1]\n\n[^1]: a\n\n## B\n[^1]\n\n[^1]: b\n" }
+    hint =
+      "stdin:1: the markers are all in one chapter: if they shouldn't be, try --chapter-level\n"
+    expect run_command("--per-chapter", input: book) == CommandResult { stdout: book, stderr: hint }
+    expect run_command("--chapter-level 7", input: book).exit_code == 2
+  })
+}

@@ -23,6 +23,20 @@ pub data Style {
 
 pub data Manuscript { blocks: List<Block>, notes: List<Note>, style: Style }
 
+// Returns each chapter's blocks, from chapter 0, which may be empty.
+pub fn Manuscript.chapters(self) -> List<[Block]> {
+  var found = List<[Block]>(), start = 0
+  for index, block in @blocks {
+    if block is :prose(line) and line.chapter > found.size {
+      found.push(@blocks[start..index])
+      start = index
+    }
+  }
+
+  found.push(@blocks[start..])
+  found
+}
+
 pub const byte_order_mark = "\u{feff}"
 
 // Returns the note that begins on this line, with just that line in it.

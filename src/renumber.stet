@@ -1,10 +1,13 @@
 // The whole job, from the text of a file to its new text and what the writer should be told.
+import ./chapters
 import ./citations
 import ./layout { Writer }
 import ./links { Links }
 import ./manuscript { Block, Manuscript }
 import ./notes { Note }
 import ./numbering
+
+pub data Settings { per_chapter: Bool = false, chapter_level: chapters.Level = 1 }
 
 // `line` is a line of the input.
 pub data Remark { line: Int, message: Text, needs_attention: Bool = true }
@@ -129,18 +132,32 @@ fn Draft.write_section(
   })
 }
 
-pub fn renumber(file: Str) -> Outcome {
+pub fn renumber(file: Str, settings: Settings = Settings {}) -> Outcome {
   require not file.has(0)
 
-  parts = manuscript.read(file)
-  var remarks = List<Remark>(), writer = Writer(parts.style), unused = Set<Size>()
+  parts = manuscript.read(file, settings.chapter_level)
+  var remarks = List<Remark>(), writer = Writer(parts.style)
   draft = Draft(parts, edit remarks)
-  used = draft.used_notes(parts.blocks, edit remarks)
-  for index in 0..parts.notes.size {
-    if not used.has(index) { unused.add(index) }
+
+  // Each section is numbered from 1, and has its own list of notes.
+  sections: List<[Block]> = if settings.per_chapter { parts.chapters() } else { [parts.blocks[..]] }
+  used = sections.map(blocks => draft.used_notes(blocks, edit remarks))
+  used_anywhere = Set.of(used.flat_map(section => section.keys()))
+  var unused = List.filled(sections.size, Set<Size>())
+  for index, note in parts.notes {
+    section = if settings.per_chapter { note.chapter() } else { 0 }
+    if not used_anywhere.has(index) { unused[section].add(index) }
   }
 
-  draft.write_section(edit writer, parts.blocks, used, unused, edit remarks)
+  for section, blocks in sections {
+    draft.write_section(edit writer, blocks, used[section], unused[section], edit remarks)
+  }
+
+  if settings.per_chapter and used.count(section => not section.is_empty()) == 1 {
+    message = "the markers are all in one chapter: if they shouldn't be, try --chapter-level"
+    remarks.push(Remark { line: 1, message, needs_attention: false })
+  }
+
   remarks.sort_by(remark => remark.line)
   Outcome { text: writer.finish(), remarks }
 }

@@ -164,3 +164,21 @@ test "notes with the same words aren't combined if their markers lead to differe
   file = "# A\n[^1]\n\n[^1]: [^2]\n[^2]: a\n# B\n[^1]\n\n[^1]: [^2]\n[^2]: b\n"
   expect renumbered(file).ends_with("[^1]: [^3]\n[^2]: [^4]\n[^3]: a\n[^4]: b\n")
 }
+
+fn by_chapter(file: Str) -> Text { renumber(file, Settings { per_chapter: true }).text }
+
+test "each chapter starts from 1, and is followed by its notes" {
+  expect by_chapter(
+    "Intro[^c]\n\nChapter 1\nA[^b][^a]\n\n# Notes\n\n[^a]: a\n[^b]: b\n[^c]: c\n[^d]: d\n"
+  ) == "Intro[^1]\n\n[^1]: c\n\nChapter 1\nA[^1][^2]\n\n[^1]: b\n[^2]: a\n\n# Notes\n\n[^1]: d\n"
+}
+
+test "a note that two chapters use is given to each" {
+  expect by_chapter("# A\n[^1]\n\n[^1]: a\n\n# B\n[^1]")
+    == "# A\n[^1]\n\n[^1]: a\n\n# B\n[^1]\n\n[^1]: a"
+}
+
+test "ibid. is spelled out at the start of a chapter" {
+  expect by_chapter("# A\n[^1]\n# B\n[^2][^3]\n\n[^1]: A, 4.\n[^2]: Ibid., 5.\n[^3]: Ibid., 6.\n")
+    == "# A\n[^1]\n\n[^1]: A, 4.\n# B\n[^1][^2]\n\n[^1]: A, 5.\n[^2]: Ibid., 6.\n"
+}

@@ -49,8 +49,8 @@ pub fn Links.new(parts: Manuscript) -> Links {
   Links { notes: parts.notes, in_chapter, in_book }
 }
 
-// A note in the marker's own chapter comes first.
-fn Links.candidates(self, chapter: Int, label: Str) -> [Size] {
+// Returns the notes that a marker could lead to. Those in its own chapter come first.
+pub fn Links.candidates(self, chapter: Int, label: Str) -> [Size] {
   if @in_chapter.get((chapter, label)) is some(own) { return own }
   if @in_book.get(label) is some(others) { others } else { [] }
 }

@@ -47,17 +47,28 @@ fn Draft.with_linked_notes(self, take found: Set<Size>) -> Set<Size> {
   found
 }
 
+// Returns the note that a marker in the prose leads to. There are several if a note was pasted
+// twice, label and all, and those are sure to be combined.
+fn Draft.follow(self, chapter: Int, label: Str) -> List<Size> {
+  candidates = @links.candidates(chapter, label)
+  are_copies = candidates.all(index => {
+    note = @notes[index]
+    note.may_combine and note.lean is none and note.meaning == @notes[candidates[0]].meaning
+  })
+
+  if are_copies { return candidates }
+  if @links.find(chapter, label) is some(note) { [note] } else { [] }
+}
+
 // Returns the notes that a reader of these blocks can get to, in order of first appearance.
 fn Draft.used_notes(self, blocks: [Block], edit remarks: List<Remark>) -> Set<Size> {
   var used = Set<Size>()
   for block in blocks {
     :prose(line) = block else continue
     for label in line.labels() {
-      if @links.find(line.chapter, label) is some(note) {
-        used.add(note)
-      } else {
-        remarks.push(missing_note(line.number, label))
-      }
+      found = @follow(line.chapter, label)
+      if found.is_empty() { remarks.push(missing_note(line.number, label)) }
+      used.extend(found)
     }
   }
 
@@ -124,7 +135,7 @@ fn Draft.write_section(
   }
 
   writer.add_section(blocks, printed, (chapter, label) => {
-    if @links.find(chapter, label) is some(note) {
+    if @follow(chapter, label).first() is some(note) {
       "{numbers[note]}"
     } else {
       links.missing_label(label)

@@ -182,3 +182,10 @@ test "ibid. is spelled out at the start of a chapter" {
   expect by_chapter("# A\n[^1]\n# B\n[^2][^3]\n\n[^1]: A, 4.\n[^2]: Ibid., 5.\n[^3]: Ibid., 6.\n")
     == "# A\n[^1]\n\n[^1]: A, 4.\n# B\n[^1][^2]\n\n[^1]: A, 5.\n[^2]: Ibid., 6.\n"
 }
+
+test "a note that was pasted twice, label and all, is combined" {
+  expect renumbered("[^7]\n\n[^7]: A, 4.\n[^7]: A, 4.\n") == "[^1]\n\n[^1]: A, 4.\n"
+  expect renumber("[^7]\n\n[^1]: A.\n[^7]: Ibid.\n[^2]: B.\n[^7]: Ibid.\n") fails links.Ambiguous {
+    ..,
+  }
+}

@@ -109,8 +109,11 @@ fn read(written: Str, previous: Cited) -> Note {
     cited_in_full(written)
   } else if found.size == 1 and lean is some(only) and cites_only(only.ibid, mask) {
     only.meant
-  } else {
+  } else if previous.is_single {
     unclear(spelled)
+  } else {
+    // Placeholders that quoted placeholders could double in size with every note.
+    unclear(spell_out(written, leaning, Citation { source: "…" }))
   }
 
   doubt: Doubt? = if spelled.contains(placeholder_start) {

@@ -189,3 +189,8 @@ test "a note that was pasted twice, label and all, is combined" {
     ..,
   }
 }
+
+test "placeholders don't grow along a chain of unclear notes" {
+  new_notes = reordered(List<Text>.filled(60, "Ibid., 1; ibid., 2."), [60])
+  expect new_notes[0] == "[source unclear: …, 1; …, 2], 1; [source unclear: …, 1; …, 2], 2."
+}

@@ -96,7 +96,16 @@ fn refers_to_note(mask: [u8]) -> Bool {
   false
 }
 
+// The note's ibid., if it has one, means what it would after a note that cites `previous`.
+spec fn leans_on(note: Note, previous: Cited) -> Bool {
+  lean = note.lean else return true
+  lean.meant.is_single == previous.is_single
+    and lean.meant.citation == lean.ibid.read_after(previous.citation)
+}
+
 fn read(written: Str, previous: Cited) -> Note {
+  claim result.written == written and leans_on(result, previous)
+
   mask = masks.mask_of(written)
   found = ibids.find_all(written, mask)
   leaning = found[..count_leaning(mask, found)]
@@ -132,8 +141,18 @@ fn read(written: Str, previous: Cited) -> Note {
 }
 
 pub fn read_all(texts: [Text]) -> List<Note> {
+  claim result.size == texts.size and every at, note in result { note.written == texts[at] }
+
+  // Each ibid. is resolved from the note before it, and one in the first note has no source.
+  claim every at in 1..result.size { leans_on(result[at], result[at - 1].cited) }
+  claim if result.first()?.lean is some(lean) { not lean.meant.is_single }
+
   var notes = List<Note>()
-  for text in texts {
+  for index, text in texts {
+    invariant notes.size == index and every at, note in notes { note.written == texts[at] }
+    invariant every at in 1..notes.size { leans_on(notes[at], notes[at - 1].cited) }
+    invariant if notes.first()?.lean is some(lean) { not lean.meant.is_single }
+
     previous = notes.last()?.cited else unclear("no note before")
     notes.push(read(text, previous))
   }

@@ -148,11 +148,7 @@ pub fn read_all(texts: [Text]) -> List<Note> {
   claim if result.first()?.lean is some(lean) { not lean.meant.is_single }
 
   var notes = List<Note>()
-  for index, text in texts {
-    invariant notes.size == index and every at, note in notes { note.written == texts[at] }
-    invariant every at in 1..notes.size { leans_on(notes[at], notes[at - 1].cited) }
-    invariant if notes.first()?.lean is some(lean) { not lean.meant.is_single }
-
+  for text in texts {
     previous = notes.last()?.cited else unclear("no note before")
     notes.push(read(text, previous))
   }

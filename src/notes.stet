@@ -21,10 +21,19 @@ pub data Note {
   may_combine: Bool,
 }
 
+// In "Smith 45" or "Apollo 13", the number is kept as part of the source, but it may be a page.
+pub fn Lean.may_have_two_pages(self) -> Bool {
+  source = @meant.citation.source.bytes
+  not @ibid.page.is_empty()
+    and source.last() is some('0'..='9')
+    and not places.is_year_at(source, source.size - 4)
+}
+
 // Why the writer has to look at a note.
 pub table Doubt   | message: Str {
   unclear_source  | "has an ibid. with no single source before it: look for \"[source unclear\""
   inner_ibid      | "has an ibid. after a citation of its own, which is left as it is"
+  quoted_ibid     | "has an ibid. inside quotes, which is left as it is"
   cross_reference | "refers to another note in words, which are left as they are"
 }
 
@@ -59,6 +68,8 @@ fn spell_out(written: Str, leaning: [Ibid], previous: Citation) -> Text {
 
   text + written[done..]
 }
+
+fn count_ibids(text: [u8]) -> Int { text.lower_ascii().split_bytes("ibid.").size - 1 }
 
 fn cites_only(ibid: Ibid, mask: [u8]) -> Bool {
   not citations.lead_cites(mask[..ibid.start]) and not citations.remarks_cite(mask[ibid.end..])
@@ -129,6 +140,8 @@ fn read(written: Str, previous: Cited) -> Note {
     :unclear_source
   } else if leaning.size < found.size {
     :inner_ibid
+  } else if count_ibids(written) > count_ibids(mask) {
+    :quoted_ibid
   } else if refers_to_note(masks.mask_of(spelled).lower_ascii()) {
     :cross_reference
   } else {

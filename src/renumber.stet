@@ -88,9 +88,11 @@ fn Draft.print_note(
   line = original.line_number()
   name = "note [^{original.label}], now [^{numbers[index]}],"
   text = links.with_markers(if keeps_ibid { note.written } else { note.spelled }, numbers)
-  if note.lean is not none and not keeps_ibid {
-    message = "{name} is spelled out: {citations.one_line(text)}"
-    remarks.push(Remark { line, message, needs_attention: false })
+  if note.lean is some(lean) and not keeps_ibid {
+    needs_attention = lean.may_have_two_pages()
+    advice = if needs_attention { ", but check its page" } else { "" }
+    message = "{name} is spelled out{advice}: {citations.one_line(text)}"
+    remarks.push(Remark { line, message, needs_attention })
   }
 
   if note.doubt is some(doubt) {

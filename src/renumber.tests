@@ -194,3 +194,17 @@ test "placeholders don't grow along a chain of unclear notes" {
   new_notes = reordered(List<Text>.filled(60, "Ibid., 1; ibid., 2."), [60])
   expect new_notes[0] == "[source unclear: …, 1; …, 2], 1; [source unclear: …, 1; …, 2], 2."
 }
+
+test "an ibid. that quotes hide is listed" {
+  expect listed("[^1]\n\n[^1]: In the '90s (ibid.) the workers' pay fell.\n")
+    == ["3: note [^1], now [^1], {notes.Doubt.quoted_ibid.message}"]
+}
+
+test "a source that may end in a page is listed when another page is added to it" {
+  file =
+    "[^2][^1][^4][^3]\n\n[^1]: Smith 45.\n[^2]: Ibid., 46.\n[^3]: Jones 1990.\n[^4]: Ibid., 7.\n"
+  expect listed(file) == [
+    "4: note [^2], now [^1], is spelled out, but check its page: Smith 45, 46.",
+    "6: note [^4], now [^3], is spelled out: Jones 1990, 7.",
+  ]
+}

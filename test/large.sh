@@ -1,0 +1,26 @@
+#!/bin/sh
+# Runs the built program, $PROGRAM, on a book of 100,000 notes whose markers are in reverse order.
+set -eu
+
+count=100000
+
+# Every second note is an ibid., and each is parted from its source.
+awk -v count=$count 'BEGIN {
+  for (n = count; n >= 1; n--) printf "A sentence.[^%d]\n\n", n
+  for (n = 1; n <= count; n += 2) {
+    printf "[^%d]: Author%d, *A Title* (London, 1990), p. 4.\n", n, n
+    printf "[^%d]: Ibid., p. 5.\n", n + 1
+  }
+}' > book
+
+awk -v count=$count 'BEGIN {
+  for (n = 1; n <= count; n++) printf "A sentence.[^%d]\n\n", n
+  for (n = 1; n <= count; n += 2) {
+    printf "[^%d]: Author%d, *A Title* (London, 1990), p. 5.\n", n, count - n
+    printf "[^%d]: Author%d, *A Title* (London, 1990), p. 4.\n", n + 1, count - n
+  }
+}' > expected
+
+"$PROGRAM" book > out 2> remarks
+cmp expected out
+test "$(grep -c 'is spelled out' remarks)" = $((count / 2))

@@ -19,3 +19,44 @@
 4. No note is lost: unused notes are kept, and only identical notes are combined.
 5. Every unused note, and every marker without a note, is listed.
 6. My prose isn't changed, and a failed run doesn't damage my file.
+
+## Other rules
+The file
+- It has to be UTF-8. Its line endings, byte-order mark and final newline are kept.
+- A note runs to the end of its paragraph, and takes in the indented paragraphs after it.
+- A marker doesn't count in backticks, in a fenced block that's closed, or after a backslash.
+- The notes are gathered where the last of them stood. They have blank lines between them if any
+  two had before.
+
+Markers
+- Labels are compared exactly, so `[^3a]` isn't `[^3A]`.
+- A marker without a note takes no number. `[^9]` becomes `[^missing-9]`, so that it can't pick up
+  the new note 9. A label that isn't a number is left as it is.
+- A marker's note is looked for in its own chapter, and then in the others. If labels start again
+  in each chapter, it can't be a note that its own chapter uses.
+- If a marker could lead to two different notes, the file is refused and nothing is written.
+- Markers inside notes are renumbered too, and count as appearing after those in the prose.
+
+Notes
+- Unused notes take the numbers after the used ones, in their old order.
+- Notes are identical if they have the same words, however they're wrapped. Two ibids are identical
+  if they read the same when spelled out.
+- Notes that are unused, are empty, or have an ibid. or a reference in doubt are set aside, and
+  never combined.
+
+Ibid.
+- "Ibid.", "ibidem" and "ib." count in any case, in italics, and anywhere in a note.
+- It's also spelled out after the right source, if it would pick up another page or volume there.
+- Sources are the same only if their words are, so a short title isn't matched to a full one.
+- A bare number from 1000 to 2099 is a year and part of the source. Write "p. 1503" for a page.
+- A bare number is a page only if it's set off, as in "Smith, 45" or "Smith (1990) 45".
+- A note has several sources if it has a second page reference, a semicolon between citations, or
+  words such as "see also". A note with no page is taken whole as its source.
+- These are left as they are, with a warning: an ibid. in quotes or after a citation in its own
+  note, and id., idem, op. cit., loc. cit., supra, infra and "see note 3".
+
+Chapters
+- A chapter begins at a `#` or underlined heading up to `--chapter-level`, and at any heading or
+  paragraph that reads like "Chapter 3" or "Chapter III. The Storm".
+- With `--per-chapter`, a chapter's notes go where its last one stood, or else at its end. A note
+  that two chapters use is copied to both, and an unused one stays in its chapter.

@@ -38,18 +38,19 @@ single source before it becomes `[source unclear: …]`, for you to settle. NOTE
 
 ## What's proved, and what's tested
 Proved, for the list of notes once the source and page of each have been read:
-- Each ibid. is resolved from the note before it in the old order. It takes that note's source, and
-  its volume and page unless it gives its own.
+- A note's first ibid. is resolved from the note before it in the old order. It takes that note's
+  source, and its volume and page unless it gives its own.
 - An ibid. is kept only if the note now before it cites that same single source, and gives it the
   same volume and page as it had.
 - Every note gets a number, and the numbers run from 1 without gaps, in the order that the notes
   were passed in.
 - Two notes share a number only if they read the same with ibid. spelled out, and neither is set
-  aside from combining. Unless one is set aside, no two that remain are identical.
+  aside from combining. Unless one is set aside, no two that remain read the same, except that an
+  ibid. isn't combined with a full note while it can stay an ibid.
 
 Only tested:
-- Reading a note's source and page, telling one source from several, finding ibid., and the wording
-  when it's spelled out.
+- Reading a note's source and page, telling one source from several, finding ibid., any further
+  ibids in the same note, and the wording when they're spelled out.
 - Finding markers, notes and chapters, putting the notes in order of first appearance, setting
   unused notes aside, the warnings, and writing the file with its prose unchanged.
 - All of it together: a separate reader checks every rule on generated books, before and after, and

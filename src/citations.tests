@@ -45,6 +45,8 @@ test "a note with several sources, or none, has no single source" {
   expect single_source(note) is none
 }
 
+expect Citation { source: "A", volume: "2:", page: "p. 9" }.text() == "A, vol. 2, p. 9"
+
 test "a citation is written as it was read" {
   note = each("A, p. 4", "A, “B,” 4", "A (1990): 4–5", "A, 2:4", "A, vol. 2", "A, II, 4", "A")
   expect single_source(note)?.text() == note

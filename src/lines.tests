@@ -8,5 +8,6 @@ test kinds {
   "a\n```py\nb\n\n```\nc"         => ".cccc."
   "~~~~\r\n~~~\r\n~~~~~\r\na\r\n" => "ccc."
   "a\n~~~\nb\n```\nc\n```\n"      => "...ccc"
+  "```a\n```a\nb"                 => "..."
   "```a``` b\nc\n```\n"           => "..."
 }

@@ -26,6 +26,12 @@ test place_in {
   "Smith, History (OUP 1990) 45."                  => "|45"
   "Smith (1990) 12(3) MLR 45, 47."                 => "|47"
   "Smith, History, 1990."                          => "none"
+  "Smith, History, 2020."                          => "none"
+  "Smith, History, 2100."                          => "|2100"
+  "Smith, § 3.2."                                  => "|§ 3.2"
+  "Smith, 4, 7."                                   => "|4, 7"
+  "Smith, p. 4, 40 people died"                    => "|p. 4"
+  "John Smith, III."                               => "none"
   "Smith, History, 2nd ed."                        => "none"
   "Letter, 3 March 1850"                           => "none"
   "P. L. Travers, Chapter 11 Bankruptcy, c. 1900." => "none"

@@ -64,12 +64,27 @@ test "a note that only an unused note leads to is unused too" {
   expect listed(file).size == 2
 }
 
-// Labels the notes from 1, puts markers in the given order, and returns the new notes.
-fn reordered(old_notes: [Text], markers: [Int]) -> List<Text> {
+// Labels the notes from 1, and puts markers in the given order.
+fn file_of(old_notes: [Text], markers: [Int]) -> Text {
   var file = markers.map(label => "[^{label}]").join("") + "\n\n"
   for index, note in old_notes { file.add("[^{index + 1}]: {note}\n") }
-  text = renumbered(file)
+  file
+}
+
+// Returns the new notes.
+fn reordered(old_notes: [Text], markers: [Int]) -> List<Text> {
+  text = renumbered(file_of(old_notes, markers))
   text.lines()[2..].map(line => "{line.cut(' ').1 else panic("a note has a space")}")
+}
+
+fn warnings(old_notes: [Text], markers: [Int]) -> List<Text> {
+  remarks = renumber(file_of(old_notes, markers)).remarks
+  remarks.filter(remark => remark.needs_attention).map(remark => remark.message)
+}
+
+fn expect_mended(old_notes: [Text], markers: [Int], new_notes: [Text]) {
+  expect reordered(old_notes, markers) == new_notes
+  expect warnings(old_notes, markers) == []
 }
 
 test "ibid. stays while the note before it cites the same source" {
@@ -207,4 +222,56 @@ test "a source that may end in a page is listed when another page is added to it
     "4: note [^2], now [^1], is spelled out, but check its page: Smith 45, 46.",
     "6: note [^4], now [^3], is spelled out: Jones 1990, 7.",
   ]
+}
+
+test "ibid. keeps a volume in small roman numerals" {
+  expect_mended(
+    ["Gibbon, *Decline*, ii. 345.", "Ibid., 350.", "Gibbon, *Decline*, iii. 12."],
+    [1, 3, 2],
+    ["Gibbon, *Decline*, ii. 345.", "Gibbon, *Decline*, iii. 12.", "Gibbon, *Decline*, ii. 350."],
+  )
+}
+
+test "the same page of two volumes isn't combined" {
+  expect_mended(
+    [
+      "Gibbon, *Decline*, ii, p. 345.",
+      "Ibid., p. 350.",
+      "Ibid., iii, p. 12.",
+      "Ibid., p. 350.",
+      "Jones, *Owners*, 9.",
+      "Lee, *Looms*, 2.",
+    ],
+    [1, 5, 2, 6, 4, 3],
+    [
+      "Gibbon, *Decline*, ii, p. 345.",
+      "Jones, *Owners*, 9.",
+      "Gibbon, *Decline*, ii, p. 350.",
+      "Lee, *Looms*, 2.",
+      "Gibbon, *Decline*, iii, p. 350.",
+      "Ibid., iii, p. 12.",
+    ],
+  )
+}
+
+test "a small roman numeral is a page, unless a page follows it" {
+  expect_mended(
+    [
+      "Smith, *Mills*, xii–xiv.",
+      "Ibid., 50.",
+      "Jones, *Owners*, 9.",
+      "Hume, *History*, iv, 20.",
+      "Ibid., 31.",
+      "Lee, *Looms*, 2.",
+    ],
+    [1, 3, 2, 6, 5, 4],
+    [
+      "Smith, *Mills*, xii–xiv.",
+      "Jones, *Owners*, 9.",
+      "Smith, *Mills*, 50.",
+      "Lee, *Looms*, 2.",
+      "Hume, *History*, iv, 31.",
+      "Hume, *History*, iv, 20.",
+    ],
+  )
 }

@@ -36,6 +36,9 @@ Notes are free text, so sources and pages are told apart by the usual convention
 note can be misread. Each one that's spelled out is listed for you to check. An ibid. that had no
 single source before it becomes `[source unclear: …]`, for you to settle. NOTES.md has the details.
 
+A small roman numeral before a page is a volume, as in `ii. 345`. So `xii, 45` is taken as volume
+xii, page 45, though it could be two pages. For two pages, write `pp. xii, 45`.
+
 ## What's proved, and what's tested
 Proved, for the list of notes once the source and page of each have been read:
 - A note's first ibid. is resolved from the note before it in the old order. It takes that note's
@@ -54,4 +57,5 @@ Only tested:
 - Finding markers, notes and chapters, putting the notes in order of first appearance, setting
   unused notes aside, the warnings, and writing the file with its prose unchanged.
 - All of it together: a separate reader checks every rule on generated books, before and after, and
-  that a second run changes nothing. Saving is tested against crashes and power cuts.
+  that a second run changes nothing. Another checks that markers lead to the same place in each
+  style of citation. Saving is tested against crashes and power cuts.

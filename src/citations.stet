@@ -3,8 +3,12 @@
 import ./masks { is_word_byte }
 import ./places
 
-// An empty volume or page is one that wasn't given.
-pub data Citation { source: Text, volume: Text = "", page: Text = "" }
+// An empty volume or page is one that wasn't given. `before_page` is the punctuation between them.
+pub data Citation { source: Text, volume: Text = "", page: Text = "", before_page: Text = ", " }
+
+pub fn Citation.leads_to_same(self, other: Citation) -> Bool {
+  @source == other.source and @volume == other.volume and @page == other.page
+}
 
 // Words that introduce a source. Where one begins another, the longer comes first.
 const signals: List<Text> = [
@@ -35,7 +39,8 @@ pub fn Citation.text(self) -> Text {
   } else if @volume.strip_suffix(":") is some(number) {
     if @page[0].is_digit() { "{number}:{@page}" } else { "vol. {number}, {@page}" }
   } else {
-    "{@volume}, {@page}"
+    // "ii.345" has no space, but "ii. p. 345" needs one.
+    "{@volume}{if @page[0].is_digit() { @before_page } else { "{@before_page.trim_end()} " }}{@page}"
   }
 
   if place.is_empty() { return @source }
@@ -76,10 +81,18 @@ pub fn lead_cites(mask: [u8]) -> Bool {
   has_before_capital(mask, ", ") or has_year_before(mask, ");.")
 }
 
+// Whether they go straight on to another volume, as in "ii. 345; iii. 12".
+fn adds_volume(mask: [u8]) -> Bool {
+  at = mask.skip(0, ascii_set(",; "))
+  start = if mask[at..].starts_with("and ") { at + "and ".size } else { at }
+  places.read_at(mask, start) is some(span) and span.volume_end > start and span.is_complete(mask)
+}
+
 // Whether the words that come after a citation seem to name another source or page.
 pub fn remarks_cite(mask: [u8]) -> Bool {
   joined = mask.trim_start_chars(ascii_set(", "))
   places.find(mask, 0, mask.size) is not none
+    or adds_volume(mask)
     or find_signal(mask) is not none
     or has_before_capital(mask, "; ")
     or has_year_before(mask, ")")
@@ -140,5 +153,6 @@ pub fn single_source(note: Str) -> Citation? {
     source,
     volume: one_line(note[place.start..place.volume_end]),
     page: one_line(note[place.page_start..place.end]),
+    before_page: place.before_page,
   }
 }

@@ -16,6 +16,8 @@ test at_page_9 {
   "Smith (1990: 4)"                              => "Smith (1990), 9"
   "Smith (p. 4)"                                 => "Smith, 9"
   "Smith, Works, vol. 2, p. 4."                  => "Smith, Works, vol. 2, 9"
+  "Smith, Works, ii.\n  4."                      => "Smith, Works, ii. 9"
+  "Smith, Works, ii.4."                          => "Smith, Works, ii.9"
   "Smith, Works, 2:4."                           => "Smith, Works, 2:9"
   "Smith, *War; or, See Here* (1859; 1990), 4."  => "Smith, *War; or, See Here* (1859; 1990), 9"
   "For this view see Smith, 4."                  => "Smith, 9"
@@ -30,6 +32,10 @@ test "a note with several sources, or none, has no single source" {
     "Smith, History; van Dijk, 7.",
     "Smith 1990; Jones 1991.",
     "Smith, 4; Jones.",
+    "Smith, ii. 4; iii. 7.",
+    "Smith, ii, 4, iii, 7.",
+    "Smith, ii. 4 and iii. 7.",
+    "Smith, 2:4; 3:7.",
     "Smith, 4, and Jones, Essays.",
     "Smith, p. 4. Jones, p. 7.",
     "Smith, p. 4. Jones (1991) disagrees.",
@@ -46,6 +52,9 @@ test "a note with several sources, or none, has no single source" {
 }
 
 expect Citation { source: "A", volume: "2:", page: "p. 9" }.text() == "A, vol. 2, p. 9"
+
+expect Citation { source: "A", volume: "ii", page: "p. 9", before_page: "." }.text()
+  == "A, ii. p. 9"
 
 test "a citation is written as it was read" {
   note = each("A, p. 4", "A, “B,” 4", "A (1990): 4–5", "A, 2:4", "A, vol. 2", "A, II, 4", "A")

@@ -5,7 +5,14 @@ import ./places
 
 // "Ibid., p. 5", at `start..end` in its note. The volume and the page are empty unless it gives its
 // own. `suffix` is punctuation in that range that has to stay when it's spelled out.
-pub data Ibid { start: Int, end: Int, volume: Text = "", page: Text = "", suffix: Text = "" }
+pub data Ibid {
+  start: Int,
+  end: Int,
+  volume: Text = "",
+  page: Text = "",
+  before_page: Text = ", ",
+  suffix: Text = "",
+}
 
 // What this ibid. means, if the note before it cites `previous`.
 pub fn Ibid.read_after(self, previous: Citation) -> Citation {
@@ -14,7 +21,10 @@ pub fn Ibid.read_after(self, previous: Citation) -> Citation {
   claim if not @page.is_empty() { result.page == @page }
   claim result.volume == if @volume.is_empty() { previous.volume } else { @volume }
 
-  if not @volume.is_empty() { return Citation { ..previous, volume: @volume, page: @page } }
+  if not @volume.is_empty() {
+    return Citation { ..previous, volume: @volume, page: @page, before_page: @before_page }
+  }
+
   if @page.is_empty() { previous } else { Citation { ..previous, page: @page } }
 }
 
@@ -72,6 +82,7 @@ fn read_at(note: Str, mask: [u8], start: Int, done: Int) -> Ibid? {
   if span is some(place) and (has_comma or place.is_complete(mask)) {
     ibid.volume = one_line(note[place.start..place.volume_end])
     ibid.page = one_line(note[place.page_start..place.end])
+    ibid.before_page = place.before_page
     ibid.end = place.end
     last_word = place.end
     take_closer(mask, edit ibid.end, edit closed)

@@ -15,6 +15,8 @@ test spelled {
   "Ibid.: 1503."                  => "Smith, vol. 2, 1503."
   "Ibid., vol. 3, 5."             => "Smith, vol. 3, 5."
   "Ibid., vol. 3."                => "Smith, vol. 3."
+  "Ibid., iii. 5."                => "Smith, iii. 5."
+  "Ibid., xii."                   => "Smith, vol. 2, xii."
   "Ibid., 3:5."                   => "Smith, 3:5."
   "Ibid., Preface. He lied."      => "Smith, vol. 2, Preface. He lied."
   "Ibid., no. 14."                => "Smith, vol. 2, no. 14."

@@ -72,7 +72,7 @@ fn can_keep_ibid(note: Note, previous: Note) -> Bool {
   lean = note.lean else return false
   lean.meant.is_single
     and previous.cited.is_single
-    and lean.ibid.read_after(previous.cited.citation) == lean.meant.citation
+    and lean.ibid.read_after(previous.cited.citation).leads_to_same(lean.meant.citation)
 }
 
 // An ibid. that has to be spelled out is identical both to what it was and to what it becomes.

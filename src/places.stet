@@ -2,8 +2,8 @@
 import ./masks { is_word_byte }
 
 // The volume is at `start..volume_end` and the page at `page_start..end`. One of them may be empty.
-// A chapter, a figure or a section counts as a page.
-pub data Span { start: Int, volume_end: Int, page_start: Int, end: Int }
+// A chapter, a figure or a section counts as a page. `before_page` is what to write between them.
+pub data Span { start: Int, volume_end: Int, page_start: Int, end: Int, before_page: Text = ", " }
 
 const volume_labels: List<Text> = ["vol.", "vol ", "vols.", "volume ", "bk.", "book "]
 const page_labels: List<Text> = ["pp.", "pp ", "p.", "p ", "pg."]
@@ -101,9 +101,56 @@ fn pages_end(mask: [u8], at: Int) -> Int? {
       else labeled_end(mask, next, other_labels)
       else labeled_end(mask, next, note_labels)
     if labeled is none and is_year_at(mask, next) { return end }
+
+    // In "ii. 345, iii. 12", iii is another volume. As a page it would have come before 345.
+    if is_digit_at(mask, reached - 1) and small_volume_at(mask, next) is not none { return end }
     reached = labeled else range_end(mask, next) else return end
     if labeled is not none or is_plural or can_end_page(mask, reached) { end = reached }
   }
+}
+
+// Labels that look like roman numerals: a line, a chapter or circa, and a clause.
+const roman_labels: List<Text> = ["l.", "c.", "cc.", "cl."]
+
+const after_page: List<Text> = ["and", "at", "et", "etc", "f", "for", "in", "on", "passim", "where"]
+
+// Tells "xii. 40 people died" from "ii. 345 for the rest".
+fn is_counting(mask: [u8], number_end: Int) -> Bool {
+  at = mask.skip(number_end, " ")
+  word = mask[at..mask.skip(at, word_bytes)]
+  mask.get(at) == '%'
+    or (mask.get(at) == ',' and mask[at + 1..].starts_with("000"))
+    or (not word.is_empty() and not after_page.any(known => known.bytes == word))
+}
+
+// Returns where a volume in small roman numerals ends, and where what may be its page begins.
+fn small_volume_at(mask: [u8], start: Int) -> (Int, Int)? {
+  label = volume_labels.first_where(label => mask[start..].starts_with_no_case_ascii(label))
+  end = try roman_end(mask, mask.skip(start + (label?.size else 0), " "), "ivxlc")
+  if roman_labels.any(word => mask[start..].starts_with(word)) { return none }
+
+  page = mask.skip(end, ascii_set(".,: "))
+  has_period = mask.get(end) == '.'
+  is_page = match mask.get(page) {
+    some('0'..='9') => has_period or not is_year_at(mask, page)
+    some('A'..='Z') => false  // It begins a sentence, as in "xii. Table 3 has more".
+    else => labeled_end(mask, page, page_labels) is not none
+      or labeled_end(mask, page, other_labels) is not none
+      or (has_period and roman_end(mask, page, "ivxl") is not none)
+  }
+
+  if is_page { (end, page) } else { none }
+}
+
+// Such as "ii. 345", "ii, 345" or "ii, p. 345", whose punctuation is kept.
+fn read_small_volume(mask: [u8], start: Int) -> Span? {
+  (volume_end, page_start) = try small_volume_at(mask, start)
+  end = try pages_end(mask, page_start)
+  if is_digit_at(mask, page_start) and is_counting(mask, end) { return none }
+
+  marks = mask[volume_end..page_start].utf8_lossy()
+  before_page: Text = if marks.ends_with(" ") { "{marks.trim()} " } else { marks }
+  Span { start, volume_end, page_start, end, before_page }
 }
 
 // Reads a volume, a page or both, starting exactly at `start`.
@@ -113,6 +160,8 @@ pub fn read_at(mask: [u8], start: Int) -> Span? {
     end = try pages_end(mask, colon + 1)
     return Span { start, volume_end: colon + 1, page_start: colon + 1, end }
   }
+
+  if read_small_volume(mask, start) is some(span) { return span }
 
   labeled = labeled_end(mask, start, volume_labels)
   if (labeled else roman_end(mask, start, "IVXL")) is some(volume_end) {
@@ -128,9 +177,12 @@ pub fn read_at(mask: [u8], start: Int) -> Span? {
   Span { start, volume_end: start, page_start: start, end: try pages_end(mask, start) }
 }
 
-// Whether its label, or what comes after it, shows that this is a place in a source.
+// Whether its label, its volume's period or what comes after it shows that this is a place in a
+// source.
 pub fn Span.is_complete(self, mask: [u8]) -> Bool {
-  labeled_end(mask, @page_start, page_labels) is not none or can_end_page(mask, @end)
+  labeled_end(mask, @page_start, page_labels) is not none
+    or @before_page.starts_with(".")
+    or can_end_page(mask, @end)
 }
 
 // Anywhere will do for "p. 4". Anything else has to be set off from the source.

@@ -19,6 +19,25 @@ test place_in {
   "Smith, Works, vol. 2, p. 45."                   => "vol. 2|p. 45"
   "Smith, Works, 2:45."                            => "2:|45"
   "Smith, Works, II, 45."                          => "II|45"
+  "Gibbon, ii. 345."                               => "ii|345"
+  "Gibbon, ii., pp. 4-5."                          => "ii|pp. 4-5"
+  "Gibbon, vol. ii. 345."                          => "vol. ii|345"
+  "Gibbon, ii. 345 for the rest."                  => "ii|345"
+  "Gibbon, ii, p. xii."                            => "ii|p. xii"
+  "Hansard, cxii. 1503."                           => "cxii|1503"
+  "Hansard, xc, col. 45."                          => "xc|col. 45"
+  "Smith, xii, 45."                                => "xii|45"
+  "Smith, xii."                                    => "|xii"
+  "Smith, xii, xiv, 45."                           => "|xii, xiv, 45"
+  "Smith, xii and 45."                             => "|xii and 45"
+  "Smith, xii n. 3."                               => "|xii n. 3"
+  "Smith, pp. xii, 45."                            => "|pp. xii, 45"
+  "Smith, l. 45."                                  => "|l. 45"
+  "Smith, xii. 40 people died."                    => "|xii"
+  "Smith, xii. 1,000 died."                        => "|xii"
+  "Smith, xii. 40% died."                          => "|xii"
+  "Smith, xii. 1850 was worse."                    => "|xii"
+  "Smith, xii. Table 3 has more."                  => "|xii"
   "Smith, Works, vol. II."                         => "vol. II|"
   "Smith, Mind, 12, no. 3 (1990): 45–67."          => "|45–67"
   "Smith, Mind, vol. 12, no. 3 (May 1990), 45."    => "|45"

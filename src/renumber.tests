@@ -275,3 +275,11 @@ test "a small roman numeral is a page, unless a page follows it" {
     ],
   )
 }
+
+test "ibid. stays after the same volume, however that's punctuated" {
+  expect_mended(
+    ["A, ii. 4.", "Ibid., 5.", "A, ii, 9."],
+    [1, 3, 2],
+    ["A, ii. 4.", "A, ii, 9.", "Ibid., 5."],
+  )
+}

@@ -283,3 +283,39 @@ test "ibid. stays after the same volume, however that's punctuated" {
     ["A, ii. 4.", "A, ii, 9.", "Ibid., 5."],
   )
 }
+
+test "an ibid. that gives a date replaces the old date and page" {
+  expect_mended(
+    [
+      "*The Times*, 4 May 1850, p. 3.",
+      "Ibid., 5 May 1850, p. 2.",
+      "Ibid., p. 7.",
+      "Jones, *Owners*, 9.",
+    ],
+    [1, 4, 2, 3],
+    [
+      "*The Times*, 4 May 1850, p. 3.",
+      "Jones, *Owners*, 9.",
+      "*The Times*, 5 May 1850, p. 2.",
+      "Ibid., p. 7.",
+    ],
+  )
+
+  expect_mended(
+    ["*Leeds Mercury*, 4 May 1850, p. 3.", "Ibid., 11 May 1850.", "Jones, *Owners*, 9."],
+    [1, 3, 2],
+    ["*Leeds Mercury*, 4 May 1850, p. 3.", "Jones, *Owners*, 9.", "*Leeds Mercury*, 11 May 1850."],
+  )
+}
+
+test "ibid. doesn't stay after the wrong day's paper" {
+  expect_mended(
+    ["*New York Times*, May 4, 1950, 3.", "Ibid., Sept. 5, 1950, 2.", "Ibid., 7."],
+    [1, 3, 2],
+    [
+      "*New York Times*, May 4, 1950, 3.",
+      "*New York Times*, Sept. 5, 1950, 7.",
+      "Ibid., Sept. 5, 1950, 2.",
+    ],
+  )
+}

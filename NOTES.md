@@ -46,12 +46,16 @@ Notes
 
 Ibid.
 - "Ibid.", "ibidem" and "ib." count in any case, in italics, and anywhere in a note.
-- It's also spelled out after the right source, if it would pick up another page or volume there.
+- It's also spelled out after the right source, if it would pick up another page, volume or date
+  there.
 - Sources are the same only if their words are, so a short title isn't matched to a full one.
 - A bare number from 1000 to 2099 is a year and part of the source. Write "p. 1503" for a page.
 - A bare number is a page only if it's set off, as in "Smith, 45" or "Smith (1990) 45".
 - A small roman numeral before a page is a volume, and keeps its punctuation: "ii. 345", "ii, 345",
   "ii, p. 345". Alone or after "p." or "pp." it's a page, and "l. 45" is a line.
+- A full date, "4 May 1850" or "May 4, 1850" with the month whole or shortened, works as a volume
+  does if it comes last before the page or ends the citation. An ibid. that gives a date replaces the
+  date and page, and keeps any volume. One that gives a volume replaces all three.
 - A note has several sources if it has a second page or volume, a semicolon between citations, or
   words such as "see also". A note with no page is taken whole as its source.
 - These are left as they are, with a warning: an ibid. in quotes or after a citation in its own

@@ -1,13 +1,25 @@
 // Reads what a note cites. A note is free text, so this goes by the usual conventions, and leans
 // toward "more than one source" and toward keeping words as part of the source.
+import ./dates
 import ./masks { is_word_byte }
 import ./places
 
-// An empty volume or page is one that wasn't given. `before_page` is the punctuation between them.
-pub data Citation { source: Text, volume: Text = "", page: Text = "", before_page: Text = ", " }
+// An empty volume, date or page is one that wasn't given.
+pub data Citation {
+  source: Text,
+  volume: Text = "",
+  date: Text = "",
+  page: Text = "",
+  // These only say how it's punctuated.
+  before_page: Text = ", ",
+  is_date_run_in: Bool = false,  // There's no comma, as in "Letter of 4 May 1850".
+}
 
 pub fn Citation.leads_to_same(self, other: Citation) -> Bool {
-  @source == other.source and @volume == other.volume and @page == other.page
+  @source == other.source
+    and @volume == other.volume
+    and @date == other.date
+    and @page == other.page
 }
 
 // Words that introduce a source. Where one begins another, the longer comes first.
@@ -33,18 +45,31 @@ fn closer_after(text: Str, mark: Str) -> Str? {
 
 pub fn ends_sentence(text: Str) -> Bool { closer_after(text, ".") is not none }
 
-pub fn Citation.text(self) -> Text {
-  place = if @volume.is_empty() or @page.is_empty() {
-    "{@volume}{@page}"
-  } else if @volume.strip_suffix(":") is some(number) {
-    if @page[0].is_digit() { "{number}:{@page}" } else { "vol. {number}, {@page}" }
-  } else {
-    // "ii.345" has no space, but "ii. p. 345" needs one.
-    "{@volume}{if @page[0].is_digit() { @before_page } else { "{@before_page.trim_end()} " }}{@page}"
+fn Citation.place(self) -> Text {
+  if @volume.strip_suffix(":") is some(number) {
+    is_bare_page = @date.is_empty() and @page.get(0) is some('0'..='9')
+    return if is_bare_page {
+      "{number}:{@page}"
+    } else {
+      Citation { ..self, volume: "vol. {number}" }.place()
+    }
   }
 
+  part = [@volume, @date].filter(words => not words.is_empty()).join(", ")
+  if part.is_empty() or @page.is_empty() { return "{part}{@page}" }
+
+  // "ii.345" has no space, but "ii. p. 345" needs one.
+  if @page[0].is_digit() { return "{part}{@before_page}{@page}" }
+  "{part}{@before_page.trim_end()} {@page}"
+}
+
+pub fn Citation.text(self) -> Text {
+  place = @place()
   if place.is_empty() { return @source }
-  if @source.ends_with(":") or closer_after(@source, ",") is not none { return "{@source} {place}" }
+  if @is_date_run_in or @source.ends_with(":") or closer_after(@source, ",") is not none {
+    return "{@source} {place}"
+  }
+
   if closer_after(@source, ".") is some(closer) and not closer.is_empty() {
     return "{@source.trim_suffix(".{closer}")},{closer} {place}"
   }
@@ -70,7 +95,7 @@ fn has_before_capital(mask: [u8], mark: Str) -> Bool {
 
 fn has_year_before(mask: [u8], marks: Str) -> Bool {
   for at, byte in mask {
-    if marks.has(byte) and places.is_year_at(mask, at - 4) { return true }
+    if marks.has(byte) and dates.is_year_at(mask, at - 4) { return true }
   }
 
   false
@@ -81,11 +106,23 @@ pub fn lead_cites(mask: [u8]) -> Bool {
   has_before_capital(mask, ", ") or has_year_before(mask, ");.")
 }
 
-// Whether they go straight on to another volume, as in "ii. 345; iii. 12".
+// Whether these words cite a paper by its date alone, as in "*The Times*, 4 May 1850; but".
+pub fn cites_issue(mask: [u8]) -> Bool {
+  dates.find_all(mask, 0, mask.size).any(date => {
+    before = mask[..date.start].trim_end()
+    follows_title = before.ends_with("TT,")
+    date.is_full()
+      and before.ends_with(",")
+      and (mask.get(date.end) == ';' or (follows_title and mask.get(date.end) == '.'))
+  })
+}
+
+// Whether these words go straight on to another volume or date, as in "ii. 345; iii. 12".
 fn adds_volume(mask: [u8]) -> Bool {
   at = mask.skip(0, ascii_set(",; "))
   start = if mask[at..].starts_with("and ") { at + "and ".size } else { at }
-  places.read_at(mask, start) is some(span) and span.volume_end > start and span.is_complete(mask)
+  span = places.read_at(mask, start) else return false
+  (span.volume_end > start or span.date is not none) and span.is_complete(mask)
 }
 
 // Whether the words that come after a citation seem to name another source or page.
@@ -131,12 +168,43 @@ fn tidy_source(words: Str) -> Text {
   without_full_stop(source)
 }
 
+// Returns where a citation with no page ends. After "Times, 4 May 1850." a sentence is a remark,
+// unless it seems to name something, such as the archive that has a letter.
+fn end_without_page(mask: [u8]) -> Int {
+  found = dates.find_all(mask, 0, mask.size)
+  date = found.first_where(date => {
+    date.is_full() and mask[..date.start].trim_end().ends_with(",") and mask.get(date.end) == '.'
+  }) else return mask.size
+
+  if lead_cites(mask[date.end..]) or remarks_cite(mask[date.end..]) { mask.size } else { date.end }
+}
+
+// Takes a full date off the end of the source.
+fn Citation.with_date_from_source(take self) -> Citation {
+  line = @source.trim_suffix(":")
+  if not @volume.is_empty() or not dates.is_year_at(line, line.size - 4) { return self }
+  mask = masks.mask_of(line)
+  found = dates.find_all(mask, 0, mask.size)
+  date = found.last() else return self
+
+  // In "4–5 May 1850", it's only part of the date.
+  if not date.is_full() or date.end < line.size or mask.get(date.start - 1) != ' ' { return self }
+  before = line[..mask[..date.start].trim_end().size]
+  Citation {
+    source: before.trim_suffix(","),
+    date: line[date.start..],
+    page: @page,
+    before_page: if @source.ends_with(":") { ": " } else { ", " },
+    is_date_run_in: not before.ends_with(","),
+  }
+}
+
 // Returns the source that a note cites, unless it has none or several.
 pub fn single_source(note: Str) -> Citation? {
   mask = masks.mask_of(note)
   span = places.find(mask, 0, mask.size)
-  end = span?.start else mask.size
-  if span is some(place) and remarks_cite(mask[place.end..]) { return none }
+  end = span?.start else end_without_page(mask)
+  if span is some(place) and remarks_cite(mask[place.end()..]) { return none }
 
   // In "For another view, see Smith", the source is what follows the signal.
   var start = 0
@@ -148,11 +216,12 @@ pub fn single_source(note: Str) -> Citation? {
   if is_list(mask[start..end]) or find_signal(mask[start..end]) is not none { return none }
   source = tidy_source(note[start..end])
   if source.is_empty() { return none }
-  place = span else return Citation { source }
+  place = span else return Citation { source }.with_date_from_source()
   Citation {
     source,
     volume: one_line(note[place.start..place.volume_end]),
-    page: one_line(note[place.page_start..place.end]),
+    date: place.date.map(date => one_line(note[date.start..date.end])) else "",
+    page: one_line(note[place.page_start..place.page_end]),
     before_page: place.before_page,
-  }
+  }.with_date_from_source()
 }

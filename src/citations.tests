@@ -36,6 +36,8 @@ test "a note with several sources, or none, has no single source" {
     "Smith, ii, 4, iii, 7.",
     "Smith, ii. 4 and iii. 7.",
     "Smith, 2:4; 3:7.",
+    "Times, 4 May 1850, p. 3; 5 May 1850.",
+    "Times, 4 May 1850. See also Jones.",
     "Smith, 4, and Jones, Essays.",
     "Smith, p. 4. Jones, p. 7.",
     "Smith, p. 4. Jones (1991) disagrees.",
@@ -58,5 +60,35 @@ expect Citation { source: "A", volume: "ii", page: "p. 9", before_page: "." }.te
 
 test "a citation is written as it was read" {
   note = each("A, p. 4", "A, “B,” 4", "A (1990): 4–5", "A, 2:4", "A, vol. 2", "A, II, 4", "A")
+  expect single_source(note)?.text() == note
+}
+
+// Shows the source, the date and the page.
+fn dated(note: Str) -> Text {
+  citation = single_source(note) else return "none"
+  "{citation.source}|{citation.date}|{citation.page}"
+}
+
+test dated {
+  "Times, 4 May 1850, p. 3."                  => "Times|4 May 1850|p. 3"
+  "Times, May 4,\n  1850: 3."                 => "Times|May 4, 1850|3"
+  "Times 4 May 1850 (p. 3)."                  => "Times|4 May 1850|p. 3"
+  "See Times, 4 May 1850."                    => "Times|4 May 1850|"
+  "Times, 4 May 1850. The editor lied."       => "Times|4 May 1850|"
+  "Times, pp. 3, 5, 4 May 1850."              => "Times|4 May 1850|pp. 3, 5"
+  "Hansard, cxi, 4 May 1850, col. 3."         => "Hansard|4 May 1850|col. 3"
+  "Letter, 1 May 1850, in Times, 4 May 1850." => "Letter, 1 May 1850, in Times|4 May 1850|"
+  "Smith, 4. He left on Monday, 6 May 1850."  => "Smith||4"
+  "Letter, 4 May 1850. Brown Papers, Leeds."  => "Letter, 4 May 1850. Brown Papers, Leeds||"
+  "Times, 4 May 1850, late edition, p. 3."    => "Times, 4 May 1850, late edition||p. 3"
+  "Times (London, 4 May 1850) 3."             => "Times (London, 4 May 1850)||3"
+  "Times, 4–5 May 1850, p. 3."                => "Times, 4–5 May 1850||p. 3"
+  "Mind, vol. 12, May 1990, 45."              => "Mind, vol. 12, May 1990||45"
+  "4 May 1850, p. 3."                         => "4 May 1850||p. 3"
+}
+
+test "a date is written as it was read" {
+  note =
+    each("A, 4 May 1850", "A of 4 May 1850, 3", "A, “B,” May 4, 1850: 3", "A. 4 May 1850, p. 3")
   expect single_source(note)?.text() == note
 }

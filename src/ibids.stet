@@ -3,12 +3,13 @@ import ./citations { Citation, one_line }
 import ./masks { Pair, is_word_byte }
 import ./places
 
-// "Ibid., p. 5", at `start..end` in its note. The volume and the page are empty unless it gives its
-// own. `suffix` is punctuation in that range that has to stay when it's spelled out.
+// "Ibid., p. 5", at `start..end` in its note. Its volume, date and page are empty unless it gives
+// them. `suffix` is punctuation in that range that has to stay when it's spelled out.
 pub data Ibid {
   start: Int,
   end: Int,
   volume: Text = "",
+  date: Text = "",
   page: Text = "",
   before_page: Text = ", ",
   suffix: Text = "",
@@ -17,15 +18,20 @@ pub data Ibid {
 // What this ibid. means, if the note before it cites `previous`.
 pub fn Ibid.read_after(self, previous: Citation) -> Citation {
   claim result.source == previous.source
-  claim if @volume.is_empty() and @page.is_empty() { result == previous }
+  claim if @volume.is_empty() and @date.is_empty() and @page.is_empty() { result == previous }
   claim if not @page.is_empty() { result.page == @page }
   claim result.volume == if @volume.is_empty() { previous.volume } else { @volume }
+  claim result.date == if @volume.is_empty() and @date.is_empty() { previous.date } else { @date }
 
-  if not @volume.is_empty() {
-    return Citation { ..previous, volume: @volume, page: @page, before_page: @before_page }
+  // A page of one volume or day is never carried over to another.
+  claim if result.volume != previous.volume or result.date != previous.date { result.page == @page }
+
+  if @volume.is_empty() and @date.is_empty() {
+    return if @page.is_empty() { previous } else { Citation { ..previous, page: @page } }
   }
 
-  if @page.is_empty() { previous } else { Citation { ..previous, page: @page } }
+  volume = if @volume.is_empty() { previous.volume } else { @volume }
+  Citation { ..previous, volume, date: @date, page: @page, before_page: @before_page }
 }
 
 pub fn Ibid.spelled_as(self, citation: Citation) -> Text {
@@ -64,6 +70,15 @@ fn ends_sentence(rest: [u8]) -> Bool {
   rest.trim_start().first() is not some('a'..='z' | ',' | ';' | ':' | '(' | ')' | ']' | '-')
 }
 
+// Reads a place at `start` that may be in words, or be a date and then words: "May 5, 1950, A2".
+fn read_place_or_words(note: Str, mask: [u8], start: Int) -> places.Span? {
+  span = places.read_at(mask, start) else return places.read_words_at(note, mask, start)
+  end = span.end()
+  if span.date is none or span.page_start < span.page_end or mask.get(end) != ',' { return span }
+  words = places.read_words_at(note, mask, mask.skip(end + 1, " ")) else return span
+  places.Span { ..span, page_start: words.page_start, page_end: words.page_end }
+}
+
 // `done` is where the ibid. before this one ended.
 fn read_at(note: Str, mask: [u8], start: Int, done: Int) -> Ibid? {
   var ibid = Ibid { start, end: try word_end(mask, start) }, closed: Pair? = none
@@ -72,19 +87,21 @@ fn read_at(note: Str, mask: [u8], start: Int, done: Int) -> Ibid? {
   ibid.end = skip_one(mask, ibid.end, '.')
   next = mask.skip(skip_one(mask, skip_one(mask, ibid.end, ','), ':'), " ")
   has_comma = mask[last_word..next].has(',')
-  var span = places.read_at(mask, next)
 
   // In the middle of a sentence, the words after the comma are more likely the rest of it.
-  if span is none and has_comma and mask[start] == 'I' {
-    span = places.read_words_at(note, mask, next)
+  span = if has_comma and mask[start] == 'I' {
+    read_place_or_words(note, mask, next)
+  } else {
+    places.read_at(mask, next)
   }
 
   if span is some(place) and (has_comma or place.is_complete(mask)) {
     ibid.volume = one_line(note[place.start..place.volume_end])
-    ibid.page = one_line(note[place.page_start..place.end])
+    ibid.date = place.date.map(date => one_line(note[date.start..date.end])) else ""
+    ibid.page = one_line(note[place.page_start..place.page_end])
     ibid.before_page = place.before_page
-    ibid.end = place.end
-    last_word = place.end
+    ibid.end = place.end()
+    last_word = place.end()
     take_closer(mask, edit ibid.end, edit closed)
   }
 

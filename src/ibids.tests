@@ -17,6 +17,10 @@ test spelled {
   "Ibid., vol. 3."                => "Smith, vol. 3."
   "Ibid., iii. 5."                => "Smith, iii. 5."
   "Ibid., xii."                   => "Smith, vol. 2, xii."
+  "Ibid., 5 May 1850, 2."         => "Smith, vol. 2, 5 May 1850, 2."
+  "ibid May 5, 1850"              => "Smith, vol. 2, May 5, 1850"
+  "Ibid., p. 2, 5 May 1850."      => "Smith, vol. 2, 5 May 1850, p. 2."
+  "Ibid. 5 May 1850 was wet."     => "Smith, vol. 2, p. 4. 5 May 1850 was wet."
   "Ibid., 3:5."                   => "Smith, 3:5."
   "Ibid., Preface. He lied."      => "Smith, vol. 2, Preface. He lied."
   "Ibid., no. 14."                => "Smith, vol. 2, no. 14."

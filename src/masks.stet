@@ -34,6 +34,9 @@ const quotes: List<Pair> = [
 
 const shorthand: List<Text> = ["ib", "id", "idem", "eadem", "op. cit", "loc. cit", "supra", "infra"]
 
+pub const digits = ascii_set("0123456789")
+pub const word_bytes = ascii_set_where(c => c is 'a'..='z' | 'A'..='Z' | '0'..='9')
+
 pub fn is_word_byte(byte: u8?) -> Bool { byte is some(b) and (b.is_letter() or b.is_digit()) }
 
 // Returns where the pair that opens at `start` closes. It can't close before a letter, since that's

@@ -1,5 +1,6 @@
 // Works out what each note means, by reading the notes in their old order.
 import ./citations { Citation, one_line }
+import ./dates
 import ./ibids { Ibid }
 import ./masks
 import ./places
@@ -25,8 +26,9 @@ pub data Note {
 pub fn Lean.may_have_two_pages(self) -> Bool {
   source = @meant.citation.source.bytes
   not @ibid.page.is_empty()
+    and @meant.citation.date.is_empty()
     and source.last() is some('0'..='9')
-    and not places.is_year_at(source, source.size - 4)
+    and not dates.is_year_at(source, source.size - 4)
 }
 
 // Why the writer has to look at a note.
@@ -49,7 +51,8 @@ fn unclear(quoted: Str) -> Cited {
 fn count_leaning(mask: [u8], found: [Ibid]) -> Size {
   var done = 0
   for index, ibid in found {
-    names_source = index > 0 and citations.lead_cites(mask[done..ibid.start])
+    lead = mask[done..ibid.start]
+    names_source = (index > 0 and citations.lead_cites(lead)) or citations.cites_issue(lead)
     if names_source or places.find(mask, done, ibid.start) is not none { return index }
     done = ibid.end
   }

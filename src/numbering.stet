@@ -29,7 +29,8 @@ spec fn is_in_order(entries: [Entry], numbers: [Int]) -> Bool {
 }
 
 // In the spec's words: the note before cites the same single source, and so that the ibid. leads to
-// the same page, it also has the same volume and page wherever the ibid. doesn't give its own.
+// the same page, it also has the same volume, date and page wherever the ibid. doesn't give its
+// own.
 spec fn may_follow(note: Note, previous: Note) -> Bool {
   lean = note.lean else return false
   meant = lean.meant.citation
@@ -38,7 +39,11 @@ spec fn may_follow(note: Note, previous: Note) -> Bool {
     and previous.cited.is_single
     and now.source == meant.source
     and (lean.ibid.volume != "" or now.volume == meant.volume)
-    and (lean.ibid.volume != "" or lean.ibid.page != "" or now.page == meant.page)
+    and (lean.ibid.volume != "" or lean.ibid.date != "" or now.date == meant.date)
+    and (lean.ibid.volume != ""
+      or lean.ibid.date != ""
+      or lean.ibid.page != ""
+      or now.page == meant.page)
 }
 
 spec fn ibids_are_safe(notes: [Note], entries: [Entry]) -> Bool {

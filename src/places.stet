@@ -1,9 +1,19 @@
 // Finds the volume and page in a citation, such as "vol. 2, pp. 4-5". It reads masks (masks.stet).
-import ./masks { is_word_byte }
+import ./dates { Date, is_year_at }
+import ./masks { digits, is_word_byte, word_bytes }
 
-// The volume is at `start..volume_end` and the page at `page_start..end`. One of them may be empty.
-// A chapter, a figure or a section counts as a page. `before_page` is what to write between them.
-pub data Span { start: Int, volume_end: Int, page_start: Int, end: Int, before_page: Text = ", " }
+// The volume is at `start..volume_end` and the page at `page_start..page_end`. Either may be empty.
+// A chapter, a figure or a section counts as a page.
+pub data Span {
+  start: Int,
+  volume_end: Int,
+  page_start: Int,
+  page_end: Int,
+  date: Date? = none,
+  before_page: Text = ", ",  // What to write between a volume or a date and its page.
+}
+
+pub fn Span.end(self) -> Int { max(@page_end, @date?.end else 0) }
 
 const volume_labels: List<Text> = ["vol.", "vol ", "vols.", "volume ", "bk.", "book "]
 const page_labels: List<Text> = ["pp.", "pp ", "p.", "p ", "pg."]
@@ -18,18 +28,9 @@ const other_labels: List<Text> = [
 // These only narrow down a page that has already been given.
 const note_labels: List<Text> = ["n.", "nn.", "note ", "fn."]
 
-const digits = ascii_set("0123456789")
-const word_bytes = ascii_set_where(c => c is 'a'..='z' | 'A'..='Z' | '0'..='9')
+const separators = ascii_set(".,: ")
 
 fn is_digit_at(mask: [u8], at: Int) -> Bool { mask.get(at) is some('0'..='9') }
-
-// Four digits from 1000 to 2099. To take a year for a page would make two works look like one.
-pub fn is_year_at(mask: [u8], at: Int) -> Bool {
-  0 <= at <= mask.size
-    and not is_digit_at(mask, at - 1)
-    and mask.skip(at, digits) == at + 4
-    and (mask[at] == '1' or mask[at..].starts_with("20"))
-}
 
 // Each of these `_end` functions returns where the thing that begins at `at` ends, if one does.
 fn roman_end(mask: [u8], at: Int, letters: Str) -> Int? {
@@ -89,6 +90,7 @@ fn next_item(mask: [u8], end: Int) -> Int {
 
 // Such as "pp. 4, 7-9 and 12" or "ch. 3, p. 45 n. 2".
 fn pages_end(mask: [u8], at: Int) -> Int? {
+  if dates.read_at(mask, at) is not none { return none }
   var end = try (labeled_end(mask, at, page_labels)
     else labeled_end(mask, at, other_labels)
     else range_end(mask, at))
@@ -101,6 +103,7 @@ fn pages_end(mask: [u8], at: Int) -> Int? {
       else labeled_end(mask, next, other_labels)
       else labeled_end(mask, next, note_labels)
     if labeled is none and is_year_at(mask, next) { return end }
+    if dates.read_at(mask, next) is not none { return end }
 
     // In "ii. 345, iii. 12", iii is another volume. As a page it would have come before 345.
     if is_digit_at(mask, reached - 1) and small_volume_at(mask, next) is not none { return end }
@@ -129,7 +132,7 @@ fn small_volume_at(mask: [u8], start: Int) -> (Int, Int)? {
   end = try roman_end(mask, mask.skip(start + (label?.size else 0), " "), "ivxlc")
   if roman_labels.any(word => mask[start..].starts_with(word)) { return none }
 
-  page = mask.skip(end, ascii_set(".,: "))
+  page = mask.skip(end, separators)
   has_period = mask.get(end) == '.'
   is_page = match mask.get(page) {
     some('0'..='9') => has_period or not is_year_at(mask, page)
@@ -150,15 +153,37 @@ fn read_small_volume(mask: [u8], start: Int) -> Span? {
 
   marks = mask[volume_end..page_start].utf8_lossy()
   before_page: Text = if marks.ends_with(" ") { "{marks.trim()} " } else { marks }
-  Span { start, volume_end, page_start, end, before_page }
+  Span { start, volume_end, page_start, page_end: end, before_page }
 }
 
-// Reads a volume, a page or both, starting exactly at `start`.
-pub fn read_at(mask: [u8], start: Int) -> Span? {
+// Such as "4 May 1850, p. 3" or "vol. 2, 4 May 1850".
+fn read_dated(mask: [u8], start: Int) -> Span? {
+  volume = labeled_end(mask, start, volume_labels) else roman_end(mask, start, "IVXLCivxlc")
+  date = try dates.read_at(mask, volume.map(end => mask.skip(end, separators)) else start)
+  if not date.is_full() { return none }
+  span = Span {
+    start,
+    volume_end: volume else start,
+    page_start: date.end,
+    page_end: date.end,
+    date,
+  }
+
+  has_colon = mask.get(date.end) == ':'
+  page_start = mask.skip(date.end, ascii_set(",: "))
+  if not is_year_at(mask, page_start) and pages_end(mask, page_start) is some(page_end) {
+    return Span { ..span, page_start, page_end, before_page: if has_colon { ": " } else { ", " } }
+  }
+
+  // In "vol. 2. May 4, 1850 was a Saturday", the date begins a sentence.
+  if volume is none or can_end_page(mask, date.end) { span } else { none }
+}
+
+fn read_volume_and_page(mask: [u8], start: Int) -> Span? {
   colon = mask.skip(start, digits)
   if start < colon <= start + 3 and mask.get(colon) == ':' and is_digit_at(mask, colon + 1) {
-    end = try pages_end(mask, colon + 1)
-    return Span { start, volume_end: colon + 1, page_start: colon + 1, end }
+    page_end = try pages_end(mask, colon + 1)
+    return Span { start, volume_end: colon + 1, page_start: colon + 1, page_end }
   }
 
   if read_small_volume(mask, start) is some(span) { return span }
@@ -166,23 +191,45 @@ pub fn read_at(mask: [u8], start: Int) -> Span? {
   labeled = labeled_end(mask, start, volume_labels)
   if (labeled else roman_end(mask, start, "IVXL")) is some(volume_end) {
     page_start = next_item(mask, volume_end)
-    if not is_year_at(mask, page_start) and pages_end(mask, page_start) is some(end) {
-      return Span { start, volume_end, page_start, end }
+    if not is_year_at(mask, page_start) and pages_end(mask, page_start) is some(page_end) {
+      return Span { start, volume_end, page_start, page_end }
     }
 
     if labeled is none { return none }
-    return Span { start, volume_end, page_start: volume_end, end: volume_end }
+    return Span { start, volume_end, page_start: volume_end, page_end: volume_end }
   }
 
-  Span { start, volume_end: start, page_start: start, end: try pages_end(mask, start) }
+  Span { start, volume_end: start, page_start: start, page_end: try pages_end(mask, start) }
+}
+
+fn ends_citation(mask: [u8], end: Int) -> Bool {
+  mask[end..].trim_start().first() is none | some('.' | ';' | ')' | '*' | '_' | '<' | 0)
+}
+
+// Reads a volume, a date, a page or several of them, starting exactly at `start`.
+pub fn read_at(mask: [u8], start: Int) -> Span? {
+  if read_dated(mask, start) is some(dated) { return dated }
+  span = try read_volume_and_page(mask, start)
+
+  // The date may come last, as in "p. 3, 4 May 1850". But "3, 4 May 1850" is two days.
+  if mask.get(span.page_end) == ','
+      and not is_digit_at(mask, start)
+      and dates.read_at(mask, next_item(mask, span.page_end)) is some(date)
+      and date.is_full()
+      and ends_citation(mask, date.end) {
+    return Span { ..span, date }
+  }
+
+  span
 }
 
 // Whether its label, its volume's period or what comes after it shows that this is a place in a
 // source.
 pub fn Span.is_complete(self, mask: [u8]) -> Bool {
+  if @date?.end == @end() { return ends_citation(mask, @end()) }
   labeled_end(mask, @page_start, page_labels) is not none
     or @before_page.starts_with(".")
-    or can_end_page(mask, @end)
+    or can_end_page(mask, @page_end)
 }
 
 // Anywhere will do for "p. 4". Anything else has to be set off from the source.
@@ -202,12 +249,12 @@ fn can_start_place(mask: [u8], at: Int) -> Bool {
   }
 }
 
-// Returns the first place that begins in `from..to`.
+// Returns the first place that begins in `from..to`. None begins with a date, since those are
+// common in remarks too.
 pub fn find(mask: [u8], from: Int, to: Int) -> Span? {
   for at in from..to {
-    if can_start_place(mask, at) and read_at(mask, at) is some(span) and span.is_complete(mask) {
-      return span
-    }
+    if not can_start_place(mask, at) or dates.read_at(mask, at) is not none { continue }
+    if read_at(mask, at) is some(span) and span.is_complete(mask) { return span }
   }
 
   none
@@ -228,7 +275,7 @@ pub fn read_words_at(text: Str, mask: [u8], start: Int) -> Span? {
   var end = start + 1
   while end < mask.size and not ends_clause(mask, end) { end += 1 }
   if end < text.size and text[end] != mask[end] { end += 1 }  // The period is inside a quote.
-  Span { start, volume_end: start, page_start: start, end: mask[..end].trim_end().size }
+  Span { start, volume_end: start, page_start: start, page_end: mask[..end].trim_end().size }
 }
 
 // A period doesn't, if it ends an initial or comes before a number.

@@ -1,7 +1,7 @@
 // Shows the volume and the page, with a bar between them.
 fn place_in(note: Str) -> Text {
   span = find(masks.mask_of(note), 0, note.size) else return "none"
-  "{note[span.start..span.volume_end]}|{note[span.page_start..span.end]}"
+  "{note[span.start..span.volume_end]}|{note[span.page_start..span.page_end]}"
 }
 
 test place_in {

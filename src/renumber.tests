@@ -319,3 +319,29 @@ test "ibid. doesn't stay after the wrong day's paper" {
     ],
   )
 }
+
+test "a bare ibid. keeps the date, and a page in words" {
+  expect_mended(
+    ["Bulletin 12, May 4, 1950.", "Ibid., May 5, 1950, A2.", "Ibid."],
+    [3, 1, 2],
+    ["Bulletin 12, May 5, 1950, A2.", "Bulletin 12, May 4, 1950.", "Ibid., May 5, 1950, A2."],
+  )
+}
+
+test "a new volume replaces the date" {
+  expect_mended(
+    ["A, vol. 2, 4 May 1850, 3.", "Ibid., vol. 3, 9."],
+    [2, 1],
+    ["A, vol. 3, 9.", "A, vol. 2, 4 May 1850, 3."],
+  )
+}
+
+test "a date before an ibid. in its own note is a citation, unless it's in a remark" {
+  expect warnings(["A, 4.", "*The Times*, 4 May 1850; ibid., 5 May 1850."], [2, 1])
+    == ["note [^2], now [^1], {notes.Doubt.inner_ibid.message}"]
+  expect_mended(
+    ["A, 4.", "He left on Monday, 6 May 1850. Ibid., 5."],
+    [2, 1],
+    ["He left on Monday, 6 May 1850. A, 5.", "A, 4."],
+  )
+}

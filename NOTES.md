@@ -41,8 +41,8 @@ Notes
 - Unused notes take the numbers after the used ones, in their old order.
 - Notes are identical if they have the same words, however they're wrapped. Two ibids are identical
   if they read the same when spelled out.
-- Notes that are unused, are empty, or have an ibid. or a reference in doubt are set aside, and
-  never combined.
+- Notes that are unused, are empty, or have an ibid., a date or a reference in doubt are set aside,
+  and never combined.
 
 Ibid.
 - "Ibid.", "ibidem" and "ib." count in any case, in italics, and anywhere in a note.
@@ -56,6 +56,9 @@ Ibid.
 - A full date, "4 May 1850" or "May 4, 1850" with the month whole or shortened, works as a volume
   does if it comes last before the page or ends the citation. An ibid. that gives a date replaces the
   date and page, and keeps any volume. One that gives a volume replaces all three.
+- An ibid.'s date is unsettled if it has no year, or if the earlier date stands elsewhere in its note.
+  So is one among other words, as in "Ibid., entry for 5 May 1850" or "Ibid., June 1850", after a
+  dated source. It and the ibids that lean on it are spelled out with both dates, and a warning.
 - A note has several sources if it has a second page or volume, a semicolon between citations, or
   words such as "see also". A note with no page is taken whole as its source.
 - These are left as they are, with a warning: an ibid. in quotes or after a citation in its own

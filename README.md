@@ -39,6 +39,11 @@ single source before it becomes `[source unclear: …]`, for you to settle. NOTE
 A small roman numeral before a page is a volume, as in `ii. 345`. So `xii, 45` is taken as volume
 xii, page 45, though it could be two pages. For two pages, write `pp. xii, 45`.
 
+A full date, such as `4 May 1850` or `Sept. 4, 1850`, works as a volume does if it comes last before
+the page or ends the citation. The program doesn't guess what an ibid.'s date replaces if it has no
+year (`Ibid., 5 May`), or if the earlier date stands elsewhere in its note, as in
+`*The Times* (4 May 1850), p. 3`. When such an ibid. is spelled out, you're warned to check its date.
+
 ## What's proved, and what's tested
 Proved, for the list of notes once the source and page of each have been read:
 - A note's first ibid. is resolved from the note before it in the old order. It takes that note's

@@ -10,6 +10,10 @@ pub data Citation {
   volume: Text = "",
   date: Text = "",
   page: Text = "",
+  // A date that an ibid. gave, and that may or may not replace the earlier one. Both are written.
+  unsettled_date: Text = "",
+  // Its note has a date, but not where an ibid. could replace it.
+  has_date_elsewhere: Bool = false,
   // These only say how it's punctuated.
   before_page: Text = ", ",
   is_date_run_in: Bool = false,  // There's no comma, as in "Letter of 4 May 1850".
@@ -19,6 +23,7 @@ pub fn Citation.leads_to_same(self, other: Citation) -> Bool {
   @source == other.source
     and @volume == other.volume
     and @date == other.date
+    and @unsettled_date == other.unsettled_date
     and @page == other.page
 }
 
@@ -45,9 +50,25 @@ fn closer_after(text: Str, mark: Str) -> Str? {
 
 pub fn ends_sentence(text: Str) -> Bool { closer_after(text, ".") is not none }
 
+fn comma_list(items: [Text]) -> Text { items.filter(item => not item.is_empty()).join(", ") }
+
+// A date in a title counts too, and that's hidden in the mask.
+fn has_date(text: Str, mask: [u8]) -> Bool {
+  not dates.find_all(mask, 0, mask.size).is_empty()
+    or not dates.find_all(text, 0, text.size).is_empty()
+}
+
+// Whether spelling it out shows a date.
+pub fn Citation.shows_date(self) -> Bool {
+  not @date.is_empty()
+    or not @unsettled_date.is_empty()
+    or has_date(@source, masks.mask_of(@source))
+}
+
 fn Citation.place(self) -> Text {
+  all_dates = comma_list([@date, @unsettled_date])
   if @volume.strip_suffix(":") is some(number) {
-    is_bare_page = @date.is_empty() and @page.get(0) is some('0'..='9')
+    is_bare_page = all_dates.is_empty() and @page.get(0) is some('0'..='9')
     return if is_bare_page {
       "{number}:{@page}"
     } else {
@@ -55,7 +76,7 @@ fn Citation.place(self) -> Text {
     }
   }
 
-  part = [@volume, @date].filter(words => not words.is_empty()).join(", ")
+  part = comma_list([@volume, all_dates])
   if part.is_empty() or @page.is_empty() { return "{part}{@page}" }
 
   // "ii.345" has no space, but "ii. p. 345" needs one.
@@ -216,12 +237,15 @@ pub fn single_source(note: Str) -> Citation? {
   if is_list(mask[start..end]) or find_signal(mask[start..end]) is not none { return none }
   source = tidy_source(note[start..end])
   if source.is_empty() { return none }
-  place = span else return Citation { source }.with_date_from_source()
-  Citation {
-    source,
-    volume: one_line(note[place.start..place.volume_end]),
-    date: place.date.map(date => one_line(note[date.start..date.end])) else "",
-    page: one_line(note[place.page_start..place.page_end]),
-    before_page: place.before_page,
-  }.with_date_from_source()
+  var citation = Citation { source }
+  if span is some(place) {
+    citation.volume = one_line(note[place.start..place.volume_end])
+    citation.date = place.date.map(date => one_line(note[date.start..date.end])) else ""
+    citation.page = one_line(note[place.page_start..place.page_end])
+    citation.before_page = place.before_page
+  }
+
+  citation = citation.with_date_from_source()
+  citation.has_date_elsewhere = citation.date.is_empty() and has_date(note, mask)
+  citation
 }

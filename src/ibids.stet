@@ -1,5 +1,6 @@
 // Finds ibid. in a note, and spells it out.
 import ./citations { Citation, one_line }
+import ./dates
 import ./masks { Pair, is_word_byte }
 import ./places
 
@@ -10,32 +11,73 @@ pub data Ibid {
   end: Int,
   volume: Text = "",
   date: Text = "",
+  has_year: Bool = true,
+  // One that isn't read as its date, as in "Ibid., letter of 5 May 1850".
+  date_in_words: Text = "",
   page: Text = "",
   before_page: Text = ", ",
   suffix: Text = "",
 }
 
+pub fn Ibid.gives_volume_or_date(self) -> Bool { not @volume.is_empty() or not @date.is_empty() }
+
 // What this ibid. means, if the note before it cites `previous`.
 pub fn Ibid.read_after(self, previous: Citation) -> Citation {
   claim result.source == previous.source
-  claim if @volume.is_empty() and @date.is_empty() and @page.is_empty() { result == previous }
-  claim if not @page.is_empty() { result.page == @page }
-  claim result.volume == if @volume.is_empty() { previous.volume } else { @volume }
-  claim result.date == if @volume.is_empty() and @date.is_empty() { previous.date } else { @date }
-
-  // A page of one volume or day is never carried over to another.
-  claim if result.volume != previous.volume or result.date != previous.date { result.page == @page }
-
-  if @volume.is_empty() and @date.is_empty() {
-    return if @page.is_empty() { previous } else { Citation { ..previous, page: @page } }
+  claim if not @gives_volume_or_date() and @page.is_empty() and @date_in_words.is_empty() {
+    result == previous
   }
 
-  volume = if @volume.is_empty() { previous.volume } else { @volume }
-  Citation { ..previous, volume, date: @date, page: @page, before_page: @before_page }
+  claim result.page
+    == if @gives_volume_or_date() or not @page.is_empty() { @page } else { previous.page }
+  claim result.volume == if @volume.is_empty() { previous.volume } else { @volume }
+  claim result.date
+    == if not @date.is_empty() and @has_year and not previous.has_date_elsewhere {
+      @date
+    } else if @volume.is_empty() {
+      previous.date
+    } else {
+      ""
+    }
+
+  // A date that it gives is never dropped, and a doubt about an earlier one is passed on.
+  claim if not @date.is_empty() { result.date == @date or result.unsettled_date == @date }
+  claim if not @gives_volume_or_date() and not previous.unsettled_date.is_empty() {
+    not result.unsettled_date.is_empty()
+  }
+
+  var meant = previous
+  if @gives_volume_or_date() {
+    meant = Citation { ..meant, unsettled_date: "", before_page: @before_page }
+  }
+
+  if @gives_volume_or_date() or not @page.is_empty() { meant.page = @page }
+  if not @volume.is_empty() { meant = Citation { ..meant, volume: @volume, date: "" } }
+  if not @date.is_empty() {
+    if @has_year and not previous.has_date_elsewhere {
+      meant.date = @date
+    } else {
+      meant.unsettled_date = @date
+    }
+  } else if not @date_in_words.is_empty() {
+    if meant.shows_date() {
+      meant.unsettled_date = @date_in_words
+    } else {
+      meant.has_date_elsewhere = true
+    }
+  }
+
+  meant
 }
 
 pub fn Ibid.spelled_as(self, citation: Citation) -> Text {
-  text = citation.text()
+  // A date in words is still there, and needn't be written twice.
+  text = if @date_in_words.is_empty() {
+    citation.text()
+  } else {
+    Citation { ..citation, unsettled_date: "" }.text()
+  }
+
   if @suffix == "." and citations.ends_sentence(text) { text } else { text + @suffix }
 }
 
@@ -72,11 +114,20 @@ fn ends_sentence(rest: [u8]) -> Bool {
 
 // Reads a place at `start` that may be in words, or be a date and then words: "May 5, 1950, A2".
 fn read_place_or_words(note: Str, mask: [u8], start: Int) -> places.Span? {
-  span = places.read_at(mask, start) else return places.read_words_at(note, mask, start)
+  span = places.read_at(mask, start, may_lack_year: true)
+    else return places.read_words_at(note, mask, start)
   end = span.end()
   if span.date is none or span.page_start < span.page_end or mask.get(end) != ',' { return span }
   words = places.read_words_at(note, mask, mask.skip(end + 1, " ")) else return span
   places.Span { ..span, page_start: words.page_start, page_end: words.page_end }
+}
+
+// Returns a position just inside the third word of the clause that goes on from `start`.
+fn after_two_words(mask: [u8], start: Int) -> Int {
+  gaps = ascii_set(" ,(")
+  var at = mask.skip(start, gaps)
+  for _ in 0..2 { at = mask.skip(mask.skip(at, masks.word_bytes), gaps) }
+  min(at + 1, mask.size)
 }
 
 // `done` is where the ibid. before this one ended.
@@ -92,12 +143,13 @@ fn read_at(note: Str, mask: [u8], start: Int, done: Int) -> Ibid? {
   span = if has_comma and mask[start] == 'I' {
     read_place_or_words(note, mask, next)
   } else {
-    places.read_at(mask, next)
+    places.read_at(mask, next, may_lack_year: true)
   }
 
   if span is some(place) and (has_comma or place.is_complete(mask)) {
     ibid.volume = one_line(note[place.start..place.volume_end])
     ibid.date = place.date.map(date => one_line(note[date.start..date.end])) else ""
+    ibid.has_year = place.date?.has_year else true
     ibid.page = one_line(note[place.page_start..place.page_end])
     ibid.before_page = place.before_page
     ibid.end = place.end()
@@ -110,6 +162,12 @@ fn read_at(note: Str, mask: [u8], start: Int, done: Int) -> Ibid? {
     ibid.suffix = ","
   } else if marks.has('.') and ends_sentence(mask[ibid.end..]) {
     ibid.suffix = "."
+  }
+
+  if ibid.date.is_empty() {
+    limit = if ibid.suffix == "." { ibid.end } else { after_two_words(mask, ibid.end) }
+    found = dates.find_all(mask, start, limit)
+    if found.first() is some(date) { ibid.date_in_words = one_line(note[date.start..date.end]) }
   }
 
   // Italics around just the ibid. go with it. Those that began earlier still have to be closed.

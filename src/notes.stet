@@ -19,6 +19,7 @@ pub data Note {
   lean: Lean?,
   cited: Cited,
   doubt: Doubt?,
+  has_unsettled_date: Bool,  // It can't be spelled out without a guess.
   may_combine: Bool,
 }
 
@@ -70,6 +71,16 @@ fn spell_out(written: Str, leaning: [Ibid], previous: Citation) -> Text {
   }
 
   text + written[done..]
+}
+
+fn leaves_date_unsettled(leaning: [Ibid], previous: Citation) -> Bool {
+  var citation = previous
+  for ibid in leaning {
+    citation = ibid.read_after(citation)
+    if not citation.unsettled_date.is_empty() { return true }
+  }
+
+  false
 }
 
 fn count_ibids(text: [u8]) -> Int { text.lower_ascii().split_bytes("ibid.").size - 1 }
@@ -152,8 +163,18 @@ fn read(written: Str, previous: Cited) -> Note {
   }
 
   // Notes that are in doubt, or are still to be written, needn't turn out to be the same.
-  may_combine = doubt is none and not written.is_blank()
-  Note { written, spelled, meaning: one_line(spelled), lean, cited, doubt, may_combine }
+  has_unsettled_date = leaves_date_unsettled(leaning, previous.citation)
+  may_combine = doubt is none and not has_unsettled_date and not written.is_blank()
+  Note {
+    written,
+    spelled,
+    meaning: one_line(spelled),
+    lean,
+    cited,
+    doubt,
+    has_unsettled_date,
+    may_combine,
+  }
 }
 
 pub fn read_all(texts: [Text]) -> List<Note> {

@@ -35,15 +35,16 @@ spec fn may_follow(note: Note, previous: Note) -> Bool {
   lean = note.lean else return false
   meant = lean.meant.citation
   now = previous.cited.citation
+  gives_part = lean.ibid.volume != "" or lean.ibid.date != ""
   lean.meant.is_single
     and previous.cited.is_single
     and now.source == meant.source
     and (lean.ibid.volume != "" or now.volume == meant.volume)
-    and (lean.ibid.volume != "" or lean.ibid.date != "" or now.date == meant.date)
     and (lean.ibid.volume != ""
-      or lean.ibid.date != ""
-      or lean.ibid.page != ""
-      or now.page == meant.page)
+      or now.date == meant.date
+      or (lean.ibid.date != "" and lean.ibid.date == meant.date))
+    and (gives_part or lean.ibid.date_in_words != "" or now.unsettled_date == meant.unsettled_date)
+    and (gives_part or lean.ibid.page != "" or now.page == meant.page)
 }
 
 spec fn ibids_are_safe(notes: [Note], entries: [Entry]) -> Bool {

@@ -157,10 +157,10 @@ fn read_small_volume(mask: [u8], start: Int) -> Span? {
 }
 
 // Such as "4 May 1850, p. 3" or "vol. 2, 4 May 1850".
-fn read_dated(mask: [u8], start: Int) -> Span? {
+fn read_dated(mask: [u8], start: Int, may_lack_year: Bool) -> Span? {
   volume = labeled_end(mask, start, volume_labels) else roman_end(mask, start, "IVXLCivxlc")
   date = try dates.read_at(mask, volume.map(end => mask.skip(end, separators)) else start)
-  if not date.is_full() { return none }
+  if not date.has_day or (not date.has_year and not may_lack_year) { return none }
   span = Span {
     start,
     volume_end: volume else start,
@@ -207,8 +207,8 @@ fn ends_citation(mask: [u8], end: Int) -> Bool {
 }
 
 // Reads a volume, a date, a page or several of them, starting exactly at `start`.
-pub fn read_at(mask: [u8], start: Int) -> Span? {
-  if read_dated(mask, start) is some(dated) { return dated }
+pub fn read_at(mask: [u8], start: Int, may_lack_year: Bool = false) -> Span? {
+  if read_dated(mask, start, may_lack_year) is some(dated) { return dated }
   span = try read_volume_and_page(mask, start)
 
   // The date may come last, as in "p. 3, 4 May 1850". But "3, 4 May 1850" is two days.

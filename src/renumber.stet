@@ -89,10 +89,16 @@ fn Draft.print_note(
   name = "note [^{original.label}], now [^{numbers[index]}],"
   text = links.with_markers(if keeps_ibid { note.written } else { note.spelled }, numbers)
   if note.lean is some(lean) and not keeps_ibid {
-    needs_attention = lean.may_have_two_pages()
-    advice = if needs_attention { ", but check its page" } else { "" }
+    advice = if note.has_unsettled_date {
+      ", but check its date"
+    } else if lean.may_have_two_pages() {
+      ", but check its page"
+    } else {
+      ""
+    }
+
     message = "{name} is spelled out{advice}: {citations.one_line(text)}"
-    remarks.push(Remark { line, message, needs_attention })
+    remarks.push(Remark { line, message, needs_attention: not advice.is_empty() })
   }
 
   if note.doubt is some(doubt) {

@@ -345,3 +345,43 @@ test "a date before an ibid. in its own note is a citation, unless it's in a rem
     ["He left on Monday, 6 May 1850. A, 5.", "A, 4."],
   )
 }
+
+// Returns the last note, once it's been moved to the front, if there's a warning about its date.
+fn date_to_check(old_notes: [Text]) -> Text {
+  in_order = List.filled_by(old_notes.size, index => index + 1)
+  expect_mended(old_notes, in_order, old_notes)
+  found = warnings(old_notes, [old_notes.size] + in_order)
+  if found.is_empty() { return "none" }
+  expect found.size == 1
+  found[0].cut_text("is spelled out, but check its date: ").1 else "another warning"
+}
+
+test date_to_check {
+  ["A, 4 May 1850, 3.", "Ibid., 5 May, 2."]                     => "A, 4 May 1850, 5 May, 2."
+  ["A, May 4, 1850, 3.", "Ibid., Sept. 5, 2.", "Ibid., 7."]     => "A, May 4, 1850, Sept. 5, 7."
+  ["A, 4 May 1850.", "Ibid., 5 May.", "Ibid., 6 May."]          => "A, 4 May 1850, 6 May."
+  ["A, 3.", "Ibid., 5 May."]                                    => "A, 5 May."
+  ["A, 4 May 1850.", "Ibid., 2; ibid., 5 May."]                 => "A, 4 May 1850, 2; A, 4 May 1850, 5 May."
+  ["A (4 May 1850), 3.", "Ibid., 5 May 1850, 2."]               => "A (4 May 1850), 5 May 1850, 2."
+  ["*A, 4 May 1850*, 3.", "Ibid., 5 May 1850."]                 => "*A, 4 May 1850*, 5 May 1850."
+  ["A, 4 May 1850, B, 3.", "Ibid., 4.", "Ibid., 5 May 1850."]   => "A, 4 May 1850, B, 5 May 1850."
+  ["A, 3. It's dated 4 May 1850.", "Ibid., 5 May 1850."]        => "A, 5 May 1850."
+  ["A, 3.", "Ibid., B to C, 4 May 1850.", "Ibid., 5 May 1850."] => "A, 5 May 1850."
+  ["A, May 1850, 3.", "Ibid., June 1850, 2."]                   => "A, May 1850, June 1850, 2."
+  ["A, 4 May 1850.", "Ibid., 5–6 May 1850."]                    => "A, 4 May 1850, 5–6 May 1850."
+  ["A, 4 May 1850.", "Ibid., entry for 5 May 1850."]            => "A, 4 May 1850, entry for 5 May 1850."
+  ["A, 4 May 1850.", "Ibid., Monday, 6 May 1850.", "Ibid., 7."] => "A, 4 May 1850, 6 May 1850, 7."
+  ["A, 4 May 1850.", "Ibid., 5 May.", "Ibid., 6 May 1850."]     => "none"
+  ["A, 4 May 1850.", "Ibid. On 5 May he left."]                 => "none"
+  ["A (4 May 1850), 3.", "Ibid., 7."]                           => "none"
+  ["A, 3.", "Ibid., 5 May 1850."]                               => "none"
+  ["A, 3.", "Ibid., B to C, 4 May 1850.", "Ibid., D to C, 5 May 1850."] => "none"
+}
+
+test "an ibid. whose date is unsettled doesn't stay after another day, and isn't combined" {
+  expect reordered(["A, May 4, 1850.", "Ibid., May 5.", "Ibid., 7.", "Ibid., May 6."], [1, 4, 3, 2])
+    == ["A, May 4, 1850.", "Ibid., May 6.", "A, May 4, 1850, May 5, 7.", "Ibid., May 5."]
+  expect reordered(["A, 4 May 1850.", "Ibid., 5 May.", "A, 4 May 1851."], [1, 3, 2]).last()
+    == "A, 4 May 1850, 5 May."
+  expect reordered(["A, 4 May 1850.", "Ibid., 5 May.", "Ibid., 5 May."], [1, 2, 3]).size == 3
+}

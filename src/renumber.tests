@@ -385,3 +385,36 @@ test "an ibid. whose date is unsettled doesn't stay after another day, and isn't
     == "A, 4 May 1850, 5 May."
   expect reordered(["A, 4 May 1850.", "Ibid., 5 May.", "Ibid., 5 May."], [1, 2, 3]).size == 3
 }
+
+test "an ibid. that gives a section replaces the old one" {
+  expect_mended(
+    ["Human Rights Act 1998, s 3(1).", "ibid s 4(2)(a).", "Jones, *Owners*, 9."],
+    [1, 3, 2],
+    ["Human Rights Act 1998, s 3(1).", "Jones, *Owners*, 9.", "Human Rights Act 1998, s 4(2)(a)."],
+  )
+}
+
+test "a paragraph in square brackets is a page, and a year isn't" {
+  old_notes: List<Text> = [
+    "R v Smith [2010] UKSC 1 [45].",
+    "ibid [47].",
+    "ibid. Lord Hope dissented.",
+    "Jones, *Owners*, 9.",
+  ]
+  expect_mended(
+    old_notes,
+    [1, 2, 4, 3],
+    [
+      "R v Smith [2010] UKSC 1 [45].",
+      "ibid [47].",
+      "Jones, *Owners*, 9.",
+      "R v Smith [2010] UKSC 1 [47]. Lord Hope dissented.",
+    ],
+  )
+
+  expect_mended(
+    old_notes[..2],
+    [2, 1],
+    ["R v Smith [2010] UKSC 1 [47].", "R v Smith [2010] UKSC 1 [45]."],
+  )
+}

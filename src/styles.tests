@@ -3,7 +3,8 @@
 // takes a citation apart as the program does.
 import ./renumber { renumber }
 
-// A part is a volume or a date. `ibid_in` gives a part and a page, and `ibid_at` only a page.
+// A part is a volume or a date, and a page may be a section or a paragraph. `ibid_in` gives a part
+// and a page, and `ibid_at` only a page.
 type Pick = Int where 0 <= it <= 1
 data Place { work: Pick, part: Pick, page: Pick }
 type Note = full(Place) | ibid | ibid_at(Pick) | ibid_in(Pick, Pick)
@@ -24,6 +25,11 @@ table Style       | parts: Str                      | pages: Str                
   date_and_colon  | ", 4 Feb. 1850|, 4 Feb. 1851"   | ": 5|: 7–9"                      | ", 5|, 7–9"
   volume_and_date | ", vol. 2, 4 May 1850|, vol. 3, 1 June 1850" | ", col. 5|, col. 7" | ", col. 5|, col. 7"
   roman_pages     | "|"                             | ", xii|, xii–xiv"                | ", xii|, xii–xiv"
+  section         | "|"                             | ", s 3|, s 3(1)(a)"              | " s 3| s 3(1)(a)"
+  sections        | "|"                             | ", ss. 3–5|, ss 3(1), 4(2)"      | ", ss. 3–5|, ss 3(1), 4(2)"
+  article         | "|"                             | ", art 6(1)|, reg. 4"            | " art 6(1)| reg. 4"
+  paragraph       | "|"                             | ", para 4|, para. 4(b)"          | " para 4| para. 4(b)"
+  brackets        | "|"                             | " [47]| [45]–[47]"               | " [47]| [45]–[47]"
 }
 
 fn choose(choices: Str, pick: Pick) -> Str { choices.split('|').list()[pick] }
@@ -35,7 +41,7 @@ fn Style.part_and_page(self, part: Pick, page: Pick) -> Text {
 fn Style.wording(self, note: Note) -> Text {
   match note {
     :full(place) => {
-      "{choose("Smith, *Mills*|*The Times*", place.work)}{@part_and_page(place.part, place.page)}."
+      "{choose("*The Times*|R v Smith [2010] UKSC", place.work)}{@part_and_page(place.part, place.page)}."
     }
     :ibid => "Ibid."
     :ibid_at(page) => "Ibid.{choose(@ibid_pages, page)}."

@@ -59,6 +59,10 @@ Ibid.
 - An ibid.'s date is unsettled if it has no year, or if the earlier date stands elsewhere in its note.
   So is one among other words, as in "Ibid., entry for 5 May 1850" or "Ibid., June 1850", after a
   dated source. It and the ibids that lean on it are spelled out with both dates, and a warning.
+- A number after s, ss, art, reg or para (or arts, regs, paras), with or without a full stop, is a
+  page, along with its subsections: "s 3(1)(a)". So is "[47]" or "[45]–[47]", which is spelled out
+  after a space with no comma. "[2010]" is a year. These need no comma before them, unless they
+  have a capital, as in "Art 6". In a sentence, as in "He relies on s 3", they aren't pages.
 - A note has several sources if it has a second page or volume, a semicolon between citations, or
   words such as "see also". A note with no page is taken whole as its source.
 - These are left as they are, with a warning: an ibid. in quotes or after a citation in its own

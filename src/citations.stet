@@ -2,6 +2,7 @@
 // toward "more than one source" and toward keeping words as part of the source.
 import ./dates
 import ./masks { is_word_byte }
+import ./pinpoints
 import ./places
 
 // An empty volume, date or page is one that wasn't given.
@@ -81,13 +82,17 @@ fn Citation.place(self) -> Text {
 
   // "ii.345" has no space, but "ii. p. 345" needs one.
   if @page[0].is_digit() { return "{part}{@before_page}{@page}" }
-  "{part}{@before_page.trim_end()} {@page}"
+  marks = @before_page.trim_end()
+  "{part}{if pinpoints.is_bracketed(@page, 0) { marks.trim_suffix(",") } else { marks }} {@page}"
 }
 
 pub fn Citation.text(self) -> Text {
   place = @place()
   if place.is_empty() { return @source }
-  if @is_date_run_in or @source.ends_with(":") or closer_after(@source, ",") is not none {
+  if @is_date_run_in
+      or pinpoints.is_bracketed(place, 0)
+      or @source.ends_with(":")
+      or closer_after(@source, ",") is not none {
     return "{@source} {place}"
   }
 

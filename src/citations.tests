@@ -21,6 +21,8 @@ test at_page_9 {
   "Smith, Works, 2:4."                           => "Smith, Works, 2:9"
   "Smith, *War; or, See Here* (1859; 1990), 4."  => "Smith, *War; or, See Here* (1859; 1990), 9"
   "For this view see Smith, 4."                  => "Smith, 9"
+  "On s 3, see Smith, 4."                        => "Smith, 9"
+  "Smith, 4. He ignores s 3."                    => "Smith, 9"
   "See also Smith, 4."                           => "Smith, 9"
   "This is disputed; see Smith, 4."              => "Smith, 9"
   "Smith, 4. In 1850, Brown left; nobody cared." => "Smith, 9"
@@ -36,6 +38,8 @@ test "a note with several sources, or none, has no single source" {
     "Smith, ii, 4, iii, 7.",
     "Smith, ii. 4 and iii. 7.",
     "Smith, 2:4; 3:7.",
+    "Act 1998, s 3; s 4.",
+    "A v B [2010] UKSC 1 [45]. C v D [2011] UKSC 2 [47].",
     "Times, 4 May 1850, p. 3; 5 May 1850.",
     "Times, 4 May 1850. See also Jones.",
     "Smith, 4, and Jones, Essays.",

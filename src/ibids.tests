@@ -21,6 +21,8 @@ test spelled {
   "ibid May 5, 1850"              => "Smith, vol. 2, May 5, 1850"
   "Ibid., p. 2, 5 May 1850."      => "Smith, vol. 2, 5 May 1850, p. 2."
   "Ibid. 5 May 1850 was wet."     => "Smith, vol. 2, p. 4. 5 May 1850 was wet."
+  "ibid [47] per Lord Hope."      => "Smith, vol. 2 [47] per Lord Hope."
+  "Ibid. at [47]."                => "Smith, vol. 2 at [47]."
   "Ibid., 3:5."                   => "Smith, 3:5."
   "Ibid., Preface. He lied."      => "Smith, vol. 2, Preface. He lied."
   "Ibid., no. 14."                => "Smith, vol. 2, no. 14."

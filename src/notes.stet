@@ -3,6 +3,7 @@ import ./citations { Citation, one_line }
 import ./dates
 import ./ibids { Ibid }
 import ./masks
+import ./pinpoints
 import ./places
 
 // What an ibid. after a note would refer to. If the note doesn't cite just one source, `citation`
@@ -10,7 +11,7 @@ import ./places
 pub data Cited { citation: Citation, is_single: Bool }
 
 // A note's first ibid., and what it meant in the old order.
-pub data Lean { ibid: Ibid, meant: Cited }
+pub data Lean { ibid: Ibid, meant: Cited, follows_pinpoint: Bool }
 
 pub data Note {
   written: Text,
@@ -23,11 +24,14 @@ pub data Note {
   may_combine: Bool,
 }
 
-// In "Smith 45" or "Apollo 13", the number is kept as part of the source, but it may be a page.
+// In "Smith 45" or "Apollo 13", the number is kept as part of the source, but it may be a page. It
+// isn't if a date or a legal pinpoint came after it, or if the new page is like "[47]".
 pub fn Lean.may_have_two_pages(self) -> Bool {
   source = @meant.citation.source.bytes
   not @ibid.page.is_empty()
     and @meant.citation.date.is_empty()
+    and not @follows_pinpoint
+    and not pinpoints.is_bracketed(@ibid.page, 0)
     and source.last() is some('0'..='9')
     and not dates.is_year_at(source, source.size - 4)
 }
@@ -136,7 +140,11 @@ fn read(written: Str, previous: Cited) -> Note {
   leaning = found[..count_leaning(mask, found)]
   spelled = spell_out(written, leaning, previous.citation)
   lean = leaning.first().map(ibid => {
-    Lean { ibid, meant: Cited { ..previous, citation: ibid.read_after(previous.citation) } }
+    Lean {
+      ibid,
+      meant: Cited { ..previous, citation: ibid.read_after(previous.citation) },
+      follows_pinpoint: pinpoints.end_of(masks.mask_of(previous.citation.page), 0) is not none,
+    }
   })
 
   cited = if found.is_empty() {

@@ -1,6 +1,7 @@
 // Finds the volume and page in a citation, such as "vol. 2, pp. 4-5". It reads masks (masks.stet).
 import ./dates { Date, is_year_at }
 import ./masks { digits, is_word_byte, word_bytes }
+import ./pinpoints
 
 // The volume is at `start..volume_end` and the page at `page_start..page_end`. Either may be empty.
 // A chapter, a figure or a section counts as a page.
@@ -30,10 +31,10 @@ const note_labels: List<Text> = ["n.", "nn.", "note ", "fn."]
 
 const separators = ascii_set(".,: ")
 
-fn is_digit_at(mask: [u8], at: Int) -> Bool { mask.get(at) is some('0'..='9') }
+pub fn is_digit_at(mask: [u8], at: Int) -> Bool { mask.get(at) is some('0'..='9') }
 
 // Each of these `_end` functions returns where the thing that begins at `at` ends, if one does.
-fn roman_end(mask: [u8], at: Int, letters: Str) -> Int? {
+pub fn roman_end(mask: [u8], at: Int, letters: Str) -> Int? {
   end = mask.skip(at, word_bytes)
   word = mask[at..end]
   is_roman = word.all(byte => letters.has(byte)) and not word.lower_ascii().contains("ll")
@@ -52,7 +53,7 @@ fn numeral_end(mask: [u8], at: Int) -> Int? {
 }
 
 // A numeral, a range of them, or one with "ff" after it.
-fn range_end(mask: [u8], at: Int) -> Int? {
+pub fn range_end(mask: [u8], at: Int) -> Int? {
   end = try numeral_end(mask, at)
   next = mask.skip(end, " ")
   if mask[next..].starts_with("ff.") { return next + "ff".size }
@@ -83,7 +84,7 @@ fn can_end_page(mask: [u8], end: Int) -> Bool {
 }
 
 // Returns where the next item of a list begins, after any comma or "and".
-fn next_item(mask: [u8], end: Int) -> Int {
+pub fn next_item(mask: [u8], end: Int) -> Int {
   at = mask.skip(if mask[end..].starts_with(", ") { end + 1 } else { end }, " ")
   if mask[at..].starts_with("and ") { at + "and ".size } else { at }
 }
@@ -91,15 +92,18 @@ fn next_item(mask: [u8], end: Int) -> Int {
 // Such as "pp. 4, 7-9 and 12" or "ch. 3, p. 45 n. 2".
 fn pages_end(mask: [u8], at: Int) -> Int? {
   if dates.read_at(mask, at) is not none { return none }
-  var end = try (labeled_end(mask, at, page_labels)
+  pinpoint = pinpoints.end_of(mask, at)
+  var end = try (pinpoint
+    else labeled_end(mask, at, page_labels)
     else labeled_end(mask, at, other_labels)
     else range_end(mask, at))
 
-  is_plural = mask[at..].starts_with("pp")
+  is_plural = mask[at..].starts_with("pp") or mask[at..].starts_with("ss")
   var reached = end
   loop {
     next = next_item(mask, reached)
-    labeled = labeled_end(mask, next, page_labels)
+    labeled = pinpoints.end_of(mask, next)
+      else labeled_end(mask, next, page_labels)
       else labeled_end(mask, next, other_labels)
       else labeled_end(mask, next, note_labels)
     if labeled is none and is_year_at(mask, next) { return end }
@@ -107,7 +111,8 @@ fn pages_end(mask: [u8], at: Int) -> Int? {
 
     // In "ii. 345, iii. 12", iii is another volume. As a page it would have come before 345.
     if is_digit_at(mask, reached - 1) and small_volume_at(mask, next) is not none { return end }
-    reached = labeled else range_end(mask, next) else return end
+    bare = if pinpoint is none { range_end(mask, next) } else { pinpoints.number_end(mask, next) }
+    reached = labeled else bare else return end
     if labeled is not none or is_plural or can_end_page(mask, reached) { end = reached }
   }
 }
@@ -228,16 +233,20 @@ pub fn read_at(mask: [u8], start: Int, may_lack_year: Bool = false) -> Span? {
 pub fn Span.is_complete(self, mask: [u8]) -> Bool {
   if @date?.end == @end() { return ends_citation(mask, @end()) }
   labeled_end(mask, @page_start, page_labels) is not none
+    or pinpoints.is_plain(mask, @page_start)
     or @before_page.starts_with(".")
     or can_end_page(mask, @page_end)
 }
 
-// Anywhere will do for "p. 4". Anything else has to be set off from the source.
+// Anywhere will do for "p. 4", and almost anywhere for "s 3". Anything else has to be set off from
+// the source.
 fn can_start_place(mask: [u8], at: Int) -> Bool {
   if mask[at] == ' ' or is_word_byte(mask.get(at - 1)) or is_year_at(mask, at) { return false }
   if mask.get(at - 1) is none | some(' ' | '(') and labeled_end(mask, at, page_labels) is not none {
     return true
   }
+
+  if pinpoints.follows_source(mask, at) { return true }
 
   before = mask[..at].trim_end()
   match before.last() {

@@ -38,6 +38,22 @@ test place_in {
   "Smith, xii. 40% died."                          => "|xii"
   "Smith, xii. 1850 was worse."                    => "|xii"
   "Smith, xii. Table 3 has more."                  => "|xii"
+  "Act 1998, s 3(1)(a)."                           => "|s 3(1)(a)"
+  "Theft Act s.3A as amended"                      => "|s.3A"
+  "Act 1998, ss 3(1)–4(2), 7 and 9(b)"             => "|ss 3(1)–4(2), 7 and 9(b)"
+  "Act 1998, s 3(1)–(3), (5) (HL)."                => "|s 3(1)–(3), (5)"
+  "Act 1998, sch 1, para 3(b)."                    => "|para 3(b)"
+  "Treaty, Art. 6(1)."                             => "|Art. 6(1)"
+  "Treaty, art IV."                                => "|art IV"
+  "SI 2003/123 reg 4."                             => "|reg 4"
+  "R v S [2010] UKSC 1 [45]–[47], [50]."           => "|[45]–[47], [50]"
+  "S v T plc [45] per Lord Hope."                  => "|[45]"
+  "R v S [2010] UKSC 1 at [45]."                   => "|at [45]"
+  "R v S [2010] AC 1, 9 [45]."                     => "|9 [45]"
+  "R v S [2010] UKSC 1."                           => "none"
+  "Smith, S. 1990. Modern Art 12."                 => "none"
+  "He relies on s 3, as in [12]."                  => "none"
+  "Smith's 3, the 1850s 4, a [5](link)."           => "none"
   "Smith, Works, vol. II."                         => "vol. II|"
   "Smith, Mind, 12, no. 3 (1990): 45–67."          => "|45–67"
   "Smith, Mind, vol. 12, no. 3 (May 1990), 45."    => "|45"

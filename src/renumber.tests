@@ -418,3 +418,16 @@ test "a paragraph in square brackets is a page, and a year isn't" {
     ["R v Smith [2010] UKSC 1 [47].", "R v Smith [2010] UKSC 1 [45]."],
   )
 }
+
+test "a number that ends a legal source isn't taken for a page" {
+  expect_mended(
+    ["SI 2003/123, reg 4.", "ibid reg 5."],
+    [2, 1],
+    ["SI 2003/123, reg 5.", "SI 2003/123, reg 4."],
+  )
+  expect_mended(
+    ["A [2010] UKSC 1.", "ibid [4]."],
+    [2, 1],
+    ["A [2010] UKSC 1 [4].", "A [2010] UKSC 1."],
+  )
+}

@@ -195,14 +195,15 @@ fn tidy_source(words: Str) -> Text {
 }
 
 // Returns where a citation with no page ends. After "Times, 4 May 1850." a sentence is a remark,
-// unless it seems to name something, such as the archive that has a letter.
+// unless it seems to name something, such as the archive that has a letter, or a web address.
 fn end_without_page(mask: [u8]) -> Int {
   found = dates.find_all(mask, 0, mask.size)
   date = found.first_where(date => {
     date.is_full() and mask[..date.start].trim_end().ends_with(",") and mask.get(date.end) == '.'
   }) else return mask.size
 
-  if lead_cites(mask[date.end..]) or remarks_cite(mask[date.end..]) { mask.size } else { date.end }
+  rest = mask[date.end..]
+  if lead_cites(rest) or remarks_cite(rest) or rest.contains("://") { mask.size } else { date.end }
 }
 
 // Takes a full date off the end of the source.
@@ -213,9 +214,14 @@ fn Citation.with_date_from_source(take self) -> Citation {
   found = dates.find_all(mask, 0, mask.size)
   date = found.last() else return self
 
-  // In "4–5 May 1850", it's only part of the date.
-  if not date.is_full() or date.end < line.size or mask.get(date.start - 1) != ' ' { return self }
+  if not date.is_full() or date.end < line.size { return self }
+
+  // In "4–5 May 1850" or "4 May and 5 May 1850", it's only one of the dates.
   before = line[..mask[..date.start].trim_end().size]
+  if mask.get(date.start - 1) != ' ' or before.ends_with(" and") or before.ends_with(" to") {
+    return self
+  }
+
   Citation {
     source: before.trim_suffix(","),
     date: line[date.start..],

@@ -23,6 +23,8 @@ test at_page_9 {
   "For this view see Smith, 4."                  => "Smith, 9"
   "On s 3, see Smith, 4."                        => "Smith, 9"
   "Smith, 4. He ignores s 3."                    => "Smith, 9"
+  "Smith, 4. However, s 3 applies."              => "Smith, 9"
+  "Smith, 4. They got 12 s. 6d. a week."         => "Smith, 9"
   "See also Smith, 4."                           => "Smith, 9"
   "This is disputed; see Smith, 4."              => "Smith, 9"
   "Smith, 4. In 1850, Brown left; nobody cared." => "Smith, 9"
@@ -38,6 +40,7 @@ test "a note with several sources, or none, has no single source" {
     "Smith, ii, 4, iii, 7.",
     "Smith, ii. 4 and iii. 7.",
     "Smith, 2:4; 3:7.",
+    "Smith, v. 2, p. 45.",
     "Act 1998, s 3; s 4.",
     "A v B [2010] UKSC 1 [45]. C v D [2011] UKSC 2 [47].",
     "Times, 4 May 1850, p. 3; 5 May 1850.",
@@ -87,6 +90,8 @@ test dated {
   "Times, 4 May 1850, late edition, p. 3."    => "Times, 4 May 1850, late edition||p. 3"
   "Times (London, 4 May 1850) 3."             => "Times (London, 4 May 1850)||3"
   "Times, 4–5 May 1850, p. 3."                => "Times, 4–5 May 1850||p. 3"
+  "Times, 4 May and 5 May 1850."              => "Times, 4 May and 5 May 1850||"
+  "Times, 4 May 2020. https://a.example"      => "Times, 4 May 2020. https://a.example||"
   "Mind, vol. 12, May 1990, 45."              => "Mind, vol. 12, May 1990||45"
   "4 May 1850, p. 3."                         => "4 May 1850||p. 3"
 }

@@ -2,6 +2,7 @@
 import ./citations { Citation, one_line }
 import ./dates
 import ./masks { Pair, is_word_byte }
+import ./pinpoints
 import ./places
 
 // "Ibid., p. 5", at `start..end` in its note. Its volume, date and page are empty unless it gives
@@ -146,7 +147,8 @@ fn read_at(note: Str, mask: [u8], start: Int, done: Int) -> Ibid? {
     places.read_at(mask, next, may_lack_year: true)
   }
 
-  if span is some(place) and (has_comma or place.is_complete(mask)) {
+  if span is some(place)
+      and (has_comma or place.is_complete(mask) or pinpoints.is_plain(mask, next)) {
     ibid.volume = one_line(note[place.start..place.volume_end])
     ibid.date = place.date.map(date => one_line(note[date.start..date.end])) else ""
     ibid.has_year = place.date?.has_year else true

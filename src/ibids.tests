@@ -23,6 +23,7 @@ test spelled {
   "Ibid. 5 May 1850 was wet."     => "Smith, vol. 2, p. 4. 5 May 1850 was wet."
   "ibid [47] per Lord Hope."      => "Smith, vol. 2 [47] per Lord Hope."
   "Ibid. at [47]."                => "Smith, vol. 2 at [47]."
+  "See ibid s 4 above."           => "See Smith, vol. 2, s 4 above."
   "Ibid., 3:5."                   => "Smith, 3:5."
   "Ibid., Preface. He lied."      => "Smith, vol. 2, Preface. He lied."
   "Ibid., no. 14."                => "Smith, vol. 2, no. 14."

@@ -1,7 +1,7 @@
 // Reads legal pinpoints, such as "s 3(1)(a)" or "[45]–[47]", which count as pages. It reads masks
 // (masks.stet).
 import ./dates { is_year_at }
-import ./masks { word_bytes }
+import ./masks { digits, word_bytes }
 import ./places { is_digit_at, next_item }
 
 const labels: List<Text> = ["s", "ss", "art", "arts", "reg", "regs", "para", "paras"]
@@ -62,7 +62,10 @@ pub fn end_of(mask: [u8], start: Int) -> Int? {
   }
 
   if number == at { return none }
-  if is_digit_at(mask, number) { return number_end(mask, number) }
+  if is_digit_at(mask, number) {
+    is_pence = mask[mask.skip(number, digits)..].starts_with("d.")  // As in "12 s. 6d."
+    return if is_pence { none } else { number_end(mask, number) }
+  }
 
   // Such as "art. IV".
   if mask[number - 1] != ' ' or mask[at] == 's' { return none }

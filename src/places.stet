@@ -120,10 +120,12 @@ fn pages_end(mask: [u8], at: Int) -> Int? {
 // Labels that look like roman numerals: a line, a chapter or circa, and a clause.
 const roman_labels: List<Text> = ["l.", "c.", "cc.", "cl."]
 
-const after_page: List<Text> = ["and", "at", "et", "etc", "f", "for", "in", "on", "passim", "where"]
+const after_page: List<Text> = [
+  "and", "as", "at", "et", "etc", "f", "for", "in", "on", "passim", "per", "where",
+]
 
-// Tells "xii. 40 people died" from "ii. 345 for the rest".
-fn is_counting(mask: [u8], number_end: Int) -> Bool {
+// Tells "xii. 40 people died" and "s 3 applies" from "ii. 345 for the rest" and "s 3 as amended".
+fn is_in_sentence(mask: [u8], number_end: Int) -> Bool {
   at = mask.skip(number_end, " ")
   word = mask[at..mask.skip(at, word_bytes)]
   mask.get(at) == '%'
@@ -154,7 +156,10 @@ fn small_volume_at(mask: [u8], start: Int) -> (Int, Int)? {
 fn read_small_volume(mask: [u8], start: Int) -> Span? {
   (volume_end, page_start) = try small_volume_at(mask, start)
   end = try pages_end(mask, page_start)
-  if is_digit_at(mask, page_start) and is_counting(mask, end) { return none }
+  if is_digit_at(mask, page_start) and is_in_sentence(mask, end) { return none }
+
+  // As in "v. 2, p. 4".
+  if mask[mask.skip(page_start, digits)..].starts_with(", p.") { return none }
 
   marks = mask[volume_end..page_start].utf8_lossy()
   before_page: Text = if marks.ends_with(" ") { "{marks.trim()} " } else { marks }
@@ -233,7 +238,7 @@ pub fn read_at(mask: [u8], start: Int, may_lack_year: Bool = false) -> Span? {
 pub fn Span.is_complete(self, mask: [u8]) -> Bool {
   if @date?.end == @end() { return ends_citation(mask, @end()) }
   labeled_end(mask, @page_start, page_labels) is not none
-    or pinpoints.is_plain(mask, @page_start)
+    or (pinpoints.is_plain(mask, @page_start) and not is_in_sentence(mask, @page_end))
     or @before_page.starts_with(".")
     or can_end_page(mask, @page_end)
 }

@@ -63,6 +63,7 @@ Ibid.
   page, along with its subsections: "s 3(1)(a)". So is "[47]" or "[45]–[47]", which is spelled out
   after a space with no comma. "[2010]" is a year. These need no comma before them, unless they
   have a capital, as in "Art 6". In a sentence, as in "He relies on s 3", they aren't pages.
+- After "art 5, para 2", an ibid. that gives only a paragraph keeps the article or section.
 - A note has several sources if it has a second page or volume, a semicolon between citations, or
   words such as "see also". A note with no page is taken whole as its source.
 - These are left as they are, with a warning: an ibid. in quotes or after a citation in its own

@@ -10,6 +10,7 @@ pub data Citation {
   source: Text,
   volume: Text = "",
   date: Text = "",
+  section: Text = "",  // "art 5," if the page is one of its paragraphs, as in "art 5, para 2".
   page: Text = "",
   // A date that an ibid. gave, and that may or may not replace the earlier one. Both are written.
   unsettled_date: Text = "",
@@ -25,6 +26,7 @@ pub fn Citation.leads_to_same(self, other: Citation) -> Bool {
     and @volume == other.volume
     and @date == other.date
     and @unsettled_date == other.unsettled_date
+    and @section == other.section
     and @page == other.page
 }
 
@@ -78,12 +80,13 @@ fn Citation.place(self) -> Text {
   }
 
   part = comma_list([@volume, all_dates])
-  if part.is_empty() or @page.is_empty() { return "{part}{@page}" }
+  page: Text = if @section.is_empty() { @page } else { "{@section} {@page}" }
+  if part.is_empty() or page.is_empty() { return "{part}{page}" }
 
   // "ii.345" has no space, but "ii. p. 345" needs one.
-  if @page[0].is_digit() { return "{part}{@before_page}{@page}" }
+  if page[0].is_digit() { return "{part}{@before_page}{page}" }
   marks = @before_page.trim_end()
-  "{part}{if pinpoints.is_bracketed(@page, 0) { marks.trim_suffix(",") } else { marks }} {@page}"
+  "{part}{if pinpoints.is_bracketed(page, 0) { marks.trim_suffix(",") } else { marks }} {page}"
 }
 
 pub fn Citation.text(self) -> Text {
@@ -223,9 +226,9 @@ fn Citation.with_date_from_source(take self) -> Citation {
   }
 
   Citation {
+    ..self,
     source: before.trim_suffix(","),
     date: line[date.start..],
-    page: @page,
     before_page: if @source.ends_with(":") { ": " } else { ", " },
     is_date_run_in: not before.ends_with(","),
   }
@@ -252,7 +255,9 @@ pub fn single_source(note: Str) -> Citation? {
   if span is some(place) {
     citation.volume = one_line(note[place.start..place.volume_end])
     citation.date = place.date.map(date => one_line(note[date.start..date.end])) else ""
-    citation.page = one_line(note[place.page_start..place.page_end])
+    page_start = pinpoints.after_section(mask, place.page_start, place.page_end)
+    citation.section = one_line(note[place.page_start..page_start])
+    citation.page = one_line(note[page_start..place.page_end])
     citation.before_page = place.before_page
   }
 

@@ -15,7 +15,9 @@ pub data Ibid {
   has_year: Bool = true,
   // One that isn't read as its date, as in "Ibid., letter of 5 May 1850".
   date_in_words: Text = "",
+  section: Text = "",
   page: Text = "",
+  is_paragraph: Bool = false,  // It gives only a paragraph, which is in the same section as before.
   before_page: Text = ", ",
   suffix: Text = "",
 }
@@ -31,6 +33,13 @@ pub fn Ibid.read_after(self, previous: Citation) -> Citation {
 
   claim result.page
     == if @gives_volume_or_date() or not @page.is_empty() { @page } else { previous.page }
+  claim result.section
+    == if (@gives_volume_or_date() or not @page.is_empty()) and not @is_paragraph {
+      @section
+    } else {
+      previous.section
+    }
+
   claim result.volume == if @volume.is_empty() { previous.volume } else { @volume }
   claim result.date
     == if not @date.is_empty() and @has_year and not previous.has_date_elsewhere {
@@ -52,7 +61,11 @@ pub fn Ibid.read_after(self, previous: Citation) -> Citation {
     meant = Citation { ..meant, unsettled_date: "", before_page: @before_page }
   }
 
-  if @gives_volume_or_date() or not @page.is_empty() { meant.page = @page }
+  if @gives_volume_or_date() or not @page.is_empty() {
+    meant.page = @page
+    if not @is_paragraph { meant.section = @section }
+  }
+
   if not @volume.is_empty() { meant = Citation { ..meant, volume: @volume, date: "" } }
   if not @date.is_empty() {
     if @has_year and not previous.has_date_elsewhere {
@@ -152,7 +165,10 @@ fn read_at(note: Str, mask: [u8], start: Int, done: Int) -> Ibid? {
     ibid.volume = one_line(note[place.start..place.volume_end])
     ibid.date = place.date.map(date => one_line(note[date.start..date.end])) else ""
     ibid.has_year = place.date?.has_year else true
-    ibid.page = one_line(note[place.page_start..place.page_end])
+    page_start = pinpoints.after_section(mask, place.page_start, place.page_end)
+    ibid.section = one_line(note[place.page_start..page_start])
+    ibid.page = one_line(note[page_start..place.page_end])
+    ibid.is_paragraph = pinpoints.is_paragraph(mask, place.start)
     ibid.before_page = place.before_page
     ibid.end = place.end()
     last_word = place.end()

@@ -29,8 +29,8 @@ spec fn is_in_order(entries: [Entry], numbers: [Int]) -> Bool {
 }
 
 // In the spec's words: the note before cites the same single source, and so that the ibid. leads to
-// the same page, it also has the same volume, date and page wherever the ibid. doesn't give its
-// own.
+// the same page, it also has the same volume, date, section and page wherever the ibid. doesn't
+// give its own.
 spec fn may_follow(note: Note, previous: Note) -> Bool {
   lean = note.lean else return false
   meant = lean.meant.citation
@@ -44,6 +44,8 @@ spec fn may_follow(note: Note, previous: Note) -> Bool {
       or now.date == meant.date
       or (lean.ibid.date != "" and lean.ibid.date == meant.date))
     and (gives_part or lean.ibid.date_in_words != "" or now.unsettled_date == meant.unsettled_date)
+    and (((gives_part or lean.ibid.page != "") and not lean.ibid.is_paragraph)
+      or now.section == meant.section)
     and (gives_part or lean.ibid.page != "" or now.page == meant.page)
 }
 

@@ -431,3 +431,11 @@ test "a number that ends a legal source isn't taken for a page" {
     ["A [2010] UKSC 1 [4].", "A [2010] UKSC 1."],
   )
 }
+
+test "an ibid. that gives a paragraph keeps its article, and one that gives an article doesn't" {
+  expect_mended(
+    ["A, art 5, para 2.", "ibid para 3.", "ibid art 6."],
+    [3, 2, 1],
+    ["A, art 6.", "A, art 5, para 3.", "A, art 5, para 2."],
+  )
+}

@@ -3,33 +3,34 @@
 // takes a citation apart as the program does.
 import ./renumber { renumber }
 
-// A part is a volume or a date, and a page may be a section or a paragraph. `ibid_in` gives a part
-// and a page, and `ibid_at` only a page.
+// A part is a volume, a date or an article, and a page may be a section or a paragraph. `ibid_in`
+// gives a part and a page, and `ibid_at` only a page.
 type Pick = Int where 0 <= it <= 1
 data Place { work: Pick, part: Pick, page: Pick }
 type Note = full(Place) | ibid | ibid_at(Pick) | ibid_in(Pick, Pick)
 
 // Each column has its two choices, with a bar between them and the punctuation that leads up to
 // them. The first page is what follows a part, and the second is what follows the word ibid.
-table Style       | parts: Str                      | pages: Str                       | ibid_pages: Str {
-  labeled_volume  | ", vol. 2|, vol. 3"             | ", p. 5|, pp. 7–9"               | ", p. 5|, pp. 7–9"
-  colon_volume    | ", 2:|, 3:"                     | "5|7–9"                          | ", 5|, 7–9"
-  capital_volume  | ", II|, III"                    | ", 5|, 7–9"                      | ", 5|, 7–9"
-  roman_period    | ", ii|, iii"                    | ". 5|. 7–9"                      | ", 5|, 7–9"
-  roman_comma     | ", iv|, xii"                    | ", 5|, 7–9"                      | ", 5|, 7–9"
-  roman_and_p     | ", i|, v"                       | ", p. 5|, pp. 7–9"               | ", p. 5|, pp. 7–9"
-  roman_space     | ", ii|, xciv"                   | " 5| 7–9"                        | ", 5|, 7–9"
-  labeled_roman   | ", vol. ii|, vol. iii"          | ". p. 5|. pp. 7–9"               | ", p. 5|, pp. 7–9"
-  day_first       | ", 4 May 1850|, 11 May 1850"    | ", p. 5|, pp. 7–9"               | ", p. 5|, pp. 7–9"
-  month_first     | ", May 4, 1950|, Sept. 4, 1950" | ", 5|, 7–9"                      | ", 5|, 7–9"
-  date_and_colon  | ", 4 Feb. 1850|, 4 Feb. 1851"   | ": 5|: 7–9"                      | ", 5|, 7–9"
-  volume_and_date | ", vol. 2, 4 May 1850|, vol. 3, 1 June 1850" | ", col. 5|, col. 7" | ", col. 5|, col. 7"
-  roman_pages     | "|"                             | ", xii|, xii–xiv"                | ", xii|, xii–xiv"
-  section         | "|"                             | ", s 3|, s 3(1)(a)"              | " s 3| s 3(1)(a)"
-  sections        | "|"                             | ", ss. 3–5|, ss 3(1), 4(2)"      | ", ss. 3–5|, ss 3(1), 4(2)"
-  article         | "|"                             | ", art 6(1)|, reg. 4"            | " art 6(1)| reg. 4"
-  paragraph       | "|"                             | ", para 4|, para. 4(b)"          | " para 4| para. 4(b)"
-  brackets        | "|"                             | " [47]| [45]–[47]"               | " [47]| [45]–[47]"
+table Style        | parts: Str                      | pages: Str                       | ibid_pages: Str {
+  labeled_volume   | ", vol. 2|, vol. 3"             | ", p. 5|, pp. 7–9"               | ", p. 5|, pp. 7–9"
+  colon_volume     | ", 2:|, 3:"                     | "5|7–9"                          | ", 5|, 7–9"
+  capital_volume   | ", II|, III"                    | ", 5|, 7–9"                      | ", 5|, 7–9"
+  roman_period     | ", ii|, iii"                    | ". 5|. 7–9"                      | ", 5|, 7–9"
+  roman_comma      | ", iv|, xii"                    | ", 5|, 7–9"                      | ", 5|, 7–9"
+  roman_and_p      | ", i|, v"                       | ", p. 5|, pp. 7–9"               | ", p. 5|, pp. 7–9"
+  roman_space      | ", ii|, xciv"                   | " 5| 7–9"                        | ", 5|, 7–9"
+  labeled_roman    | ", vol. ii|, vol. iii"          | ". p. 5|. pp. 7–9"               | ", p. 5|, pp. 7–9"
+  day_first        | ", 4 May 1850|, 11 May 1850"    | ", p. 5|, pp. 7–9"               | ", p. 5|, pp. 7–9"
+  month_first      | ", May 4, 1950|, Sept. 4, 1950" | ", 5|, 7–9"                      | ", 5|, 7–9"
+  date_and_colon   | ", 4 Feb. 1850|, 4 Feb. 1851"   | ": 5|: 7–9"                      | ", 5|, 7–9"
+  volume_and_date  | ", vol. 2, 4 May 1850|, vol. 3, 1 June 1850" | ", col. 5|, col. 7" | ", col. 5|, col. 7"
+  roman_pages      | "|"                             | ", xii|, xii–xiv"                | ", xii|, xii–xiv"
+  section          | "|"                             | ", s 3|, s 3(1)(a)"              | " s 3| s 3(1)(a)"
+  sections         | "|"                             | ", ss. 3–5|, ss 3(1), 4(2)"      | ", ss. 3–5|, ss 3(1), 4(2)"
+  article          | "|"                             | ", art 6(1)|, reg. 4"            | " art 6(1)| reg. 4"
+  paragraph        | "|"                             | ", para 4|, para. 4(b)"          | " para 4| para. 4(b)"
+  article_and_para | ", art. 5|, art. 6(1)"          | ", para. 2|, paras 3–4"          | ", para. 2|, paras 3–4"
+  brackets         | "|"                             | " [47]| [45]–[47]"               | " [47]| [45]–[47]"
 }
 
 fn choose(choices: Str, pick: Pick) -> Str { choices.split('|').list()[pick] }

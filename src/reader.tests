@@ -158,6 +158,18 @@ const scraps: List<Text> = [
   "1990",
   "ii",
   "II",
+  "May ",
+  "Sept.",
+  "4 May 1850",
+  "s ",
+  "art 5",
+  "para ",
+  "(a)",
+  "[",
+  "]",
+  "[47]",
+  " at ",
+  " and ",
   "Smith",
   "see ",
   "\\",

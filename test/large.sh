@@ -24,3 +24,30 @@ awk -v count=$count 'BEGIN {
 "$PROGRAM" book > out 2> remarks
 cmp expected out
 test "$(grep -c 'is spelled out' remarks)" = $((count / 2))
+
+# The same again, with volumes, dates and sections.
+awk -v count=$count 'BEGIN {
+  for (n = count; n >= 1; n--) printf "A sentence.[^%d]\n\n", n
+  for (n = 1; n <= count; n += 5) {
+    printf "[^%d]: *Paper %d*, ii. 4.\n", n, n
+    printf "[^%d]: Ibid., 5 May 1850, p. 2.\n", n + 1
+    printf "[^%d]: Ibid., 7.\n", n + 2
+    printf "[^%d]: Act %d of 1998, s 3(1).\n", n + 3, n
+    printf "[^%d]: ibid s 4.\n", n + 4
+  }
+}' > book
+
+awk -v count=$count 'BEGIN {
+  for (n = 1; n <= count; n++) printf "A sentence.[^%d]\n\n", n
+  for (n = 1; n <= count; n += 5) {
+    old = count - n - 3
+    printf "[^%d]: Act %d of 1998, s 4.\n", n, old
+    printf "[^%d]: Act %d of 1998, s 3(1).\n", n + 1, old
+    printf "[^%d]: *Paper %d*, ii, 5 May 1850, 7.\n", n + 2, old
+    printf "[^%d]: Ibid., 5 May 1850, p. 2.\n", n + 3
+    printf "[^%d]: *Paper %d*, ii. 4.\n", n + 4, old
+  }
+}' > expected
+
+"$PROGRAM" book > out 2> remarks
+cmp expected out

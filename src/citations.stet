@@ -216,7 +216,6 @@ fn Citation.with_date_from_source(take self) -> Citation {
   mask = masks.mask_of(line)
   found = dates.find_all(mask, 0, mask.size)
   date = found.last() else return self
-
   if not date.is_full() or date.end < line.size { return self }
 
   // In "4–5 May 1850" or "4 May and 5 May 1850", it's only one of the dates.
@@ -254,7 +253,7 @@ pub fn single_source(note: Str) -> Citation? {
   var citation = Citation { source }
   if span is some(place) {
     citation.volume = one_line(note[place.start..place.volume_end])
-    citation.date = place.date.map(date => one_line(note[date.start..date.end])) else ""
+    if place.date is some(date) { citation.date = one_line(note[date.start..date.end]) }
     page_start = pinpoints.after_section(mask, place.page_start, place.page_end)
     citation.section = one_line(note[place.page_start..page_start])
     citation.page = one_line(note[page_start..place.page_end])

@@ -60,7 +60,8 @@ pub fn read_at(mask: [u8], start: Int) -> Date? {
 pub fn find_all(mask: [u8], from: Int, to: Int) -> List<Date> {
   var found = List<Date>(), done = from
   for at in from..to {
-    if at < done or not is_word_byte(mask[at]) or is_word_byte(mask.get(at - 1)) { continue }
+    if mask[at] is not '0'..='9' | 'A'..='Z' { continue }
+    if at < done or is_word_byte(mask.get(at - 1)) { continue }
     date = read_at(mask, at) else continue
     done = date.end
     found.push(date)

@@ -163,8 +163,11 @@ fn read_at(note: Str, mask: [u8], start: Int, done: Int) -> Ibid? {
   if span is some(place)
       and (has_comma or place.is_complete(mask) or pinpoints.is_plain(mask, next)) {
     ibid.volume = one_line(note[place.start..place.volume_end])
-    ibid.date = place.date.map(date => one_line(note[date.start..date.end])) else ""
-    ibid.has_year = place.date?.has_year else true
+    if place.date is some(date) {
+      ibid.date = one_line(note[date.start..date.end])
+      ibid.has_year = date.has_year
+    }
+
     page_start = pinpoints.after_section(mask, place.page_start, place.page_end)
     ibid.section = one_line(note[place.page_start..page_start])
     ibid.page = one_line(note[page_start..place.page_end])

@@ -1,4 +1,5 @@
-// Finds the volume and page in a citation, such as "vol. 2, pp. 4-5". It reads masks (masks.stet).
+// Finds the volume, date and page in a citation, such as "vol. 2, pp. 4-5". It reads masks
+// (masks.stet).
 import ./dates { Date, is_year_at }
 import ./masks { digits, is_word_byte, word_bytes }
 import ./pinpoints

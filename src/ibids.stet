@@ -50,8 +50,12 @@ pub fn Ibid.read_after(self, previous: Citation) -> Citation {
       ""
     }
 
-  // A date that it gives is never dropped, and a doubt about an earlier one is passed on.
-  claim if not @date.is_empty() { result.date == @date or result.unsettled_date == @date }
+  // A date that can't replace the old one isn't dropped, and a doubt about an earlier one is passed
+  // on.
+  claim if not @date.is_empty() and (not @has_year or previous.has_date_elsewhere) {
+    result.unsettled_date == @date
+  }
+
   claim if not @gives_volume_or_date() and not previous.unsettled_date.is_empty() {
     not result.unsettled_date.is_empty()
   }

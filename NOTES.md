@@ -1,28 +1,23 @@
 # Notes
 
 ## Open questions about the spec
-- **What does a footnote look like?** The spec only says "a text file". The program reads
-  Markdown's form, `[^3a]` in the text and `[^3a]: …` for the note, since a bare `[3]` or `3.` can't
-  be told from a year or a list.
-- **What is "the old order"?** It's taken to be the order in which the notes stand in the file, and
-  not the order of their labels or of their markers.
-- **What about an ibid. with no single source before it?** It may not survive, and a guess could
-  credit the wrong source. So it becomes `[source unclear: …]`, which quotes the note that it
-  followed, and is listed.
-- **Is a bare "Ibid." identical to the note before it?** It's taken not to be, since none would ever
-  survive. It's combined with that note only once it has had to be spelled out.
+None.
 
 ## Rules that must always hold
-1. Every marker still leads to the same source and page. One that had no note doesn't gain one.
-2. Ibid. survives only when the note now before it cites that same single source.
+1. Every marker still leads to the same source, volume or date, and page, section or paragraph. One
+   that had no note doesn't gain one.
+2. Ibid. survives only when the note now before it cites that same single source, and a reader would
+   still take it to mean all of those.
 3. Numbers run from one without gaps, in the order that the markers first appear.
-4. No note is lost: unused notes are kept, and only identical notes are combined.
+4. No note is lost: unused notes are kept, and only identical notes are combined. Those that lead to
+   different volumes, dates or pinpoints never are.
 5. Every unused note, and every marker without a note, is listed.
 6. My prose isn't changed, and a failed run doesn't damage my file.
 
 ## Other rules
 The file
 - It has to be UTF-8. Its line endings, byte-order mark and final newline are kept.
+- Only Markdown's form of footnote is read: `[^3a]` in the text, and `[^3a]: …` for the note.
 - A note runs to the end of its paragraph, and takes in the indented paragraphs after it.
 - A marker doesn't count in backticks, in a fenced block that's closed, or after a backslash.
 - The notes are gathered where the last of them stood. They have blank lines between them if any
@@ -38,34 +33,38 @@ Markers
 - Markers inside notes are renumbered too, and count as appearing after those in the prose.
 
 Notes
+- The old order is the order in which the notes stand in the file, not that of labels or markers.
 - Unused notes take the numbers after the used ones, in their old order.
 - Notes are identical if they have the same words, however they're wrapped. Two ibids are identical
   if they read the same when spelled out.
+- A bare "Ibid." is combined with the note before it only once it has had to be spelled out.
 - Notes that are unused, are empty, or have an ibid., a date or a reference in doubt are set aside,
   and never combined.
 
 Ibid.
 - "Ibid.", "ibidem" and "ib." count in any case, in italics, and anywhere in a note.
-- It's also spelled out after the right source, if it would pick up another page, volume or date
-  there.
+- One with no single source before it becomes `[source unclear: …]`, which quotes the note that it
+  followed, and is listed.
 - Sources are the same only if their words are, so a short title isn't matched to a full one.
 - A bare number from 1000 to 2099 is a year and part of the source. Write "p. 1503" for a page.
 - A bare number is a page only if it's set off, as in "Smith, 45" or "Smith (1990) 45".
 - A small roman numeral before a page is a volume, and keeps its punctuation: "ii. 345", "ii, 345",
   "ii, p. 345". Alone or after "p." or "pp." it's a page, and "l. 45" is a line.
 - A full date, "4 May 1850" or "May 4, 1850" with the month whole or shortened, works as a volume
-  does if it comes last before the page or ends the citation. An ibid. that gives a date replaces the
-  date and page, and keeps any volume. One that gives a volume replaces all three.
-- An ibid.'s date is unsettled if it has no year, or if the earlier date stands elsewhere in its note.
-  So is one among other words, as in "Ibid., entry for 5 May 1850" or "Ibid., June 1850", after a
-  dated source. It and the ibids that lean on it are spelled out with both dates, and a warning.
+  does if it comes last before the page or ends the citation. An ibid. that gives a date replaces
+  the date and page, and keeps any volume. One that gives a volume replaces all three.
+- An ibid.'s date is unsettled if it has no year, or if the earlier date stands elsewhere in its
+  note. After a dated source, so is a month alone, or a date among other words: "Ibid., June 1850",
+  "Ibid., entry for 5 May 1850". When it or an ibid. that leans on it is spelled out, neither date
+  replaces the other, and there's a warning.
 - A number after s, ss, art, reg or para (or arts, regs, paras), with or without a full stop, is a
   page, along with its subsections: "s 3(1)(a)". So is "[47]" or "[45]–[47]", which is spelled out
   after a space with no comma. "[2010]" is a year. These need no comma before them, unless they
   have a capital, as in "Art 6". In a sentence, as in "He relies on s 3", they aren't pages.
 - After "art 5, para 2", an ibid. that gives only a paragraph keeps the article or section.
-- A note has several sources if it has a second page or volume, a semicolon between citations, or
-  words such as "see also". A note with no page is taken whole as its source.
+- A note has several sources if it has a second page or volume, goes straight on to a second date,
+  or has a semicolon between citations or words such as "see also".
+- A note with no page is taken whole as its source, except for a remark after its date.
 - These are left as they are, with a warning: an ibid. in quotes or after a citation in its own
   note, and id., idem, op. cit., loc. cit., supra, infra and "see note 3".
 

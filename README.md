@@ -42,14 +42,20 @@ xii, page 45, though it could be two pages. For two pages, write `pp. xii, 45`.
 A full date, such as `4 May 1850` or `Sept. 4, 1850`, works as a volume does if it comes last before
 the page or ends the citation. The program doesn't guess what an ibid.'s date replaces if it has no
 year (`Ibid., 5 May`), or if the earlier date stands elsewhere in its note, as in
-`*The Times* (4 May 1850), p. 3`. When such an ibid. is spelled out, you're warned to check its date.
+`*The Times* (4 May 1850), p. 3`. When such an ibid. is spelled out, you're warned to check it.
+
+Legal pinpoints count as pages: `s 3(1)(a)`, `ss 3–5`, `art 6`, `reg 4`, `para 2` and `[45]–[47]`.
+Other forms, such as `sch 1` or `section 3(1)`, aren't read, and can still be doubled.
 
 ## What's proved, and what's tested
-Proved, for the list of notes once the source and page of each have been read:
+Proved, for the list of notes once the source, volume, date and page of each have been read:
 - A note's first ibid. is resolved from the note before it in the old order. It takes that note's
-  source, and its volume and page unless it gives its own.
+  source, and its volume, date and page unless it gives its own. A new volume drops the old date and
+  page, and a new date drops the old page. A paragraph alone keeps the article of `art 5, para 2`.
+- An ibid.'s date replaces the old one only if it has a year, and the earlier note has no date that
+  stands elsewhere. Otherwise it's marked as unsettled. The warning about it is only tested.
 - An ibid. is kept only if the note now before it cites that same single source, and gives it the
-  same volume and page as it had.
+  same volume, date and page as it had.
 - Every note gets a number, and the numbers run from 1 without gaps, in the order that the notes
   were passed in.
 - Two notes share a number only if they read the same with ibid. spelled out, and neither is set
@@ -57,8 +63,9 @@ Proved, for the list of notes once the source and page of each have been read:
   ibid. isn't combined with a full note while it can stay an ibid.
 
 Only tested:
-- Reading a note's source and page, telling one source from several, finding ibid., any further
-  ibids in the same note, and the wording when they're spelled out.
+- Reading a note's source, volume, date and page, telling one source from several, finding ibid.,
+  any further ibids in the same note, and the wording when they're spelled out. So it's only tested
+  that different volumes, dates and pinpoints read differently, and are never combined.
 - Finding markers, notes and chapters, putting the notes in order of first appearance, setting
   unused notes aside, the warnings, and writing the file with its prose unchanged.
 - All of it together: a separate reader checks every rule on generated books, before and after, and

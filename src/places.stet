@@ -90,32 +90,59 @@ pub fn next_item(mask: [u8], end: Int) -> Int {
   if mask[at..].starts_with("and ") { at + "and ".size } else { at }
 }
 
+// Returns where the item of a list that follows `reached` ends, and whether it has a label.
+fn item_after(mask: [u8], reached: Int, is_legal: Bool) -> (Int, Bool)? {
+  next = next_item(mask, reached)
+  labeled = pinpoints.end_of(mask, next)
+    else labeled_end(mask, next, page_labels)
+    else labeled_end(mask, next, other_labels)
+    else labeled_end(mask, next, note_labels)
+  if labeled is none and is_year_at(mask, next) { return none }
+  if dates.read_at(mask, next) is not none { return none }
+
+  // In "ii. 345, iii. 12", iii is another volume. As a page it would have come before 345.
+  if is_digit_at(mask, reached - 1) and small_volume_at(mask, next) is not none { return none }
+  if labeled is some(end) { return (end, true) }
+  bare = if is_legal { pinpoints.number_end(mask, next) } else { range_end(mask, next) }
+  (try bare, false)
+}
+
+// The rest of a list, after the item that ends at `reached`. How it's read depends on how it began.
+data Tail { reached: Int, is_legal: Bool, is_plural: Bool }
+
+// Where the last page ends in each tail that has been read, or 0 if it has none. A search starts
+// again at each item of a list, and without this it would read all the rest each time.
+type KnownTails { ends: Map<Tail, Int> = Map() }
+
+// Returns where the last page of a list ends, which is `first.reached` if its tail has none.
+fn list_end(mask: [u8], first: Tail, edit known: KnownTails) -> Int {
+  var tail = first, end = first.reached, passed = List<Tail>()
+  while not known.ends.has(tail) {
+    (reached, is_labeled) = item_after(mask, tail.reached, tail.is_legal) else break
+    if is_labeled or tail.is_plural or can_end_page(mask, reached) { end = reached }
+    passed.push(tail)
+    tail.reached = reached
+  }
+
+  if known.ends.get(tail) is some(later_end) { end = max(end, later_end) }
+  for each_tail in passed {
+    known.ends[each_tail] = if end > each_tail.reached { end } else { 0 }
+  }
+
+  end
+}
+
 // Such as "pp. 4, 7-9 and 12" or "ch. 3, p. 45 n. 2".
-fn pages_end(mask: [u8], at: Int) -> Int? {
+fn pages_end(mask: [u8], at: Int, edit known: KnownTails) -> Int? {
   if dates.read_at(mask, at) is not none { return none }
   pinpoint = pinpoints.end_of(mask, at)
-  var end = try (pinpoint
+  reached = try (pinpoint
     else labeled_end(mask, at, page_labels)
     else labeled_end(mask, at, other_labels)
     else range_end(mask, at))
 
   is_plural = mask[at..].starts_with("pp") or mask[at..].starts_with("ss")
-  var reached = end
-  loop {
-    next = next_item(mask, reached)
-    labeled = pinpoints.end_of(mask, next)
-      else labeled_end(mask, next, page_labels)
-      else labeled_end(mask, next, other_labels)
-      else labeled_end(mask, next, note_labels)
-    if labeled is none and is_year_at(mask, next) { return end }
-    if dates.read_at(mask, next) is not none { return end }
-
-    // In "ii. 345, iii. 12", iii is another volume. As a page it would have come before 345.
-    if is_digit_at(mask, reached - 1) and small_volume_at(mask, next) is not none { return end }
-    bare = if pinpoint is none { range_end(mask, next) } else { pinpoints.number_end(mask, next) }
-    reached = labeled else bare else return end
-    if labeled is not none or is_plural or can_end_page(mask, reached) { end = reached }
-  }
+  list_end(mask, Tail { reached, is_legal: pinpoint is not none, is_plural }, edit known)
 }
 
 // Labels that look like roman numerals: a line, a chapter or circa, and a clause.
@@ -154,9 +181,9 @@ fn small_volume_at(mask: [u8], start: Int) -> (Int, Int)? {
 }
 
 // Such as "ii. 345", "ii, 345" or "ii, p. 345", whose punctuation is kept.
-fn read_small_volume(mask: [u8], start: Int) -> Span? {
+fn read_small_volume(mask: [u8], start: Int, edit known: KnownTails) -> Span? {
   (volume_end, page_start) = try small_volume_at(mask, start)
-  end = try pages_end(mask, page_start)
+  end = try pages_end(mask, page_start, edit known)
   if is_digit_at(mask, page_start) and is_in_sentence(mask, end) { return none }
 
   // As in "v. 2, p. 4".
@@ -168,7 +195,7 @@ fn read_small_volume(mask: [u8], start: Int) -> Span? {
 }
 
 // Such as "4 May 1850, p. 3" or "vol. 2, 4 May 1850".
-fn read_dated(mask: [u8], start: Int, may_lack_year: Bool) -> Span? {
+fn read_dated(mask: [u8], start: Int, may_lack_year: Bool, edit known: KnownTails) -> Span? {
   volume = labeled_end(mask, start, volume_labels) else roman_end(mask, start, "IVXLCivxlc")
   date = try dates.read_at(mask, volume.map(end => mask.skip(end, separators)) else start)
   if not date.has_day or (not date.has_year and not may_lack_year) { return none }
@@ -182,7 +209,8 @@ fn read_dated(mask: [u8], start: Int, may_lack_year: Bool) -> Span? {
 
   has_colon = mask.get(date.end) == ':'
   page_start = mask.skip(date.end, ascii_set(",: "))
-  if not is_year_at(mask, page_start) and pages_end(mask, page_start) is some(page_end) {
+  if not is_year_at(mask, page_start)
+      and pages_end(mask, page_start, edit known) is some(page_end) {
     return Span { ..span, page_start, page_end, before_page: if has_colon { ": " } else { ", " } }
   }
 
@@ -190,19 +218,20 @@ fn read_dated(mask: [u8], start: Int, may_lack_year: Bool) -> Span? {
   if volume is none or can_end_page(mask, date.end) { span } else { none }
 }
 
-fn read_volume_and_page(mask: [u8], start: Int) -> Span? {
+fn read_volume_and_page(mask: [u8], start: Int, edit known: KnownTails) -> Span? {
   colon = mask.skip(start, digits)
   if start < colon <= start + 3 and mask.get(colon) == ':' and is_digit_at(mask, colon + 1) {
-    page_end = try pages_end(mask, colon + 1)
+    page_end = try pages_end(mask, colon + 1, edit known)
     return Span { start, volume_end: colon + 1, page_start: colon + 1, page_end }
   }
 
-  if read_small_volume(mask, start) is some(span) { return span }
+  if read_small_volume(mask, start, edit known) is some(span) { return span }
 
   labeled = labeled_end(mask, start, volume_labels)
   if (labeled else roman_end(mask, start, "IVXL")) is some(volume_end) {
     page_start = next_item(mask, volume_end)
-    if not is_year_at(mask, page_start) and pages_end(mask, page_start) is some(page_end) {
+    if not is_year_at(mask, page_start)
+        and pages_end(mask, page_start, edit known) is some(page_end) {
       return Span { start, volume_end, page_start, page_end }
     }
 
@@ -210,17 +239,21 @@ fn read_volume_and_page(mask: [u8], start: Int) -> Span? {
     return Span { start, volume_end, page_start: volume_end, page_end: volume_end }
   }
 
-  Span { start, volume_end: start, page_start: start, page_end: try pages_end(mask, start) }
+  Span {
+    start,
+    volume_end: start,
+    page_start: start,
+    page_end: try pages_end(mask, start, edit known),
+  }
 }
 
 fn ends_citation(mask: [u8], end: Int) -> Bool {
   mask[end..].trim_start().first() is none | some('.' | ';' | ')' | '*' | '_' | '<' | 0)
 }
 
-// Reads a volume, a date, a page or several of them, starting exactly at `start`.
-pub fn read_at(mask: [u8], start: Int, may_lack_year: Bool = false) -> Span? {
-  if read_dated(mask, start, may_lack_year) is some(dated) { return dated }
-  span = try read_volume_and_page(mask, start)
+fn read_span(mask: [u8], start: Int, may_lack_year: Bool, edit known: KnownTails) -> Span? {
+  if read_dated(mask, start, may_lack_year, edit known) is some(dated) { return dated }
+  span = try read_volume_and_page(mask, start, edit known)
 
   // The date may come last, as in "p. 3, 4 May 1850". But "3, 4 May 1850" is two days.
   if mask.get(span.page_end) == ','
@@ -232,6 +265,12 @@ pub fn read_at(mask: [u8], start: Int, may_lack_year: Bool = false) -> Span? {
   }
 
   span
+}
+
+// Reads a volume, a date, a page or several of them, starting exactly at `start`.
+pub fn read_at(mask: [u8], start: Int, may_lack_year: Bool = false) -> Span? {
+  var known = KnownTails {}
+  read_span(mask, start, may_lack_year, edit known)
 }
 
 // Whether its label, its volume's period or what comes after it shows that this is a place in a
@@ -267,9 +306,12 @@ fn can_start_place(mask: [u8], at: Int) -> Bool {
 // Returns the first place that begins in `from..to`. None begins with a date, since those are
 // common in remarks too.
 pub fn find(mask: [u8], from: Int, to: Int) -> Span? {
+  var known = KnownTails {}
   for at in from..to {
     if not can_start_place(mask, at) or dates.read_at(mask, at) is not none { continue }
-    if read_at(mask, at) is some(span) and span.is_complete(mask) { return span }
+    if read_span(mask, at, false, edit known) is some(span) and span.is_complete(mask) {
+      return span
+    }
   }
 
   none

@@ -73,3 +73,36 @@ test place_in {
   "By 1850, 1,000 had left, ill. He died at 45."   => "none"
   "https://example.org/p.4,5"                      => "none"
 }
+
+// The same search, but it remembers nothing from one start to the next.
+fn plain_find(mask: [u8]) -> Span? {
+  for at in 0..mask.size {
+    if not can_start_place(mask, at) or dates.read_at(mask, at) is not none { continue }
+    if read_at(mask, at) is some(span) and span.is_complete(mask) { return span }
+  }
+
+  none
+}
+
+const list_items: List<Text> = [
+  "4", "7-9", "4(1)", "s 3", "ss 3", "pp. 4", "p. 4", "ch. 2", "[47]", "2:4", "II", "ii", "1990",
+]
+
+const list_endings: List<Text> = [", ", ", ", ", ", " and ", " ", " (x), ", " died, "]
+
+test "what a search remembers of a list doesn't change what it finds" (picks: List<(u8, u8)>) {
+  var note = "Smith, "
+  for (item, ending) in picks {
+    note.add(list_items[Int(item) % list_items.size])
+    note.add(list_endings[Int(ending) % list_endings.size])
+  }
+
+  mask = masks.mask_of(note + "4 died")
+  expect find(mask, 0, mask.size) == plain_find(mask)
+
+  // A search stops at its first find, so try the later starts too.
+  var known = KnownTails {}
+  for at in 0..mask.size {
+    expect read_span(mask, at, false, edit known) == read_at(mask, at)
+  }
+}

@@ -1,0 +1,21 @@
+#!/bin/sh
+# Runs the built program, $PROGRAM, on notes with 200,000 items each. One takes under a second, but
+# would take many minutes if the time were quadratic.
+set -eu
+
+# Takes the note's first words, an item to repeat, and its last words.
+try_note() {
+  printf 'A[^1]\n\n[^1]: %s' "$1" > book
+  awk -v item="$2" 'BEGIN { for (n = 0; n < 200000; n++) printf "%s", item }' >> book
+  printf '%s\n' "$3" >> book
+  timeout 60 "$PROGRAM" book > out || { echo "failed or was too slow on: $1$2$2...$3"; exit 1; }
+  cmp book out
+}
+
+# Lists that never end as a page.
+try_note 'Smith, ' '4, ' '4 people died.'
+try_note 'Smith, ' '2:4, ' '4 people died.'
+try_note 'Smith, ' 'ch. 4, ' 'ch. 4 applies.'
+try_note 'Act, ' 's 3, ' 's 3 applies.'
+try_note 'Act, s ' '3(1), ' '3 applies.'
+try_note 'A v B ' '[47], ' '[47] applies.'

@@ -40,12 +40,13 @@ pub const word_bytes = ascii_set_where(c => c is 'a'..='z' | 'A'..='Z' | '0'..='
 pub fn is_word_byte(byte: u8?) -> Bool { byte is some(b) and (b.is_letter() or b.is_digit()) }
 
 // Returns where the pair that opens at `start` closes. It can't close before a letter, since that's
-// an apostrophe.
-fn find_close(mask: [u8], start: Int, pair: Pair) -> Int? {
+// an apostrophe. `unclosed` has the marks that nothing further on closes, to save looking again.
+fn find_close(mask: [u8], start: Int, pair: Pair, edit unclosed: List<Text>) -> Int? {
   if not mask[start..].starts_with(pair.open) or mask.get(start + pair.open.size) == ' ' {
     return none
   }
 
+  if unclosed.has(pair.open) { return none }
   var at = start + pair.open.size + 1
   while at < mask.size {
     if mask[at..].starts_with(pair.close) and not is_word_byte(mask.get(at + pair.close.size)) {
@@ -55,21 +56,22 @@ fn find_close(mask: [u8], start: Int, pair: Pair) -> Int? {
     at += 1
   }
 
+  unclosed.push(pair.open)
   none
 }
 
 // Returns where the title that begins at `start` ends, and the last byte inside it.
-fn title_at(mask: [u8], start: Int) -> (Int, u8)? {
+fn title_at(mask: [u8], start: Int, edit unclosed: List<Text>) -> (Int, u8)? {
   starts_word = mask.get(start - 1) is none | some(' ' | '(' | '[' | '-')
   if not starts_word or is_word_byte(mask[start]) { return none }
   for pair in quotes {
-    if find_close(mask, start, pair) is some(close) {
+    if find_close(mask, start, pair, edit unclosed) is some(close) {
       return (close + pair.close.size, mask[close - 1])
     }
   }
 
   for pair in emphases {
-    close = find_close(mask, start, pair) else continue
+    close = find_close(mask, start, pair, edit unclosed) else continue
 
     // Shorthand is often in italics, and isn't a title.
     words = mask[start + pair.open.size..close].lower_ascii()
@@ -89,9 +91,9 @@ pub fn mask_of(text: Str) -> List<u8> {
     if mask.contains(original) { mask = mask.replace(original, stand_in) }
   }
 
-  var at = 0
+  var at = 0, unclosed = List<Text>()
   while at < mask.size {
-    (end, last) = title_at(mask, at) else {
+    (end, last) = title_at(mask, at, edit unclosed) else {
       at += 1
       continue
     }

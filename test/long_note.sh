@@ -19,3 +19,7 @@ try_note 'Smith, ' 'ch. 4, ' 'ch. 4 applies.'
 try_note 'Act, ' 's 3, ' 's 3 applies.'
 try_note 'Act, s ' '3(1), ' '3 applies.'
 try_note 'A v B ' '[47], ' '[47] applies.'
+
+# Quotes and italics that never close.
+try_note 'In the ' "'90s " 'pay fell.'
+try_note 'Smith ' '“a *b ' 'c.'

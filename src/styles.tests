@@ -1,7 +1,7 @@
 // Checks that markers lead to the same place, in each style of citation. Notes are drawn as what
 // they mean, and the result is read by looking for the note that's worded that way, so nothing here
 // takes a citation apart as the program does.
-import ./renumber { renumber }
+import ./renumber { Settings, renumber }
 
 // A part is a volume, a date or an article, and a page may be a section or a paragraph. `ibid_in`
 // gives a part and a page, and `ibid_at` only a page.
@@ -33,6 +33,8 @@ table Style        | parts: Str                      | pages: Str               
   brackets         | "|"                             | " [47]| [45]–[47]"               | " [47]| [45]–[47]"
 }
 
+const works = "*The Times*|R v Smith [2010] UKSC"
+
 fn choose(choices: Str, pick: Pick) -> Str { choices.split('|').list()[pick] }
 
 fn Style.part_and_page(self, part: Pick, page: Pick) -> Text {
@@ -42,7 +44,7 @@ fn Style.part_and_page(self, part: Pick, page: Pick) -> Text {
 fn Style.wording(self, note: Note) -> Text {
   match note {
     :full(place) => {
-      "{choose("*The Times*|R v Smith [2010] UKSC", place.work)}{@part_and_page(place.part, place.page)}."
+      "{choose(works, place.work)}{@part_and_page(place.part, place.page)}."
     }
     :ibid => "Ibid."
     :ibid_at(page) => "Ibid.{choose(@ibid_pages, page)}."
@@ -111,4 +113,184 @@ test "in every style, each marker leads to the same place" (
     // An ibid. is only spelled out if the note before it has moved, or has been combined.
     if order.is_sorted() and after.size == before.size { expect outcome.remarks == [] }
   }
+}
+
+// The rest of this file mixes the styles in one book, so an ibid. may land after the same work in
+// another style. What a note gives, or a reader takes it to mean, is then known by its words.
+// `day` is a date with no year, which leaves the date unsettled.
+data Reading {
+  work: Text = "",
+  volume: Text = "",
+  date: Text = "",
+  day: Text = "",
+  article: Text = "",
+  page: Text = "",
+}
+
+const days = "5 May|May 6"
+
+fn bare(words: Str) -> Text { words.trim_chars(ascii_set(",.: ")) }
+
+fn Style.is_dated(self) -> Bool {
+  self is :day_first | :month_first | :date_and_colon | :volume_and_date
+}
+
+fn Style.reading(self, part: Pick, page: Pick) -> Reading {
+  words = bare(choose(@parts, part))
+  at_page = Reading { page: bare(choose(@pages, page)) }
+  if self == :article_and_para { return Reading { ..at_page, article: words } }
+  if not @is_dated() { return Reading { ..at_page, volume: words } }
+  if self != :volume_and_date { return Reading { ..at_page, date: words } }
+  (volume, date) = words.cut(',')
+  Reading { ..at_page, volume, date: bare(date else panic("it has a date")) }
+}
+
+fn Style.day_and_page(self, day: Pick, page: Pick) -> Text {
+  ", {choose(days, day)}{choose(@pages, page)}."
+}
+
+// Every note that a writer or the program could write, with what it gives.
+fn all_wordings() -> Map<Text, Reading> {
+  var found: Map<Text, Reading> = Map.of_pairs([("Ibid.", Reading {})])
+  for style in Style.all {
+    for page in 0..2 {
+      at_page = Reading { page: bare(choose(style.ibid_pages, page)) }
+      found[style.wording(:ibid_at(page))] = at_page
+      for part in 0..2 {
+        given = style.reading(part, page)
+        found[style.wording(:ibid_in(part, page))] = given
+        for work in 0..2 {
+          full = Reading { ..given, work: choose(works, work) }
+          found[style.wording(:full(Place { work, part, page }))] = full
+          if not style.is_dated() { continue }
+          for day in 0..2 {
+            ending = style.day_and_page(day, page)
+            found["Ibid.{ending}"] = Reading { ..at_page, day: choose(days, day) }
+            found["{full.work}{choose(style.parts, part)}{ending}"] = Reading {
+              ..full,
+              day: choose(days, day),
+            }
+          }
+        }
+      }
+    }
+  }
+
+  found
+}
+
+const wordings: Map<Text, Reading> = all_wordings()
+
+fn given_by(words: Str) -> Reading {
+  wordings.get(words) else panic("no one would write: {words}")
+}
+
+// An ibid. keeps whatever is larger than the largest thing that it gives.
+fn Reading.after(self, before: Reading) -> Reading {
+  work = before.work
+  if @volume != "" { return Reading { ..self, work } }
+  if @date != "" { return Reading { ..self, work, volume: before.volume } }
+  if @day != "" {
+    return Reading { ..self, work, volume: before.volume, date: before.date }
+  }
+
+  if @page == "" { return before }
+  keeps_article = @article == "" and @page.starts_with("para")
+  Reading { ..before, article: if keeps_article { before.article } else { @article }, page: @page }
+}
+
+fn readings_of(notes: [Text]) -> List<Reading> {
+  var found = List<Reading>()
+  for words in notes {
+    given = given_by(words)
+    found.push(
+      if given.work != "" {
+        given
+      } else {
+        given.after(found.last() else panic("the first note is an ibid."))
+      }
+    )
+  }
+
+  found
+}
+
+// A full note chooses the style of the ibids after it. With a `day`, an ibid. that gives a page
+// gives that too, if the style has dates. A note is unused if it has no markers.
+data Drawn { note: Note, style: Style, day: Pick?, markers: Markers }
+data Marker { chapter: Pick, position: u8 }
+type Markers = List<Marker> where it.size <= 2
+type DrawnNotes = List<Drawn> where 3 <= it.size <= 8
+
+fn old_notes_of(book: [Drawn]) -> List<Text> {
+  var found = List<Text>(), style = book[0].style
+  for drawn in book {
+    if drawn.note is :full(_) { style = drawn.style }
+    if found.is_empty() and drawn.note is not :full(_) {
+      found.push(style.wording(:full(Place { work: 0, part: 0, page: 0 })))
+    } else if drawn.note is :ibid_at(page) and drawn.day is some(day) and style.is_dated() {
+      found.push("Ibid.{style.day_and_page(day, page)}")
+    } else {
+      found.push(style.wording(drawn.note))
+    }
+  }
+
+  found
+}
+
+// Each marker is on a line of its own.
+data Printed { numbers: List<Int> = [], notes: List<Text> = [] }
+
+fn lists_in(text: Str, per_chapter: Bool) -> List<Printed> {
+  var lists: List<Printed> = [Printed {}]
+  for line in text.lines() {
+    if per_chapter and line.starts_with("#") { lists.push(Printed {}) }
+    edit list = lists[lists.size - 1]
+    if line.cut_text("]: ").1 is some(words) {
+      list.notes.push(words)
+    } else if line.strip_prefix("A[^") is some(label) {
+      list.numbers.push(label.trim_suffix("]").to_int() else panic("a marker lost its note"))
+    }
+  }
+
+  lists
+}
+
+test "with mixed styles, chapters, unused notes and unsettled dates, markers lead to the same place" (
+  book: DrawnNotes,
+  per_chapter: Bool,
+) {
+  var markers = List<(Int, Int, Int)>(), unused = List<Int>(), file = ""
+  for index, drawn in book {
+    for marker in drawn.markers { markers.push((marker.chapter, Int(marker.position), index)) }
+    if drawn.markers.is_empty() { unused.push(index) }
+  }
+
+  markers.sort()
+  for chapter in 0..2 {
+    file.add("# Part {chapter}\n")
+    for marker in markers.filter(marker => marker.0 == chapter) { file.add("A[^{marker.2}]\n") }
+  }
+
+  old_notes = old_notes_of(book)
+  for index, words in old_notes { file.add("[^{index}]: {words}\n") }
+  outcome = renumber(file, Settings { per_chapter })
+
+  var from_markers = List<Reading>(), kept = List<Reading>(), guesses = 0
+  for list in lists_in(outcome.text, per_chapter) {
+    after = readings_of(list.notes)
+    for number in list.numbers { from_markers.push(after[number - 1]) }
+    kept.extend(after[(list.numbers.max() else 0)..])
+    guesses += list.notes.count(words => given_by(words).work != "" and given_by(words).day != "")
+  }
+
+  before = readings_of(old_notes)
+  expect from_markers == markers.map(marker => before[marker.2])
+  expect kept == unused.map(index => before[index])
+
+  // There's a warning for each note that's unused or has two dates, and for nothing else.
+  warnings = outcome.remarks.filter(remark => remark.needs_attention)
+  expect warnings.count(remark => remark.message.contains("is unused")) == unused.size
+  expect warnings.count(remark => remark.message.contains("check its date")) == guesses
+  expect warnings.size == unused.size + guesses
 }

@@ -6,6 +6,7 @@ import ./links { Links }
 import ./manuscript { Block, Manuscript }
 import ./notes { Note }
 import ./numbering
+import ./ordering
 
 pub data Settings { per_chapter: Bool = false, chapter_level: chapters.Level = 1 }
 
@@ -14,7 +15,8 @@ pub data Remark { line: Int, message: Text, needs_attention: Bool = true }
 pub data Outcome { text: Text, remarks: List<Remark> }
 
 // A note is known by its position in the old order, which is the same in `parts` and in `notes`.
-type Draft { parts: read Manuscript, links: Links, notes: List<Note> }
+// `inner` has, for each note, the notes that its own markers lead to.
+type Draft { parts: read Manuscript, links: Links, notes: List<Note>, inner: List<List<Size>> }
 
 fn missing_note(line: Int, label: Str) -> Remark {
   new_label = links.missing_label(label)
@@ -29,22 +31,9 @@ fn Draft.new(parts: Manuscript, edit remarks: List<Remark>) -> Draft {
     texts.push(targets.linked_text(note, (line, label) => remarks.push(missing_note(line, label))))
   }
 
-  Draft { parts, links: targets, notes: notes.read_all(texts) }
-}
-
-// Adds the notes that markers in these notes lead to, and so on.
-fn Draft.with_linked_notes(self, take found: Set<Size>) -> Set<Size> {
-  var queue = found.keys(), at = 0
-  while at < queue.size {
-    for target in links.targets_in(@notes[queue[at]].meaning) {
-      if not found.has(target) { queue.push(target) }
-      found.add(target)
-    }
-
-    at += 1
-  }
-
-  found
+  all = notes.read_all(texts)
+  inner = all.map(note => links.targets_in(note.meaning))
+  Draft { parts, links: targets, notes: all, inner }
 }
 
 // Returns the note that a marker in the prose leads to. There are several if a note was pasted
@@ -61,7 +50,7 @@ fn Draft.follow(self, chapter: Int, label: Str) -> List<Size> {
 }
 
 // Returns the notes that a reader of these blocks can get to, in order of first appearance.
-fn Draft.used_notes(self, blocks: [Block], edit remarks: List<Remark>) -> Set<Size> {
+fn Draft.used_notes(self, blocks: [Block], edit remarks: List<Remark>) -> List<Size> {
   var used = Set<Size>()
   for block in blocks {
     :prose(line) = block else continue
@@ -72,7 +61,7 @@ fn Draft.used_notes(self, blocks: [Block], edit remarks: List<Remark>) -> Set<Si
     }
   }
 
-  @with_linked_notes(used)
+  ordering.reading_order(used.keys(), @inner)
 }
 
 // Returns the note as it's printed, and remarks on anything but its new number.
@@ -113,11 +102,11 @@ fn Draft.write_section(
   self,
   edit writer: Writer,
   blocks: [Block],
-  used: Set<Size>,
+  used: [Size],
   unused: Set<Size>,
   edit remarks: List<Remark>,
 ) {
-  order = @with_linked_notes(used.union(unused)).keys()
+  order = ordering.reading_order(used + unused.keys(), @inner)
   plan = numbering.number(order.map(index => {
     Note { ..@notes[index], may_combine: @notes[index].may_combine and not unused.has(index) }
   }))
@@ -161,7 +150,7 @@ pub fn renumber(file: Str, settings: Settings = Settings {}) -> Outcome {
   // Each section is numbered from 1, and has its own list of notes.
   sections: List<[Block]> = if settings.per_chapter { parts.chapters() } else { [parts.blocks[..]] }
   used = sections.map(blocks => draft.used_notes(blocks, edit remarks))
-  used_anywhere = Set.of(used.flat_map(section => section.keys()))
+  used_anywhere = Set.of(used.flat_map(section => section))
   var unused = List.filled(sections.size, Set<Size>())
   for index, note in parts.notes {
     section = if settings.per_chapter { note.chapter() } else { 0 }

@@ -55,17 +55,18 @@ pub fn Links.candidates(self, chapter: Int, label: Str) -> [Size] {
   if @in_book.get(label) is some(others) { others } else { [] }
 }
 
-// Returns the position of a marker's note.
-pub fn Links.find(self, chapter: Int, label: Str) -> Size? {
-  candidates = @candidates(chapter, label)
-  if candidates is [first, second, ..] {
-    fail Ambiguous {
-      label,
-      first_line: @notes[first].line_number(),
-      second_line: @notes[second].line_number(),
-    }
+pub fn Links.ambiguous(self, label: Str, candidates: [Size]) -> Ambiguous {
+  Ambiguous {
+    label,
+    first_line: @notes[candidates[0]].line_number(),
+    second_line: @notes[candidates[1]].line_number(),
   }
+}
 
+// Returns the position of a marker's note.
+fn Links.find(self, chapter: Int, label: Str) -> Size? {
+  candidates = @candidates(chapter, label)
+  if candidates.size > 1 { fail @ambiguous(label, candidates) }
   candidates.first()
 }
 

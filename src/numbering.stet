@@ -49,7 +49,7 @@ spec fn may_follow(note: Note, previous: Note) -> Bool {
     and (gives_part or lean.ibid.page != "" or now.page == meant.page)
 }
 
-spec fn ibids_are_safe(notes: [Note], entries: [Entry]) -> Bool {
+pub spec fn ibids_are_safe(notes: [Note], entries: [Entry]) -> Bool {
   every at, entry in entries {
     entry.note < notes.size
       and if entry.keeps_ibid {
@@ -60,16 +60,19 @@ spec fn ibids_are_safe(notes: [Note], entries: [Entry]) -> Bool {
   }
 }
 
+pub spec fn are_twins(notes: [Note], earlier: Entry, later: Entry) -> Bool {
+  earlier.note < notes.size
+    and later.note < notes.size
+    and notes[earlier.note].may_combine
+    and notes[later.note].may_combine
+    and notes[earlier.note].meaning == notes[later.note].meaning
+    and earlier.keeps_ibid == later.keeps_ibid
+}
+
 spec fn has_no_twins(notes: [Note], entries: [Entry]) -> Bool {
   every at, later in entries {
-    every earlier in entries[..at] {
-      earlier.note < notes.size
-        and later.note < notes.size
-        and not (notes[earlier.note].may_combine
-          and notes[later.note].may_combine
-          and notes[earlier.note].meaning == notes[later.note].meaning
-          and earlier.keeps_ibid == later.keeps_ibid)
-    }
+    later.note < notes.size
+      and every earlier in entries[..at] { not are_twins(notes, earlier, later) }
   }
 }
 

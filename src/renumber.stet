@@ -5,8 +5,7 @@ import ./layout { Writer }
 import ./links { Links }
 import ./manuscript { Block, Manuscript }
 import ./notes { Note }
-import ./numbering
-import ./ordering
+import ./plans { Plan }
 
 pub data Settings { per_chapter: Bool = false, chapter_level: chapters.Level = 1 }
 
@@ -36,32 +35,69 @@ fn Draft.new(parts: Manuscript, edit remarks: List<Remark>) -> Draft {
   Draft { parts, links: targets, notes: all, inner }
 }
 
-// Returns the note that a marker in the prose leads to. There are several if a note was pasted
-// twice, label and all, and those are sure to be combined.
-fn Draft.follow(self, chapter: Int, label: Str) -> List<Size> {
-  candidates = @links.candidates(chapter, label)
+// A marker in the prose.
+data Marker { line: Int, chapter: Int, label: Str }
+
+// Each section is numbered from 1, and has its own list of notes.
+data Section { blocks: [Block], markers: List<Marker>, plan: Plan }
+
+fn markers_in(blocks: [Block]) -> List<Marker> {
+  var found = List<Marker>()
+  for block in blocks {
+    :prose(line) = block else continue
+    for label in line.labels() {
+      found.push(Marker { line: line.number, chapter: line.chapter, label })
+    }
+  }
+
+  found
+}
+
+fn Draft.note_for(self, marker: Marker) -> Size? {
+  @links.candidates(marker.chapter, marker.label).first()
+}
+
+// Returns the note that a marker leads to. There are several if a note was pasted twice, label and
+// all, and those are sure to be combined.
+fn Draft.follow(self, marker: Marker) -> [Size] {
+  candidates = @links.candidates(marker.chapter, marker.label)
   are_copies = candidates.all(index => {
     note = @notes[index]
     note.may_combine and note.lean is none and note.meaning == @notes[candidates[0]].meaning
   })
 
-  if are_copies { return candidates }
-  if @links.find(chapter, label) is some(note) { [note] } else { [] }
+  if candidates.size > 1 and not are_copies { fail @links.ambiguous(marker.label, candidates) }
+  candidates
 }
 
-// Returns the notes that a reader of these blocks can get to, in order of first appearance.
-fn Draft.used_notes(self, blocks: [Block], edit remarks: List<Remark>) -> List<Size> {
-  var used = Set<Size>()
-  for block in blocks {
-    :prose(line) = block else continue
-    for label in line.labels() {
-      found = @follow(line.chapter, label)
-      if found.is_empty() { remarks.push(missing_note(line.number, label)) }
-      used.extend(found)
-    }
+// Returns the note that each marker leads to, if it has one, and then any copies of those.
+fn Draft.cited_by(self, markers: [Marker]) -> List<Size> {
+  var cited = List<Size>(), copies = Set<Size>()
+  for marker in markers {
+    found = @follow(marker)
+    cited.push(found.first() else continue)
+    copies.extend(found[1..])
   }
 
-  ordering.reading_order(used.keys(), @inner)
+  cited + copies.keys()
+}
+
+fn Draft.sections(self, per_chapter: Bool) -> List<Section> {
+  blocks: List<[Block]> = if per_chapter { @parts.chapters() } else { [@parts.blocks[..]] }
+  markers = blocks.map(section => markers_in(section))
+  cited = markers.map(section => @cited_by(section))
+  homes = @parts.notes.map(note => Size(if per_chapter { note.chapter() } else { 0 }))
+  planned = plans.plan_book(@notes, @inner, cited, homes)
+  List.filled_by(blocks.size, at => Section {
+    blocks: blocks[at],
+    markers: markers[at],
+    plan: planned[at],
+  })
+}
+
+fn Draft.new_label(self, chapter: Int, label: Str, plan: Plan) -> Text {
+  note = @links.candidates(chapter, label).first() else return links.missing_label(label)
+  "{plan.numbers[note]}"
 }
 
 // Returns the note as it's printed, and remarks on anything but its new number.
@@ -97,47 +133,39 @@ fn Draft.print_note(
   "{original.indent}[^{numbers[index]}]:{text}"
 }
 
-// Numbers the used notes and then the unused ones, and writes the blocks with those notes.
-fn Draft.write_section(
-  self,
-  edit writer: Writer,
-  blocks: [Block],
-  used: [Size],
-  unused: Set<Size>,
-  edit remarks: List<Remark>,
-) {
-  order = ordering.reading_order(used + unused.keys(), @inner)
-  plan = numbering.number(order.map(index => {
-    Note { ..@notes[index], may_combine: @notes[index].may_combine and not unused.has(index) }
-  }))
+fn unused_note(note: manuscript.Note, number: Int) -> Remark {
+  message = "note [^{note.label}] is unused, and is kept as [^{number}]"
+  Remark { line: note.line_number(), message }
+}
 
-  var numbers = Map<Size, Int>(), printed = List<Text>()
-  for position, index in order { numbers[index] = plan.numbers[position] }
-  for index, number in numbers {
-    note = @parts.notes[index]
-    line = note.line_number()
-    entry = plan.entries[number - 1]
-    if order[entry.note] != index {
-      twin = @parts.notes[order[entry.note]]
-      message = "combined [^{note.label}] with [^{twin.label}], now [^{number}]"
-      remarks.push(Remark { line, message, needs_attention: false })
-      continue
-    }
-
-    printed.push(@print_note(index, entry.keeps_ibid, numbers, edit remarks))
-    if unused.has(index) {
-      message = "note [^{note.label}] is unused, and is kept as [^{number}]"
-      remarks.push(Remark { line, message })
-    }
+// Lists the markers that have no note, and the notes that were combined or are unused.
+fn Draft.list_section(self, section: Section, edit remarks: List<Remark>) {
+  for marker in section.markers {
+    if @note_for(marker) is none { remarks.push(missing_note(marker.line, marker.label)) }
   }
 
-  writer.add_section(blocks, printed, (chapter, label) => {
-    if @follow(chapter, label).first() is some(note) {
-      "{numbers[note]}"
-    } else {
-      links.missing_label(label)
-    }
-  })
+  plan = section.plan
+  for index, number in plan.numbers {
+    twin = plan.printed[number - 1].note
+    if twin == index { continue }
+    note = @parts.notes[index]
+    message = "combined [^{note.label}] with [^{@parts.notes[twin].label}], now [^{number}]"
+    remarks.push(Remark { line: note.line_number(), message, needs_attention: false })
+  }
+
+  for index in plan.unused {
+    remarks.push(unused_note(@parts.notes[index], plan.numbers[index]))
+  }
+}
+
+fn Draft.write_section(self, edit writer: Writer, section: Section, edit remarks: List<Remark>) {
+  plan = section.plan
+  var printed = List<Text>()
+  for entry in plan.printed {
+    printed.push(@print_note(entry.note, entry.keeps_ibid, plan.numbers, edit remarks))
+  }
+
+  writer.add_section(section.blocks, printed, (chapter, label) => @new_label(chapter, label, plan))
 }
 
 pub fn renumber(file: Str, settings: Settings = Settings {}) -> Outcome {
@@ -146,22 +174,13 @@ pub fn renumber(file: Str, settings: Settings = Settings {}) -> Outcome {
   parts = manuscript.read(file, settings.chapter_level)
   var remarks = List<Remark>(), writer = Writer(parts.style)
   draft = Draft(parts, edit remarks)
-
-  // Each section is numbered from 1, and has its own list of notes.
-  sections: List<[Block]> = if settings.per_chapter { parts.chapters() } else { [parts.blocks[..]] }
-  used = sections.map(blocks => draft.used_notes(blocks, edit remarks))
-  used_anywhere = Set.of(used.flat_map(section => section))
-  var unused = List.filled(sections.size, Set<Size>())
-  for index, note in parts.notes {
-    section = if settings.per_chapter { note.chapter() } else { 0 }
-    if not used_anywhere.has(index) { unused[section].add(index) }
+  sections = draft.sections(settings.per_chapter)
+  for section in sections {
+    draft.write_section(edit writer, section, edit remarks)
+    draft.list_section(section, edit remarks)
   }
 
-  for section, blocks in sections {
-    draft.write_section(edit writer, blocks, used[section], unused[section], edit remarks)
-  }
-
-  if settings.per_chapter and used.count(section => not section.is_empty()) == 1 {
+  if settings.per_chapter and sections.count(section => not section.plan.used.is_empty()) == 1 {
     message = "the markers are all in one chapter: if they shouldn't be, try --chapter-level"
     remarks.push(Remark { line: 1, message, needs_attention: false })
   }

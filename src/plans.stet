@@ -1,0 +1,242 @@
+// Decides which notes each section of the book lists, in what order and under what numbers. A
+// section is a chapter with --per-chapter, and otherwise the whole book. A note is known by its
+// position in the old order, and `inner` is as in ordering.stet.
+import ./notes { Note }
+import ./numbering { Entry }
+import ./ordering { is_closed, is_reached, markers_inside, without_repeats }
+
+// `printed[0]` is note 1. A note that's been combined has a number, but isn't printed.
+pub data Plan {
+  used: List<Size>,
+  unused: List<Size>,
+  numbers: Map<Size, Int>,
+  printed: List<Entry>,
+}
+
+// What's printed under this note's number is the note itself, or one that reads the same.
+pub spec fn Plan.leads_to(self, note: Size, notes: [Note]) -> Bool {
+  number = @numbers.get(note) else return false
+  entry = @printed.get(number - 1) else return false
+  note < notes.size
+    and entry.note < notes.size
+    and notes[entry.note].meaning == notes[note].meaning
+    and (entry.note == note or (notes[note].may_combine and notes[entry.note].may_combine))
+}
+
+// Every note with a number leads to itself, and the markers inside it have numbers too.
+pub spec fn Plan.keeps_links(self, notes: [Note], inner: [List<Size>]) -> Bool {
+  every note, _ in @numbers {
+    @leads_to(note, notes)
+      and note < inner.size
+      and every target in inner[note] { @numbers.has(target) }
+  }
+}
+
+pub spec fn Plan.has_no_gaps(self) -> Bool {
+  every at, entry in @printed { @numbers.get(entry.note) == at + 1 }
+}
+
+// A reader who meets these notes in turn sees no number but 1 before the one below it.
+pub spec fn counts_up(met: [Size], numbers: Map<Size, Int>) -> Bool {
+  every at, note in met {
+    numbers.get(note) is some(number)
+      and (number == 1 or any earlier in met[..at] { numbers.get(earlier) == number - 1 })
+  }
+}
+
+// Each unused note is printed itself, after the used ones and those that were before it.
+pub spec fn Plan.keeps_unused(self) -> Bool {
+  every at, note in @unused {
+    @numbers.get(note) is some(number)
+      and @printed.get(number - 1)?.note == note
+      and (every other in @used { @numbers.get(other) is some(lower) and lower < number })
+      and every other in @unused[..at] { @numbers.get(other) is some(lower) and lower < number }
+  }
+}
+
+pub spec fn Plan.has_no_twins(self, notes: [Note]) -> Bool {
+  every at, later in @printed {
+    every earlier in @printed[..at] {
+      @unused.has(earlier.note)
+        or @unused.has(later.note)
+        or not numbering.are_twins(notes, earlier, later)
+    }
+  }
+}
+
+proof fn repeats_count_up(met: [Size], numbers: Map<Size, Int>) {
+  require counts_up(without_repeats(met), numbers)
+  claim counts_up(met, numbers)
+
+  if met.size > 0 { repeats_count_up(met[..met.size - 1], numbers) }
+}
+
+spec fn has_no_repeats(items: [Size]) -> Bool {
+  every at in 0..items.size {
+    every earlier in 0..at { items[earlier] != items[at] }
+  }
+}
+
+proof fn nothing_to_leave_out(items: [Size]) {
+  require has_no_repeats(items)
+  claim without_repeats(items) == items
+
+  if items.size > 0 { nothing_to_leave_out(items[..items.size - 1]) }
+}
+
+fn plan_section(
+  notes: [Note],
+  inner: [List<Size>],
+  take used: List<Size>,
+  take unused: List<Size>,
+) -> Plan {
+  proved require has_no_repeats(used + unused)
+  claim result.used == old used and result.unused == old unused
+  claim result.keeps_links(notes, inner)
+  claim counts_up(result.used, result.numbers)
+  claim result.has_no_gaps()
+  claim result.keeps_unused()
+  claim result.has_no_twins(notes)
+  claim numbering.ibids_are_safe(notes, result.printed)
+
+  proof nothing_to_leave_out(used + unused)
+  order = ordering.reading_order(used + unused, inner)
+  var in_order = List<Note>()
+  for at, index in order {
+    invariant in_order.size == at
+    invariant every i in 0..at {
+      order[i] < notes.size
+        and in_order[i].meaning == notes[order[i]].meaning
+        and in_order[i].lean == notes[order[i]].lean
+        and in_order[i].cited == notes[order[i]].cited
+        and in_order[i].may_combine
+          == (notes[order[i]].may_combine and not used.size <= i < used.size + unused.size)
+    }
+
+    is_unused = used.size <= at < used.size + unused.size
+    in_order.push(Note { ..notes[index], may_combine: notes[index].may_combine and not is_unused })
+  }
+
+  numbered = numbering.number(in_order)
+  var numbers = Map<Size, Int>()
+  prove has_no_repeats(order)
+  for at, index in order {
+    invariant every i in 0..at { numbers.get(order[i]) == numbered.numbers[i] }
+    invariant every note, _ in numbers { order[..at].has(note) }
+
+    numbers[index] = numbered.numbers[at]
+  }
+
+  printed = numbered.entries.map(entry => Entry { ..entry, note: order[entry.note] })
+  prove every i in 0..used.size { order[i] == used[i] }
+  prove every i in 0..unused.size { order[used.size + i] == unused[i] }
+
+  prove every i in used.size..used.size + unused.size {
+    every j in 0..i { numbered.numbers[j] < numbered.numbers[i] }
+  }
+
+  prove every i, note in used { numbers.get(note) == numbered.numbers[i] }
+  prove every i, entry in printed {
+    unused.has(entry.note)
+      or in_order[numbered.entries[i].note].may_combine == notes[entry.note].may_combine
+  }
+
+  plan = Plan { used, unused, numbers, printed }
+  prove every note, _ in plan.numbers { order.has(note) }
+  plan
+}
+
+// `cited` has, for each section, the notes that the markers in its prose lead to, in reading order.
+// `homes` has the section that each note stands in.
+pub fn plan_book(
+  notes: [Note],
+  inner: [List<Size>],
+  cited: [List<Size>],
+  homes: [Size],
+) -> List<Plan> {
+  claim result.size == cited.size
+
+  // A section uses the notes that its markers lead to, and those that markers in them do.
+  claim every at, plan in result {
+    (every note in cited[at] { plan.used.has(note) })
+      and is_closed(plan.used, inner)
+      and is_reached(plan.used, cited[at], inner)
+  }
+
+  // A note is unused, in the section where it stands, just if no section uses it.
+  claim every at, plan in result {
+    plan.unused.is_sorted() and every note: Size {
+      plan.unused.has(note)
+        == (homes.get(note) == at and not any other in result { other.used.has(note) })
+    }
+  }
+
+  claim every home in homes { home < result.size }
+
+  claim every plan in result { plan.keeps_links(notes, inner) }
+  claim every plan in result { plan.has_no_gaps() }
+  claim every plan in result { plan.keeps_unused() }
+  claim every plan in result { plan.has_no_twins(notes) }
+  claim every plan in result { numbering.ibids_are_safe(notes, plan.printed) }
+  claim every at, plan in result {
+    counts_up(cited[at] + markers_inside(plan.used, inner), plan.numbers)
+  }
+
+  used = cited.map(section => ordering.reading_order(section, inner))
+  unused = find_unused(used, homes)
+  var plans = List<Plan>()
+  for at in 0..cited.size {
+    invariant plans.size == at
+    invariant every i, plan in plans { plan.used == used[i] and plan.unused == unused[i] }
+
+    plan = plan_section(notes, inner, used[at], unused[at])
+    proof repeats_count_up(cited[at] + markers_inside(plan.used, inner), plan.numbers)
+    plans.push(plan)
+  }
+
+  plans
+}
+
+spec fn is_rising(items: [Size]) -> Bool {
+  every at in 0..items.size {
+    every earlier in 0..at { items[earlier] < items[at] }
+  }
+}
+
+fn find_unused(used: [List<Size>], homes: [Size]) -> List<List<Size>> {
+  claim result.size == used.size
+  claim every home in homes { home < result.size }
+  claim every section in result { is_rising(section) }
+  claim every at, section in result {
+    every note: Size {
+      section.has(note) == (homes.get(note) == at and not any others in used { others.has(note) })
+    }
+  }
+
+  var used_anywhere = Set<Size>()
+  for at, section in used {
+    invariant every note: Size {
+      used_anywhere.has(note) == any others in used[..at] { others.has(note) }
+    }
+
+    used_anywhere.extend(section)
+  }
+
+  var unused = List.filled(used.size, List<Size>())
+  for index, home in homes {
+    invariant every section in unused {
+      is_rising(section) and every note in section { note < index }
+    }
+
+    invariant every at, section in unused {
+      every note: Size {
+        section.has(note) == (note < index and homes[note] == at and not used_anywhere.has(note))
+      }
+    }
+
+    edit section = unused[home]
+    if not used_anywhere.has(index) { section.push(index) }
+  }
+
+  unused
+}

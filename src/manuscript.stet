@@ -4,7 +4,7 @@ import ./lines { Line }
 import ./markers
 
 // The first of `lines` begins after the colon in "[^label]:".
-pub data Note { label: Str, indent: Str, lines: List<Line> }
+pub data Note { label: Str, indent: Str, lines: List<Line> } where lines.size > 0
 
 pub fn Note.line_number(self) -> Int { @lines[0].number }
 

@@ -76,6 +76,15 @@ spec fn has_no_twins(notes: [Note], entries: [Entry]) -> Bool {
   }
 }
 
+// Two full notes with the same words, neither of which is set aside.
+pub spec fn are_copies(one: Note, other: Note) -> Bool {
+  one.may_combine
+    and other.may_combine
+    and one.lean is none
+    and other.lean is none
+    and one.meaning == other.meaning
+}
+
 // An ibid. can stay if a reader would still take it to mean what it did.
 fn can_keep_ibid(note: Note, previous: Note) -> Bool {
   claim if result { may_follow(note, previous) }
@@ -104,6 +113,11 @@ pub fn number(notes: [Note]) -> Numbering {
   claim is_in_order(result.entries, result.numbers)
   claim ibids_are_safe(notes, result.entries)
   claim has_no_twins(notes, result.entries)
+  claim every at, one in notes {
+    every other_at, other in notes {
+      if are_copies(one, other) { result.numbers[at] == result.numbers[other_at] }
+    }
+  }
 
   var entries = List<Entry>(), numbers = List<Int>(), seen = Map<Identity, Int>()
   for index, note in notes {
@@ -122,6 +136,12 @@ pub fn number(notes: [Note]) -> Numbering {
       1 <= twin <= entries.size
         and notes[entries[twin - 1].note].meaning == identity.meaning
         and notes[entries[twin - 1].note].may_combine
+    }
+
+    invariant every at in 0..index {
+      if notes[at].may_combine and notes[at].lean is none {
+        seen.get(Identity { meaning: notes[at].meaning, says_ibid: false }) == numbers[at]
+      }
     }
 
     keeps_ibid = entries.last() is some(previous) and can_keep_ibid(note, notes[previous.note])

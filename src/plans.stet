@@ -64,6 +64,18 @@ pub spec fn Plan.has_no_twins(self, notes: [Note]) -> Bool {
   }
 }
 
+pub spec fn Plan.combines_copies(self, notes: [Note]) -> Bool {
+  every one in @used {
+    every other in @used {
+      if one < notes.size
+          and other < notes.size
+          and numbering.are_copies(notes[one], notes[other]) {
+        @numbers.get(one) == @numbers.get(other)
+      }
+    }
+  }
+}
+
 proof fn repeats_count_up(met: [Size], numbers: Map<Size, Int>) {
   require counts_up(without_repeats(met), numbers)
   claim counts_up(met, numbers)
@@ -97,6 +109,7 @@ fn plan_section(
   claim result.has_no_gaps()
   claim result.keeps_unused()
   claim result.has_no_twins(notes)
+  claim result.combines_copies(notes)
   claim numbering.ibids_are_safe(notes, result.printed)
 
   proof nothing_to_leave_out(used + unused)
@@ -176,7 +189,7 @@ pub fn plan_book(
   claim every plan in result { plan.keeps_links(notes, inner) }
   claim every plan in result { plan.has_no_gaps() }
   claim every plan in result { plan.keeps_unused() }
-  claim every plan in result { plan.has_no_twins(notes) }
+  claim every plan in result { plan.has_no_twins(notes) and plan.combines_copies(notes) }
   claim every plan in result { numbering.ibids_are_safe(notes, plan.printed) }
   claim every at, plan in result {
     counts_up(cited[at] + markers_inside(plan.used, inner), plan.numbers)

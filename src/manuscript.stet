@@ -25,8 +25,12 @@ pub data Manuscript { blocks: List<Block>, notes: List<Note>, style: Style }
 
 // Returns each chapter's blocks, from chapter 0, which may be empty.
 pub fn Manuscript.chapters(self) -> List<[Block]> {
+  claim result.flat_map(chapter => chapter) == @blocks
+
   var found = List<[Block]>(), start = 0
   for index, block in @blocks {
+    invariant 0 <= start <= index and found.flat_map(chapter => chapter) == @blocks[..start]
+
     if block is :prose(line) and line.chapter > found.size {
       found.push(@blocks[start..index])
       start = index

@@ -76,6 +76,29 @@ pub spec fn Plan.combines_copies(self, notes: [Note]) -> Bool {
   }
 }
 
+pub spec fn Plan.is_sound(self, notes: [Note], inner: [List<Size>]) -> Bool {
+  @keeps_links(notes, inner)
+    and @has_no_gaps()
+    and @keeps_unused()
+    and @has_no_twins(notes)
+    and @combines_copies(notes)
+    and numbering.ibids_are_safe(notes, @printed)
+}
+
+// It uses just the notes that a reader can get to from `cited`, and numbers them as they're met:
+// first from the prose, and then from inside the notes.
+pub spec fn Plan.is_for(self, cited: [Size], inner: [List<Size>]) -> Bool {
+  (every note in cited { @used.has(note) })
+    and is_closed(@used, inner)
+    and is_reached(@used, cited, inner)
+    and counts_up(cited + markers_inside(@used, inner), @numbers)
+}
+
+pub proof fn start_counts_up(start: [Size], met: [Size], numbers: Map<Size, Int>) {
+  require start.is_prefix_of(met), counts_up(met, numbers)
+  claim counts_up(start, numbers)
+}
+
 proof fn repeats_count_up(met: [Size], numbers: Map<Size, Int>) {
   require counts_up(without_repeats(met), numbers)
   claim counts_up(met, numbers)
@@ -96,66 +119,84 @@ proof fn nothing_to_leave_out(items: [Size]) {
   if items.size > 0 { nothing_to_leave_out(items[..items.size - 1]) }
 }
 
-fn plan_section(
-  notes: [Note],
-  inner: [List<Size>],
-  take used: List<Size>,
-  take unused: List<Size>,
-) -> Plan {
+// Returns the notes in this order, with those at `start..end` set aside from combining.
+fn arranged(notes: [Note], order: [Size], start: Int, end: Int) -> List<Note> {
+  claim result.size == order.size
+  claim every at, note in result {
+    order[at] < notes.size
+      and note.meaning == notes[order[at]].meaning
+      and note.lean == notes[order[at]].lean
+      and note.cited == notes[order[at]].cited
+      and note.may_combine == (notes[order[at]].may_combine and not start <= at < end)
+  }
+
+  var found = List<Note>()
+  for at, index in order {
+    found.push(Note {
+      ..notes[index],
+      may_combine: notes[index].may_combine and not start <= at < end,
+    })
+  }
+
+  found
+}
+
+fn numbers_by_note(order: [Size], numbers: [Int]) -> Map<Size, Int> {
+  proved require has_no_repeats(order) and numbers.size == order.size
+  claim every at, note in order { result.get(note) == numbers[at] }
+  claim every note, _ in result { order.has(note) }
+
+  var found = Map<Size, Int>()
+  for at, index in order {
+    invariant every i in 0..at { found.get(order[i]) == numbers[i] }
+    invariant every note, _ in found { order[..at].has(note) }
+
+    found[index] = numbers[at]
+  }
+
+  found
+}
+
+fn plan_section(notes: [Note], inner: [List<Size>], used: [Size], unused: [Size]) -> Plan {
   proved require has_no_repeats(used + unused)
-  claim result.used == old used and result.unused == old unused
-  claim result.keeps_links(notes, inner)
-  claim counts_up(result.used, result.numbers)
-  claim result.has_no_gaps()
-  claim result.keeps_unused()
-  claim result.has_no_twins(notes)
-  claim result.combines_copies(notes)
-  claim numbering.ibids_are_safe(notes, result.printed)
+  claim result.used == used and result.unused == unused
+  claim result.is_sound(notes, inner)
+  claim counts_up(used, result.numbers)
 
   proof nothing_to_leave_out(used + unused)
   order = ordering.reading_order(used + unused, inner)
-  var in_order = List<Note>()
-  for at, index in order {
-    invariant in_order.size == at
-    invariant every i in 0..at {
-      order[i] < notes.size
-        and in_order[i].meaning == notes[order[i]].meaning
-        and in_order[i].lean == notes[order[i]].lean
-        and in_order[i].cited == notes[order[i]].cited
-        and in_order[i].may_combine
-          == (notes[order[i]].may_combine and not used.size <= i < used.size + unused.size)
-    }
-
-    is_unused = used.size <= at < used.size + unused.size
-    in_order.push(Note { ..notes[index], may_combine: notes[index].may_combine and not is_unused })
-  }
-
+  prove every i, note in used { order[i] == note }
+  prove every i, note in unused { order[used.size + i] == note }
+  in_order = arranged(notes, order, used.size, used.size + unused.size)
   numbered = numbering.number(in_order)
-  var numbers = Map<Size, Int>()
-  prove has_no_repeats(order)
-  for at, index in order {
-    invariant every i in 0..at { numbers.get(order[i]) == numbered.numbers[i] }
-    invariant every note, _ in numbers { order[..at].has(note) }
-
-    numbers[index] = numbered.numbers[at]
+  numbers = numbers_by_note(order, numbered.numbers)
+  prove every i, note in used { numbers.get(note) == numbered.numbers[i] }
+  prove every i, number in numbered.numbers {
+    number == 1
+      or (numbered.entries[number - 2].note < i
+        and numbered.numbers[numbered.entries[number - 2].note] == number - 1)
   }
 
+  prove counts_up(used, numbers)
   printed = numbered.entries.map(entry => Entry { ..entry, note: order[entry.note] })
-  prove every i in 0..used.size { order[i] == used[i] }
-  prove every i in 0..unused.size { order[used.size + i] == unused[i] }
+  plan = Plan { used, unused, numbers, printed }
 
   prove every i in used.size..used.size + unused.size {
     every j in 0..i { numbered.numbers[j] < numbered.numbers[i] }
   }
 
-  prove every i, note in used { numbers.get(note) == numbered.numbers[i] }
-  prove every i, entry in printed {
+  prove every i, entry in plan.printed {
     unused.has(entry.note)
       or in_order[numbered.entries[i].note].may_combine == notes[entry.note].may_combine
   }
 
-  plan = Plan { used, unused, numbers, printed }
-  prove every note, _ in plan.numbers { order.has(note) }
+  prove every note in order { plan.leads_to(note, notes) }
+  prove plan.keeps_links(notes, inner)
+  prove plan.has_no_gaps()
+  prove plan.keeps_unused()
+  prove plan.has_no_twins(notes)
+  prove plan.combines_copies(notes)
+  prove numbering.ibids_are_safe(notes, plan.printed)
   plan
 }
 
@@ -168,12 +209,8 @@ pub fn plan_book(
   homes: [Size],
 ) -> List<Plan> {
   claim result.size == cited.size
-
-  // A section uses the notes that its markers lead to, and those that markers in them do.
   claim every at, plan in result {
-    (every note in cited[at] { plan.used.has(note) })
-      and is_closed(plan.used, inner)
-      and is_reached(plan.used, cited[at], inner)
+    plan.is_for(cited[at], inner) and plan.is_sound(notes, inner)
   }
 
   // A note is unused, in the section where it stands, just if no section uses it.
@@ -185,15 +222,6 @@ pub fn plan_book(
   }
 
   claim every home in homes { home < result.size }
-
-  claim every plan in result { plan.keeps_links(notes, inner) }
-  claim every plan in result { plan.has_no_gaps() }
-  claim every plan in result { plan.keeps_unused() }
-  claim every plan in result { plan.has_no_twins(notes) and plan.combines_copies(notes) }
-  claim every plan in result { numbering.ibids_are_safe(notes, plan.printed) }
-  claim every at, plan in result {
-    counts_up(cited[at] + markers_inside(plan.used, inner), plan.numbers)
-  }
 
   used = cited.map(section => ordering.reading_order(section, inner))
   unused = find_unused(used, homes)

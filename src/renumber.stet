@@ -22,6 +22,10 @@ type Draft { parts: read Manuscript, links: Links, notes: List<Note>, inner: Lis
   claim @notes.size == @parts.notes.size and @inner.size == @notes.size
 
 fn missing_note(line: Int, label: Str) -> Remark {
+  claim result.needs_attention
+    and result.line == line
+    and result.message.starts_with("marker [^{label}] has no note")
+
   new_label = links.missing_label(label)
   change = if new_label == label { "" } else { ", and is now [^{new_label}]" }
   Remark { line, message: "marker [^{label}] has no note{change}" }
@@ -241,6 +245,12 @@ proof fn follows_plan(draft: Draft, section: Section, cited: [Size]) {
 }
 
 fn Draft.new_label(self, chapter: Int, label: Str, plan: Plan) -> Text {
+  claim if @links.candidates(chapter, label).first() is some(note) {
+    plan.numbers.get(note) is some(number) and result == "{number}"
+  } else {
+    result.ends_with(label) and any byte in result.bytes { not byte.is_digit() }
+  }
+
   note = @links.candidates(chapter, label).first() else return links.missing_label(label)
   "{plan.numbers[note]}"
 }
@@ -253,6 +263,8 @@ fn Draft.print_note(
   numbers: Map<Size, Int>,
   edit remarks: List<Remark>,
 ) -> Text {
+  claim (old remarks).is_prefix_of(remarks)
+
   original = @parts.notes[index]
   note = @notes[index]
   line = original.line_number()
@@ -279,12 +291,39 @@ fn Draft.print_note(
 }
 
 fn unused_note(note: manuscript.Note, number: Int) -> Remark {
+  claim result.needs_attention
+    and result.line == note.line_number()
+    and result.message.starts_with("note [^{note.label}] is unused")
+
   message = "note [^{note.label}] is unused, and is kept as [^{number}]"
   Remark { line: note.line_number(), message }
 }
 
+spec fn warns(remarks: [Remark], line: Int, words: [u8]) -> Bool {
+  any remark in remarks {
+    remark.needs_attention and remark.line == line and remark.message.bytes.starts_with(words)
+  }
+}
+
+// There's a warning, at its line and with its label, for each marker without a note and each unused
+// note.
+spec fn Draft.is_listed(self, section: Section, remarks: [Remark]) -> Bool {
+  (every marker in section.markers {
+    if @candidates(marker).is_empty() {
+      warns(remarks, marker.line, "marker [^{marker.label}] has no note".bytes)
+    }
+  })
+    and every index in section.plan.unused {
+      @parts.notes.get(index) is some(note)
+        and warns(remarks, note.line_number(), "note [^{note.label}] is unused".bytes)
+    }
+}
+
 // Lists the markers that have no note, and the notes that were combined or are unused.
 fn Draft.list_section(self, section: Section, edit remarks: List<Remark>) {
+  claim (old remarks).is_prefix_of(remarks)
+  claim @is_listed(section, remarks)
+
   for marker in section.markers {
     if @note_for(marker) is none { remarks.push(missing_note(marker.line, marker.label)) }
   }
@@ -304,6 +343,8 @@ fn Draft.list_section(self, section: Section, edit remarks: List<Remark>) {
 }
 
 fn Draft.write_section(self, edit writer: Writer, section: Section, edit remarks: List<Remark>) {
+  claim (old remarks).is_prefix_of(remarks)
+
   plan = section.plan
   var printed = List<Text>()
   for entry in plan.printed {
@@ -315,12 +356,20 @@ fn Draft.write_section(self, edit writer: Writer, section: Section, edit remarks
 
 pub fn renumber(file: Str, settings: Settings = Settings {}) -> Outcome {
   require not file.has(0)
+  claim if succeeds {
+    any Draft.sections(draft, per_chapter) returned sections {
+      per_chapter == settings.per_chapter
+        and every section in sections { draft.is_listed(section, result.remarks) }
+    }
+  }
 
   parts = manuscript.read(file, settings.chapter_level)
   var remarks = List<Remark>(), writer = Writer(parts.style)
   draft = Draft(parts, edit remarks)
   sections = draft.sections(settings.per_chapter)
-  for section in sections {
+  for at, section in sections {
+    invariant every done in sections[..at] { draft.is_listed(done, remarks) }
+
     draft.write_section(edit writer, section, edit remarks)
     draft.list_section(section, edit remarks)
   }

@@ -5,7 +5,7 @@ import ./layout { Writer }
 import ./links { Links }
 import ./manuscript { Block, Manuscript }
 import ./notes { Note }
-import ./numbering
+import ./numbering { Entry }
 import ./ordering
 import ./plans { Plan }
 
@@ -255,21 +255,47 @@ fn Draft.new_label(self, chapter: Int, label: Str, plan: Plan) -> Text {
   "{plan.numbers[note]}"
 }
 
+// There's a warning at the note's line if it's in doubt, or is spelled out with an unsettled date.
+spec fn Draft.warns_of_doubt(self, entry: Entry, remarks: [Remark]) -> Bool {
+  note = @notes.get(entry.note) else return false
+  is_guess = note.lean is not none and note.has_unsettled_date and not entry.keeps_ibid
+  (note.doubt is none and not is_guess) or any remark in remarks {
+    remark.needs_attention and remark.line == @parts.notes[entry.note].line_number()
+  }
+}
+
+spec fn Draft.warns_of_doubts(self, section: Section, remarks: [Remark]) -> Bool {
+  every entry in section.plan.printed { @warns_of_doubt(entry, remarks) }
+}
+
+fn Draft.wording(self, entry: Entry, numbers: Map<Size, Int>) -> Text {
+  claim if entry.keeps_ibid {
+    result == links.with_markers(@notes[entry.note].written, numbers)
+  }
+
+  claim entry.keeps_ibid or result == links.with_markers(@notes[entry.note].spelled, numbers)
+
+  note = @notes[entry.note]
+  links.with_markers(if entry.keeps_ibid { note.written } else { note.spelled }, numbers)
+}
+
 // Returns the note as it's printed, and remarks on anything but its new number.
 fn Draft.print_note(
   self,
-  index: Size,
-  keeps_ibid: Bool,
+  entry: Entry,
   numbers: Map<Size, Int>,
   edit remarks: List<Remark>,
 ) -> Text {
-  claim (old remarks).is_prefix_of(remarks)
+  claim (old remarks).is_prefix_of(remarks) and @warns_of_doubt(entry, remarks)
+  claim result
+    == "{@parts.notes[entry.note].indent}[^{numbers[entry.note]}]:{@wording(entry, numbers)}"
 
+  Entry { note: index, keeps_ibid } = entry
   original = @parts.notes[index]
   note = @notes[index]
   line = original.line_number()
   name = "note [^{original.label}], now [^{numbers[index]}],"
-  text = links.with_markers(if keeps_ibid { note.written } else { note.spelled }, numbers)
+  text = @wording(entry, numbers)
   if note.lean is some(lean) and not keeps_ibid {
     advice = if note.has_unsettled_date {
       ", but check its date"
@@ -343,13 +369,25 @@ fn Draft.list_section(self, section: Section, edit remarks: List<Remark>) {
 }
 
 fn Draft.write_section(self, edit writer: Writer, section: Section, edit remarks: List<Remark>) {
+  proved require section.plan.has_no_gaps()
   claim (old remarks).is_prefix_of(remarks)
+  claim @warns_of_doubts(section, remarks)
+
+  // The writer gets this section's blocks, and its notes labeled from 1. A note keeps its words,
+  // but for an ibid. that the plan doesn't keep.
+  claim Writer.add_section.calls.size == 1
+  claim before Writer.add_section(_, blocks, texts, _) {
+    blocks == section.blocks
+      and texts.size == section.plan.printed.size
+      and every at, entry in section.plan.printed {
+        texts[at]
+          == "{@parts.notes[entry.note].indent}[^{at + 1}]:{@wording(entry, section.plan.numbers)}"
+      }
+  }
 
   plan = section.plan
   var printed = List<Text>()
-  for entry in plan.printed {
-    printed.push(@print_note(entry.note, entry.keeps_ibid, plan.numbers, edit remarks))
-  }
+  for entry in plan.printed { printed.push(@print_note(entry, plan.numbers, edit remarks)) }
 
   writer.add_section(section.blocks, printed, (chapter, label) => @new_label(chapter, label, plan))
 }
@@ -359,7 +397,18 @@ pub fn renumber(file: Str, settings: Settings = Settings {}) -> Outcome {
   claim if succeeds {
     any Draft.sections(draft, per_chapter) returned sections {
       per_chapter == settings.per_chapter
-        and every section in sections { draft.is_listed(section, result.remarks) }
+        and every section in sections {
+          draft.is_listed(section, result.remarks)
+            and draft.warns_of_doubts(section, result.remarks)
+        }
+        and Draft.write_section.calls.size == sections.size
+    }
+  }
+
+  // Each section is written in turn.
+  claim before Draft.write_section(_, _, section, _) {
+    any Draft.sections(_, _) returned sections {
+      sections.get(Draft.write_section.calls.size) is some(next) and identical(next, section)
     }
   }
 
@@ -368,7 +417,11 @@ pub fn renumber(file: Str, settings: Settings = Settings {}) -> Outcome {
   draft = Draft(parts, edit remarks)
   sections = draft.sections(settings.per_chapter)
   for at, section in sections {
-    invariant every done in sections[..at] { draft.is_listed(done, remarks) }
+    invariant every done in sections[..at] {
+      draft.is_listed(done, remarks) and draft.warns_of_doubts(done, remarks)
+    }
+
+    invariant Draft.write_section.calls.size == at
 
     draft.write_section(edit writer, section, edit remarks)
     draft.list_section(section, edit remarks)

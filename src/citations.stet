@@ -17,7 +17,7 @@ pub data Citation {
   // Its note has a date, but not where an ibid. could replace it.
   has_date_elsewhere: Bool = false,
   // These only say how it's punctuated.
-  before_page: Text = ", ",
+  before_page: places.Marks = ", ",
   is_date_run_in: Bool = false,  // There's no comma, as in "Letter of 4 May 1850".
 }
 
@@ -39,7 +39,35 @@ const signals: List<Text> = [
 const abbreviations: List<Text> = ["al", "ed", "eds", "edn", "cit", "jr", "sr", "inc", "co", "ltd"]
 const closers: List<Text> = ["", "”", "’", "\"", "'", "*", "_"]
 
-pub fn one_line(text: Str) -> Text { text.words().list().join(" ") }
+// The text without its spaces, full stops, commas and colons.
+pub spec fn bare(text: [u8]) -> [u8] { text.filter(byte => not places.is_mark(byte)) }
+
+pub fn one_line(text: Str) -> Text {
+  claim bare(result) == bare(text)
+
+  proof words_keep_all(text)
+  proof joining_adds_nothing(text.word_list())
+  text.words().list().join(" ")
+}
+
+proof fn words_keep_all(text: [u8]) {
+  decreases text.size
+  claim text.word_list().flat_map(word => bare(word)) == bare(text)
+
+  start = text.word_start(0)
+  prove bare(text[..start]) == []
+  if start < text.size {
+    end = text.word_end(start + 1)
+    words_keep_all(text[end..])
+    prove text == text[..start] + text[start..end] + text[end..]
+  }
+}
+
+proof fn joining_adds_nothing(words: [List<u8>]) {
+  claim bare(words.join(" ")) == words.flat_map(word => bare(word))
+
+  if words.size > 1 { joining_adds_nothing(words[..words.size - 1]) }
+}
 
 // Returns the quotation mark, if any, that comes after `text`'s final `mark`. It's none if `text`
 // doesn't end with that mark.
@@ -53,7 +81,11 @@ fn closer_after(text: Str, mark: Str) -> Str? {
 
 pub fn ends_sentence(text: Str) -> Bool { closer_after(text, ".") is not none }
 
-fn comma_list(items: [Text]) -> Text { items.filter(item => not item.is_empty()).join(", ") }
+fn with_comma(first: Str, second: Str) -> Text {
+  claim bare(result) == bare(first) + bare(second)
+
+  if first.is_empty() or second.is_empty() { "{first}{second}" } else { "{first}, {second}" }
+}
 
 // A date in a title counts too, and that's hidden in the mask.
 fn has_date(text: Str, mask: [u8]) -> Bool {
@@ -68,28 +100,52 @@ pub fn Citation.shows_date(self) -> Bool {
     or has_date(@source, masks.mask_of(@source))
 }
 
-fn Citation.place(self) -> Text {
-  all_dates = comma_list([@date, @unsettled_date])
-  if @volume.strip_suffix(":") is some(number) {
-    is_bare_page = all_dates.is_empty() and @page.get(0) is some('0'..='9')
-    return if is_bare_page {
-      "{number}:{@page}"
-    } else {
-      Citation { ..self, volume: "vol. {number}" }.place()
-    }
-  }
+// Apart from punctuation, `words` are its volume, dates, section and page, in that order, and
+// nothing else. A volume such as "2:" may be written as "vol. 2".
+pub spec fn Citation.has_place(self, words: [u8]) -> Bool {
+  parts = bare(@volume) + bare(@date) + bare(@unsettled_date) + bare(@section) + bare(@page)
+  words == parts or (@volume.ends_with(":") and words == "vol".bytes + parts)
+}
 
-  part = comma_list([@volume, all_dates])
-  page: Text = if @section.is_empty() { @page } else { "{@section} {@page}" }
-  if part.is_empty() or page.is_empty() { return "{part}{page}" }
+// The same, after its source.
+pub spec fn Citation.is_worded_as(self, text: [u8]) -> Bool {
+  bare(@source).is_prefix_of(bare(text)) and @has_place(bare(text)[bare(@source).size..])
+}
+
+// What to write between a volume or a date and this page.
+fn marks_before(page: Str, usual: places.Marks) -> Text {
+  claim result.bytes.all(byte => places.is_mark(byte))
 
   // "ii.345" has no space, but "ii. p. 345" needs one.
-  if page[0].is_digit() { return "{part}{@before_page}{page}" }
-  marks = @before_page.trim_end()
-  "{part}{if pinpoints.is_bracketed(page, 0) { marks.trim_suffix(",") } else { marks }} {page}"
+  if page[0].is_digit() { return usual }
+  marks = usual.trim_end()
+  "{if pinpoints.is_bracketed(page, 0) { marks.trim_suffix(",") } else { marks }} "
+}
+
+fn Citation.place(self) -> Text {
+  claim @has_place(bare(result)) and result.ends_with(@page)
+
+  all_dates = with_comma(@date, @unsettled_date)
+  page: Text = if @section.is_empty() { @page } else { "{@section} {@page}" }
+  prove bare(page) == bare(@section) + bare(@page)
+  var volume = copy @volume
+  if @volume.strip_suffix(":") is some(number) {
+    if all_dates.is_empty() and page.get(0) is some('0'..='9') { return "{@volume}{page}" }
+    volume = "vol. {number}"
+    prove bare(@volume) == bare(number)
+    prove bare(volume) == "vol".bytes + bare(@volume)
+  }
+
+  part = with_comma(volume, all_dates)
+  if part.is_empty() or page.is_empty() { return "{part}{page}" }
+  marks = marks_before(page, @before_page)
+  prove bare(marks) == []
+  "{part}{marks}{page}"
 }
 
 pub fn Citation.text(self) -> Text {
+  claim @is_worded_as(result) and result.ends_with(@page)
+
   place = @place()
   if place.is_empty() { return @source }
   if @is_date_run_in

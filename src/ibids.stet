@@ -18,7 +18,7 @@ pub data Ibid {
   section: Text = "",
   page: Text = "",
   is_paragraph: Bool = false,  // It gives only a paragraph, which is in the same section as before.
-  before_page: Text = ", ",
+  before_page: places.Marks = ", ",
   suffix: Text = "",
 }
 
@@ -89,6 +89,12 @@ pub fn Ibid.read_after(self, previous: Citation) -> Citation {
 }
 
 pub fn Ibid.spelled_as(self, citation: Citation) -> Text {
+  claim if @date_in_words.is_empty() {
+    citation.is_worded_as(result.trim_suffix(@suffix))
+  } else {
+    Citation { ..citation, unsettled_date: "" }.is_worded_as(result.trim_suffix(@suffix))
+  }
+
   // A date in words is still there, and needn't be written twice.
   text = if @date_in_words.is_empty() {
     citation.text()

@@ -4,6 +4,11 @@ import ./dates { Date, is_year_at }
 import ./masks { digits, is_word_byte, word_bytes }
 import ./pinpoints
 
+pub fn is_mark(byte: u8) -> Bool { byte is '.' | ',' | ':' or byte.is_space() }
+
+// Punctuation that sets off the parts of a place.
+pub type Marks = Text where it.bytes.all(byte => is_mark(byte))
+
 // The volume is at `start..volume_end` and the page at `page_start..page_end`. Either may be empty.
 // A chapter, a figure or a section counts as a page.
 pub data Span {
@@ -12,7 +17,7 @@ pub data Span {
   page_start: Int,
   page_end: Int,
   date: Date? = none,
-  before_page: Text = ", ",  // What to write between a volume or a date and its page.
+  before_page: Marks = ", ",  // What to write between a volume or a date and its page.
 }
 
 pub fn Span.end(self) -> Int { max(@page_end, @date?.end else 0) }

@@ -94,8 +94,17 @@ fn cites_only(ibid: Ibid, mask: [u8]) -> Bool {
 }
 
 fn cited_in_full(text: Str) -> Cited {
+  claim result.is_single or result.citation.source.contains(placeholder_start)
+
   citation = citations.single_source(text) else return unclear(text)
-  Cited { citation, is_single: not text.contains(placeholder_start) }
+  if not text.contains(placeholder_start) { return Cited { citation, is_single: true } }
+
+  // It's from an earlier run. If it isn't the note's source, it stands for a second one.
+  if citation.source.contains(placeholder_start) {
+    Cited { citation, is_single: false }
+  } else {
+    unclear(text)
+  }
 }
 
 const other_shorthand: List<Text> = [

@@ -144,6 +144,19 @@ test "an ibid. with no single source before it is flagged, and not guessed" {
   expect listed(first.text) == ["3: note [^1], now [^1], {notes.Doubt.unclear_source.message}"]
 }
 
+test "an ibid. isn't guessed after a note that has a source and a placeholder too" {
+  old_notes: List<Text> = ["A, 4. But [source unclear: no note before].", "Ibid., 5."]
+  expect reordered(old_notes, [2, 1])[0]
+    == "[source unclear: A, 4. But [source unclear: no note before]], 5."
+  expect warnings(old_notes, [2, 1])
+    .has("note [^2], now [^1], {notes.Doubt.unclear_source.message}")
+}
+
+test "an ibid. after a placeholder from an earlier run takes it as its source" {
+  expect reordered(["[source unclear: no note before], 4.", "Ibid., 5."], [1, 2])[1]
+    == "[source unclear: no note before], 5."
+}
+
 test "an ibid. after a citation in its own note is left, and listed" {
   file = "[^1][^2]\n\n[^1]: A, 4.\n[^2]: B, 7; but see ibid., 9.\n"
   expect renumbered(file) == file

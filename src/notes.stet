@@ -65,26 +65,56 @@ fn count_leaning(mask: [u8], found: [Ibid]) -> Size {
   found.size
 }
 
-fn spell_out(written: Str, leaning: [Ibid], previous: Citation) -> Text {
-  var text = "", done = 0, citation = previous
-  for ibid in leaning {
-    citation = ibid.read_after(citation)
+// Returns what each of a note's ibids means. Each but the first leans on the one before it.
+fn resolve(leaning: [Ibid], previous: Citation) -> List<Citation> {
+  claim result.size == leaning.size
+  claim every at, ibid in leaning {
+    result[at] == ibid.read_after(if at == 0 { previous } else { result[at - 1] })
+  }
+
+  var meant = List<Citation>()
+  for ibid in leaning { meant.push(ibid.read_after(meant.last() else previous)) }
+  meant
+}
+
+// The note as far as the end of these ibids, with each replaced by the words for what it means.
+spec fn spelled_through(written: [u8], leaning: [Ibid], meant: [Citation]) -> [u8] {
+  ibid = leaning.last() else return []
+  earlier = leaning[..leaning.size - 1]
+  citation = meant.get(earlier.size) else return []
+  between = written.slice(earlier.last()?.end else 0, ibid.start) else return []
+  spelled_through(written, earlier, meant) + between + ibid.spelled_as(citation).bytes
+}
+
+spec fn starts_spelled(written: [u8], ibid: Ibid, meant: Citation, spelled: [u8]) -> Bool {
+  0 <= ibid.start <= written.size
+    and (written[..ibid.start] + ibid.spelled_as(meant).bytes).is_prefix_of(spelled)
+}
+
+spec fn is_all_spelled(written: [u8], ibid: Ibid, meant: Citation, spelled: [u8]) -> Bool {
+  0 <= ibid.start <= written.size
+    and 0 <= ibid.end <= written.size
+    and spelled == written[..ibid.start] + ibid.spelled_as(meant).bytes + written[ibid.end..]
+}
+
+fn spell_out(written: Str, leaning: [Ibid], meant: [Citation]) -> Text {
+  claim result
+    == spelled_through(written, leaning, meant) + written[(leaning.last()?.end else 0)..].bytes
+  claim if leaning.size > 0 { starts_spelled(written, leaning[0], meant[0], result) }
+  claim if leaning.size == 1 { is_all_spelled(written, leaning[0], meant[0], result) }
+
+  var text = "", done = 0
+  for at, ibid in leaning {
+    invariant done == (leaning[..at].last()?.end else 0)
+    invariant text == spelled_through(written, leaning[..at], meant)
+    invariant at == 0 or starts_spelled(written, leaning[0], meant[0], text)
+
     text.add(written[done..ibid.start])
-    text.add(ibid.spelled_as(citation))
+    text.add(ibid.spelled_as(meant[at]))
     done = ibid.end
   }
 
   text + written[done..]
-}
-
-fn leaves_date_unsettled(leaning: [Ibid], previous: Citation) -> Bool {
-  var citation = previous
-  for ibid in leaning {
-    citation = ibid.read_after(citation)
-    if not citation.unsettled_date.is_empty() { return true }
-  }
-
-  false
 }
 
 fn count_ibids(text: [u8]) -> Int { text.lower_ascii().split_bytes("ibid.").size - 1 }
@@ -141,17 +171,62 @@ spec fn leans_on(note: Note, previous: Cited) -> Bool {
     and lean.meant.citation == lean.ibid.read_after(previous.citation)
 }
 
+// Spelled out, the note is as it was written up to its first ibid., and then has the words for what
+// that means. If it has a single source, the rest is as it was written too.
+spec fn is_spelled_out(note: Note) -> Bool {
+  lean = note.lean else return note.spelled == note.written
+  starts_spelled(note.written, lean.ibid, lean.meant.citation, note.spelled)
+    and if note.cited.is_single {
+      note.cited == lean.meant
+        and is_all_spelled(note.written, lean.ibid, lean.meant.citation, note.spelled)
+    }
+}
+
+// A note whose ibid. has no single source, or an unsettled date, is marked and is set aside.
+spec fn is_guarded(note: Note) -> Bool {
+  note.may_combine
+      == (note.doubt is none and not note.has_unsettled_date and not note.written.is_blank())
+    and if note.lean is some(lean) {
+      (lean.meant.is_single or note.doubt == :unclear_source)
+        and (lean.meant.citation.unsettled_date == "" or note.has_unsettled_date)
+    }
+}
+
+// These hold of the notes in their old order.
+pub spec fn are_resolved(notes: [Note]) -> Bool {
+  opaque
+  (every at in 1..notes.size { leans_on(notes[at], notes[at - 1].cited) })
+    and (if notes.first()?.lean is some(lean) { not lean.meant.is_single })
+    and every note in notes {
+      is_spelled_out(note) and is_guarded(note) and note.meaning == one_line(note.spelled)
+    }
+}
+
 fn read(written: Str, previous: Cited) -> Note {
   claim result.written == written and leans_on(result, previous)
+  claim is_spelled_out(result)
+  claim is_guarded(result) and result.meaning == one_line(result.spelled)
+
+  // Every ibid. that leans on the note before is spelled out, and any other is marked.
+  spec its_mask = masks.mask_of(written)
+  spec its_ibids = ibids.find_all(written, its_mask)
+  spec leaners = its_ibids[..count_leaning(its_mask, its_ibids)]
+  claim result.lean?.ibid == leaners.first()
+  claim result.spelled == spell_out(written, leaners, resolve(leaners, previous.citation))
+  claim leaners.size == its_ibids.size or result.doubt is not none
 
   mask = masks.mask_of(written)
   found = ibids.find_all(written, mask)
   leaning = found[..count_leaning(mask, found)]
-  spelled = spell_out(written, leaning, previous.citation)
+  meant = resolve(leaning, previous.citation)
+  spelled = spell_out(written, leaning, meant)
+  prove leaning.size > 0 or spelled == written
+  prove if leaning.size > 0 { starts_spelled(written, leaning[0], meant[0], spelled) }
+  prove if leaning.size == 1 { is_all_spelled(written, leaning[0], meant[0], spelled) }
   lean = leaning.first().map(ibid => {
     Lean {
       ibid,
-      meant: Cited { ..previous, citation: ibid.read_after(previous.citation) },
+      meant: Cited { ..previous, citation: meant[0] },
       follows_pinpoint: pinpoints.end_of(masks.mask_of(previous.citation.page), 0) is not none,
     }
   })
@@ -164,10 +239,12 @@ fn read(written: Str, previous: Cited) -> Note {
     unclear(spelled)
   } else {
     // Placeholders that quoted placeholders could double in size with every note.
-    unclear(spell_out(written, leaning, Citation { source: "…" }))
+    unclear(spell_out(written, leaning, resolve(leaning, Citation { source: "…" })))
   }
 
-  doubt: Doubt? = if spelled.contains(placeholder_start) {
+  lacks_source =
+    (lean is not none and not previous.is_single) or spelled.contains(placeholder_start)
+  doubt: Doubt? = if lacks_source {
     :unclear_source
   } else if leaning.size < found.size {
     :inner_ibid
@@ -180,7 +257,7 @@ fn read(written: Str, previous: Cited) -> Note {
   }
 
   // Notes that are in doubt, or are still to be written, needn't turn out to be the same.
-  has_unsettled_date = leaves_date_unsettled(leaning, previous.citation)
+  has_unsettled_date = meant.any(citation => not citation.unsettled_date.is_empty())
   may_combine = doubt is none and not has_unsettled_date and not written.is_blank()
   Note {
     written,
@@ -200,6 +277,7 @@ pub fn read_all(texts: [Text]) -> List<Note> {
   // Each ibid. is resolved from the note before it, and one in the first note has no source.
   claim every at in 1..result.size { leans_on(result[at], result[at - 1].cited) }
   claim if result.first()?.lean is some(lean) { not lean.meant.is_single }
+  claim are_resolved(result)
 
   var notes = List<Note>()
   for text in texts {

@@ -34,7 +34,10 @@ fn missing_note(line: Int, label: Str) -> Remark {
 }
 
 fn Draft.new(parts: Manuscript, edit remarks: List<Remark>) -> Draft {
-  claim if succeeds { identical(result.parts, parts) }
+  claim if succeeds {
+    identical(result.parts, parts) and notes.are_resolved(result.notes)
+  }
+
   claim if succeeds {
     every at, note in result.notes { result.inner[at] == links.targets_in(note.meaning) }
   }

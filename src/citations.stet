@@ -162,8 +162,20 @@ pub fn Citation.text(self) -> Text {
   "{@source}, {place}"
 }
 
+spec fn is_signal_at(mask: [u8], at: Int) -> Bool {
+  0 <= at < mask.size
+    and not is_word_byte(mask.get(at - 1))
+    and any word in signals { mask[at..].starts_with_no_case_ascii(word) }
+}
+
+spec fn has_signal(mask: [u8]) -> Bool {
+  any at in 0..mask.size { is_signal_at(mask, at) }
+}
+
 // Returns where the first signal begins and ends.
 fn find_signal(mask: [u8]) -> (Int, Int)? {
+  claim (result is not none) == has_signal(mask)
+
   for at in 0..mask.size {
     if is_word_byte(mask.get(at - 1)) { continue }
     if signals.first_where(word => mask[at..].starts_with_no_case_ascii(word)) is some(signal) {
@@ -210,8 +222,15 @@ fn adds_volume(mask: [u8]) -> Bool {
   (span.volume_end > start or span.date is not none) and span.is_complete(mask)
 }
 
+// These words have a page or a volume of their own, or words such as "see also".
+pub spec fn plainly_cites(mask: [u8]) -> Bool {
+  places.find(mask, 0, mask.size) is not none or adds_volume(mask) or has_signal(mask)
+}
+
 // Whether the words that come after a citation seem to name another source or page.
 pub fn remarks_cite(mask: [u8]) -> Bool {
+  claim if plainly_cites(mask) { result }
+
   joined = mask.trim_start_chars(ascii_set(", "))
   places.find(mask, 0, mask.size) is not none
     or adds_volume(mask)
@@ -222,9 +241,24 @@ pub fn remarks_cite(mask: [u8]) -> Bool {
 }
 
 // A semicolon in parentheses, as in "(1859; repr., 1990)", doesn't start another source.
+spec fn divides_at(mask: [u8], at: Int) -> Bool {
+  mask.get(at) == ';'
+    and mask.get(at + 1) == ' '
+    and mask[..at].count_of('(') <= mask[..at].count_of(')')
+}
+
+spec fn is_divided(mask: [u8]) -> Bool {
+  any at in 0..mask.size { divides_at(mask, at) }
+}
+
 fn is_list(mask: [u8]) -> Bool {
+  claim result == is_divided(mask)
+
   var depth = 0
   for at, byte in mask {
+    invariant depth == mask[..at].count_of('(') - mask[..at].count_of(')')
+    invariant every earlier in 0..at { not divides_at(mask, earlier) }
+
     if byte == '(' { depth += 1 } else if byte == ')' { depth -= 1 }
     if byte == ';' and depth <= 0 and mask.get(at + 1) == ' ' { return true }
   }
@@ -291,6 +325,31 @@ fn Citation.with_date_from_source(take self) -> Citation {
 
 // Returns the source that a note cites, unless it has none or several.
 pub fn single_source(note: Str) -> Citation? {
+  spec its_mask = masks.mask_of(note)
+  spec first = places.find(its_mask, 0, its_mask.size)
+  spec source_end = first?.start else end_without_page(its_mask)
+
+  // There's no single source if another citation follows its page.
+  claim if first is some(place) and plainly_cites(its_mask[place.end()..]) { result is none }
+
+  // Nor if a semicolon divides the words of its source, or a second signal does.
+  claim if result is not none {
+    if find_signal(its_mask[..source_end]) is some((_, after)) {
+      not is_divided(its_mask[after..source_end]) and not has_signal(its_mask[after..source_end])
+    } else {
+      not is_divided(its_mask[..source_end])
+    }
+  }
+
+  // A note does have one if it's some words with neither, then a page, and then no citation.
+  claim if first is some(place)
+      and not remarks_cite(its_mask[place.end()..])
+      and not has_signal(its_mask[..place.start])
+      and not is_divided(its_mask[..place.start])
+      and not tidy_source(note[..place.start]).is_empty() {
+    result is not none
+  }
+
   mask = masks.mask_of(note)
   span = places.find(mask, 0, mask.size)
   end = span?.start else end_without_page(mask)

@@ -54,6 +54,9 @@ fn unclear(quoted: Str) -> Cited {
 // Returns how many of a note's ibids lean on the note before. One that comes after a citation in
 // its own note, as in "Jones, 7; but see ibid., 9", doesn't.
 fn count_leaning(mask: [u8], found: [Ibid]) -> Size {
+  claim result <= found.size
+  claim if result > 0 { places.find(mask, 0, found[0].start) is none }
+
   var done = 0
   for index, ibid in found {
     lead = mask[done..ibid.start]
@@ -214,6 +217,31 @@ fn read(written: Str, previous: Cited) -> Note {
   claim result.lean?.ibid == leaners.first()
   claim result.spelled == spell_out(written, leaners, resolve(leaners, previous.citation))
   claim leaners.size == its_ibids.size or result.doubt is not none
+
+  // A note with no ibid. has a single source if one is read from it, and it has no placeholder.
+  claim if its_ibids.is_empty() {
+    (result.cited.is_single
+        == (citations.single_source(written) is not none
+          and not written.contains(placeholder_start)))
+      and if result.cited.is_single { citations.single_source(written) == result.cited.citation }
+  }
+
+  // One with an ibid. has, if it has no other ibid., the note before has a single source, and the
+  // words around the ibid. cite nothing.
+  claim if its_ibids.first() is some(ibid) {
+    result.cited.is_single
+      == (its_ibids.size == 1
+        and leaners.size == 1
+        and previous.is_single
+        and not citations.lead_cites(its_mask[..ibid.start])
+        and not citations.remarks_cite(its_mask[ibid.end..]))
+  }
+
+  // So it hasn't if there's a page before its ibid., or another citation after.
+  claim if its_ibids.first() is some(ibid) and result.cited.is_single {
+    places.find(its_mask, 0, ibid.start) is none
+      and not citations.plainly_cites(its_mask[ibid.end..])
+  }
 
   mask = masks.mask_of(written)
   found = ibids.find_all(written, mask)

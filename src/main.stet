@@ -24,6 +24,10 @@ table Exit        | code: u8 {
   write_failed    | 3
 }
 
+// Nothing is written unless the whole job succeeded, and then only by a save that's all or nothing.
+claim never uses files except [files.read, io.save_or_print]
+claim before io.save_or_print(_, _) { renumber.renumber returned _ }
+
 type Failure { exit: Exit, message: Text }
 
 fn read_input(file: cli.FileOrDash?, name: Str) -> Text {
@@ -44,6 +48,19 @@ fn print_remarks(name: Str, remarks: [Remark]) {
 }
 
 fn run(options: Options) -> Exit {
+  // The result is written, its remarks are passed on, and the exit code says if any is a warning.
+  claim if succeeds {
+    io.save_or_print returned _ and any renumber.renumber(_, _) returned outcome {
+      print_remarks(remarks: outcome.remarks) called
+        and result
+          == if outcome.remarks.any(remark => remark.needs_attention) {
+            :needs_attention
+          } else {
+            :done
+          }
+    }
+  }
+
   name: Text = options.file?.file()?.text() else "stdin"
   input = read_input(options.file, name)
   settings = Settings { per_chapter: options.per_chapter, chapter_level: options.chapter_level }

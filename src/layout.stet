@@ -55,6 +55,12 @@ pub fn Writer.add_section<E>(
 
 pub fn Writer.finish(self) -> Text {
   mark = if @style.has_byte_order_mark { manuscript.byte_order_mark } else { "" }
-  text = if @style.has_final_newline { @text[..] } else { @text.trim_suffix(@style.newline) }
+  var text = @text[..]
+
+  // There's a blank line too, if the notes that ended the file have moved away.
+  while not @style.has_final_newline and text.strip_suffix("\n") is some(shorter) {
+    text = shorter.trim_suffix("\r")
+  }
+
   "{mark}{text}"
 }

@@ -1,3 +1,5 @@
+import ./renumber
+
 // Writes the file back with the notes X and Y in place of its own, and its labels in capitals.
 fn rewritten(file: Str) -> Text {
   parts = manuscript.read(file)
@@ -12,4 +14,53 @@ test rewritten {
   "A\n[^a]: a\n\nB\n[^b]: b\n"              => "A\n\nB\nX\nY\n"
   "A\n[^a]: a\n---\n[^b]: b\n"              => "A\n\n---\nX\nY\n"
   "\u{feff}A\r\n\r\n[^a]: a\r\n\r\n[^b]: b" => "\u{feff}A\r\n\r\nX\r\n\r\nY"
+}
+
+test "a file with no final newline gains none when the notes that ended it move away" {
+  settings = renumber.Settings { per_chapter: true }
+  expect renumber.renumber("A[^2]\n# B\n[^2]: a", settings).text == "A[^1]\n\n[^1]: a\n# B"
+}
+
+// In these, @ becomes the line's position, so that every line and label is different.
+const line_kinds: List<Text> = [
+  "", "", "Prose @", "Prose[^@+1]", "Prose[^@+3]", "[^@]: Note @", "[^@]: Note @", "  [^@]: Note @",
+  "    Indented @", "# Heading @", "Chapter @", "---", "===", "```\ncode @\n```",
+]
+
+// A line without its ending, or the labels in it.
+fn words_of(line: Str) -> Text {
+  pieces = line.trim_end().split_text("[^")
+  "{pieces[0]}{pieces[1..].map(piece => piece.cut(']').1 else "").join("")}"
+}
+
+fn prose_in(parts: manuscript.Manuscript) -> List<Text> {
+  parts.blocks.filter_map(block => {
+    :prose(line) = block else return none
+    if line.is_blank() { none } else { "{line.is_code} {words_of(line.text)}" }
+  })
+}
+
+fn notes_in(parts: manuscript.Manuscript) -> Set<Text> {
+  Set.of(parts.notes.map(note => note.lines.map(line => words_of(line.text)).join("\n")))
+}
+
+test "however a file is laid out, no prose becomes a note or code, and no note becomes prose" (
+  picks: List<u8>,
+  per_chapter: Bool,
+  has_crlf: Bool,
+) {
+  var drawn = List<Text>()
+  for at, pick in picks {
+    kind = line_kinds[Int(pick) % line_kinds.size]
+    drawn.push(kind.replace("@+1", "{at + 1}").replace("@+3", "{at + 3}").replace("@", "{at}"))
+  }
+
+  file = drawn.join("\n").replace("\n", if has_crlf { "\r\n" } else { "\n" })
+  text = renumber.renumber(file, renumber.Settings { per_chapter }).text
+  before = manuscript.read(file)
+  after = manuscript.read(text)
+  expect prose_in(after) == prose_in(before)
+  expect notes_in(after) == notes_in(before)
+  expect text.ends_with("\n") == file.ends_with("\n")
+  expect text.count("\r\n") == if has_crlf { text.count("\n") } else { 0 }
 }

@@ -1,5 +1,6 @@
 // Puts prose and notes back together as a file.
-import ./manuscript { Block, Style }
+import ./chapters
+import ./manuscript { Block, Manuscript, Style }
 
 pub type Writer { style: Style, text: Text = "" }
 
@@ -63,4 +64,27 @@ pub fn Writer.finish(self) -> Text {
   }
 
   "{mark}{text}"
+}
+
+// A code fence in a note would pair up with another, or run into a block of code, once the notes
+// have moved. `line` has the first fence that's in any note.
+pub data TangledFence { line: Int }
+
+// Has an item for each line of prose that isn't blank, which says whether it's code.
+fn prose_shape(parts: Manuscript) -> List<Bool> {
+  parts.blocks.filter_map(block => if block is :prose(line) and not line.is_blank() {
+    line.is_code
+  } else {
+    none
+  })
+}
+
+// If a note has a fence, reads the new text back, to see that it still has its prose and its notes.
+pub fn check_fences(parts: Manuscript, text: Str, note_count: Int, level: chapters.Level) {
+  for note in parts.notes {
+    fence = note.lines[1..].first_where(line => line.is_fence()) else continue
+    after = manuscript.read(text, level)
+    if after.notes.size == note_count and prose_shape(after) == prose_shape(parts) { return }
+    fail TangledFence { line: fence.number }
+  }
 }

@@ -21,10 +21,42 @@ test "a file with no final newline gains none when the notes that ended it move 
   expect renumber.renumber("A[^2]\n# B\n[^2]: a", settings).text == "A[^1]\n\n[^1]: a\n# B"
 }
 
+const fenced_note = "[^a]: a\n\n    ~~~\n    code\n    ~~~\n"
+
+test "a note's code moves with it, unless its fence would pair up with another" {
+  expect renumber.renumber("[^a][^b]\n\n{fenced_note}\nA\n\n[^b]: b\n").text
+    == "[^1][^2]\n\nA\n\n{fenced_note.replace("[^a]", "[^1]")}[^2]: b\n"
+
+  // After a fence that's never closed, and just before a block of code.
+  expect renumber.renumber("[^a][^b]\n\n{fenced_note}\n~~~\n\n[^b]: b\n") fails TangledFence {
+    line: 5,
+  }
+
+  expect renumber.renumber("[^b][^a]\n\n{fenced_note}[^b]: b\n```\nc\n```\n") fails TangledFence {
+    line: 5,
+  }
+}
+
 // In these, @ becomes the line's position, so that every line and label is different.
 const line_kinds: List<Text> = [
-  "", "", "Prose @", "Prose[^@+1]", "Prose[^@+3]", "[^@]: Note @", "[^@]: Note @", "  [^@]: Note @",
-  "    Indented @", "# Heading @", "Chapter @", "---", "===", "```\ncode @\n```",
+  "",
+  "",
+  "Prose @",
+  "Prose[^@+1]",
+  "Prose[^@+3]",
+  "[^@]: Note @",
+  "[^@]: Note @",
+  "  [^@]: Note @",
+  "    Indented @",
+  "# Heading @",
+  "Chapter @",
+  "---",
+  "===",
+  "```\ncode @\n```",
+  "    ~~~\n    code @\n    ~~~",
+  "```",
+  "    ```",
+  "~~~",
 ]
 
 // A line without its ending, or the labels in it.
@@ -56,8 +88,12 @@ test "however a file is laid out, no prose becomes a note or code, and no note b
   }
 
   file = drawn.join("\n").replace("\n", if has_crlf { "\r\n" } else { "\n" })
-  text = renumber.renumber(file, renumber.Settings { per_chapter }).text
   before = manuscript.read(file)
+  text = renumber.renumber(file, renumber.Settings { per_chapter }).text catch TangledFence(_) {
+    expect notes_in(before).any(note => note.contains("```") or note.contains("~~~"))
+    return
+  }
+
   after = manuscript.read(text)
   expect prose_in(after) == prose_in(before)
   expect notes_in(after) == notes_in(before)

@@ -35,6 +35,8 @@ fn opening_fence(line: Str) -> Str? {
   if size >= 3 and not text[size..].has('`') { text[..size] } else { none }
 }
 
+pub fn Line.is_fence(self) -> Bool { opening_fence(@text) is not none }
+
 fn closes(fence: Str, line: Str) -> Bool {
   text = line.trim()
   text.starts_with(fence) and text.bytes.all(byte => byte == fence[0])

@@ -4,6 +4,8 @@ import io
 import printf
 import system
 import ./chapters
+import ./layout
+import ./links
 import ./renumber { Remark, Settings }
 
 // Puts the footnotes of a text file back in reading order.
@@ -65,8 +67,18 @@ fn run(options: Options) -> Exit {
   input = read_input(options.file, name)
   settings = Settings { per_chapter: options.per_chapter, chapter_level: options.chapter_level }
   outcome = renumber.renumber(input, settings) catch e {
-    notes = "the note on line {e.first_line} or the one on line {e.second_line}"
-    fail Failure { exit: :refused, message: "{name}: marker [^{e.label}] could lead to {notes}" }
+    reason = match e {
+      links.Ambiguous(marker) => {
+        notes = "the note on line {marker.first_line} or the one on line {marker.second_line}"
+        "marker [^{marker.label}] could lead to {notes}"
+      }
+      layout.TangledFence(fence) => {
+        advice = "close every fence, and leave a blank line after the notes"
+        "code in a note, as on line {fence.line}, would run into other text if it moved: {advice}"
+      }
+    }
+
+    fail Failure { exit: :refused, message: "{name}: {reason}" }
   }
 
   io.save_or_print(options.output?.path(), add => add(outcome.text)) catch e {

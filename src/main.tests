@@ -43,6 +43,10 @@ test "input that can't be used is refused, and nothing is written" with scenario
     write_file("twice", "[^1]\n[^1]: a\n[^1]: b\n")
     expect run_command("twice -o in")
       == refusal("twice: marker [^1] could lead to the note on line 2 or the one on line 3")
+    write_file("fence", "[^1]: a\n    ~~~\n    ~~~\n\n~~~\n[^2]: b\n")
+    reason = "code in a note, as on line 2, would run into other text if it moved"
+    expect run_command("fence -o in")
+      == refusal("fence: {reason}: close every fence, and leave a blank line after the notes")
     expect read_file("in") == draft
   })
 }

@@ -241,6 +241,9 @@ pub fn renumber(file: Str, settings: Settings = Settings {}) -> Outcome {
     remarks.push(Remark { line: 1, message, needs_attention: false })
   }
 
+  text = writer.finish()
+  note_count = sections.sum(section => section.plan.printed.size)
+  layout.check_fences(parts, text, note_count, settings.chapter_level)
   remarks.sort_by(remark => remark.line)
-  Outcome { text: writer.finish(), remarks }
+  Outcome { text, remarks }
 }

@@ -50,6 +50,8 @@ test place_in {
   "S v T plc [45] per Lord Hope."                  => "|[45]"
   "R v S [2010] UKSC 1 at [45]."                   => "|at [45]"
   "R v S [2010] AC 1, 9 [45]."                     => "|9 [45]"
+  "R v S [45 judges sat]."                         => "none"
+  "Smith, vol. 2. May 4, 1850 was a Saturday."     => "vol. 2|"
   "R v S [2010] UKSC 1."                           => "none"
   "Smith, S. 1990. Modern Art 12."                 => "none"
   "He relies on s 3, as in [12]."                  => "none"

@@ -452,3 +452,31 @@ test "an ibid. that gives a paragraph keeps its article, and one that gives an a
     ["A, art 6.", "A, art 5, para 3.", "A, art 5, para 2."],
   )
 }
+
+test "a marker in a source is copied with it, and keeps its note" {
+  expect_mended(
+    ["Smith[^3], p. 4.", "Ibid., p. 5.", "A remark."],
+    [2, 1],
+    ["Smith[^3], p. 5.", "Smith[^3], p. 4.", "A remark."],
+  )
+}
+
+test "an unused note's marker leads to a copy of another chapter's note" {
+  expect by_chapter("# A\n[^1]\n\n[^1]: a\n# B\n\n[^2]: b[^1]\n")
+    == "# A\n[^1]\n\n[^1]: a\n# B\n\n[^1]: b[^2]\n[^2]: a\n"
+}
+
+test "a marker inside a note is refused if its note was pasted twice" {
+  expect renumber("[^1]\n\n[^1]: a[^2]\n[^2]: b\n[^2]: b\n") fails links.Ambiguous { .. }
+}
+
+test "notes whose markers lead to twins are combined by the next run" {
+  once = renumbered("[^1][^2]\n\n[^1]: a[^3]\n[^2]: a[^4]\n[^3]: b\n[^4]: b\n")
+  expect once == "[^1][^2]\n\n[^1]: a[^3]\n[^2]: a[^3]\n[^3]: b\n"
+  expect renumbered(once) == "[^1][^1]\n\n[^1]: a[^2]\n[^2]: b\n"
+}
+
+test "a paper and its date, and then a full stop, come before an ibid. as a citation" {
+  expect warnings(["A, 4.", "*The Times*, 4 May 1850. Ibid., 5."], [2, 1])
+    == ["note [^2], now [^1], {notes.Doubt.inner_ibid.message}"]
+}

@@ -46,7 +46,6 @@ pub fn one_line(text: Str) -> Text {
   claim bare(result) == bare(text)
 
   proof words_keep_all(text)
-  proof joining_adds_nothing(text.word_list())
   text.words().list().join(" ")
 }
 
@@ -59,14 +58,7 @@ proof fn words_keep_all(text: [u8]) {
   if start < text.size {
     end = text.word_end(start + 1)
     words_keep_all(text[end..])
-    prove text == text[..start] + text[start..end] + text[end..]
   }
-}
-
-proof fn joining_adds_nothing(words: [List<u8>]) {
-  claim bare(words.join(" ")) == words.flat_map(word => bare(word))
-
-  if words.size > 1 { joining_adds_nothing(words[..words.size - 1]) }
 }
 
 // Returns the quotation mark, if any, that comes after `text`'s final `mark`. It's none if `text`

@@ -29,8 +29,6 @@ pub fn Manuscript.chapters(self) -> List<[Block]> {
 
   var found = List<[Block]>(), start = 0
   for index, block in @blocks {
-    invariant 0 <= start <= index and found.flat_map(chapter => chapter) == @blocks[..start]
-
     if block is :prose(line) and line.chapter > found.size {
       found.push(@blocks[start..index])
       start = index

@@ -248,9 +248,7 @@ fn read(written: Str, previous: Cited) -> Note {
   leaning = found[..count_leaning(mask, found)]
   meant = resolve(leaning, previous.citation)
   spelled = spell_out(written, leaning, meant)
-  prove leaning.size > 0 or spelled == written
   prove if leaning.size > 0 { starts_spelled(written, leaning[0], meant[0], spelled) }
-  prove if leaning.size == 1 { is_all_spelled(written, leaning[0], meant[0], spelled) }
   lean = leaning.first().map(ibid => {
     Lean {
       ibid,

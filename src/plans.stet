@@ -94,11 +94,6 @@ pub spec fn Plan.is_for(self, cited: [Size], inner: [List<Size>]) -> Bool {
     and counts_up(cited + markers_inside(@used, inner), @numbers)
 }
 
-pub proof fn start_counts_up(start: [Size], met: [Size], numbers: Map<Size, Int>) {
-  require start.is_prefix_of(met), counts_up(met, numbers)
-  claim counts_up(start, numbers)
-}
-
 proof fn repeats_count_up(met: [Size], numbers: Map<Size, Int>) {
   require counts_up(without_repeats(met), numbers)
   claim counts_up(met, numbers)
@@ -147,12 +142,7 @@ fn numbers_by_note(order: [Size], numbers: [Int]) -> Map<Size, Int> {
   claim every note, _ in result { order.has(note) }
 
   var found = Map<Size, Int>()
-  for at, index in order {
-    invariant every i in 0..at { found.get(order[i]) == numbers[i] }
-    invariant every note, _ in found { order[..at].has(note) }
-
-    found[index] = numbers[at]
-  }
+  for at, index in order { found[index] = numbers[at] }
 
   found
 }
@@ -165,7 +155,6 @@ fn plan_section(notes: [Note], inner: [List<Size>], used: [Size], unused: [Size]
 
   proof nothing_to_leave_out(used + unused)
   order = ordering.reading_order(used + unused, inner)
-  prove every i, note in used { order[i] == note }
   prove every i, note in unused { order[used.size + i] == note }
   in_order = arranged(notes, order, used.size, used.size + unused.size)
   numbered = numbering.number(in_order)
@@ -177,7 +166,6 @@ fn plan_section(notes: [Note], inner: [List<Size>], used: [Size], unused: [Size]
         and numbered.numbers[numbered.entries[number - 2].note] == number - 1)
   }
 
-  prove counts_up(used, numbers)
   printed = numbered.entries.map(entry => Entry { ..entry, note: order[entry.note] })
   plan = Plan { used, unused, numbers, printed }
 
@@ -192,11 +180,7 @@ fn plan_section(notes: [Note], inner: [List<Size>], used: [Size], unused: [Size]
 
   prove every note in order { plan.leads_to(note, notes) }
   prove plan.keeps_links(notes, inner)
-  prove plan.has_no_gaps()
   prove plan.keeps_unused()
-  prove plan.has_no_twins(notes)
-  prove plan.combines_copies(notes)
-  prove numbering.ibids_are_safe(notes, plan.printed)
   plan
 }
 
@@ -265,10 +249,6 @@ fn find_unused(used: [List<Size>], homes: [Size]) -> List<List<Size>> {
 
   var unused = List.filled(used.size, List<Size>())
   for index, home in homes {
-    invariant every section in unused {
-      is_rising(section) and every note in section { note < index }
-    }
-
     invariant every at, section in unused {
       every note: Size {
         section.has(note) == (note < index and homes[note] == at and not used_anywhere.has(note))

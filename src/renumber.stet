@@ -6,7 +6,6 @@ import ./links { Links }
 import ./manuscript { Block, Manuscript }
 import ./notes { Note }
 import ./numbering { Entry }
-import ./ordering
 import ./plans { Plan }
 
 part sections

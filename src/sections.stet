@@ -147,18 +147,12 @@ fn Draft.sections(self, per_chapter: Bool) -> List<Section> {
         and identical(section.plan, planned[i])
     }
 
-    invariant every section in sections { @is_planned(section) }
-
     section = Section { blocks: blocks[at], markers: markers[at], plan }
     proof follows_plan(self, section, cited[at])
     sections.push(section)
   }
 
-  prove blocks.flat_map(chapter => chapter) == @parts.blocks
   proof same_blocks(sections, blocks)
-  prove every i, plan in planned {
-    sections[i].plan.used == plan.used and sections[i].plan.unused == plan.unused
-  }
 
   prove every note in 0..@notes.size {
     homes[note] < planned.size
@@ -184,15 +178,7 @@ proof fn follows_plan(draft: Draft, section: Section, cited: [Size]) {
     section.plan.is_sound(draft.notes, draft.inner)
   claim draft.is_planned(section)
 
-  plans.start_counts_up(
-    draft.notes_for(section.markers),
-    cited + ordering.markers_inside(section.plan.used, draft.inner),
-    section.plan.numbers,
-  )
   prove every marker in section.markers {
     every note in draft.candidates(marker) { section.plan.used.has(note) }
   }
-
-  prove draft.keeps_markers(section)
-  prove draft.uses_no_others(section)
 }

@@ -22,6 +22,8 @@ The file
 - A marker doesn't count in backticks, in a fenced block that's closed, or after a backslash.
 - The notes are gathered where the last of them stood. They have blank lines between them if any
   two had before.
+- If moving the notes would make a code fence in one pair up with another, or run into a block of
+  code, the file is refused and nothing is written.
 
 Markers
 - Labels are compared exactly, so `[^3a]` isn't `[^3A]`.
@@ -30,13 +32,17 @@ Markers
 - A marker's note is looked for in its own chapter, and then in the others. If labels start again
   in each chapter, it can't be a note that its own chapter uses.
 - If a marker could lead to two different notes, the file is refused and nothing is written.
-- Markers inside notes are renumbered too, and count as appearing after those in the prose.
+- A full note that was pasted twice, label and all, is combined. A marker inside a note can't lead
+  to such a pair, and is refused.
+- Markers inside notes are renumbered too, and count as appearing after those in the prose. One
+  that's in a source is copied with it when an ibid. is spelled out.
 
 Notes
 - The old order is the order in which the notes stand in the file, not that of labels or markers.
 - Unused notes take the numbers after the used ones, in their old order.
 - Notes are identical if they have the same words, however they're wrapped. Two ibids are identical
-  if they read the same when spelled out.
+  if they read the same when spelled out. Their markers have to lead to the very same notes, so two
+  whose markers lead to twins are only combined by the next run.
 - A bare "Ibid." is combined with the note before it only once it has had to be spelled out.
 - Notes that are unused, are empty, or have an ibid., a date or a reference in doubt are set aside,
   and never combined.
@@ -44,7 +50,7 @@ Notes
 Ibid.
 - "Ibid.", "ibidem" and "ib." count in any case, in italics, and anywhere in a note.
 - One with no single source before it becomes `[source unclear: …]`, which quotes the note that it
-  followed, and is listed.
+  followed, and is listed. A note that still has such a placeholder has no single source.
 - Sources are the same only if their words are, so a short title isn't matched to a full one.
 - A bare number from 1000 to 2099 is a year and part of the source. Write "p. 1503" for a page.
 - A bare number is a page only if it's set off, as in "Smith, 45" or "Smith (1990) 45".
@@ -72,4 +78,5 @@ Chapters
 - A chapter begins at a `#` or underlined heading up to `--chapter-level`, and at any heading or
   paragraph that reads like "Chapter 3" or "Chapter III. The Storm".
 - With `--per-chapter`, a chapter's notes go where its last one stood, or else at its end. A note
-  that two chapters use is copied to both, and an unused one stays in its chapter.
+  that two chapters use is copied to both, and an unused one stays in its chapter. Any notes of
+  other chapters that an unused one leads to are copied after it.

@@ -48,26 +48,65 @@ Legal pinpoints count as pages: `s 3(1)(a)`, `ss 3–5`, `art 6`, `reg 4`, `para
 Other forms, such as `sch 1` or `section 3(1)`, aren't read, and can still be doubled.
 
 ## What's proved, and what's tested
-Proved, for the list of notes once the source, volume, date and page of each have been read:
-- A note's first ibid. is resolved from the note before it in the old order. It takes that note's
-  source, and its volume, date and page unless it gives its own. A new volume drops the old date and
-  page, and a new date drops the old page. A paragraph alone keeps the article of `art 5, para 2`.
-- An ibid.'s date replaces the old one only if it has a year, and the earlier note has no date that
-  stands elsewhere. Otherwise it's marked as unsettled. The warning about it is only tested.
-- An ibid. is kept only if the note now before it cites that same single source, and gives it the
-  same volume, date and page as it had.
-- Every note gets a number, and the numbers run from 1 without gaps, in the order that the notes
-  were passed in.
+The proofs begin once the file has been taken apart into markers, notes and chapters, and end where
+the new labels and notes are handed over to be laid out. They say nothing of a run that crashes.
+
+### Proved
+Markers and numbers, for the whole book or for each chapter:
+- A marker's note has the marker's label, and is in its own chapter if that has one. Unless labels
+  start again, a marker is only said to have no note if no note has its label.
+- A marker in the prose gets the number of its own note, or of one that reads the same with ibid.
+  spelled out. If it could lead to two notes that aren't copies of one full note, the file is
+  refused. If it has no note, its new label isn't a number.
+- The notes are labeled from 1 without gaps, in the order that their markers first appear: those in
+  the prose, and then those inside the used notes.
+- A note is unused just if no marker leads to it, from the prose or through other notes. Each one is
+  kept, is never combined, and comes after the used ones, in its old order.
+- There's a warning, with its label and line, for each unused note and for each marker in the prose
+  that has no note.
 - Two notes share a number only if they read the same with ibid. spelled out, and neither is set
   aside from combining. Unless one is set aside, no two that remain read the same, except that an
-  ibid. isn't combined with a full note while it can stay an ibid.
+  ibid. isn't combined with a full note while it can stay an ibid. Markers inside notes are compared
+  by the note that they led to before.
 
-Only tested:
-- Reading a note's source, volume, date and page, telling one source from several, finding ibid.,
-  any further ibids in the same note, and the wording when they're spelled out. So it's only tested
-  that different volumes, dates and pinpoints read differently, and are never combined.
-- Finding markers, notes and chapters, putting the notes in order of first appearance, setting
-  unused notes aside, the warnings, and writing the file with its prose unchanged.
-- All of it together: a separate reader checks every rule on generated books, before and after, and
-  that a second run changes nothing. Another checks that markers lead to the same place in each
-  style of citation. Saving is tested against crashes and power cuts.
+Ibid., once it has been found, and each note's source, volume, date and page have been read:
+- A note's first ibid. is resolved from the note before it in the old order, and any further one
+  from the ibid. before it. It takes that source, and its volume, date and page unless it gives its
+  own. A new volume drops the old date and page, and a new date drops the old page. A paragraph
+  alone keeps the article of `art 5, para 2`.
+- An ibid.'s date replaces the old one only if it has a year, and the earlier note has no date that
+  stands elsewhere. Otherwise it's marked as unsettled.
+- A note keeps its ibid. only if the note now before it cites that same single source, and gives its
+  first ibid. the same volume, date and page as it had.
+- Otherwise each ibid. that was resolved is replaced by its source, volume, date, section and page,
+  in that order. Nothing is added but "vol.", and the rest of the note is unchanged. This leaves out
+  spaces, full stops, commas and colons, and an unsettled date if the note has a date in words.
+- Notes are combined by that same wording, put on one line.
+- There's a warning at a note's line if its first ibid. has no single source before it, or is spelled
+  out with an unsettled date. Such a note is never combined.
+- A note has no single source if, after its page, there's another page or volume, or words such as
+  "see also", or if a semicolon outside parentheses divides its source. It has one if it's just
+  words with none of those, and a page. A note with an ibid. has one just if that's its only ibid.,
+  the note before has one, and the words around the ibid. aren't read as a citation.
+
+The command writes no file unless the whole job succeeded. Once the result is written, the exit code
+is 1 just if there's a warning.
+
+### Checked on each run
+If a note has a code fence, the result is read back, and is refused unless it has the right number of
+notes and its lines of prose and code are in step with the old ones.
+
+### Only tested
+- Finding markers, notes and chapters, and which other chapters' notes a marker can lead to when
+  labels start again.
+- Markers inside notes: looking them up, writing their new numbers, listing those with no note, and
+  the order of those inside unused notes.
+- Finding ibid., reading a source, volume, date and page, and whether other words are a citation. So
+  it's only tested that two notes which read the same really lead to the same place.
+- The punctuation of a note that's spelled out, the wording of `[source unclear: …]`, and the other
+  warnings.
+- Laying out the file with its prose unchanged, and saving it through crashes and power cuts.
+- All of it together: separate readers check the rules on generated books, before and after. Those
+  have markers inside notes, labels that start again, lost and pasted notes, mixed styles of
+  citation, unused notes and unsettled dates.
+- Speed, on books of 100,000 notes, and on one note with a list of 200,000 numbers.

@@ -76,25 +76,26 @@ Ibid., once it has been found, and each note's source, volume, date and page hav
   alone keeps the article of `art 5, para 2`.
 - An ibid.'s date replaces the old one only if it has a year, and the earlier note has no date that
   stands elsewhere. Otherwise it's marked as unsettled.
-- A note keeps its ibid. only if the note now before it cites that same single source, and gives its
-  first ibid. the same volume, date and page as it had.
+- An ibid. that leaned on the note before is kept only if the note now before it cites that same
+  single source, and gives the first ibid. the same volume, date and page as it had.
 - Otherwise each ibid. that was resolved is replaced by its source, volume, date, section and page,
   in that order. Nothing is added but "vol.", and the rest of the note is unchanged. This leaves out
   spaces, full stops, commas and colons, and an unsettled date if the note has a date in words.
 - Notes are combined by that same wording, put on one line.
-- There's a warning at a note's line if its first ibid. has no single source before it, or is spelled
-  out with an unsettled date. Such a note is never combined.
+- There's a warning at a note's line if its first ibid. has no single source before it, or is
+  spelled out with an unsettled date. Such a note is never combined.
 - A note has no single source if, after its page, there's another page or volume, or words such as
-  "see also", or if a semicolon outside parentheses divides its source. It has one if it's just
-  words with none of those, and a page. A note with an ibid. has one just if that's its only ibid.,
-  the note before has one, and the words around the ibid. aren't read as a citation.
+  "see also", or if a semicolon and a space outside parentheses divide its source. It has one if it
+  has words without those and then a page, no placeholder, and nothing after that's read as a
+  citation. A note with an ibid. has one just if that's its only ibid., the note before has one, and
+  the words around the ibid. aren't read as a citation.
 
 The command writes no file unless the whole job succeeded. Once the result is written, the exit code
 is 1 just if there's a warning.
 
 ### Checked on each run
-If a note has a code fence, the result is read back, and is refused unless it has the right number of
-notes and its lines of prose and code are in step with the old ones.
+If a note has a code fence, the result is read back, and is refused unless it has the right number
+of notes, and its lines of prose and code are in step with the old ones.
 
 ### Only tested
 - Finding markers, notes and chapters, and which other chapters' notes a marker can lead to when

@@ -37,6 +37,14 @@ test "a note's code moves with it, unless its fence would pair up with another" 
   }
 }
 
+test "a fence that's never closed is refused if its note has to be copied to another chapter" {
+  file = "[^1]: a\n```\n\n# H\n\n[^2]: [^1]\n"
+  expect renumber.renumber(file).text == "# H\n\n[^1]: a\n```\n[^2]: [^1]\n"
+  expect renumber.renumber(file, renumber.Settings { per_chapter: true }) fails TangledFence {
+    line: 2,
+  }
+}
+
 // In these, @ becomes the line's position, so that every line and label is different.
 const line_kinds: List<Text> = [
   "",

@@ -1,5 +1,8 @@
 // Checks the rules on generated books, by reading each one before and after as a person would. The
 // reader here is written from the spec, and shares nothing with the program.
+import ./layout
+import ./links
+import ./manuscript
 import ./renumber { Settings, renumber }
 
 type Author = smith | jones
@@ -177,15 +180,31 @@ const scraps: List<Text> = [
   "</i>",
 ]
 
-test "no jumble of footnote syntax crashes it, or loses a note" (
-  picks: List<u8>,
-  per_chapter: Bool,
-) {
-  book = picks.map(pick => scraps[Int(pick) % scraps.size]).join("") + "\n\n[^last]: The end."
-  outcome = renumber(book, Settings { per_chapter }) catch _ {
-    expect ["[^1]:", "[^2]:", "[^3a]:"].any(label => book.count(label) > 1)
+fn check_jumble(jumble: Str, per_chapter: Bool) {
+  book = "{jumble}\n\n[^last]: The end."
+  outcome = renumber(book, Settings { per_chapter }) catch e {
+    match e {
+      links.Ambiguous(marker) => expect book.count("[^{marker.label}]:") > 1
+      layout.TangledFence(fence) => {
+        expect book.lines()[fence.line - 1].trim_start().starts_with("```")
+        notes = manuscript.read(book).notes
+        expect notes.any(note => note.lines.any(line => line.number == fence.line))
+      }
+    }
+
     return
   }
 
   expect outcome.text.contains("]: The end.") and not outcome.text.has(0)
+}
+
+test "no jumble of footnote syntax crashes it, or loses a note" (
+  picks: List<u8>,
+  per_chapter: Bool,
+) {
+  check_jumble(picks.map(pick => scraps[Int(pick) % scraps.size]).join(""), per_chapter)
+}
+
+test "a jumble may be refused for a fence in a note that two chapters need" {
+  check_jumble("\n[^1]: \n```\n\n# H\n\n[^2]: [^1]", per_chapter: true)
 }

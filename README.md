@@ -91,7 +91,7 @@ Ibid., once it has been found, and each note's source, volume, date and page hav
   the words around the ibid. aren't read as a citation.
 
 The command writes no file unless the whole job succeeded. Once the result is written, the exit code
-is 1 just if there's a warning.
+is 1 if there's a warning, and 0 if there isn't.
 
 ### Checked on each run
 If a note has a code fence, the result is read back, and is refused unless it has the right number
@@ -106,7 +106,8 @@ of notes, and its lines of prose and code are in step with the old ones.
   it's only tested that two notes which read the same really lead to the same place.
 - The punctuation of a note that's spelled out, the wording of `[source unclear: …]`, and the other
   warnings.
-- Laying out the file with its prose unchanged, and saving it through crashes and power cuts.
+- Laying out the file, with each new label put in its marker's place and the prose unchanged, and
+  saving it through crashes and power cuts.
 - All of it together: separate readers check the rules on generated books, before and after. Those
   have markers inside notes, labels that start again, lost and pasted notes, mixed styles of
   citation, unused notes and unsettled dates.

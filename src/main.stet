@@ -90,6 +90,10 @@ fn run(options: Options) -> Exit {
 }
 
 fn main() -> u8 {
+  // Scripts rely on these numbers. `--help` exits with 0 too.
+  claim (result == 0) == (run returned :done or cli.report returned 0)
+  claim (result == 1) == (run returned :needs_attention)
+
   options = cli.read<Options>("footnotes") catch e { return cli.report(e) }
   exit = run(options) catch Failure(failure) {
     return io.report(failure.exit.code, "footnotes: {system.unquoted_line(failure.message)}")

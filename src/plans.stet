@@ -54,6 +54,13 @@ pub spec fn Plan.keeps_unused(self) -> Bool {
   }
 }
 
+// No other note is given an unused note's number.
+pub spec fn Plan.keeps_unused_apart(self) -> Bool {
+  every note in @unused {
+    every other, number in @numbers { other == note or @numbers.get(note) != number }
+  }
+}
+
 pub spec fn Plan.has_no_twins(self, notes: [Note]) -> Bool {
   every at, later in @printed {
     every earlier in @printed[..at] {
@@ -80,6 +87,7 @@ pub spec fn Plan.is_sound(self, notes: [Note], inner: [List<Size>]) -> Bool {
   @keeps_links(notes, inner)
     and @has_no_gaps()
     and @keeps_unused()
+    and @keeps_unused_apart()
     and @has_no_twins(notes)
     and @combines_copies(notes)
     and numbering.ibids_are_safe(notes, @printed)

@@ -1,3 +1,5 @@
+import ./helpers { expect_mended, reordered, warnings }
+
 fn renumbered(file: Str) -> Text { renumber(file).text }
 
 fn listed(file: Str) -> List<Text> {
@@ -62,29 +64,6 @@ test "a note that only an unused note leads to is unused too" {
   file = "[^a]: [^b]\n[^b]: b\n"
   expect renumbered(file) == "[^1]: [^2]\n[^2]: b\n"
   expect listed(file).size == 2
-}
-
-// Labels the notes from 1, and puts markers in the given order.
-fn file_of(old_notes: [Text], markers: [Int]) -> Text {
-  var file = markers.map(label => "[^{label}]").join("") + "\n\n"
-  for index, note in old_notes { file.add("[^{index + 1}]: {note}\n") }
-  file
-}
-
-// Returns the new notes.
-fn reordered(old_notes: [Text], markers: [Int]) -> List<Text> {
-  text = renumbered(file_of(old_notes, markers))
-  text.lines()[2..].map(line => "{line.cut(' ').1 else panic("a note has a space")}")
-}
-
-fn warnings(old_notes: [Text], markers: [Int]) -> List<Text> {
-  remarks = renumber(file_of(old_notes, markers)).remarks
-  remarks.filter(remark => remark.needs_attention).map(remark => remark.message)
-}
-
-fn expect_mended(old_notes: [Text], markers: [Int], new_notes: [Text]) {
-  expect reordered(old_notes, markers) == new_notes
-  expect warnings(old_notes, markers) == []
 }
 
 test "ibid. stays while the note before it cites the same source" {

@@ -1,0 +1,25 @@
+// Runs the whole job on a list of notes.
+import ./renumber { renumber }
+
+// Labels the notes from 1, and puts markers in the given order.
+pub fn file_of(old_notes: [Text], markers: [Int]) -> Text {
+  var file = markers.map(label => "[^{label}]").join("") + "\n\n"
+  for index, note in old_notes { file.add("[^{index + 1}]: {note}\n") }
+  file
+}
+
+// Returns the new notes.
+pub fn reordered(old_notes: [Text], markers: [Int]) -> List<Text> {
+  text = renumber(file_of(old_notes, markers)).text
+  text.lines()[2..].map(line => "{line.cut(' ').1 else panic("a note has a space")}")
+}
+
+pub fn warnings(old_notes: [Text], markers: [Int]) -> List<Text> {
+  remarks = renumber(file_of(old_notes, markers)).remarks
+  remarks.filter(remark => remark.needs_attention).map(remark => remark.message)
+}
+
+pub fn expect_mended(old_notes: [Text], markers: [Int], new_notes: [Text]) {
+  expect reordered(old_notes, markers) == new_notes
+  expect warnings(old_notes, markers) == []
+}

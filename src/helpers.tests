@@ -14,6 +14,11 @@ pub fn reordered(old_notes: [Text], markers: [Int]) -> List<Text> {
   text.lines()[2..].map(line => "{line.cut(' ').1 else panic("a note has a space")}")
 }
 
+// Returns the new markers.
+pub fn markers_of(old_notes: [Text], markers: [Int]) -> Text {
+  renumber(file_of(old_notes, markers)).text.cut('\n').0
+}
+
 pub fn warnings(old_notes: [Text], markers: [Int]) -> List<Text> {
   remarks = renumber(file_of(old_notes, markers)).remarks
   remarks.filter(remark => remark.needs_attention).map(remark => remark.message)

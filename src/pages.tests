@@ -1,5 +1,5 @@
 // Checks that a page which is written in a less usual way is carried over whole, or warned of.
-import ./helpers { expect_mended, reordered, warnings }
+import ./helpers { expect_mended, markers_of, reordered, warnings }
 
 test "a bare ibid. takes the whole of the page before it" {
   place = each("p. 1,204", "pp. 52 & 54", "pp. 52 to 54", "pp. 52 et seq", "vol. 2: 45", "II. 45")
@@ -40,4 +40,62 @@ test page_to_check {
   ["A, p. 45 (on the 1850 strike).", "Ibid."]     => "none"
   ["A, p. 45.", "Ibid., 5; B, 7."]                => "none"
   ["A, p. 45.", "He says so (ibid.) 3 times."]    => "none"
+}
+
+const labels: List<Text> = ["", "p. ", "pp. ", "at ", "esp. ", "p. A", "vol. ", "section "]
+
+const joiners: List<Text> = [
+  ",",
+  ", ",
+  ":",
+  ": ",
+  ".",
+  "/",
+  " / ",
+  "-",
+  "\u{2011}",
+  "−",
+  " & ",
+  " to ",
+  " or ",
+  " and ",
+  "+",
+  " (",
+  " [",
+  ", esp. ",
+  " bis, ",
+  ",&nbsp;",
+  "~",
+  "; ",
+]
+
+fn pick_from(choices: [Text], pick: u8) -> Str { choices[Int(pick) % choices.size] }
+
+fn numbers_in(note: Str) -> List<Text> {
+  note.split_in(ascii_set_where(c => c is not '0'..='9'))
+    .filter_map(word => if word.is_empty() { none } else { "{word}" })
+}
+
+// The place is in a full note, or in an ibid. after one that has another page.
+fn notes_citing(place: Str, is_in_ibid: Bool) -> List<Text> {
+  if is_in_ibid { ["A, p. 9.", "Ibid., {place}."] } else { ["B, p. 9.", "A, {place}."] }
+}
+
+test "however a place is written, a bare ibid. leads to all of it, or there's a warning" (
+  label: u8,
+  joiner: u8,
+  is_in_ibid: Bool,
+) {
+  start = "{pick_from(labels, label)}52{pick_from(joiners, joiner)}"
+  for last in ["354", "1002"] {
+    old_notes = notes_citing("{start}{last}", is_in_ibid) + ["Ibid."]
+    moved = reordered(old_notes, [3, 1, 2])[0]
+    is_warned = warnings(old_notes, [3, 1, 2]).any(warning => warning.starts_with("note [^3]"))
+    expect numbers_in(moved) == ["52", last] or is_warned
+
+    // Warned of or not, it can't stay after a place that ends differently, or join that one's ibid.
+    both = old_notes + notes_citing("{start}777", is_in_ibid) + ["Ibid."]
+    expect not reordered(both, [4, 5, 3]).first_items(3).has("Ibid.")
+    expect markers_of(both, [3, 6]) == "[^1][^2]"
+  }
 }

@@ -14,6 +14,9 @@ pub data Citation {
   page: Text = "",
   // A date that an ibid. gave, and that may or may not replace the earlier one. Both are written.
   unsettled_date: Text = "",
+  // The words after its page, or after an earlier ibid.'s, if they go on with a number. They
+  // aren't written, but they put the page in doubt.
+  unread: Text = "",
   // Its note has a date, but not where an ibid. could replace it.
   has_date_elsewhere: Bool = false,
   // These only say how it's punctuated.
@@ -28,6 +31,7 @@ pub fn Citation.leads_to_same(self, other: Citation) -> Bool {
     and @unsettled_date == other.unsettled_date
     and @section == other.section
     and @page == other.page
+    and @unread == other.unread
 }
 
 // Words that introduce a source. Where one begins another, the longer comes first.
@@ -315,6 +319,14 @@ fn Citation.with_date_from_source(take self) -> Citation {
   }
 }
 
+// These words are only compared, and a note with many ibids mustn't be copied for each.
+const max_unread_bytes = 200
+
+pub fn unread_after(note: Str, mask: [u8], place_end: Int) -> Text {
+  if not places.goes_on(mask, place_end) { return "" }
+  one_line(note[place_end..].first_bytes(max_unread_bytes))
+}
+
 // Returns the source that a note cites, unless it has none or several.
 pub fn single_source(note: Str) -> Citation? {
   spec its_mask = masks.mask_of(note)
@@ -365,6 +377,7 @@ pub fn single_source(note: Str) -> Citation? {
     citation.section = one_line(note[place.page_start..page_start])
     citation.page = one_line(note[page_start..place.page_end])
     citation.before_page = place.before_page
+    citation.unread = unread_after(note, mask, place.end())
   }
 
   citation = citation.with_date_from_source()

@@ -17,6 +17,7 @@ pub data Ibid {
   date_in_words: Text = "",
   section: Text = "",
   page: Text = "",
+  unread: Text = "",           // As in a Citation.
   is_paragraph: Bool = false,  // It gives only a paragraph, which is in the same section as before.
   before_page: places.Marks = ", ",
   suffix: Text = "",
@@ -24,11 +25,19 @@ pub data Ibid {
 
 pub fn Ibid.gives_volume_or_date(self) -> Bool { not @volume.is_empty() or not @date.is_empty() }
 
+// After "Annual Report, 1850, 4", "Ibid., 1851" may be another year's report, or a page.
+fn Ibid.may_give_year(self, previous: Citation) -> Bool {
+  not @page.is_empty()
+    and dates.is_year_at(@page, 0)
+    and dates.is_year_at(previous.source, previous.source.size - 4)
+}
+
 // What this ibid. means, if the note before it cites `previous`.
 pub fn Ibid.read_after(self, previous: Citation) -> Citation {
   claim result.source == previous.source
   claim if not @gives_volume_or_date() and @page.is_empty() and @date_in_words.is_empty() {
-    result == previous
+    result
+      == Citation { ..previous, unread: if @unread.is_empty() { previous.unread } else { @unread } }
   }
 
   claim result.page
@@ -60,7 +69,16 @@ pub fn Ibid.read_after(self, previous: Citation) -> Citation {
     not result.unsettled_date.is_empty()
   }
 
+  // So is a doubt about the page, since the words that weren't read may have been a volume.
+  claim if not @unread.is_empty() or not previous.unread.is_empty() { not result.unread.is_empty() }
+
   var meant = previous
+  if not @unread.is_empty() {
+    meant.unread = @unread
+  } else if @may_give_year(previous) {
+    meant.unread = @page
+  }
+
   if @gives_volume_or_date() {
     meant = Citation { ..meant, unsettled_date: "", before_page: @before_page }
   }
@@ -188,6 +206,7 @@ fn read_at(note: Str, mask: [u8], start: Int, done: Int) -> Ibid? {
     take_closer(mask, edit ibid.end, edit closed)
   }
 
+  ibid.unread = citations.unread_after(note, mask, last_word)
   marks = mask[last_word..ibid.end]
   if marks.has(',') {
     ibid.suffix = ","

@@ -9,6 +9,10 @@ const stand_ins: List<(Text, Text)> = [
   ("\u{a0}", "  "),
   ("\u{2009}", "   "),
   ("\u{202f}", "   "),
+  ("&nbsp;", "      "),
+  ("\u{2010}", "---"),
+  ("\u{2011}", "---"),
+  ("−", "---"),
   ("–", "---"),
   ("—", "---"),
 ]

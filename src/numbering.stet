@@ -47,6 +47,7 @@ spec fn may_follow(note: Note, previous: Note) -> Bool {
     and (((gives_part or lean.ibid.page != "") and not lean.ibid.is_paragraph)
       or now.section == meant.section)
     and (gives_part or lean.ibid.page != "" or now.page == meant.page)
+    and (lean.ibid.unread != "" or lean.ibid.page != "" or now.unread == meant.unread)
 }
 
 pub spec fn ibids_are_safe(notes: [Note], entries: [Entry]) -> Bool {

@@ -12,7 +12,7 @@ test "ibid. doesn't stay after a page that only begins the same" {
 }
 
 test "an ibid. keeps a volume that has a colon or a full stop after it" {
-  expect reordered(["A, 2: 45.", "Ibid., 52."], [2, 1])[0] == "A, 2:52."
+  expect reordered(["A, 2: 45.", "Ibid., 52."], [2, 1])[0] == "A, 2: 52."
   expect reordered(["A, vol. 2:45.", "Ibid., 52."], [2, 1])[0] == "A, vol. 2:52."
   expect reordered(["A, II, 45.", "Ibid., III. 12.", "Ibid., 14."], [3, 2, 1])[0] == "A, III. 14."
 }
@@ -72,8 +72,8 @@ const joiners: List<Text> = [
 fn pick_from(choices: [Text], pick: u8) -> Str { choices[Int(pick) % choices.size] }
 
 fn numbers_in(note: Str) -> List<Text> {
-  note.split_in(ascii_set_where(c => c is not '0'..='9'))
-    .filter_map(word => if word.is_empty() { none } else { "{word}" })
+  spaced = note.bytes.map(byte => if byte.is_digit() { byte } else { ' ' })
+  spaced.words().map(number => number.utf8_lossy())
 }
 
 // The place is in a full note, or in an ibid. after one that has another page.

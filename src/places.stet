@@ -47,22 +47,31 @@ pub fn roman_end(mask: [u8], at: Int, letters: Str) -> Int? {
   if end > at and is_roman { end } else { none }
 }
 
-// Such as 45, 45n3, 12v, 3.2 or xii.
+// Such as 45, 45n3, 12v, 3.2, 1,204 or xii.
 fn numeral_end(mask: [u8], at: Int) -> Int? {
   if not is_digit_at(mask, at) { return roman_end(mask, at, "ivxl") }
   var end = mask.skip(at, word_bytes)
-  while mask.get(end) is some('.' | ':') and is_digit_at(mask, end + 1) {
+  while mask.get(end) is some('.' | ':' | ',') and is_digit_at(mask, end + 1) {
     end = mask.skip(end + 1, word_bytes)
   }
 
   end
 }
 
+const and_following: List<Text> = ["ff.", "et seq."]
+
 // A numeral, a range of them, or one with "ff" after it.
 pub fn range_end(mask: [u8], at: Int) -> Int? {
   end = try numeral_end(mask, at)
   next = mask.skip(end, " ")
-  if mask[next..].starts_with("ff.") { return next + "ff".size }
+  if and_following.first_where(words => mask[next..].starts_with(words)) is some(words) {
+    return next + words.size - ".".size
+  }
+
+  if mask[next..].starts_with("to ") and is_digit_at(mask, next + "to ".size) {
+    return numeral_end(mask, next + "to ".size)
+  }
+
   if mask.get(next) != '-' { return end }
   numeral_end(mask, mask.skip(mask.skip(next, "-"), " ")) else end
 }
@@ -89,9 +98,10 @@ fn can_end_page(mask: [u8], end: Int) -> Bool {
   }
 }
 
-// Returns where the next item of a list begins, after any comma or "and".
+// Returns where the next item of a list begins, after any comma, "and" or "&".
 pub fn next_item(mask: [u8], end: Int) -> Int {
   at = mask.skip(if mask[end..].starts_with(", ") { end + 1 } else { end }, " ")
+  if mask[at..].starts_with("& ") { return at + "& ".size }
   if mask[at..].starts_with("and ") { at + "and ".size } else { at }
 }
 
@@ -161,15 +171,18 @@ const after_page: List<Text> = [
 fn is_in_sentence(mask: [u8], number_end: Int) -> Bool {
   at = mask.skip(number_end, " ")
   word = mask[at..mask.skip(at, word_bytes)]
-  mask.get(at) == '%'
-    or (mask.get(at) == ',' and mask[at + 1..].starts_with("000"))
-    or (not word.is_empty() and not after_page.any(known => known.bytes == word))
+  mask.get(at) == '%' or (not word.is_empty() and not after_page.any(known => known.bytes == word))
+}
+
+// Returns where a volume's number begins, after its label if it has one.
+fn after_volume_label(mask: [u8], start: Int) -> Int {
+  label = volume_labels.first_where(label => mask[start..].starts_with_no_case_ascii(label))
+  mask.skip(start + (label?.size else 0), " ")
 }
 
 // Returns where a volume in small roman numerals ends, and where what may be its page begins.
 fn small_volume_at(mask: [u8], start: Int) -> (Int, Int)? {
-  label = volume_labels.first_where(label => mask[start..].starts_with_no_case_ascii(label))
-  end = try roman_end(mask, mask.skip(start + (label?.size else 0), " "), "ivxlc")
+  end = try roman_end(mask, after_volume_label(mask, start), "ivxlc")
   if roman_labels.any(word => mask[start..].starts_with(word)) { return none }
 
   page = mask.skip(end, separators)
@@ -223,6 +236,29 @@ fn read_dated(mask: [u8], start: Int, may_lack_year: Bool, edit known: KnownTail
   if volume is none or can_end_page(mask, date.end) { span } else { none }
 }
 
+// Such as "2: 45", "vol. 2:45" or "II. 345", whose punctuation is kept.
+fn read_marked_volume(mask: [u8], start: Int, edit known: KnownTails) -> Span? {
+  number = after_volume_label(mask, start)
+  volume_end = roman_end(mask, number, "IVXL") else mask.skip(number, digits)
+  page_start = mask.skip(min(volume_end + 1, mask.size), " ")
+  has_space = page_start > volume_end + 1
+  before_page: Marks = match mask.get(volume_end) {
+    some(':') => if has_space { ": " } else { ":" }
+    // With neither a label nor a roman numeral, "45. 40" is a page and a sentence.
+    some('.') if has_space and not is_digit_at(mask, start) => ". "
+    else => return none
+  }
+
+  if volume_end == number or is_year_at(mask, number) or not is_digit_at(mask, page_start) {
+    return none
+  }
+
+  if before_page == ". " and is_year_at(mask, page_start) { return none }
+  page_end = try pages_end(mask, page_start, edit known)
+  if has_space and is_in_sentence(mask, page_end) { return none }
+  Span { start, volume_end, page_start, page_end, before_page }
+}
+
 fn read_volume_and_page(mask: [u8], start: Int, edit known: KnownTails) -> Span? {
   colon = mask.skip(start, digits)
   if start < colon <= start + 3 and mask.get(colon) == ':' and is_digit_at(mask, colon + 1) {
@@ -230,6 +266,7 @@ fn read_volume_and_page(mask: [u8], start: Int, edit known: KnownTails) -> Span?
     return Span { start, volume_end: colon + 1, page_start: colon + 1, page_end }
   }
 
+  if read_marked_volume(mask, start, edit known) is some(span) { return span }
   if read_small_volume(mask, start, edit known) is some(span) { return span }
 
   labeled = labeled_end(mask, start, volume_labels)
@@ -320,6 +357,44 @@ pub fn find(mask: [u8], from: Int, to: Int) -> Span? {
   }
 
   none
+}
+
+fn has_digit(word: [u8]) -> Bool { word.find_in(digits) is not none }
+
+// `gap` is the punctuation before `word`. A number begins a sentence only if it's the first word
+// after a place, since later on it may follow a label, as in "esp. 52".
+fn begins_clause(gap: [u8], word: [u8], is_first: Bool) -> Bool {
+  if has_digit(word) {
+    return is_first and gap.trim_end() == ".".bytes and gap.size > 1
+  }
+
+  gap.has(';') or (gap.contains(". ") and word[0] is 'A'..='Z')
+}
+
+// Looks at the few words after a place, or after an ibid., for more of a page than was read, as in
+// "52/53" or "Ibid., esp. p. A4".
+pub fn goes_on(mask: [u8], place_end: Int) -> Bool {
+  var at = place_end
+  for index in 0..4 {
+    start = at + (mask[at..].find_in(word_bytes) else return false)
+    gap = mask[at..start]
+    at = mask.skip(start, word_bytes)
+    if begins_clause(gap, mask[start..at], is_first: index == 0) { return false }
+
+    // These are a closing bracket, a marker, a web address, a note on that page and a date.
+    if gap.find_in(ascii_set(")^\0")) is not none
+        or mask[at..].starts_with("://")
+        or labeled_end(mask, start, note_labels) is not none
+        or dates.read_at(mask, start) is not none {
+      return false
+    }
+
+    // Further on, a year is likelier to be in a remark.
+    is_number = has_digit(mask[start..at]) and (index < 2 or not is_year_at(mask, start))
+    if is_number or labeled_end(mask, start, page_labels) is not none { return true }
+  }
+
+  false
 }
 
 const named_parts: List<Text> = ["introduction", "preface", "conclusion", "passim", "s.v."]

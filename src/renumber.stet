@@ -63,10 +63,13 @@ fn Draft.new_label(self, chapter: Int, label: Str, plan: Plan) -> Text {
   "{plan.numbers[note]}"
 }
 
-// There's a warning at the note's line if it's in doubt, or is spelled out with an unsettled date.
+// There's a warning at the note's line if it's in doubt, or is spelled out with a date or a page
+// that is.
 spec fn Draft.warns_of_doubt(self, entry: Entry, remarks: [Remark]) -> Bool {
   note = @notes.get(entry.note) else return false
-  is_guess = note.lean is not none and note.has_unsettled_date and not entry.keeps_ibid
+  is_guess = note.lean is not none
+    and (note.has_unsettled_date or note.has_unread_page)
+    and not entry.keeps_ibid
   (note.doubt is none and not is_guess) or any remark in remarks {
     remark.needs_attention and remark.line == @parts.notes[entry.note].line_number()
   }
@@ -107,7 +110,7 @@ fn Draft.print_note(
   if note.lean is some(lean) and not keeps_ibid {
     advice = if note.has_unsettled_date {
       ", but check its date"
-    } else if lean.may_have_two_pages() {
+    } else if note.has_unread_page or lean.may_have_two_pages() {
       ", but check its page"
     } else {
       ""

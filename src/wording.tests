@@ -11,3 +11,34 @@ test "an ibid. doesn't take its page from the next paragraph" {
   file = "[^2][^1]\n\n[^1]: A, 4.\n[^2]: Ibid.\n\n    1. A point.\n"
   expect renumber.renumber(file).text == "[^1][^2]\n\n[^1]: A, 4.\n\n    1. A point.\n[^2]: A, 4.\n"
 }
+
+test "only an ibid. that's a word of its own is replaced" {
+  word = each("ib.", "ibid.", "ibidem")
+  (before, after) = each(
+    ("Khaṭ", ""),
+    ("Mu\u{2bf}", ""),
+    ("Khat\u{323}", ""),
+    ("x-", ""),
+    ("a.example/", ""),
+    ("a.example#", ""),
+    ("[@", "]"),
+    ("www.", ""),
+  )
+
+  note = "See {before}{word}{after}"
+  expect_mended(["A, 4.", note], [2, 1], [note, "A, 4."])
+}
+
+test "only the start of a longer word isn't replaced, and ibid. beside punctuation is" {
+  note = each("Ibidá, 4.", "Call ib.connect now.", "At ibid.com today.")
+  expect_mended(["A, 4.", note], [2, 1], [note, "A, 4."])
+  lead = each("So—", "So (", "¡", "So\u{a0}")
+  expect_mended(["A, 4.", "{lead}ibid.vol. 2, 5"], [2, 1], ["{lead}A, vol. 2, 5", "A, 4."])
+}
+
+test "only an ibid.'s own paragraph is changed when it's spelled out" {
+  first = each("Ibid.", "Ibid", "Ibid., 5", "Ibid., 5,", "Ibid., Preface", "Ibid., vol. 2.")
+  gap = each("\n\n", "\r\n\r\n", "\n  \n")
+  rest = "{gap}    {each("1. A point.", "p. 7 has more.", "More words.", "4 May 1850.")}\n"
+  expect renumber.renumber("[^2][^1]\n\n[^1]: A, 4.\n[^2]: {first}{rest}").text.contains(rest)
+}

@@ -1,4 +1,5 @@
 // Finds ibid. in a note, and spells it out.
+import unicode
 import ./citations { Citation, one_line }
 import ./dates
 import ./masks { Pair, is_word_byte }
@@ -123,17 +124,33 @@ pub fn Ibid.spelled_as(self, citation: Citation) -> Text {
   if @suffix == "." and citations.ends_sentence(text) { text } else { text + @suffix }
 }
 
+const spellings: List<Text> = ["ibidem", "ibid", "ib."]
+
+// A letter in any alphabet, an accent on one, or a digit.
+fn is_word_char_at(mask: [u8], at: Int) -> Bool {
+  (char, _) = mask.decode_char(at) else return false
+  unicode.is_letter(char) or char.is_digit() or char is '\u{300}'..='\u{36f}'
+}
+
+// It doesn't if it's inside a name, a web address, a marker or a key such as [@ibid].
+fn starts_word(mask: [u8], at: Int) -> Bool {
+  before = mask[..at]
+  last = before.find_last_where(byte => byte is not 0x80..=0xbf) else return true
+  not is_word_char_at(mask, last)
+    and mask[last] is not '/' | '=' | '#' | '@' | '^'
+    and not (mask[last] == '-' and is_word_byte(mask.get(last - 1)))
+    and not before.ends_with("www.")
+}
+
 // Returns where the word ends, without its period.
 fn word_end(mask: [u8], at: Int) -> Int? {
-  // These come before it in a web address.
-  if is_word_byte(mask.get(at - 1)) or mask.get(at - 1) is some('/' | '=') { return none }
-  if mask[at..].starts_with_no_case_ascii("ib.") { return at + "ib".size }
-  for word in ["ibidem", "ibid"] {
-    end = at + word.size
-    if mask[at..].starts_with_no_case_ascii(word) and not is_word_byte(mask.get(end)) { return end }
-  }
+  word = try spellings.first_where(word => mask[at..].starts_with_no_case_ascii(word))
+  end = at + word.trim_suffix(".").size
+  if not starts_word(mask, at) or is_word_char_at(mask, end) { return none }
 
-  none
+  // "ibid.com" is a name, but "ibid.p.52" isn't.
+  runs_on = mask.get(end) == '.' and mask.get(end + 1) is some('a'..='z')
+  if runs_on and mask[at] == 'i' and places.read_at(mask, end + 1) is none { none } else { end }
 }
 
 fn skip_one(mask: [u8], at: Int, byte: u8) -> Int {
@@ -232,12 +249,25 @@ fn read_at(note: Str, mask: [u8], start: Int, done: Int) -> Ibid? {
   ibid
 }
 
+// Returns where the paragraph that has `start` ends, which is before its last line's ending.
+fn paragraph_end(note: Str, start: Int) -> Int {
+  var at = start
+  while note.bytes[at..].find('\n') is some(offset) {
+    next = note.bytes.skip(at + offset + 1, ascii_set(" \t\r"))
+    if note.get(next) == '\n' { return at + offset }
+    at = next
+  }
+
+  note.size
+}
+
 // Returns each ibid. in the note, in order.
 pub fn find_all(note: Str, mask: [u8]) -> List<Ibid> {
-  var found = List<Ibid>(), done = 0
+  var found = List<Ibid>(), done = 0, end = 0
   for at in 0..mask.size {
     if at < done or mask[at] is not 'i' | 'I' { continue }
-    ibid = read_at(note, mask, at, done) else continue
+    if at >= end { end = paragraph_end(note, at) }
+    ibid = read_at(note[..end], mask[..end], at, done) else continue
     done = ibid.end
     found.push(ibid)
   }

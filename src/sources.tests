@@ -9,3 +9,22 @@ test "a second work with no page is a second source" {
   expect warnings(["A, 4.", "Jones, *Owners*; ibid., 5."], [2, 1])
     == ["note [^2], now [^1], {notes.Doubt.inner_ibid.message}"]
 }
+
+test "however a work is named and joined on, an ibid. after it isn't given another source" {
+  work =
+    "{each("Jones", "É. Zola", "J. H. Émery")}, {each("*Owners*", "_Owners_", "<i>Owners</i>")}"
+  joiner = each(". ", "; ", ";", ", and ")
+  for first in ["A, 4", "Ibid., 4"] {
+    moved = reordered(["A, 1.", "{first}{joiner}{work}.", "Ibid., 5."], [3, 1, 2])[0]
+    expect moved.starts_with("[source unclear")
+  }
+
+  note = "{work}{joiner}ibid., 5."
+  expect reordered(["A, 4.", note], [2, 1])[0] == note
+}
+
+test "a quotation, or an essay that's in the same book, isn't another source" {
+  lead = each("According to Jones, “it fell.” ", "Jones, “Owners,” in ", "Jones, *Owners*, in ")
+  expect reordered(["A, 4.", "{lead}ibid., 5."], [2, 1])[0] == "{lead}A, 5."
+  expect reordered(["A, 4. However, “it fell.”", "Ibid., 5."], [2, 1])[0] == "A, 5."
+}

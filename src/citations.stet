@@ -199,6 +199,15 @@ pub fn lead_cites(mask: [u8]) -> Bool {
   has_before_capital(mask, ", ") or has_year_before(mask, ");.")
 }
 
+// Whether these words have a name and then a title in italics, as in "Jones, *Owners*".
+pub fn names_work(mask: [u8]) -> Bool {
+  pieces = mask.split_bytes(", UT")
+  pieces[..pieces.size - 1].any(before => {
+    name = before[(before.find_last_where(byte => byte is ' ' | ';' | '(') else -1) + 1..]
+    name.first() is some('A'..='Z' | 0x80..=0xff)
+  })
+}
+
 // Whether these words cite a paper by its date alone, as in "*The Times*, 4 May 1850; but".
 pub fn cites_issue(mask: [u8]) -> Bool {
   dates.find_all(mask, 0, mask.size).any(date => {
@@ -232,6 +241,7 @@ pub fn remarks_cite(mask: [u8]) -> Bool {
     or adds_volume(mask)
     or find_signal(mask) is not none
     or has_before_capital(mask, "; ")
+    or names_work(mask)
     or has_year_before(mask, ")")
     or (joined.starts_with("and ") and joined.get("and ".size) is some('A'..='Z'))
 }

@@ -1,6 +1,7 @@
 // A note's mask is a copy that's easier to search. It has the same length, so a position in one is
 // a position in the other. Titles, quotations and code are filled with T, so that the punctuation
-// in them isn't taken for the note's own. Every kind of space is a space, and every dash a hyphen.
+// in them isn't taken for the note's own. Those in italics begin with U, as if underlined. Every
+// kind of space is a space, and every dash a hyphen.
 
 const stand_ins: List<(Text, Text)> = [
   ("\n", " "),
@@ -102,7 +103,9 @@ pub fn mask_of(text: Str) -> List<u8> {
       continue
     }
 
+    is_italic = emphases.any(pair => mask[at..].starts_with(pair.open))
     for index in at..end { mask[index] = 'T' }
+    if is_italic { mask[at] = 'U' }
 
     // In “Title,” 45 the comma is the note's own, though it's inside the quotes.
     if last is ',' | '.' { mask[end - 1] = last }

@@ -52,6 +52,11 @@ fn unclear(quoted: Str) -> Cited {
   Cited { citation: Citation { source }, is_single: false }
 }
 
+// In "Jones, *Owners*, in ibid.", the work is a part of the one in the note before.
+fn names_other_work(lead: [u8]) -> Bool {
+  citations.names_work(lead) and not lead.trim_end_chars(ascii_set(" *_")).ends_with(" in")
+}
+
 // Returns how many of a note's ibids lean on the note before. One that comes after a citation in
 // its own note, as in "Jones, 7; but see ibid., 9", doesn't.
 fn count_leaning(mask: [u8], found: [Ibid]) -> Size {
@@ -61,7 +66,9 @@ fn count_leaning(mask: [u8], found: [Ibid]) -> Size {
   var done = 0
   for index, ibid in found {
     lead = mask[done..ibid.start]
-    names_source = (index > 0 and citations.lead_cites(lead)) or citations.cites_issue(lead)
+    names_source = (index > 0 and citations.lead_cites(lead))
+      or citations.cites_issue(lead)
+      or names_other_work(lead)
     if names_source or places.find(mask, done, ibid.start) is not none { return index }
     done = ibid.end
   }

@@ -99,3 +99,12 @@ test "however a place is written, a bare ibid. leads to all of it, or there's a 
     expect markers_of(both, [3, 6]) == "[^1][^2]"
   }
 }
+
+test "an old page or volume isn't doubled in silence" {
+  expect page_to_check(["A, 45 on wages.", "Ibid., 52."]) == "A, 45 on wages, 52."
+  expect page_to_check(["A, vol. 2 (Leeds, 1990), 45.", "Ibid., vol. 3, 12."])
+    == "A, vol. 2 (Leeds, 1990), vol. 3, 12."
+  expect reordered(["Act, section 3(1).", "ibid section 4(2)."], [2, 1])[0] == "Act, section 4(2)."
+  expect reordered(["Act, sch 1, para 3.", "ibid s 4."], [2, 1])[0] == "Act, s 4."
+  expect reordered(["Act, sch 1, para 3.", "ibid para 4."], [2, 1])[0] == "Act, sch 1, para 4."
+}

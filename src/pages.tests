@@ -108,3 +108,14 @@ test "an old page or volume isn't doubled in silence" {
   expect reordered(["Act, sch 1, para 3.", "ibid s 4."], [2, 1])[0] == "Act, s 4."
   expect reordered(["Act, sch 1, para 3.", "ibid para 4."], [2, 1])[0] == "Act, sch 1, para 4."
 }
+
+test "whatever follows a page, a later ibid. drops it or is warned of" {
+  page = each("45", "p. 45", "ch. 45", "section 45(1)", "Schedule 45")
+  remark = each("", " on wages", ", Smith’s emphasis", " (1973)", ", “Wages”", "!", " passim")
+  old_notes: List<Text> = ["A, {page}{remark}.", "Ibid., 52.", "Ibid."]
+  for label in [2, 3] {
+    order: List<Int> = [label, 1, 5 - label]
+    is_warned = warnings(old_notes, order).any(warning => warning.starts_with("note [^{label}]"))
+    expect numbers_in(reordered(old_notes, order)[0]) == ["52"] or is_warned
+  }
+}

@@ -19,6 +19,8 @@ pub data Citation {
   unread: Text = "",
   // Its note has a date, but not where an ibid. could replace it.
   has_date_elsewhere: Bool = false,
+  // No page was read from its note, but its source has what may be one.
+  may_hide_page: Bool = false,
   // These only say how it's punctuated.
   before_page: places.Marks = ", ",
   is_date_run_in: Bool = false,  // There's no comma, as in "Letter of 4 May 1850".
@@ -379,7 +381,11 @@ pub fn single_source(note: Str) -> Citation? {
   if is_list(mask[start..end]) or find_signal(mask[start..end]) is not none { return none }
   source = tidy_source(note[start..end])
   if source.is_empty() { return none }
-  var citation = Citation { source }
+  var citation = Citation {
+    source,
+    may_hide_page: span is none and places.may_have_page(mask[start..end]),
+  }
+
   if span is some(place) {
     citation.volume = one_line(note[place.start..place.volume_end])
     if place.date is some(date) { citation.date = one_line(note[date.start..date.end]) }

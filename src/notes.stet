@@ -27,7 +27,7 @@ pub data Note {
 
 // In "Smith 45" or "Apollo 13", the number is kept as part of the source, but it may be a page. It
 // isn't if a date or a legal pinpoint came after it, or if the new page is like "[47]".
-pub fn Lean.may_have_two_pages(self) -> Bool {
+fn Lean.may_have_two_pages(self) -> Bool {
   source = @meant.citation.source.bytes
   not @ibid.page.is_empty()
     and @meant.citation.date.is_empty()
@@ -35,6 +35,15 @@ pub fn Lean.may_have_two_pages(self) -> Bool {
     and not pinpoints.is_bracketed(@ibid.page, 0)
     and source.last() is some('0'..='9')
     and not dates.is_year_at(source, source.size - 4)
+}
+
+// Spelled out, it has a page or a volume, and its source may have one already.
+pub fn Lean.may_have_two_places(self) -> Bool {
+  citation = @meant.citation
+  @may_have_two_pages()
+    or (citation.may_hide_page and not citation.page.is_empty())
+    or (not citation.volume.is_empty()
+      and places.has_labeled_volume(masks.mask_of(citation.source)))
 }
 
 // Why the writer has to look at a note.

@@ -4,7 +4,11 @@ import ./dates { is_year_at }
 import ./masks { digits, word_bytes }
 import ./places { is_digit_at, next_item }
 
-const labels: List<Text> = ["s", "ss", "art", "arts", "reg", "regs", "para", "paras"]
+const labels: List<Text> = [
+  "s", "ss", "art", "arts", "reg", "regs", "para", "paras", "section", "sections", "sch",
+  "schedule",
+]
+
 const letters = ascii_set_where(c => c is 'a'..='z' | 'A'..='Z')
 
 // Takes in "(1)(a)", "(1)-(3)" or "(1) and (2)", but not a remark such as "(HL)".
@@ -47,7 +51,8 @@ fn skip_at(mask: [u8], start: Int) -> Int {
 // Returns where the number begins, if there's a label at `at`. A capital S is an initial.
 fn after_label(mask: [u8], at: Int) -> Int? {
   end = mask.skip(at, letters)
-  is_label = mask.get(at) != 'S' and labels.any(label => mask[at..end].equals_no_case_ascii(label))
+  is_initial = mask.get(at) == 'S' and end <= at + 2
+  is_label = not is_initial and labels.any(label => mask[at..end].equals_no_case_ascii(label))
   if not is_label { return none }
   mask.skip(if mask.get(end) == '.' { end + 1 } else { end }, " ")
 }

@@ -359,6 +359,30 @@ pub fn find(mask: [u8], from: Int, to: Int) -> Span? {
   none
 }
 
+// Whether something here begins as a page does, as in "Smith, 45 on wages" or "Smith, 45 (1973)".
+pub fn may_have_page(mask: [u8]) -> Bool {
+  for at in 0..mask.size {
+    if not can_start_place(mask, at) or dates.read_at(mask, at) is not none { continue }
+    is_number = is_digit_at(mask, at) and mask.skip(at, digits) == mask.skip(at, word_bytes)
+    if is_number
+        or labeled_end(mask, at, other_labels) is not none
+        or pinpoints.end_of(mask, at) is not none {
+      return true
+    }
+  }
+
+  false
+}
+
+pub fn has_labeled_volume(mask: [u8]) -> Bool {
+  for at in 0..mask.size {
+    if is_word_byte(mask.get(at - 1)) { continue }
+    if labeled_end(mask, at, volume_labels) is not none { return true }
+  }
+
+  false
+}
+
 fn has_digit(word: [u8]) -> Bool { word.find_in(digits) is not none }
 
 // `gap` is the punctuation before `word`. A number begins a sentence only if it's the first word

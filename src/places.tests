@@ -42,7 +42,7 @@ test place_in {
   "Theft Act s.3A as amended"                      => "|s.3A"
   "Act 1998, ss 3(1)–4(2), 7 and 9(b)"             => "|ss 3(1)–4(2), 7 and 9(b)"
   "Act 1998, s 3(1)–(3), (5) (HL)."                => "|s 3(1)–(3), (5)"
-  "Act 1998, sch 1, para 3(b)."                    => "|para 3(b)"
+  "Act 1998, sch 1, para 3(b)."                    => "|sch 1, para 3(b)"
   "Treaty, Art. 6(1)."                             => "|Art. 6(1)"
   "Treaty, art IV."                                => "|art IV"
   "SI 2003/123 reg 4."                             => "|reg 4"

@@ -110,7 +110,7 @@ fn Draft.print_note(
   if note.lean is some(lean) and not keeps_ibid {
     advice = if note.has_unsettled_date {
       ", but check its date"
-    } else if note.has_unread_page or lean.may_have_two_pages() {
+    } else if note.has_unread_page or lean.may_have_two_places() {
       ", but check its page"
     } else {
       ""

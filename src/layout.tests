@@ -108,3 +108,9 @@ test "however a file is laid out, no prose becomes a note or code, and no note b
   expect text.ends_with("\n") == file.ends_with("\n")
   expect text.count("\r\n") == if has_crlf { text.count("\n") } else { 0 }
 }
+
+test "code that opens on a list item's line doesn't hide the markers after it" {
+  code = "1. ```sh\n   x\n   ```\n"
+  expect renumber.renumber("{code}\nA[^2]\n\n```\ny\n```\n\nB[^1]\n\n[^1]: b\n[^2]: a\n").text
+    == "{code}\nA[^1]\n\n```\ny\n```\n\nB[^2]\n\n[^1]: a\n[^2]: b\n"
+}

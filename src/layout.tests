@@ -114,3 +114,20 @@ test "code that opens on a list item's line doesn't hide the markers after it" {
   expect renumber.renumber("{code}\nA[^2]\n\n```\ny\n```\n\nB[^1]\n\n[^1]: b\n[^2]: a\n").text
     == "{code}\nA[^1]\n\n```\ny\n```\n\nB[^2]\n\n[^1]: a\n[^2]: b\n"
 }
+
+test "wherever a block of code stands, it's left alone and the markers after it aren't" {
+  (first, later) = each(
+    ("", ""),
+    ("  ", "  "),
+    ("- ", "  "),
+    ("* ", "  "),
+    ("12. ", "    "),
+    ("1) ", "   "),
+    ("> ", "> "),
+    ("> - ", ">   "),
+  )
+  fence = each("```", "~~~")
+  code = "{first}{fence}sh\n{later}x[^2]\n{later}{fence}\n"
+  expect renumber.renumber("{code}\nA[^2]\n\n{code}\nB[^1]\n\n[^1]: b\n[^2]: a\n").text
+    == "{code}\nA[^1]\n\n{code}\nB[^2]\n\n[^1]: a\n[^2]: b\n"
+}

@@ -27,9 +27,28 @@ pub fn Line.relabeled<E>(self, relabel: fn(Str) -> Text fails E) -> Text {
   text
 }
 
+const margin = ascii_set(" \t>")
+
+// Leaves out the indent, and the marks of any quotations and lists that the line begins.
+fn without_margin(line: Str) -> Str {
+  var text = line
+  loop {
+    text = text.trim_start_chars(margin)
+    number = text.bytes.skip(0, ascii_set("0123456789"))
+    is_item = if number > 0 {
+      text.get(number) is some('.' | ')')
+    } else {
+      text.get(0) is some('-' | '*' | '+')
+    }
+
+    if not is_item or text.get(number + 1) != ' ' { return text }
+    text = text[number + 1..]
+  }
+}
+
 // Returns the run of backticks or tildes with which this line opens a block of code.
 fn opening_fence(line: Str) -> Str? {
-  text = line.trim_start()
+  text = without_margin(line)
   if text.starts_with("~~~") { return text[..text.bytes.skip(0, "~")] }
   size = text.bytes.skip(0, "`")
   if size >= 3 and not text[size..].has('`') { text[..size] } else { none }
@@ -37,9 +56,14 @@ fn opening_fence(line: Str) -> Str? {
 
 pub fn Line.is_fence(self) -> Bool { opening_fence(@text) is not none }
 
-fn closes(fence: Str, line: Str) -> Bool {
-  text = line.trim()
-  text.starts_with(fence) and text.bytes.all(byte => byte == fence[0])
+fn quote_depth(line: Str) -> Int { line[..line.size - without_margin(line).size].count(">") }
+
+// A block ends in the same quotation that it began in, which is `depth` deep.
+fn closes(fence: Str, depth: Int, line: Str) -> Bool {
+  text = line.trim_start_chars(margin).trim()
+  text.starts_with(fence)
+    and text.bytes.all(byte => byte == fence[0])
+    and quote_depth(line) == depth
 }
 
 // A fence that's never closed is prose, so that a lone ~~~ between scenes can't hide the markers in
@@ -50,17 +74,18 @@ pub fn split(text: Str) -> List<Line> {
     lines.push(Line { number: index + 1, text: line })
   }
 
-  var at = 0, unclosed = Set<Text>()
+  var at = 0, unclosed = Set<(Text, Int)>()
   while at < lines.size {
     start = at
     at += 1
     fence = opening_fence(lines[start].text) else continue
-    if unclosed.has(fence) { continue }
-    if lines[at..].find_where(line => closes(fence, line.text)) is some(offset) {
+    depth = quote_depth(lines[start].text)
+    if unclosed.has((fence, depth)) { continue }
+    if lines[at..].find_where(line => closes(fence, depth, line.text)) is some(offset) {
       at += offset + 1
       for index in start..at { lines[index].is_code = true }
     } else {
-      unclosed.add(fence)
+      unclosed.add((fence, depth))
     }
   }
 

@@ -131,3 +131,8 @@ test "wherever a block of code stands, it's left alone and the markers after it 
   expect renumber.renumber("{code}\nA[^2]\n\n{code}\nB[^1]\n\n[^1]: b\n[^2]: a\n").text
     == "{code}\nA[^1]\n\n{code}\nB[^2]\n\n[^1]: a\n[^2]: b\n"
 }
+
+test "notes aren't gathered inside a comment that has an old note in it" {
+  expect renumber.renumber("A[^2]\n\n[^2]: a\n\n<!--\n[^1]: old\n\n-->\n").text
+    == "A[^1]\n\n[^1]: a\n\n<!--\n[^missing-1]: old\n\n-->\n"
+}

@@ -136,3 +136,14 @@ test "notes aren't gathered inside a comment that has an old note in it" {
   expect renumber.renumber("A[^2]\n\n[^2]: a\n\n<!--\n[^1]: old\n\n-->\n").text
     == "A[^1]\n\n[^1]: a\n\n<!--\n[^missing-1]: old\n\n-->\n"
 }
+
+test "whatever a comment has in it, no note moves in or out" {
+  inside = each("[^x]: old", "# Heading", "Chapter 2", "Words\n\n[^x]: old\n\n# Heading\n")
+  comment = "<!--{each("\n", " cut\n\n")}{inside}\n-->\n"
+  var parts: List<Text> = ["A[^2]\n", "[^1]: b\n", "B[^1]\n", "[^2]: a\n"]
+  at = each(0..4)
+  parts[at].add("{each("", "\n")}{comment}")
+  settings = renumber.Settings { per_chapter: each(false, true) }
+  text = renumber.renumber(parts.join("\n"), settings).text
+  expect text.contains(comment) and text.contains("[^1]: a\n") and text.contains("[^2]: b\n")
+}

@@ -32,6 +32,7 @@ fn names_chapter(title: Str) -> Bool {
 
 fn begins_chapter(all: [Line], at: Int, level: Level) -> Bool {
   line = all[at]
+  if line.is_in_comment { return false }
   if heading_level(line) is some(depth) {
     return depth <= level or names_chapter(line.text[depth..])
   }

@@ -2,7 +2,14 @@
 import ./markers { Piece }
 
 // `text` includes the line's ending, and `number` counts from 1.
-pub data Line { number: Int, text: Str, is_code: Bool = false, chapter: Int = 0 }
+// `is_in_comment` is for the lines after a "<!--", up to the one with its "-->".
+pub data Line {
+  number: Int,
+  text: Str,
+  is_code: Bool = false,
+  is_in_comment: Bool = false,
+  chapter: Int = 0,
+}
 
 pub fn Line.is_blank(self) -> Bool { not @is_code and @text.is_blank() }
 
@@ -89,5 +96,18 @@ pub fn split(text: Str) -> List<Line> {
     }
   }
 
+  mark_comments(edit lines)
   lines
+}
+
+// As with a fence, a comment has to begin its line, and is prose if it's never closed.
+fn mark_comments(edit lines: [Line]) {
+  var at = 0
+  while at < lines.size {
+    start = at
+    at += 1
+    if lines[start].is_code or not lines[start].text.trim_start().starts_with("<!--") { continue }
+    at += lines[start..].find_where(line => line.text.contains("-->")) else return
+    for index in start + 1..at { lines[index].is_in_comment = true }
+  }
 }

@@ -43,7 +43,7 @@ pub const byte_order_mark = "\u{feff}"
 
 // Returns the note that begins on this line, with just that line in it.
 fn begin_note(line: Line) -> Note? {
-  if line.is_code { return none }
+  if line.is_code or line.is_in_comment { return none }
   text = line.text.trim_start()
   label = try markers.label_at_start(text)
   rest = try text[label.size + "[^]".size..].strip_prefix(":")
@@ -62,7 +62,9 @@ fn is_divider(line: Line) -> Bool {
 // As in Markdown, a note runs to the end of its paragraph, and takes in the indented ones after it.
 fn continues_note(previous: Line, line: Line) -> Bool {
   if begin_note(line) is not none or line.chapter != previous.chapter { return false }
-  if is_indented(line) or (line.is_code and previous.is_code) { return true }
+
+  // A comment goes wherever its first line does.
+  if line.is_in_comment or is_indented(line) or (line.is_code and previous.is_code) { return true }
   not (previous.is_blank() or line.is_code or heading_level(line) is not none or is_divider(line))
 }
 

@@ -1,7 +1,17 @@
 # Notes
 
 ## Open questions about the spec
-None.
+1. If labels start again, a marker whose chapter has lost its note takes another chapter's unused
+   note with that label, with no warning. That suits text that has moved. Should it be listed?
+2. A remark before a citation, or in a note with no page, is copied as part of the source: "Wages
+   fell. Smith, 52", "Only a remark, 52". Should such an ibid. be marked as unclear?
+3. Words with a capital after "Ibid.," replace the page. That's right for "Preface", but "Ibid.,
+   Smith's emphasis" loses its page with no warning. Should they all be warned of?
+4. After "ch. 2, §4" or "pt. 2, p. 45", an ibid. with a new section or page drops the chapter or
+   part. That's wrong for a work whose numbers start again. Should it be kept?
+5. Code is known a line at a time, and only by backticks and fences. So an indented block isn't
+   code, and a marker is hidden by `TeX quotes' or by a code span that wraps, and keeps its old
+   label while its note is listed as unused. Should such a file be refused?
 
 ## Rules that must always hold
 1. Every marker still leads to the same source, volume or date, and page, section or paragraph. One
@@ -20,6 +30,9 @@ The file
 - Only Markdown's form of footnote is read: `[^3a]` in the text, and `[^3a]: …` for the note.
 - A note runs to the end of its paragraph, and takes in the indented paragraphs after it.
 - A marker doesn't count in backticks, in a fenced block that's closed, or after a backslash.
+- A fenced block may begin a list item, or be in a quotation.
+- No note or chapter begins inside a `<!--` comment that starts a line. Its markers are renumbered,
+  and the label of a note in it counts as a marker.
 - The notes are gathered where the last of them stood. They have blank lines between them if any
   two had before.
 - If moving the notes would make a code fence in one pair up with another, or run into a block of
@@ -44,16 +57,21 @@ Notes
   if they read the same when spelled out. Their markers have to lead to the very same notes, so two
   whose markers lead to twins are only combined by the next run.
 - A bare "Ibid." is combined with the note before it only once it has had to be spelled out.
-- Notes that are unused, are empty, or have an ibid., a date or a reference in doubt are set aside,
-  and never combined.
+- Notes that are unused, are empty, or have an ibid., a date, a page or a reference in doubt are set
+  aside, and never combined.
 
 Ibid.
-- "Ibid.", "ibidem" and "ib." count in any case, in italics, and anywhere in a note.
+- "Ibid.", "ibidem" and "ib." count in any case, in italics, and anywhere in a note, as words of
+  their own. An ibid.'s page has to be in the same paragraph.
 - One with no single source before it becomes `[source unclear: …]`, which quotes the note that it
   followed, and is listed. A note that still has such a placeholder has no single source.
 - Sources are the same only if their words are, so a short title isn't matched to a full one.
 - A bare number from 1000 to 2099 is a year and part of the source. Write "p. 1503" for a page.
 - A bare number is a page only if it's set off, as in "Smith, 45" or "Smith (1990) 45".
+- "1,204", "52 & 54", "52 to 54" and "52 et seq." are pages, and "2: 45", "vol. 2:45" and "II. 345"
+  have volumes. Any other number in the few words after a page or an ibid. puts the page in doubt,
+  as does an ibid.'s year after a source that ends in one. There's a warning when that ibid., or one
+  that leans on it, is spelled out.
 - A small roman numeral before a page is a volume, and keeps its punctuation: "ii. 345", "ii, 345",
   "ii, p. 345". Alone or after "p." or "pp." it's a page, and "l. 45" is a line.
 - A full date, "4 May 1850" or "May 4, 1850" with the month whole or shortened, works as a volume
@@ -67,9 +85,12 @@ Ibid.
   page, along with its subsections: "s 3(1)(a)". So is "[47]" or "[45]–[47]", which is spelled out
   after a space with no comma. "[2010]" is a year. These need no comma before them, unless they
   have a capital, as in "Art 6". In a sentence, as in "He relies on s 3", they aren't pages.
+- "section", "sch" and "schedule" are read as those labels are.
+- There's a warning if a page or a volume is added to a source that may have one in its words.
 - After "art 5, para 2", an ibid. that gives only a paragraph keeps the article or section.
 - A note has several sources if it has a second page or volume, goes straight on to a second date,
-  or has a semicolon between citations or words such as "see also".
+  or has a semicolon between citations or words such as "see also". A name and a title in italics,
+  as in "Jones, *Owners*", count as a citation after a page or before an ibid.
 - A note with no page is taken whole as its source, except for a remark after its date.
 - These are left as they are, with a warning: an ibid. in quotes or after a citation in its own
   note, and id., idem, op. cit., loc. cit., supra, infra and "see note 3".

@@ -44,8 +44,11 @@ the page or ends the citation. The program doesn't guess what an ibid.'s date re
 year (`Ibid., 5 May`), or if the earlier date stands elsewhere in its note, as in
 `*The Times* (4 May 1850), p. 3`. When such an ibid. is spelled out, you're warned to check it.
 
-Legal pinpoints count as pages: `s 3(1)(a)`, `ss 3–5`, `art 6`, `reg 4`, `para 2` and `[45]–[47]`.
-Other forms, such as `sch 1` or `section 3(1)`, aren't read, and can still be doubled.
+Legal pinpoints count as pages: `s 3(1)(a)`, `ss 3–5`, `art 6`, `reg 4`, `para 2`, `sch 1`,
+`section 3(1)` and `[45]–[47]`.
+
+If a page goes on in a way that isn't read, as in `p. 52/53` or `Ibid., esp. p. A4`, you're warned to
+check the ibids that are spelled out from it. NOTES.md begins with the cases that have no warning.
 
 ## What's proved, and what's tested
 The proofs begin once the file has been taken apart into markers, notes and chapters, and end where
@@ -83,7 +86,7 @@ Ibid., once it has been found, and each note's source, volume, date and page hav
   spaces, full stops, commas and colons, and an unsettled date if the note has a date in words.
 - Notes are combined by that same wording, put on one line.
 - There's a warning at a note's line if its first ibid. has no single source before it, or is
-  spelled out with an unsettled date. Such a note is never combined.
+  spelled out with an unsettled date or a page that was found to be in doubt. Such a note is never combined.
 - A note has no single source if, after its page, there's another page or volume, or words such as
   "see also", or if a semicolon and a space outside parentheses divide its source. It has one if it
   has words without those and then a page, no placeholder, and nothing after that's read as a
@@ -98,6 +101,7 @@ If a note has a code fence, the result is read back, and is refused unless it ha
 of notes, and its lines of prose and code are in step with the old ones.
 
 ### Only tested
+- That an ibid. is kept whenever it can be, and that `--per-chapter` divides at each chapter.
 - Finding markers, notes and chapters, and which other chapters' notes a marker can lead to when
   labels start again.
 - Markers inside notes: looking them up, writing their new numbers, listing those with no note, and

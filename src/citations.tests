@@ -101,3 +101,5 @@ test "a date is written as it was read" {
     each("A, 4 May 1850", "A of 4 May 1850, 3", "A, “B,” May 4, 1850: 3", "A. 4 May 1850, p. 3")
   expect single_source(note)?.text() == note
 }
+
+test "a no-break space may follow a signal" { expect at_page_9("See\u{a0}Smith, 4.") == "Smith, 9" }

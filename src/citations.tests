@@ -103,3 +103,17 @@ test "a date is written as it was read" {
 }
 
 test "a no-break space may follow a signal" { expect at_page_9("See\u{a0}Smith, 4.") == "Smith, 9" }
+
+test "any kind of space, in any place, leaves a note with its single source" {
+  note = each(
+    "See also Smith, vol. 2, pp. 4 and 7.",
+    "Cf. Act, art 5, para 2.",
+    "For more see Smith, at 4.",
+    "Compare Times, 4 May 1850, p. 3.",
+  )
+  space = each("\u{a0}", "\u{2009}", "\u{202f}", "&nbsp;")
+  for at, byte in note.bytes {
+    if byte != ' ' { continue }
+    expect single_source("{note[..at]}{space}{note[at + 1..]}") is not none
+  }
+}

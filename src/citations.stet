@@ -177,7 +177,8 @@ fn find_signal(mask: [u8]) -> (Int, Int)? {
   for at in 0..mask.size {
     if is_word_byte(mask.get(at - 1)) { continue }
     if signals.first_where(word => mask[at..].starts_with_no_case_ascii(word)) is some(signal) {
-      return (at, at + signal.size)
+      // A wide space is several in a mask, and the source begins after all of them.
+      return (at, mask.skip(at + signal.size, " "))
     }
   }
 

@@ -1,5 +1,5 @@
 // Checks that shorthand is found wherever it is, and that words which only look like it are kept.
-import ./helpers { expect_mended }
+import ./helpers { expect_mended, reordered, warnings }
 import ./renumber
 
 test "a name or a web address isn't taken for ibid." {
@@ -41,4 +41,11 @@ test "only an ibid.'s own paragraph is changed when it's spelled out" {
   gap = each("\n\n", "\r\n\r\n", "\n  \n")
   rest = "{gap}    {each("1. A point.", "p. 7 has more.", "More words.", "4 May 1850.")}\n"
   expect renumber.renumber("[^2][^1]\n\n[^1]: A, 4.\n[^2]: {first}{rest}").text.contains(rest)
+}
+
+test "shorthand that has moved isn't passed over in silence" {
+  note =
+    each("*Ib., 5.*", "Smith, op cit, 5.", "See above, note 1.", "'Tis in ibid, the workers' say.")
+  expect warnings(["A, 4.", note], [2, 1]).size == 1
+    or reordered(["A, 4.", note], [2, 1])[0] == "A, 5."
 }

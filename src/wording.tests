@@ -49,3 +49,33 @@ test "shorthand that has moved isn't passed over in silence" {
   expect warnings(["A, 4.", note], [2, 1]).size == 1
     or reordered(["A, 4.", note], [2, 1])[0] == "A, 5."
 }
+
+test "in any spelling, a reference to another note is warned of" {
+  words = each("op. cit.", "op cit", "Op.cit.", "loc cit", "Id.", "Id at 4", "idem", "supra")
+  number = each(
+    "see note 1",
+    "see notes 1 and 2",
+    "above, n. 1",
+    "above n 1",
+    "note 1 above",
+    "cf. fn. 1",
+    "(n 1)",
+  )
+  space = each(" ", "\u{a0}", "\n  ")
+  for note in ["{words}, 5", "*{words}*, 5", "*{words}, 5*", "Smith, {number}"] {
+    expect warnings(["A, 4.", note.replace(" ", space)], [2, 1]).size == 1
+  }
+}
+
+test "in any spelling and any italics, an ibid. is spelled out" {
+  word = each("Ibid.", "ibid", "Ib.", "Ibidem")
+  mark = each("*", "_", "**", "__", "***")
+  for note in ["{mark}{word}{mark}, 5.", "{mark}{word}, 5{mark}."] {
+    expect_mended(["A, 4.", note], [2, 1], ["A, 5.", "A, 4."])
+  }
+}
+
+test "a note in a book, or a title, isn't a reference to another note" {
+  note = each("A, 45 n. 3.", "A, p. 45, note 3.", "A, *Id and Ego*, 4.", "The id is a myth.")
+  expect_mended([note], [1], [note])
+}

@@ -21,7 +21,9 @@ const stand_ins: List<(Text, Text)> = [
 pub data Pair { open: Text, close: Text }
 
 pub const emphases: List<Pair> = [
+  Pair { open: "***", close: "***" },
   Pair { open: "**", close: "**" },
+  Pair { open: "__", close: "__" },
   Pair { open: "*", close: "*" },
   Pair { open: "_", close: "_" },
   Pair { open: "<i>", close: "</i>" },
@@ -37,7 +39,29 @@ const quotes: List<Pair> = [
   Pair { open: "`", close: "`" },
 ]
 
-const shorthand: List<Text> = ["ib", "id", "idem", "eadem", "op. cit", "loc. cit", "supra", "infra"]
+// These refer to another note, and can't be repaired.
+const other_shorthand: List<Text> = [
+  "id.", "id at", "idem", "eadem", "op cit", "loc cit", "supra", "infra",
+]
+
+const between_words = ascii_set(" .,")
+
+// Returns where these words end if they're at `start`, in any case and however they're punctuated.
+pub fn phrase_end(mask: [u8], start: Int, phrase: Str) -> Int? {
+  var at = start
+  for word in phrase.words() {
+    if at > start { at = mask.skip(at, between_words) }
+    if not mask[at..].starts_with_no_case_ascii(word) { return none }
+    at += word.size
+    if is_word_byte(mask.get(at)) { return none }
+  }
+
+  at
+}
+
+pub fn is_other_shorthand_at(mask: [u8], at: Int) -> Bool {
+  other_shorthand.any(phrase => phrase_end(mask, at, phrase) is not none)
+}
 
 pub const digits = ascii_set("0123456789")
 pub const word_bytes = ascii_set_where(c => c is 'a'..='z' | 'A'..='Z' | '0'..='9')
@@ -80,7 +104,11 @@ fn title_at(mask: [u8], start: Int, edit unclosed: List<Text>) -> (Int, u8)? {
 
     // Shorthand is often in italics, and isn't a title.
     words = mask[start + pair.open.size..close].lower_ascii()
-    if words.contains("ibid") or shorthand.any(word => words.trim_chars(".") == word.bytes) {
+    if words.contains("ibid")
+        or words.starts_with("ib.")
+        or is_other_shorthand_at(words, 0)
+        or words == "ib".bytes
+        or words == "id".bytes {
       return none
     }
 

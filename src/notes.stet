@@ -137,7 +137,9 @@ fn spell_out(written: Str, leaning: [Ibid], meant: [Citation]) -> Text {
   text + written[done..]
 }
 
-fn count_ibids(text: [u8]) -> Int { text.lower_ascii().split_bytes("ibid.").size - 1 }
+fn count_ibids(text: [u8]) -> Int {
+  text.lower_ascii().split_bytes("ibid")[1..].count(after => not masks.is_word_byte(after.first()))
+}
 
 fn cites_only(ibid: Ibid, mask: [u8]) -> Bool {
   not citations.lead_cites(mask[..ibid.start]) and not citations.remarks_cite(mask[ibid.end..])
@@ -157,28 +159,37 @@ fn cited_in_full(text: Str) -> Cited {
   }
 }
 
-const other_shorthand: List<Text> = [
-  "id.", "idem", "eadem", "op. cit", "loc. cit", "supra", "infra",
-]
+const note_words: List<Text> = ["note", "notes", "footnote", "footnotes", "n", "nn", "fn"]
+const pointers: List<Text> = ["see", "see also", "cf", "above", "below"]
 
-const before_note_number: List<Text> = ["see note ", "see n. ", "see footnote ", "(n ", "(n. "]
+// Returns where words such as "note 3" end.
+fn note_number_end(mask: [u8], at: Int) -> Int? {
+  for word in note_words {
+    number = mask.skip(masks.phrase_end(mask, at, word) else continue, ascii_set(". "))
+    if places.is_digit_at(mask, number) { return mask.skip(number, masks.word_bytes) }
+  }
+
+  none
+}
+
+// Such as "see note 3", "note 3 above" or "(n 3)", but not the "n. 3" of "p. 45 n. 3".
+fn points_to_note(mask: [u8], at: Int) -> Bool {
+  if note_number_end(mask, at) is some(end) {
+    next = mask[mask.skip(end, ascii_set(", "))..]
+    return mask.get(at - 1) == '(' or next.starts_with("above") or next.starts_with("below")
+  }
+
+  pointers.any(pointer => {
+    masks.phrase_end(mask, at, pointer) is some(end)
+      and note_number_end(mask, mask.skip(end, ascii_set("., "))) is not none
+  })
+}
 
 // Finds wording that depends on where other notes are, and that this program can't repair.
 fn refers_to_note(mask: [u8]) -> Bool {
   for at in 0..mask.size {
-    if masks.is_word_byte(mask.get(at - 1)) { continue }
-    rest = mask[at..]
-    if other_shorthand.any(
-      word => rest.starts_with(word) and not masks.is_word_byte(rest.get(word.size))
-    ) {
-      return true
-    }
-
-    if before_note_number.any(
-      words => rest.starts_with(words) and rest.get(words.size) is some('0'..='9')
-    ) {
-      return true
-    }
+    if not mask[at].is_letter() or masks.is_word_byte(mask.get(at - 1)) { continue }
+    if masks.is_other_shorthand_at(mask, at) or points_to_note(mask, at) { return true }
   }
 
   false

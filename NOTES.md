@@ -93,7 +93,8 @@ Ibid.
   as in "Jones, *Owners*", count as a citation after a page or before an ibid.
 - A note with no page is taken whole as its source, except for a remark after its date.
 - These are left as they are, with a warning: an ibid. in quotes or after a citation in its own
-  note, and id., idem, op. cit., loc. cit., supra, infra and "see note 3".
+  note, and id., idem, op. cit., loc. cit., supra, infra, "see note 3" and "note 3 above", however
+  they're spaced.
 
 Chapters
 - A chapter begins at a `#` or underlined heading up to `--chapter-level`, and at any heading or

@@ -12,6 +12,9 @@
 5. Code is known a line at a time, and only by backticks and fences. So an indented block isn't
    code, and a marker is hidden by `TeX quotes' or by a code span that wraps, and keeps its old
    label while its note is listed as unused. Should such a file be refused?
+6. Two works before the first page, as in "Smith, *Mills*, and Jones, *Owners*, 9", are one source,
+   since an essay in a book looks the same. "Stage Ib." and a title such as *Ibid: A Life* are taken
+   for ibid. Neither has a warning. Should they?
 
 ## Rules that must always hold
 1. Every marker still leads to the same source, volume or date, and page, section or paragraph. One

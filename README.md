@@ -48,7 +48,8 @@ Legal pinpoints count as pages: `s 3(1)(a)`, `ss 3–5`, `art 6`, `reg 4`, `para
 `section 3(1)` and `[45]–[47]`.
 
 If a page goes on in a way that isn't read, as in `p. 52/53` or `Ibid., esp. p. A4`, you're warned to
-check the ibids that are spelled out from it. NOTES.md begins with the cases that have no warning.
+check the ibids that are spelled out from it.
+NOTES.md begins with known cases that aren't warned of.
 
 ## What's proved, and what's tested
 The proofs begin once the file has been taken apart into markers, notes and chapters, and end where

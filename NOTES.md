@@ -7,8 +7,6 @@
    fell. Smith, 52", "Only a remark, 52". Should such an ibid. be marked as unclear?
 3. Words with a capital after "Ibid.," replace the page. That's right for "Preface", but "Ibid.,
    Smith's emphasis" loses its page with no warning. Should they all be warned of?
-4. After "ch. 2, §4" or "pt. 2, p. 45", an ibid. with a new section or page drops the chapter or
-   part. That's wrong for a work whose numbers start again. Should it be kept?
 5. Code is known a line at a time, and only by backticks and fences. So an indented block isn't
    code, and a marker is hidden by `TeX quotes' or by a code span that wraps, and keeps its old
    label while its note is listed as unused. Should such a file be refused?
@@ -17,8 +15,8 @@
    for ibid. Neither has a warning. Should they?
 
 ## Rules that must always hold
-1. Every marker still leads to the same source, volume or date, and page, section or paragraph. One
-   that had no note doesn't gain one.
+1. Every marker still leads to the same source and the whole of the same place: its volume or date,
+   and each unit, such as a chapter, page, section or column. One that had no note doesn't gain one.
 2. Ibid. survives only when the note now before it cites that same single source, and a reader would
    still take it to mean all of those.
 3. Numbers run from one without gaps, in the order that the markers first appear.
@@ -90,7 +88,11 @@ Ibid.
   have a capital, as in "Art 6". In a sentence, as in "He relies on s 3", they aren't pages.
 - "section", "sch" and "schedule" are read as those labels are.
 - There's a warning if a page or a volume is added to a source that may have one in its words.
-- After "art 5, para 2", an ibid. that gives only a paragraph keeps the article or section.
+- Labels for the same unit match, as "ch." and "chapter" do. A § matches a section or a paragraph.
+- A bare number after a part, chapter, appendix or section and a comma is a page: "pt. 2, 45".
+- "Ibid., n. 3" replaces the place's note, or is added to a place that has none.
+- Units before an "and" are another place, and aren't kept: "s 3 and sch 1". If a unit that's kept
+  comes twice, as in "p. 2, col. 1, p. 3, col. 4", the first is taken and the page is in doubt.
 - A note has several sources if it has a second page or volume, goes straight on to a second date,
   or has a semicolon between citations or words such as "see also". A name and a title in italics,
   as in "Jones, *Owners*", count as a citation after a page or before an ibid.

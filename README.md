@@ -47,9 +47,22 @@ year (`Ibid., 5 May`), or if the earlier date stands elsewhere in its note, as i
 Legal pinpoints count as pages: `s 3(1)(a)`, `ss 3–5`, `art 6`, `reg 4`, `para 2`, `sch 1`,
 `section 3(1)` and `[45]–[47]`.
 
+Where a place has several labeled units, an ibid. that begins with one of them keeps all that stand
+before that one. After `ch. 2, §4`, `Ibid., §5` is `ch. 2, §5`. A bare number counts as a page if the
+place has a page, and a new page drops a chapter: after `pt. 2, ch. 3, p. 9`, `Ibid., 80` is
+`pt. 2, 80`.
+
 If a page goes on in a way that isn't read, as in `p. 52/53` or `Ibid., esp. p. A4`, you're warned to
 check the ibids that are spelled out from it.
-NOTES.md begins with known cases that aren't warned of.
+
+## Limits
+These can give a wrong or clumsy note with no warning.
+- An ibid. that begins with a unit that the place doesn't have replaces the whole place. So after
+  `ch. 2` alone, `Ibid., §5` has no chapter, and nor has `Ibid., 5` after `ch. 2, §4`. Units are
+  taken to run from large to small, so `Ibid., table 4` keeps the page of `p. 45, table 3`.
+- Only these units are known, by their usual labels: part, chapter, appendix, schedule, article,
+  regulation, section, paragraph, page, folio, column, line, note, figure, table, plate and `loc.`
+  Others, such as `act 3, scene 2`, are taken for words of the source.
 
 ## What's proved, and what's tested
 The proofs begin once the file has been taken apart into markers, notes and chapters, and end where

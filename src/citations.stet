@@ -4,14 +4,14 @@ import ./dates
 import ./masks { is_word_byte }
 import ./pinpoints
 import ./places
+import ./units { Unit }
 
 // An empty volume, date or page is one that wasn't given.
 pub data Citation {
   source: Text,
   volume: Text = "",
   date: Text = "",
-  section: Text = "",  // "art 5," if the page is one of its paragraphs, as in "art 5, para 2".
-  page: Text = "",
+  page: List<Unit> = [],
   // A date that an ibid. gave, and that may or may not replace the earlier one. Both are written.
   unsettled_date: Text = "",
   // The words after its page, or after an earlier ibid.'s, if they go on with a number. They
@@ -31,7 +31,6 @@ pub fn Citation.leads_to_same(self, other: Citation) -> Bool {
     and @volume == other.volume
     and @date == other.date
     and @unsettled_date == other.unsettled_date
-    and @section == other.section
     and @page == other.page
     and @unread == other.unread
 }
@@ -98,10 +97,10 @@ pub fn Citation.shows_date(self) -> Bool {
     or has_date(@source, masks.mask_of(@source))
 }
 
-// Apart from punctuation, `words` are its volume, dates, section and page, in that order, and
+// Apart from punctuation, `words` are its volume, dates and page, in that order, and
 // nothing else. A volume such as "2:" may be written as "vol. 2".
 pub spec fn Citation.has_place(self, words: [u8]) -> Bool {
-  parts = bare(@volume) + bare(@date) + bare(@unsettled_date) + bare(@section) + bare(@page)
+  parts = bare(@volume) + bare(@date) + bare(@unsettled_date) + bare(units.text_of(@page))
   words == parts or (@volume.ends_with(":") and words == "vol".bytes + parts)
 }
 
@@ -121,11 +120,10 @@ fn marks_before(page: Str, usual: places.Marks) -> Text {
 }
 
 fn Citation.place(self) -> Text {
-  claim @has_place(bare(result)) and result.ends_with(@page)
+  claim @has_place(bare(result)) and result.ends_with(units.text_of(@page))
 
   all_dates = with_comma(@date, @unsettled_date)
-  page: Text = if @section.is_empty() { @page } else { "{@section} {@page}" }
-  prove bare(page) == bare(@section) + bare(@page)
+  page = units.text_of(@page)
   var volume = copy @volume
   if @volume.strip_suffix(":") is some(number) {
     if all_dates.is_empty() and page.get(0) is some('0'..='9') { return "{@volume}{page}" }
@@ -142,7 +140,7 @@ fn Citation.place(self) -> Text {
 }
 
 pub fn Citation.text(self) -> Text {
-  claim @is_worded_as(result) and result.ends_with(@page)
+  claim @is_worded_as(result) and result.ends_with(units.text_of(@page))
 
   place = @place()
   if place.is_empty() { return @source }
@@ -390,9 +388,7 @@ pub fn single_source(note: Str) -> Citation? {
   if span is some(place) {
     citation.volume = one_line(note[place.start..place.volume_end])
     if place.date is some(date) { citation.date = one_line(note[date.start..date.end]) }
-    page_start = pinpoints.after_section(mask, place.page_start, place.page_end)
-    citation.section = one_line(note[place.page_start..page_start])
-    citation.page = one_line(note[page_start..place.page_end])
+    citation.page = units.split(one_line(note[place.page_start..place.page_end]))
     citation.before_page = place.before_page
     citation.unread = unread_after(note, mask, place.end())
   }

@@ -1,7 +1,7 @@
 // Cites page 9 of the note's source.
 fn at_page_9(note: Str) -> Text {
   citation = single_source(note) else return "none"
-  Citation { ..citation, page: "9" }.text()
+  Citation { ..citation, page: units.split("9") }.text()
 }
 
 test at_page_9 {
@@ -60,9 +60,9 @@ test "a note with several sources, or none, has no single source" {
   expect single_source(note) is none
 }
 
-expect Citation { source: "A", volume: "2:", page: "p. 9" }.text() == "A, vol. 2, p. 9"
+expect Citation { source: "A", volume: "2:", page: units.split("p. 9") }.text() == "A, vol. 2, p. 9"
 
-expect Citation { source: "A", volume: "ii", page: "p. 9", before_page: "." }.text()
+expect Citation { source: "A", volume: "ii", page: units.split("p. 9"), before_page: "." }.text()
   == "A, ii. p. 9"
 
 test "a citation is written as it was read" {
@@ -73,7 +73,7 @@ test "a citation is written as it was read" {
 // Shows the source, the date and the page.
 fn dated(note: Str) -> Text {
   citation = single_source(note) else return "none"
-  "{citation.source}|{citation.date}|{citation.page}"
+  "{citation.source}|{citation.date}|{units.text_of(citation.page)}"
 }
 
 test dated {

@@ -5,6 +5,7 @@ import ./dates
 import ./masks { Pair, is_word_byte }
 import ./pinpoints
 import ./places
+import ./units { Unit }
 
 // "Ibid., p. 5", at `start..end` in its note. Its volume, date and page are empty unless it gives
 // them. `suffix` is punctuation in that range that has to stay when it's spelled out.
@@ -16,10 +17,8 @@ pub data Ibid {
   has_year: Bool = true,
   // One that isn't read as its date, as in "Ibid., letter of 5 May 1850".
   date_in_words: Text = "",
-  section: Text = "",
-  page: Text = "",
-  unread: Text = "",           // As in a Citation.
-  is_paragraph: Bool = false,  // It gives only a paragraph, which is in the same section as before.
+  page: List<Unit> = [],
+  unread: Text = "",  // As in a Citation.
   before_page: places.Marks = ", ",
   suffix: Text = "",
 }
@@ -28,8 +27,8 @@ pub fn Ibid.gives_volume_or_date(self) -> Bool { not @volume.is_empty() or not @
 
 // After "Annual Report, 1850, 4", "Ibid., 1851" may be another year's report, or a page.
 fn Ibid.may_give_year(self, previous: Citation) -> Bool {
-  not @page.is_empty()
-    and dates.is_year_at(@page, 0)
+  @page.first() is some(unit)
+    and dates.is_year_at(unit.words, 0)
     and dates.is_year_at(previous.source, previous.source.size - 4)
 }
 
@@ -42,14 +41,7 @@ pub fn Ibid.read_after(self, previous: Citation) -> Citation {
   }
 
   claim result.page
-    == if @gives_volume_or_date() or not @page.is_empty() { @page } else { previous.page }
-  claim result.section
-    == if (@gives_volume_or_date() or not @page.is_empty()) and not @is_paragraph {
-      @section
-    } else {
-      previous.section
-    }
-
+    == if @gives_volume_or_date() { @page } else { units.within(previous.page, @page) }
   claim result.volume == if @volume.is_empty() { previous.volume } else { @volume }
   claim result.date
     == if not @date.is_empty() and @has_year and not previous.has_date_elsewhere {
@@ -77,16 +69,15 @@ pub fn Ibid.read_after(self, previous: Citation) -> Citation {
   if not @unread.is_empty() {
     meant.unread = @unread
   } else if @may_give_year(previous) {
-    meant.unread = @page
+    meant.unread = units.text_of(@page)
+  } else if not @gives_volume_or_date() and units.rival(previous.page, @page) is some(unit) {
+    meant.unread = unit.words
   }
 
   if @gives_volume_or_date() {
-    meant = Citation { ..meant, unsettled_date: "", before_page: @before_page }
-  }
-
-  if @gives_volume_or_date() or not @page.is_empty() {
-    meant.page = @page
-    if not @is_paragraph { meant.section = @section }
+    meant = Citation { ..meant, page: @page, unsettled_date: "", before_page: @before_page }
+  } else {
+    meant.page = units.within(previous.page, @page)
   }
 
   if not @volume.is_empty() { meant = Citation { ..meant, volume: @volume, date: "" } }
@@ -199,11 +190,12 @@ fn read_at(note: Str, mask: [u8], start: Int, done: Int) -> Ibid? {
   has_comma = mask[last_word..next].has(',')
 
   // In the middle of a sentence, the words after the comma are more likely the rest of it.
-  span = if has_comma and mask[start] == 'I' {
-    read_place_or_words(note, mask, next)
-  } else {
-    places.read_at(mask, next, may_lack_year: true)
-  }
+  span = places.read_note_at(mask, next)
+    else if has_comma and mask[start] == 'I' {
+      read_place_or_words(note, mask, next)
+    } else {
+      places.read_at(mask, next, may_lack_year: true)
+    }
 
   if span is some(place)
       and (has_comma or place.is_complete(mask) or pinpoints.is_plain(mask, next)) {
@@ -213,10 +205,7 @@ fn read_at(note: Str, mask: [u8], start: Int, done: Int) -> Ibid? {
       ibid.has_year = date.has_year
     }
 
-    page_start = pinpoints.after_section(mask, place.page_start, place.page_end)
-    ibid.section = one_line(note[place.page_start..page_start])
-    ibid.page = one_line(note[page_start..place.page_end])
-    ibid.is_paragraph = pinpoints.is_paragraph(mask, place.start)
+    ibid.page = units.split(one_line(note[place.page_start..place.page_end]))
     ibid.before_page = place.before_page
     ibid.end = place.end()
     last_word = place.end()

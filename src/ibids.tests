@@ -2,7 +2,8 @@
 fn spelled(note: Str) -> Text {
   found = find_all(note, masks.mask_of(note))
   ibid = found.first() else return "none"
-  citation = ibid.read_after(Citation { source: "Smith", volume: "vol. 2", page: "p. 4" })
+  citation =
+    ibid.read_after(Citation { source: "Smith", volume: "vol. 2", page: units.split("p. 4") })
   "{note[..ibid.start]}{ibid.spelled_as(citation)}{note[ibid.end..]}"
 }
 

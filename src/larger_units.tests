@@ -111,3 +111,62 @@ test "whatever units a place has, each marker leads to the whole of it" (book: B
     }
   }
 }
+
+// Spells out the last of these, which are a place and then ibids.
+fn spelled(chain: Str) -> Text {
+  (place, ibids) = chain.cut('|')
+  later = (ibids else panic("it has an ibid.")).split('|').map(words => {
+    if words.is_empty() { "Ibid." } else { "Ibid.{words}." }
+  })
+
+  old_notes = ["*A*, {place}."] + later
+  order = [old_notes.size] + List.filled_by(later.size, at => at + 1)
+  advice = if warnings(old_notes, order).is_empty() { "" } else { " (check)" }
+  "{reordered(old_notes, order)[0].trim_prefix("*A*, ")}{advice}"
+}
+
+test spelled {
+  "pt. 2, p. 45|, 46|, 47"                 => "pt. 2, 47."
+  "pt. 2 p. 45|, 46"                       => "pt. 2, 46."
+  "pt. 2, p. 45|, xii"                     => "pt. 2, xii."
+  "pt. 2, 45|, at 46"                      => "pt. 2, at 46."
+  "pt. 2, ch. 3, pp. 4, 7|, 80"            => "pt. 2, 80."
+  "ch. 3, §2, p. 9|, p. 80"                => "§2, p. 80."
+  "45, col. 1|, Col. 2"                    => "45, Col. 2."
+  "p. 2, col. 1|, 3"                       => "3."
+  "ch. 2, §§4, 7|, §9|"                    => "ch. 2, §9."
+  "ch. 2, §§4, 7|, 9"                      => "9."
+  "ch. 2, §4, §7|, §9"                     => "ch. 2, §9."
+  "ch. 2, sec. 4|, §5"                     => "ch. 2, §5."
+  "ch. 2,\u{a0}§4, para. 1|, para. 2"      => "ch. 2,\u{a0}§4, para. 2."
+  "art 6 § 1| para 3"                      => "art 6 para 3."
+  "s 3, para 2|, §4"                       => "s 3, §4."
+  "vol. 1, ch. 2, §4|, vol. 2, §5"         => "vol. 2, §5."
+  "4 May 1850, p. 2, col. 1|, 5 May 1850"  => "5 May 1850."
+  "p. 45 n. 2|, n. 3"                      => "p. 45 n. 3."
+  "p. 45|, n. 2|, n. 3|"                   => "p. 45, n. 3."
+  "p. 45|, note 3 has more"                => "p. 45, note 3 has more."
+  "ch. 2|, §5"                             => "§5."
+  "pt. 2, p. 45|, fig. 3"                  => "fig. 3."
+  "9 [45]| [47]"                           => "*A* [47]."
+  "s 3 and sch 1| sch 2"                   => "sch 2."
+  "s 3 and sch 1, para 2| para 3"          => "sch 1, para 3."
+  "p. 2, col. 1 and p. 3, col. 4|, col. 5" => "p. 2, col. 5. (check)"
+  "p. 2, col. 1 and p. 3, col. 4|, p. 5"   => "p. 5."
+}
+
+test "an ibid. doesn't stay after a list of places that only begins with its own" {
+  old_notes: List<Text> = [
+    "*A*, p. 2, col. 1.",
+    "Ibid., col. 5.",
+    "*A*, p. 2, col. 2, p. 3, col. 4.",
+  ]
+  expect reordered(old_notes, [1, 3, 2]).last() == "*A*, p. 2, col. 5."
+}
+
+test "an ibid. stays after another note on the same chapter, or on any if it gives a page" {
+  expect reordered(["*A*, ch. 2, §4.", "Ibid., §5.", "*A*, ch. 2, §9."], [1, 3, 2]).last()
+    == "Ibid., §5."
+  expect reordered(["*A*, ch. 2, p. 4.", "Ibid., 5.", "*A*, ch. 3, p. 90."], [1, 3, 2]).last()
+    == "Ibid., 5."
+}

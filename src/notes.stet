@@ -29,10 +29,11 @@ pub data Note {
 // isn't if a date or a legal pinpoint came after it, or if the new page is like "[47]".
 fn Lean.may_have_two_pages(self) -> Bool {
   source = @meant.citation.source.bytes
-  not @ibid.page.is_empty()
+  @ibid.page.first() is some(unit)
+    and unit.kind != :note
     and @meant.citation.date.is_empty()
     and not @follows_pinpoint
-    and not pinpoints.is_bracketed(@ibid.page, 0)
+    and not pinpoints.is_bracketed(unit.words, 0)
     and source.last() is some('0'..='9')
     and not dates.is_year_at(source, source.size - 4)
 }
@@ -286,7 +287,9 @@ fn read(written: Str, previous: Cited) -> Note {
     Lean {
       ibid,
       meant: Cited { ..previous, citation: meant[0] },
-      follows_pinpoint: pinpoints.end_of(masks.mask_of(previous.citation.page), 0) is not none,
+      follows_pinpoint: previous.citation.page.any(unit => {
+        pinpoints.end_of(masks.mask_of(unit.words), 0) is not none
+      }),
     }
   })
 

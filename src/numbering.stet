@@ -1,5 +1,6 @@
 // Gives notes their new numbers, and decides which are combined and which may still say ibid.
 import ./notes { Note }
+import ./units
 
 // A note in the new list. `note` is its position among those that were numbered.
 pub data Entry { note: Size, keeps_ibid: Bool }
@@ -29,7 +30,7 @@ spec fn is_in_order(entries: [Entry], numbers: [Int]) -> Bool {
 }
 
 // In the spec's words: the note before cites the same single source, and so that the ibid. leads to
-// the same page, it also has the same volume, date, section and page wherever the ibid. doesn't
+// the same page, it also has the same volume, date and units of a page wherever the ibid. doesn't
 // give its own.
 spec fn may_follow(note: Note, previous: Note) -> Bool {
   lean = note.lean else return false
@@ -44,10 +45,8 @@ spec fn may_follow(note: Note, previous: Note) -> Bool {
       or now.date == meant.date
       or (lean.ibid.date != "" and lean.ibid.date == meant.date))
     and (gives_part or lean.ibid.date_in_words != "" or now.unsettled_date == meant.unsettled_date)
-    and (((gives_part or lean.ibid.page != "") and not lean.ibid.is_paragraph)
-      or now.section == meant.section)
-    and (gives_part or lean.ibid.page != "" or now.page == meant.page)
-    and (lean.ibid.unread != "" or lean.ibid.page != "" or now.unread == meant.unread)
+    and (gives_part or units.within(now.page, lean.ibid.page) == meant.page)
+    and (lean.ibid.unread != "" or not lean.ibid.page.is_empty() or now.unread == meant.unread)
 }
 
 pub spec fn ibids_are_safe(notes: [Note], entries: [Entry]) -> Bool {

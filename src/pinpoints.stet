@@ -44,7 +44,7 @@ fn bracket_end(mask: [u8], at: Int) -> Int? {
 }
 
 // Returns where a pinpoint begins, after any "at".
-fn skip_at(mask: [u8], start: Int) -> Int {
+pub fn skip_at(mask: [u8], start: Int) -> Int {
   if mask[start..].starts_with("at ") { mask.skip(start + "at".size, " ") } else { start }
 }
 
@@ -100,17 +100,4 @@ pub fn follows_source(mask: [u8], start: Int) -> Bool {
   word = before.cut_last(' ').1 else before
   not linking_words.any(linking => word.equals_no_case_ascii(linking))
     and (is_bracketed(mask, start) or word[0] is not 'a'..='z')
-}
-
-pub fn is_paragraph(mask: [u8], start: Int) -> Bool {
-  rest = mask[skip_at(mask, start)..]
-  rest.starts_with_no_case_ascii("para") or rest.starts_with("§") or rest.starts_with("¶")
-}
-
-// In "art 5, para 2", paragraphs are numbered within the article. Returns where the paragraph
-// begins, or `start` if the page at `start..end` isn't like that.
-pub fn after_section(mask: [u8], start: Int, end: Int) -> Int {
-  if is_paragraph(mask, start) or is_bracketed(mask, start) { return start }
-  next = next_item(mask, end_of(mask, start) else return start)
-  if next < end and is_paragraph(mask, next) { next } else { start }
 }

@@ -147,8 +147,8 @@ fn list_end(mask: [u8], first: Tail, edit known: KnownTails) -> Int {
   end
 }
 
-// Such as "pp. 4, 7-9 and 12" or "ch. 3, p. 45 n. 2".
-fn pages_end(mask: [u8], at: Int, edit known: KnownTails) -> Int? {
+// Reads the first item of a list.
+fn first_tail(mask: [u8], at: Int) -> Tail? {
   if dates.read_at(mask, at) is not none { return none }
   pinpoint = pinpoints.end_of(mask, at)
   reached = try (pinpoint
@@ -157,7 +157,37 @@ fn pages_end(mask: [u8], at: Int, edit known: KnownTails) -> Int? {
     else range_end(mask, at))
 
   is_plural = mask[at..].starts_with("pp") or mask[at..].starts_with("ss")
-  list_end(mask, Tail { reached, is_legal: pinpoint is not none, is_plural }, edit known)
+  Tail { reached, is_legal: pinpoint is not none, is_plural }
+}
+
+// Such as "pp. 4, 7-9 and 12" or "ch. 3, p. 45 n. 2".
+fn pages_end(mask: [u8], at: Int, edit known: KnownTails) -> Int? {
+  list_end(mask, try first_tail(mask, at), edit known)
+}
+
+// The same for a list that begins with a note, which only an ibid.'s may.
+fn note_tail(mask: [u8], at: Int) -> Tail? {
+  Tail { reached: try labeled_end(mask, at, note_labels), is_legal: false, is_plural: false }
+}
+
+// Reads the "n. 3" of "Ibid., n. 3".
+pub fn read_note_at(mask: [u8], start: Int) -> Span? {
+  var known = KnownTails {}
+  page_end = list_end(mask, try note_tail(mask, start), edit known)
+  if not can_end_page(mask, page_end) { return none }
+  Span { start, volume_end: start, page_start: start, page_end }
+}
+
+// Returns where each item of a page begins and ends. A page in words has none.
+pub fn items_in(page: [u8]) -> List<(Int, Int)> {
+  first = first_tail(page, 0) else note_tail(page, 0) else return []
+  var items: List<(Int, Int)> = [(0, first.reached)], reached = first.reached
+  while item_after(page, reached, first.is_legal) is some((end, _)) {
+    items.push((next_item(page, reached), end))
+    reached = end
+  }
+
+  items
 }
 
 // Labels that look like roman numerals: a line, a chapter or circa, and a clause.

@@ -1,3 +1,5 @@
+import ./units
+
 // Shows the volume and the page, with a bar between them.
 fn place_in(note: Str) -> Text {
   span = find(masks.mask_of(note), 0, note.size) else return "none"
@@ -106,5 +108,12 @@ test "what a search remembers of a list doesn't change what it finds" (picks: Li
   var known = KnownTails {}
   for at in 0..mask.size {
     expect read_span(mask, at, false, edit known) == read_at(mask, at)
+  }
+}
+
+test "every label that's read is a kind of unit" {
+  for label in page_labels + other_labels + note_labels {
+    expect (units.split("{label}4")[0].kind == :page)
+      == (page_labels.has(label) or label is "at " | "page " | "pages ")
   }
 }

@@ -167,6 +167,9 @@ const scraps: List<Text> = [
   "s ",
   "art 5",
   "para ",
+  "ch. 2",
+  "§",
+  "n. ",
   "(a)",
   "[",
   "]",

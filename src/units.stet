@@ -1,0 +1,131 @@
+// Divides a page such as "ch. 2, §4" into its units, and decides which of them an ibid. keeps.
+import ./masks
+import ./pinpoints
+import ./places
+
+// `sign` is a §, which may be a section or a paragraph. `other` has no label, as in "[47]" or
+// "Preface".
+pub table Kind   | labels: Str {
+  page           | "p pp pg page pages"
+  part           | "pt part"
+  chapter        | "ch chap chaps chapter"
+  appendix       | "app appendix"
+  schedule       | "sch schedule"
+  article        | "art arts"
+  regulation     | "reg regs"
+  section        | "s ss sec section sections"
+  sign           | "§ §§"
+  paragraph      | "¶ para paras paragraph"
+  folio          | "f ff fol fols"
+  column         | "col cols"
+  line           | "l ll line lines"
+  note           | "n nn fn note"
+  figure         | "fig figure"
+  numbered_table | "table"
+  plate          | "pl plate"
+  location       | "loc"
+  other          | ""
+}
+
+// `joiner` is what stands between it and the next unit, such as ", ".
+pub data Unit { kind: Kind, words: Text, joiner: Text = "" }
+
+pub fn text_of(units: [Unit]) -> Text { units.map(unit => unit.words + unit.joiner).join("") }
+
+// A bare number after one of these and a comma is a page, as in "pt. 2, 45". After any other label
+// it's more of the same, as in "§§4, 7".
+const labels_before_page: List<Text> = [
+  "pt", "part", "ch", "chap", "chapter", "app", "appendix", "sec", "section", "§",
+]
+
+const label_bytes = ascii_set_where(c => c is 'a'..='z' | 'A'..='Z')
+
+// Returns the label that an item begins with, in small letters.
+fn label_of(item: [u8]) -> Text {
+  rest = item[pinpoints.skip_at(item, 0)..]
+  for sign in ["§§", "§", "¶"] {
+    if rest.starts_with(sign) { return sign }
+  }
+
+  rest[..rest.skip(0, label_bytes)].lower_ascii().utf8_lossy()
+}
+
+fn kind_labeled(label: Str) -> Kind? {
+  Kind.all.first_where(kind => kind.labels.words().has(label))
+}
+
+// Returns the kind of unit that an item begins, or none if it's more of the unit before.
+fn kind_begun(item: [u8], may_be_page: Bool) -> Kind? {
+  if kind_labeled(label_of(item)) is some(kind) { return kind }
+  if pinpoints.is_bracketed(item, 0) { return :other }
+  if may_be_page { :page } else { none }
+}
+
+// `page` is what places.stet read as a page, on one line.
+pub fn split(page: Str) -> List<Unit> {
+  if page.is_empty() { return [] }
+  mask = masks.mask_of(page)
+  items = places.items_in(mask)
+  if items.is_empty() { return [Unit { kind: :other, words: page }] }
+
+  var units = List<Unit>(), done = 0, may_be_page = true, has_page = false
+  for (start, end) in items {
+    item = mask[start..end]
+    is_set_off = start == 0 or mask[done..start].trim_end() == ",".bytes
+    if kind_begun(item, may_be_page and is_set_off) is some(kind) {
+      if edit units.last() is some(last) { last.joiner = page[done..start] }
+      units.push(Unit { kind, words: page[start..end] })
+      has_page = has_page or kind == :page
+    } else {
+      units[units.size - 1].words.add(page[done..end])
+    }
+
+    may_be_page = not has_page and labels_before_page.has(label_of(item))
+    done = end
+  }
+
+  units[units.size - 1].words.add(page[done..])
+  units
+}
+
+// In "s 3 and sch 1", the section isn't a larger unit. It's another place.
+fn Unit.ends_place(self) -> Bool { @joiner.contains("and") or @joiner.has('&') }
+
+fn may_stand_for(one: Kind, other: Kind) -> Bool {
+  (one, other) is (:sign, :section | :paragraph) | (:section | :paragraph, :sign)
+}
+
+// Returns the position of the unit that a new one of this kind replaces.
+fn replaced_by(kind: Kind, before: [Unit]) -> Size? {
+  if kind == :other { return none }
+  before.find_where(unit => unit.kind == kind)
+    else before.find_last_where(unit => may_stand_for(kind, unit.kind))
+}
+
+// Returns the units of `before` that stay when an ibid. begins with one of this kind.
+fn kept_above(kind: Kind, before: [Unit]) -> List<Unit> {
+  // A note only narrows down what has already been given.
+  at = replaced_by(kind, before) else return if kind == :note { copy before } else { [] }
+  start = (before[..at].find_last_where(unit => unit.ends_place()) else -1) + 1
+  before[start..at].filter(unit => not (kind == :page and unit.kind == :chapter))
+}
+
+// Returns the place that an ibid. means, if it gives the units `given` after a note on `before`.
+pub fn within(before: [Unit], given: [Unit]) -> List<Unit> {
+  first = given.first() else return copy before
+  var units = kept_above(first.kind, before)
+  if edit units.last() is some(last) and (last.joiner.is_empty() or first.words[0].is_digit()) {
+    last.joiner = ", "
+  }
+
+  units + given
+}
+
+// After "p. 2, col. 1, p. 3, col. 4", "Ibid., col. 5" could be on either page. Returns the last
+// unit that could have been kept in place of one that was.
+pub fn rival(before: [Unit], given: [Unit]) -> Unit? {
+  kind = (try given.first()).kind
+  at = try replaced_by(kind, before)
+  kept = Set.of(kept_above(kind, before).map(unit => unit.kind))
+  copy try before[at..].last_where(unit => kept.has(unit.kind))
+}

@@ -167,6 +167,15 @@ test "a chapter that has lost a note doesn't borrow another chapter's" {
   expect renumber("# A\n[^1]\n# B\n[^1]: a\n# C\n[^1]: b\n") fails links.Ambiguous { .. }
 }
 
+test "a marker that takes another chapter's unused note keeps it, with a warning" {
+  one = "# One\n\nA.[^1] B.[^2]\n\n[^1]: Smith, *Mills*, 4.\n"
+  two = "\n# Two\n\nC.[^1]\n\n[^1]: Jones, *Owners*, 9.\n"
+  moved = "[^2]: Lee, *Looms*, 2.\n"
+  message = "marker [^2] leads to the note on line 12, in another chapter: check that it's its own"
+  expect renumber("{one}{two}{moved}", Settings { per_chapter: true })
+    == Outcome { text: "{one}{moved}{two}", remarks: [Remark { line: 3, message }] }
+}
+
 test "notes with the same words aren't combined if their markers lead to different notes" {
   file = "# A\n[^1]\n\n[^1]: [^2]\n[^2]: a\n# B\n[^1]\n\n[^1]: [^2]\n[^2]: b\n"
   expect renumbered(file).ends_with("[^1]: [^3]\n[^2]: [^4]\n[^3]: a\n[^4]: b\n")

@@ -77,10 +77,14 @@ fn Marker.is_like(self, other: Marker) -> Bool {
 
 fn Book.inner_markers(self) -> List<Marker> { @notes.flat_map(note => note.markers) }
 
+fn Book.restarts(self) -> Bool {
+  @notes.any(a => @notes.any(b => a.at.label == b.at.label and not a.at.is_like(b.at)))
+}
+
 fn Book.notes_for(self, marker: Marker) -> List<ReadNote> {
   own = @notes.filter(note => note.at.is_like(marker))
   if not own.is_empty() { return own }
-  restarts = @notes.any(a => @notes.any(b => a.at.label == b.at.label and not a.at.is_like(b.at)))
+  restarts = @restarts()
   every_marker = @markers + @inner_markers()
   @notes.filter(note => {
     note.at.label == marker.label
@@ -165,6 +169,20 @@ fn lines_with(words: Str, remarks: [renumber.Remark]) -> List<Int> {
     .map(remark => remark.line)
 }
 
+// If labels start again, the writer is told of each marker that leaves its chapter, and where for.
+fn Book.check_crossings(self, remarks: [renumber.Remark]) {
+  var count = 0
+  for marker in @markers + @inner_markers() {
+    note = @notes_for(marker).first() else continue
+    if note.at.chapter == marker.chapter or not @restarts() { continue }
+    words = "marker [^{marker.label}] leads to the note on line {note.at.line},"
+    expect lines_with(words, remarks).has(marker.line)
+    count += 1
+  }
+
+  expect lines_with("another chapter", remarks).size == count
+}
+
 fn check_book(text: Str, per_chapter: Bool) {
   before = read_book(text)
   outcome = renumber(text, Settings { per_chapter }) catch _ {
@@ -189,6 +207,7 @@ fn check_book(text: Str, per_chapter: Bool) {
     (before.markers + before.inner_markers()).filter(marker => before.notes_for(marker).is_empty())
   expect lines_with("has no note", outcome.remarks) == missing.map(marker => marker.line).sorted()
   expect lines_with("is unused", outcome.remarks) == unused.map(note => note.at.line)
+  before.check_crossings(outcome.remarks)
 
   // Once two notes are combined, others that led to them may read the same, and be combined next.
   if outcome.remarks.all(remark => not remark.message.starts_with("combined")) {

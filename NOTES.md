@@ -1,8 +1,6 @@
 # Notes
 
 ## Open questions about the spec
-1. If labels start again, a marker whose chapter has lost its note takes another chapter's unused
-   note with that label, with no warning. That suits text that has moved. Should it be listed?
 2. A remark before a citation, or in a note with no page, is copied as part of the source: "Wages
    fell. Smith, 52", "Only a remark, 52". Should such an ibid. be marked as unclear?
 3. Words with a capital after "Ibid.," replace the page. That's right for "Preface", but "Ibid.,
@@ -44,7 +42,8 @@ Markers
 - A marker without a note takes no number. `[^9]` becomes `[^missing-9]`, so that it can't pick up
   the new note 9. A label that isn't a number is left as it is.
 - A marker's note is looked for in its own chapter, and then in the others. If labels start again
-  in each chapter, it can't be a note that its own chapter uses.
+  in each chapter, it can't be a note that its own chapter uses, and there's a warning, with both
+  lines, if it's another chapter's. Labels start again if two chapters have a note with one label.
 - If a marker could lead to two different notes, the file is refused and nothing is written.
 - A full note that was pasted twice, label and all, is combined. A marker inside a note can't lead
   to such a pair, and is refused.

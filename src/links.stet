@@ -1,4 +1,5 @@
 // Works out which note a marker leads to.
+import ./lines { Line }
 import ./manuscript { Manuscript, Note }
 
 // A marker that could lead to either of two notes. To pick one might credit the wrong source.
@@ -6,10 +7,12 @@ pub data Ambiguous { label: Text, first_line: Int, second_line: Int }
 
 pub type Links {
   pub readonly notes: [Note],
+  pub readonly restarts: Bool,
   in_chapter: Map<(Int, Text), List<Size>>,
   // The notes that a marker in another chapter may lead to.
   in_book: Map<Text, List<Size>>,
 }
+  claim @restarts == labels_restart(@notes)
   claim is_by_chapter(@in_chapter, @notes)
   claim is_by_label(@in_book, @notes)
   claim labels_restart(@notes) or has_all(@in_book, @notes)
@@ -100,7 +103,7 @@ pub fn Links.new(parts: Manuscript) -> Links {
     }
   }
 
-  Links { notes: parts.notes, in_chapter, in_book }
+  Links { notes: parts.notes, restarts, in_chapter, in_book }
 }
 
 // Returns the notes that a marker could lead to. Those in its own chapter come first.
@@ -148,17 +151,19 @@ pub fn missing_label(label: Str) -> Text {
 // Notes can have markers in them too. Notes are compared and copied, so while they're worked on,
 // each such marker is a link that doesn't depend on labels: the position of its note, between two
 // zero bytes. A file has no zero bytes of its own.
-pub fn Links.linked_text(self, note: Note, on_missing: fn(Int, Str)) -> Text {
+pub fn Links.linked_text(self, note: Note, on_marker: fn(Line, Str)) -> Text {
   var text = ""
   for line in note.lines {
     for piece in line.pieces() {
       match piece {
         :words(words) => text.add(words)
-        :marker(label) => if @find(line.chapter, label) is some(target) {
-          text.add("\0{target}\0")
-        } else {
-          on_missing(line.number, label)
-          text.add("[^{missing_label(label)}]")
+        :marker(label) => {
+          on_marker(line, label)
+          if @find(line.chapter, label) is some(target) {
+            text.add("\0{target}\0")
+          } else {
+            text.add("[^{missing_label(label)}]")
+          }
         }
       }
     }

@@ -32,6 +32,25 @@ fn missing_note(line: Int, label: Str) -> Remark {
   Remark { line, message: "marker [^{label}] has no note{change}" }
 }
 
+fn other_chapter(marker: Marker, note: manuscript.Note) -> Remark {
+  place = "the note on line {note.line_number()}, in another chapter"
+  message = "marker [^{marker.label}] leads to {place}: check that it's its own"
+  Remark { line: marker.line, message }
+}
+
+// If labels start again, another chapter's note may be one whose text has moved, or may only share
+// its label with one that's lost.
+fn warning_for(marker: Marker, targets: Links) -> Remark? {
+  index = targets.candidates(marker.chapter, marker.label).first()
+    else return missing_note(marker.line, marker.label)
+  note = targets.notes[index]
+  if targets.restarts and note.chapter() != marker.chapter {
+    other_chapter(marker, note)
+  } else {
+    none
+  }
+}
+
 fn Draft.new(parts: Manuscript, edit remarks: List<Remark>) -> Draft {
   claim if succeeds {
     identical(result.parts, parts) and notes.are_resolved(result.notes)
@@ -44,7 +63,10 @@ fn Draft.new(parts: Manuscript, edit remarks: List<Remark>) -> Draft {
   targets = Links(parts)
   var texts = List<Text>()
   for note in parts.notes {
-    texts.push(targets.linked_text(note, (line, label) => remarks.push(missing_note(line, label))))
+    texts.push(targets.linked_text(note, (line, label) => {
+      marker = Marker { line: line.number, chapter: line.chapter, label }
+      if warning_for(marker, targets) is some(warning) { remarks.push(warning) }
+    }))
   }
 
   all = notes.read_all(texts)
@@ -156,13 +178,13 @@ spec fn Draft.is_listed(self, section: Section, remarks: [Remark]) -> Bool {
     }
 }
 
-// Lists the markers that have no note, and the notes that were combined or are unused.
+// Lists the markers that may have lost their notes, and the notes that were combined or are unused.
 fn Draft.list_section(self, section: Section, edit remarks: List<Remark>) {
   claim (old remarks).is_prefix_of(remarks)
   claim @is_listed(section, remarks)
 
   for marker in section.markers {
-    if @note_for(marker) is none { remarks.push(missing_note(marker.line, marker.label)) }
+    if warning_for(marker, @links) is some(warning) { remarks.push(warning) }
   }
 
   plan = section.plan

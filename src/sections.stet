@@ -1,7 +1,6 @@
 // Follows the markers in the prose to their notes, and gives each section its plan.
 part of renumber
 
-// A marker in the prose.
 data Marker { line: Int, chapter: Int, label: Str }
 
 // Each section is numbered from 1, and has its own list of notes.

@@ -51,6 +51,19 @@ test "input that can't be used is refused, and nothing is written" with scenario
   })
 }
 
+test "a file is refused if backticks hide the marker of a note" with scenarios {
+  book =
+    "They were `dark'[^1] and `damp'.[^2]\n\n[^1]: Smith, *Mills*, 45.\n[^2]: Jones, *Owners*, 9.\n"
+  with_tool(() => {
+    write_file("in", book)
+    reason = "backticks hide marker [^1] on line 1, so its note would be unused"
+    expect run_command("in -o in") == refusal(
+      "in: {reason}: put a backslash before the backtick, or before the marker if it's code"
+    )
+    expect read_file("in") == book
+  })
+}
+
 test "the exit code is 3 if the output can't be written" with scenarios {
   with_tool(() => { expect run_command("in -o nowhere/out").exit_code == 3 })
 }

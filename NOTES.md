@@ -5,9 +5,6 @@
    fell. Smith, 52", "Only a remark, 52". Should such an ibid. be marked as unclear?
 3. Words with a capital after "Ibid.," replace the page. That's right for "Preface", but "Ibid.,
    Smith's emphasis" loses its page with no warning. Should they all be warned of?
-5. Code is known a line at a time, and only by backticks and fences. So an indented block isn't
-   code, and a marker is hidden by `TeX quotes' or by a code span that wraps, and keeps its old
-   label while its note is listed as unused. Should such a file be refused?
 6. Two works before the first page, as in "Smith, *Mills*, and Jones, *Owners*, 9", are one source,
    since an essay in a book looks the same. "Stage Ib." and a title such as *Ibid: A Life* are taken
    for ibid. Neither has a warning. Should they?
@@ -29,6 +26,7 @@ The file
 - Only Markdown's form of footnote is read: `[^3a]` in the text, and `[^3a]: …` for the note.
 - A note runs to the end of its paragraph, and takes in the indented paragraphs after it.
 - A marker doesn't count in backticks, in a fenced block that's closed, or after a backslash.
+  Backticks pair up within a line, and indented text isn't code.
 - A fenced block may begin a list item, or be in a quotation.
 - No note or chapter begins inside a `<!--` comment that starts a line. Its markers are renumbered,
   and the label of a note in it counts as a marker.

@@ -32,6 +32,10 @@ draft.md:
 The exit code is 0 if all is well, 1 if the result was written but there are warnings, 2 if the
 input or an option was refused, and 3 if the result couldn't be written.
 
+A file is refused, and left untouched, if a note would be unused while its label stands as a marker
+between backticks in the prose, as in `` `dark'[^1] and `damp' ``. If it really is code, give the note
+another label.
+
 Notes are free text, so sources and pages are told apart by the usual conventions, and an unusual
 note can be misread. Each one that's spelled out is listed for you to check. An ibid. that had no
 single source before it becomes `[source unclear: …]`, for you to settle. NOTES.md has the details.
@@ -63,6 +67,9 @@ These can give a wrong or clumsy note with no warning.
 - Only these units are known, by their usual labels: part, chapter, appendix, schedule, article,
   regulation, section, paragraph, page, folio, column, line, note, figure, table, plate and `loc.`
   Others, such as `act 3, scene 2`, are taken for words of the source.
+- A marker between backticks keeps its old label if its note is used elsewhere too, or if it's inside
+  a note. Backticks pair up within a line, and indented text isn't code, so a marker there is
+  renumbered.
 
 ## What's proved, and what's tested
 The proofs begin once the file has been taken apart into markers, notes and chapters, and end where

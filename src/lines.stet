@@ -17,8 +17,18 @@ pub fn Line.pieces(self) -> List<Piece> {
   if @is_code { [:words(@text)] } else { markers.split(@text) }
 }
 
-pub fn Line.labels(self) -> List<Str> {
-  @pieces().filter_map(piece => if piece is :marker(label) { label } else { none })
+pub fn Line.labels(self) -> List<Str> { @pieces().filter_map(piece => piece.label()) }
+
+// Returns the labels of what would be markers, if they weren't between backticks.
+pub fn Line.hidden_labels(self) -> List<Str> {
+  if @is_code or not @text.has('`') { return [] }
+  var labels = List<Str>()
+  for piece in @pieces() {
+    :words(words) = piece else continue
+    labels.append(markers.split(words, skips_code: false).filter_map(inner => inner.label()))
+  }
+
+  labels
 }
 
 // Returns the line with each marker's label replaced by what `relabel` gives for it.

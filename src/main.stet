@@ -72,6 +72,11 @@ fn run(options: Options) -> Exit {
         notes = "the note on line {marker.first_line} or the one on line {marker.second_line}"
         "marker [^{marker.label}] could lead to {notes}"
       }
+      renumber.HiddenMarker(marker) => {
+        hidden = "backticks hide marker [^{marker.label}] on line {marker.line}"
+        advice = "put a backslash before a TeX quote, and keep each code span on one line"
+        "{hidden}, so its note would be unused: {advice}"
+      }
       layout.TangledFence(fence) => {
         advice = "close every fence, and leave a blank line after the notes"
         "code in a note, as on line {fence.line}, would run into other text if it moved: {advice}"

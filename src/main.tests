@@ -58,7 +58,7 @@ test "a file is refused if backticks hide the marker of a note" with scenarios {
     write_file("in", book)
     reason = "backticks hide marker [^1] on line 1, so its note would be unused"
     expect run_command("in -o in") == refusal(
-      "in: {reason}: put a backslash before the backtick, or before the marker if it's code"
+      "in: {reason}: put a backslash before a TeX quote, and keep each code span on one line"
     )
     expect read_file("in") == book
   })

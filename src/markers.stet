@@ -3,6 +3,10 @@
 // A line is its pieces joined together. A marker holds its label, without the brackets.
 pub type Piece = words(Str) | marker(Str)
 
+pub fn Piece.label(self) -> Str? {
+  if self is :marker(label) { label } else { none }
+}
+
 // Returns the label of the marker that `text` begins with.
 pub fn label_at_start(text: Str) -> Str? {
   rest = try text.strip_prefix("[^")
@@ -24,13 +28,14 @@ fn skip_code(line: [u8], start: Int) -> Int {
   opened
 }
 
-// A marker doesn't count if it's in a code span, or comes after a backslash.
-pub fn split(line: Str) -> List<Piece> {
+// A marker doesn't count if it comes after a backslash, or with `skips_code` if it's in a code
+// span.
+pub fn split(line: Str, skips_code: Bool = true) -> List<Piece> {
   var pieces = List<Piece>(), done = 0, at = 0
   while at < line.size {
     if line[at] == '\\' {
       at += 2
-    } else if line[at] == '`' {
+    } else if skips_code and line[at] == '`' {
       at = skip_code(line.bytes, at)
     } else if line[at] == '[' and label_at_start(line[at..]) is some(label) {
       pieces.push(:words(line[done..at]))

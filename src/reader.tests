@@ -188,6 +188,11 @@ fn check_jumble(jumble: Str, per_chapter: Bool) {
   outcome = renumber(book, Settings { per_chapter }) catch e {
     match e {
       links.Ambiguous(marker) => expect book.count("[^{marker.label}]:") > 1
+      renumber.HiddenMarker(marker) => {
+        after = book.lines()[marker.line - 1].cut('`').1 else panic("the line has a backtick")
+        expect book.contains("[^{marker.label}]:")
+        expect after.cut_last('`').0.contains("[^{marker.label}]")
+      }
       layout.TangledFence(fence) => {
         expect book.lines()[fence.line - 1].trim_start().starts_with("```")
         notes = manuscript.read(book).notes

@@ -249,6 +249,7 @@ pub fn renumber(file: Str, settings: Settings = Settings {}) -> Outcome {
   var remarks = List<Remark>(), writer = Writer(parts.style)
   draft = Draft(parts, edit remarks)
   sections = draft.sections(settings.per_chapter)
+  draft.check_hidden_markers(sections)
   for at, section in sections {
     invariant every done in sections[..at] {
       draft.is_listed(done, remarks) and draft.warns_of_doubts(done, remarks)

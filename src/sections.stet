@@ -18,6 +18,39 @@ fn markers_in(blocks: [Block]) -> List<Marker> {
   found
 }
 
+// A marker that's taken for code keeps its label, which another note would then be given.
+pub data HiddenMarker { label: Text, line: Int }
+
+fn hidden_markers_in(blocks: [Block]) -> List<Marker> {
+  var found = List<Marker>()
+  for block in blocks {
+    :prose(line) = block else continue
+    for label in line.hidden_labels() {
+      found.push(Marker { line: line.number, chapter: line.chapter, label })
+    }
+  }
+
+  found
+}
+
+// Fails if backticks in the prose hide a marker that has the label of an unused note.
+fn Draft.check_hidden_markers(self, sections: [Section]) {
+  var labels = Set<Text>(), homes = Set<(Int, Text)>()
+  for section in sections {
+    for index in section.plan.unused {
+      note = @parts.notes[index]
+      labels.add(note.label)
+      homes.add((note.chapter(), note.label))
+    }
+  }
+
+  // If labels start again, the one to name is in the note's own chapter.
+  hidden = hidden_markers_in(@parts.blocks)
+  first = hidden.first_where(marker => labels.has(marker.label)) else return
+  named = hidden.first_where(marker => homes.has((marker.chapter, marker.label))) else first
+  fail HiddenMarker { label: named.label, line: named.line }
+}
+
 fn Draft.candidates(self, marker: Marker) -> [Size] {
   @links.candidates(marker.chapter, marker.label)
 }

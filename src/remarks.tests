@@ -1,5 +1,5 @@
 // Checks that a remark isn't taken in silence for a page or a source.
-import ./helpers { expect_mended }
+import ./helpers { expect_mended, markers_of, reordered, warnings }
 
 test "a remark on emphasis doesn't take the place of the page" {
   expect_mended(
@@ -7,4 +7,35 @@ test "a remark on emphasis doesn't take the place of the page" {
     [1, 3, 2],
     ["Smith, *Mills*, 45.", "Jones, *Owners*, 9.", "Smith, *Mills*, 45, Smith's emphasis."],
   )
+}
+
+fn is_warned_of(label: Int, old_notes: [Text], order: [Int]) -> Bool {
+  warnings(old_notes, order).any(warning => {
+    warning.starts_with("note [^{label}]") and warning.contains("check")
+  })
+}
+
+test "however it's worded, a remark on emphasis, italics or translation keeps the page" {
+  word = each("emphasis", "Emphasis", "italics", "Italics", "translation", "Translation")
+  remark = each("{word} added", "My {word}", "J. Smith’s {word}", "*{word} mine*")
+  expect_mended(
+    ["*A*, 45.", "Ibid., {remark}.", "Ibid.", "*A*, 50."],
+    [3, 4, 2, 1],
+    ["*A*, 45.", "*A*, 50.", "*A*, 45, {remark}."],
+  )
+}
+
+test "whatever words follow an ibid., the page stays or there's a warning" {
+  page = each("45", "pp. 45–67", "ch. 45", "s 45")
+  first = each("Preface", "Smith's", "I think", "as", "“Wages”", "*Wages*", "Dr. Lee's")
+  words = "{first}{each("", " view", " emphasis", ", my italics")}"
+  old_notes: List<Text> = ["*A*, {page}.", "Ibid., {words}.", "Ibid."]
+  for label in [2, 3] {
+    order: List<Int> = [label, 1, 5 - label]
+    moved = reordered(old_notes, order)[0]
+    expect moved.starts_with("*A*, {page}") or is_warned_of(label, old_notes, order)
+  }
+
+  // Warned of or not, it isn't combined with the same words after another page.
+  expect markers_of(old_notes + ["*A*, 9.", "Ibid., {words}."], [2, 5]) == "[^1][^2]"
 }

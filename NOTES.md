@@ -3,8 +3,6 @@
 ## Open questions about the spec
 2. A remark before a citation, or in a note with no page, is copied as part of the source: "Wages
    fell. Smith, 52", "Only a remark, 52". Should such an ibid. be marked as unclear?
-3. Words with a capital after "Ibid.," replace the page. That's right for "Preface", but "Ibid.,
-   Smith's emphasis" loses its page with no warning. Should they all be warned of?
 6. Two works before the first page, as in "Smith, *Mills*, and Jones, *Owners*, 9", are one source,
    since an essay in a book looks the same. "Stage Ib." and a title such as *Ibid: A Life* are taken
    for ibid. Neither has a warning. Should they?
@@ -70,6 +68,9 @@ Ibid.
   have volumes. Any other number in the few words after a page or an ibid. puts the page in doubt,
   as does an ibid.'s year after a source that ends in one. There's a warning when that ibid., or one
   that leans on it, is spelled out.
+- Words after "Ibid.," run to the end of their clause. If they begin with a quotation mark, or with
+  "Preface", "Introduction", "Conclusion", "passim" or "s.v.", they're a place whatever else they
+  include. The warning that such words dropped a page goes on to an ibid. that keeps them.
 - A small roman numeral before a page is a volume, and keeps its punctuation: "ii. 345", "ii, 345",
   "ii, p. 345". Alone or after "p." or "pp." it's a page, and "l. 45" is a line.
 - A full date, "4 May 1850" or "May 4, 1850" with the month whole or shortened, works as a volume

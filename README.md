@@ -56,6 +56,10 @@ before that one. After `ch. 2, §4`, `Ibid., §5` is `ch. 2, §5`. A bare number
 place has a page, and a new page drops a chapter: after `pt. 2, ch. 3, p. 9`, `Ibid., 80` is
 `pt. 2, 80`.
 
+Words after an ibid. that have no number, and include "emphasis", "italics" or "translation", are a
+remark, so the page stays. Other words with a capital and no number, as in `Ibid., Preface`, replace
+the page. If that drops one, you're warned to check the note when it's spelled out.
+
 If a page goes on in a way that isn't read, as in `p. 52/53` or `Ibid., esp. p. A4`, you're warned to
 check the ibids that are spelled out from it.
 
@@ -70,6 +74,9 @@ These can give a wrong or clumsy note with no warning.
 - A marker between backticks keeps its old label if its note is used elsewhere too, or if it's inside
   a note. Backticks pair up within a line, and indented text isn't code, so a marker there is
   renumbered.
+- Only those three words make a remark. Words with a capital and a number, as in `Ibid., Smith's
+  translation of 1850`, replace the page, and a place such as `Ibid., Notes on the translation` is
+  taken for a remark. `Ibid., Smith's view` stays an ibid. after any page of the same source.
 
 ## What's proved, and what's tested
 The proofs begin once the file has been taken apart into markers, notes and chapters, and end where

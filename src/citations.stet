@@ -17,6 +17,8 @@ pub data Citation {
   // The words after its page, or after an earlier ibid.'s, if they go on with a number. They
   // aren't written, but they put the page in doubt.
   unread: Text = "",
+  // An ibid. replaced its page with words, such as "Preface", that may have been only a remark.
+  may_lack_page: Bool = false,
   // Its note has a date, but not where an ibid. could replace it.
   has_date_elsewhere: Bool = false,
   // No page was read from its note, but its source has what may be one.
@@ -25,6 +27,8 @@ pub data Citation {
   before_page: places.Marks = ", ",
   is_date_run_in: Bool = false,  // There's no comma, as in "Letter of 4 May 1850".
 }
+
+pub fn Citation.is_page_in_doubt(self) -> Bool { not @unread.is_empty() or @may_lack_page }
 
 pub fn Citation.leads_to_same(self, other: Citation) -> Bool {
   @source == other.source

@@ -18,7 +18,8 @@ pub data Ibid {
   // One that isn't read as its date, as in "Ibid., letter of 5 May 1850".
   date_in_words: Text = "",
   page: List<Unit> = [],
-  unread: Text = "",  // As in a Citation.
+  unread: Text = "",            // As in a Citation.
+  may_be_remark: Bool = false,  // Its page is words with a capital and no number.
   before_page: places.Marks = ", ",
   suffix: Text = "",
 }
@@ -30,6 +31,13 @@ fn Ibid.may_give_year(self, previous: Citation) -> Bool {
   @page.first() is some(unit)
     and dates.is_year_at(unit.words, 0)
     and dates.is_year_at(previous.source, previous.source.size - 4)
+}
+
+// Whether words such as "Preface" stand in place of a page, once it's read after `previous`.
+fn Ibid.may_lose_page(self, previous: Citation) -> Bool {
+  if @gives_volume_or_date() { return false }
+  if @page.first()?.kind is none | some(:note) { return previous.may_lack_page }
+  @may_be_remark and (previous.may_lack_page or previous.page.any(unit => unit.kind != :title))
 }
 
 // What this ibid. means, if the note before it cites `previous`.
@@ -65,7 +73,7 @@ pub fn Ibid.read_after(self, previous: Citation) -> Citation {
   // So is a doubt about the page, since the words that weren't read may have been a volume.
   claim if not @unread.is_empty() or not previous.unread.is_empty() { not result.unread.is_empty() }
 
-  var meant = previous
+  var meant = Citation { ..previous, may_lack_page: @may_lose_page(previous) }
   if not @unread.is_empty() {
     meant.unread = @unread
   } else if @may_give_year(previous) {
@@ -206,6 +214,7 @@ fn read_at(note: Str, mask: [u8], start: Int, done: Int) -> Ibid? {
     }
 
     ibid.page = units.split(one_line(note[place.page_start..place.page_end]))
+    ibid.may_be_remark = ibid.page.first()?.kind == :title and mask[place.page_start] is 'A'..='Z'
     ibid.before_page = place.before_page
     ibid.end = place.end()
     last_word = place.end()

@@ -21,7 +21,7 @@ pub data Note {
   cited: Cited,
   doubt: Doubt?,
   has_unsettled_date: Bool,  // It can't be spelled out without a guess.
-  has_unread_page: Bool,     // Nor can this.
+  has_doubtful_page: Bool,   // Nor can this.
   may_combine: Bool,
 }
 
@@ -220,12 +220,13 @@ spec fn is_guarded(note: Note) -> Bool {
   note.may_combine
       == (note.doubt is none
         and not note.has_unsettled_date
-        and not note.has_unread_page
+        and not note.has_doubtful_page
         and not note.written.is_blank())
     and if note.lean is some(lean) {
       (lean.meant.is_single or note.doubt == :unclear_source)
         and (lean.meant.citation.unsettled_date == "" or note.has_unsettled_date)
-        and (lean.meant.citation.unread == "" or note.has_unread_page)
+        and (lean.meant.citation.unread == "" or note.has_doubtful_page)
+        and (not lean.meant.citation.may_lack_page or note.has_doubtful_page)
     }
 }
 
@@ -320,9 +321,9 @@ fn read(written: Str, previous: Cited) -> Note {
 
   // Notes that are in doubt, or are still to be written, needn't turn out to be the same.
   has_unsettled_date = meant.any(citation => not citation.unsettled_date.is_empty())
-  has_unread_page = meant.any(citation => not citation.unread.is_empty())
+  has_doubtful_page = meant.any(citation => citation.is_page_in_doubt())
   may_combine =
-    doubt is none and not has_unsettled_date and not has_unread_page and not written.is_blank()
+    doubt is none and not has_unsettled_date and not has_doubtful_page and not written.is_blank()
   Note {
     written,
     spelled,
@@ -331,7 +332,7 @@ fn read(written: Str, previous: Cited) -> Note {
     cited,
     doubt,
     has_unsettled_date,
-    has_unread_page,
+    has_doubtful_page,
     may_combine,
   }
 }

@@ -28,18 +28,28 @@ fn page_to_check(old_notes: [Text]) -> Text {
 }
 
 test page_to_check {
-  ["A, p. 45.", "Ibid. (p. 52)."]                 => "A, p. 45 (p. 52)."
-  ["A, p. 45.", "Ibid., esp. p. xii."]            => "A, p. 45, esp. p. xii."
-  ["A, p. 45.", "Ibid., p. A4.", "Ibid."]         => "A, p. 45."
-  ["A, pp. 998, 1002.", "Ibid."]                  => "A, pp. 998."
-  ["A, 1850, 4.", "Ibid., 1851, 7.", "Ibid., 9."] => "A, 1850, 9."
-  ["A, 998.", "Ibid., 1002."]                     => "none"
-  ["A, p. 45.", "Ibid., n. 3."]                   => "none"
-  ["A, p. 45. 40 people died.", "Ibid."]          => "none"
-  ["A, p. 45, https://doi.org/10.1/2.", "Ibid."]  => "none"
-  ["A, p. 45 (on the 1850 strike).", "Ibid."]     => "none"
-  ["A, p. 45.", "Ibid., 5; B, 7."]                => "none"
-  ["A, p. 45.", "He says so (ibid.) 3 times."]    => "none"
+  ["A, p. 45.", "Ibid. (p. 52)."]                  => "A, p. 45 (p. 52)."
+  ["A, p. 45.", "Ibid., esp. p. xii."]             => "A, p. 45, esp. p. xii."
+  ["A, p. 45.", "Ibid., p. A4.", "Ibid."]          => "A, p. 45."
+  ["A, pp. 998, 1002.", "Ibid."]                   => "A, pp. 998."
+  ["A, 1850, 4.", "Ibid., 1851, 7.", "Ibid., 9."]  => "A, 1850, 9."
+  ["A, 998.", "Ibid., 1002."]                      => "none"
+  ["A, p. 45.", "Ibid., n. 3."]                    => "none"
+  ["A, p. 45. 40 people died.", "Ibid."]           => "none"
+  ["A, p. 45, https://doi.org/10.1/2.", "Ibid."]   => "none"
+  ["A, p. 45 (on the 1850 strike).", "Ibid."]      => "none"
+  ["A, p. 45.", "Ibid., 5; B, 7."]                 => "none"
+  ["A, p. 45.", "He says so (ibid.) 3 times."]     => "none"
+  ["A, p. 45.", "Ibid., Preface."]                 => "A, Preface."
+  ["A, p. 45.", "Ibid., Preface.", "Ibid., n. 3."] => "A, Preface, n. 3."
+  ["A, p. 45.", "Ibid., Preface, my italics."]     => "A, Preface, my italics."
+  ["A, p. 45.", "Ibid., “On Translation”."]        => "A, “On Translation”."
+  ["A, p. 45.", "Ibid., Preface.", "Ibid., 50."]   => "none"
+  ["A, p. 45.", "Ibid., Preface, xii."]            => "none"
+  ["A, p. 45.", "Ibid., Letter 14."]               => "none"
+  ["A, p. 45.", "Ibid., passim."]                  => "none"
+  ["A, p. 45.", "Ibid., 5 May 1850, Editorial."]   => "none"
+  ["*A*.", "Ibid., Preface.", "Ibid., Epilogue."]  => "none"
 }
 
 const labels: List<Text> = ["", "p. ", "pp. ", "at ", "esp. ", "p. A", "vol. ", "section "]

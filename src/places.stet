@@ -452,6 +452,23 @@ pub fn goes_on(mask: [u8], place_end: Int) -> Bool {
 }
 
 const named_parts: List<Text> = ["introduction", "preface", "conclusion", "passim", "s.v."]
+const remark_words: List<Text> = ["emphasis", "italics", "translation"]
+
+// Whether these words have a digit, or a page such as that of "Preface, xii".
+pub fn has_number(words: Str, mask: [u8]) -> Bool {
+  has_digit(words) or find(mask, 0, mask.size) is not none
+}
+
+// Such as "Smith's emphasis". But "Preface, my italics" and “Lost in Translation” begin with a
+// place.
+fn is_remark(words: Str, mask: [u8]) -> Bool {
+  lower = words.lower_ascii()
+  is_quoted = mask[0] == 'T' and words[0] != 'T'
+  remark_words.any(word => lower.contains(word))
+    and not has_number(words, mask)
+    and not is_quoted
+    and not named_parts.any(name => lower.starts_with(name))
+}
 
 // After "Ibid.," a place may be in words, such as "Preface", "entry 14" or "Jones to Brown". They
 // run to the end of the clause. A remark, such as "emphasis added" or "n. 3", isn't a place.
@@ -466,6 +483,7 @@ pub fn read_words_at(text: Str, mask: [u8], start: Int) -> Span? {
   var end = start + 1
   while end < mask.size and not ends_clause(mask, end) { end += 1 }
   if end < text.size and text[end] != mask[end] { end += 1 }  // The period is inside a quote.
+  if is_remark(text[start..end], mask[start..end]) { return none }
   Span { start, volume_end: start, page_start: start, page_end: mask[..end].trim_end().size }
 }
 

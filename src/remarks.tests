@@ -39,3 +39,11 @@ test "whatever words follow an ibid., the page stays or there's a warning" {
   // Warned of or not, it isn't combined with the same words after another page.
   expect markers_of(old_notes + ["*A*, 9.", "Ibid., {words}."], [2, 5]) == "[^1][^2]"
 }
+
+test "words that replace the page stay an ibid. after another page of the same source" {
+  expect_mended(
+    ["*A*, 45.", "Ibid., Preface.", "*A*, 50."],
+    [1, 3, 2],
+    ["*A*, 45.", "*A*, 50.", "Ibid., Preface."],
+  )
+}

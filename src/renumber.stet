@@ -90,7 +90,7 @@ fn Draft.new_label(self, chapter: Int, label: Str, plan: Plan) -> Text {
 spec fn Draft.warns_of_doubt(self, entry: Entry, remarks: [Remark]) -> Bool {
   note = @notes.get(entry.note) else return false
   is_guess = note.lean is not none
-    and (note.has_unsettled_date or note.has_unread_page)
+    and (note.has_unsettled_date or note.has_doubtful_page)
     and not entry.keeps_ibid
   (note.doubt is none and not is_guess) or any remark in remarks {
     remark.needs_attention and remark.line == @parts.notes[entry.note].line_number()
@@ -132,7 +132,7 @@ fn Draft.print_note(
   if note.lean is some(lean) and not keeps_ibid {
     advice = if note.has_unsettled_date {
       ", but check its date"
-    } else if note.has_unread_page or lean.may_have_two_places() {
+    } else if note.has_doubtful_page or lean.may_have_two_places() {
       ", but check its page"
     } else {
       ""

@@ -3,8 +3,8 @@ import ./masks
 import ./pinpoints
 import ./places
 
-// `sign` is a §, which may be a section or a paragraph. `other` has no label, as in "[47]" or
-// "Preface".
+// `sign` is a §, which may be a section or a paragraph. `title` has no number, as in "Preface",
+// and `other` has no label that's known, as in "[47]" or "entry 14".
 pub table Kind   | labels: Str {
   page           | "p pp pg page pages"
   part           | "pt part"
@@ -24,6 +24,7 @@ pub table Kind   | labels: Str {
   numbered_table | "table"
   plate          | "pl plate"
   location       | "loc"
+  title          | ""
   other          | ""
 }
 
@@ -66,7 +67,9 @@ pub fn split(page: Str) -> List<Unit> {
   if page.is_empty() { return [] }
   mask = masks.mask_of(page)
   items = places.items_in(mask)
-  if items.is_empty() { return [Unit { kind: :other, words: page }] }
+  if items.is_empty() {
+    return [Unit { kind: if places.has_number(page, mask) { :other } else { :title }, words: page }]
+  }
 
   var units = List<Unit>(), done = 0, may_be_page = true, has_page = false
   for (start, end) in items {
@@ -97,7 +100,7 @@ fn may_stand_for(one: Kind, other: Kind) -> Bool {
 
 // Returns the position of the unit that a new one of this kind replaces.
 fn replaced_by(kind: Kind, before: [Unit]) -> Size? {
-  if kind == :other { return none }
+  if kind is :title | :other { return none }
   before.find_where(unit => unit.kind == kind)
     else before.find_last_where(unit => may_stand_for(kind, unit.kind))
 }

@@ -47,3 +47,10 @@ test "words that replace the page stay an ibid. after another page of the same s
     ["*A*, 45.", "*A*, 50.", "Ibid., Preface."],
   )
 }
+
+test "an ibid. that's spelled out from a remark is warned of" {
+  old_notes: List<Text> = ["The figure is disputed.", "Ibid., 46.", "Jones, *Owners*, 9."]
+  expect reordered(old_notes, [1, 3, 2]).last() == "The figure is disputed, 46."
+  expect warnings(old_notes, [1, 3, 2])
+    == ["note [^2], now [^3], is spelled out, but check its source: The figure is disputed, 46."]
+}

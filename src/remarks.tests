@@ -54,3 +54,47 @@ test "an ibid. that's spelled out from a remark is warned of" {
   expect warnings(old_notes, [1, 3, 2])
     == ["note [^2], now [^3], is spelled out, but check its source: The figure is disputed, 46."]
 }
+
+test "however far back a note with no sign of a citation is, its ibids are warned of and kept apart" {
+  remark = each(
+    "It is disputed.",
+    "Smith's figure, like the owners', is disputed",
+    "See Smith.",
+    "**Note:** `it` is disputed.",
+    "It is disputed.[^6]",
+    "It is disputed.[^99]",
+  )
+  ibid = each("Ibid.", "Ibid., 46.", "So says ibid., 5 May.")
+  old_notes: List<Text> = [remark, ibid, ibid, "Ibid., 7.", "*B*, 1.", "*C*, 2."]
+  order: List<Int> = [5, 2, 1, 6, 3, 4]
+  expect [2, 3, 4].all(label => is_warned_of(label, old_notes, [label, 1, 5, 6]))
+  expect reordered(old_notes, order).size == old_notes.size
+
+  // While nothing has moved, there's nothing to check.
+  expect not [2, 3, 4].any(label => is_warned_of(label, old_notes, [1, 2, 3, 4, 5, 6]))
+}
+
+test "a digit, a page, italics or quotation marks make a note a source" {
+  note = each(
+    "Smith 1990.",
+    "Smith, xii.",
+    "Smith, *Mills*.",
+    "Smith, _Mills_.",
+    "Smith, <i>Mills</i>.",
+    "Smith, ***Mills***.",
+    "Smith, “Mills”.",
+    "Smith, \"Mills\".",
+    "Smith, 'Mills'.",
+    "Smith, ‘Mills’.",
+    "Smith, „Mills“.",
+    "Smith, «Mills».",
+    "Wages fell. Smith, 52.",
+  )
+  old_notes: List<Text> = [note, "Ibid., 46.", "Ibid., 46."]
+  expect warnings(old_notes, [2, 1, 3]) == []
+  expect markers_of(old_notes, [1, 2, 3]) == "[^1][^2][^2]"
+}
+
+test "a remark before a citation is copied with it" {
+  expect reordered(["Wages fell. Smith, 52.", "Ibid., 46."], [2, 1])[0] == "Wages fell. Smith, 46."
+}

@@ -1,8 +1,6 @@
 # Notes
 
 ## Open questions about the spec
-2. A remark before a citation, or in a note with no page, is copied as part of the source: "Wages
-   fell. Smith, 52", "Only a remark, 52". Should such an ibid. be marked as unclear?
 6. Two works before the first page, as in "Smith, *Mills*, and Jones, *Owners*, 9", are one source,
    since an essay in a book looks the same. "Stage Ib." and a title such as *Ibid: A Life* are taken
    for ibid. Neither has a warning. Should they?
@@ -53,8 +51,8 @@ Notes
   if they read the same when spelled out. Their markers have to lead to the very same notes, so two
   whose markers lead to twins are only combined by the next run.
 - A bare "Ibid." is combined with the note before it only once it has had to be spelled out.
-- Notes that are unused, are empty, or have an ibid., a date, a page or a reference in doubt are set
-  aside, and never combined.
+- Notes that are unused, are empty, or have an ibid., a source, a date, a page or a reference in
+  doubt are set aside, and never combined.
 
 Ibid.
 - "Ibid.", "ibidem" and "ib." count in any case, in italics, and anywhere in a note, as words of
@@ -94,7 +92,8 @@ Ibid.
 - A note has several sources if it has a second page or volume, goes straight on to a second date,
   or has a semicolon between citations or words such as "see also". A name and a title in italics,
   as in "Jones, *Owners*", count as a citation after a page or before an ibid.
-- A note with no page is taken whole as its source, except for a remark after its date.
+- A note with no page is taken whole as its source, except for a remark after its date. In judging
+  whether it may be only a remark, its markers, apostrophes and bold type don't count.
 - These are left as they are, with a warning: an ibid. in quotes or after a citation in its own
   note, and id., idem, op. cit., loc. cit., supra, infra, "see note 3" and "note 3 above", however
   they're spaced.

@@ -60,6 +60,10 @@ Words after an ibid. that have no number, and include "emphasis", "italics" or "
 remark, so the page stays. Other words with a capital and no number, as in `Ibid., Preface`, replace
 the page. If that drops one, you're warned to check the note when it's spelled out.
 
+If the full note that an ibid. goes back to has no digit, page, italics or quotation marks, it may be
+only a remark. When the ibid. is spelled out you're warned to check its source, and it's never
+combined.
+
 If a page goes on in a way that isn't read, as in `p. 52/53` or `Ibid., esp. p. A4`, you're warned to
 check the ibids that are spelled out from it.
 
@@ -77,6 +81,8 @@ These can give a wrong or clumsy note with no warning.
 - Only those three words make a remark. Words with a capital and a number, as in `Ibid., Smith's
   translation of 1850`, replace the page, and a place such as `Ibid., Notes on the translation` is
   taken for a remark. `Ibid., Smith's view` stays an ibid. after any page of the same source.
+- A remark that has a digit, italics or quotation marks is taken for a source. One before a citation,
+  as in `Wages fell. Smith, 52`, is copied with it.
 
 ## What's proved, and what's tested
 The proofs begin once the file has been taken apart into markers, notes and chapters, and end where

@@ -1,6 +1,7 @@
 // Works out which note a marker leads to.
 import ./lines { Line }
 import ./manuscript { Manuscript, Note }
+import ./markers
 
 // A marker that could lead to either of two notes. To pick one might credit the wrong source.
 pub data Ambiguous { label: Text, first_line: Int, second_line: Int }
@@ -181,6 +182,19 @@ pub fn targets_in(linked: Str) -> List<Size> {
   }
 
   targets
+}
+
+// Leaves out the links, and the markers that have no note.
+pub fn without_markers(linked: Str) -> Text {
+  var text = ""
+  for index, part in linked.split(0).list() {
+    if index % 2 == 1 { continue }
+    for piece in markers.split(part) {
+      if piece is :words(words) { text.add(words) }
+    }
+  }
+
+  text
 }
 
 // Turns links back into markers, given the new number of each note.

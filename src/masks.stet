@@ -142,3 +142,19 @@ pub fn mask_of(text: Str) -> List<u8> {
 
   mask
 }
+
+const quotation_marks: List<Text> = ["\"", "“", "”", "„", "‘", "«", "»"]
+
+// Bold isn't italics, and a ' is an apostrophe unless it's one of a pair.
+pub fn has_italics_or_quotes(text: Str) -> Bool {
+  if quotation_marks.any(mark => text.contains(mark)) { return true }
+  mask = mask_of(text)
+  for at, byte in text.bytes {
+    if mask[at] == 'T' and byte == '\'' and mask.get(at - 1) is not some('T' | 'U') { return true }
+    if mask[at] != 'U' or byte == 'U' { continue }
+    is_bold = byte != '<' and text.bytes[at..].find_where(other => other != byte) == 2
+    if not is_bold { return true }
+  }
+
+  false
+}

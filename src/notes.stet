@@ -2,13 +2,15 @@
 import ./citations { Citation, one_line }
 import ./dates
 import ./ibids { Ibid }
+import ./links
 import ./masks
 import ./pinpoints
 import ./places
 
 // What an ibid. after a note would refer to. If the note doesn't cite just one source, `citation`
-// is a placeholder that quotes it.
-pub data Cited { citation: Citation, is_single: Bool }
+// is a placeholder that quotes it. `may_be_remark` is set if nothing in the full note shows that
+// it's a citation.
+pub data Cited { citation: Citation, is_single: Bool, may_be_remark: Bool = false }
 
 // A note's first ibid., and what it meant in the old order.
 pub data Lean { ibid: Ibid, meant: Cited, follows_pinpoint: Bool }
@@ -24,6 +26,8 @@ pub data Note {
   has_doubtful_page: Bool,   // Nor can this.
   may_combine: Bool,
 }
+
+pub fn Note.leans_on_remark(self) -> Bool { @lean is some(lean) and lean.meant.may_be_remark }
 
 // In "Smith 45" or "Apollo 13", the number is kept as part of the source, but it may be a page. It
 // isn't if a date or a legal pinpoint came after it, or if the new page is like "[47]".
@@ -146,11 +150,20 @@ fn cites_only(ibid: Ibid, mask: [u8]) -> Bool {
   not citations.lead_cites(mask[..ibid.start]) and not citations.remarks_cite(mask[ibid.end..])
 }
 
+// Such as "The figure is disputed." A marker's number isn't one of the note's own digits.
+fn may_be_remark(text: Str, citation: Citation) -> Bool {
+  if not citation.page.is_empty() { return false }
+  words = links.without_markers(text)
+  words.find_in(masks.digits) is none and not masks.has_italics_or_quotes(words)
+}
+
 fn cited_in_full(text: Str) -> Cited {
   claim result.is_single or result.citation.source.contains(placeholder_start)
 
   citation = citations.single_source(text) else return unclear(text)
-  if not text.contains(placeholder_start) { return Cited { citation, is_single: true } }
+  if not text.contains(placeholder_start) {
+    return Cited { citation, is_single: true, may_be_remark: may_be_remark(text, citation) }
+  }
 
   // It's from an earlier run. If it isn't the note's source, it stands for a second one.
   if citation.source.contains(placeholder_start) {
@@ -200,6 +213,7 @@ fn refers_to_note(mask: [u8]) -> Bool {
 spec fn leans_on(note: Note, previous: Cited) -> Bool {
   lean = note.lean else return true
   lean.meant.is_single == previous.is_single
+    and lean.meant.may_be_remark == previous.may_be_remark
     and lean.meant.citation == lean.ibid.read_after(previous.citation)
 }
 
@@ -214,13 +228,14 @@ spec fn is_spelled_out(note: Note) -> Bool {
     }
 }
 
-// A note whose ibid. has no single source, or a date or a page in doubt, is marked and is set
-// aside.
+// A note whose ibid. has no single source, or a source, a date or a page in doubt, is marked and is
+// set aside.
 spec fn is_guarded(note: Note) -> Bool {
   note.may_combine
       == (note.doubt is none
         and not note.has_unsettled_date
         and not note.has_doubtful_page
+        and not note.leans_on_remark()
         and not note.written.is_blank())
     and if note.lean is some(lean) {
       (lean.meant.is_single or note.doubt == :unclear_source)
@@ -322,8 +337,11 @@ fn read(written: Str, previous: Cited) -> Note {
   // Notes that are in doubt, or are still to be written, needn't turn out to be the same.
   has_unsettled_date = meant.any(citation => not citation.unsettled_date.is_empty())
   has_doubtful_page = meant.any(citation => citation.is_page_in_doubt())
-  may_combine =
-    doubt is none and not has_unsettled_date and not has_doubtful_page and not written.is_blank()
+  may_combine = doubt is none
+    and not has_unsettled_date
+    and not has_doubtful_page
+    and not (lean is not none and previous.may_be_remark)
+    and not written.is_blank()
   Note {
     written,
     spelled,

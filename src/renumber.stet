@@ -85,12 +85,12 @@ fn Draft.new_label(self, chapter: Int, label: Str, plan: Plan) -> Text {
   "{plan.numbers[note]}"
 }
 
-// There's a warning at the note's line if it's in doubt, or is spelled out with a date or a page
-// that is.
+// There's a warning at the note's line if it's in doubt, or is spelled out with a source, a date or
+// a page that is.
 spec fn Draft.warns_of_doubt(self, entry: Entry, remarks: [Remark]) -> Bool {
   note = @notes.get(entry.note) else return false
   is_guess = note.lean is not none
-    and (note.has_unsettled_date or note.has_doubtful_page)
+    and (note.has_unsettled_date or note.has_doubtful_page or note.leans_on_remark())
     and not entry.keeps_ibid
   (note.doubt is none and not is_guess) or any remark in remarks {
     remark.needs_attention and remark.line == @parts.notes[entry.note].line_number()
@@ -130,16 +130,17 @@ fn Draft.print_note(
   name = "note [^{original.label}], now [^{numbers[index]}],"
   text = @wording(entry, numbers)
   if note.lean is some(lean) and not keeps_ibid {
-    advice = if note.has_unsettled_date {
-      ", but check its date"
+    var doubts = List<Text>()
+    if note.has_unsettled_date {
+      doubts.push("its date")
     } else if note.has_doubtful_page or lean.may_have_two_places() {
-      ", but check its page"
-    } else {
-      ""
+      doubts.push("its page")
     }
 
+    if note.leans_on_remark() { doubts.push("its source") }
+    advice: Text = if doubts.is_empty() { "" } else { ", but check {doubts.join(" and ")}" }
     message = "{name} is spelled out{advice}: {citations.one_line(text)}"
-    remarks.push(Remark { line, message, needs_attention: not advice.is_empty() })
+    remarks.push(Remark { line, message, needs_attention: not doubts.is_empty() })
   }
 
   if note.doubt is some(doubt) {

@@ -1,5 +1,5 @@
 // Checks that shorthand is found wherever it is, and that words which only look like it are kept.
-import ./helpers { expect_mended, reordered, warnings }
+import ./helpers { expect_mended, file_of, reordered, warnings }
 import ./renumber
 
 test "a name or a web address isn't taken for ibid." {
@@ -79,3 +79,12 @@ test "a note in a book, or a title, isn't a reference to another note" {
   note = each("A, 45 n. 3.", "A, p. 45, note 3.", "A, *Id and Ego*, 4.", "The id is a myth.")
   expect_mended([note], [1], [note])
 }
+
+// The note is left as it is, with one warning, and isn't combined with its copy.
+fn expect_left_alone(note: Str) {
+  expect renumber.renumber(file_of(["*A*, 4.", note, note], [2, 3, 1])).text
+    == file_of([note, note, "*A*, 4."], [1, 2, 3])
+  expect warnings(["*A*, 4.", note], [2, 1]).size == 1
+}
+
+test "the Ib. of a name isn't overwritten" { expect_left_alone("The pottery is Late Minoan Ib.") }

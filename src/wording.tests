@@ -88,3 +88,39 @@ fn expect_left_alone(note: Str) {
 }
 
 test "the Ib. of a name isn't overwritten" { expect_left_alone("The pottery is Late Minoan Ib.") }
+
+test "after any word of its own sentence, an Ib. with no page is left alone" {
+  word = each("Stage", "in Tennessee", "phase 2", "Café", "*Minoan*", "see type")
+  space = each(" ", "\u{a0}", "\n  ")
+  name = each("Ib.", "IB.", "*Ib.*")
+  rest = each("", " 40 pots remain.", ", Evans says.", ", about 1450 BC.")
+  expect_left_alone("It is {word}{space}{name}{rest}")
+}
+
+test "an Ib. that begins a sentence, or follows a signal, is still spelled out" {
+  lead = each(
+    "",
+    "It fell. ",
+    "“Did it?” ",
+    "So (",
+    "See ",
+    "But see\u{a0}also ",
+    "*See* ",
+    "Cf ",
+    "As quoted in ",
+  )
+  name = each("Ib.", "*Ib.*")
+  expect_mended(["*A*, 4.", "{lead}{name}"], [2, 1], ["{lead}*A*, 4.", "*A*, 4."])
+  expect renumber.renumber(file_of(["*A*, 4.", "A remark\n\n    {name}"], [2, 1])).text
+    .contains("A remark\n\n    *A*, 4.")
+}
+
+test "an Ib. with a page, or any other spelling, is still spelled out after a word" {
+  (short, full) = each(("Ib., 5", "5"), ("Ib. p. 5", "p. 5"), ("ib", "4"), ("Ibid", "4"))
+  expect_mended(["*A*, 4.", "So says {short}."], [2, 1], ["So says *A*, {full}.", "*A*, 4."])
+}
+
+test "an ibid. in the same note as an Ib. that's left alone is still spelled out" {
+  expect reordered(["*A*, 4.", "It is Stage Ib. See ibid., 5."], [2, 1])[0]
+    == "It is Stage Ib. See *A*, 5."
+}

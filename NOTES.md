@@ -1,9 +1,7 @@
 # Notes
 
 ## Open questions about the spec
-6. Two works before the first page, as in "Smith, *Mills*, and Jones, *Owners*, 9", are one source,
-   since an essay in a book looks the same. "Stage Ib." and a title such as *Ibid: A Life* are taken
-   for ibid. Neither has a warning. Should they?
+None.
 
 ## Rules that must always hold
 1. Every marker still leads to the same source and the whole of the same place: its volume or date,
@@ -97,6 +95,9 @@ Ibid.
 - These are left as they are, with a warning: an ibid. in quotes or after a citation in its own
   note, and id., idem, op. cit., loc. cit., supra, infra, "see note 3" and "note 3 above", however
   they're spaced.
+- So is an "Ib." that has a capital, has no page after it, and directly follows a word of its own
+  sentence that isn't a signal such as "see": "Late Minoan Ib." Words such as "Preface" don't count
+  as its page.
 
 Chapters
 - A chapter begins at a `#` or underlined heading up to `--chapter-level`, and at any heading or

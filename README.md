@@ -83,6 +83,8 @@ These can give a wrong or clumsy note with no warning.
   taken for a remark. `Ibid., Smith's view` stays an ibid. after any page of the same source.
 - A remark that has a digit, italics or quotation marks is taken for a source. One before a citation,
   as in `Wages fell. Smith, 52`, is copied with it.
+- Two works before the first page, as in `Smith, *Mills*, and Jones, *Owners*, 9`, count as one source.
+- A title such as *Ibid: A Life* is taken for an ibid.
 
 ## What's proved, and what's tested
 The proofs begin once the file has been taken apart into markers, notes and chapters, and end where

@@ -187,6 +187,14 @@ fn find_signal(mask: [u8]) -> (Int, Int)? {
   none
 }
 
+// Whether the last words are a signal, such as "see also", however they're spaced.
+pub fn ends_with_signal(mask: [u8]) -> Bool {
+  line = "{one_line(mask.lower_ascii().utf8_lossy())} "
+  signals.any(signal => {
+    line.ends_with(signal) and not is_word_byte(line.get(line.size - signal.size - 1))
+  })
+}
+
 fn has_before_capital(mask: [u8], mark: Str) -> Bool {
   mask.split_bytes(mark)[1..].any(after => after.trim_start().first() is some('A'..='Z'))
 }

@@ -131,13 +131,18 @@ fn is_word_char_at(mask: [u8], at: Int) -> Bool {
   unicode.is_letter(char) or char.is_digit() or char is '\u{300}'..='\u{36f}'
 }
 
+fn is_word_char_before(mask: [u8], at: Int) -> Bool {
+  mask[..at].find_last_where(byte => byte is not 0x80..=0xbf) is some(last)
+    and is_word_char_at(mask, last)
+}
+
 // It doesn't if it's inside a name, a web address, a marker or a key such as [@ibid].
 fn starts_word(mask: [u8], at: Int) -> Bool {
   before = mask[..at]
-  last = before.find_last_where(byte => byte is not 0x80..=0xbf) else return true
-  not is_word_char_at(mask, last)
-    and mask[last] is not '/' | '=' | '#' | '@' | '^'
-    and not (mask[last] == '-' and is_word_byte(mask.get(last - 1)))
+  last = before.last() else return true
+  not is_word_char_before(mask, at)
+    and last is not '/' | '=' | '#' | '@' | '^'
+    and not (last == '-' and is_word_byte(mask.get(at - 2)))
     and not before.ends_with("www.")
 }
 
@@ -163,6 +168,14 @@ fn take_closer(mask: [u8], edit end: Int, edit closed: Pair?) {
   pair = masks.emphases.first_where(pair => mask[at..].starts_with(pair.close)) else return
   closed = pair
   end = at + pair.close.size
+}
+
+// Takes in the period and any italics that close after the word, which ends at `end`. Returns where
+// its place would begin.
+fn place_start(mask: [u8], edit end: Int, edit closed: Pair?) -> Int {
+  take_closer(mask, edit end, edit closed)
+  end = skip_one(mask, end, '.')
+  mask.skip(skip_one(mask, skip_one(mask, end, ','), ':'), " ")
 }
 
 // The period of "Ibid." may also be the one that ends its sentence.
@@ -192,9 +205,7 @@ fn after_two_words(mask: [u8], start: Int) -> Int {
 fn read_at(note: Str, mask: [u8], start: Int, done: Int) -> Ibid? {
   var ibid = Ibid { start, end: try word_end(mask, start) }, closed: Pair? = none
   var last_word = ibid.end
-  take_closer(mask, edit ibid.end, edit closed)
-  ibid.end = skip_one(mask, ibid.end, '.')
-  next = mask.skip(skip_one(mask, skip_one(mask, ibid.end, ','), ':'), " ")
+  next = place_start(mask, edit ibid.end, edit closed)
   has_comma = mask[last_word..next].has(',')
 
   // In the middle of a sentence, the words after the comma are more likely the rest of it.
@@ -259,15 +270,44 @@ fn paragraph_end(note: Str, start: Int) -> Int {
   note.size
 }
 
-// Returns each ibid. in the note, in order.
-pub fn find_all(note: Str, mask: [u8]) -> List<Ibid> {
-  var found = List<Ibid>(), done = 0, end = 0
+// Whether `lead` ends with a word that isn't a signal, and then only spaces and marks of italics.
+fn ends_with_own_word(lead: Str) -> Bool {
+  var plain: Text = lead
+  for pair in masks.emphases { plain = plain.replace(pair.open, "").replace(pair.close, "") }
+  mask = masks.mask_of(plain)
+  words = mask.trim_end()
+  is_word_char_before(plain, words.size)
+    and plain[words.size..].count("\n") < 2
+    and not citations.ends_with_signal(words)
+}
+
+// Such as the "Ib." of "Late Minoan Ib.", which has a capital and no page, and goes on from a word.
+fn may_be_name(note: Str, mask: [u8], start: Int, done: Int) -> Bool {
+  if mask[start] != 'I' or word_end(mask, start) != start + "Ib".size { return false }
+  var end = start + "Ib".size, closed: Pair? = none
+  next = place_start(mask, edit end, edit closed)
+  has_page = places.read_at(mask, next) is some(place)
+    and (place.is_complete(mask) or pinpoints.is_plain(mask, next))
+  not has_page and ends_with_own_word(note[done..start])
+}
+
+// The ibids in a note, in order. An "Ib." that may be part of a name isn't one of them.
+pub data Found { ibids: List<Ibid> = [], has_name: Bool = false }
+
+pub fn find_all(note: Str, mask: [u8]) -> Found {
+  var found = Found {}, done = 0, end = 0
   for at in 0..mask.size {
     if at < done or mask[at] is not 'i' | 'I' { continue }
     if at >= end { end = paragraph_end(note, at) }
+    if may_be_name(note, mask[..end], at, done) {
+      found.has_name = true
+      done = at + "Ib".size
+      continue
+    }
+
     ibid = read_at(note[..end], mask[..end], at, done) else continue
     done = ibid.end
-    found.push(ibid)
+    found.ibids.push(ibid)
   }
 
   found

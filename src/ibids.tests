@@ -1,7 +1,7 @@
 // Spells out the note's first ibid., after a note that cites "Smith, vol. 2, p. 4".
 fn spelled(note: Str) -> Text {
   found = find_all(note, masks.mask_of(note))
-  ibid = found.first() else return "none"
+  ibid = found.ibids.first() else return "none"
   citation =
     ibid.read_after(Citation { source: "Smith", volume: "vol. 2", page: units.split("p. 4") })
   "{note[..ibid.start]}{ibid.spelled_as(citation)}{note[ibid.end..]}"

@@ -56,6 +56,7 @@ pub table Doubt   | message: Str {
   unclear_source  | "has an ibid. with no single source before it: look for \"[source unclear\""
   inner_ibid      | "has an ibid. after a citation of its own, which is left as it is"
   quoted_ibid     | "has an ibid. inside quotes, which is left as it is"
+  name_or_ibid    | "has an \"Ib.\" that may be part of a name, which is left as it is"
   cross_reference | "refers to another note in words, which are left as they are"
 }
 
@@ -262,7 +263,7 @@ fn read(written: Str, previous: Cited) -> Note {
 
   // Every ibid. that leans on the note before is spelled out, and any other is marked.
   spec its_mask = masks.mask_of(written)
-  spec its_ibids = ibids.find_all(written, its_mask)
+  spec its_ibids = ibids.find_all(written, its_mask).ibids
   spec leaners = its_ibids[..count_leaning(its_mask, its_ibids)]
   claim result.lean?.ibid == leaners.first()
   claim result.spelled == spell_out(written, leaners, resolve(leaners, previous.citation))
@@ -294,7 +295,7 @@ fn read(written: Str, previous: Cited) -> Note {
   }
 
   mask = masks.mask_of(written)
-  found = ibids.find_all(written, mask)
+  ibids.Found { ibids: found, has_name } = ibids.find_all(written, mask)
   leaning = found[..count_leaning(mask, found)]
   meant = resolve(leaning, previous.citation)
   spelled = spell_out(written, leaning, meant)
@@ -328,6 +329,8 @@ fn read(written: Str, previous: Cited) -> Note {
     :inner_ibid
   } else if count_ibids(written) > count_ibids(mask) {
     :quoted_ibid
+  } else if has_name {
+    :name_or_ibid
   } else if refers_to_note(masks.mask_of(spelled).lower_ascii()) {
     :cross_reference
   } else {

@@ -110,7 +110,7 @@ test "an Ib. that begins a sentence, or follows a signal, is still spelled out" 
     "As quoted in ",
   )
   name = each("Ib.", "*Ib.*")
-  expect_mended(["*A*, 4.", "{lead}{name}"], [2, 1], ["{lead}*A*, 4.", "*A*, 4."])
+  expect_mended(["*A*, 4.", "{lead}{name} He lied."], [2, 1], ["{lead}*A*, 4. He lied.", "*A*, 4."])
   expect renumber.renumber(file_of(["*A*, 4.", "A remark\n\n    {name}"], [2, 1])).text
     .contains("A remark\n\n    *A*, 4.")
 }

@@ -64,6 +64,19 @@ test "a file is refused if backticks hide the marker of a note" with scenarios {
   })
 }
 
+fn old_line_endings(name: Str) -> CommandResult {
+  refusal("{name} has line endings that are a carriage return alone: save it with LF or CR LF")
+}
+
+test "a file whose lines end in a carriage return alone is refused" with scenarios {
+  book = "a[^2] b[^1]\r\r[^1]: Smith, *Mills*, 45.\r[^2]: Jones, *Owners*, 9.\r"
+  with_tool(() => {
+    write_file("in", book)
+    expect run_command("in -o in") == old_line_endings("in")
+    expect read_file("in") == book
+  })
+}
+
 test "the exit code is 3 if the output can't be written" with scenarios {
   with_tool(() => { expect run_command("in -o nowhere/out").exit_code == 3 })
 }

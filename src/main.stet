@@ -30,6 +30,9 @@ table Exit        | code: u8 {
 claim never uses files except [files.read, io.save_or_print]
 claim before io.save_or_print(_, _) { renumber.renumber returned _ }
 
+// Lines are found by their line feeds, so a file that has only carriage returns would be misread.
+claim before renumber.renumber(file, _) { file.has('\n') or not file.has('\r') }
+
 type Failure { exit: Exit, message: Text }
 
 fn read_input(file: cli.FileOrDash?, name: Str) -> Text {

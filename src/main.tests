@@ -77,6 +77,23 @@ test "a file whose lines end in a carriage return alone is refused" with scenari
   })
 }
 
+test "whatever its line endings, a file is mended or is left untouched" with scenarios {
+  ending = each("\n", "\r\n", "\r")
+  mark = each("", "\u{feff}")
+  last = each("", ending)
+  book = mark + draft.trim_end().replace("\n", ending) + last
+  with_tool(() => {
+    write_file("in", book)
+    outcome = run_command("in -o in")
+    if ending == "\r" {
+      expect outcome == old_line_endings("in") and read_file("in") == book
+    } else {
+      expect outcome == CommandResult {}
+      expect read_file("in") == mark + mended.trim_end().replace("\n", ending) + last
+    }
+  })
+}
+
 test "the exit code is 3 if the output can't be written" with scenarios {
   with_tool(() => { expect run_command("in -o nowhere/out").exit_code == 3 })
 }

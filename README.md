@@ -34,7 +34,7 @@ input or an option was refused, and 3 if the result couldn't be written.
 
 A file is refused, and left untouched, if a note would be unused while its label stands as a marker
 between backticks in the prose, as in `` `dark'[^1] and `damp' ``. If it really is code, give the note
-another label.
+another label. A file that has a carriage return and no line feed is refused too.
 
 Notes are free text, so sources and pages are told apart by the usual conventions, and an unusual
 note can be misread. Each one that's spelled out is listed for you to check. An ibid. that had no

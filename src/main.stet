@@ -41,8 +41,15 @@ fn read_input(file: cli.FileOrDash?, name: Str) -> Text {
   }
 
   // UTF-16 can pass for UTF-8, but for its zero bytes.
-  if bytes.utf8() is some(text) and not text.has(0) { return text }
-  fail Failure { exit: :refused, message: "{name} isn't UTF-8 text" }
+  not_text = Failure { exit: :refused, message: "{name} isn't UTF-8 text" }
+  text = bytes.utf8() else fail not_text
+  if text.has(0) { fail not_text }
+  if text.has('\r') and not text.has('\n') {
+    reason = "has line endings that are a carriage return alone: save it with LF or CR LF"
+    fail Failure { exit: :refused, message: "{name} {reason}" }
+  }
+
+  text
 }
 
 fn print_remarks(name: Str, remarks: [Remark]) {

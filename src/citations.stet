@@ -15,7 +15,7 @@ pub data Citation {
   // A date that an ibid. gave, and that may or may not replace the earlier one. Both are written.
   unsettled_date: Text = "",
   // The words after its page, or after an earlier ibid.'s, if they go on with a number. They
-  // aren't written, but they put the page in doubt.
+  // aren't written, but they put the page in doubt. So does a unit that an ibid. might have kept.
   unread: Text = "",
   // An ibid. replaced its page with words, such as "Preface", that may have been only a remark.
   may_lack_page: Bool = false,

@@ -73,11 +73,19 @@ pub fn Ibid.read_after(self, previous: Citation) -> Citation {
   // So is a doubt about the page, since the words that weren't read may have been a volume.
   claim if not @unread.is_empty() or not previous.unread.is_empty() { not result.unread.is_empty() }
 
+  // And words that may be a remark never take the place of a number without leaving a doubt.
+  claim if @may_be_remark
+      and not @gives_volume_or_date()
+      and @page.first()?.kind == :title
+      and previous.page.any(unit => unit.kind != :title) {
+    result.may_lack_page
+  }
+
   var meant = Citation { ..previous, may_lack_page: @may_lose_page(previous) }
   if not @unread.is_empty() {
     meant.unread = @unread
   } else if @may_give_year(previous) {
-    meant.unread = units.text_of(@page)
+    meant.unread = @page[0].words
   } else if not @gives_volume_or_date() and units.rival(previous.page, @page) is some(unit) {
     meant.unread = unit.words
   }

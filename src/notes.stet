@@ -268,6 +268,7 @@ fn read(written: Str, previous: Cited) -> Note {
   claim result.lean?.ibid == leaners.first()
   claim result.spelled == spell_out(written, leaners, resolve(leaners, previous.citation))
   claim leaners.size == its_ibids.size or result.doubt is not none
+  claim if ibids.find_all(written, its_mask).has_name { result.doubt is not none }
 
   // A note with no ibid. has a single source if one is read from it, and it has no placeholder.
   claim if its_ibids.is_empty() {

@@ -33,9 +33,8 @@ fn missing_note(line: Int, label: Str) -> Remark {
 }
 
 fn other_chapter(marker: Marker, note: manuscript.Note) -> Remark {
-  place = "the note on line {note.line_number()}, in another chapter"
-  message = "marker [^{marker.label}] leads to {place}: check that it's its own"
-  Remark { line: marker.line, message }
+  link = "marker [^{marker.label}] leads to the note on line {note.line_number()},"
+  Remark { line: marker.line, message: "{link} in another chapter: check that it's its own" }
 }
 
 // If labels start again, another chapter's note may be one whose text has moved, or may only share
@@ -166,10 +165,19 @@ spec fn warns(remarks: [Remark], line: Int, words: [u8]) -> Bool {
 }
 
 // There's a warning, at its line and with its label, for each marker without a note and each unused
-// note.
+// note. If labels start again, there's one for each marker whose note is in another chapter.
 spec fn Draft.is_listed(self, section: Section, remarks: [Remark]) -> Bool {
   (every marker in section.markers {
-    if @candidates(marker).is_empty() {
+    if @note_for(marker) is some(index) {
+      @parts.notes.get(index) is some(note)
+        and if links.labels_restart(@parts.notes) and note.chapter() != marker.chapter {
+          warns(
+            remarks,
+            marker.line,
+            "marker [^{marker.label}] leads to the note on line {note.line_number()},".bytes,
+          )
+        }
+    } else {
       warns(remarks, marker.line, "marker [^{marker.label}] has no note".bytes)
     }
   })
@@ -234,6 +242,7 @@ pub fn renumber(file: Str, settings: Settings = Settings {}) -> Outcome {
         and every section in sections {
           draft.is_listed(section, result.remarks)
             and draft.warns_of_doubts(section, result.remarks)
+            and not draft.hides_marker(section)
         }
         and Draft.write_section.calls.size == sections.size
     }

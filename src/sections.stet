@@ -33,20 +33,25 @@ fn hidden_markers_in(blocks: [Block]) -> List<Marker> {
   found
 }
 
-// Fails if backticks in the prose hide a marker that has the label of an unused note.
-fn Draft.check_hidden_markers(self, sections: [Section]) {
-  var labels = Set<Text>(), homes = Set<(Int, Text)>()
-  for section in sections {
-    for index in section.plan.unused {
-      note = @parts.notes[index]
-      labels.add(note.label)
-      homes.add((note.chapter(), note.label))
-    }
+// Backticks in the prose hide a marker that has the label of one of this section's unused notes.
+spec fn Draft.hides_marker(self, section: Section) -> Bool {
+  any index in section.plan.unused {
+    @parts.notes.get(index) is some(note)
+      and any marker in hidden_markers_in(@parts.blocks) { marker.label == note.label }
   }
+}
 
-  // If labels start again, the one to name is in the note's own chapter.
+fn Draft.check_hidden_markers(self, sections: [Section]) {
+  claim fails == any section in sections { @hides_marker(section) }
+
+  unused = sections.flat_map(section => section.plan.unused)
+  labels = Set.of(unused.map(index => "{@parts.notes[index].label}"))
   hidden = hidden_markers_in(@parts.blocks)
   first = hidden.first_where(marker => labels.has(marker.label)) else return
+
+  // If labels start again, the one to name is in the note's own chapter.
+  homes =
+    Set.of(unused.map(index => (@parts.notes[index].chapter(), "{@parts.notes[index].label}")))
   named = hidden.first_where(marker => homes.has((marker.chapter, marker.label))) else first
   fail HiddenMarker { label: named.label, line: named.line }
 }

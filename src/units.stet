@@ -29,9 +29,13 @@ pub table Kind   | labels: Str {
 }
 
 // `joiner` is what stands between it and the next unit, such as ", ".
-pub data Unit { kind: Kind, words: Text, joiner: Text = "" }
+pub data Unit { kind: Kind, words: Text, joiner: Text = "" } where not words.is_empty()
 
-pub fn text_of(units: [Unit]) -> Text { units.map(unit => unit.words + unit.joiner).join("") }
+pub fn text_of(units: [Unit]) -> Text {
+  claim result == units.flat_map(unit => unit.words.bytes + unit.joiner.bytes)
+
+  units.map(unit => unit.words + unit.joiner).join("")
+}
 
 // A bare number after one of these and a comma is a page, as in "pt. 2, 45". After any other label
 // it's more of the same, as in "§§4, 7".
@@ -107,14 +111,39 @@ fn replaced_by(kind: Kind, before: [Unit]) -> Size? {
 
 // Returns the units of `before` that stay when an ibid. begins with one of this kind.
 fn kept_above(kind: Kind, before: [Unit]) -> List<Unit> {
+  // If the place has such a unit, all that stand before it stay, but a new page drops a chapter.
+  claim if kind is not :title | :other
+      and before.find_where(unit => unit.kind == kind) is some(at)
+      and not before[..at].any(unit => unit.ends_place()) {
+    result == before[..at].filter(unit => kind != :page or unit.kind != :chapter)
+  }
+
+  // No unit is made up, and an old number never goes along with the one that replaces it.
+  claim every unit in result { before.has(unit) and unit.kind != kind }
+
   // A note only narrows down what has already been given.
   at = replaced_by(kind, before) else return if kind == :note { copy before } else { [] }
   start = (before[..at].find_last_where(unit => unit.ends_place()) else -1) + 1
   before[start..at].filter(unit => not (kind == :page and unit.kind == :chapter))
 }
 
+// `units` are those of `above`, however they're joined, and then `given`.
+spec fn are_joined(units: [Unit], above: [Unit], given: [Unit]) -> Bool {
+  units.size == above.size + given.size
+    and units[above.size..] == given
+    and every at, unit in above {
+      units[at].kind == unit.kind and units[at].words == unit.words
+    }
+}
+
 // Returns the place that an ibid. means, if it gives the units `given` after a note on `before`.
 pub fn within(before: [Unit], given: [Unit]) -> List<Unit> {
+  claim if given.first() is some(first) {
+    are_joined(result, kept_above(first.kind, before), given)
+  } else {
+    result == before
+  }
+
   first = given.first() else return copy before
   var units = kept_above(first.kind, before)
   if edit units.last() is some(last) and (last.joiner.is_empty() or first.words[0].is_digit()) {

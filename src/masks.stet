@@ -120,7 +120,9 @@ fn title_at(mask: [u8], start: Int, edit unclosed: List<Text>) -> (Int, u8)? {
 
 pub fn mask_of(text: Str) -> List<u8> {
   var mask = copy text.bytes
+  is_ascii = mask.is_ascii()
   for (original, stand_in) in stand_ins {
+    if is_ascii and not original.is_ascii() { continue }
     if mask.contains(original) { mask = mask.replace(original, stand_in) }
   }
 

@@ -55,13 +55,12 @@ fn label_of(item: [u8]) -> Text {
   rest[..rest.skip(0, label_bytes)].lower_ascii().utf8_lossy()
 }
 
-fn kind_labeled(label: Str) -> Kind? {
-  Kind.all.first_where(kind => kind.labels.words().has(label))
-}
+const kinds_by_label: Map<Text, Kind> =
+  Map.of_pairs(Kind.all.flat_map(kind => kind.labels.words().map(label => ("{label}", kind))))
 
 // Returns the kind of unit that an item begins, or none if it's more of the unit before.
 fn kind_begun(item: [u8], may_be_page: Bool) -> Kind? {
-  if kind_labeled(label_of(item)) is some(kind) { return kind }
+  if kinds_by_label.get(label_of(item)) is some(kind) { return kind }
   if pinpoints.is_bracketed(item, 0) { return :other }
   if may_be_page { :page } else { none }
 }

@@ -20,6 +20,9 @@ try_note 'Act, ' 's 3, ' 's 3 applies.'
 try_note 'Act, s ' '3(1), ' '3 applies.'
 try_note 'A v B ' '[47], ' '[47] applies.'
 
+# A place with a great many units.
+try_note 'Smith, ' 'ch. 2, §4, ' 'p. 4.'
+
 # Quotes and italics that never close.
 try_note 'In the ' "'90s " 'pay fell.'
 try_note 'Smith ' '“a *b ' 'c.'

@@ -160,6 +160,9 @@ fn may_be_remark(text: Str, citation: Citation) -> Bool {
 
 fn cited_in_full(text: Str) -> Cited {
   claim result.is_single or result.citation.source.contains(placeholder_start)
+  claim result.is_single
+    == (citations.single_source(text) is not none and not text.contains(placeholder_start))
+  claim if result.is_single { citations.single_source(text) == result.citation }
 
   citation = citations.single_source(text) else return unclear(text)
   if not text.contains(placeholder_start) {

@@ -242,9 +242,15 @@ pub fn renumber(file: Str, settings: Settings = Settings {}) -> Outcome {
         and every section in sections {
           draft.is_listed(section, result.remarks)
             and draft.warns_of_doubts(section, result.remarks)
-            and not draft.hides_marker(section)
         }
         and Draft.write_section.calls.size == sections.size
+    }
+  }
+
+  // A file is refused if backticks may hide the marker of a note that's unused.
+  claim if succeeds {
+    any Draft.sections(draft, _) returned sections {
+      every section in sections { not draft.hides_marker(section) }
     }
   }
 

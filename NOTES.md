@@ -3,8 +3,8 @@
 ## Open questions about the spec
 1. An ibid. that begins with a unit that the place lacks replaces the whole place, with no warning:
    "p. 2" and then "Ibid., col. 4" loses its page. Should a smaller unit be added to the place?
-2. A new page drops only the chapter, so "ch. 3, §2, p. 9" and then "Ibid., p. 80" gives "§2, p.
-   80". Should the chapter's section go too?
+2. A new page drops only the chapter, so "ch. 3, §2, p. 9" and then "Ibid., p. 80" gives
+   "§2, p. 80". Should the chapter's section go too?
 3. "Ibid., Preface, my italics" has one of the three words of a remark, but to keep the old page
    would break rule 1. So it replaces the page, with the warning. Is that right?
 

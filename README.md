@@ -121,8 +121,8 @@ Ibid., once it has been found, and each note's source, volume, date and units ha
 - If an ibid. gives no volume or date, begins with a unit that the place has, and no "and" comes
   before that unit, it keeps all that stand before it, except that a new page drops a chapter. It
   never keeps an old unit of the kind that it begins with.
-- If such an ibid. replaces a page with what was read as words with a capital and no number, the
-  page is put in doubt.
+- If all that an ibid. gives was read as words with a capital and no number, and they replace a
+  page, the page is put in doubt.
 - An ibid.'s date replaces the old one only if it has a year, and the earlier note has no date that
   stands elsewhere. Otherwise it's marked as unsettled.
 - An ibid. that leaned on the note before is kept only if the note now before it cites that same

@@ -1,23 +1,28 @@
 # Notes
 
 ## Open questions about the spec
-1. An ibid. that begins with a unit that the place lacks replaces the whole place, with no warning:
-   "p. 2" and then "Ibid., col. 4" loses its page. Should a smaller unit be added to the place?
-2. A new page drops only the chapter, so "ch. 3, §2, p. 9" and then "Ibid., p. 80" gives
-   "§2, p. 80". Should the chapter's section go too?
-3. "Ibid., Preface, my italics" has one of the three words of a remark, but to keep the old page
-   would break rule 1. So it replaces the page, with the warning. Is that right?
+1. "p. 45, n. 3 above" is taken to be straight after its page, in spite of the comma, so it stays
+   with no warning, as "45 n. 3 above" does. Should "above" or "below" there bring a warning?
+2. In "Smith 45 (n. 3)." or "Protocol 1 (n 3)." the number may or may not be a page. The reference
+   is renumbered, with a warning. Should it stay instead?
+3. A § is added only to a chapter, so "art 6" and then "Ibid., § 1" still loses its article. Should
+   it be added, as a paragraph is?
+4. A new page drops a chapter and its section, but not its paragraph: "ch. 3, para. 2, p. 9" and
+   then "Ibid., p. 80" gives "para. 2, p. 80". Should that go too?
 
 ## Rules that must always hold
 1. Every marker still leads to the same source and the whole of the same place: its volume or date,
    and each unit, such as a chapter, page, section or column. One that had no note doesn't gain one.
 2. Ibid. survives only when the note now before it cites that same single source, and a reader would
    still take it to mean all of those.
-3. Numbers run from one without gaps, in the order that the markers first appear.
+3. Numbers run from one without gaps, in the order that the markers first appear. References have
+   no say in them.
 4. No note is lost: unused notes are kept, and only identical notes are combined. Those that lead to
    different volumes, dates or pinpoints never are.
 5. Every unused note, and every marker without a note, is listed.
-6. My prose isn't changed, and a failed run doesn't damage my file.
+6. Nothing in my prose changes but the labels of markers and, with `--references`, of references. A
+   failed run doesn't damage my file.
+7. With `--references`, every reference still leads to the same notes, or I'm warned, with its line.
 
 ## Other rules
 The file
@@ -90,6 +95,10 @@ Ibid.
 - Labels for the same unit match, as "ch." and "chapter" do. A § matches a section or a paragraph.
 - A bare number after a part, chapter, appendix or section and a comma is a page: "pt. 2, 45".
 - "Ibid., n. 3" replaces the place's note, or is added to a place that has none.
+- If the place lacks an ibid.'s first unit, a column or line is added after a final page, a § or
+  section after a final chapter, and a paragraph after a final schedule or article. Any other
+  replaces the whole place.
+- A new page drops a chapter, and any § or section between that and the old page.
 - Units before an "and" are another place, and aren't kept: "s 3 and sch 1". If a unit that's kept
   comes twice, as in "p. 2, col. 1, p. 3, col. 4", the first is taken and the page is in doubt.
 - A note has several sources if it has a second page or volume, goes straight on to a second date,
@@ -99,10 +108,36 @@ Ibid.
   whether it may be only a remark, its markers, apostrophes and bold type don't count.
 - These are left as they are, with a warning: an ibid. in quotes or after a citation in its own
   note, and id., idem, op. cit., loc. cit., supra, infra, "see note 3" and "note 3 above", however
-  they're spaced.
+  they're spaced. With `--references`, that leaves out the references that its rules settle.
 - So is an "Ib." that has a capital, has no page after it, and directly follows a word of its own
   sentence that isn't a signal such as "see": "Late Minoan Ib." Words such as "Preface" don't count
   as its page.
+
+References, with `--references`
+- A reference is "n", "n.", "note" or "footnote" and a label, or a plural and a list of labels and
+  ranges. README.md says where it has to stand, and which ones stay as they are.
+- Its note is found as a marker's would be there, with the same warnings and refusals, and it takes
+  that note's new number. With no note, `(n 9)` becomes `(n missing-9)`, and `(n 9a)` is only listed.
+- `missing-9` and `elsewhere-3` from an earlier run are labels too, so they're listed again.
+- A page before it is one by the rules above, or has "page" or "at" before it. So a year isn't one,
+  nor is a volume. A comma may come between, but not the end of a sentence.
+- "of", "to" or "in" after a comma doesn't hold a reference back: "see note 3, in which".
+- One with no space or full stop before its label, as in "(n3)", stays with a warning.
+- A range is the notes that stood between its ends, whatever their labels, unused ones too. So only
+  an end can be missing. Its dash may be "--" or have spaces. A line break after it is kept.
+- A plural stays one even if its range shrinks to one number.
+- In a note, a direction word is swapped if it's untrue of the new numbers, even if it was untrue
+  before. Missing notes, and the note that it's in, are on neither side. A word that's set off by a
+  comma isn't swapped with a reference that has a closer one.
+- The warning that a plain `(n 1)` now points forward also goes to a plural, and to an ibid. that's
+  spelled out with one.
+- Notes and sources are compared by the very notes that their references led to, as with markers.
+- A number after parentheses that have a reference is a page, even if it looks like a year.
+- A word and then a reference that's set off, as in "Jones (n 2)" or "Jones, above n 2", count as a
+  citation after a page, or before an ibid. or a signal.
+- There's a warning if spelling out an ibid. makes or unmakes a reference, as after "See note 3."
+- With `--per-chapter`, a note that isn't printed in the reference's chapter is `elsewhere-3`, even
+  if another that reads the same is printed there.
 
 Chapters
 - A chapter begins at a `#` or underlined heading up to `--chapter-level`, and at any heading or

@@ -29,6 +29,27 @@ test "a column keeps its page, and a page keeps its part but not its chapter" {
   )
 }
 
+test "a smaller unit is added to a place, and a page drops a chapter's section" {
+  times = "*The Times*, 4 May 1850, p. 2."
+  locke = "Locke, *Essay*, ch. 2."
+  act = "Equality Act 2010, sch 1."
+  jones = "Jones, *Owners*, ch. 3, §2, p. 9."
+  expect_mended(
+    [times, "Ibid., col. 4.", locke, "Ibid., §5.", act, "ibid para 4.", jones, "Ibid., p. 80."],
+    [1, 3, 5, 7, 2, 4, 6, 8],
+    [
+      times,
+      locke,
+      act,
+      jones,
+      "*The Times*, 4 May 1850, p. 2, col. 4.",
+      "Locke, *Essay*, ch. 2, §5.",
+      "Equality Act 2010, sch 1, para 4.",
+      "Jones, *Owners*, p. 80.",
+    ],
+  )
+}
+
 // The reader below is written from the owner's words, and shares nothing with the program.
 // Each of these is the labels of a place, from the largest unit down.
 const schemes: List<Text> = [
@@ -131,7 +152,10 @@ test spelled {
   "pt. 2, p. 45|, xii"                     => "pt. 2, xii."
   "pt. 2, 45|, at 46"                      => "pt. 2, at 46."
   "pt. 2, ch. 3, pp. 4, 7|, 80"            => "pt. 2, 80."
-  "ch. 3, §2, p. 9|, p. 80"                => "§2, p. 80."
+  "ch. 3, §2, p. 9|, p. 80"                => "p. 80."
+  "pt. 1, ch. 3, sec. 2, p. 9|, 80"        => "pt. 1, 80."
+  "§2, p. 9|, p. 80"                       => "§2, p. 80."
+  "§2, ch. 3, p. 9|, p. 80"                => "§2, p. 80."
   "45, col. 1|, Col. 2"                    => "45, Col. 2."
   "p. 2, col. 1|, 3"                       => "3."
   "ch. 2, §§4, 7|, §9|"                    => "ch. 2, §9."
@@ -146,7 +170,17 @@ test spelled {
   "p. 45 n. 2|, n. 3"                      => "p. 45 n. 3."
   "p. 45|, n. 2|, n. 3|"                   => "p. 45, n. 3."
   "p. 45|, note 3 has more"                => "p. 45, note 3 has more."
-  "ch. 2|, §5"                             => "§5."
+  "ch. 2|, §5"                             => "ch. 2, §5."
+  "pt. 1, ch. 2|, sec. 5|, §6"             => "pt. 1, ch. 2, §6."
+  "p. 2|, col. 4|, col. 5"                 => "p. 2, col. 5."
+  "ch. 1, 45|, l. 4"                       => "ch. 1, 45, l. 4."
+  "art 6| para 4"                          => "art 6, para 4."
+  "s 3 and sch 1| para 4"                  => "sch 1, para 4."
+  "p. 2, col. 1|, l. 4"                    => "l. 4."
+  "ch. 2, p. 9|, §5"                       => "§5."
+  "ch. 2|, para. 5"                        => "para. 5."
+  "art 6|, § 1"                            => "§ 1."
+  "p. 2|, Preface, my italics"             => "Preface, my italics. (check)"
   "pt. 2, p. 45|, fig. 3"                  => "fig. 3."
   "9 [45]| [47]"                           => "*A* [47]."
   "s 3 and sch 1| sch 2"                   => "sch 2."

@@ -108,22 +108,55 @@ fn replaced_by(kind: Kind, before: [Unit]) -> Size? {
     else before.find_last_where(unit => may_stand_for(kind, unit.kind))
 }
 
+// Whether a unit that a place lacks is added to it, given the kind of its last unit.
+table narrows(kind: Kind, last: Kind) -> Bool {
+  :column or :line  | :page                 => true
+  :sign or :section | :chapter              => true
+  :paragraph        | :schedule or :article => true
+  _                 | _                     => false
+}
+
+fn last_place(units: [Unit]) -> [Unit] {
+  units[(units.find_last_where(unit => unit.ends_place()) else -1) + 1..]
+}
+
+// Leaves out any chapter, and its sections.
+fn without_chapter(units: [Unit]) -> List<Unit> {
+  at = units.find_where(unit => unit.kind == :chapter) else return copy units
+  units[..at] + units[at..].filter(unit => unit.kind is not :chapter | :section | :sign)
+}
+
 // Returns the units of `before` that stay when an ibid. begins with one of this kind.
 fn kept_above(kind: Kind, before: [Unit]) -> List<Unit> {
-  // If the place has such a unit, all that stand before it stay, but a new page drops a chapter.
+  // If the place has such a unit, all that stand before it stay, but a new page drops a chapter and
+  // the sections after it.
   claim if kind is not :title | :other
       and before.find_where(unit => unit.kind == kind) is some(at)
       and not before[..at].any(unit => unit.ends_place()) {
-    result == before[..at].filter(unit => kind != :page or unit.kind != :chapter)
+    if kind == :page and before[..at].find_where(unit => unit.kind == :chapter) is some(chapter) {
+      result
+        == before[..chapter]
+          + before[chapter..at].filter(unit => unit.kind is not :chapter | :section | :sign)
+    } else {
+      result == before[..at]
+    }
   }
 
   // No unit is made up, and an old number never goes along with the one that replaces it.
   claim every unit in result { before.has(unit) and unit.kind != kind }
 
+  if replaced_by(kind, before) is some(at) {
+    above = last_place(before[..at])
+    return if kind == :page { without_chapter(above) } else { copy above }
+  }
+
   // A note only narrows down what has already been given.
-  at = replaced_by(kind, before) else return if kind == :note { copy before } else { [] }
-  start = (before[..at].find_last_where(unit => unit.ends_place()) else -1) + 1
-  before[start..at].filter(unit => not (kind == :page and unit.kind == :chapter))
+  if kind == :note { return copy before }
+  if before.last() is some(last) and narrows(kind, last.kind) {
+    copy last_place(before)
+  } else {
+    []
+  }
 }
 
 // `units` are those of `above`, however they're joined, and then `given`.

@@ -50,3 +50,23 @@ pub fn split(line: Str, skips_code: Bool = true) -> List<Piece> {
   pieces.push(:words(line[done..]))
   pieces
 }
+
+// Returns the line with its markers and its code spans filled with backticks.
+pub fn only_words(line: Str) -> List<u8> {
+  var words = copy line.bytes, at = 0
+  while at < line.size {
+    end = if line[at] == '`' {
+      skip_code(line.bytes, at)
+    } else if line[at] == '[' and label_at_start(line[at..]) is some(label) {
+      at + label.size + "[^]".size
+    } else {
+      at += if line[at] == '\\' { 2 } else { 1 }
+      continue
+    }
+
+    words[at..end].fill('`')
+    at = end
+  }
+
+  words
+}

@@ -118,15 +118,19 @@ fn title_at(mask: [u8], start: Int, edit unclosed: List<Text>) -> (Int, u8)? {
   none
 }
 
-pub fn mask_of(text: Str) -> List<u8> {
-  var mask = copy text.bytes
+// Makes every kind of space a space, and every dash a hyphen.
+pub fn with_stand_ins(take mask: List<u8>) -> List<u8> {
   is_ascii = mask.is_ascii()
   for (original, stand_in) in stand_ins {
     if is_ascii and not original.is_ascii() { continue }
     if mask.contains(original) { mask = mask.replace(original, stand_in) }
   }
 
-  var at = 0, unclosed = List<Text>()
+  mask
+}
+
+pub fn mask_of(text: Str) -> List<u8> {
+  var mask = with_stand_ins(copy text.bytes), at = 0, unclosed = List<Text>()
   while at < mask.size {
     (end, last) = title_at(mask, at, edit unclosed) else {
       at += 1

@@ -134,7 +134,7 @@ pub fn Ibid.spelled_as(self, citation: Citation) -> Text {
 const spellings: List<Text> = ["ibidem", "ibid", "ib."]
 
 // A letter in any alphabet, an accent on one, or a digit.
-fn is_word_char_at(mask: [u8], at: Int) -> Bool {
+pub fn is_word_char_at(mask: [u8], at: Int) -> Bool {
   (char, _) = mask.decode_char(at) else return false
   unicode.is_letter(char) or char.is_digit() or char is '\u{300}'..='\u{36f}'
 }
@@ -145,7 +145,7 @@ fn is_word_char_before(mask: [u8], at: Int) -> Bool {
 }
 
 // It doesn't if it's inside a name, a web address, a marker or a key such as [@ibid].
-fn starts_word(mask: [u8], at: Int) -> Bool {
+pub fn starts_word(mask: [u8], at: Int) -> Bool {
   before = mask[..at]
   last = before.last() else return true
   not is_word_char_before(mask, at)

@@ -64,6 +64,7 @@ pub fn is_other_shorthand_at(mask: [u8], at: Int) -> Bool {
 }
 
 pub const digits = ascii_set("0123456789")
+pub const letters = ascii_set_where(c => c is 'a'..='z' | 'A'..='Z')
 pub const word_bytes = ascii_set_where(c => c is 'a'..='z' | 'A'..='Z' | '0'..='9')
 
 pub fn is_word_byte(byte: u8?) -> Bool { byte is some(b) and (b.is_letter() or b.is_digit()) }

@@ -1,15 +1,13 @@
 // Reads legal pinpoints, such as "s 3(1)(a)" or "[45]–[47]", which count as pages. It reads masks
 // (masks.stet).
 import ./dates { is_year_at }
-import ./masks { digits, word_bytes }
+import ./masks { digits, letters, word_bytes }
 import ./places { is_digit_at, next_item }
 
 const labels: List<Text> = [
   "s", "ss", "art", "arts", "reg", "regs", "para", "paras", "section", "sections", "sch",
   "schedule",
 ]
-
-const letters = ascii_set_where(c => c is 'a'..='z' | 'A'..='Z')
 
 // Takes in "(1)(a)", "(1)-(3)" or "(1) and (2)", but not a remark such as "(HL)".
 fn subsections_end(mask: [u8], start: Int) -> Int {

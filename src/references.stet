@@ -1,0 +1,162 @@
+// Finds references to notes by their numbers, such as "(n 3)" or "see notes 2 and 4–6 above". Its
+// masks are those of passages.stet.
+import ./ibids
+import ./masks { digits, word_bytes }
+import ./passages
+import ./places { is_digit_at }
+
+pub data Extent { start: Int, end: Int }
+
+// One label, or the two ends of a range.
+pub data Item { first: Extent, last: Extent? = none }
+
+pub fn Item.end(self) -> Int { (@last else @first).end }
+
+// What words such as "note 3" are taken for. `bare` ones have nothing to make them a reference.
+pub table Standing | is_renumbered: Bool | warning: Str? {
+  own              | true                | none
+  bare             | false               | none
+  quoted           | false               | "is inside quotation marks, and is left as it is"
+  other_work       | false               | "is followed by \"of\", \"to\" or \"in\", and is left as it is"
+  singular_range   | false               | "has a range after a singular, and is left as it is"
+  run_together     | false               | "has no space before its number, and is left as it is"
+}
+
+// Its word, such as "note", begins at `start`. A plain one stands alone in parentheses.
+pub data Reference {
+  start: Int,
+  items: List<Item>,
+  is_plain: Bool = false,
+  standing: Standing = :own,
+} where items.size > 0
+
+pub fn Reference.end(self) -> Int { @items[@items.size - 1].end() }
+
+pub fn Reference.labels(self) -> List<Extent> {
+  var labels = List<Extent>()
+  for item in @items {
+    labels.push(item.first)
+    if item.last is some(last) { labels.push(last) }
+  }
+
+  labels
+}
+
+const singulars: List<Text> = ["n", "note", "footnote"]
+const plurals: List<Text> = ["nn", "notes", "footnotes"]
+const directions: List<Text> = ["above", "below", "supra", "infra"]
+const prepositions: List<Text> = ["of", "to", "in"]
+pub const dashes: List<Text> = ["--", "-", "–", "\u{2010}", "\u{2011}"]
+
+// Italics count as spaces.
+const spaces = ascii_set(" *")
+const gaps = ascii_set(" *,")
+
+fn is_one_of(word: [u8], words: [Text]) -> Bool {
+  words.any(known => word.equals_no_case_ascii(known))
+}
+
+// It's empty if it's only the start of a word, as in "above-average".
+fn word_from(mask: [u8], start: Int) -> [u8] {
+  end = mask.skip(start, word_bytes)
+  next = if mask.get(end) == '-' { end + 1 } else { end }
+  if ibids.is_word_char_at(mask, next) { [] } else { mask[start..end] }
+}
+
+// Returns the last word, if only a gap follows it, and what comes before that word.
+fn last_word(mask: [u8]) -> ([u8], [u8]) {
+  words = mask.trim_end_chars(gaps)
+  before = words.trim_end_chars(word_bytes)
+  if ibids.starts_word(words, before.size) { (before, words[before.size..]) } else { (words, []) }
+}
+
+fn ends_with_pointer(mask: [u8]) -> Bool {
+  if mask.trim_end_chars(gaps).strip_suffix(".") is some(shorter) {
+    return last_word(shorter).1.equals_no_case_ascii("cf")
+  }
+
+  (before, word) = last_word(mask)
+  if word.equals_no_case_ascii("also") { return last_word(before).1.equals_no_case_ascii("see") }
+  if word.equals_no_case_ascii("to") { return last_word(before).1.equals_no_case_ascii("text") }
+  word.equals_no_case_ascii("see") or is_one_of(word, directions)
+}
+
+// Such as 3 or 3a, but not 3rd or 3.2.
+fn label_at(mask: [u8], start: Int) -> Extent? {
+  var end = mask.skip(start, digits)
+  if end == start { return none }
+  if mask.get(end) is some('a'..='z') { end += 1 }
+  goes_on =
+    ibids.is_word_char_at(mask, end) or (mask.get(end) == '.' and is_digit_at(mask, end + 1))
+  if goes_on { none } else { Extent { start, end } }
+}
+
+fn item_at(text: Str, mask: [u8], start: Int) -> Item? {
+  first = try label_at(mask, start)
+  at = mask.skip(first.end, spaces)
+  dash = dashes.first_where(dash => text.bytes[at..].starts_with(dash)) else return Item { first }
+  is_bullet = text[first.end..at].has('\n') and mask.get(at + dash.size) == ' '
+  Item {
+    first,
+    last: if is_bullet { none } else { label_at(mask, mask.skip(at + dash.size, spaces)) },
+  }
+}
+
+// Returns the item that a comma or "and" joins to the one that ends at `end`.
+fn item_after(text: Str, mask: [u8], end: Int) -> Item? {
+  at = mask.skip(end, gaps)
+  if word_from(mask, at) == "and".bytes {
+    return item_at(text, mask, mask.skip(at + "and".size, spaces))
+  }
+
+  if mask[end..at].has(',') { item_at(text, mask, at) } else { none }
+}
+
+// Reads a word such as "note" and its labels, and looks at the words next to them.
+fn read_at(text: Str, mask: [u8], start: Int, is_quoted: Bool) -> Reference? {
+  word = mask[start..mask.skip(start, masks.letters)]
+  is_plural = is_one_of(word, plurals)
+  if not is_plural and not is_one_of(word, singulars) { return none }
+  word_end = mask.skip(start + word.size, "*")
+  has_period = word.size <= "nn".size and mask.get(word_end) == '.'
+  first =
+    try item_at(text, mask, mask.skip(if has_period { word_end + 1 } else { word_end }, spaces))
+  var items: List<Item> = [first], end = first.end()
+  while is_plural and item_after(text, mask, end) is some(item) {
+    items.push(item)
+    end = item.end()
+  }
+
+  next = mask.skip(end, spaces)
+  is_plain = mask[..start].trim_end_chars(spaces).ends_with("(") and mask.get(next) == ')'
+  is_pointed =
+    ends_with_pointer(mask[..start]) or is_one_of(word_from(mask, mask.skip(end, gaps)), directions)
+  standing: Standing = if not is_plain and not is_pointed {
+    :bare
+  } else if is_quoted {
+    :quoted
+  } else if is_one_of(word_from(mask, next), prepositions) {
+    :other_work
+  } else if not is_plural and first.last is not none {
+    :singular_range
+  } else if first.first.start == word_end {
+    :run_together
+  } else {
+    :own
+  }
+
+  Reference { start, items, is_plain, standing }
+}
+
+// Returns them in order, whatever their standing. `text` is whole lines.
+pub fn find_all(text: Str) -> List<Reference> {
+  mask = passages.mask_of(text)
+  is_quoted = passages.quoted(mask)
+  var found = List<Reference>()
+  for at, byte in mask {
+    if byte is not 'n' | 'N' | 'f' | 'F' or not ibids.starts_word(mask, at) { continue }
+    found.push(read_at(text, mask, at, is_quoted[at]) else continue)
+  }
+
+  found
+}

@@ -1,0 +1,30 @@
+// Shows the labels of each reference that's plainly the writer's own, and the standing of any
+// other.
+fn found(text: Str) -> Text {
+  find_all(text)
+    .map(reference => {
+      labels = reference.labels().map(label => text[label.start..label.end])
+      if reference.standing == :own { labels.join("+") } else { "{reference.standing.name}" }
+    })
+    .join(" ")
+}
+
+test found {
+  "A (n 1) (N. 2a) (n.3) ( *note* 4 ) (Footnote\u{a0}5)"           => "1 2a 3 4 5"
+  "See n 1; see also n 2; Cf. n 3; text to n 4; *cf*. n 5"         => "1 2 3 4 5"
+  "above n 1; below, n 2; *See supra* note 3; <i>infra</i> n 4"    => "1 2 3 4"
+  "n 1 above; n 2, below; note 3 _supra_; Note 4 Infra"            => "1 2 3 4"
+  "see\r\n  note\n3, and\n> note 4\n> above"                       => "3 4"
+  "see\n\nnote 3\n\nabove. Note 4; also n 5; to n 6; (n 7, 8)"     => "bare bare bare bare bare"
+  "oversee note 1; note 2 above-average; note 3 infrared"          => "bare bare bare"
+  "see note 3rd; see note 3.2; see note 3A; see fn 3; see note. 3" => ""
+  "in 3 above; keynote 3 above; León 3 above; (2n 3)"              => ""
+  "`(n 1)` [^(n.2)]\n```\n(n 3)\n```\n(n 4)"                       => "4"
+  "see nn 1, 2–4, and 7a; (nn. 1-2); footnotes 1 and 2--3 below"   => "1+2+4+7a 1+2 1+2+3"
+  "above n 3, 2; see note 1 and 2 others; see notes 1, 2, at 11"   => "3 1 1+2"
+  "see note 3—40 died; see note 4\n- 5 died"                       => "3 4"
+  "“see note 1” \"A (n 2)\" “note 3” (n 4)"                        => "quoted quoted bare 4"
+  "see note 1 of A; see nn 1 to 3; see n 2 *in* B"                 => "other_work other_work other_work"
+  "see note 1, in which; note 2 above in A; see note 3 infra"      => "1 2 3"
+  "(n 1–3); note 1-3 above; (n3)"                                  => "singular_range singular_range run_together"
+}

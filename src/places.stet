@@ -319,7 +319,7 @@ fn read_volume_and_page(mask: [u8], start: Int, edit known: KnownTails) -> Span?
   }
 }
 
-fn ends_citation(mask: [u8], end: Int) -> Bool {
+pub fn ends_citation(mask: [u8], end: Int) -> Bool {
   mask[end..].trim_start().first() is none | some('.' | ';' | ')' | '*' | '_' | '<' | 0)
 }
 
@@ -397,6 +397,24 @@ pub fn may_have_page(mask: [u8]) -> Bool {
     if is_number
         or labeled_end(mask, at, other_labels) is not none
         or pinpoints.end_of(mask, at) is not none {
+      return true
+    }
+  }
+
+  false
+}
+
+const page_words: List<Text> = ["page ", "pages ", "at "]
+
+// Whether a page comes last. One such as "page 45" needn't be set off from the words before it.
+pub fn ends_with_page(mask: [u8]) -> Bool {
+  var known = KnownTails {}
+  for at in 0..mask.size {
+    if is_word_byte(mask.get(at - 1)) or dates.read_at(mask, at) is not none { continue }
+    if (can_start_place(mask, at) or labeled_end(mask, at, page_words) is not none)
+        and read_span(mask, at, false, edit known) is some(span)
+        and span.page_start < span.page_end
+        and (span.page_end == mask.size or mask[span.page_end - 1..] == "f.".bytes) {
       return true
     }
   }

@@ -1,5 +1,6 @@
 // Finds references to notes by their numbers, such as "(n 3)" or "see notes 2 and 4–6 above". Its
 // masks are those of passages.stet.
+import ./dates
 import ./ibids
 import ./masks { digits, word_bytes }
 import ./passages
@@ -16,6 +17,8 @@ pub fn Item.end(self) -> Int { (@last else @first).end }
 pub table Standing | is_renumbered: Bool | warning: Str? {
   own              | true                | none
   bare             | false               | none
+  cited_work       | false               | none
+  after_number     | true                | "is renumbered, but follows what may be a page: check that it's your own"
   quoted           | false               | "is inside quotation marks, and is left as it is"
   other_work       | false               | "is followed by \"of\", \"to\" or \"in\", and is left as it is"
   singular_range   | false               | "has a range after a singular, and is left as it is"
@@ -148,14 +151,55 @@ fn read_at(text: Str, mask: [u8], start: Int, is_quoted: Bool) -> Reference? {
   Reference { start, items, is_plain, standing }
 }
 
+// A note that comes straight after a page or an ibid. is the cited work's. `lead` is the text
+// before a reference, and `rest` is the mask from its word on. Returns none if `lead` makes no
+// difference.
+fn standing_after(lead: Str, rest: [u8], ends_citation: Bool) -> Standing? {
+  mask = masks.mask_of(lead)
+  words = mask[..passages.with_stars(mask).trim_end_chars(ascii_set(" *,(>")).size]
+  gap = mask[words.size..]
+  if words.ends_with(".") and gap.trim_chars(spaces).is_empty() and rest[0] is 'A'..='Z' {
+    return none
+  }
+
+  doubt: Standing? = if ends_citation { :after_number } else { none }
+  text = lead.first_bytes(words.size)
+  if ibids.find_all(text, mask[..text.size]).ibids.last() is some(ibid) and ibid.end == text.size {
+    return if ibid.may_be_remark { doubt } else { :cited_work }
+  }
+
+  if places.ends_with_page(words) { return :cited_work }
+
+  // A number that isn't set off is a page in "Smith 45 n. 3", but not in "Protocol 1 (n 3) 45".
+  if not is_digit_at(words, words.size - 1)
+      or dates.is_year_at(words, words.size - 4)
+      or gap.has(',') {
+    return none
+  }
+
+  if not gap.has('(') and rest.skip(0, masks.letters) <= "nn".size { :cited_work } else { doubt }
+}
+
 // Returns them in order, whatever their standing. `text` is whole lines.
 pub fn find_all(text: Str) -> List<Reference> {
   mask = passages.mask_of(text)
   is_quoted = passages.quoted(mask)
-  var found = List<Reference>()
+  var found = List<Reference>(), done = 0
   for at, byte in mask {
+    if byte == '\n' { done = at + 1 }
     if byte is not 'n' | 'N' | 'f' | 'F' or not ibids.starts_word(mask, at) { continue }
-    found.push(read_at(text, mask, at, is_quoted[at]) else continue)
+    var reference = read_at(text, mask, at, is_quoted[at]) else continue
+
+    // A page is set off by the parenthesis of "(n 1) 52", as it would be by a comma.
+    lead: Text = if text[done] == ')' { ",{text[done + 1..at]}" } else { text[done..at] }
+    done = reference.end()
+    ends_citation = places.ends_citation(mask, mask.skip(done, ascii_set(" *)")))
+    if standing_after(lead, mask[at..], ends_citation) is some(standing)
+        and (standing == :cited_work or reference.standing == :own) {
+      reference.standing = standing
+    }
+
+    found.push(reference)
   }
 
   found

@@ -28,3 +28,48 @@ test found {
   "see note 1, in which; note 2 above in A; see note 3 infra"      => "1 2 3"
   "(n 1–3); note 1-3 above; (n3)"                                  => "singular_range singular_range run_together"
 }
+
+test "a note straight after a page or an ibid. is the cited work's" {
+  lead = each(
+    "A, 45",
+    "A, p. 45",
+    "A, pp. 45–46",
+    "A, 45ff.",
+    "A, xii",
+    "A (1990) 45",
+    "A, s 3(1)",
+    "A v B [47]",
+    "He says so on page 45",
+    "A at 45",
+    "Ibid.",
+    "*ibid*",
+    "Ibid., 45",
+    "ibid 45",
+    "A (n 1) 52",
+    "A, supra note 1, at 52",
+  )
+  note = each(" (n. 3).", " n. 3 above", ", note 3 above", "\n> (*nn* 3–4)", " n. 3")
+  expect find_all(lead + note).last()?.standing == :cited_work
+}
+
+test "a note after anything else is the writer's own" {
+  text = each(
+    "Act 1998 (n 3).",
+    "*Mills, 45* (n 3).",
+    "A, vol. 2 (n 3) 45.",
+    "Protocol 1 (n 3) art 2.",
+    "A (No 2) (n 3).",
+    "A, 45 (see note 3).",
+    "A, 45, above n 3.",
+    "A, 45. Note 3 above has more.",
+    "Ibid. Note 3 above has more.",
+    "Ibid.; A (n 3).",
+    "Ibid., see note 3.",
+    "A, 45\n\n(n 3)",
+    "Ibid., Lord Hope quoting A (n 3) 45.",
+    "Ibid., 45, citing A (n 3).",
+  )
+  expect found(text) == "3"
+}
+
+expect found("Smith 45 (n. 3). Ibid., Preface (n. 3).") == "after_number after_number"

@@ -1,5 +1,6 @@
 // Puts prose and notes back together as a file.
 import ./chapters
+import ./lines { Line }
 import ./manuscript { Block, Manuscript, Style }
 
 pub type Writer { style: Style, text: Text = "" }
@@ -24,18 +25,18 @@ fn Writer.add_notes(edit self, notes: [Text]) {
 }
 
 // Writes the blocks, with all of the notes in the last slot, or else after the last paragraph.
-// `relabel` gives a marker's new label, from its chapter and its old one.
+// `relabel` gives a line of prose with its new labels.
 pub fn Writer.add_section<E>(
   edit self,
   blocks: [Block],
   notes: [Text],
-  relabel: fn(Int, Str) -> Text fails E,
+  relabel: fn(Line) -> Text fails E,
 ) {
   home = blocks.find_last_where(block => block is :slot(_))
   last_text = blocks.find_last_where(block => block is :prose(line) and not line.is_blank())
   for index, block in blocks {
     match block {
-      :prose(line) => @text.add(line.relabeled(label => relabel(line.chapter, label)))
+      :prose(line) => @text.add(relabel(line))
       :slot(blanks) if home == index and not notes.is_empty() => {
         @add_notes(notes)
         @text.add(blanks)

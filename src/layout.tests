@@ -4,7 +4,7 @@ import ./renumber
 fn rewritten(file: Str) -> Text {
   parts = manuscript.read(file)
   var writer = Writer(parts.style)
-  writer.add_section(parts.blocks, ["X", "Y"], (_, label) => label.upper_ascii())
+  writer.add_section(parts.blocks, ["X", "Y"], line => line.relabeled(label => label.upper_ascii()))
   writer.finish()
 }
 

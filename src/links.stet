@@ -1,10 +1,10 @@
-// Works out which note a marker leads to.
+// Works out which note a marker or a reference leads to.
 import ./lines { Line }
 import ./manuscript { Manuscript, Note }
 import ./markers
 
 // A marker that could lead to either of two notes. To pick one might credit the wrong source.
-pub data Ambiguous { label: Text, first_line: Int, second_line: Int }
+pub data Ambiguous { label: Text, first_line: Int, second_line: Int, is_reference: Bool = false }
 
 pub type Links {
   pub readonly notes: [Note],
@@ -135,7 +135,7 @@ pub fn Links.ambiguous(self, label: Str, candidates: [Size]) -> Ambiguous {
 }
 
 // Returns the position of a marker's note.
-fn Links.find(self, chapter: Int, label: Str) -> Size? {
+pub fn Links.find(self, chapter: Int, label: Str) -> Size? {
   candidates = @candidates(chapter, label)
   if candidates.size > 1 { fail @ambiguous(label, candidates) }
   candidates.first()
@@ -173,12 +173,66 @@ pub fn Links.linked_text(self, note: Note, on_marker: fn(Line, Str)) -> Text {
   text
 }
 
+// Where a reference's label leads. One that has no note holds its old label.
+pub type Target = note(Size) | missing(Str)
+
+// A reference's label is a link too, which begins with a letter.
+pub fn reference_link(target: Target) -> Text {
+  match target {
+    :note(note) => "\0r{note}\0"
+    :missing(label) => "\0m{label}\0"
+  }
+}
+
+// `link` is what stands between two zero bytes.
+fn is_reference(link: [u8]) -> Bool { link.first() is some('r' | 'm') }
+
+// Returns where a reference's link ends. `start` mustn't be inside a link.
+pub fn reference_end(linked: [u8], start: Int) -> Int? {
+  if linked.get(start) != 0 or not is_reference(linked[start + 1..]) { return none }
+  start + (try linked[start + 1..].find(0)) + 2
+}
+
+// Returns none for a label that isn't a link.
+pub fn referred_to(label: Str) -> Target? {
+  target_in((try label.strip_prefix("\0")).trim_suffix("\0"))
+}
+
+fn target_in(link: Str) -> Target {
+  if link[0] == 'r' { :note(target_of(link[1..])) } else { :missing(link[1..]) }
+}
+
+pub fn has_reference(linked: [u8]) -> Bool {
+  var is_link = false
+  for part in linked.split(0) {
+    if is_link and is_reference(part) { return true }
+    is_link = not is_link
+  }
+
+  false
+}
+
+// Turns references' links back into labels.
+pub fn with_references(linked: Str, label: fn(Target) -> Text) -> Text {
+  var text = ""
+  for index, part in linked.split(0).list() {
+    if index % 2 == 0 {
+      text.add(part)
+    } else {
+      text.add(if is_reference(part) { label(target_in(part)) } else { "\0{part}\0" })
+    }
+  }
+
+  text
+}
+
 fn target_of(link: Str) -> Size { Size(link.to_int() else panic("a link holds a position")) }
 
+// Returns where the markers lead. A reference isn't an appearance.
 pub fn targets_in(linked: Str) -> List<Size> {
   var targets = List<Size>()
   for index, part in linked.split(0).list() {
-    if index % 2 == 1 { targets.push(target_of(part)) }
+    if index % 2 == 1 and not is_reference(part) { targets.push(target_of(part)) }
   }
 
   targets

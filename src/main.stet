@@ -15,6 +15,7 @@ data Options {
   output: cli.File?,  // write to this file, which may be FILE itself, instead of printing
   per_chapter: Bool,  // start again from 1 in each chapter, and put its notes with it
   chapter_level: chapters.Level = 1,  // headings with up to N #s begin chapters
+  references: Bool,  // also renumber references such as (n 3) and "see note 3"
 }
 
 Options is cli.Cli { file as "FILE", output as "-o --output OUT" }
@@ -75,12 +76,21 @@ fn run(options: Options) -> Exit {
 
   name: Text = options.file?.file()?.text() else "stdin"
   input = read_input(options.file, name)
-  settings = Settings { per_chapter: options.per_chapter, chapter_level: options.chapter_level }
+  settings = Settings {
+    per_chapter: options.per_chapter,
+    chapter_level: options.chapter_level,
+    references: options.references,
+  }
+
   outcome = renumber.renumber(input, settings) catch e {
     reason = match e {
       links.Ambiguous(marker) => {
         notes = "the note on line {marker.first_line} or the one on line {marker.second_line}"
-        "marker [^{marker.label}] could lead to {notes}"
+        if marker.is_reference {
+          "the reference to note {marker.label} could lead to {notes}"
+        } else {
+          "marker [^{marker.label}] could lead to {notes}"
+        }
       }
       renumber.HiddenMarker(marker) => {
         hidden = "backticks hide marker [^{marker.label}] on line {marker.line}"

@@ -114,6 +114,17 @@ test "two commands at once act as if one ran after the other" (
   with_tool(() => check_concurrent(first.arguments, second.arguments))
 }
 
+test "--references renumbers references, or refuses one that could lead to two notes"
+    with scenarios {
+  with_tool(() => {
+    expect run_command("--references", input: "(n 7) {draft}")
+      == CommandResult { stdout: "(n 1) {mended}" }
+    expect run_command("--references", input: "(n 1)\n[^1]: a\n[^1]: b\n") == refusal(
+      "stdin: the reference to note 1 could lead to the note on line 2 or the one on line 3"
+    )
+  })
+}
+
 test "numbers restart at headings of the chosen level" with scenarios {
   book = "## A\n[^1]\n\n## B\n[^2]\n\n[^1]: a\n[^2]: b\n"
   with_tool(() => {

@@ -13,6 +13,10 @@ pub fn Note.chapter(self) -> Int { @lines[0].chapter }
 // A run of notes leaves a slot in the prose, which holds the blank lines that came after the run.
 pub type Block = prose(Line) | slot(Text)
 
+pub fn Block.line(self) -> Line? {
+  if self is :prose(line) { line } else { none }
+}
+
 // The file's habits, which the output keeps.
 pub data Style {
   newline: Str = "\n",

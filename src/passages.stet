@@ -1,9 +1,25 @@
 // Prepares some lines of prose, or a note, to be searched for references. As in masks.stet, a mask
 // has the same length as its text. But a reference may be in italics or in a quotation, so those
 // aren't hidden here.
-import ./lines
+import ./lines { Line }
 import ./markers
 import ./masks { Pair, is_word_byte }
+
+// Lines of one chapter that follow each other in the file. `breaks` has where their line feeds are.
+pub type Passage { pub text: Str, pub chapter: Int, first_line: Int, breaks: List<Int> }
+
+pub fn Passage.new(text: Str, first: Line) -> Passage {
+  var breaks = List<Int>()
+  for at, byte in text.bytes {
+    if byte == '\n' { breaks.push(at) }
+  }
+
+  Passage { text, chapter: first.chapter, first_line: first.number, breaks }
+}
+
+pub fn Passage.line_at(self, at: Int) -> Int {
+  @first_line + @breaks.partition_point(end => end < at)
+}
 
 // Code spans and markers are filled with backticks, and every mark of italics is a `*`. A line
 // break is spaces, along with any `>` after it. Only what parts two paragraphs is filled with line

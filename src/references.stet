@@ -2,6 +2,7 @@
 // masks are those of passages.stet.
 import ./dates
 import ./ibids
+import ./links
 import ./masks { digits, word_bytes }
 import ./passages
 import ./places { is_digit_at }
@@ -84,10 +85,16 @@ fn ends_with_pointer(mask: [u8]) -> Bool {
   word.equals_no_case_ascii("see") or is_one_of(word, directions)
 }
 
-// Such as 3 or 3a, but not 3rd or 3.2.
+// An earlier run may have put one of these before a number.
+const label_prefixes: List<Text> = ["missing-", "elsewhere-"]
+
+// Such as 3 or 3a, but not 3rd or 3.2. It may have been made a link already.
 fn label_at(mask: [u8], start: Int) -> Extent? {
-  var end = mask.skip(start, digits)
-  if end == start { return none }
+  if links.reference_end(mask, start) is some(end) { return Extent { start, end } }
+  prefix = label_prefixes.first_where(prefix => mask[start..].starts_with(prefix))
+  number = start + (prefix?.size else 0)
+  var end = mask.skip(number, digits)
+  if end == number { return none }
   if mask.get(end) is some('a'..='z') { end += 1 }
   goes_on =
     ibids.is_word_char_at(mask, end) or (mask.get(end) == '.' and is_digit_at(mask, end + 1))

@@ -2,15 +2,23 @@
 import ./chapters
 import ./citations
 import ./layout { Writer }
-import ./links { Links }
+import ./lines { Line }
+import ./links { Links, Target }
 import ./manuscript { Block, Manuscript }
 import ./notes { Note }
 import ./numbering { Entry }
+import ./passages { Passage }
 import ./plans { Plan }
+import ./references
+import ./repointing { Home, Numbers }
 
-part sections
+part sections, referring
 
-pub data Settings { per_chapter: Bool = false, chapter_level: chapters.Level = 1 }
+pub data Settings {
+  per_chapter: Bool = false,
+  chapter_level: chapters.Level = 1,
+  references: Bool = false,
+}
 
 // `line` is a line of the input.
 pub data Remark { line: Int, message: Text, needs_attention: Bool = true }
@@ -32,9 +40,9 @@ fn missing_note(line: Int, label: Str) -> Remark {
   Remark { line, message: "marker [^{label}] has no note{change}" }
 }
 
-fn other_chapter(marker: Marker, note: manuscript.Note) -> Remark {
-  link = "marker [^{marker.label}] leads to the note on line {note.line_number()},"
-  Remark { line: marker.line, message: "{link} in another chapter: check that it's its own" }
+fn other_chapter(name: Str, line: Int, note: manuscript.Note) -> Remark {
+  link = "{name} leads to the note on line {note.line_number()},"
+  Remark { line, message: "{link} in another chapter: check that it's its own" }
 }
 
 // If labels start again, another chapter's note may be one whose text has moved, or may only share
@@ -44,13 +52,13 @@ fn warning_for(marker: Marker, targets: Links) -> Remark? {
     else return missing_note(marker.line, marker.label)
   note = targets.notes[index]
   if targets.restarts and note.chapter() != marker.chapter {
-    other_chapter(marker, note)
+    other_chapter("marker [^{marker.label}]", marker.line, note)
   } else {
     none
   }
 }
 
-fn Draft.new(parts: Manuscript, edit remarks: List<Remark>) -> Draft {
+fn Draft.new(parts: Manuscript, links_references: Bool, edit remarks: List<Remark>) -> Draft {
   claim if succeeds {
     identical(result.parts, parts) and notes.are_resolved(result.notes)
   }
@@ -62,10 +70,12 @@ fn Draft.new(parts: Manuscript, edit remarks: List<Remark>) -> Draft {
   targets = Links(parts)
   var texts = List<Text>()
   for note in parts.notes {
-    texts.push(targets.linked_text(note, (line, label) => {
+    text = targets.linked_text(note, (line, label) => {
       marker = Marker { line: line.number, chapter: line.chapter, label }
       if warning_for(marker, targets) is some(warning) { remarks.push(warning) }
-    }))
+    })
+
+    texts.push(if links_references { link_note(note, text, targets, edit remarks) } else { text })
   }
 
   all = notes.read_all(texts)
@@ -100,33 +110,33 @@ spec fn Draft.warns_of_doubts(self, section: Section, remarks: [Remark]) -> Bool
   every entry in section.plan.printed { @warns_of_doubt(entry, remarks) }
 }
 
-fn Draft.wording(self, entry: Entry, numbers: Map<Size, Int>) -> Text {
-  claim if entry.keeps_ibid {
-    result == links.with_markers(@notes[entry.note].written, numbers)
-  }
+// Turns a note's links back into references and markers.
+fn with_labels(linked: Str, numbers: Numbers) -> Text {
+  claim links.has_reference(linked) or result == links.with_markers(linked, numbers.here)
 
-  claim entry.keeps_ibid or result == links.with_markers(@notes[entry.note].spelled, numbers)
+  links.with_markers(repointing.rewrite(linked, numbers).text, numbers.here)
+}
+
+fn Draft.wording(self, entry: Entry, numbers: Numbers) -> Text {
+  claim if entry.keeps_ibid { result == with_labels(@notes[entry.note].written, numbers) }
+
+  claim entry.keeps_ibid or result == with_labels(@notes[entry.note].spelled, numbers)
 
   note = @notes[entry.note]
-  links.with_markers(if entry.keeps_ibid { note.written } else { note.spelled }, numbers)
+  with_labels(if entry.keeps_ibid { note.written } else { note.spelled }, numbers)
 }
 
 // Returns the note as it's printed, and remarks on anything but its new number.
-fn Draft.print_note(
-  self,
-  entry: Entry,
-  numbers: Map<Size, Int>,
-  edit remarks: List<Remark>,
-) -> Text {
+fn Draft.print_note(self, entry: Entry, numbers: Numbers, edit remarks: List<Remark>) -> Text {
   claim (old remarks).is_prefix_of(remarks) and @warns_of_doubt(entry, remarks)
   claim result
-    == "{@parts.notes[entry.note].indent}[^{numbers[entry.note]}]:{@wording(entry, numbers)}"
+    == "{@parts.notes[entry.note].indent}[^{numbers.here[entry.note]}]:{@wording(entry, numbers)}"
 
   Entry { note: index, keeps_ibid } = entry
   original = @parts.notes[index]
   note = @notes[index]
   line = original.line_number()
-  name = "note [^{original.label}], now [^{numbers[index]}],"
+  name = "note [^{original.label}], now [^{numbers.here[index]}],"
   text = @wording(entry, numbers)
   if note.lean is some(lean) and not keeps_ibid {
     var doubts = List<Text>()
@@ -146,7 +156,7 @@ fn Draft.print_note(
     remarks.push(Remark { line, message: "{name} {doubt.message}" })
   }
 
-  "{original.indent}[^{numbers[index]}]:{text}"
+  "{original.indent}[^{numbers.here[index]}]:{text}"
 }
 
 fn unused_note(note: manuscript.Note, number: Int) -> Remark {
@@ -210,28 +220,38 @@ fn Draft.list_section(self, section: Section, edit remarks: List<Remark>) {
   }
 }
 
-fn Draft.write_section(self, edit writer: Writer, section: Section, edit remarks: List<Remark>) {
+fn Draft.write_section(
+  self,
+  edit writer: Writer,
+  section: Section,
+  repointed: Repointed,
+  edit remarks: List<Remark>,
+) {
   proved require section.plan.has_no_gaps()
   claim (old remarks).is_prefix_of(remarks)
   claim @warns_of_doubts(section, remarks)
 
   // The writer gets this section's blocks, and its notes labeled from 1. A note keeps its words,
   // but for an ibid. that the plan doesn't keep.
+  spec its_numbers = Numbers { here: section.plan.numbers, homes: repointed.homes }
   claim Writer.add_section.calls.size == 1
   claim before Writer.add_section(_, blocks, texts, _) {
     blocks == section.blocks
       and texts.size == section.plan.printed.size
       and every at, entry in section.plan.printed {
-        texts[at]
-          == "{@parts.notes[entry.note].indent}[^{at + 1}]:{@wording(entry, section.plan.numbers)}"
+        texts[at] == "{@parts.notes[entry.note].indent}[^{at + 1}]:{@wording(entry, its_numbers)}"
       }
   }
 
   plan = section.plan
+  numbers = Numbers { here: plan.numbers, homes: repointed.homes }
   var printed = List<Text>()
-  for entry in plan.printed { printed.push(@print_note(entry, plan.numbers, edit remarks)) }
+  for entry in plan.printed { printed.push(@print_note(entry, numbers, edit remarks)) }
 
-  writer.add_section(section.blocks, printed, (chapter, label) => @new_label(chapter, label, plan))
+  writer.add_section(section.blocks, printed, line => {
+    text = if repointed.prose.get(line.number) is some(changed) { changed[..] } else { line.text }
+    Line { ..line, text }.relabeled(label => @new_label(line.chapter, label, plan))
+  })
 }
 
 pub fn renumber(file: Str, settings: Settings = Settings {}) -> Outcome {
@@ -255,7 +275,7 @@ pub fn renumber(file: Str, settings: Settings = Settings {}) -> Outcome {
   }
 
   // Each section is written in turn.
-  claim before Draft.write_section(_, _, section, _) {
+  claim before Draft.write_section(_, _, section, _, _) {
     any Draft.sections(_, _) returned sections {
       sections.get(Draft.write_section.calls.size) is some(next) and identical(next, section)
     }
@@ -263,9 +283,10 @@ pub fn renumber(file: Str, settings: Settings = Settings {}) -> Outcome {
 
   parts = manuscript.read(file, settings.chapter_level)
   var remarks = List<Remark>(), writer = Writer(parts.style)
-  draft = Draft(parts, edit remarks)
+  draft = Draft(parts, settings.references, edit remarks)
   sections = draft.sections(settings.per_chapter)
   draft.check_hidden_markers(sections)
+  repointed = if settings.references { draft.repoint(sections, edit remarks) } else { Repointed {} }
   for at, section in sections {
     invariant every done in sections[..at] {
       draft.is_listed(done, remarks) and draft.warns_of_doubts(done, remarks)
@@ -273,7 +294,7 @@ pub fn renumber(file: Str, settings: Settings = Settings {}) -> Outcome {
 
     invariant Draft.write_section.calls.size == at
 
-    draft.write_section(edit writer, section, edit remarks)
+    draft.write_section(edit writer, section, repointed, edit remarks)
     draft.list_section(section, edit remarks)
   }
 

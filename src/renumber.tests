@@ -37,6 +37,7 @@ test "a marker that could lead to two notes is refused" {
     label: "1",
     first_line: 3,
     second_line: 4,
+    is_reference: false,
   }
 
   expect renumbered("[^1]: a\n[^1]: b\n") == "[^1]: a\n[^2]: b\n"

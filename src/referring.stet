@@ -1,0 +1,151 @@
+// With --references, follows each reference to its note, and lists those that have to be checked.
+part of renumber
+
+// Returns the note that a reference's label leads to, which is found as a marker's would be.
+fn referred_note(marker: Marker, targets: Links, edit remarks: List<Remark>) -> Target {
+  name = "the reference to note {marker.label}"
+  index = targets.candidates(marker.chapter, marker.label).first() else {
+    new_label = links.missing_label(marker.label)
+    change = if new_label == marker.label { "" } else { ", and is now to {new_label}" }
+    remarks.push(Remark { line: marker.line, message: "{name} has no note{change}" })
+    return :missing(marker.label)
+  }
+
+  note = targets.notes[index]
+  if targets.restarts and note.chapter() != marker.chapter {
+    remarks.push(other_chapter(name, marker.line, note))
+  }
+
+  :note(index)
+}
+
+// Makes a link of each label that's to be renumbered. `check` fails if its note is in doubt.
+fn link_references<E>(
+  passage: Passage,
+  targets: Links,
+  edit remarks: List<Remark>,
+  check: fn(Marker) fails E,
+) -> Text {
+  text = passage.text
+  var linked = "", done = 0
+  for reference in references.find_all(text) {
+    if reference.standing.warning is some(warning) {
+      words = citations.one_line(text[reference.start..reference.end()])
+      line = passage.line_at(reference.start)
+      remarks.push(Remark { line, message: "the reference \"{words}\" {warning}" })
+    }
+
+    if not reference.standing.is_renumbered { continue }
+    for extent in reference.labels() {
+      label = text[extent.start..extent.end]
+      marker = Marker { line: passage.line_at(extent.start), chapter: passage.chapter, label }
+      check(marker)
+      linked.add(text[done..extent.start])
+      linked.add(links.reference_link(referred_note(marker, targets, edit remarks)))
+      done = extent.end
+    }
+  }
+
+  linked + text[done..]
+}
+
+// `text` is the note's, with its markers linked.
+fn link_note(note: manuscript.Note, text: Str, targets: Links, edit remarks: List<Remark>) -> Text {
+  link_references(Passage(text, note.lines[0]), targets, edit remarks, marker => {
+    _ = targets.find(marker.chapter, marker.label)
+  }) catch e {
+    fail links.Ambiguous { ..e, is_reference: true }
+  }
+}
+
+// Returns the runs of lines that neither a note nor a new chapter comes between.
+fn runs_of_prose(blocks: [Block]) -> List<List<Line>> {
+  blocks
+    .chunks_by(block => block.line()?.chapter)
+    .map(run => run.filter_map(block => block.line()))
+    .filter(run => not run.is_empty())
+}
+
+fn homes_in(sections: [Section]) -> Map<Size, Home> {
+  var homes = Map<Size, Home>()
+  for at, section in sections {
+    first_line = if at == 0 { none } else { section.blocks[0].line() }
+    heading = first_line.map(line => line.text.trim_start_chars("#").trim())
+    for note, number in section.plan.numbers {
+      if not homes.has(note) { homes[note] = Home { number, heading } }
+    }
+  }
+
+  homes
+}
+
+// Returns each line of the prose whose references change, by its number.
+fn Draft.repoint_prose(
+  self,
+  blocks: [Block],
+  numbers: Numbers,
+  edit remarks: List<Remark>,
+) -> Map<Int, Text> {
+  var changed = Map<Int, Text>()
+  for run in runs_of_prose(blocks) {
+    text = run.map(line => line.text).join("")
+    linked = link_references(Passage(text, run[0]), @links, edit remarks, marker => {
+      _ = @follow(marker)
+    }) catch e {
+      fail links.Ambiguous { ..e, is_reference: true }
+    }
+
+    rewritten = repointing.rewrite(linked, numbers)
+    remarks.append(at_lines(rewritten.warnings, Passage(linked, run[0])))
+    for at, line in rewritten.text.split_inclusive('\n') {
+      if line != run[at].text { changed[run[at].number] = line }
+    }
+  }
+
+  changed
+}
+
+fn at_lines(warnings: [repointing.Warning], passage: Passage) -> List<Remark> {
+  warnings.map(warning => Remark { line: passage.line_at(warning.at), message: warning.message })
+}
+
+// `linked` is a note as it's written, or as it's spelled out.
+fn Draft.reference_warnings(self, note: Size, linked: Str, numbers: Numbers) -> List<Remark> {
+  warnings = repointing.rewrite(linked, numbers).warnings
+  at_lines(warnings, Passage(linked, @parts.notes[note].lines[0]))
+}
+
+// A reference is listed at the line where it was written, even if its note has been combined. One
+// that came with an ibid.'s source is listed at that ibid. too.
+fn Draft.list_references(self, plan: Plan, numbers: Numbers, edit remarks: List<Remark>) {
+  for index, number in plan.numbers {
+    note = @notes[index]
+    written = @reference_warnings(index, note.written, numbers)
+    remarks.extend(written)
+    if note.lean is none or plan.printed[number - 1] != (Entry { note: index, keeps_ibid: false }) {
+      continue
+    }
+
+    said = Set.of(written.map(remark => remark.message))
+    spelled = @reference_warnings(index, note.spelled, numbers)
+    remarks.append(spelled.filter(remark => not said.has(remark.message)))
+  }
+}
+
+// What the sections need to write their references. `prose` has the lines that change, by number.
+data Repointed { homes: Map<Size, Home> = Map(), prose: Map<Int, Text> = Map() }
+
+fn Draft.repoint(self, sections: [Section], edit remarks: List<Remark>) -> Repointed {
+  homes = homes_in(sections)
+  var prose = Map<Int, Text>()
+  for section in sections {
+    numbers = Numbers { here: section.plan.numbers, homes }
+    for number, line in @repoint_prose(section.blocks, numbers, edit remarks) {
+      prose[number] = line
+    }
+
+    @list_references(section.plan, numbers, edit remarks)
+  }
+
+  Repointed { homes, prose }
+}

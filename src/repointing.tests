@@ -1,0 +1,116 @@
+// Runs the whole job with --references.
+import ./helpers { file_of }
+import ./renumber { Outcome, Settings, renumber }
+
+fn repointed(file: Str, per_chapter: Bool = false) -> Outcome {
+  renumber(file, Settings { per_chapter, references: true })
+}
+
+fn warned(outcome: Outcome) -> List<Text> {
+  outcome.remarks
+    .filter(remark => remark.needs_attention)
+    .map(remark => "{remark.line}: {remark.message}")
+}
+
+fn expect_notes(old_notes: [Text], markers: [Int], new_notes: [Text], warnings: [Text] = []) {
+  outcome = repointed(file_of(old_notes, markers))
+  expect outcome.text.lines()[1..] == file_of(new_notes, []).lines()[1..]
+  expect warned(outcome) == warnings
+}
+
+test "references are renumbered in notes and in prose" {
+  outcome = repointed("""
+    Courts defer.[^4a] The classic account[^1] was doubted,[^2] and then restated.[^3]
+    As note 2 above shows,[^5] it is unsettled (see note 1).[^6]
+
+    [^1]: Endicott, *Administrative Law* (OUP 2009) 45.
+    [^2]: Craig, *EU Law*, 9 n. 1.
+    [^3]: Endicott (n 1) 52.
+    [^4a]: Kavanagh, *Review* (CUP 2009) 167.
+    [^5]: Craig, *supra* note 2, at 11.
+    [^6]: Kavanagh (n 4a) 170.
+    """)
+  expect outcome.text == """
+    Courts defer.[^1] The classic account[^2] was doubted,[^3] and then restated.[^4]
+    As note 3 above shows,[^5] it is unsettled (see note 2).[^6]
+
+    [^1]: Kavanagh, *Review* (CUP 2009) 167.
+    [^2]: Endicott, *Administrative Law* (OUP 2009) 45.
+    [^3]: Craig, *EU Law*, 9 n. 1.
+    [^4]: Endicott (n 2) 52.
+    [^5]: Craig, *supra* note 3, at 11.
+    [^6]: Kavanagh (n 1) 170.
+    """
+}
+
+test "without the option, they stay" {
+  expect renumber("[^2][^1] (see note 1)\n\n[^1]: a\n[^2]: A (n 1) 5.\n").text
+    == "[^1][^2] (see note 1)\n\n[^1]: A (n 1) 5.\n[^2]: a\n"
+}
+
+test "a reference isn't an appearance, and doesn't make a note used" {
+  outcome = repointed("See\r\nnote\r\n3 (n 2).[^1][^2]\r\n\r\n[^3]: c\r\n[^2]: a\r\n[^1]: a\r\n")
+  expect outcome.text == "See\r\nnote\r\n2 (n 1).[^1][^1]\r\n\r\n[^1]: a\r\n[^2]: c\r\n"
+  expect warned(outcome) == ["5: note [^3] is unused, and is kept as [^2]"]
+}
+
+test "a reference with no note doesn't gain one, and is listed on every run" {
+  outcome = repointed("[^2] (n 1)\n\n[^2]: A\n  (n 3a) 2.\n")
+  expect outcome.text == "[^1] (n missing-1)\n\n[^1]: A\n  (n 3a) 2.\n"
+  expect warned(outcome) == [
+    "1: the reference to note 1 has no note, and is now to missing-1",
+    "4: the reference to note 3a has no note",
+  ]
+  expect repointed(outcome.text).text == outcome.text
+  expect warned(repointed(outcome.text))[0] == "1: the reference to note missing-1 has no note"
+}
+
+test "one that has to stay is listed at its line" {
+  prose = " (see note 1 to the accounts).\nHe wrote “see note 1”. Type `(n 1)`.\n\n"
+  outcome = repointed("[^2][^1]{prose}[^1]: a\n[^2]: b\n")
+  expect outcome.text == "[^1][^2]{prose}[^1]: b\n[^2]: a\n"
+  expect warned(outcome) == [
+    "1: the reference \"note 1\" is followed by \"of\", \"to\" or \"in\", and is left as it is",
+    "2: the reference \"note 1\" is inside quotation marks, and is left as it is",
+  ]
+}
+
+test "its note is found as a marker's would be, if labels start again" {
+  outcome = repointed("# A\n[^1] (n 2)\n\n[^1]: a\n# B\n[^1] (n 1)\n\n[^1]: b\n[^2]: c\n")
+  expect outcome.text.starts_with("# A\n[^1] (n 3)\n\n# B\n[^2] (n 2)\n")
+  expect warned(outcome)[0]
+    .starts_with("2: the reference to note 2 leads to the note on line 9, in another chapter")
+}
+
+test "it's refused where a marker would be" {
+  file = each("(n 1)\n\n[^1]: a\n[^1]: b\n", "[^2]: (n 1)\n\n[^1]: a\n[^1]: a\n")
+  expect repointed(file) fails links.Ambiguous {
+    label: "1",
+    first_line: 3,
+    second_line: 4,
+    is_reference: true,
+  }
+
+  expect repointed("[^7] (n 7)\n\n[^7]: a\n[^7]: a\n").text == "[^1] (n 1)\n\n[^1]: a\n"
+}
+
+test "a note that isn't printed in the reference's chapter is elsewhere" {
+  outcome = repointed(
+    "# Wages\n[^2][^1]\n\n[^1]: Smith\n[^2]: Jones\n\n"
+      + "# Hours\n[^3][^4][^5]\n\n[^3]: Lee\n[^4]: Smith (n 1) 8.\n[^5]: Lee (n 3) 6.\n",
+    per_chapter: true,
+  )
+  expect outcome.text
+    == "# Wages\n[^1][^2]\n\n[^1]: Jones\n[^2]: Smith\n\n"
+      + "# Hours\n[^1][^2][^3]\n\n[^1]: Lee\n[^2]: Smith (n elsewhere-2) 8.\n[^3]: Lee (n 1) 6.\n"
+  expect warned(outcome) == [
+    "11: the reference that's now \"n elsewhere-2\" "
+      + "leads to a note that's printed in another chapter: Wages",
+  ]
+}
+
+test "a note that's copied to two chapters has each one's numbers" {
+  outcome = repointed("[^1]\n# A\n[^3][^1][^2]\n# B\n[^2]\n\n[^1]: a\n[^2]: (n 1)\n[^3]: c\n", true)
+  expect outcome.text.ends_with("[^3]: (n 2)\n# B\n[^1]\n\n[^1]: (n elsewhere-1)\n")
+  expect warned(outcome).size == 1 and warned(outcome)[0].ends_with("before the first chapter")
+}

@@ -50,7 +50,7 @@ const singulars: List<Text> = ["n", "note", "footnote"]
 const plurals: List<Text> = ["nn", "notes", "footnotes"]
 const directions: List<Text> = ["above", "below", "supra", "infra"]
 const prepositions: List<Text> = ["of", "to", "in"]
-pub const dashes: List<Text> = ["--", "-", "–", "\u{2010}", "\u{2011}"]
+const dashes: List<Text> = ["--", "-", "–", "\u{2010}", "\u{2011}"]
 
 // Italics count as spaces.
 const spaces = ascii_set(" *")
@@ -110,6 +110,11 @@ fn item_at(text: Str, mask: [u8], start: Int) -> Item? {
     first,
     last: if is_bullet { none } else { label_at(mask, mask.skip(at + dash.size, spaces)) },
   }
+}
+
+// `joiner` is all that stands between the ends of a range.
+pub fn dash_in(joiner: Str) -> Str {
+  dashes.first_where(dash => joiner.contains(dash)) else panic("a range has a dash")
 }
 
 // Returns the item that a comma or "and" joins to the one that ends at `end`.

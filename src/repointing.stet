@@ -1,6 +1,7 @@
 // Gives references their new labels, in text where each old one has been made a link (links.stet).
 import ./citations { one_line }
 import ./links { Target }
+import ./masks
 import ./references { Extent, Item, Reference }
 
 // A note's number in the first chapter that prints it. Chapter 0 has no heading.
@@ -15,6 +16,44 @@ fn Numbers.label(self, target: Target) -> Text {
     :note(note) => "elsewhere-{@homes[note].number}"
     :missing(label) => links.missing_label(label)
   }
+}
+
+// The numbers from `low` to `high`, which may be just one.
+data Run { low: Int, high: Int }
+
+fn runs_of(numbers: [Int]) -> List<Run> {
+  var runs = List<Run>()
+  for number in numbers.sorted() {
+    if edit runs.last() is some(last) and number <= last.high + 1 {
+      last.high = number
+    } else {
+      runs.push(Run { low: number, high: number })
+    }
+  }
+
+  runs
+}
+
+// Returns the new numbers of a range's notes, unless it's reversed or one of them has none here.
+fn Numbers.runs(self, first: Target, last: Target) -> List<Run>? {
+  (:note(from), :note(to)) = (first, last) else return none
+  if from > to { return none }
+  var numbers = List<Int>()
+  for note in from..=to { numbers.push(try @here.get(note)) }
+  runs_of(numbers)
+}
+
+// `joiner` stood between the range's ends. A line break in it is kept, before the last number.
+fn range_text(runs: [Run], joiner: Str) -> Text {
+  is_wrapped = joiner.has('\n')
+  dash = if is_wrapped { references.dash_in(joiner) } else { joiner }
+  text = runs
+    .map(run => if run.low == run.high { "{run.low}" } else { "{run.low}{dash}{run.high}" })
+    .join(", ")
+  if not is_wrapped { return text }
+  lead = text.trim_end_chars(masks.digits)
+  if lead.is_empty() { return "{text}{joiner}{text}" }
+  "{lead.trim_end()}{joiner.replace(dash, "")}{text[lead.size..]}"
 }
 
 type Problem = elsewhere(Size) | broken_range | misread
@@ -44,6 +83,10 @@ fn item_change(linked: Str, item: Item, numbers: Numbers, edit problems: List<Pr
   end = item.last else return change
   last = try target_at(linked, end)
   joiner = linked[item.first.end..end.start]
+  if numbers.runs(first, last) is some(runs) {
+    return Change { ..change, text: range_text(runs, joiner) }
+  }
+
   problems.push(:broken_range)
   Change { ..change, text: "{change.text}{joiner}{numbers.label(last)}" }
 }

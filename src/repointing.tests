@@ -114,3 +114,49 @@ test "a note that's copied to two chapters has each one's numbers" {
   expect outcome.text.ends_with("[^3]: (n 2)\n# B\n[^1]\n\n[^1]: (n elsewhere-1)\n")
   expect warned(outcome).size == 1 and warned(outcome)[0].ends_with("before the first chapter")
 }
+
+test "lists are rewritten where they stand, and a range keeps all of its notes" {
+  old_notes: List<Text> = [
+    "Smith, *Mills*, 45.",
+    "Jones, *Owners*, 9.",
+    "Lee, *Looms*, 2.",
+    "Smith, *Mills*, 45.",
+    "See text to nn 1–3.",
+    "See notes 2 and 4 above.",
+    "Lee, above n 3, 2.",
+    "Green, *Hands*, 7.",
+  ]
+  expect repointed(file_of(old_notes, [1, 8, 2, 3, 4, 5, 6, 7])).text.lines()[6..] == [
+    "[^5]: See text to nn 1, 3–4.",
+    "[^6]: See notes 3 and 1 above.",
+    "[^7]: Lee, above n 4, 2.",
+  ]
+}
+
+// The notes 1, 2, 2a, 3, 4 and 6 become 4, 1, 2, 5, 5 and 3.
+fn in_prose(words: Str) -> Text {
+  notes = "[^1]: a\n[^2]: b\n[^2a]: c\n[^3]: d\n[^4]: d\n[^6]: e\n"
+  outcome = repointed("{words}|[^2][^2a][^6][^1][^3][^4]\n\n{notes}")
+  outcome.text.cut('|').0 + " (check)".repeat(warned(outcome).size)
+}
+
+test in_prose {
+  "(nn 1-3)"              => "(nn 1-2, 4-5)"
+  "(nn 1 -- 3)"           => "(nn 1 -- 2, 4 -- 5)"
+  "(nn 1–6)"              => "(nn 1–5)"
+  "(nn 3–4)"              => "(nn 5)"
+  "(nn 3, 4, 2–2a and 1)" => "(nn 5, 5, 1–2 and 4)"
+  "(nn 3–1)"              => "(nn 5–4) (check)"
+  "(nn 1–5)"              => "(nn 4–missing-5) (check) (check)"
+  "(n 1–3)"               => "(n 1–3) (check)"
+  "(nn 1–\n3)"            => "(nn 1–2, 4–\n5)"
+  "> (nn 1–\n> 2)"        => "> (nn 1,\n> 4)"
+  "(nn 3–\n4)"            => "(nn 5–\n5)"
+}
+
+test "a range with a note that's elsewhere has only its ends renumbered" {
+  outcome = repointed("# A\n[^2]\n# B\n[^3][^1] (nn 1–3)\n\n[^1]: a\n[^2]: b\n[^3]: c\n", true)
+  expect outcome.text.contains("[^1][^2] (nn 2–1)")
+  expect warned(outcome).size == 1
+  expect warned(outcome)[0].starts_with("4: the reference that's now \"nn 2–1\" has a range")
+}

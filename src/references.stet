@@ -26,12 +26,26 @@ pub table Standing | is_renumbered: Bool | warning: Str? {
   run_together     | false               | "has no space before its number, and is left as it is"
 }
 
+pub table Direction | points_back: Bool | opposite: Str {
+  above             | true              | "below"
+  below             | false             | "above"
+  supra             | true              | "infra"
+  infra             | false             | "supra"
+}
+
+// `is_set_off` says that a comma comes between it and its reference.
+pub data DirectionWord { start: Int, direction: Direction, is_set_off: Bool }
+
+pub fn DirectionWord.end(self) -> Int { @start + @direction.name.size }
+
 // Its word, such as "note", begins at `start`. A plain one stands alone in parentheses.
 pub data Reference {
   start: Int,
   items: List<Item>,
-  is_plain: Bool = false,
-  standing: Standing = :own,
+  before: DirectionWord?,
+  after: DirectionWord?,
+  is_plain: Bool,
+  standing: Standing,
 } where items.size > 0
 
 pub fn Reference.end(self) -> Int { @items[@items.size - 1].end() }
@@ -48,7 +62,6 @@ pub fn Reference.labels(self) -> List<Extent> {
 
 const singulars: List<Text> = ["n", "note", "footnote"]
 const plurals: List<Text> = ["nn", "notes", "footnotes"]
-const directions: List<Text> = ["above", "below", "supra", "infra"]
 const prepositions: List<Text> = ["of", "to", "in"]
 const dashes: List<Text> = ["--", "-", "–", "\u{2010}", "\u{2011}"]
 
@@ -82,7 +95,23 @@ fn ends_with_pointer(mask: [u8]) -> Bool {
   (before, word) = last_word(mask)
   if word.equals_no_case_ascii("also") { return last_word(before).1.equals_no_case_ascii("see") }
   if word.equals_no_case_ascii("to") { return last_word(before).1.equals_no_case_ascii("text") }
-  word.equals_no_case_ascii("see") or is_one_of(word, directions)
+  word.equals_no_case_ascii("see")
+}
+
+fn direction_named(word: [u8]) -> Direction? {
+  Direction.from_name(word.lower_ascii().utf8_lossy())
+}
+
+fn direction_before(mask: [u8], start: Int) -> DirectionWord? {
+  (before, word) = last_word(mask[..start])
+  direction = try direction_named(word)
+  DirectionWord { start: before.size, direction, is_set_off: mask[before.size..start].has(',') }
+}
+
+fn direction_after(mask: [u8], end: Int) -> DirectionWord? {
+  start = mask.skip(end, gaps)
+  direction = try direction_named(word_from(mask, start))
+  DirectionWord { start, direction, is_set_off: mask[end..start].has(',') }
 }
 
 // An earlier run may have put one of these before a number.
@@ -144,8 +173,12 @@ fn read_at(text: Str, mask: [u8], start: Int, is_quoted: Bool) -> Reference? {
 
   next = mask.skip(end, spaces)
   is_plain = mask[..start].trim_end_chars(spaces).ends_with("(") and mask.get(next) == ')'
-  is_pointed =
-    ends_with_pointer(mask[..start]) or is_one_of(word_from(mask, mask.skip(end, gaps)), directions)
+
+  // In "As argued above, note 4 below", only the closer word is the reference's.
+  var before = direction_before(mask, start), after = direction_after(mask, end)
+  if after is not none and before?.is_set_off == true { before = none }
+  if before is not none and after?.is_set_off == true { after = none }
+  is_pointed = before is not none or after is not none or ends_with_pointer(mask[..start])
   standing: Standing = if not is_plain and not is_pointed {
     :bare
   } else if is_quoted {
@@ -160,7 +193,14 @@ fn read_at(text: Str, mask: [u8], start: Int, is_quoted: Bool) -> Reference? {
     :own
   }
 
-  Reference { start, items, is_plain, standing }
+  Reference { start, items, before, after, is_plain, standing }
+}
+
+// A direction word between two references is the first one's, unless it's closer to the second.
+fn share_direction(edit first: Reference, edit second: Reference) {
+  (some(after), some(before)) = (first.after, second.before) else return
+  if after.start != before.start { return }
+  if after.is_set_off and not before.is_set_off { first.after = none } else { second.before = none }
 }
 
 // A note that comes straight after a page or an ibid. is the cited work's. `lead` is the text
@@ -211,6 +251,7 @@ pub fn find_all(text: Str) -> List<Reference> {
       reference.standing = standing
     }
 
+    if edit found.last() is some(last) { share_direction(edit last, edit reference) }
     found.push(reference)
   }
 

@@ -95,7 +95,7 @@ fn Draft.repoint_prose(
       fail links.Ambiguous { ..e, is_reference: true }
     }
 
-    rewritten = repointing.rewrite(linked, numbers)
+    rewritten = repointing.rewrite(linked, numbers, own: none)
     remarks.append(at_lines(rewritten.warnings, Passage(linked, run[0])))
     for at, line in rewritten.text.split_inclusive('\n') {
       if line != run[at].text { changed[run[at].number] = line }
@@ -111,7 +111,7 @@ fn at_lines(warnings: [repointing.Warning], passage: Passage) -> List<Remark> {
 
 // `linked` is a note as it's written, or as it's spelled out.
 fn Draft.reference_warnings(self, note: Size, linked: Str, numbers: Numbers) -> List<Remark> {
-  warnings = repointing.rewrite(linked, numbers).warnings
+  warnings = repointing.rewrite(linked, numbers, note).warnings
   at_lines(warnings, Passage(linked, @parts.notes[note].lines[0]))
 }
 

@@ -111,19 +111,21 @@ spec fn Draft.warns_of_doubts(self, section: Section, remarks: [Remark]) -> Bool
 }
 
 // Turns a note's links back into references and markers.
-fn with_labels(linked: Str, numbers: Numbers) -> Text {
+fn with_labels(linked: Str, numbers: Numbers, own: Size) -> Text {
   claim links.has_reference(linked) or result == links.with_markers(linked, numbers.here)
 
-  links.with_markers(repointing.rewrite(linked, numbers).text, numbers.here)
+  links.with_markers(repointing.rewrite(linked, numbers, own).text, numbers.here)
 }
 
 fn Draft.wording(self, entry: Entry, numbers: Numbers) -> Text {
-  claim if entry.keeps_ibid { result == with_labels(@notes[entry.note].written, numbers) }
+  claim if entry.keeps_ibid {
+    result == with_labels(@notes[entry.note].written, numbers, entry.note)
+  }
 
-  claim entry.keeps_ibid or result == with_labels(@notes[entry.note].spelled, numbers)
+  claim entry.keeps_ibid or result == with_labels(@notes[entry.note].spelled, numbers, entry.note)
 
   note = @notes[entry.note]
-  with_labels(if entry.keeps_ibid { note.written } else { note.spelled }, numbers)
+  with_labels(if entry.keeps_ibid { note.written } else { note.spelled }, numbers, entry.note)
 }
 
 // Returns the note as it's printed, and remarks on anything but its new number.

@@ -2,7 +2,7 @@
 import ./citations { one_line }
 import ./links { Target }
 import ./masks
-import ./references { Extent, Item, Reference }
+import ./references { Direction, DirectionWord, Extent, Item, Reference }
 
 // A note's number in the first chapter that prints it. Chapter 0 has no heading.
 pub data Home { number: Int, heading: Str? }
@@ -34,13 +34,35 @@ fn runs_of(numbers: [Int]) -> List<Run> {
   runs
 }
 
-// Returns the new numbers of a range's notes, unless it's reversed or one of them has none here.
-fn Numbers.runs(self, first: Target, last: Target) -> List<Run>? {
+// Returns the notes of a range, unless it's reversed or an end is missing.
+fn notes_between(first: Target, last: Target) -> List<Size>? {
   (:note(from), :note(to)) = (first, last) else return none
-  if from > to { return none }
-  var numbers = List<Int>()
-  for note in from..=to { numbers.push(try @here.get(note)) }
-  runs_of(numbers)
+  if from > to { none } else { List.filled_by(to - from + 1, at => Size(from + at)) }
+}
+
+// Returns none if any of the notes is elsewhere.
+fn Numbers.of(self, notes: [Size]) -> List<Int>? {
+  if notes.all(note => @here.has(note)) { notes.map(note => @here[note]) } else { none }
+}
+
+fn Numbers.runs(self, first: Target, last: Target) -> List<Run>? {
+  runs_of(try @of(try notes_between(first, last)))
+}
+
+type Verdict = holds | swap | both_sides
+
+// Judges a direction word in the note that's now `own`, given the numbers that it points to.
+fn judge(direction: Direction, own: Int, numbers: [Int]) -> Verdict {
+  is_back = numbers.any(number => number < own)
+  is_forward = numbers.any(number => number > own)
+  if is_back and is_forward { return :both_sides }
+  is_untrue = if direction.points_back { is_forward } else { is_back }
+  if is_untrue { :swap } else { :holds }
+}
+
+// Whether one of these notes stood before the note `own`, and now comes after it.
+fn Numbers.comes_too_late(self, notes: [Size], own: Size) -> Bool {
+  notes.any(note => note < own and @here.get(note) is some(number) and number > @here[own])
 }
 
 // `joiner` stood between the range's ends. A line break in it is kept, before the last number.
@@ -56,7 +78,7 @@ fn range_text(runs: [Run], joiner: Str) -> Text {
   "{lead.trim_end()}{joiner.replace(dash, "")}{text[lead.size..]}"
 }
 
-type Problem = elsewhere(Size) | broken_range | misread
+type Problem = elsewhere(Size) | broken_range | both_sides | too_late | misread
 
 fn Problem.message(self, numbers: Numbers) -> Text {
   match self {
@@ -66,12 +88,26 @@ fn Problem.message(self, numbers: Numbers) -> Text {
       "leads to a note that's printed before the first chapter"
     }
     :broken_range => "has a range that's reversed, or has a note that's missing or elsewhere: only its ends are renumbered"
+    :both_sides => "leads to notes on both sides of its own, so its direction is left as it is"
+    :too_late => "pointed back, and now points forward: its full citation comes too late"
     :misread => "may be misread now that an ibid. is spelled out: check its wording"
   }
 }
 
 // Puts `text` in place of `start..end`.
 data Change { start: Int, end: Int, text: Text }
+
+// Returns `start..end` of the text, with these changes, which are in order.
+fn changed(linked: Str, start: Int, end: Int, changes: [Change]) -> Text {
+  var text = "", done = start
+  for change in changes {
+    text.add(linked[done..change.start])
+    text.add(change.text)
+    done = change.end
+  }
+
+  text + linked[done..end]
+}
 
 fn target_at(linked: Str, label: Extent) -> Target? {
   links.referred_to(linked[label.start..label.end])
@@ -91,11 +127,52 @@ fn item_change(linked: Str, item: Item, numbers: Numbers, edit problems: List<Pr
   Change { ..change, text: "{change.text}{joiner}{numbers.label(last)}" }
 }
 
+fn notes_in(linked: Str, item: Item) -> List<Size> {
+  ends = [item.first, item.last else item.first].filter_map(label => target_at(linked, label))
+  if ends is [first, last] and notes_between(first, last) is some(notes) { return notes }
+  ends.filter_map(end => if end is :note(note) { note } else { none })
+}
+
+// Each letter keeps its case.
+fn swapped(linked: Str, word: DirectionWord) -> Change {
+  var text = ""
+  for at in 0..word.direction.opposite.size {
+    letter = word.direction.opposite[at..at + 1]
+    text.add(if linked[word.start + at] is 'A'..='Z' { letter.upper_ascii() } else { letter })
+  }
+
+  Change { start: word.start, end: word.end(), text }
+}
+
+// Returns the changes to the direction words of a reference in the note `own`.
+fn direction_changes(
+  linked: Str,
+  reference: Reference,
+  numbers: Numbers,
+  own: Size,
+  edit problems: List<Problem>,
+) -> List<Change> {
+  notes = reference.items.flat_map(item => notes_in(linked, item))
+  if reference.is_plain and numbers.comes_too_late(notes, own) { problems.push(:too_late) }
+  pointed_to = numbers.of(notes) else return []
+  var changes = List<Change>()
+  for word in [reference.before, reference.after].filter_map(word => word) {
+    match judge(word.direction, numbers.here[own], pointed_to) {
+      :holds => {}
+      :swap => changes.push(swapped(linked, word))
+      :both_sides => problems.push_unique(:both_sides)
+    }
+  }
+
+  changes
+}
+
 // Returns them in order.
 fn changes_for(
   linked: Str,
   reference: Reference,
   numbers: Numbers,
+  own: Size?,
   edit problems: List<Problem>,
 ) -> List<Change> {
   labels = reference.labels()
@@ -108,7 +185,13 @@ fn changes_for(
     if target is :note(note) and not numbers.here.has(note) { problems.push(:elsewhere(note)) }
   }
 
-  reference.items.filter_map(item => item_change(linked, item, numbers, edit problems))
+  var changes =
+    reference.items.filter_map(item => item_change(linked, item, numbers, edit problems))
+  if own is some(note) {
+    changes.append(direction_changes(linked, reference, numbers, note, edit problems))
+  }
+
+  changes.sorted_by(change => change.start)
 }
 
 // `at` is a position in the linked text.
@@ -117,30 +200,26 @@ pub data Warning { at: Int, message: Text }
 // The links for markers are still in `text`.
 pub data Rewritten { text: Text, warnings: List<Warning> = [] }
 
-pub fn rewrite(linked: Str, numbers: Numbers) -> Rewritten {
+// `own` is the note that the text is in, or none for prose.
+pub fn rewrite(linked: Str, numbers: Numbers, own: Size?) -> Rewritten {
   if not links.has_reference(linked) { return Rewritten { text: linked } }
-  var text = "", warnings = List<Warning>(), done = 0
+  var changes = List<Change>(), warnings = List<Warning>()
   for reference in references.find_all(linked) {
     var problems = List<Problem>()
-    start = text.size + reference.start - done
-    for change in changes_for(linked, reference, numbers, edit problems) {
-      text.add(linked[done..change.start])
-      text.add(change.text)
-      done = change.end
+    own_changes = changes_for(linked, reference, numbers, own, edit problems)
+    if not problems.is_empty() {
+      inside = own_changes.filter(change => reference.start < change.start < reference.end())
+      words = one_line(changed(linked, reference.start, reference.end(), inside))
+      for problem in problems {
+        message = "the reference that's now \"{words}\" {problem.message(numbers)}"
+        warnings.push(Warning { at: reference.start, message })
+      }
     }
 
-    if done < reference.end() {
-      text.add(linked[done..reference.end()])
-      done = reference.end()
-    }
-
-    for problem in problems {
-      message = "the reference that's now \"{one_line(text[start..])}\" {problem.message(numbers)}"
-      warnings.push(Warning { at: reference.start, message })
-    }
+    changes.append(own_changes)
   }
 
-  text.add(linked[done..])
+  var text = changed(linked, 0, linked.size, changes)
 
   // A source is spelled out on one line, where backticks may pair up around its reference.
   if links.has_reference(text) {

@@ -160,3 +160,86 @@ test "a range with a note that's elsewhere has only its ends renumbered" {
   expect warned(outcome).size == 1
   expect warned(outcome)[0].starts_with("4: the reference that's now \"nn 2–1\" has a range")
 }
+
+test "a direction word is swapped where the new numbers make it untrue" {
+  expect repointed(
+    file_of(
+      [
+        "Smith, *Mills*, 45.",
+        "Smith, *supra* note 1, at 50.",
+        "On wages, see note 4 below.",
+        "Jones, *Owners*, 9.",
+      ],
+      [2, 4, 1, 3],
+    )
+  ).text
+    == file_of(
+      [
+        "Smith, *infra* note 3, at 50.",
+        "Jones, *Owners*, 9.",
+        "Smith, *Mills*, 45.",
+        "On wages, see note 2 above.",
+      ],
+      [1, 2, 3, 4],
+    )
+}
+
+// The words are note 3, and the order of the five notes is reversed.
+fn in_note(words: Str) -> Text {
+  outcome = repointed(file_of(["a", "b", words, "d", "e"], [5, 4, 3, 2, 1]))
+  warnings = warned(outcome).filter(warning => warning.starts_with("5: the reference"))
+  outcome.text.lines()[4].trim_prefix("[^3]: ") + " (check)".repeat(warnings.size)
+}
+
+test in_note {
+  "Above, n 1; <i>SUPRA</i> note 2" => "Below, n 5; <i>INFRA</i> note 4"
+  "*See infra* notes 4–5"           => "*See supra* notes 1–2"
+  "supra note 1 above"              => "infra note 5 below"
+  "n 1 below; n 3 above; n 3 below" => "n 5 below; n 3 above; n 3 below"
+  "nn 1 and 5 above"                => "nn 5 and 1 above (check)"
+  "nn 2–4 above"                    => "nn 2–4 above (check)"
+  "nn 1 and 9 above"                => "nn 5 and missing-9 below (check)"
+  "n 9 above"                       => "n missing-9 above (check)"
+  "note 1 above, note 5 below"      => "note 5 below, note 1 above"
+  "supra note 1, infra note 5"      => "infra note 5, supra note 1"
+  "note 1 above, note 5"            => "note 5 below, note 1"
+  "see note 1, below n 5"           => "see note 5, above n 1"
+  "As argued above, note 1 above"   => "As argued above, note 5 below"
+  "A (n 1) 5"                       => "A (n 5) 5 (check)"
+  "A (n 5) 5 (see note 1)"          => "A (n 1) 5 (see note 5)"
+}
+
+expect in_prose("see note 1 above, and note 2 below") == "see note 4 above, and note 1 below"
+
+test "a plain reference is listed only if it used to point back" {
+  outcome = repointed(
+    "(see note 3) " + file_of(
+      [
+        "Smith, *Mills*, 45 (contrast Lee (n 4)).",
+        "Smith (n 1) 50.",
+        "Jones, *Owners*, 9.",
+        "Lee (n 9) 2.",
+      ],
+      [2, 1, 4],
+    )
+  )
+  expect outcome.text
+    == "(see note 4) " + file_of(
+      [
+        "Smith (n 2) 50.",
+        "Smith, *Mills*, 45 (contrast Lee (n 3)).",
+        "Lee (n missing-9) 2.",
+        "Jones, *Owners*, 9.",
+      ],
+      [1, 2, 3],
+    )
+  expect warned(outcome).filter(warning => warning.contains("forward")) == [
+    "4: the reference that's now \"n 2\" pointed back, and now points forward: "
+      + "its full citation comes too late",
+  ]
+}
+
+test "a direction word stays if a note is elsewhere" {
+  outcome = repointed("[^1]\n# A\n[^3][^2]\n\n[^1]: a\n[^2]: b\n[^3]: nn 1, 2 above\n", true)
+  expect outcome.text.contains("[^1]: nn elsewhere-1, 2 above")
+}

@@ -6,6 +6,7 @@ import ./links
 import ./masks
 import ./pinpoints
 import ./places
+import ./references
 
 // What an ibid. after a note would refer to. If the note doesn't cite just one source, `citation`
 // is a placeholder that quotes it. `may_be_remark` is set if nothing in the full note shows that
@@ -204,7 +205,17 @@ fn points_to_note(mask: [u8], at: Int) -> Bool {
 }
 
 // Finds wording that depends on where other notes are, and that this program can't repair.
-fn refers_to_note(mask: [u8]) -> Bool {
+fn refers_to_note(text: Str, links_references: Bool) -> Bool {
+  var mask = masks.mask_of(text).lower_ascii()
+  if links_references {
+    for reference in references.find_all(text) {
+      if reference.standing.warning is not none { return true }
+      if reference.standing == :bare { continue }
+      start = reference.before?.start else reference.start
+      mask[start..(reference.after?.end() else reference.end())].fill('t')
+    }
+  }
+
   for at in 0..mask.size {
     if not mask[at].is_letter() or masks.is_word_byte(mask.get(at - 1)) { continue }
     if masks.is_other_shorthand_at(mask, at) or points_to_note(mask, at) { return true }
@@ -259,7 +270,7 @@ pub spec fn are_resolved(notes: [Note]) -> Bool {
     }
 }
 
-fn read(written: Str, previous: Cited) -> Note {
+fn read(written: Str, previous: Cited, links_references: Bool) -> Note {
   claim result.written == written and leans_on(result, previous)
   claim is_spelled_out(result)
   claim is_guarded(result) and result.meaning == one_line(result.spelled)
@@ -335,7 +346,7 @@ fn read(written: Str, previous: Cited) -> Note {
     :quoted_ibid
   } else if has_name {
     :name_or_ibid
-  } else if refers_to_note(masks.mask_of(spelled).lower_ascii()) {
+  } else if refers_to_note(spelled, links_references) {
     :cross_reference
   } else {
     none
@@ -362,7 +373,7 @@ fn read(written: Str, previous: Cited) -> Note {
   }
 }
 
-pub fn read_all(texts: [Text]) -> List<Note> {
+pub fn read_all(texts: [Text], links_references: Bool) -> List<Note> {
   claim result.size == texts.size and every at, note in result { note.written == texts[at] }
 
   // Each ibid. is resolved from the note before it, and one in the first note has no source.
@@ -373,7 +384,7 @@ pub fn read_all(texts: [Text]) -> List<Note> {
   var notes = List<Note>()
   for text in texts {
     previous = notes.last()?.cited else unclear("no note before")
-    notes.push(read(text, previous))
+    notes.push(read(text, previous, links_references))
   }
 
   notes

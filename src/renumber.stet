@@ -78,7 +78,7 @@ fn Draft.new(parts: Manuscript, links_references: Bool, edit remarks: List<Remar
     texts.push(if links_references { link_note(note, text, targets, edit remarks) } else { text })
   }
 
-  all = notes.read_all(texts)
+  all = notes.read_all(texts, links_references)
   inner = all.map(note => links.targets_in(note.meaning))
   Draft { parts, links: targets, notes: all, inner }
 }

@@ -30,6 +30,7 @@ test "references are renumbered in notes and in prose" {
     [^5]: Craig, *supra* note 2, at 11.
     [^6]: Kavanagh (n 4a) 170.
     """)
+  expect outcome.remarks == []
   expect outcome.text == """
     Courts defer.[^1] The classic account[^2] was doubted,[^3] and then restated.[^4]
     As note 3 above shows,[^5] it is unsettled (see note 2).[^6]
@@ -242,4 +243,34 @@ test "a plain reference is listed only if it used to point back" {
 test "a direction word stays if a note is elsewhere" {
   outcome = repointed("[^1]\n# A\n[^3][^2]\n\n[^1]: a\n[^2]: b\n[^3]: nn 1, 2 above\n", true)
   expect outcome.text.contains("[^1]: nn elsewhere-1, 2 above")
+}
+
+test "a settled reference brings no warning, and its note can be combined" {
+  note = each(
+    "A (n 1) 5.",
+    "A, *supra* note 1.",
+    "See n 1 supra.",
+    "A, p. 45 (n. 2).",
+    "A, 45 n. 2 above.",
+  )
+  expect_notes(["a", note, note], [1, 2, 3], ["a", note])
+}
+
+test "a note with any other reference is listed, and set aside" {
+  note = each(
+    "See note 1 of A.",
+    "“See note 1.”",
+    "A (n 1, 5).",
+    "See fn 1.",
+    "A (n 1), op. cit.",
+    "A, supra.",
+  )
+  file = file_of(["a", note, note], [1, 2, 3])
+  expect repointed(file).text == file
+  expect warned(repointed(file))[0].starts_with("4: ")
+}
+
+test "notes are compared by the notes that their references led to" {
+  file = "# A\n[^1][^2]\n\n[^1]: a\n[^2]: A (n 1)\n# B\n[^1][^2]\n\n[^1]: b\n[^2]: A (n 1)\n"
+  expect repointed(file).text.ends_with("[^1]: a\n[^2]: A (n 1)\n[^3]: b\n[^4]: A (n 3)\n")
 }

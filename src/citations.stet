@@ -1,9 +1,11 @@
 // Reads what a note cites. A note is free text, so this goes by the usual conventions, and leans
 // toward "more than one source" and toward keeping words as part of the source.
 import ./dates
+import ./links
 import ./masks { is_word_byte }
 import ./pinpoints
 import ./places
+import ./references
 import ./units { Unit }
 
 // An empty volume, date or page is one that wasn't given.
@@ -150,6 +152,7 @@ pub fn Citation.text(self) -> Text {
   if place.is_empty() { return @source }
   if @is_date_run_in
       or pinpoints.is_bracketed(place, 0)
+      or (@date.is_empty() and links.ends_with_reference(@source))
       or @source.ends_with(":")
       or closer_after(@source, ",") is not none {
     return "{@source} {place}"
@@ -209,11 +212,13 @@ fn has_year_before(mask: [u8], marks: Str) -> Bool {
 
 // Whether the words that lead up to a citation seem to name a source of their own.
 pub fn lead_cites(mask: [u8]) -> Bool {
-  has_before_capital(mask, ", ") or has_year_before(mask, ");.")
+  has_before_capital(mask, ", ") or has_year_before(mask, ");.") or references.names_work(mask)
 }
 
-// Whether these words have a name and then a title in italics, as in "Jones, *Owners*".
+// Whether these words have a name and then a title in italics, as in "Jones, *Owners*", or a
+// reference.
 pub fn names_work(mask: [u8]) -> Bool {
+  if references.names_work(mask) { return true }
   pieces = mask.split_bytes(", UT")
   pieces[..pieces.size - 1].any(before => {
     name = before[(before.find_last_where(byte => byte is ' ' | ';' | '(') else -1) + 1..]

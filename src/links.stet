@@ -185,7 +185,7 @@ pub fn reference_link(target: Target) -> Text {
 }
 
 // `link` is what stands between two zero bytes.
-fn is_reference(link: [u8]) -> Bool { link.first() is some('r' | 'm') }
+pub fn is_reference(link: [u8]) -> Bool { link.first() is some('r' | 'm') }
 
 // Returns where a reference's link ends. `start` mustn't be inside a link.
 pub fn reference_end(linked: [u8], start: Int) -> Int? {
@@ -210,6 +210,13 @@ pub fn has_reference(linked: [u8]) -> Bool {
   }
 
   false
+}
+
+// Whether it ends with parentheses that have a reference, as "Smith (n 1)" does.
+pub fn ends_with_reference(linked: [u8]) -> Bool {
+  inside = linked.strip_suffix(")") else return false
+  open = inside.find_last_where(byte => byte is '(' | ')') else return false
+  has_reference(inside[open..])
 }
 
 // Turns references' links back into labels.

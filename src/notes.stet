@@ -154,7 +154,7 @@ fn cites_only(ibid: Ibid, mask: [u8]) -> Bool {
 
 // Such as "The figure is disputed." A marker's number isn't one of the note's own digits.
 fn may_be_remark(text: Str, citation: Citation) -> Bool {
-  if not citation.page.is_empty() { return false }
+  if not citation.page.is_empty() or links.has_reference(text) { return false }
   words = links.without_markers(text)
   words.find_in(masks.digits) is none and not masks.has_italics_or_quotes(words)
 }

@@ -1,6 +1,7 @@
 // Finds the volume, date and page in a citation, such as "vol. 2, pp. 4-5". It reads masks
 // (masks.stet).
 import ./dates { Date, is_year_at }
+import ./links
 import ./masks { digits, is_word_byte, word_bytes }
 import ./pinpoints
 
@@ -358,14 +359,16 @@ pub fn Span.is_complete(self, mask: [u8]) -> Bool {
 // Anywhere will do for "p. 4", and almost anywhere for "s 3". Anything else has to be set off from
 // the source.
 fn can_start_place(mask: [u8], at: Int) -> Bool {
-  if mask[at] == ' ' or is_word_byte(mask.get(at - 1)) or is_year_at(mask, at) { return false }
+  if mask[at] == ' ' or is_word_byte(mask.get(at - 1)) { return false }
+  before = mask[..at].trim_end()
+  if before.size < at and links.ends_with_reference(before) { return true }
+  if is_year_at(mask, at) { return false }
   if mask.get(at - 1) is none | some(' ' | '(') and labeled_end(mask, at, page_labels) is not none {
     return true
   }
 
   if pinpoints.follows_source(mask, at) { return true }
 
-  before = mask[..at].trim_end()
   match before.last() {
     some(',') => before.size < at
     some('.') => before.size < at and labeled_end(mask, at, other_labels) is not none
@@ -474,7 +477,7 @@ const remark_words: List<Text> = ["emphasis", "italics", "translation"]
 
 // Whether these words have a digit, or a page such as that of "Preface, xii".
 pub fn has_number(words: Str, mask: [u8]) -> Bool {
-  has_digit(words) or find(mask, 0, mask.size) is not none
+  has_digit(links.with_references(words, _ => "")) or find(mask, 0, mask.size) is not none
 }
 
 // Such as "Smith's emphasis". But "Preface, my italics" and “Lost in Translation” begin with a
@@ -499,7 +502,10 @@ pub fn read_words_at(text: Str, mask: [u8], start: Int) -> Span? {
   if not (is_numbered or is_named or mask.get(start) is some('A'..='Z')) { return none }
 
   var end = start + 1
-  while end < mask.size and not ends_clause(mask, end) { end += 1 }
+  while end < mask.size {
+    end = links.reference_end(mask, end) else if ends_clause(mask, end) { break } else { end + 1 }
+  }
+
   if end < text.size and text[end] != mask[end] { end += 1 }  // The period is inside a quote.
   if is_remark(text[start..end], mask[start..end]) { return none }
   Span { start, volume_end: start, page_start: start, page_end: mask[..end].trim_end().size }

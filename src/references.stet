@@ -257,3 +257,23 @@ pub fn find_all(text: Str) -> List<Reference> {
 
   found
 }
+
+// Whether a linked reference is set off from a word before it, as in "Jones (n 2)" or "Jones, above
+// n 2". It isn't in "As note 2 above shows". This mask is one of masks.stet.
+pub fn names_work(mask: [u8]) -> Bool {
+  if not mask.has(0) { return false }
+  parts = passages.with_stars(copy mask).split(0).map(part => copy part)
+  for index in 1..parts.size by 2 {
+    if not links.is_reference(parts[index]) { continue }
+    (before_word, word) = last_word(parts[index - 1].trim_end_chars(ascii_set(" *.")))
+    if not is_one_of(word, singulars) and not is_one_of(word, plurals) { continue }
+    lead =
+      before_word[..(direction_before(before_word, before_word.size)?.start else before_word.size)]
+    if lead.trim_end_chars(spaces).last() is some('(' | ',')
+        and lead.find_in(word_bytes) is not none {
+      return true
+    }
+  }
+
+  false
+}

@@ -114,6 +114,7 @@ spec fn Draft.warns_of_doubts(self, section: Section, remarks: [Remark]) -> Bool
 fn with_labels(linked: Str, numbers: Numbers, own: Size) -> Text {
   claim links.has_reference(linked) or result == links.with_markers(linked, numbers.here)
 
+  if not links.has_reference(linked) { return links.with_markers(linked, numbers.here) }
   links.with_markers(repointing.rewrite(linked, numbers, own).text, numbers.here)
 }
 

@@ -198,11 +198,10 @@ fn changes_for(
 pub data Warning { at: Int, message: Text }
 
 // The links for markers are still in `text`.
-pub data Rewritten { text: Text, warnings: List<Warning> = [] }
+pub data Rewritten { text: Text, warnings: List<Warning> }
 
 // `own` is the note that the text is in, or none for prose.
 pub fn rewrite(linked: Str, numbers: Numbers, own: Size?) -> Rewritten {
-  if not links.has_reference(linked) { return Rewritten { text: linked } }
   var changes = List<Change>(), warnings = List<Warning>()
   for reference in references.find_all(linked) {
     var problems = List<Problem>()

@@ -274,3 +274,69 @@ test "notes are compared by the notes that their references led to" {
   file = "# A\n[^1][^2]\n\n[^1]: a\n[^2]: A (n 1)\n# B\n[^1][^2]\n\n[^1]: b\n[^2]: A (n 1)\n"
   expect repointed(file).text.ends_with("[^1]: a\n[^2]: A (n 1)\n[^3]: b\n[^4]: A (n 3)\n")
 }
+
+test "a reference is part of its source, and is spelled out with it" {
+  endicott = "Endicott, *Administrative Law* (OUP 2009) 45."
+  jones = "Jones, *Owners*, 9."
+  expect_notes(
+    [
+      endicott,
+      "Endicott (n 1) 52.",
+      "ibid 53.",
+      "Endicott, *supra* note 1, at 11.",
+      "Ibid. at 12.",
+      "Endicott (n 1) 52.",
+      jones,
+    ],
+    [7, 1, 2, 4, 3, 6, 5],
+    [
+      jones,
+      endicott,
+      "Endicott (n 2) 52.",
+      "Endicott, *supra* note 2, at 11.",
+      "Endicott (n 2) 53.",
+      "Endicott, *supra* note 2, at 12.",
+    ],
+  )
+}
+
+test "ibid. stays after a source whose reference led to the same note, and no other" {
+  old_notes: List<Text> = ["a", "b", "A (n 1) 5.", "ibid 6.", "A (n 1) 7.", "A (n 2) 7."]
+  expect repointed(file_of(old_notes, [1, 2, 3, 5, 4, 6])).text.contains("[^5]: ibid 6.")
+  expect repointed(file_of(old_notes, [1, 2, 3, 6, 4, 5])).text.contains("[^5]: A (n 1) 6.")
+}
+
+// Spells out the ibid., once note 1 has become note 2.
+fn spelled(note: Str, ibid: Str) -> Text {
+  outcome = repointed(file_of(["a", note, ibid, "b"], [4, 1, 3, 2]))
+  is_listed = warned(outcome).any(warning => warning.starts_with("{4 + note.lines().size}: "))
+  outcome.text.lines()
+      .first_where(line => line.starts_with("[^3]"))
+      .map(line => line.trim_prefix("[^3]: ") + if is_listed { " (check)" } else { "" })
+    else panic("there's a note 3")
+}
+
+test spelled {
+  "A (n 1).", "ibid 53."                                 => "A (n 2) 53."
+  "A (n 1) 52.", "Ibid."                                 => "A (n 2) 52."
+  "A (n 1), 52.", "Ibid., 53."                           => "A (n 2) 53."
+  "A (n 1) 1066.", "ibid 1067."                          => "A (n 2) 1067."
+  "See A (above\n  n 1) 52–54.", "ibid 55."              => "A (above n 2) 55."
+  "A (n 1) vol 2, 52.", "ibid 53."                       => "A (n 2) vol 2, 53."
+  "*A v B* (n 1) [45].", "ibid [47]."                    => "*A v B* (n 2) [47]."
+  "Act 1998 (n 1) sch 1.", "ibid para 4."                => "Act 1998 (n 2) sch 1, para 4."
+  "A (n 1), 4 May 1850, 3.", "Ibid., 4."                 => "A (n 2), 4 May 1850, 4."
+  "A, supra note 1.", "Ibid. at 3."                      => "A, supra note 2, at 3."
+  "A, above n 2, 5.", "Ibid., 6."                        => "A, below n 4, 6."
+  "A (n 9) 2.", "ibid 3."                                => "A (n missing-9) 3."
+  "A (n 2) 5.", "ibid 6."                                => "A (n 4) 6. (check)"
+  "A, 45. As note 1 above shows, he lied.", "Ibid., 46." => "A, 46."
+  "A, 45. B (n 1) differs.", "Ibid., 46."                => "[source unclear: A, 45. B (n 2) differs], 46. (check)"
+  "A (n 1) 5; B (n 4) 6.", "ibid."                       => "[source unclear: A (n 2) 5; B (n 1) 6]. (check)"
+  "A, 45.", "B, above n 1; but see ibid., 9."            => "B, above n 2; but see ibid., 9. (check)"
+  "A, 45.", "Ibid., B's view, above n 1."                => "A, B's view, above n 2. (check)"
+  "See note 1.", "Ibid., 5."                             => "note 2, 5. (check)"
+  "A, above nn 1 and 4.", "Ibid., 5."                    => "A, above nn 2 and 1, 5. (check)"
+  "A, *Mills*.", "Ibid. (n. 1)."                         => "A, *Mills* (n. 1). (check)"
+  "A `b\n (n 1) c`, 4.", "Ibid., 5."                     => "A `b (n 2) c`, 5. (check)"
+}

@@ -51,3 +51,27 @@ awk -v count=$count 'BEGIN {
 
 "$PROGRAM" book > out 2> remarks
 cmp expected out
+
+# With a reference in each sentence, and in two notes of every four.
+awk -v count=$count 'BEGIN {
+  for (n = count; n >= 1; n--) printf "A sentence (see note %d).[^%d]\n\n", n, n
+  for (n = 1; n <= count; n += 4) {
+    printf "[^%d]: Author%d, *A Title* (London, 1990) 4.\n", n, n
+    printf "[^%d]: Author, *supra* note %d, at 5.\n", n + 1, n
+    printf "[^%d]: Ibid. at 6.\n", n + 2
+    printf "[^%d]: See text to nn %d-%d above.\n", n + 3, n, n + 2
+  }
+}' > book
+
+awk -v count=$count 'BEGIN {
+  for (n = 1; n <= count; n++) printf "A sentence (see note %d).[^%d]\n\n", n, n
+  for (n = 1; n <= count; n += 4) {
+    printf "[^%d]: See text to nn %d-%d below.\n", n, n + 1, n + 3
+    printf "[^%d]: Author, *infra* note %d, at 6.\n", n + 1, n + 3
+    printf "[^%d]: Author, *infra* note %d, at 5.\n", n + 2, n + 3
+    printf "[^%d]: Author%d, *A Title* (London, 1990) 4.\n", n + 3, count - n - 2
+  }
+}' > expected
+
+"$PROGRAM" --references book > out 2> remarks
+cmp expected out

@@ -3,12 +3,12 @@
 # would take many minutes if the time were quadratic.
 set -eu
 
-# Takes the note's first words, an item to repeat, and its last words.
+# Takes the note's first words, an item to repeat, its last words, and perhaps an option.
 try_note() {
   printf 'A[^1]\n\n[^1]: %s' "$1" > book
   awk -v item="$2" 'BEGIN { for (n = 0; n < 200000; n++) printf "%s", item }' >> book
   printf '%s\n' "$3" >> book
-  timeout 60 "$PROGRAM" book > out || { echo "failed or was too slow on: $1$2$2...$3"; exit 1; }
+  timeout 60 "$PROGRAM" ${4-} book > out || { echo "failed or was too slow on: $1$2$2...$3"; exit 1; }
   cmp book out
 }
 
@@ -26,3 +26,9 @@ try_note 'Smith, ' 'ch. 2, §4, ' 'p. 4.'
 # Quotes and italics that never close.
 try_note 'In the ' "'90s " 'pay fell.'
 try_note 'Smith ' '“a *b ' 'c.'
+
+# A great many references, a long list in one, and a long way to the first.
+try_note 'A ' '(n 1) 4; B, supra note 1, at 4 n. 2; C ' 'too.' --references
+try_note 'See nn ' '1, ' '1.' --references
+try_note 'Smith, ' '4, ' '4 people (n 1).' --references
+try_note 'Smith ' "“a *b 'c) " '(n 1).' --references

@@ -124,7 +124,8 @@ References, with `--references`
 - "of", "to" or "in" after a comma doesn't hold a reference back: "see note 3, in which".
 - One with no space or full stop before its label, as in "(n3)", stays with a warning.
 - A range is the notes that stood between its ends, whatever their labels, unused ones too. So only
-  an end can be missing. Its dash may be "--" or have spaces. A line break after it is kept.
+  an end can be missing. Its dash may be "--" or have spaces. A line break or a mark of italics
+  beside it is kept once, so such a range keeps two ends even if they're now the same.
 - A plural stays one even if its range shrinks to one number.
 - In a note, a direction word is swapped if it's untrue of the new numbers, even if it was untrue
   before. Missing notes, and the note that it's in, are on neither side. A word that's set off by a

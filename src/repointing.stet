@@ -65,17 +65,23 @@ fn Numbers.comes_too_late(self, notes: [Size], own: Size) -> Bool {
   notes.any(note => note < own and @here.get(note) is some(number) and number > @here[own])
 }
 
-// `joiner` stood between the range's ends. A line break in it is kept, before the last number.
+// `joiner` stood between the range's ends. If it has a line break or a mark of italics, that's kept
+// just once, before the last number.
 fn range_text(runs: [Run], joiner: Str) -> Text {
   is_wrapped = joiner.has('\n')
-  dash = if is_wrapped { references.dash_in(joiner) } else { joiner }
+  is_plain = not is_wrapped and joiner.find_in(ascii_set("*_<")) is none
+  dash = if is_plain { joiner } else { references.dash_in(joiner) }
   text = runs
     .map(run => if run.low == run.high { "{run.low}" } else { "{run.low}{dash}{run.high}" })
     .join(", ")
-  if not is_wrapped { return text }
+  if is_plain { return text }
   lead = text.trim_end_chars(masks.digits)
-  if lead.is_empty() { return "{text}{joiner}{text}" }
-  "{lead.trim_end()}{joiner.replace(dash, "")}{text[lead.size..]}"
+  last = text[lead.size..]
+  if lead.strip_suffix(", ") is some(others) {
+    return "{others}{joiner.replace(dash, if is_wrapped { "," } else { ", " })}{last}"
+  }
+
+  "{lead.strip_suffix(dash) else last}{joiner}{last}"
 }
 
 type Problem = elsewhere(Size) | broken_range | both_sides | too_late | misread

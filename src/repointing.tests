@@ -147,6 +147,9 @@ test in_prose {
   "(nn 1–6)"              => "(nn 1–5)"
   "(nn 3–4)"              => "(nn 5)"
   "(nn 3, 4, 2–2a and 1)" => "(nn 5, 5, 1–2 and 4)"
+  "(nn *1*–*2*)"          => "(nn *1*, *4*)"
+  "(*nn 1*–3)"            => "(*nn 1–2, 4*–5)"
+  "*supra* notes 3*-4"    => "*supra* notes 5*-5"
   "(nn 3–1)"              => "(nn 5–4) (check)"
   "(nn 1–5)"              => "(nn 4–missing-5) (check) (check)"
   "(n 1–3)"               => "(n 1–3) (check)"

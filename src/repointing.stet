@@ -18,6 +18,11 @@ fn Numbers.label(self, target: Target) -> Text {
   }
 }
 
+// Relabels any links that are left, each by itself.
+fn Numbers.relabeled(self, linked: Str) -> Text {
+  links.with_references(linked, target => @label(target))
+}
+
 // The numbers from `low` to `high`, which may be just one.
 data Run { low: Int, high: Int }
 
@@ -84,15 +89,12 @@ fn range_text(runs: [Run], joiner: Str) -> Text {
   "{lead.strip_suffix(dash) else last}{joiner}{last}"
 }
 
-type Problem = elsewhere(Size) | broken_range | both_sides | too_late | misread
+type Problem = elsewhere(heading: Text?) | broken_range | both_sides | too_late | misread
 
-fn Problem.message(self, numbers: Numbers) -> Text {
+fn Problem.message(self) -> Text {
   match self {
-    :elsewhere(note) => if numbers.homes[note].heading is some(heading) {
-      "leads to a note that's printed in another chapter: {heading}"
-    } else {
-      "leads to a note that's printed before the first chapter"
-    }
+    :elsewhere(some(heading)) => "leads to a note that's printed in another chapter: {heading}"
+    :elsewhere(none) => "leads to a note that's printed before the first chapter"
     :broken_range => "has a range that's reversed, or has a note that's missing or elsewhere: only its ends are renumbered"
     :both_sides => "leads to notes on both sides of its own, so its direction is left as it is"
     :too_late => "pointed back, and now points forward: its full citation comes too late"
@@ -129,7 +131,7 @@ fn item_change(linked: Str, item: Item, numbers: Numbers, edit problems: List<Pr
     return Change { ..change, text: range_text(runs, joiner) }
   }
 
-  problems.push(:broken_range)
+  problems.push_unique(:broken_range)
   Change { ..change, text: "{change.text}{joiner}{numbers.label(last)}" }
 }
 
@@ -188,7 +190,9 @@ fn changes_for(
   }
 
   for target in targets {
-    if target is :note(note) and not numbers.here.has(note) { problems.push(:elsewhere(note)) }
+    if target is :note(note) and not numbers.here.has(note) {
+      problems.push_unique(:elsewhere(numbers.homes[note].heading))
+    }
   }
 
   var changes =
@@ -214,9 +218,9 @@ pub fn rewrite(linked: Str, numbers: Numbers, own: Size?) -> Rewritten {
     own_changes = changes_for(linked, reference, numbers, own, edit problems)
     if not problems.is_empty() {
       inside = own_changes.filter(change => reference.start < change.start < reference.end())
-      words = one_line(changed(linked, reference.start, reference.end(), inside))
+      words = one_line(numbers.relabeled(changed(linked, reference.start, reference.end(), inside)))
       for problem in problems {
-        message = "the reference that's now \"{words}\" {problem.message(numbers)}"
+        message = "the reference that's now \"{words}\" {problem.message()}"
         warnings.push(Warning { at: reference.start, message })
       }
     }
@@ -228,8 +232,8 @@ pub fn rewrite(linked: Str, numbers: Numbers, own: Size?) -> Rewritten {
 
   // A source is spelled out on one line, where backticks may pair up around its reference.
   if links.has_reference(text) {
-    text = links.with_references(text, target => numbers.label(target))
-    warnings.push(Warning { at: 0, message: "a reference {Problem.misread.message(numbers)}" })
+    text = numbers.relabeled(text)
+    warnings.push(Warning { at: 0, message: "a reference {Problem.misread.message()}" })
   }
 
   Rewritten { text, warnings }

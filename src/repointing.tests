@@ -319,6 +319,12 @@ fn spelled(note: Str, ibid: Str) -> Text {
     else panic("there's a note 3")
 }
 
+test "a warning shows the new label, if an ibid.'s words make a range of it" {
+  expect warned(repointed(file_of(["A, above n 1.", "Ibid.-4 May 1850."], [2, 1]))).any(warning => {
+    warning.starts_with("4: the reference that's now \"n 2-4\" may be misread")
+  })
+}
+
 test spelled {
   "A (n 1).", "ibid 53."                                 => "A (n 2) 53."
   "A (n 1) 52.", "Ibid."                                 => "A (n 2) 52."

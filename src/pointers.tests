@@ -219,7 +219,8 @@ const scraps: List<Text> = [
   "m",
 ]
 
-type Picks = List<u8>
+// Each ibid. copies its source, so a longer jumble can spell out to megabytes.
+type Picks = List<u8> where it.size <= 60
 
 fn jumble_of(picks: [u8]) -> Text { picks.map(pick => scraps[Int(pick) % scraps.size]).join("") }
 

@@ -209,7 +209,10 @@ fn refers_to_note(text: Str, links_references: Bool) -> Bool {
   var mask = masks.mask_of(text).lower_ascii()
   if links_references {
     for reference in references.find_all(text) {
-      if reference.standing.warning is not none { return true }
+      if reference.standing.warning is not none and not reference.standing.is_renumbered {
+        return true
+      }
+
       if reference.standing == :bare { continue }
       start = reference.before?.start else reference.start
       mask[start..(reference.after?.end() else reference.end())].fill('t')

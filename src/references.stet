@@ -223,7 +223,9 @@ fn standing_after(lead: Str, rest: [u8], ends_citation: Bool) -> Standing? {
   if places.ends_with_page(words) { return :cited_work }
 
   // A number that isn't set off is a page in "Smith 45 n. 3", but not in "Protocol 1 (n 3) 45".
+  before_number = words.trim_end_chars(ascii_set("0123456789-"))
   if not is_digit_at(words, words.size - 1)
+      or before_number.last() is not none | some(' ' | '(')
       or dates.is_year_at(words, words.size - 4)
       or gap.has(',') {
     return none

@@ -55,6 +55,8 @@ test "a note straight after a page or an ibid. is the cited work's" {
 test "a note after anything else is the writer's own" {
   text = each(
     "Act 1998 (n 3).",
+    "Directive 2004/38 (n 3).",
+    "Catch-22 (n 3).",
     "*Mills, 45* (n 3).",
     "A, vol. 2 (n 3) 45.",
     "Protocol 1 (n 3) art 2.",

@@ -273,6 +273,16 @@ test "a note with any other reference is listed, and set aside" {
   expect warned(repointed(file))[0].starts_with("4: ")
 }
 
+test "one after a number that may be a page is renumbered, with a warning" {
+  warning = "is renumbered, but follows what may be a page: check that it's your own"
+  expect_notes(
+    ["Protocol 1 (n 2).", "a"],
+    [2, 1],
+    ["a", "Protocol 1 (n 1)."],
+    ["3: the reference \"n 2\" {warning}"],
+  )
+}
+
 test "notes are compared by the notes that their references led to" {
   file = "# A\n[^1][^2]\n\n[^1]: a\n[^2]: A (n 1)\n# B\n[^1][^2]\n\n[^1]: b\n[^2]: A (n 1)\n"
   expect repointed(file).text.ends_with("[^1]: a\n[^2]: A (n 1)\n[^3]: b\n[^4]: A (n 3)\n")

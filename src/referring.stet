@@ -3,6 +3,22 @@ part of renumber
 
 // Returns the note that a reference's label leads to, which is found as a marker's would be.
 fn referred_note(marker: Marker, targets: Links, edit remarks: List<Remark>) -> Target {
+  claim if targets.candidates(marker.chapter, marker.label).first() is some(first) {
+    result == :note(first)
+  } else {
+    result is :missing(_)
+  }
+
+  // There's a warning at its line just if a marker there would get one.
+  claim if warning_for(marker, targets) is none {
+    remarks == old remarks
+  } else {
+    remarks.size == old remarks.size + 1
+      and remarks.last() is some(remark)
+      and remark.needs_attention
+      and remark.line == marker.line
+  }
+
   name = "the reference to note {marker.label}"
   index = targets.candidates(marker.chapter, marker.label).first() else {
     new_label = links.missing_label(marker.label)

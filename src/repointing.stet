@@ -11,6 +11,13 @@ pub data Home { number: Int, heading: Str? }
 pub data Numbers { here: read Map<Size, Int>, homes: read Map<Size, Home> }
 
 fn Numbers.label(self, target: Target) -> Text {
+  // It's the note's own number in this section, or else it can't be taken for any note's.
+  claim if target is :note(note) and @here.get(note) is some(number) {
+    result == "{number}"
+  } else {
+    any byte in result.bytes { not byte.is_digit() }
+  }
+
   match target {
     :note(note) if @here.has(note) => "{@here[note]}"
     :note(note) => "elsewhere-{@homes[note].number}"
@@ -26,9 +33,27 @@ fn Numbers.relabeled(self, linked: Str) -> Text {
 // The numbers from `low` to `high`, which may be just one.
 data Run { low: Int, high: Int }
 
+spec fn covers(runs: [Run], number: Int) -> Bool {
+  any run in runs { run.low <= number <= run.high }
+}
+
+// They ascend, and no two overlap or could be joined.
+spec fn are_apart(runs: [Run]) -> Bool {
+  every at, run in runs {
+    run.low <= run.high and (at == 0 or runs[at - 1].high + 1 < run.low)
+  }
+}
+
 fn runs_of(numbers: [Int]) -> List<Run> {
+  claim are_apart(result)
+  claim every number: Int { covers(result, number) == numbers.has(number) }
+
+  sorted = numbers.sorted()
   var runs = List<Run>()
-  for number in numbers.sorted() {
+  for at, number in sorted {
+    invariant are_apart(runs) and runs.last()?.high == sorted[..at].last()
+    invariant every other: Int { covers(runs, other) == sorted[..at].has(other) }
+
     if edit runs.last() is some(last) and number <= last.high + 1 {
       last.high = number
     } else {
@@ -41,8 +66,18 @@ fn runs_of(numbers: [Int]) -> List<Run> {
 
 // Returns the notes of a range, unless it's reversed or an end is missing.
 fn notes_between(first: Target, last: Target) -> List<Size>? {
+  claim if result is some(found) and first is :note(low) and last is :note(high) {
+    every note: Size { found.has(note) == (low <= note <= high) }
+  }
+
   (:note(from), :note(to)) = (first, last) else return none
-  if from > to { none } else { List.filled_by(to - from + 1, at => Size(from + at)) }
+  if from > to { return none }
+  notes = List.filled_by(to - from + 1, at => Size(from + at))
+  prove every note: Size {
+    if from <= note <= to { notes[note - from] == note }
+  }
+
+  notes
 }
 
 // Returns none if any of the notes is elsewhere.
@@ -50,14 +85,45 @@ fn Numbers.of(self, notes: [Size]) -> List<Int>? {
   if notes.all(note => @here.has(note)) { notes.map(note => @here[note]) } else { none }
 }
 
+// The range runs forward, and each of its notes is printed in this section.
+spec fn Numbers.has_range(self, first: Target, last: Target) -> Bool {
+  first is :note(from) and last is :note(to) and from <= to and every note: Size {
+    if from <= note <= to { @here.has(note) }
+  }
+}
+
 fn Numbers.runs(self, first: Target, last: Target) -> List<Run>? {
+  claim (result is not none) == @has_range(first, last)
+
+  // A reader of the runs is led to each note of the range, and to no other number.
+  claim if result is some(runs) and first is :note(from) and last is :note(to) {
+    are_apart(runs) and every number: Int {
+      covers(runs, number) == any note: Size { from <= note <= to and @here.get(note) == number }
+    }
+  }
+
   runs_of(try @of(try notes_between(first, last)))
 }
 
 type Verdict = holds | swap | both_sides
 
+spec fn misleads(points_back: Bool, own: Int, numbers: [Int]) -> Bool {
+  any number in numbers {
+    if points_back { number > own } else { number < own }
+  }
+}
+
 // Judges a direction word in the note that's now `own`, given the numbers that it points to.
 fn judge(direction: Direction, own: Int, numbers: [Int]) -> Verdict {
+  claim (result == :both_sides) == (misleads(true, own, numbers) and misleads(false, own, numbers))
+  claim (result == :holds) == not misleads(direction.points_back, own, numbers)
+
+  // The word that it's swapped for never sends a reader the wrong way.
+  claim if result == :swap {
+    Direction.from_name(direction.opposite) is some(other)
+      and not misleads(other.points_back, own, numbers)
+  }
+
   is_back = numbers.any(number => number < own)
   is_forward = numbers.any(number => number > own)
   if is_back and is_forward { return :both_sides }
@@ -122,6 +188,13 @@ fn target_at(linked: Str, label: Extent) -> Target? {
 }
 
 fn item_change(linked: Str, item: Item, numbers: Numbers, edit problems: List<Problem>) -> Change? {
+  // No range that can't be written in full goes unnoticed.
+  claim if item.last is some(end)
+      and target_at(linked, item.first) is some(from)
+      and target_at(linked, end) is some(to) {
+    numbers.has_range(from, to) or problems.has(:broken_range)
+  }
+
   first = try target_at(linked, item.first)
   change = Change { start: item.first.start, end: item.end(), text: numbers.label(first) }
   end = item.last else return change

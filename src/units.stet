@@ -142,6 +142,22 @@ fn kept_above(kind: Kind, before: [Unit]) -> List<Unit> {
     }
   }
 
+  // If it has none, nor a § that may stand for one, a smaller unit is added to all of it. Any other
+  // but a note replaces it.
+  claim if before.last() is some(last)
+      and kind != :note
+      and not before.any(
+        unit => unit.kind == kind or may_stand_for(kind, unit.kind) or unit.ends_place()
+      ) {
+    if (kind is :column | :line and last.kind == :page)
+        or (kind is :sign | :section and last.kind == :chapter)
+        or (kind == :paragraph and last.kind is :schedule | :article) {
+      result == before
+    } else {
+      result.is_empty()
+    }
+  }
+
   // No unit is made up, and an old number never goes along with the one that replaces it.
   claim every unit in result { before.has(unit) and unit.kind != kind }
 

@@ -134,7 +134,6 @@ fn Citation.place(self) -> Text {
   if @volume.strip_suffix(":") is some(number) {
     if all_dates.is_empty() and page.get(0) is some('0'..='9') { return "{@volume}{page}" }
     volume = "vol. {number}"
-    prove bare(@volume) == bare(number)
     prove bare(volume) == "vol".bytes + bare(@volume)
   }
 

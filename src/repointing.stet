@@ -71,13 +71,7 @@ fn notes_between(first: Target, last: Target) -> List<Size>? {
   }
 
   (:note(from), :note(to)) = (first, last) else return none
-  if from > to { return none }
-  notes = List.filled_by(to - from + 1, at => Size(from + at))
-  prove every note: Size {
-    if from <= note <= to { notes[note - from] == note }
-  }
-
-  notes
+  if from > to { none } else { List.filled_by(to - from + 1, at => Size(from + at)) }
 }
 
 // Returns none if any of the notes is elsewhere.

@@ -120,7 +120,8 @@ References, with `--references`
   that note's new number. With no note, `(n 9)` becomes `(n missing-9)`, and `(n 9a)` is only listed.
 - `missing-9` and `elsewhere-3` from an earlier run are labels too, so they're listed again.
 - A page before it is one by the rules above, or has "page" or "at" before it. So a year isn't one,
-  nor is a volume. A comma may come between, but not the end of a sentence.
+  nor is a volume. A comma may come between, but not the end of a sentence. A number that isn't set
+  off is a page too if "n" or "nn" comes next, with no comma or parenthesis: "Smith 45 n. 3 above".
 - "of", "to" or "in" after a comma doesn't hold a reference back: "see note 3, in which".
 - One with no space or full stop before its label, as in "(n3)", stays with a warning.
 - A range is the notes that stood between its ends, whatever their labels, unused ones too. So only

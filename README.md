@@ -2,7 +2,8 @@
 
 Puts the footnotes of a text file back in reading order. It renumbers the markers by first
 appearance, reorders the notes to match, combines identical notes, and spells out an "Ibid." that's
-no longer next to its source. Unused notes, and markers without a note, are listed.
+no longer next to its source. Unused notes, and markers without a note, are listed. It can also keep
+references such as `(n 3)` and "see note 3" pointing at their notes.
 
 ## Running it
 Build it with `stet build`, which writes tmp/main. Footnotes are written as in Markdown. Given
@@ -28,6 +29,7 @@ draft.md:
 | `tmp/main draft.md -o draft.md` | Saves the result, all or nothing. Here it replaces the input |
 | `tmp/main draft.md --per-chapter` | Starts again from 1 at each `# Heading` or "Chapter 3" line |
 | `tmp/main draft.md --per-chapter --chapter-level 2` | The same, and at each `## Heading` too |
+| `tmp/main draft.md --references` | Renumbers references by note number too, as described below |
 
 The exit code is 0 if all is well, 1 if the result was written but there are warnings, 2 if the
 input or an option was refused, and 3 if the result couldn't be written.
@@ -53,9 +55,11 @@ Legal pinpoints count as pages: `s 3(1)(a)`, `ss 3–5`, `art 6`, `reg 4`, `para
 
 Where a place has several labeled units, an ibid. that begins with one of them keeps all that stand
 before that one. After `ch. 2, §4`, `Ibid., §5` is `ch. 2, §5`. A bare number counts as a page if
-the place has a page, and a new page drops a chapter: after `pt. 2, ch. 3, p. 9`, `Ibid., 80` is
-`pt. 2, 80`. A book is a volume, so a place such as `vol. 1, bk. 2` has two, and an ibid. after it
-is marked as unclear.
+the place has a page, and a new page drops a chapter and its section: after
+`pt. 2, ch. 3, §2, p. 9`, `Ibid., 80` is `pt. 2, 80`. A column or line is added to a place that ends
+in a page, a § or section to one that ends in a chapter, and a paragraph to one that ends in a
+schedule or article. A book is a volume, so a place such as `vol. 1, bk. 2` has two, and an ibid.
+after it is marked as unclear.
 
 Words after an ibid. that have no number, and include "emphasis", "italics" or "translation", are a
 remark, so the page stays. Other words with a capital and no number, as in `Ibid., Preface`, replace
@@ -68,11 +72,49 @@ combined.
 If a page goes on in a way that isn't read, as in `p. 52/53` or `Ibid., esp. p. A4`, you're warned
 to check the ibids that are spelled out from it.
 
+## References
+With `--references`, `Endicott (n 1) 52` and `Craig, *supra* note 2, at 11` take their notes' new
+numbers, in notes and in prose, outside code. A reference doesn't affect the order, or make a note
+used.
+
+A reference is "n", "n.", "note" or "footnote", capital or not, and a label: digits and perhaps a
+small letter. It has to stand alone in parentheses, or follow "see", "see also", "cf.", "text to",
+"above", "below", "supra" or "infra", or precede one of those last four. Only spaces, italics, a
+comma or a line break may come between. "nn", "nn.", "notes" and "footnotes" take labels and ranges,
+joined by commas or "and".
+
+| If it | Then | Warning |
+|-|-|-|
+| comes straight after a page or an ibid., as in `45 n. 3`, `p. 45 (n. 3)` or `p. 45, n. 3 above` | it's the cited work's note, and stays | no |
+| ends a citation, after what may be a page, as in `Smith 45 (n. 3).` or `Ibid., Preface (n. 3).` | it's renumbered | yes |
+| is inside quotation marks, or is followed by "of", "to" or "in" | it stays | yes |
+| has a range after a singular, as in `(n 1–3)`, or no space, as in `(n3)` | it stays | yes |
+| has no note | `(n 9)` becomes `(n missing-9)` | yes |
+| could lead to two notes | the file is refused, as for a marker | |
+| has a range, with a hyphen or an en dash | it lists all the notes that stood between its ends, so `nn 1–3` may become `nn 1, 3–4` | no |
+| has a range that's reversed, or has a note that's missing or elsewhere | each end is rewritten alone | yes |
+| is in a note, and its "above", "below", "supra" or "infra" is now untrue | that word is swapped | no |
+| is in a note, has one of those words, and leads to notes on both sides | that word stays | yes |
+| is a note's plain `(n 1)` that pointed back, and now points forward | it's renumbered | yes |
+| leads to a note that `--per-chapter` doesn't print in its chapter | it becomes `(n elsewhere-3)`, with the number from the first chapter that has it | yes, with that chapter's heading |
+
+A reference in a source is part of that source, and a number after `(n 1)` is a page. So `ibid 53`
+is spelled out as `Endicott (n 2) 53`.
+
 ## Limits
 These can give a wrong or clumsy note with no warning.
-- An ibid. that begins with a unit that the place doesn't have replaces the whole place. So after
-  `ch. 2` alone, `Ibid., §5` has no chapter, and nor has `Ibid., 5` after `ch. 2, §4`. Units are
-  taken to run from large to small, so `Ibid., table 4` keeps the page of `p. 45, table 3`.
+- Other wording isn't a reference, and keeps its old number: `as note 3 shows`, `see, e.g., note 3`,
+  `see fn 3`, `cf n 3` or `(n 3, 45)`. Only the last three are warned of, and only in a note. Nor is
+  the 4 renumbered in `see note 2 and 4`, `see note 2 and note 4`, `see notes 2 or 4` or
+  `see notes 2 through 4`.
+- All that fits the wording is a reference, so `as above, note 3 things` has one, the 45 of
+  `above nn 1–3, 45` is a label, and `see note 3, above all` has a direction.
+- A reference between backticks is in code, even if they're TeX quotes. A quotation in single marks
+  ends at the first apostrophe that ends a word, and a `>` block isn't in quotation marks.
+- An ibid. that begins with a unit that the place doesn't have replaces the whole place, unless it's
+  a note or is added as above. So after `art 6`, `Ibid., § 1` has no article, and after `ch. 2, §4`,
+  `Ibid., 5` has no chapter. Units are taken to run from large to small, so `Ibid., table 4` keeps
+  the page of `p. 45, table 3`.
 - Only these units are known, by their usual labels: part, chapter, appendix, schedule, article,
   regulation, section, paragraph, page, folio, column, line, note, figure, table, plate and `loc.`
   Others, such as `act 3, scene 2`, are taken for words of the source.
@@ -119,8 +161,11 @@ Ibid., once it has been found, and each note's source, volume, date and units ha
   from the ibid. before it. It takes that source, and its volume, date and page unless it gives its
   own. A new volume drops the old date and page, and a new date drops the old page.
 - If an ibid. gives no volume or date, begins with a unit that the place has, and no "and" comes
-  before that unit, it keeps all that stand before it, except that a new page drops a chapter. It
-  never keeps an old unit of the kind that it begins with.
+  before that unit, it keeps all that stand before it, except that a new page drops a chapter and
+  the sections after it. It never keeps an old unit of the kind that it begins with.
+- If the place has no such unit, none that a § could match and no "and", a column or line is added
+  after a final page, a § or section after a final chapter, and a paragraph after a final schedule
+  or article. Any other unit but a note replaces the place.
 - If all that an ibid. gives was read as words with a capital and no number, and they replace a
   page, the page is put in doubt.
 - An ibid.'s date replaces the old one only if it has a year, and the earlier note has no date that
@@ -129,7 +174,8 @@ Ibid., once it has been found, and each note's source, volume, date and units ha
   single source, and gives the first ibid. the same volume, date and units as it had.
 - Otherwise each ibid. that was resolved is replaced by its source, volume, date and units,
   in that order. Nothing is added but "vol.", and the rest of the note is unchanged. This leaves out
-  spaces, full stops, commas and colons, and an unsettled date if the note has a date in words.
+  spaces, full stops, commas and colons, and an unsettled date if the note has a date in words. Its
+  references are rewritten after that.
 - Notes are combined by that same wording, put on one line.
 - There's a warning at a note's line if its first ibid. has no single source before it, or is
   spelled out with an unsettled date, or with a source or a page that was found to be in doubt. So
@@ -139,6 +185,18 @@ Ibid., once it has been found, and each note's source, volume, date and units ha
   has words without those and then a page, no placeholder, and nothing after that's read as a
   citation. A note with an ibid. has one just if that's its only ibid., the note before has one, and
   the words around the ibid. aren't read as a citation.
+
+References, as rules for one label, range or word at a time. Applying them to the text is only
+tested.
+- A label leads to the note that a marker there would, and gets a warning at its line if the marker
+  would.
+- Its new label is that note's number in the list that's being written. If it has no note, or the
+  note isn't in that list, its new label isn't a number.
+- A range's runs hold the new number of every note from one end to the other, and no other number.
+  They ascend, and no two overlap or could be joined. A range has no runs just if it's reversed or
+  has a note that's missing or elsewhere, and then it's marked for a warning.
+- A direction word is judged to need swapping just if it's untrue of some note and true of none,
+  and its opposite is then untrue of none. A reference to the note that it's in counts neither way.
 
 The command writes no file unless the whole job succeeded, and never renumbers one that has a
 carriage return and no line feed. Once the result is written, the exit code is 1 if there's a
@@ -158,11 +216,14 @@ of notes, and its lines of prose and code are in step with the old ones.
   it's only tested that two notes which read the same really lead to the same place.
 - Dividing a place into units, matching a § to a section or a paragraph, and what's kept of a list
   of places. Telling a remark from a page or a source, and an "Ib." from part of a name.
-- The punctuation of a note that's spelled out, the wording of `[source unclear: …]`, and the other
+- References: finding them, telling which have to stay, refusing those that could lead to two notes,
+  reading and comparing them as part of a source, writing their labels and direction words into the
+  text, the number and heading for `elsewhere`, and listing their warnings.
+ that's spelled out, the wording of `[source unclear: …]`, and the other
   warnings.
 - Laying out the file, with each new label put in its marker's place and the prose unchanged, and
   saving it through crashes and power cuts.
 - All of it together: separate readers check the rules on generated books, before and after. Those
   have markers inside notes, labels that start again, lost and pasted notes, mixed styles of
-  citation, places of several units, unused notes and unsettled dates.
+  citation, places of several units, unused notes, unsettled dates and references.
 - Speed, on books of 100,000 notes, and on one note with a list of 200,000 numbers.

@@ -1,9 +1,113 @@
 // Checks notes that put a signal and its shorthand in one run of italics, as law journals do.
-import ./helpers { warnings }
+import ./helpers { expect_mended, file_of, warnings }
 import ./notes
+import ./renumber { Settings, renumber }
 
 test "an id. or a supra is warned of when it shares its signal's italics" {
   note = each("*See id.* at 5.", "*See supra* text accompanying notes 1–2.")
   expect warnings(["Smith, *Mills*, 45.", note, "Jones, *Owners*, 9."], [1, 3, 2])
     == ["note [^2], now [^3], {notes.Doubt.cross_reference.message}"]
+}
+
+const italics: List<(Text, Text)> = [
+  ("*", "*"),
+  ("_", "_"),
+  ("<i>", "</i>"),
+  ("<em>", "</em>"),
+  ("***", "***"),
+]
+
+fn warned_lines(old_notes: [Text], markers: [Int], references: Bool) -> Set<Int> {
+  remarks = renumber(file_of(old_notes, markers), Settings { references }).remarks
+  Set.of(remarks.filter(remark => remark.needs_attention).map(remark => remark.line))
+}
+
+table Signal | words: Str {
+  see        | "See"
+  also       | "also"
+  generally  | "generally"
+  but        | "But"
+  cf         | "cf."
+  eg         | "e.g."
+  compare    | "Compare"
+  accord     | "accord"
+  contra     | "Contra"
+}
+
+// The italics end between the two columns.
+table Shorthand | words: Str      | rest: Str {
+  id            | "id."           | " at 5."
+  id_alone      | "Id."           | ""
+  id_and_page   | "id. at 5"      | "."
+  idem          | "idem"          | ", 5."
+  op_cit        | "op. cit."      | ", 5."
+  loc_cit       | "loc. cit."     | ""
+  supra         | "supra"         | " text accompanying notes 1–2."
+  infra         | "infra Part II" | "."
+  supra_note    | "supra"         | " note 1, at 5."
+  above_note    | "above"         | ", n. 1."
+  note          | "note 1"        | "."
+}
+
+table Lead | words: Str {
+  nothing  | ""
+  remark   | "On wages, "
+  sentence | "Lee, *Looms*, 7. "
+  clause   | "Lee, *Looms*, 7; "
+  title    | "Lee, *Looms*, "
+  ibid     | "Ibid., 7. "
+}
+
+table Gap  | text: Str {
+  space    | " "
+  comma    | ", "
+  no_break | "\u{a0}"
+  wrap     | "\n  "
+}
+
+type Signals = List<(Signal, Gap)> where 1 <= it.size <= 3
+
+test "whatever the signal and its shorthand, italics around them cost no warning" (
+  lead: Lead,
+  signals: Signals,
+  shorthand: Shorthand,
+  references: Bool,
+) {
+  words = signals.map(((signal, gap)) => "{signal.words}{gap.text}").join("") + shorthand.words
+  plain = "{lead.words}{words}{shorthand.rest}"
+  expected = warned_lines(["*A*, 4.", plain, "Ibid., 6."], [3, 2, 1], references)
+  for (open, close) in italics {
+    note = "{lead.words}{open}{words}{close}{shorthand.rest}"
+    expect warned_lines(["*A*, 4.", note, "Ibid., 6."], [3, 2, 1], references).has_all(expected)
+  }
+}
+
+test "whatever else is in a signal's italics, or is left out of them, there's a warning" {
+  note = each("**_See id._** at 5.", "*See ibid.; see also id.* at 5.", "*See* note 1.")
+  expect warned_lines(["A, 4.", note], [2, 1], false) == Set.of([4])
+}
+
+test "a title that has shorthand after any other word gets no warning" {
+  title = each(
+    "The Ego and the Id.",
+    "See No Id.",
+    "Seeing Infra",
+    "Contrary Idem",
+    "See Idaho",
+    "But Above All",
+  )
+  for (open, close) in italics {
+    note = "Freud, {open}{title}{close}"
+    expect_mended([note], [1], [note])
+  }
+}
+
+test "a reference that's settled gets no warning, and its source is copied with whole italics" {
+  for (open, close) in italics {
+    signal = "{open}But see supra{close}"
+    file = file_of(["*A*, 4.", "{signal} note 1, at 5.", "Ibid. at 6.", "*B*, 7."], [4, 1, 3, 2])
+    outcome = renumber(file, Settings { references: true })
+    expect outcome.text.ends_with("[^3]: {signal} note 2, at 6.\n[^4]: {signal} note 2, at 5.\n")
+    expect outcome.remarks.all(remark => not remark.needs_attention)
+  }
 }

@@ -109,9 +109,12 @@ Ibid.
 - These are left as they are, with a warning: an ibid. in quotes or after a citation in its own
   note, and id., idem, op. cit., loc. cit., supra, infra, "see note 3" and "note 3 above", however
   they're spaced. With `--references`, that leaves out the references that its rules settle.
-- So is an "Ib." that has a capital, has no page after it, and directly follows a word of its own
-  sentence that isn't a signal such as "see": "Late Minoan Ib." Words such as "Preface" don't count
-  as its page.
+- Those are warned of in italics too, if only signal words come before them there: see, also,
+  generally, but, cf., e.g., compare, accord and contra, with or without full stops. "Ib." is found
+  there too. A signal that shares its shorthand's italics brings in a second source as any would.
+- An "Ib." is left as it is, with a warning, if it has a capital, has no page after it, and directly
+  follows a word of its own sentence that isn't a signal such as "see": "Late Minoan Ib." Words such
+  as "Preface" don't count as its page.
 
 References, with `--references`
 - A reference is "n", "n.", "note" or "footnote" and a label, or a plural and a list of labels and

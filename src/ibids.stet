@@ -280,8 +280,7 @@ fn paragraph_end(note: Str, start: Int) -> Int {
 
 // Whether `lead` ends with a word that isn't a signal, and then only spaces and marks of italics.
 fn ends_with_own_word(lead: Str) -> Bool {
-  var plain: Text = lead
-  for pair in masks.emphases { plain = plain.replace(pair.open, "").replace(pair.close, "") }
+  plain = masks.without_emphases(lead)
   mask = masks.mask_of(plain)
   words = mask.trim_end()
   is_word_char_before(plain, words.size)

@@ -63,6 +63,24 @@ pub fn is_other_shorthand_at(mask: [u8], at: Int) -> Bool {
   other_shorthand.any(phrase => phrase_end(mask, at, phrase) is not none)
 }
 
+// Signals such as "but see, e.g.," are made of these.
+const signal_words: List<Text> = [
+  "see", "also", "generally", "but", "cf", "e g", "eg", "compare", "accord", "contra",
+]
+
+const around_signals = ascii_set(" .,:(*_")
+
+// Returns what follows the signal that these words begin with, or none if they don't.
+pub fn after_signal(words: [u8]) -> [u8]? {
+  start = words.skip(0, around_signals)
+  var at = start
+  while signal_words.filter_map(word => phrase_end(words, at, word)).first() is some(end) {
+    at = words.skip(end, around_signals)
+  }
+
+  if at == start { none } else { words[at..] }
+}
+
 pub const digits = ascii_set("0123456789")
 pub const letters = ascii_set_where(c => c is 'a'..='z' | 'A'..='Z')
 pub const word_bytes = ascii_set_where(c => c is 'a'..='z' | 'A'..='Z' | '0'..='9')
@@ -106,7 +124,7 @@ fn title_at(mask: [u8], start: Int, edit unclosed: List<Text>) -> (Int, u8)? {
     // Shorthand is often in italics, and isn't a title.
     words = mask[start + pair.open.size..close].lower_ascii()
     if words.contains("ibid")
-        or words.starts_with("ib.")
+        or (after_signal(words) else words).starts_with("ib.")
         or is_other_shorthand_at(words, 0)
         or words == "ib".bytes
         or words == "id".bytes {
@@ -148,6 +166,30 @@ pub fn mask_of(text: Str) -> List<u8> {
   }
 
   mask
+}
+
+pub fn without_emphases(text: Str) -> Text {
+  var plain: Text = text
+  for pair in emphases { plain = plain.replace(pair.open, "").replace(pair.close, "") }
+  plain
+}
+
+// Returns the text without some of the italics that its mask would hide: those that begin with a
+// signal, if `is_chosen` accepts the rest of their words. It's none if there are no such italics.
+pub fn with_plain_signals(text: Str, is_chosen: fn([u8]) -> Bool) -> Text? {
+  spaced = with_stand_ins(copy text.bytes)
+  var plain = "", done = 0, end = 0, unclosed = List<Text>()
+  for at in 0..spaced.size {
+    if at < end { continue }
+    end = (title_at(spaced, at, edit unclosed) else continue).0
+    pair = emphases.first_where(pair => spaced[at..end].starts_with(pair.open)) else continue
+    rest = after_signal(spaced[at + pair.open.size..end]) else continue
+    if not is_chosen(without_emphases(rest.utf8_lossy())) { continue }
+    plain.add(text[done..at] + without_emphases(text[at..end]))
+    done = end
+  }
+
+  if done == 0 { none } else { plain + text[done..] }
 }
 
 const quotation_marks: List<Text> = ["\"", "“", "”", "„", "‘", "«", "»"]

@@ -33,7 +33,8 @@ pub fn Note.leans_on_remark(self) -> Bool { @lean is some(lean) and lean.meant.m
 // In "Smith 45" or "Apollo 13", the number is kept as part of the source, but it may be a page. It
 // isn't if a date or a legal pinpoint came after it, or if the new page is like "[47]".
 fn Lean.may_have_two_pages(self) -> Bool {
-  source = @meant.citation.source.bytes
+  words = with_plain_shorthand(@meant.citation.source) else @meant.citation.source
+  source = words.bytes
   @ibid.page.first() is some(unit)
     and unit.kind != :note
     and @meant.citation.date.is_empty()
@@ -152,10 +153,33 @@ fn cites_only(ibid: Ibid, mask: [u8]) -> Bool {
   not citations.lead_cites(mask[..ibid.start]) and not citations.remarks_cite(mask[ibid.end..])
 }
 
+// Whether the words after a signal begin with "id.", "supra", "above", "note" or the like.
+fn begins_with_shorthand(words: [u8]) -> Bool {
+  masks.is_other_shorthand_at(words, 0)
+    or (pointers + note_words).any(word => masks.phrase_end(words, 0, word) is not none)
+}
+
+// A mask hides "*See also supra*" as it does a title, so that a source is never cut off inside
+// those italics. Warnings go by the same text without them, which is none if it has none.
+fn with_plain_shorthand(text: Str) -> Text? {
+  masks.with_plain_signals(text, begins_with_shorthand)
+}
+
+// Whether such italics bring in a second source.
+fn hides_source(text: Str) -> Bool {
+  plain = with_plain_shorthand(text) else return false
+  mask = masks.mask_of(plain)
+  if ibids.find_all(plain, mask).ibids.first() is some(ibid) {
+    return count_leaning(mask, [ibid]) == 0 or not cites_only(ibid, mask)
+  }
+
+  citations.single_source(plain) is none
+}
+
 // Such as "The figure is disputed." A marker's number isn't one of the note's own digits.
 fn may_be_remark(text: Str, citation: Citation) -> Bool {
   if not citation.page.is_empty() or links.has_reference(text) { return false }
-  words = links.without_markers(text)
+  words = links.without_markers(with_plain_shorthand(text) else text)
   words.find_in(masks.digits) is none and not masks.has_italics_or_quotes(words)
 }
 
@@ -205,7 +229,9 @@ fn points_to_note(mask: [u8], at: Int) -> Bool {
 }
 
 // Finds wording that depends on where other notes are, and that this program can't repair.
-fn refers_to_note(text: Str, links_references: Bool) -> Bool {
+fn refers_to_note(note: Str, links_references: Bool) -> Bool {
+  text =
+    masks.with_plain_signals(note, rest => rest.is_empty() or begins_with_shorthand(rest)) else note
   var mask = masks.mask_of(text).lower_ascii()
   if links_references {
     for reference in references.find_all(text) {
@@ -287,11 +313,13 @@ fn read(written: Str, previous: Cited, links_references: Bool) -> Note {
   claim leaners.size == its_ibids.size or result.doubt is not none
   claim if ibids.find_all(written, its_mask).has_name { result.doubt is not none }
 
-  // A note with no ibid. has a single source if one is read from it, and it has no placeholder.
+  // A note with no ibid. has a single source if one is read from it, it has no placeholder, and a
+  // signal's italics hide no other.
   claim if its_ibids.is_empty() {
     (result.cited.is_single
         == (citations.single_source(written) is not none
-          and not written.contains(placeholder_start)))
+          and not written.contains(placeholder_start)
+          and not hides_source(written)))
       and if result.cited.is_single { citations.single_source(written) == result.cited.citation }
   }
 
@@ -303,7 +331,8 @@ fn read(written: Str, previous: Cited, links_references: Bool) -> Note {
         and leaners.size == 1
         and previous.is_single
         and not citations.lead_cites(its_mask[..ibid.start])
-        and not citations.remarks_cite(its_mask[ibid.end..]))
+        and not citations.remarks_cite(its_mask[ibid.end..])
+        and not hides_source(written))
   }
 
   // So it hasn't if there's a page before its ibid., or another citation after.
@@ -329,8 +358,11 @@ fn read(written: Str, previous: Cited, links_references: Bool) -> Note {
   })
 
   cited = if found.is_empty() {
-    cited_in_full(written)
-  } else if found.size == 1 and lean is some(only) and cites_only(only.ibid, mask) {
+    if hides_source(written) { unclear(written) } else { cited_in_full(written) }
+  } else if found.size == 1
+      and lean is some(only)
+      and cites_only(only.ibid, mask)
+      and not hides_source(written) {
     only.meant
   } else if previous.is_single {
     unclear(spelled)
@@ -349,7 +381,9 @@ fn read(written: Str, previous: Cited, links_references: Bool) -> Note {
     :quoted_ibid
   } else if has_name {
     :name_or_ibid
-  } else if refers_to_note(spelled, links_references) {
+  } else if refers_to_note(spelled, links_references)
+      or (lean is not none and refers_to_note(written, links_references)) {
+    // Italics that an ibid. shares with other shorthand look like a title once it's spelled out.
     :cross_reference
   } else {
     none

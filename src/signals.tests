@@ -1,5 +1,5 @@
 // Checks notes that put a signal and its shorthand in one run of italics, as law journals do.
-import ./helpers { expect_mended, file_of, warnings }
+import ./helpers { expect_mended, file_of, reordered, warnings }
 import ./notes
 import ./renumber { Settings, renumber }
 
@@ -17,9 +17,13 @@ const italics: List<(Text, Text)> = [
   ("***", "***"),
 ]
 
+// It leaves out the warning that an ibid. was spelled out without the "cf." of "cf. note 1". A
+// signal in italics is copied with its source, so that reference isn't unmade.
 fn warned_lines(old_notes: [Text], markers: [Int], references: Bool) -> Set<Int> {
   remarks = renumber(file_of(old_notes, markers), Settings { references }).remarks
-  Set.of(remarks.filter(remark => remark.needs_attention).map(remark => remark.line))
+  warned =
+    remarks.filter(remark => remark.needs_attention and not remark.message.contains("misread"))
+  Set.of(warned.map(remark => remark.line))
 }
 
 table Signal | words: Str {
@@ -87,6 +91,10 @@ test "whatever else is in a signal's italics, or is left out of them, there's a 
   expect warned_lines(["A, 4.", note], [2, 1], false) == Set.of([4])
 }
 
+test "a number that ends a signal's italics may be a page" {
+  expect warned_lines(["*But, note 1*.", "Ibid., 6."], [2, 1], false) == Set.of([4])
+}
+
 test "a title that has shorthand after any other word gets no warning" {
   title = each(
     "The Ego and the Id.",
@@ -110,4 +118,9 @@ test "a reference that's settled gets no warning, and its source is copied with 
     expect outcome.text.ends_with("[^3]: {signal} note 2, at 6.\n[^4]: {signal} note 2, at 5.\n")
     expect outcome.remarks.all(remark => not remark.needs_attention)
   }
+}
+
+test "an ib. is found in its signal's italics" {
+  note = each("*See ib.* at 5.", "<i>But cf. Ib.</i> at 5.")
+  expect reordered(["A, 4.", note], [2, 1])[0].contains(" A, at 5")
 }

@@ -124,3 +124,8 @@ test "an ib. is found in its signal's italics" {
   note = each("*See ib.* at 5.", "<i>But cf. Ib.</i> at 5.")
   expect reordered(["A, 4.", note], [2, 1])[0].contains(" A, at 5")
 }
+
+test "a signal's italics don't take in the source of its ibid." {
+  expect reordered(["Smith, *Mills*, 45.", "*See ibid.* at 52.", "Jones, *Owners*, 9."], [1, 3, 2])
+    == ["Smith, *Mills*, 45.", "Jones, *Owners*, 9.", "*See* Smith, *Mills*, at 52."]
+}

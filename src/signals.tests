@@ -129,3 +129,73 @@ test "a signal's italics don't take in the source of its ibid." {
   expect reordered(["Smith, *Mills*, 45.", "*See ibid.* at 52.", "Jones, *Owners*, 9."], [1, 3, 2])
     == ["Smith, *Mills*, 45.", "Jones, *Owners*, 9.", "*See* Smith, *Mills*, at 52."]
 }
+
+table Opening | words: Str {
+  see         | "See"
+  see_eg      | "See, e.g.,"
+  but_cf      | "But cf."
+  sentence    | "As the café owner says in"
+}
+
+table Spelling | word: Str {
+  ibid         | "ibid."
+  capital      | "Ibid."
+  bare         | "ibid"
+  whole        | "ibidem"
+}
+
+table Place | words: Str {
+  same      | ""
+  at_page   | " at 52"
+  pages     | ", pp. 52–54"
+  volume    | ", vol. 2, 52"
+  section   | " s 3(1)"
+  date      | ", 4 May 1850"
+}
+
+table Ending | mark: Str | rest: Str {
+  nothing    | ""        | ""
+  stop       | "."       | ""
+  sentence   | "."       | " He *lied*."
+  comma      | ","       | " emphasis added."
+  semicolon  | ";"       | " he lied."
+  colon      | ":"       | " he lied."
+}
+
+type Close = after_word | after_place | after_mark
+
+test "wherever a signal's italics end, they close before an ibid. that's spelled out" (
+  opening: Opening,
+  gap: Gap,
+  spelling: Spelling,
+  place: Place,
+  ending: Ending,
+  closes: Close,
+) {
+  (signal, space) = if gap == :comma {
+    ("{opening.words},", " ")
+  } else {
+    ("{opening.words}", "{gap.text}")
+  }
+
+  word = if place == :same and ending.mark == "." {
+    spelling.word.trim_suffix(".")
+  } else {
+    spelling.word
+  }
+
+  source = "Smith, *Mills*, 45."
+  plain = reordered([source, "See {word}{place.words}{ending.mark}{ending.rest}"], [2, 1])[0]
+  for (open, close) in italics {
+    ibid = match closes {
+      :after_word => "{word}{close}{place.words}{ending.mark}"
+      :after_place => "{word}{place.words}{close}{ending.mark}"
+      :after_mark => "{word}{place.words}{ending.mark}{close}"
+    }
+
+    note = "{open}{signal}{space}{ibid}{ending.rest}"
+    expect reordered([source, note], [2, 1])[0]
+      == "{open}{signal}{close}{space}{plain.trim_prefix("See ")}"
+    expect reordered([source, note], [1, 2]) == [source, note]
+  }
+}

@@ -65,6 +65,9 @@ Notes
 Ibid.
 - "Ibid.", "ibidem" and "ib." count in any case, in italics, and anywhere in a note, as words of
   their own. An ibid.'s page has to be in the same paragraph.
+- When one is spelled out, italics or bold type that began at an earlier word, and end with it or
+  its place, close before the space, bracket or dash that precedes it: "*See* Smith". They may end
+  after a full stop, comma, semicolon or colon.
 - One with no single source before it becomes `[source unclear: …]`, which quotes the note that it
   followed, and is listed. A note that still has such a placeholder has no single source.
 - Sources are the same only if their words are, so a short title isn't matched to a full one.

@@ -11,7 +11,8 @@ pub fn file_of(old_notes: [Text], markers: [Int]) -> Text {
 // Returns the new notes.
 pub fn reordered(old_notes: [Text], markers: [Int]) -> List<Text> {
   text = renumber(file_of(old_notes, markers)).text
-  text.lines()[2..].map(line => "{line.cut(' ').1 else panic("a note has a space")}")
+  new_notes = text.trim_suffix("\n").split_text("\n[^")[1..]
+  new_notes.map(note => "{note.cut(' ').1 else panic("a note has a space")}")
 }
 
 // Returns the new markers.

@@ -8,7 +8,8 @@ import ./places
 import ./units { Unit }
 
 // "Ibid., p. 5", at `start..end` in its note. Its volume, date and page are empty unless it gives
-// them. `suffix` is punctuation in that range that has to stay when it's spelled out.
+// them. When it's spelled out, `prefix` closes any italics that began at an earlier word, and
+// `suffix` is punctuation in that range that has to stay.
 pub data Ibid {
   start: Int,
   end: Int,
@@ -21,6 +22,7 @@ pub data Ibid {
   unread: Text = "",            // As in a Citation.
   may_be_remark: Bool = false,  // Its page is words with a capital and no number.
   before_page: places.Marks = ", ",
+  prefix: Text = "",
   suffix: Text = "",
 }
 
@@ -114,7 +116,7 @@ pub fn Ibid.read_after(self, previous: Citation) -> Citation {
   meant
 }
 
-pub fn Ibid.spelled_as(self, citation: Citation) -> Text {
+fn Ibid.words_for(self, citation: Citation) -> Text {
   claim if @date_in_words.is_empty() {
     citation.is_worded_as(result.trim_suffix(@suffix))
   } else {
@@ -129,6 +131,12 @@ pub fn Ibid.spelled_as(self, citation: Citation) -> Text {
   }
 
   if @suffix == "." and citations.ends_sentence(text) { text } else { text + @suffix }
+}
+
+pub fn Ibid.spelled_as(self, citation: Citation) -> Text {
+  claim result == @prefix.bytes + @words_for(citation).bytes
+
+  @prefix + @words_for(citation)
 }
 
 const spellings: List<Text> = ["ibidem", "ibid", "ib."]
@@ -169,10 +177,12 @@ fn skip_one(mask: [u8], at: Int, byte: u8) -> Int {
   if mask.get(at) == byte { at + 1 } else { at }
 }
 
-// Takes in italics that close at `end`, or after a period or a comma there.
+const pauses = ascii_set(",;:")
+
+// Takes in italics that close at `end`, or after a period, comma, semicolon or colon there.
 fn take_closer(mask: [u8], edit end: Int, edit closed: Pair?) {
   if closed is not none { return }
-  at = skip_one(mask, skip_one(mask, end, '.'), ',')
+  at = mask.skip(skip_one(mask, end, '.'), pauses)
   pair = masks.emphases.first_where(pair => mask[at..].starts_with(pair.close)) else return
   closed = pair
   end = at + pair.close.size
@@ -209,6 +219,21 @@ fn after_two_words(mask: [u8], start: Int) -> Int {
   min(at + 1, mask.size)
 }
 
+// Deals with the italics whose closing mark it took in. Those around just the ibid. go with it, and
+// those that began at an earlier word are closed before it, so that its source isn't in them.
+fn Ibid.settle_italics(edit self, pair: Pair, note: Str, mask: [u8], done: Int) {
+  lead = mask[done..@start]
+  words = mask[..done + lead.trim_end_chars(ascii_set(" ([-")).size]
+  if lead.ends_with(pair.open) {
+    @start -= pair.open.size
+  } else if masks.leaves_open(words, pair) and not words.ends_with(pair.open) {
+    @prefix = pair.close + note[words.size..@start]
+    @start = words.size
+  } else {
+    @suffix.add(pair.close)
+  }
+}
+
 // `done` is where the ibid. before this one ended.
 fn read_at(note: Str, mask: [u8], start: Int, done: Int) -> Ibid? {
   var ibid = Ibid { start, end: try word_end(mask, start) }, closed: Pair? = none
@@ -225,6 +250,7 @@ fn read_at(note: Str, mask: [u8], start: Int, done: Int) -> Ibid? {
     }
 
   if span is some(place)
+      and not mask[last_word..next].has(';')
       and (has_comma or place.is_complete(mask) or pinpoints.is_plain(mask, next)) {
     ibid.volume = one_line(note[place.start..place.volume_end])
     if place.date is some(date) {
@@ -242,11 +268,11 @@ fn read_at(note: Str, mask: [u8], start: Int, done: Int) -> Ibid? {
 
   ibid.unread = citations.unread_after(note, mask, last_word)
   marks = mask[last_word..ibid.end]
-  if marks.has(',') {
-    ibid.suffix = ","
-  } else if marks.has('.') and ends_sentence(mask[ibid.end..]) {
-    ibid.suffix = "."
-  }
+  ibid.suffix = marks.filter(mark => pauses.has(mark)).utf8_lossy()
+  is_last = ibid.suffix.is_empty() and ends_sentence(mask[ibid.end..])
+
+  // A period after a place, as in "52ff.", never belongs to the ibid.
+  if marks.has('.') and (is_last or last_word > next) { ibid.suffix.insert(0, ".") }
 
   if ibid.date.is_empty() {
     limit = if ibid.suffix == "." { ibid.end } else { after_two_words(mask, ibid.end) }
@@ -254,15 +280,7 @@ fn read_at(note: Str, mask: [u8], start: Int, done: Int) -> Ibid? {
     if found.first() is some(date) { ibid.date_in_words = one_line(note[date.start..date.end]) }
   }
 
-  // Italics around just the ibid. go with it. Those that began earlier still have to be closed.
-  if closed is some(pair) {
-    if mask[done..start].ends_with(pair.open) {
-      ibid.start -= pair.open.size
-    } else {
-      ibid.suffix.add(pair.close)
-    }
-  }
-
+  if closed is some(pair) { ibid.settle_italics(pair, note, mask, done) }
   ibid
 }
 

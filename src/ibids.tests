@@ -41,7 +41,17 @@ test spelled {
   "<i>Ibid.,</i> 5."                   => "Smith, vol. 2, 5."
   "*Ibid.,* emphasis added."           => "Smith, vol. 2, p. 4, emphasis added."
   "**Ibid., 5.**"                      => "Smith, vol. 2, 5."
-  "*See ibid.*, 5."                    => "*See Smith, vol. 2, 5*."
+  "*See ibid.*, 5."                    => "*See* Smith, vol. 2, 5."
+  "*He lies (ibid.*, 5)."              => "*He lies* (Smith, vol. 2, 5)."
+  "_He lies—ibid., 5_."                => "_He lies_—Smith, vol. 2, 5."
+  "**See&nbsp;ibid.**"                 => "**See**&nbsp;Smith, vol. 2, p. 4."
+  "*Ibid.;* p. 5 is wrong."            => "Smith, vol. 2, p. 4; p. 5 is wrong."
+  "*See ibid. at 5,* emphasis added."  => "*See* Smith, vol. 2, at 5, emphasis added."
+  "*See ibid., 5ff.*; he lied."        => "*See* Smith, vol. 2, 5ff.; he lied."
+  "*Ibid.:* 5."                        => "Smith, vol. 2, 5."
+  "*See ibid. for more.*"              => "*See Smith, vol. 2, p. 4 for more.*"
+  "*(ibid.*)"                          => "*(Smith, vol. 2, p. 4*)"
+  "*See* ibid.*"                       => "*See* Smith, vol. 2, p. 4.*"
   "Libido, Ibidun, ad lib."            => "none"
   "The word “ibid.” is Latin."         => "none"
   "https://example.org/ibid.html"      => "none"

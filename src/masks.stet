@@ -168,6 +168,16 @@ pub fn mask_of(text: Str) -> List<u8> {
   mask
 }
 
+// Whether the last of this pair's marks may be one that opens it.
+pub fn leaves_open(mask: [u8], pair: Pair) -> Bool {
+  for at in reverse 0..mask.size {
+    if mask[at..].starts_with(pair.open) { return true }
+    if mask[at..].starts_with(pair.close) { return false }
+  }
+
+  false
+}
+
 pub fn without_emphases(text: Str) -> Text {
   var plain: Text = text
   for pair in emphases { plain = plain.replace(pair.open, "").replace(pair.close, "") }

@@ -92,7 +92,8 @@ fn can_end_page(mask: [u8], end: Int) -> Bool {
     none | some('.' | ';' | ':' | ')' | ']' | '*' | '_' | '<' | '[' | '-' | 0) => true
     some('(') => mask[end] == ' ' and not is_year_at(rest, rest.find_or_end(')') - 4)
     some(',') => {
-      next = rest[1..].trim_start()
+      closed = masks.emphases.first_where(pair => rest[1..].starts_with(pair.close))
+      next = rest[1 + (closed?.close.size else 0)..].trim_start()
       next.first() is some('a'..='z') and not next.starts_with("no.")
     }
     else => rest.starts_with("and ")

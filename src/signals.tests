@@ -199,3 +199,8 @@ test "wherever a signal's italics end, they close before an ibid. that's spelled
     expect reordered([source, note], [1, 2]) == [source, note]
   }
 }
+
+test "a semicolon in a signal's italics may bring in a second source" {
+  expect warned_lines(["*A*, 4.", "*See ibid.;* Jones.", "Ibid., 6."], [3, 2, 1], false)
+    == Set.of([5])
+}

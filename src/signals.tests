@@ -204,3 +204,33 @@ test "a semicolon in a signal's italics may bring in a second source" {
   expect warned_lines(["*A*, 4.", "*See ibid.;* Jones.", "Ibid., 6."], [3, 2, 1], false)
     == Set.of([5])
 }
+
+table Sequel | words: Str {
+  remark     | " he lied."
+  name       | " Jones."
+  title      | " *Owners*."
+  citation   | " Jones, *Owners*, 9."
+  signal     | " see Jones."
+  volume     | " iii. 12."
+  reference  | " Jones (n 1)."
+  shorthand  | " id. at 4."
+}
+
+test "whatever follows an ibid., italics around it and its signal cost no warning" (
+  lead: Lead,
+  signal: Signal,
+  has_page: Bool,
+  ending: Ending,
+  sequel: Sequel,
+  references: Bool,
+) {
+  words = "{signal.words} ibid{if has_page { "., 5" } else { "" }}"
+  plain = "{lead.words}{words}{ending.mark}{sequel.words}"
+  expected = warned_lines(["*A*, 4.", plain, "Ibid., 6."], [3, 2, 1], references)
+  for (open, close) in italics {
+    for end in ["{close}{ending.mark}", "{ending.mark}{close}"] {
+      note = "{lead.words}{open}{words}{end}{sequel.words}"
+      expect warned_lines(["*A*, 4.", note, "Ibid., 6."], [3, 2, 1], references).has_all(expected)
+    }
+  }
+}

@@ -114,7 +114,8 @@ Ibid.
   they're spaced. With `--references`, that leaves out the references that its rules settle.
 - Those are warned of in italics too, if only signal words come before them there: see, also,
   generally, but, cf., e.g., compare, accord and contra, with or without full stops. "Ib." is found
-  there too. A signal that shares its shorthand's italics brings in a second source as any would.
+  there too. A note whose signal shares the italics of an ibid. or of other shorthand has several
+  sources if it would without those italics.
 - An "Ib." is left as it is, with a warning, if it has a capital, has no page after it, and directly
   follows a word of its own sentence that isn't a signal such as "see": "Late Minoan Ib." Words such
   as "Preface" don't count as its page.

@@ -173,6 +173,8 @@ fn word_end(mask: [u8], at: Int) -> Int? {
   if runs_on and mask[at] == 'i' and places.read_at(mask, end + 1) is none { none } else { end }
 }
 
+pub fn is_at(mask: [u8], at: Int) -> Bool { word_end(mask, at) is not none }
+
 fn skip_one(mask: [u8], at: Int, byte: u8) -> Int {
   if mask.get(at) == byte { at + 1 } else { at }
 }

@@ -30,6 +30,8 @@ pub const emphases: List<Pair> = [
   Pair { open: "<em>", close: "</em>" },
 ]
 
+pub const tags: List<Text> = ["<i>", "</i>", "<em>", "</em>"]
+
 const quotes: List<Pair> = [
   Pair { open: "\"", close: "\"" },
   Pair { open: "'", close: "'" },
@@ -108,13 +110,15 @@ fn find_close(mask: [u8], start: Int, pair: Pair, edit unclosed: List<Text>) -> 
   none
 }
 
-// Returns where the title that begins at `start` ends, and the last byte inside it.
-fn title_at(mask: [u8], start: Int, edit unclosed: List<Text>) -> (Int, u8)? {
+// A quotation, or words in italics, whose closing mark is at `close..end`.
+data Enclosed { close: Int, end: Int, is_title: Bool = true }
+
+fn enclosed_at(mask: [u8], start: Int, edit unclosed: List<Text>) -> Enclosed? {
   starts_word = mask.get(start - 1) is none | some(' ' | '(' | '[' | '-')
   if not starts_word or is_word_byte(mask[start]) { return none }
   for pair in quotes {
     if find_close(mask, start, pair, edit unclosed) is some(close) {
-      return (close + pair.close.size, mask[close - 1])
+      return Enclosed { close, end: close + pair.close.size }
     }
   }
 
@@ -123,15 +127,12 @@ fn title_at(mask: [u8], start: Int, edit unclosed: List<Text>) -> (Int, u8)? {
 
     // Shorthand is often in italics, and isn't a title.
     words = mask[start + pair.open.size..close].lower_ascii()
-    if words.contains("ibid")
-        or (after_signal(words) else words).starts_with("ib.")
-        or is_other_shorthand_at(words, 0)
-        or words == "ib".bytes
-        or words == "id".bytes {
-      return none
-    }
-
-    return (close + pair.close.size, mask[close - 1])
+    is_shorthand = words.contains("ibid")
+      or (after_signal(words) else words).starts_with("ib.")
+      or is_other_shorthand_at(words, 0)
+      or words == "ib".bytes
+      or words == "id".bytes
+    return Enclosed { close, end: close + pair.close.size, is_title: not is_shorthand }
   }
 
   none
@@ -151,11 +152,12 @@ pub fn with_stand_ins(take mask: List<u8>) -> List<u8> {
 pub fn mask_of(text: Str) -> List<u8> {
   var mask = with_stand_ins(copy text.bytes), at = 0, unclosed = List<Text>()
   while at < mask.size {
-    (end, last) = title_at(mask, at, edit unclosed) else {
+    some(Enclosed { close, end, is_title: true }) = enclosed_at(mask, at, edit unclosed) else {
       at += 1
       continue
     }
 
+    last = mask[close - 1]
     is_italic = emphases.any(pair => mask[at..].starts_with(pair.open))
     for index in at..end { mask[index] = 'T' }
     if is_italic { mask[at] = 'U' }
@@ -184,14 +186,15 @@ pub fn without_emphases(text: Str) -> Text {
   plain
 }
 
-// Returns the text without some of the italics that its mask would hide: those that begin with a
-// signal, if `is_chosen` accepts the rest of their words. It's none if there are no such italics.
+// Returns the text without the italics that begin with a signal, if `is_chosen` accepts the rest of
+// their words. It's none if there are no such italics.
 pub fn with_plain_signals(text: Str, is_chosen: fn([u8]) -> Bool) -> Text? {
   spaced = with_stand_ins(copy text.bytes)
-  var plain = "", done = 0, end = 0, unclosed = List<Text>()
+  var plain = "", done = 0, title_end = 0, unclosed = List<Text>()
   for at in 0..spaced.size {
-    if at < end { continue }
-    end = (title_at(spaced, at, edit unclosed) else continue).0
+    if at < max(done, title_end) { continue }
+    Enclosed { end, is_title, .. } = enclosed_at(spaced, at, edit unclosed) else continue
+    if is_title { title_end = end }
     pair = emphases.first_where(pair => spaced[at..end].starts_with(pair.open)) else continue
     rest = after_signal(spaced[at + pair.open.size..end]) else continue
     if not is_chosen(without_emphases(rest.utf8_lossy())) { continue }

@@ -153,14 +153,16 @@ fn cites_only(ibid: Ibid, mask: [u8]) -> Bool {
   not citations.lead_cites(mask[..ibid.start]) and not citations.remarks_cite(mask[ibid.end..])
 }
 
-// Whether the words after a signal begin with "id.", "supra", "above", "note" or the like.
+// Whether the words after a signal begin with "ibid.", "id.", "supra", "note" or the like.
 fn begins_with_shorthand(words: [u8]) -> Bool {
   masks.is_other_shorthand_at(words, 0)
+    or ibids.is_at(words, 0)
     or (pointers + note_words).any(word => masks.phrase_end(words, 0, word) is not none)
 }
 
 // A mask hides "*See also supra*" as it does a title, so that a source is never cut off inside
-// those italics. Warnings go by the same text without them, which is none if it has none.
+// those italics, and the marks of "*See ibid.;*" part punctuation from the next word. Warnings go
+// by the same text without such italics, which is none if it has none.
 fn with_plain_shorthand(text: Str) -> Text? {
   masks.with_plain_signals(text, begins_with_shorthand)
 }

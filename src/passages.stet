@@ -39,7 +39,7 @@ pub fn mask_of(text: Str) -> List<u8> {
   with_stars(mask)
 }
 
-const italic_marks: List<Text> = ["_", "<i>", "</i>", "<em>", "</em>"]
+const italic_marks: List<Text> = masks.tags + ["_"]
 
 pub fn with_stars(take mask: List<u8>) -> List<u8> {
   for mark in italic_marks {

@@ -447,12 +447,28 @@ fn begins_clause(gap: [u8], word: [u8], is_first: Bool) -> Bool {
   gap.has(';') or (gap.contains(". ") and word[0] is 'A'..='Z')
 }
 
+// Returns where the next word begins. The letters of a tag such as </i> aren't one.
+fn next_word(mask: [u8], from: Int) -> Int? {
+  var at = from
+  while not is_word_byte(try mask.get(at)) {
+    tag = if mask[at] == '<' {
+      masks.tags.first_where(tag => mask[at..].starts_with(tag))
+    } else {
+      none
+    }
+
+    at += tag?.size else 1
+  }
+
+  at
+}
+
 // Looks at the few words after a place, or after an ibid., for more of a page than was read, as in
 // "52/53" or "Ibid., esp. p. A4".
 pub fn goes_on(mask: [u8], place_end: Int) -> Bool {
   var at = place_end
   for index in 0..4 {
-    start = at + (mask[at..].find_in(word_bytes) else return false)
+    start = next_word(mask, at) else return false
     gap = mask[at..start]
     at = mask.skip(start, word_bytes)
     if begins_clause(gap, mask[start..at], is_first: index == 0) { return false }

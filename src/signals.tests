@@ -205,6 +205,10 @@ test "a semicolon in a signal's italics may bring in a second source" {
     == Set.of([5])
 }
 
+test "a tag isn't one of the few words in which a page may go on" {
+  expect warned_lines(["*A*, 4.", "<i>See ibid.</i> and also at 52."], [2, 1], false) == Set.of([4])
+}
+
 table Sequel | words: Str {
   remark     | " he lied."
   name       | " Jones."
@@ -212,6 +216,7 @@ table Sequel | words: Str {
   citation   | " Jones, *Owners*, 9."
   signal     | " see Jones."
   volume     | " iii. 12."
+  page       | " and also at 52."
   reference  | " Jones (n 1)."
   shorthand  | " id. at 4."
 }

@@ -1,13 +1,9 @@
 # Notes
 
 ## Open questions about the spec
-1. "p. 45, n. 3 above" is taken to be straight after its page, in spite of the comma, so it stays
-   with no warning, as "45 n. 3 above" does. Should "above" or "below" there bring a warning?
-2. In "Smith 45 (n. 3)." or "Protocol 1 (n 3)." the number may or may not be a page. The reference
-   is renumbered, with a warning. Should it stay instead?
-3. A § is added only to a chapter, so "art 6" and then "Ibid., § 1" still loses its article. Should
+1. A § is added only to a chapter, so "art 6" and then "Ibid., § 1" still loses its article. Should
    it be added, as a paragraph is?
-4. A new page drops a chapter and its section, but not its paragraph: "ch. 3, para. 2, p. 9" and
+2. A new page drops a chapter and its section, but not its paragraph: "ch. 3, para. 2, p. 9" and
    then "Ibid., p. 80" gives "para. 2, p. 80". Should that go too?
 
 ## Rules that must always hold
@@ -129,6 +125,9 @@ References, with `--references`
 - A page before it is one by the rules above, or has "page" or "at" before it. So a year isn't one,
   nor is a volume. A comma may come between, but not the end of a sentence. A number that isn't set
   off is a page too if "n" or "nn" comes next, with no comma or parenthesis: "Smith 45 n. 3 above".
+- One that stays after a page or an ibid. gets a warning if "above", "below", "supra" or "infra"
+  comes straight after it, or straight before its page. Italics, a comma or a parenthesis may come
+  between, and a page after such a word needn't be set off: "see above ch. 2, n. 3".
 - "of", "to" or "in" after a comma doesn't hold a reference back: "see note 3, in which".
 - One with no space or full stop before its label, as in "(n3)", stays with a warning.
 - A range is the notes that stood between its ends, whatever their labels, unused ones too. So only

@@ -85,7 +85,8 @@ joined by commas or "and".
 
 | If it | Then | Warning |
 |-|-|-|
-| comes straight after a page or an ibid., as in `45 n. 3`, `p. 45 (n. 3)` or `p. 45, n. 3 above` | it's the cited work's note, and stays | no |
+| comes straight after a page or an ibid., as in `45 n. 3` or `p. 45 (n. 3)` | it's the cited work's note, and stays | no |
+| does so with "above", "below", "supra" or "infra" straight after it or before its page, as in `p. 45, n. 3 above` or `above, p. 45 n. 3` | it may be your own, but it stays | yes |
 | ends a citation, after what may be a page, as in `Smith 45 (n. 3).` or `Ibid., Preface (n. 3).` | it's renumbered | yes |
 | is inside quotation marks, or is followed by "of", "to" or "in" | it stays | yes |
 | has a range after a singular, as in `(n 1–3)`, or no space, as in `(n3)` | it stays | yes |

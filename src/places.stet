@@ -410,6 +410,11 @@ pub fn may_have_page(mask: [u8]) -> Bool {
 
 const page_words: List<Text> = ["page ", "pages ", "at "]
 
+// Whether it has a page, which ends the mask.
+pub fn Span.is_last_page(self, mask: [u8]) -> Bool {
+  @page_start < @page_end and (@page_end == mask.size or mask[@page_end - 1..] == "f.".bytes)
+}
+
 // Whether a page comes last. One such as "page 45" needn't be set off from the words before it.
 pub fn ends_with_page(mask: [u8]) -> Bool {
   var known = KnownTails {}
@@ -417,8 +422,7 @@ pub fn ends_with_page(mask: [u8]) -> Bool {
     if is_word_byte(mask.get(at - 1)) or dates.read_at(mask, at) is not none { continue }
     if (can_start_place(mask, at) or labeled_end(mask, at, page_words) is not none)
         and read_span(mask, at, false, edit known) is some(span)
-        and span.page_start < span.page_end
-        and (span.page_end == mask.size or mask[span.page_end - 1..] == "f.".bytes) {
+        and span.is_last_page(mask) {
       return true
     }
   }

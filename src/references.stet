@@ -5,6 +5,7 @@ import ./ibids
 import ./links
 import ./masks { digits, word_bytes }
 import ./passages
+import ./pinpoints
 import ./places { is_digit_at }
 
 pub data Extent { start: Int, end: Int }
@@ -19,6 +20,7 @@ pub table Standing | is_renumbered: Bool | warning: Str? {
   own              | true                | none
   bare             | false               | none
   cited_work       | false               | none
+  own_page         | false               | "follows a page, and is left as it is: check whether it's your own"
   after_number     | true                | "is renumbered, but follows what may be a page: check that it's your own"
   quoted           | false               | "is inside quotation marks, and is left as it is"
   other_work       | false               | "is followed by \"of\", \"to\" or \"in\", and is left as it is"
@@ -203,10 +205,16 @@ fn share_direction(edit first: Reference, edit second: Reference) {
   if after.is_set_off and not before.is_set_off { first.after = none } else { second.before = none }
 }
 
-// A note that comes straight after a page or an ibid. is the cited work's. `lead` is the text
-// before a reference, and `rest` is the mask from its word on. Returns none if `lead` makes no
+fn begins_with_shorthand(words: [u8]) -> Bool {
+  masks.is_other_shorthand_at(words, 0) or direction_named(word_from(words, 0)) is not none
+}
+
+// A note that comes straight after a page or an ibid. is the cited work's. `written` is the text
+// before a reference, and `rest` is the mask from its word on. Returns none if that text makes no
 // difference.
-fn standing_after(lead: Str, rest: [u8], ends_citation: Bool) -> Standing? {
+fn standing_after(written: Str, rest: [u8], ends_citation: Bool) -> Standing? {
+  // The page of "*See supra* 45" or "*See id. at 45*" isn't in or after a title.
+  lead = masks.with_plain_signals(written, begins_with_shorthand) else written
   mask = masks.mask_of(lead)
   words = mask[..passages.with_stars(mask).trim_end_chars(ascii_set(" *,(>")).size]
   gap = mask[words.size..]
@@ -234,6 +242,20 @@ fn standing_after(lead: Str, rest: [u8], ends_citation: Bool) -> Standing? {
   if not gap.has('(') and rest.skip(0, masks.letters) <= "nn".size { :cited_work } else { doubt }
 }
 
+// Whether the last words are a direction word and then a page, as in "see above, p. 45".
+fn ends_with_directed_page(mask: [u8]) -> Bool {
+  for at in reverse 0..mask.size {
+    if not ibids.starts_word(mask, at) { continue }
+    direction = direction_named(word_from(mask, at)) else continue
+    rest = mask[at + direction.name.size..].replace("*", " ")
+    page = rest.trim_chars(ascii_set(" ,("))
+    return places.read_at(page, pinpoints.skip_at(page, 0)) is some(span)
+      and span.is_last_page(page)
+  }
+
+  false
+}
+
 // Returns them in order, whatever their standing. `text` is whole lines.
 pub fn find_all(text: Str) -> List<Reference> {
   mask = passages.mask_of(text)
@@ -246,13 +268,19 @@ pub fn find_all(text: Str) -> List<Reference> {
 
     // A page is set off by the parenthesis of "(n 1) 52", as it would be by a comma.
     lead: Text = if text[done] == ')' { ",{text[done + 1..at]}" } else { text[done..at] }
-    done = reference.end()
-    ends_citation = places.ends_citation(mask, mask.skip(done, ascii_set(" *)")))
-    if standing_after(lead, mask[at..], ends_citation) is some(standing)
+    next = mask.skip(reference.end(), ascii_set(" *)"))
+    if standing_after(lead, mask[at..], places.ends_citation(mask, next)) is some(standing)
         and (standing == :cited_work or reference.standing == :own) {
       reference.standing = standing
     }
 
+    // A direction word suggests that the page, and so the note, is in the writer's own book.
+    if (reference.standing == :cited_work and direction_after(mask, next) is not none)
+        or (reference.standing is :cited_work | :bare and ends_with_directed_page(mask[done..at])) {
+      reference.standing = :own_page
+    }
+
+    done = reference.end()
     if edit found.last() is some(last) { share_direction(edit last, edit reference) }
     found.push(reference)
   }

@@ -26,10 +26,12 @@ test found {
   "“see note 1” \"A (n 2)\" “note 3” (n 4)"                        => "quoted quoted bare 4"
   "see note 1 of A; see nn 1 to 3; see n 2 *in* B"                 => "other_work other_work other_work"
   "see note 1, in which; note 2 above in A; see note 3 infra"      => "1 2 3"
+  "above 45 n. 1; below ch. 2, n. 2; above (p. 45, n. 3)"          => "own_page own_page own_page"
+  "above, A 45 n. 1; above. P. 45 n. 2; p. 45 n. 3. Above"         => "cited_work cited_work cited_work"
   "(n 1–3); note 1-3 above; (n3)"                                  => "singular_range singular_range run_together"
 }
 
-test "a note straight after a page or an ibid. is the cited work's" {
+test "a note straight after a page or an ibid. is the cited work's, unless it has a direction" {
   lead = each(
     "A, 45",
     "A, p. 45",
@@ -48,8 +50,13 @@ test "a note straight after a page or an ibid. is the cited work's" {
     "A (n 1) 52",
     "A, supra note 1, at 52",
   )
-  note = each(" (n. 3).", " n. 3 above", ", note 3 above", "\n> (*nn* 3–4)", " n. 3")
-  expect find_all(lead + note).last()?.standing == :cited_work
+  for note in [" (n. 3).", "\n> (*nn* 3–4)", " n. 3"] {
+    expect find_all(lead + note).last()?.standing == :cited_work
+  }
+
+  for note in [" n. 3 above", ", note 3 above"] {
+    expect find_all(lead + note).last()?.standing == :own_page
+  }
 }
 
 test "a note after anything else is the writer's own" {

@@ -249,13 +249,8 @@ test "a direction word stays if a note is elsewhere" {
 }
 
 test "a settled reference brings no warning, and its note can be combined" {
-  note = each(
-    "A (n 1) 5.",
-    "A, *supra* note 1.",
-    "See n 1 supra.",
-    "A, p. 45 (n. 2).",
-    "A, 45 n. 2 above.",
-  )
+  note =
+    each("A (n 1) 5.", "A, *supra* note 1.", "See n 1 supra.", "A, p. 45 (n. 2).", "A, 45 n. 2.")
   expect_notes(["a", note, note], [1, 2, 3], ["a", note])
 }
 
@@ -267,6 +262,7 @@ test "a note with any other reference is listed, and set aside" {
     "See fn 1.",
     "A (n 1), op. cit.",
     "A, supra.",
+    "A, 45 n. 2 above.",
   )
   file = file_of(["a", note, note], [1, 2, 3])
   expect repointed(file).text == file

@@ -1,9 +1,7 @@
 # Notes
 
 ## Open questions about the spec
-1. A § is added only to a chapter, so "art 6" and then "Ibid., § 1" still loses its article. Should
-   it be added, as a paragraph is?
-2. A new page drops a chapter and its section, but not its paragraph: "ch. 3, para. 2, p. 9" and
+1. A new page drops a chapter and its section, but not its paragraph: "ch. 3, para. 2, p. 9" and
    then "Ibid., p. 80" gives "para. 2, p. 80". Should that go too?
 
 ## Rules that must always hold
@@ -91,12 +89,13 @@ Ibid.
   have a capital, as in "Art 6". In a sentence, as in "He relies on s 3", they aren't pages.
 - "section", "sch" and "schedule" are read as those labels are.
 - There's a warning if a page or a volume is added to a source that may have one in its words.
-- Labels for the same unit match, as "ch." and "chapter" do. A § matches a section or a paragraph.
+- Labels for the same unit match, as "ch." and "chapter" do. A § matches a section or a paragraph,
+  unless the place ends in an article: "sec. 1, art. 6" keeps both.
 - A bare number after a part, chapter, appendix or section and a comma is a page: "pt. 2, 45".
 - "Ibid., n. 3" replaces the place's note, or is added to a place that has none.
 - If the place lacks an ibid.'s first unit, a column or line is added after a final page, a § or
-  section after a final chapter, and a paragraph after a final schedule or article. Any other
-  replaces the whole place.
+  section after a final chapter, a § after a final article, and a paragraph after a final schedule
+  or article. Any other replaces the whole place.
 - A new page drops a chapter, and any § or section between that and the old page.
 - Units before an "and" are another place, and aren't kept: "s 3 and sch 1". If a unit that's kept
   comes twice, as in "p. 2, col. 1, p. 3, col. 4", the first is taken and the page is in doubt.

@@ -57,9 +57,9 @@ Where a place has several labeled units, an ibid. that begins with one of them k
 before that one. After `ch. 2, §4`, `Ibid., §5` is `ch. 2, §5`. A bare number counts as a page if
 the place has a page, and a new page drops a chapter and its section: after
 `pt. 2, ch. 3, §2, p. 9`, `Ibid., 80` is `pt. 2, 80`. A column or line is added to a place that ends
-in a page, a § or section to one that ends in a chapter, and a paragraph to one that ends in a
-schedule or article. A book is a volume, so a place such as `vol. 1, bk. 2` has two, and an ibid.
-after it is marked as unclear.
+in a page, a § or section to one that ends in a chapter, a § to one that ends in an article, and a
+paragraph to one that ends in a schedule or article. A book is a volume, so a place such as
+`vol. 1, bk. 2` has two, and an ibid. after it is marked as unclear.
 
 Words after an ibid. that have no number, and include "emphasis", "italics" or "translation", are a
 remark, so the page stays. Other words with a capital and no number, as in `Ibid., Preface`, replace
@@ -113,7 +113,7 @@ These can give a wrong or clumsy note with no warning.
 - A reference between backticks is in code, even if they're TeX quotes. A quotation in single marks
   ends at the first apostrophe that ends a word, and a `>` block isn't in quotation marks.
 - An ibid. that begins with a unit that the place doesn't have replaces the whole place, unless it's
-  a note or is added as above. So after `art 6`, `Ibid., § 1` has no article, and after `ch. 2, §4`,
+  a note or is added as above. So after `art 6`, `Ibid., s 1` has no article, and after `ch. 2, §4`,
   `Ibid., 5` has no chapter. Units are taken to run from large to small, so `Ibid., table 4` keeps
   the page of `p. 45, table 3`.
 - Only these units are known, by their usual labels: part, chapter, appendix, schedule, article,
@@ -166,7 +166,8 @@ Ibid., once it has been found, and each note's source, volume, date and units ha
   the sections after it. It never keeps an old unit of the kind that it begins with.
 - If the place has no such unit, none that a § could match and no "and", a column or line is added
   after a final page, a § or section after a final chapter, and a paragraph after a final schedule
-  or article. Any other unit but a note replaces the place.
+  or article. A § is added after a final article, even if the place has a section or a paragraph.
+  Any other unit but a note replaces the place.
 - If all that an ibid. gives was read as words with a capital and no number, and they replace a
   page, the page is put in doubt.
 - An ibid.'s date replaces the old one only if it has a year, and the earlier note has no date that

@@ -54,6 +54,7 @@ test "a smaller unit is added to a place, and a page drops a chapter's section" 
 // Each of these is the labels of a place, from the largest unit down.
 const schemes: List<Text> = [
   "ch. |§",
+  "art |§ ",
   "p. |col. ",
   "pt. |p. ",
   "p. |n. ",
@@ -179,7 +180,11 @@ test spelled {
   "p. 2, col. 1|, l. 4"                    => "l. 4."
   "ch. 2, p. 9|, §5"                       => "§5."
   "ch. 2|, para. 5"                        => "para. 5."
-  "art 6|, § 1"                            => "§ 1."
+  "art 6|, § 1"                            => "art 6, § 1."
+  "art 6|, § 1|, § 2"                      => "art 6, § 2."
+  "ch. 2, sec. 1, art. 6|, §§ 1–2"         => "ch. 2, sec. 1, art. 6, §§ 1–2."
+  "s 3 and art 6|, § 1"                    => "art 6, § 1."
+  "art 6| s 2"                             => "s 2."
   "p. 2|, Preface, my italics"             => "Preface, my italics. (check)"
   "pt. 2, p. 45|, fig. 3"                  => "fig. 3."
   "9 [45]| [47]"                           => "*A* [47]."

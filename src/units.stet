@@ -104,14 +104,18 @@ fn may_stand_for(one: Kind, other: Kind) -> Bool {
 // Returns the position of the unit that a new one of this kind replaces.
 fn replaced_by(kind: Kind, before: [Unit]) -> Size? {
   if kind is :title | :other { return none }
-  before.find_where(unit => unit.kind == kind)
-    else before.find_last_where(unit => may_stand_for(kind, unit.kind))
+  if before.find_where(unit => unit.kind == kind) is some(at) { return at }
+
+  // After "sec. 1, art. 6", a § is the article's.
+  if kind == :sign and before.last()?.kind == :article { return none }
+  before.find_last_where(unit => may_stand_for(kind, unit.kind))
 }
 
 // Whether a unit that a place lacks is added to it, given the kind of its last unit.
 table narrows(kind: Kind, last: Kind) -> Bool {
   :column or :line  | :page                 => true
   :sign or :section | :chapter              => true
+  :sign             | :article              => true
   :paragraph        | :schedule or :article => true
   _                 | _                     => false
 }
@@ -151,11 +155,19 @@ fn kept_above(kind: Kind, before: [Unit]) -> List<Unit> {
       ) {
     if (kind is :column | :line and last.kind == :page)
         or (kind is :sign | :section and last.kind == :chapter)
+        or (kind == :sign and last.kind == :article)
         or (kind == :paragraph and last.kind is :schedule | :article) {
       result == before
     } else {
       result.is_empty()
     }
+  }
+
+  // A place that ends in an article loses nothing to a §, unless it has one already.
+  claim if kind == :sign
+      and before.last()?.kind == :article
+      and not before.any(unit => unit.kind == :sign or unit.ends_place()) {
+    result == before
   }
 
   // No unit is made up, and an old number never goes along with the one that replaces it.

@@ -1,8 +1,7 @@
 # Notes
 
 ## Open questions about the spec
-1. A new page drops a chapter and its section, but not its paragraph: "ch. 3, para. 2, p. 9" and
-   then "Ibid., p. 80" gives "para. 2, p. 80". Should that go too?
+None.
 
 ## Rules that must always hold
 1. Every marker still leads to the same source and the whole of the same place: its volume or date,
@@ -96,7 +95,7 @@ Ibid.
 - If the place lacks an ibid.'s first unit, a column or line is added after a final page, a § or
   section after a final chapter, a § after a final article, and a paragraph after a final schedule
   or article. Any other replaces the whole place.
-- A new page drops a chapter, and any § or section between that and the old page.
+- A new page drops a chapter, and any §, section or paragraph between that and the old page.
 - Units before an "and" are another place, and aren't kept: "s 3 and sch 1". If a unit that's kept
   comes twice, as in "p. 2, col. 1, p. 3, col. 4", the first is taken and the page is in doubt.
 - A note has several sources if it has a second page or volume, goes straight on to a second date,

@@ -55,7 +55,7 @@ Legal pinpoints count as pages: `s 3(1)(a)`, `ss 3–5`, `art 6`, `reg 4`, `para
 
 Where a place has several labeled units, an ibid. that begins with one of them keeps all that stand
 before that one. After `ch. 2, §4`, `Ibid., §5` is `ch. 2, §5`. A bare number counts as a page if
-the place has a page, and a new page drops a chapter and its section: after
+the place has a page, and a new page drops a chapter, with its section and paragraph: after
 `pt. 2, ch. 3, §2, p. 9`, `Ibid., 80` is `pt. 2, 80`. A column or line is added to a place that ends
 in a page, a § or section to one that ends in a chapter, a § to one that ends in an article, and a
 paragraph to one that ends in a schedule or article. A book is a volume, so a place such as
@@ -163,7 +163,7 @@ Ibid., once it has been found, and each note's source, volume, date and units ha
   own. A new volume drops the old date and page, and a new date drops the old page.
 - If an ibid. gives no volume or date, begins with a unit that the place has, and no "and" comes
   before that unit, it keeps all that stand before it, except that a new page drops a chapter and
-  the sections after it. It never keeps an old unit of the kind that it begins with.
+  the sections and paragraphs after it. It never keeps an old unit of the kind that it begins with.
 - If the place has no such unit, none that a § could match and no "and", a column or line is added
   after a final page, a § or section after a final chapter, and a paragraph after a final schedule
   or article. A § is added after a final article, even if the place has a section or a paragraph.

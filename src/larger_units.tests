@@ -63,6 +63,7 @@ const schemes: List<Text> = [
   "sch |part |para ",
   "pt. |chap. |sec. |¶",
   "part |chapter |p. |line ",
+  "pt. |ch. |para. |p. ",
 ]
 
 // A `start` of none is a bare "Ibid.". Otherwise an ibid. gives the units from that one down.
@@ -80,7 +81,8 @@ fn wording(drawn: Drawn, labels: [Text]) -> Text {
 
   var note: Text = opening
   for at in start..labels.size {
-    is_bare = drawn.has_bare_page and labels[at] == "p. "
+    // "para. 1, 2" would be two paragraphs.
+    is_bare = drawn.has_bare_page and labels[at] == "p. " and not note.contains("para.")
     note.add(", {if is_bare { "" } else { labels[at][..] }}{drawn.numbers[at]}")
   }
 
@@ -108,7 +110,11 @@ fn readings_of(notes: [Text]) -> List<List<Text>> {
 
     label = given[1].trim_end_chars(ascii_set("12"))
     above = before[..(before.find_where(unit => unit.starts_with(label)) else 1)]
-    found.push(above.filter(unit => not (label == "p. " and unit.starts_with("ch"))) + given[1..])
+    drops_chapter = label == "p. " and above.any(unit => unit.starts_with("ch"))
+    kept = above.filter(
+      unit => not (drops_chapter and (unit.starts_with("ch") or unit.starts_with("para")))
+    )
+    found.push(kept + given[1..])
   }
 
   found
@@ -155,6 +161,11 @@ test spelled {
   "pt. 2, ch. 3, pp. 4, 7|, 80"            => "pt. 2, 80."
   "ch. 3, §2, p. 9|, p. 80"                => "p. 80."
   "pt. 1, ch. 3, sec. 2, p. 9|, 80"        => "pt. 1, 80."
+  "ch. 3, para. 2, p. 9|, p. 80"           => "p. 80."
+  "pt. 1, ch. 3, §1, ¶2, p. 9|, 80"        => "pt. 1, 80."
+  "ch. 3, para. 2, p. 9|, para. 4"         => "ch. 3, para. 4."
+  "para. 2, p. 9|, p. 80"                  => "para. 2, p. 80."
+  "para. 2, ch. 3, p. 9|, p. 80"           => "para. 2, p. 80."
   "§2, p. 9|, p. 80"                       => "§2, p. 80."
   "§2, ch. 3, p. 9|, p. 80"                => "§2, p. 80."
   "45, col. 1|, Col. 2"                    => "45, Col. 2."

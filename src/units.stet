@@ -124,23 +124,25 @@ fn last_place(units: [Unit]) -> [Unit] {
   units[(units.find_last_where(unit => unit.ends_place()) else -1) + 1..]
 }
 
-// Leaves out any chapter, and its sections.
+// Leaves out any chapter, and its sections and paragraphs.
 fn without_chapter(units: [Unit]) -> List<Unit> {
   at = units.find_where(unit => unit.kind == :chapter) else return copy units
-  units[..at] + units[at..].filter(unit => unit.kind is not :chapter | :section | :sign)
+  units[..at]
+    + units[at..].filter(unit => unit.kind is not :chapter | :section | :sign | :paragraph)
 }
 
 // Returns the units of `before` that stay when an ibid. begins with one of this kind.
 fn kept_above(kind: Kind, before: [Unit]) -> List<Unit> {
   // If the place has such a unit, all that stand before it stay, but a new page drops a chapter and
-  // the sections after it.
+  // the sections and paragraphs after it.
   claim if kind is not :title | :other
       and before.find_where(unit => unit.kind == kind) is some(at)
       and not before[..at].any(unit => unit.ends_place()) {
     if kind == :page and before[..at].find_where(unit => unit.kind == :chapter) is some(chapter) {
       result
-        == before[..chapter]
-          + before[chapter..at].filter(unit => unit.kind is not :chapter | :section | :sign)
+        == before[..chapter] + before[chapter..at].filter(
+          unit => unit.kind is not :chapter | :section | :sign | :paragraph
+        )
     } else {
       result == before[..at]
     }

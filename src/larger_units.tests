@@ -50,6 +50,15 @@ test "a smaller unit is added to a place, and a page drops a chapter's section" 
   )
 }
 
+test "a § is added to an article, and a page drops a chapter's paragraph" {
+  smith = "Smith, *Mills*, ch. 3, para. 2, p. 9."
+  expect_mended(
+    ["ECHR, art 6.", "Ibid., § 1.", smith, "Ibid., p. 80."],
+    [1, 3, 2, 4],
+    ["ECHR, art 6.", smith, "ECHR, art 6, § 1.", "Smith, *Mills*, p. 80."],
+  )
+}
+
 // The reader below is written from the owner's words, and shares nothing with the program.
 // Each of these is the labels of a place, from the largest unit down.
 const schemes: List<Text> = [

@@ -1,12 +1,24 @@
 // Checks notes that put a signal and its shorthand in one run of italics, as law journals do.
 import ./helpers { expect_mended, file_of, reordered, warnings }
 import ./notes
-import ./renumber { Settings, renumber }
+import ./renumber { Outcome, Settings, renumber }
 
 test "an id. or a supra is warned of when it shares its signal's italics" {
   note = each("*See id.* at 5.", "*See supra* text accompanying notes 1–2.")
   expect warnings(["Smith, *Mills*, 45.", note, "Jones, *Owners*, 9."], [1, 3, 2])
     == ["note [^2], now [^3], {notes.Doubt.cross_reference.message}"]
+}
+
+test "with --references, a supra in its signal's italics is warned of unless it's settled" {
+  (smith, jones) = ("Smith, *Mills*, 45.", "Jones, *Owners*, 9.")
+  stale = "*See supra* text accompanying notes 1–2."
+  expect warned_lines([smith, jones, stale, "Brown, *Looms*, 7."], [4, 1, 2, 3], true)
+    == Set.of([5])
+
+  freud = "Freud, *The Ego and the Id.*"
+  file = file_of([smith, "*But see supra* note 1.", freud], [3, 1, 2])
+  expect renumber(file, Settings { references: true })
+    == Outcome { text: file_of([freud, smith, "*But see supra* note 2."], [1, 2, 3]), remarks: [] }
 }
 
 const italics: List<(Text, Text)> = [
@@ -128,6 +140,20 @@ test "an ib. is found in its signal's italics" {
 test "a signal's italics don't take in the source of its ibid." {
   expect reordered(["Smith, *Mills*, 45.", "*See ibid.* at 52.", "Jones, *Owners*, 9."], [1, 3, 2])
     == ["Smith, *Mills*, 45.", "Jones, *Owners*, 9.", "*See* Smith, *Mills*, at 52."]
+}
+
+test "every kind of italics closes early, unless its ibid. is kept" {
+  (smith, jones) = ("Smith, *Mills*, 45.", "Jones, *Owners*, 9.")
+  expect_mended(
+    [smith, "*See ibid.* at 52.", "*But see ibid.* at 60.", jones, "_Cf. ibid._"],
+    [1, 4, 2, 3, 5],
+    [smith, jones, "*See* Smith, *Mills*, at 52.", "*But see ibid.* at 60.", "_Cf._ {jones}"],
+  )
+  expect_mended(
+    [smith, "*See, e.g., ibid.* at 52.", jones, "<i>See also ibid.</i>, 12."],
+    [1, 3, 2, 4],
+    [smith, jones, "*See, e.g.,* Smith, *Mills*, at 52.", "<i>See also</i> Jones, *Owners*, 12."],
+  )
 }
 
 table Opening | words: Str {

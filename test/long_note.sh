@@ -3,12 +3,16 @@
 # would take many minutes if the time were quadratic.
 set -eu
 
-# Takes the note's first words, an item to repeat, its last words, and perhaps an option.
+# Takes the note's first words, an item to repeat, its last words, and perhaps an option. The
+# program has to exit with $expected_code.
+expected_code=0
 try_note() {
   printf 'A[^1]\n\n[^1]: %s' "$1" > book
   awk -v item="$2" 'BEGIN { for (n = 0; n < 200000; n++) printf "%s", item }' >> book
   printf '%s\n' "$3" >> book
-  timeout 60 "$PROGRAM" ${4-} book > out || { echo "failed or was too slow on: $1$2$2...$3"; exit 1; }
+  code=0
+  timeout 60 "$PROGRAM" ${4-} book > out 2> remarks || code=$?
+  [ $code = $expected_code ] || { echo "exited with $code, or was too slow, on: $1$2$2...$3"; exit 1; }
   cmp book out
 }
 
@@ -32,3 +36,10 @@ try_note 'A ' '(n 1) 4; B, supra note 1, at 4 n. 2; C ' 'too.' --references
 try_note 'See nn ' '1, ' '1.' --references
 try_note 'Smith, ' '4, ' '4 people (n 1).' --references
 try_note 'Smith ' "“a *b 'c) " '(n 1).' --references
+
+# These are warned of: shorthand in its signal's italics, and a direction before a page.
+expected_code=1
+try_note 'Smith, 4. ' '*See id.* at 5; ' 'too.'
+try_note 'Smith, 4. ' '<i>See ibid.</i> at 5; ibid.</em> ' 'too.'
+try_note 'On pay, ' '*see supra* p. 4 n. 2; ' 'too.' --references
+try_note 'See above, pp. ' '4, ' '4 n. 1.' --references

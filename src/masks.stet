@@ -50,6 +50,9 @@ const between_words = ascii_set(" .,")
 
 // Returns where these words end if they're at `start`, in any case and however they're punctuated.
 pub fn phrase_end(mask: [u8], start: Int, phrase: Str) -> Int? {
+  // Nearly every search ends here.
+  if mask.get(start)?.lower_ascii() != phrase[0].lower_ascii() { return none }
+
   var at = start
   for word in phrase.words() {
     if at > start { at = mask.skip(at, between_words) }
@@ -113,7 +116,7 @@ fn find_close(mask: [u8], start: Int, pair: Pair, edit unclosed: List<Text>) -> 
 // A quotation, or words in italics, whose closing mark is at `close..end`.
 data Enclosed { close: Int, end: Int, is_title: Bool = true }
 
-fn enclosed_at(mask: [u8], start: Int, edit unclosed: List<Text>) -> Enclosed? {
+inline fn enclosed_at(mask: [u8], start: Int, edit unclosed: List<Text>) -> Enclosed? {
   starts_word = mask.get(start - 1) is none | some(' ' | '(' | '[' | '-')
   if not starts_word or is_word_byte(mask[start]) { return none }
   for pair in quotes {
@@ -189,6 +192,7 @@ pub fn without_emphases(text: Str) -> Text {
 // Returns the text without the italics that begin with a signal, if `is_chosen` accepts the rest of
 // their words. It's none if there are no such italics.
 pub fn with_plain_signals(text: Str, is_chosen: fn([u8]) -> Bool) -> Text? {
+  if text.find_in(ascii_set("*_<")) is none { return none }
   spaced = with_stand_ins(copy text.bytes)
   var plain = "", done = 0, title_end = 0, unclosed = List<Text>()
   for at in 0..spaced.size {

@@ -118,7 +118,8 @@ References, with `--references`
 - A reference is "n", "n.", "note" or "footnote" and a label, or a plural and a list of labels and
   ranges. README.md says where it has to stand, and which ones stay as they are.
 - Its note is found as a marker's would be there, with the same warnings and refusals, and it takes
-  that note's new number. With no note, `(n 9)` becomes `(n missing-9)`, and `(n 9a)` is only listed.
+  that note's new number. With no note, `(n 9)` becomes `(n missing-9)`, and `(n 9a)` is only
+  listed.
 - `missing-9` and `elsewhere-3` from an earlier run are labels too, so they're listed again.
 - A page before it is one by the rules above, or has "page" or "at" before it. So a year isn't one,
   nor is a volume. A comma may come between, but not the end of a sentence. A number that isn't set

@@ -72,6 +72,9 @@ combined.
 If a page goes on in a way that isn't read, as in `p. 52/53` or `Ibid., esp. p. A4`, you're warned
 to check the ibids that are spelled out from it.
 
+A signal may share its shorthand's italics, as in law journals. `*See id.* at 5` gets the warning
+that `See id. at 5` would, and `*See ibid.* at 52` is spelled out as `*See* Smith, *Mills*, at 52`.
+
 ## References
 With `--references`, `Endicott (n 1) 52` and `Craig, *supra* note 2, at 11` take their notes' new
 numbers, in notes and in prose, outside code. A reference doesn't affect the order, or make a note
@@ -130,6 +133,9 @@ These can give a wrong or clumsy note with no warning.
   citation, as in `Wages fell. Smith, 52`, is copied with it.
 - Two works before the first page, as in `Smith, *Mills*, and Jones, *Owners*, 9`, count as one
   source.
+- Italics that go on past an ibid. and its place, as in `*See ibid., emphasis added.*`, stay around
+  its source. A signal in italics before a full citation is copied with it, so after
+  `*See* Smith, 4`, `*Cf. ibid.*` has both signals.
 - A title such as *Ibid: A Life* is taken for an ibid.
 
 ## What's proved, and what's tested
@@ -166,8 +172,8 @@ Ibid., once it has been found, and each note's source, volume, date and units ha
   the sections and paragraphs after it. It never keeps an old unit of the kind that it begins with.
 - If the place has no such unit, none that a § could match and no "and", a column or line is added
   after a final page, a § or section after a final chapter, and a paragraph after a final schedule
-  or article. A § is added after a final article, even if the place has a section or a paragraph.
-  Any other unit but a note replaces the place.
+  or article. Any other unit but a note replaces the place, except that a § is added after a final
+  article whenever the place has no § and no "and".
 - If all that an ibid. gives was read as words with a capital and no number, and they replace a
   page, the page is put in doubt.
 - An ibid.'s date replaces the old one only if it has a year, and the earlier note has no date that
@@ -176,8 +182,9 @@ Ibid., once it has been found, and each note's source, volume, date and units ha
   single source, and gives the first ibid. the same volume, date and units as it had.
 - Otherwise each ibid. that was resolved is replaced by its source, volume, date and units,
   in that order. Nothing is added but "vol.", and the rest of the note is unchanged. This leaves out
-  spaces, full stops, commas and colons, and an unsettled date if the note has a date in words. Its
-  references are rewritten after that.
+  spaces, full stops, commas and colons, the italics and punctuation that were read along with the
+  ibid., and an unsettled date if the note has a date in words. Its references are rewritten after
+  that.
 - Notes are combined by that same wording, put on one line.
 - There's a warning at a note's line if its first ibid. has no single source before it, or is
   spelled out with an unsettled date, or with a source or a page that was found to be in doubt. So
@@ -186,7 +193,8 @@ Ibid., once it has been found, and each note's source, volume, date and units ha
   "see also", or if a semicolon and a space outside parentheses divide its source. It has one if it
   has words without those and then a page, no placeholder, and nothing after that's read as a
   citation. A note with an ibid. has one just if that's its only ibid., the note before has one, and
-  the words around the ibid. aren't read as a citation.
+  the words around the ibid. aren't read as a citation. Either way, it has none if a signal's
+  italics were found to hide a second source.
 
 References, as rules for one label, range or word at a time. Applying them to the text is only
 tested.
@@ -216,12 +224,14 @@ of notes, and its lines of prose and code are in step with the old ones.
   another chapter's, and the order of those inside unused notes.
 - Finding ibid., reading a source, volume, date and page, and whether other words are a citation. So
   it's only tested that two notes which read the same really lead to the same place.
+- Signals in italics: that they cost no warning, and that they close before an ibid. that's spelled
+  out.
 - Dividing a place into units, matching a § to a section or a paragraph, and what's kept of a list
   of places. Telling a remark from a page or a source, and an "Ib." from part of a name.
 - References: finding them, telling which have to stay, refusing those that could lead to two notes,
   reading and comparing them as part of a source, writing their labels and direction words into the
   text, the number and heading for `elsewhere`, and listing their warnings.
- that's spelled out, the wording of `[source unclear: …]`, and the other
+- The punctuation of a note that's spelled out, the wording of `[source unclear: …]`, and the other
   warnings.
 - Laying out the file, with each new label put in its marker's place and the prose unchanged, and
   saving it through crashes and power cuts.

@@ -1,7 +1,9 @@
 # Notes
 
 ## Open questions about the spec
-None.
+- Full stops, commas and spaces are to be overlooked in combining notes, but some of them decide the
+  place or the source: "pp. 4, 5" isn't "pp. 45". Rules 1 and 4 come first, so those still count.
+  They're listed under "Notes" below. Is any of them one that you'd rather have overlooked?
 
 ## Rules that must always hold
 1. Every marker still leads to the same source and the whole of the same place: its volume or date,
@@ -40,17 +42,30 @@ Markers
   in each chapter, it can't be a note that its own chapter uses, and there's a warning, with both
   lines, if it's another chapter's. Labels start again if two chapters have a note with one label.
 - If a marker could lead to two different notes, the file is refused and nothing is written.
-- A full note that was pasted twice, label and all, is combined. A marker inside a note can't lead
-  to such a pair, and is refused.
+- Identical full notes with one label, as when one was pasted twice, are combined. A marker inside a
+  note can't lead to such a pair, and is refused.
 - Markers inside notes are renumbered too, and count as appearing after those in the prose. One
   that's in a source is copied with it when an ibid. is spelled out.
 
 Notes
 - The old order is the order in which the notes stand in the file, not that of labels or markers.
 - Unused notes take the numbers after the used ones, in their old order.
-- Notes are identical if they have the same words, however they're wrapped. Two ibids are identical
-  if they read the same when spelled out. Their markers have to lead to the very same notes, so two
+- Notes are identical if they differ only in full stops, commas and spaces, which include line
+  breaks and no-break and thin spaces. Capitals, italics and all other punctuation count. An ibid.
+  is compared as it would be spelled out. Their markers have to lead to the very same notes, so two
   whose markers lead to twins are only combined by the next run.
+- Of identical notes, the first in the new order stays, and is never repunctuated. Each of the
+  others is listed with its line, which isn't a warning.
+- Two numbers never run together, whether they're arabic or roman: "4, 5" is "4 5", but isn't "45".
+  A full stop between them counts too, so "4.5" is neither, unless a space follows it and it comes
+  after a year or a labeled volume: "vol. 2. 45" is "vol. 2, 45".
+- Single capitals with no comma between them are initials, as in "V. I. Lenin" or "L.C.C.", unless
+  they could be a volume and its part, with no other initial before and no name after: "V. I".
+- The comma of "1,204" is overlooked, so that isn't "1, 204". It counts if the number would be a
+  year without it, and has no word in small letters, §, ¶ or dash before it: "Smith, 1,204".
+- A comma counts between subsections, as in "s 3(1), (2)", and between a number and an "l", "c",
+  "cc" or "cl" before it, since "l, 45" has a volume and "l. 45" is a line.
+- Full stops and commas count inside a web address, and inside the label of a marker with no note.
 - A bare "Ibid." is combined with the note before it only once it has had to be spelled out.
 - Notes that are unused, are empty, or have an ibid., a source, a date, a page or a reference in
   doubt are set aside, and never combined.
@@ -87,7 +102,9 @@ Ibid.
   after a space with no comma. "[2010]" is a year. These need no comma before them, unless they
   have a capital, as in "Art 6". In a sentence, as in "He relies on s 3", they aren't pages.
 - "section", "sch" and "schedule" are read as those labels are.
-- There's a warning if a page or a volume is added to a source that may have one in its words.
+- There's a warning if a page or a volume is added to a source that may have one in its words. So
+  there is if that ibid. is combined with a note that's read as having another source, as
+  "Smith 45, 52" is with "Smith, 45, 52".
 - Labels for the same unit match, as "ch." and "chapter" do. A § matches a section or a paragraph,
   unless the place ends in an article: "sec. 1, art. 6" keeps both.
 - A bare number after a part, chapter, appendix or section and a comma is a page: "pt. 2, 45".

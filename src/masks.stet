@@ -152,6 +152,16 @@ pub fn with_stand_ins(take mask: List<u8>) -> List<u8> {
   mask
 }
 
+// Makes every kind of space a single space, and leaves the dashes as they are.
+pub fn with_plain_spaces(text: Str) -> Text {
+  var plain: Text = text
+  for (original, stand_in) in stand_ins {
+    if stand_in.is_blank() and plain.contains(original) { plain = plain.replace(original, " ") }
+  }
+
+  plain
+}
+
 pub fn mask_of(text: Str) -> List<u8> {
   var mask = with_stand_ins(copy text.bytes), at = 0, unclosed = List<Text>()
   while at < mask.size {

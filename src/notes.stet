@@ -4,6 +4,7 @@ import ./dates
 import ./ibids { Ibid }
 import ./links
 import ./masks
+import ./meanings { meaning_of }
 import ./pinpoints
 import ./places
 import ./references
@@ -18,8 +19,8 @@ pub data Lean { ibid: Ibid, meant: Cited, follows_pinpoint: Bool }
 
 pub data Note {
   written: Text,
-  spelled: Text,  // The same with ibid. spelled out, which can stand anywhere.
-  meaning: Text,  // `spelled` on one line, so that wrapping makes no difference.
+  spelled: Text,      // The same with ibid. spelled out, which can stand anywhere.
+  meaning: List<u8>,  // `spelled` without the punctuation that makes no difference.
   lean: Lean?,
   cited: Cited,
   doubt: Doubt?,
@@ -297,14 +298,14 @@ pub spec fn are_resolved(notes: [Note]) -> Bool {
   (every at in 1..notes.size { leans_on(notes[at], notes[at - 1].cited) })
     and (if notes.first()?.lean is some(lean) { not lean.meant.is_single })
     and every note in notes {
-      is_spelled_out(note) and is_guarded(note) and note.meaning == one_line(note.spelled)
+      is_spelled_out(note) and is_guarded(note) and note.meaning == meaning_of(note.spelled)
     }
 }
 
 fn read(written: Str, previous: Cited, links_references: Bool) -> Note {
   claim result.written == written and leans_on(result, previous)
   claim is_spelled_out(result)
-  claim is_guarded(result) and result.meaning == one_line(result.spelled)
+  claim is_guarded(result) and result.meaning == meaning_of(result.spelled)
 
   // Every ibid. that leans on the note before is spelled out, and any other is marked.
   spec its_mask = masks.mask_of(written)
@@ -402,7 +403,7 @@ fn read(written: Str, previous: Cited, links_references: Bool) -> Note {
   Note {
     written,
     spelled,
-    meaning: one_line(spelled),
+    meaning: meaning_of(spelled),
     lean,
     cited,
     doubt,

@@ -9,7 +9,7 @@ pub data Entry { note: Size, keeps_ibid: Bool }
 pub data Numbering { entries: List<Entry>, numbers: List<Int> }
 
 // Notes are identical if they mean the same, and either both say ibid. or neither does.
-data Identity { meaning: Text, says_ibid: Bool }
+data Identity { meaning: List<u8>, says_ibid: Bool }
 
 spec fn leads_to_same(notes: [Note], entries: [Entry], numbers: [Int]) -> Bool {
   numbers.size <= notes.size and every at, number in numbers {
@@ -76,7 +76,7 @@ spec fn has_no_twins(notes: [Note], entries: [Entry]) -> Bool {
   }
 }
 
-// Two full notes with the same words, neither of which is set aside.
+// Two full notes that are identical, neither of which is set aside.
 pub spec fn are_copies(one: Note, other: Note) -> Bool {
   one.may_combine
     and other.may_combine

@@ -64,7 +64,7 @@ fn Draft.new(parts: Manuscript, links_references: Bool, edit remarks: List<Remar
   }
 
   claim if succeeds {
-    every at, note in result.notes { result.inner[at] == links.targets_in(note.meaning) }
+    every at, note in result.notes { result.inner[at] == links.targets_in(note.spelled) }
   }
 
   targets = Links(parts)
@@ -79,7 +79,7 @@ fn Draft.new(parts: Manuscript, links_references: Bool, edit remarks: List<Remar
   }
 
   all = notes.read_all(texts, links_references)
-  inner = all.map(note => links.targets_in(note.meaning))
+  inner = all.map(note => links.targets_in(note.spelled))
   Draft { parts, links: targets, notes: all, inner }
 }
 

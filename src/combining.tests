@@ -1,0 +1,159 @@
+// Checks which notes are combined when they differ in full stops, commas and spaces.
+import ./helpers { expect_mended, file_of }
+import ./links
+import ./renumber { Outcome, Remark, Settings, renumber }
+
+fn told(line: Int, message: Str) -> Remark { Remark { line, message, needs_attention: false } }
+
+// Whichever comes first stays as it was typed, and the writer is told of the other.
+fn expect_combined(one: Str, other: Str) {
+  expect renumber(file_of([one, other], [1, 2])) == Outcome {
+    text: file_of([one], [1, 1]),
+    remarks: [told(4 + one.count("\n"), "combined [^2] with [^1], now [^1]")],
+  }
+
+  expect renumber(file_of([one, other], [2, 1])) == Outcome {
+    text: file_of([other], [1, 1]),
+    remarks: [told(3, "combined [^1] with [^2], now [^1]")],
+  }
+}
+
+fn expect_apart(one: Str, other: Str) {
+  file = file_of([one, other], [1, 2])
+  expect renumber(file) == Outcome { text: file, remarks: [] }
+}
+
+const smith = "Smith, *Mills*, p. 45."
+const jones = "Jones, *Owners*, p. 9."
+
+test "full stops, commas and spaces are overlooked" {
+  expect renumber(file_of([smith, jones, "Smith, *Mills*, p.45"], [1, 2, 3])) == Outcome {
+    text: file_of([smith, jones], [1, 2, 1]),
+    remarks: [told(5, "combined [^3] with [^1], now [^1]")],
+  }
+}
+
+test "the note that comes first in the new order stays, with its own punctuation" {
+  full = "E. P. Thompson, *The Making* (London, 1963), 45."
+  spare = "EP Thompson, *The Making* (London 1963) 45"
+  expect renumber(file_of([full, jones, spare], [3, 2, 1])) == Outcome {
+    text: file_of([spare, jones], [1, 2, 1]),
+    remarks: [told(3, "combined [^1] with [^3], now [^1]")],
+  }
+}
+
+test "every kind of space is overlooked" {
+  space = each("", "  ", "\t", "\n  ", "\u{a0}", "\u{2009}", "\u{202f}", "&nbsp;")
+  expect_combined(smith, smith.replace(" ", space))
+  expect_combined("Smith, pp. 4, 5.", "Smith, pp. 4,{space}5.")
+}
+
+test "capitals, italics and other punctuation still count" {
+  others: List<Text> = ["Smith, Mills, p. 45.", "SMITH, *Mills*, p. 45.", "Smith: *Mills*, p. 45."]
+  expect renumber(file_of([smith] + others + ["Smith *Mills* p 45"], [1, 2, 3, 4, 5])).text
+    == file_of([smith] + others, [1, 2, 3, 4, 1])
+  expect_apart("Smith, pp. 4–5.", each("Smith, pp. 4-5.", "Smith; pp. 4–5.", "Smith (pp. 4–5)."))
+}
+
+test "an ibid. is compared as it would be spelled out" {
+  work = "Endicott, *Administrative Law* (OUP 2009)"
+  old_notes: List<Text> = ["{work} 45.", "ibid 52.", jones, "{work} 52."]
+  expect renumber(file_of(old_notes, [1, 4, 3, 2])) == Outcome {
+    text: file_of(["{work} 45.", "{work} 52.", jones], [1, 2, 3, 2]),
+    remarks: [told(4, "combined [^2] with [^4], now [^2]")],
+  }
+
+  expect_mended(old_notes, [1, 3, 2, 4], ["{work} 45.", jones, "{work}, 52."])
+}
+
+test "an ibid. stays only after a note whose source has the very same words" {
+  expect_mended([smith, "Smith, *Mills*, p.45", "Ibid., 52."], [1, 2, 3], [smith, "Ibid., 52."])
+  expect_mended(
+    [smith, "Smith *Mills* p 45", "Ibid., 52."],
+    [1, 2, 3],
+    [smith, "Smith *Mills*, 52."],
+  )
+}
+
+test "an unused note is still set aside" {
+  unused = "Smith, *Mills*, p 45."
+  old_notes: List<Text> = [smith, "Smith, *Mills*, p.45", "Ibid., p. 52.", unused]
+  expect renumber(file_of(old_notes, [1, 2, 3])) == Outcome {
+    text: file_of([smith, "Ibid., p. 52.", unused], [1, 1, 2]),
+    remarks: [
+      told(4, "combined [^2] with [^1], now [^1]"),
+      Remark { line: 6, message: "note [^4] is unused, and is kept as [^3]" },
+    ],
+  }
+}
+
+test "so is one that's empty or in doubt" {
+  (one, other) = each(("", "."), ("Smith, op. cit., 5.", "Smith, op cit, 5"))
+  file = file_of([one, other], [1, 2])
+  expect renumber(file).text == file
+}
+
+test "a reference takes the number of the note that stays" {
+  act = "Human Rights Act 1998, s 3(1)."
+  old_notes: List<Text> = [
+    act,
+    jones,
+    "Human Rights Act 1998, s. 3(1).",
+    "On this duty, see note 3 above.",
+  ]
+  expect renumber(file_of(old_notes, [1, 2, 3, 4]), Settings { references: true }) == Outcome {
+    text: file_of([act, jones, "On this duty, see note 1 above."], [1, 2, 1, 3]),
+    remarks: [told(5, "combined [^3] with [^1], now [^1]")],
+  }
+}
+
+test "notes are only combined within a chapter, if each is numbered from 1" {
+  wages = "# Wages\n\nA.[^1] B.[^2]\n\n[^1]: {smith}\n[^2]: Smith, *Mills*, p.45\n\n"
+  hours = "# Hours\n\nC.[^3]\n\n[^3]: Smith, *Mills*, p 45.\n"
+  expect renumber(wages + hours, Settings { per_chapter: true }) == Outcome {
+    text: "# Wages\n\nA.[^1] B.[^1]\n\n[^1]: {smith}\n\n{hours.replace("3", "1")}",
+    remarks: [told(6, "combined [^2] with [^1], now [^1]")],
+  }
+}
+
+test "two notes with one label are combined if they're identical, and otherwise refused" {
+  expect renumber("[^7]\n\n[^7]: A, 4, 5.\n[^7]: A 4,5\n").text == "[^1]\n\n[^1]: A, 4, 5.\n"
+  expect renumber("[^7]\n\n[^7]: A, 4, 5.\n[^7]: A, 45.\n") fails links.Ambiguous { .. }
+}
+
+test "notes aren't combined if their punctuation gives them different numbers" {
+  (one, other) = each(
+    ("pp. 4, 5", "pp. 45"),
+    ("pp. 4,5", "pp. 45"),
+    ("vol. 1, 23", "vol. 12, 3"),
+    ("para 1.23", "para 12.3"),
+    ("§ 3.2", "§ 32"),
+    ("§ 3.2", "§ 3, 2"),
+    ("§ 3. 2", "§ 3, 2"),
+    ("vol. 2.3", "vol. 2, 3"),
+    ("pp. 1, 204", "pp. 1,204"),
+    ("pp. 1, 204", "pp. 1204"),
+    ("1,850", "1850"),
+    ("May 4, 1850, 3", "May 4, 18503"),
+  )
+
+  expect_apart("Smith, *Mills*, {one}.", "Smith, *Mills*, {other}.")
+}
+
+test "punctuation between numbers is overlooked if it leaves them the same" {
+  (one, other) = each(
+    ("pp. 4, 5", "pp 4,5"),
+    ("pp. 4, 5", "pp 4 5"),
+    ("May 4, 1850, 345", "May 4 1850,345"),
+    ("1963. 45", "1963, 45"),
+    ("vol. 2. 45", "vol 2, 45"),
+    ("§ 3. 2", "§3.2"),
+    ("p. 1,204", "p 1204"),
+    ("§§ 1,204–1,210", "§§1204–1210"),
+    ("2,204", "2204"),
+    ("2: 45", "2:45"),
+    ("p. 45, n. 3", "p 45n3"),
+  )
+
+  expect_combined("Smith, *Mills*, {one}.", "Smith, *Mills*, {other}.")
+}

@@ -157,3 +157,49 @@ test "punctuation between numbers is overlooked if it leaves them the same" {
 
   expect_combined("Smith, *Mills*, {one}.", "Smith, *Mills*, {other}.")
 }
+
+test "roman numerals and subsections don't run together either" {
+  (one, other) = each(
+    ("pp. x, ii", "pp. xii"),
+    ("ii. i. 4", "iii. 4"),
+    ("ii. xii", "ii, xii"),
+    ("II. I. 4", "III. 4"),
+    ("V. I", "VI"),
+    ("V. I. II", "VI. II"),
+    ("vol. X, I, 3", "vol. XI, 3"),
+    ("Henry V, I", "Henry VI"),
+    ("l, 45", "l. 45"),
+    ("s 3(1), (2)", "s 3(1)(2)"),
+    ("s 3(1)(h), (i)", "s 3(1)(h) (i)"),
+  )
+
+  expect_apart("Smith, *Mills*, {one}.", "Smith, *Mills*, {other}.")
+}
+
+test "initials and other words that look like those are combined" {
+  (one, other) = each(
+    ("V. I. Lenin", "VI Lenin"),
+    ("C. L. R. James", "CLR James"),
+    ("Wedgwood, C. V.", "Wedgwood CV"),
+    ("L.C.C.", "LCC"),
+    ("N.I.V.", "NIV"),
+    ("A v. I", "A v I"),
+    ("Smith (1990), (HL)", "Smith (1990) (HL)"),
+    ("Smith (ed), (1990)", "Smith (ed.) (1990)"),
+  )
+
+  expect_combined("{one}, *Mills*, 45.", "{other}, *Mills*, 45.")
+}
+
+test "so are numerals and subsections that stay the same" {
+  (one, other) = each(
+    ("pp. x, xii", "pp x xii"),
+    ("vol. ii. 345", "vol.ii, 345"),
+    ("vol. II, I", "vol II I"),
+    ("l. 45", "l 45"),
+    ("s 3(1), (2)", "s. 3 (1),(2)"),
+    ("s 3(1)(a)", "s. 3 (1) (a)"),
+  )
+
+  expect_combined("Smith, *Mills*, {one}.", "Smith, *Mills*, {other}.")
+}

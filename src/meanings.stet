@@ -1,12 +1,15 @@
 // Decides which notes are identical. Full stops, commas and spaces are overlooked, except for those
 // that decide which place or source a note leads to.
 import ./dates
-import ./masks { digits, letters }
+import ./masks { digits, letters, word_bytes }
+import ./places
 
 const gap_bytes = ascii_set_where(c => c is '.' | ',' or c.is_space())
 
 // A run of full stops, commas and spaces, and all of the note on each side of it.
 data Gap { before: [u8], marks: [u8], after: [u8] }
+
+fn first_run(text: [u8], set: AsciiSet) -> [u8] { text[..text.skip(0, set)] }
 
 fn last_run(text: [u8], set: AsciiSet) -> [u8] { text[text.trim_end_chars(set).size..] }
 
@@ -41,9 +44,64 @@ fn Gap.is_between_digits(self) -> Bool {
   @before.last() is some('0'..='9') and @after.first() is some('0'..='9')
 }
 
+const small_numerals = ascii_set("ivxlc")
+const capital_numerals = ascii_set("IVXLC")
+
+fn is_numeral(word: [u8], numerals: AsciiSet) -> Bool {
+  not word.is_empty() and word.skip(0, numerals) == word.size
+}
+
+// "V. I" alone may be a volume and its part, but not in "V. I. Lenin" or "N.I.V.", and nor may
+// "L.C."
+fn Gap.is_between_initials(self, left: [u8], right: [u8]) -> Bool {
+  if left.size > 1 or right.size > 1 or @marks.has(',') { return false }
+  spacers = ascii_set(". ")
+  earlier = last_run(@before[..@before.size - 1].trim_end_chars(spacers), letters)
+  later = first_run(@after[1..].trim_start_chars(spacers), letters)
+  left[0] == 'C'
+    or right[0] is 'L' | 'C'
+    or (earlier is ['A'..='Z'] and not is_numeral(earlier, capital_numerals))
+    or (later is ['A'..='Z', ..] and not is_numeral(later, capital_numerals))
+}
+
+fn Gap.is_between_numerals(self) -> Bool {
+  right = first_run(@after, letters)
+  is_small = is_numeral(right, small_numerals)
+  if not is_small and not is_numeral(right, capital_numerals) { return false }
+  left = last_run(@before, letters)
+  if is_small { return is_numeral(left, small_numerals) }
+  is_numeral(left, capital_numerals) and not @is_between_initials(left, right)
+}
+
+// "l, 45" has a volume, and "l. 45" is a line.
+fn Gap.tells_volume_from_label(self) -> Bool {
+  @marks.starts_with(",")
+    and @after.first() is some('0'..='9')
+    and places.roman_labels.any(label => label.trim_suffix(".").bytes == last_run(@before, letters))
+}
+
+// Such as the 1, a or iv of "s 3(1)(a)(iv)".
+fn is_subsection(word: [u8]) -> Bool {
+  word is [_] | ['a'..='z', 'a'..='z']
+    or (word is ['0'..='9', ..] and not dates.is_year_at(word, 0))
+    or is_numeral(word, small_numerals)
+}
+
+// "s 3(1), (2)" is two subsections, and "s 3(1)(2)" is one inside the other.
+fn Gap.lists_subsections(self) -> Bool {
+  left = @before.strip_suffix(")") else return false
+  right = @after.strip_prefix("(") else return false
+  @marks.has(',')
+    and is_subsection(last_run(left, word_bytes))
+    and is_subsection(first_run(right, word_bytes))
+    and left.trim_end_chars(word_bytes).ends_with("(")
+    and right.trim_start_chars(word_bytes).starts_with(")")
+}
+
 // Returns as much of it as counts.
 fn Gap.meaning(self) -> Str {
-  if not @is_between_digits() { return "" }
+  if @lists_subsections() or @tells_volume_from_label() { return "," }
+  if not @is_between_digits() and not @is_between_numerals() { return "" }
   if @groups_thousands() {
     return if @tells_page_from_year() { "," } else { "" }
   }

@@ -193,7 +193,7 @@ pub fn items_in(page: [u8]) -> List<(Int, Int)> {
 }
 
 // Labels that look like roman numerals: a line, a chapter or circa, and a clause.
-const roman_labels: List<Text> = ["l.", "c.", "cc.", "cl."]
+pub const roman_labels: List<Text> = ["l.", "c.", "cc.", "cl."]
 
 const after_page: List<Text> = [
   "and", "as", "at", "et", "etc", "f", "for", "in", "on", "passim", "per", "where",

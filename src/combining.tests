@@ -203,3 +203,27 @@ test "so are numerals and subsections that stay the same" {
 
   expect_combined("Smith, *Mills*, {one}.", "Smith, *Mills*, {other}.")
 }
+
+test "a full stop inside a web address counts" {
+  (one, other) = each(
+    ("https://a.example/report.a", "https://a.example/reporta"),
+    ("<https://ab.c.example>", "<https://a.bc.example>"),
+    ("www.mills.example/4,567", "www.mills.example/4567"),
+  )
+
+  expect_apart("Smith, *Mills*, {one}", "Smith, *Mills*, {other}")
+}
+
+test "the punctuation around a web address doesn't" {
+  address = each("https://a.example/x.pdf", "<https://a.example>", "www.a.example")
+  expect_combined("Smith, *Mills*, {address}.", "Smith *Mills* {address}")
+  expect_combined("Smith, {address}, p.45.", "Smith {address} p. 45")
+  expect_combined("Smith, [*Mills*]({address}),p.45.", "Smith [*Mills*]({address}) p. 45")
+}
+
+test "markers in notes are still compared exactly" {
+  lost = file_of(["A, 4.[^a.b]", "A, 4.[^ab]", "A 4 [^a.b]"], [1, 2, 3])
+  expect renumber(lost).text == file_of(["A, 4.[^a.b]", "A, 4.[^ab]"], [1, 2, 1])
+  linked = file_of(["A, 4.[^4]", "A 4 [^5]", "A 4 [^4].", "B.", "C."], [1, 2, 3])
+  expect renumber(linked).text == file_of(["A, 4.[^3]", "A 4 [^4]", "B.", "C."], [1, 2, 1])
+}

@@ -6,8 +6,9 @@ import ./places
 
 const gap_bytes = ascii_set_where(c => c is '.' | ',' or c.is_space())
 
-// A run of full stops, commas and spaces, and all of the note on each side of it.
-data Gap { before: [u8], marks: [u8], after: [u8] }
+// A run of full stops, commas and spaces, and all of the note on each side of it. A name is a web
+// address, or the label of a marker that has no note.
+data Gap { before: [u8], marks: [u8], after: [u8], is_in_name: Bool }
 
 fn first_run(text: [u8], set: AsciiSet) -> [u8] { text[..text.skip(0, set)] }
 
@@ -99,7 +100,8 @@ fn Gap.lists_subsections(self) -> Bool {
 }
 
 // Returns as much of it as counts.
-fn Gap.meaning(self) -> Str {
+fn Gap.meaning(self) -> [u8] {
+  if @is_in_name { return @marks }
   if @lists_subsections() or @tells_volume_from_label() { return "," }
   if not @is_between_digits() and not @is_between_numerals() { return "" }
   if @groups_thousands() {
@@ -109,15 +111,24 @@ fn Gap.meaning(self) -> Str {
   if @joins_numbers() { "." } else { " " }
 }
 
+// Whether these words, which have no gap, end inside a name.
+fn ends_in_name(words: [u8], begin_in_name: Bool) -> Bool {
+  (begin_in_name or words.contains("://") or words.ends_with("www") or words.contains("[^"))
+    and words.last() is not some('>' | ')' | ']')
+}
+
 // Two notes are identical if this is the same for both.
 pub fn meaning_of(note: Str) -> List<u8> {
   spaced = masks.with_plain_spaces(note)
   text = spaced.bytes
-  var meaning = List<u8>(), done = 0
+  var meaning = List<u8>(), done = 0, is_in_name = false
   while text[done..].find_in(gap_bytes) is some(offset) {
     start = done + offset
     end = text.skip(start, gap_bytes)
-    gap = Gap { before: text[..start], marks: text[start..end], after: text[end..] }
+    marks = text[start..end]
+    is_in_name =
+      ends_in_name(text[done..start], is_in_name) and not marks.has(' ') and end < text.size
+    gap = Gap { before: text[..start], marks, after: text[end..], is_in_name }
     meaning.extend(text[done..start])
     meaning.extend(gap.meaning())
     done = end

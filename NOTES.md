@@ -103,7 +103,7 @@ Ibid.
   have a capital, as in "Art 6". In a sentence, as in "He relies on s 3", they aren't pages.
 - "section", "sch" and "schedule" are read as those labels are.
 - There's a warning if a page or a volume is added to a source that may have one in its words. So
-  there is if that ibid. is combined with a note that's read as having another source, as
+  there is if that ibid. is combined with a note in which those words are read as a place, as
   "Smith 45, 52" is with "Smith, 45, 52".
 - Labels for the same unit match, as "ch." and "chapter" do. A § matches a section or a paragraph,
   unless the place ends in an article: "sec. 1, art. 6" keeps both.

@@ -1,5 +1,5 @@
 // Checks which notes are combined when they differ in full stops, commas and spaces.
-import ./helpers { expect_mended, file_of }
+import ./helpers { expect_mended, file_of, warnings }
 import ./links
 import ./renumber { Outcome, Remark, Settings, renumber }
 
@@ -226,4 +226,15 @@ test "markers in notes are still compared exactly" {
   expect renumber(lost).text == file_of(["A, 4.[^a.b]", "A, 4.[^ab]"], [1, 2, 1])
   linked = file_of(["A, 4.[^4]", "A 4 [^5]", "A 4 [^4].", "B.", "C."], [1, 2, 3])
   expect renumber(linked).text == file_of(["A, 4.[^3]", "A 4 [^4]", "B.", "C."], [1, 2, 1])
+}
+
+test "an ibid. that may have two pages doesn't lose its warning to a note that has both" {
+  expect warnings(["Smith 45.", "Ibid., 52.", "Smith, 45, 52."], [1, 3, 2])
+    == ["note [^2], now [^2], is combined, but check its page"]
+  twin = each("Apollo 13, 52", "Apollo 13 52.")
+  expect_mended(
+    ["Apollo 13.", "Ibid., 52.", twin, jones],
+    [1, 3, 4, 2],
+    ["Apollo 13.", twin, jones],
+  )
 }

@@ -54,6 +54,13 @@ pub fn Lean.may_have_two_places(self) -> Bool {
       and places.has_labeled_volume(masks.mask_of(citation.source)))
 }
 
+// "Ibid., 52" after "Smith 45" is identical to "Smith, 45, 52", in which the 45 is a page.
+pub fn Note.may_gain_page(self, twin: Note) -> Bool {
+  @lean is some(lean)
+    and lean.may_have_two_places()
+    and meaning_of(twin.cited.citation.source).size < meaning_of(@cited.citation.source).size
+}
+
 // Why the writer has to look at a note.
 pub table Doubt   | message: Str {
   unclear_source  | "has an ibid. with no single source before it: look for \"[source unclear\""

@@ -216,6 +216,10 @@ fn Draft.list_section(self, section: Section, edit remarks: List<Remark>) {
     note = @parts.notes[index]
     message = "combined [^{note.label}] with [^{@parts.notes[twin].label}], now [^{number}]"
     remarks.push(Remark { line: note.line_number(), message, needs_attention: false })
+    if @notes[index].may_gain_page(@notes[twin]) {
+      doubt = "note [^{note.label}], now [^{number}], is combined, but check its page"
+      remarks.push(Remark { line: note.line_number(), message: doubt })
+    }
   }
 
   for index in plan.unused {

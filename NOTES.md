@@ -57,8 +57,8 @@ Notes
 - Of identical notes, the first in the new order stays, and is never repunctuated. Each of the
   others is listed with its line, which isn't a warning.
 - Two numbers never run together, whether they're arabic or roman: "4, 5" is "4 5", but isn't "45".
-  A full stop between them counts too, so "4.5" is neither, unless a space follows it and it comes
-  after a year or a labeled volume: "vol. 2. 45" is "vol. 2, 45".
+  A full stop between them counts too, so "4.5" is neither. It doesn't if it ends a label, as in
+  "c. ii", or has a space and follows a year or "vol." and a number: "vol. 2. 45" is "vol. 2, 45".
 - Single capitals with no comma between them are initials, as in "V. I. Lenin" or "L.C.C.", unless
   they could be a volume and its part, with no other initial before and no name after: "V. I".
 - The comma of "1,204" is overlooked, so that isn't "1, 204". It counts if the number would be a

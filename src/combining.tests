@@ -161,6 +161,9 @@ test "punctuation between numbers is overlooked if it leaves them the same" {
 test "roman numerals and subsections don't run together either" {
   (one, other) = each(
     ("pp. x, ii", "pp. xii"),
+    ("ppxi, i", "pp xii"),
+    ("volX, I", "vol XI"),
+    ("pp. x, iiff", "pp. xiiff"),
     ("ii. i. 4", "iii. 4"),
     ("ii. xii", "ii, xii"),
     ("II. I. 4", "III. 4"),
@@ -196,6 +199,9 @@ test "so are numerals and subsections that stay the same" {
     ("pp. x, xii", "pp x xii"),
     ("vol. ii. 345", "vol.ii, 345"),
     ("vol. II, I", "vol II I"),
+    ("vol. ii. xii", "vol ii, xii"),
+    ("pl. ii", "pl ii"),
+    ("c. ii", "c ii"),
     ("l. 45", "l 45"),
     ("s 3(1), (2)", "s. 3 (1),(2)"),
     ("s 3(1)(a)", "s. 3 (1) (a)"),
@@ -237,4 +243,63 @@ test "an ibid. that may have two pages doesn't lose its warning to a note that h
     [1, 3, 4, 2],
     ["Apollo 13.", twin, jones],
   )
+}
+
+// The rest of this file draws each note as what it cites and how it's typed, so nothing here
+// compares two texts as the program does. Each ~ is a gap that may be typed in any way, and each ^
+// is one that needs a comma or a space. Many of these places have the same letters and digits.
+const works: List<Text> = ["E~P~Thompson~*The~Making*~(London~1963)", "V~I~Lenin~*The~State*"]
+
+const places: List<Text> = [
+  "pp~1^23", "pp~12^3", "pp~123", "pp~1.23", "pp~12.3", "pp~1^2^3", "pp~x^ii", "pp~xii", "pp~xi^i",
+  "s~3~(1)~(2)", "s~3~(1)~,~(2)",
+]
+
+const any_gap: List<Text> = [" ", "", ". ", ".", "\u{a0}", " \t"]
+const parting_gap: List<Text> = [", ", ",", " ", " , "]
+
+type Work = Int where 0 <= it <= 1
+type Place = Int where 0 <= it <= 10
+data Typed { work: Work, place: Place, habits: [u8; 16], position: u8 }
+type TypedNotes = List<Typed> where 2 <= it.size <= 12
+
+fn Typed.wording(self) -> Text {
+  var text = "", gaps = 0
+  for char in "{works[@work]}^{places[@place]}~".chars {
+    if char is not '~' | '^' {
+      text.push_char(char)
+      continue
+    }
+
+    choices = if char == '~' { any_gap } else { parting_gap }
+    text.add(choices[Int(@habits[gaps]) % choices.size])
+    gaps += 1
+  }
+
+  text
+}
+
+test "however they're typed, notes are combined just if they cite the same place" (
+  book: TypedNotes,
+) {
+  labels = List.filled_by(book.size, at => at + 1).sorted_by(label => book[label - 1].position)
+  var staying = List<Typed>(), numbers = List<Int>(), combined_lines = List<Int>()
+  for label in labels {
+    note = book[label - 1]
+    if staying.find_where(other => (other.work, other.place) == (note.work, note.place))
+        is some(at) {
+      numbers.push(at + 1)
+      combined_lines.push(label + 2)
+    } else {
+      staying.push(note)
+      numbers.push(staying.size)
+    }
+  }
+
+  outcome = renumber(file_of(book.map(note => note.wording()), labels))
+  expect outcome.text == file_of(staying.map(note => note.wording()), numbers)
+  expect outcome.remarks.map(remark => remark.line) == combined_lines.sorted()
+  expect outcome.remarks.all(remark => {
+    remark.message.starts_with("combined") and not remark.needs_attention
+  })
 }

@@ -3,6 +3,7 @@
 import ./dates
 import ./masks { digits, letters, word_bytes }
 import ./places
+import ./units
 
 const gap_bytes = ascii_set_where(c => c is '.' | ',' or c.is_space())
 
@@ -15,7 +16,15 @@ fn first_run(text: [u8], set: AsciiSet) -> [u8] { text[..text.skip(0, set)] }
 fn last_run(text: [u8], set: AsciiSet) -> [u8] { text[text.trim_end_chars(set).size..] }
 
 // Returns what stands before the last number, without the gap that leads up to it.
-fn Gap.before_number(self) -> [u8] { @before.trim_end_chars(digits).trim_end_chars(gap_bytes) }
+fn Gap.before_number(self) -> [u8] {
+  number = if @before.last() is some('0'..='9') { digits } else { letters }
+  @before.trim_end_chars(number).trim_end_chars(gap_bytes)
+}
+
+// Such as the "l" of a line, which could be a roman numeral.
+fn Gap.follows_label(self) -> Bool {
+  places.roman_labels.any(label => label.trim_suffix(".").bytes == last_run(@before, letters))
+}
 
 // As in "1,204".
 fn Gap.groups_thousands(self) -> Bool {
@@ -35,7 +44,7 @@ fn Gap.tells_page_from_year(self) -> Bool {
 // "3.2" and "ii. xii" are one place each, where a comma would make two. A comma makes no difference
 // to "vol. 2. 45" or "1963. 45".
 fn Gap.joins_numbers(self) -> Bool {
-  if not @marks.has('.') or @marks.has(',') { return false }
+  if not @marks.has('.') or @marks.has(',') or @follows_label() { return false }
   is_whole = dates.is_year_at(@before, @before.size - 4)
     or last_run(@before_number(), letters).equals_no_case_ascii("vol")
   @marks.size == 1 or not is_whole
@@ -65,20 +74,29 @@ fn Gap.is_between_initials(self, left: [u8], right: [u8]) -> Bool {
     or (later is ['A'..='Z', ..] and not is_numeral(later, capital_numerals))
 }
 
+const labels: List<Text> = units.kinds_by_label.keys() + ["vol", "vols", "bk"]
+
+// It may be typed straight after its label, as in "ppxi". But "pl" is only a label.
+fn is_small_numeral(word: [u8]) -> Bool {
+  is_numeral(word, small_numerals)
+    or (labels.all(label => not word.equals_no_case_ascii(label)) and labels.any(label => {
+      word.starts_with_no_case_ascii(label) and is_numeral(word[label.size..], small_numerals)
+    }))
+}
+
 fn Gap.is_between_numerals(self) -> Bool {
-  right = first_run(@after, letters)
+  word = first_run(@after, letters)
+  right = word.strip_suffix("ff") else word
   is_small = is_numeral(right, small_numerals)
   if not is_small and not is_numeral(right, capital_numerals) { return false }
-  left = last_run(@before, letters)
-  if is_small { return is_numeral(left, small_numerals) }
+  if is_small { return is_small_numeral(last_run(@before, letters)) }
+  left = last_run(@before, ascii_set_where(c => c is 'A'..='Z'))
   is_numeral(left, capital_numerals) and not @is_between_initials(left, right)
 }
 
 // "l, 45" has a volume, and "l. 45" is a line.
 fn Gap.tells_volume_from_label(self) -> Bool {
-  @marks.starts_with(",")
-    and @after.first() is some('0'..='9')
-    and places.roman_labels.any(label => label.trim_suffix(".").bytes == last_run(@before, letters))
+  @marks.starts_with(",") and @after.first() is some('0'..='9') and @follows_label()
 }
 
 // Such as the 1, a or iv of "s 3(1)(a)(iv)".

@@ -55,7 +55,7 @@ fn label_of(item: [u8]) -> Text {
   rest[..rest.skip(0, label_bytes)].lower_ascii().utf8_lossy()
 }
 
-const kinds_by_label: Map<Text, Kind> =
+pub const kinds_by_label: Map<Text, Kind> =
   Map.of_pairs(Kind.all.flat_map(kind => kind.labels.words().map(label => ("{label}", kind))))
 
 // Returns the kind of unit that an item begins, or none if it's more of the unit before.

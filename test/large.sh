@@ -75,3 +75,21 @@ awk -v count=$count 'BEGIN {
 
 "$PROGRAM" --references book > out 2> remarks
 cmp expected out
+
+# The second half of the notes are the first half again, with other punctuation.
+awk -v count=$count 'BEGIN {
+  half = count / 2
+  for (n = count; n >= 1; n--) printf "A sentence.[^%d]\n\n", n
+  for (n = 1; n <= half; n++) printf "[^%d]: A. B. Author, *A Title* (London, 1990), p. %d.\n", n, n
+  for (n = 1; n <= half; n++) printf "[^%d]: AB Author, *A Title* (London 1990) p %d\n", half + n, n
+}' > book
+
+awk -v count=$count 'BEGIN {
+  half = count / 2
+  for (n = 0; n < count; n++) printf "A sentence.[^%d]\n\n", n % half + 1
+  for (n = 1; n <= half; n++) printf "[^%d]: AB Author, *A Title* (London 1990) p %d\n", n, half + 1 - n
+}' > expected
+
+"$PROGRAM" book > out 2> remarks
+cmp expected out
+test "$(grep -c ': combined ' remarks)" = $((count / 2))

@@ -27,6 +27,12 @@ try_note 'A v B ' '[47], ' '[47] applies.'
 # A place with a great many units.
 try_note 'Smith, ' 'ch. 2, §4, ' 'p. 4.'
 
+# A great many full stops and commas that may count in comparing notes.
+try_note 'Smith ' 'V. I. ' 'Lenin.'
+try_note 'Smith, p. 1' ',204' '.'
+try_note 'Act, s 3' '(1), ' '(2).'
+try_note 'Smith, https://' 'a.' 'example.'
+
 # Quotes and italics that never close.
 try_note 'In the ' "'90s " 'pay fell.'
 try_note 'Smith ' '“a *b ' 'c.'

@@ -156,7 +156,7 @@ pub fn with_stand_ins(take mask: List<u8>) -> List<u8> {
 pub fn with_plain_spaces(text: Str) -> Text {
   var plain: Text = text
   for (original, stand_in) in stand_ins {
-    if stand_in.is_blank() and plain.contains(original) { plain = plain.replace(original, " ") }
+    if stand_in[0] == ' ' and plain.bytes.has(original[0]) { plain = plain.replace(original, " ") }
   }
 
   plain

@@ -131,8 +131,11 @@ fn Gap.meaning(self) -> [u8] {
 
 // Whether these words, which have no gap, end inside a name.
 fn ends_in_name(words: [u8], begin_in_name: Bool) -> Bool {
-  (begin_in_name or words.contains("://") or words.ends_with("www") or words.contains("[^"))
-    and words.last() is not some('>' | ')' | ']')
+  if words.last() is some('>' | ')' | ']') { return false }
+  if begin_in_name or words.ends_with("www") { return true }
+
+  // Nearly every word has neither mark, which is quicker to tell.
+  words.any(byte => byte is ':' | '^') and (words.contains("://") or words.contains("[^"))
 }
 
 // Two notes are identical if this is the same for both.

@@ -7,6 +7,10 @@ import ./units
 
 const gap_bytes = ascii_set_where(c => c is '.' | ',' or c.is_space())
 
+spec fn without_gaps(text: [u8]) -> [u8] {
+  text.filter(byte => byte is not '.' | ',' and not byte.is_space())
+}
+
 // A run of full stops, commas and spaces, and all of the note on each side of it. A name is a web
 // address, or the label of a marker that has no note.
 data Gap { before: [u8], marks: [u8], after: [u8], is_in_name: Bool }
@@ -119,6 +123,23 @@ fn Gap.lists_subsections(self) -> Bool {
 
 // Returns as much of it as counts.
 fn Gap.meaning(self) -> [u8] {
+  claim without_gaps(result) == [] or result == @marks
+
+  // Two digits never run together, unless it's the comma of a number such as 1,204.
+  spec parts_digits = @before.last() is some('0'..='9') and @after.first() is some('0'..='9')
+  claim if parts_digits and result.is_empty() and not @marks.is_empty() {
+    @marks == ",".bytes and @after.skip(0, digits) == 3
+  }
+
+  // Nor is the full stop of "3.2" taken for a comma or a space, or one of those for a full stop.
+  claim if parts_digits and @marks == ".".bytes { result == @marks }
+  claim @marks.has('.') or not result.has('.')
+
+  // Outside a name, it's overlooked unless a digit, a parenthesis or a roman numeral may follow.
+  claim @is_in_name
+    or result.is_empty()
+    or (@after.first() is some(next) and "0123456789(ivxlcIVXLC".bytes.has(next))
+
   if @is_in_name { return @marks }
   if @lists_subsections() or @tells_volume_from_label() { return "," }
   if not @is_between_digits() and not @is_between_numerals() { return "" }
@@ -140,16 +161,23 @@ fn ends_in_name(words: [u8], begin_in_name: Bool) -> Bool {
 
 // Two notes are identical if this is the same for both.
 pub fn meaning_of(note: Str) -> List<u8> {
+  // Every letter, capital, digit, mark of italics and other mark counts, in its order.
+  claim without_gaps(result) == without_gaps(masks.with_plain_spaces(note))
+
   spaced = masks.with_plain_spaces(note)
   text = spaced.bytes
   var meaning = List<u8>(), done = 0, is_in_name = false
   while text[done..].find_in(gap_bytes) is some(offset) {
+    invariant 0 <= done <= text.size and without_gaps(meaning) == without_gaps(text[..done])
+
     start = done + offset
     end = text.skip(start, gap_bytes)
     marks = text[start..end]
     is_in_name =
       ends_in_name(text[done..start], is_in_name) and not marks.has(' ') and end < text.size
     gap = Gap { before: text[..start], marks, after: text[end..], is_in_name }
+    prove without_gaps(marks) == []
+    prove text[..end] == text[..done] + text[done..start] + marks
     meaning.extend(text[done..start])
     meaning.extend(gap.meaning())
     done = end

@@ -83,6 +83,15 @@ pub spec fn Plan.combines_copies(self, notes: [Note]) -> Bool {
   }
 }
 
+// A used note is never combined with one that comes later in the new order.
+pub spec fn Plan.keeps_first(self) -> Bool {
+  every at, note in @used {
+    @numbers.get(note) is some(number)
+      and @printed.get(number - 1) is some(entry)
+      and @used[..at + 1].has(entry.note)
+  }
+}
+
 pub spec fn Plan.is_sound(self, notes: [Note], inner: [List<Size>]) -> Bool {
   @keeps_links(notes, inner)
     and @has_no_gaps()
@@ -90,6 +99,7 @@ pub spec fn Plan.is_sound(self, notes: [Note], inner: [List<Size>]) -> Bool {
     and @keeps_unused_apart()
     and @has_no_twins(notes)
     and @combines_copies(notes)
+    and @keeps_first()
     and numbering.ibids_are_safe(notes, @printed)
 }
 

@@ -177,6 +177,18 @@ spec fn warns(remarks: [Remark], line: Int, words: [u8]) -> Bool {
   }
 }
 
+// Each note that has another's number is listed at its line, with its label, and not as a warning.
+spec fn Draft.tells_of_combined(self, plan: Plan, remarks: [Remark]) -> Bool {
+  every index, number in plan.numbers {
+    plan.printed.get(number - 1)?.note == index
+      or (@parts.notes.get(index) is some(note) and any remark in remarks {
+        not remark.needs_attention
+          and remark.line == note.line_number()
+          and remark.message.bytes.starts_with("combined [^{note.label}] with".bytes)
+      })
+  }
+}
+
 // There's a warning, at its line and with its label, for each marker without a note and each unused
 // note. If labels start again, there's one for each marker whose note is in another chapter.
 spec fn Draft.is_listed(self, section: Section, remarks: [Remark]) -> Bool {
@@ -204,6 +216,7 @@ spec fn Draft.is_listed(self, section: Section, remarks: [Remark]) -> Bool {
 fn Draft.list_section(self, section: Section, edit remarks: List<Remark>) {
   claim (old remarks).is_prefix_of(remarks)
   claim @is_listed(section, remarks)
+  claim @tells_of_combined(section.plan, remarks)
 
   for marker in section.markers {
     if warning_for(marker, @links) is some(warning) { remarks.push(warning) }
@@ -269,6 +282,7 @@ pub fn renumber(file: Str, settings: Settings = Settings {}) -> Outcome {
         and every section in sections {
           draft.is_listed(section, result.remarks)
             and draft.warns_of_doubts(section, result.remarks)
+            and draft.tells_of_combined(section.plan, result.remarks)
         }
         and Draft.write_section.calls.size == sections.size
     }
@@ -296,7 +310,9 @@ pub fn renumber(file: Str, settings: Settings = Settings {}) -> Outcome {
   repointed = if settings.references { draft.repoint(sections, edit remarks) } else { Repointed {} }
   for at, section in sections {
     invariant every done in sections[..at] {
-      draft.is_listed(done, remarks) and draft.warns_of_doubts(done, remarks)
+      draft.is_listed(done, remarks)
+        and draft.warns_of_doubts(done, remarks)
+        and draft.tells_of_combined(done.plan, remarks)
     }
 
     invariant Draft.write_section.calls.size == at

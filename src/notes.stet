@@ -356,7 +356,6 @@ fn read(written: Str, previous: Cited, links_references: Bool) -> Note {
   leaning = found[..count_leaning(mask, found)]
   meant = resolve(leaning, previous.citation)
   spelled = spell_out(written, leaning, meant)
-  prove if leaning.size > 0 { starts_spelled(written, leaning[0], meant[0], spelled) }
   lean = leaning.first().map(ibid => {
     Lean {
       ibid,

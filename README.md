@@ -75,6 +75,24 @@ to check the ibids that are spelled out from it.
 A signal may share its shorthand's italics, as in law journals. `*See id.* at 5` gets the warning
 that `See id. at 5` would, and `*See ibid.* at 52` is spelled out as `*See* Smith, *Mills*, at 52`.
 
+## Combining
+Notes are identical if they differ only in full stops, commas and spaces, so `Smith, *Mills*, p.45`
+is combined with `Smith, *Mills*, p. 45.` Capitals, italics and all other punctuation count. The
+note that comes first in the new order stays, as you typed it. Each of the others is listed with its
+line, which isn't a warning.
+
+Punctuation still counts where it could decide the place or the source. None of these is combined:
+
+| One note | The other |
+|-|-|
+| `pp. 4, 5` or `pp. x, ii` | `pp. 45` or `pp. xii` |
+| `§ 3.2` | `§ 32` or `§ 3, 2` |
+| `pp. 1, 204` | `pp. 1,204` or `pp. 1204`, which are identical |
+| `Smith, 1,850`, a page | `Smith, 1850`, a year |
+| `s 3(1), (2)` | `s 3(1)(2)` |
+| `l, 45`, a volume and a page | `l. 45`, a line |
+| `https://a.example/x.y` | `https://a.example/xy` |
+
 ## References
 With `--references`, `Endicott (n 1) 52` and `Craig, *supra* note 2, at 11` take their notes' new
 numbers, in notes and in prose, outside code. A reference doesn't affect the order, or make a note
@@ -136,6 +154,10 @@ These can give a wrong or clumsy note with no warning.
 - Italics that go on past an ibid. and its place, as in `*See ibid., emphasis added.*`, stay around
   its source. A signal in italics before a full citation is copied with it, so after
   `*See* Smith, 4`, `*Cf. ibid.*` has both signals.
+- In combining, punctuation between a number and a letter is overlooked, so `fol. 12, v` is
+  `fol. 12v`, and so is that in code. A space doesn't group thousands, so `1 204` is `1, 204`. Single
+  capitals before another word with a capital are initials, so `V. I. Smith agrees` is
+  `VI. Smith agrees`.
 - A title such as *Ibid: A Life* is taken for an ibid.
 
 ## What's proved, and what's tested
@@ -147,7 +169,7 @@ Markers and numbers, for the whole book or for each chapter:
 - A marker's note has the marker's label, and is in its own chapter if that has one. Unless labels
   start again, a marker is only said to have no note if no note has its label.
 - A marker in the prose gets the number of its own note, or of one that reads the same with ibid.
-  spelled out. If it could lead to two notes that aren't copies of one full note, the file is
+  spelled out. If it could lead to two notes that aren't full notes that read the same, the file is
   refused. If it has no note, its new label isn't a number.
 - The notes are labeled from 1 without gaps, in the order that their markers first appear: those in
   the prose, and then those inside the used notes.
@@ -162,6 +184,18 @@ Markers and numbers, for the whole book or for each chapter:
   aside from combining. Unless one is set aside, no two that remain read the same, except that an
   ibid. isn't combined with a full note while it can stay an ibid. Markers inside notes are compared
   by the note that they led to before.
+- Notes that read the same differ in nothing but full stops, commas and spaces, once every kind of
+  space has been made a plain one.
+- A used note is never combined with one that comes later in the new order, and the one that stays
+  is printed with its own words and punctuation. Each note that's combined is listed, with its label
+  and line, and not as a warning.
+
+One run of full stops, commas and spaces at a time, in comparing notes. Finding the runs is only
+tested.
+- Two digits never run together, except across a lone comma that has just three digits after it. A
+  lone full stop between digits is never taken for a comma or a space.
+- A run is overlooked unless it was found to be in a web address or a marker's label, or comes
+  before a digit, an opening parenthesis, or an i, v, x, l or c, capital or not.
 
 Ibid., once it has been found, and each note's source, volume, date and units have been read:
 - A note's first ibid. is resolved from the note before it in the old order, and any further one
@@ -185,7 +219,7 @@ Ibid., once it has been found, and each note's source, volume, date and units ha
   spaces, full stops, commas and colons, the italics and punctuation that were read along with the
   ibid., and an unsettled date if the note has a date in words. Its references are rewritten after
   that.
-- Notes are combined by that same wording, put on one line.
+- Notes are compared by that same wording.
 - There's a warning at a note's line if its first ibid. has no single source before it, or is
   spelled out with an unsettled date, or with a source or a page that was found to be in doubt. So
   there is if an "Ib." in it was taken for part of a name. Such a note is never combined.
@@ -224,6 +258,8 @@ of notes, and its lines of prose and code are in step with the old ones.
   another chapter's, and the order of those inside unused notes.
 - Finding ibid., reading a source, volume, date and page, and whether other words are a citation. So
   it's only tested that two notes which read the same really lead to the same place.
+- In combining: which of the remaining runs count, such as those in roman numerals, initials,
+  subsections and web addresses. So is the warning for a combined ibid. that may have two pages.
 - Signals in italics: that they cost no warning, and that they close before an ibid. that's spelled
   out.
 - Dividing a place into units, matching a § to a section or a paragraph, and what's kept of a list
@@ -237,5 +273,6 @@ of notes, and its lines of prose and code are in step with the old ones.
   saving it through crashes and power cuts.
 - All of it together: separate readers check the rules on generated books, before and after. Those
   have markers inside notes, labels that start again, lost and pasted notes, mixed styles of
-  citation, places of several units, unused notes, unsettled dates and references.
+  citation, places of several units, unused notes, unsettled dates, references, and notes that are
+  punctuated differently.
 - Speed, on books of 100,000 notes, and on one note with a list of 200,000 numbers.

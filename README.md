@@ -155,8 +155,8 @@ These can give a wrong or clumsy note with no warning.
   its source. A signal in italics before a full citation is copied with it, so after
   `*See* Smith, 4`, `*Cf. ibid.*` has both signals.
 - In combining, punctuation between a number and a letter is overlooked, so `fol. 12, v` is
-  `fol. 12v`, and so is that in code. A space doesn't group thousands, so `1 204` is `1, 204`. Single
-  capitals before another word with a capital are initials, so `V. I. Smith agrees` is
+  `fol. 12v`, and so is that in code. A space doesn't group thousands, so `1 204` is `1, 204`.
+  Single capitals before another word with a capital are initials, so `V. I. Smith agrees` is
   `VI. Smith agrees`.
 - A title such as *Ibid: A Life* is taken for an ibid.
 

@@ -164,13 +164,19 @@ These can give a wrong or clumsy note with no warning.
 The proofs begin once the file has been taken apart into markers, notes and chapters, and end where
 the new labels and notes are handed over to be laid out. They say nothing of a run that crashes.
 
+Two jobs that the rules below rely on are only tested:
+- Reading a citation: finding its ibid., source, volume, date and page. The rules hold for what was
+  read, so a note that's misread can still send a marker to the wrong place, with no warning.
+- Carrying each note's words from the file to its new place, with the markers and references in them
+  rewritten.
+
 ### Proved
 Markers and numbers, for the whole book or for each chapter:
 - A marker's note has the marker's label, and is in its own chapter if that has one. Unless labels
   start again, a marker is only said to have no note if no note has its label.
 - A marker in the prose gets the number of its own note, or of one that reads the same with ibid.
-  spelled out. If it could lead to two notes that aren't full notes that read the same, the file is
-  refused. If it has no note, its new label isn't a number.
+  spelled out. If it could lead to two notes, the file is refused, unless they're full notes that
+  read the same. If it has no note, its new label isn't a number.
 - The notes are labeled from 1 without gaps, in the order that their markers first appear: those in
   the prose, and then those inside the used notes.
 - A note is unused just if no marker leads to it, from the prose or through other notes. Each one is
@@ -180,55 +186,59 @@ Markers and numbers, for the whole book or for each chapter:
   another chapter, with that note's line too.
 - The file is refused if a marker that was found between backticks in the prose has the label of an
   unused note.
+
+Combining:
 - Two notes share a number only if they read the same with ibid. spelled out, and neither is set
-  aside from combining. Unless one is set aside, no two that remain read the same, except that an
-  ibid. isn't combined with a full note while it can stay an ibid. Markers inside notes are compared
-  by the note that they led to before.
-- Notes that read the same differ in nothing but full stops, commas and spaces, once every kind of
-  space has been made a plain one.
-- A used note is never combined with one that comes later in the new order, and the one that stays
-  is printed with its own words and punctuation. Each note that's combined is listed, with its label
-  and line, and not as a warning.
+  aside from combining, as unused and doubtful notes are.
+- Notes that read the same are combined, unless one is set aside, or just one stays an ibid.
+- Notes that read the same differ in nothing but full stops, commas and spaces. Which characters
+  count as spaces is only tested.
+- Of the notes that are combined, the first in the new order stays, and it isn't repunctuated to
+  match the others. Each of those is listed, with its label and line, and not as a warning.
 
-One run of full stops, commas and spaces at a time, in comparing notes. Finding the runs is only
-tested.
-- Two digits never run together, except across a lone comma that has just three digits after it. A
-  lone full stop between digits is never taken for a comma or a space.
-- A run is overlooked unless it was found to be in a web address or a marker's label, or comes
-  before a digit, an opening parenthesis, or an i, v, x, l or c, capital or not.
+Which full stops, commas and spaces count in combining. These rules are proved for the punctuation
+between two words, taken alone. Applying them to a whole note is only tested.
+- Two numbers in figures never run together, so `4, 5` isn't `45`. The exception is a lone comma
+  before just three digits, as in `1,204`. And `3.2` is never `3, 2` or `3 2`.
+- Outside web addresses and markers' labels, punctuation is overlooked before anything but a digit,
+  an opening parenthesis, or an i, v, x, l or c, capital or not. What happens before those is
+  otherwise only tested, even that `p.45` is `p. 45`.
 
-Ibid., once it has been found, and each note's source, volume, date and units have been read:
+Ibid., where a unit is one part of a place, such as `ch. 2` or `p. 45`:
 - A note's first ibid. is resolved from the note before it in the old order, and any further one
   from the ibid. before it. It takes that source, and its volume, date and page unless it gives its
   own. A new volume drops the old date and page, and a new date drops the old page.
-- If an ibid. gives no volume or date, begins with a unit that the place has, and no "and" comes
-  before that unit, it keeps all that stand before it, except that a new page drops a chapter and
-  the sections and paragraphs after it. It never keeps an old unit of the kind that it begins with.
-- If the place has no such unit, none that a § could match and no "and", a column or line is added
-  after a final page, a § or section after a final chapter, and a paragraph after a final schedule
-  or article. Any other unit but a note replaces the place, except that a § is added after a final
-  article whenever the place has no § and no "and".
+- An ibid. never keeps an old unit of the kind that it begins with. What else it keeps is proved if
+  it gives no volume or date, and the old place has no "and":
+  - If the place has that kind of unit, all before that unit is kept. But a new page drops a
+    chapter, and the sections and paragraphs after it.
+  - If it hasn't, a column or line is added after a final page, a § or section after a final
+    chapter, a § after a final article, and a paragraph after a final schedule or article. Any other
+    unit replaces the place. This leaves out `Ibid., n. 3`, and a § that could match a section or a
+    paragraph.
 - If all that an ibid. gives was read as words with a capital and no number, and they replace a
   page, the page is put in doubt.
 - An ibid.'s date replaces the old one only if it has a year, and the earlier note has no date that
   stands elsewhere. Otherwise it's marked as unsettled.
 - An ibid. that leaned on the note before is kept only if the note now before it cites that same
   single source, and gives the first ibid. the same volume, date and units as it had.
-- Otherwise each ibid. that was resolved is replaced by its source, volume, date and units,
-  in that order. Nothing is added but "vol.", and the rest of the note is unchanged. This leaves out
-  spaces, full stops, commas and colons, the italics and punctuation that were read along with the
-  ibid., and an unsettled date if the note has a date in words. Its references are rewritten after
-  that.
-- Notes are compared by that same wording.
+- Otherwise each ibid. that was resolved is replaced by its source, volume, date and units, in that
+  order. No word is added but "vol.", and the rest of the note is unchanged. The italics and
+  punctuation of the new words are only tested. An unsettled date isn't repeated if the note already
+  has a date in words.
 - There's a warning at a note's line if its first ibid. has no single source before it, or is
   spelled out with an unsettled date, or with a source or a page that was found to be in doubt. So
-  there is if an "Ib." in it was taken for part of a name. Such a note is never combined.
-- A note has no single source if, after its page, there's another page or volume, or words such as
-  "see also", or if a semicolon and a space outside parentheses divide its source. It has one if it
-  has words without those and then a page, no placeholder, and nothing after that's read as a
-  citation. A note with an ibid. has one just if that's its only ibid., the note before has one, and
-  the words around the ibid. aren't read as a citation. Either way, it has none if a signal's
-  italics were found to hide a second source.
+  there is if an "Ib." in it was taken for part of a name. Such a note is never combined. This
+  leaves out a source that may have a page in its words, as `Smith 45` does: an ibid. after it can
+  be combined, and its "check its page" warning is only tested.
+- A full note has no single source if another page or volume, or words such as "see also", come
+  after its page. Nor has it if a semicolon and a space, outside parentheses, divide the source
+  before its page. Noticing a second source that has no page of its own is otherwise only tested.
+- A full note does have one if it's some words with no such semicolon or signal, then a page, and
+  then nothing that's read as a citation. A note with an ibid. has one just if that's its only
+  ibid., the note before has one, and the words around it aren't read as a citation. Neither has
+  one if a signal's italics were found to hide a second source, nor has a full note that says
+  `[source unclear: …]`.
 
 References, as rules for one label, range or word at a time. Applying them to the text is only
 tested.
@@ -254,12 +264,11 @@ of notes, and its lines of prose and code are in step with the old ones.
 - That an ibid. is kept whenever it can be, and that `--per-chapter` divides at each chapter.
 - Finding markers, notes and chapters, finding markers between backticks, and which other chapters'
   notes a marker can lead to when labels start again.
-- Markers inside notes: looking them up, writing their new numbers, listing those with no note or
-  another chapter's, and the order of those inside unused notes.
-- Finding ibid., reading a source, volume, date and page, and whether other words are a citation. So
-  it's only tested that two notes which read the same really lead to the same place.
-- In combining: which of the remaining runs count, such as those in roman numerals, initials,
-  subsections and web addresses. So is the warning for a combined ibid. that may have two pages.
+- Markers inside notes: looking them up, comparing them by the notes that they led to, listing those
+  with no note or another chapter's, and the order of those inside unused notes.
+- Whether the words around a citation are another one, and that two notes which read the same really
+  lead to the same place.
+- In combining: which punctuation counts in roman numerals, initials, subsections and web addresses.
 - Signals in italics: that they cost no warning, and that they close before an ibid. that's spelled
   out.
 - Dividing a place into units, matching a § to a section or a paragraph, and what's kept of a list

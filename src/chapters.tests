@@ -1,3 +1,5 @@
+import ./renumber { Outcome, Settings, renumber }
+
 // Has a digit for each line, which is its chapter.
 fn chapters_of(text: Str, level: Level) -> Text {
   var all = lines.split(text)
@@ -14,4 +16,16 @@ test chapters_of {
   "Chapter One\n\n   CHAPTER II. The Storm\r\n", 1          => "112"
   "Chapter 3 shows\n\nChapter 3, Smith says\nChapter 4.", 1 => "0000"
   "```\n# A\n\nChapter 1\n```", 1                           => "00000"
+}
+
+test "a heading such as Chapter summary doesn't part markers from their notes" {
+  (smith, jones) = ("Smith, *Mills*, 45.", "Jones, *Owners*, 9.")
+  old_one =
+    "# One\n\nA.[^2] B.[^1]\n\n## Chapter summary\n\nC.[^2]\n\n[^1]: {smith}\n[^2]: {jones}\n"
+  new_one =
+    "# One\n\nA.[^1] B.[^2]\n\n## Chapter summary\n\nC.[^1]\n\n[^1]: {jones}\n[^2]: {smith}\n"
+  notes = "## Chapter Notes\n\n[^1]: Green, *Hands*, 7.\n[^2]: Lee, *Looms*, 2.\n"
+  two = "\n## Chapter Twenty-One\n\nD.[^1] E.[^2]\n\n{notes}"
+  expect renumber(old_one + two, Settings { per_chapter: true })
+    == Outcome { text: new_one + two, remarks: [] }
 }

@@ -29,3 +29,74 @@ test "a heading such as Chapter summary doesn't part markers from their notes" {
   expect renumber(old_one + two, Settings { per_chapter: true })
     == Outcome { text: new_one + two, remarks: [] }
 }
+
+// Whether the title begins a chapter. That's the same wherever it's below the chapter level.
+fn is_chapter(title: Str) -> Bool {
+  answers = ["## {title}", "{title}", "{title}\n---"].map(text => chapters_of(text, 1)[0] == '1')
+  expect answers.all(answer => answer == answers[0])
+  expect chapters_of("# {title}", 1) == "1" and chapters_of("## {title}", 2) == "1"
+  answers[0]
+}
+
+const endings: List<Text> = ["", ".", ": why", " The Storm", "—The Storm", "[^1]", " \{#id}"]
+
+test "before a word that isn't a number, Chapter doesn't begin a chapter" {
+  word = each(
+    "summary",
+    "Notes",
+    "Tenancy",
+    "Oneself",
+    "One-Liners",
+    "Civil",
+    "Mild",
+    "Did",
+    "Résumé",
+    "Q&A",
+    "the Last",
+    "the",
+    "*Review*",
+    "—",
+  )
+  title = "Chapter {word}{each(endings)}"
+  expect not is_chapter(title) and not is_chapter(title.upper_ascii())
+}
+
+fn in_roman(number: Int) -> Text {
+  hundreds = "|C|CC|CCC|CD|D|DC|DCC|DCCC|CM".split('|').list()
+  tens = "|X|XX|XXX|XL|L|LX|LXX|LXXX|XC".split('|').list()
+  ones = "|I|II|III|IV|V|VI|VII|VIII|IX".split('|').list()
+  "{hundreds[number / 100]}{tens[number / 10 % 10]}{ones[number % 10]}"
+}
+
+test "it does before any number in figures or roman numerals, or any letter" {
+  for number in 1..1000 { expect is_chapter("Chapter {number}") }
+  for number in 1..1000 { expect is_chapter("Chapter {in_roman(number)}") }
+  for number in 1..400 {
+    expect is_chapter("Chapter {in_roman(number).lower_ascii()}")
+  }
+
+  for letter in "ABCDEFGHIJKLMNOPQRSTUVWXYZabzÉΩ".chars { expect is_chapter("Chapter {letter}") }
+}
+
+test "and before a number in words, however it's set and whatever title follows" {
+  number = each(
+    "One",
+    "twelve",
+    "Nineteen",
+    "Twenty-One",
+    "Forty Two",
+    "Ninety\u{2011}Nine",
+    "One Hundred and One",
+    "Fifth",
+    "the First",
+    "the Twenty-Third",
+    "the Thirtieth",
+    "the 2nd",
+    "3a",
+    "IIII",
+    "**3**",
+    "_Two_",
+  )
+  title = "Chapter {number}{each(endings)}"
+  expect is_chapter(title) and is_chapter(title.upper_ascii())
+}

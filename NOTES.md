@@ -166,6 +166,8 @@ References, with `--references`
 Chapters
 - A chapter begins at a `#` or underlined heading up to `--chapter-level`, and at any heading or
   paragraph that reads like "Chapter 3" or "Chapter III. The Storm".
+- There, "Chapter" has to come before a single letter, or a number in figures, roman numerals or
+  English words: "Twenty-One", "the First". So "Chapter summary" and "Chapter One-Liners" aren't one.
 - With `--per-chapter`, a chapter's notes go where its last one stood, or else at its end. A note
   that two chapters use is copied to both, and an unused one stays in its chapter. Any notes of
   other chapters that an unused one leads to are copied after it.

@@ -1,4 +1,5 @@
 // Decides where chapters begin.
+import unicode
 import ./lines { Line }
 
 // Headings of this level, or a higher one, begin chapters. # is 1, and ## is 2.
@@ -22,11 +23,62 @@ fn underline_level(line: Line) -> Int? {
   }
 }
 
-// "Chapter 3", or "CHAPTER III. The Storm", but not "Chapter 3 shows that".
+// The other ordinals add "th" to one of these, as "tenth" and "twentieth" do.
+const number_words: List<Text> = [
+  "zero", "one", "two", "three", "four", "five", "six", "seven", "eight", "nine", "ten", "eleven",
+  "twelve", "thirteen", "fourteen", "fifteen", "sixteen", "seventeen", "eighteen", "nineteen",
+  "twenty", "thirty", "forty", "fifty", "sixty", "seventy", "eighty", "ninety", "hundred", "first",
+  "second", "third", "fifth", "eighth", "ninth", "twelfth",
+]
+
+fn is_number_word(word: Str) -> Bool {
+  lower = word.lower_ascii()
+  number_words.has(lower) or number_words.has(lower.replace("ieth", "y").trim_suffix("th"))
+}
+
+const roman_parts: List<Text> = [
+  "M", "CM", "D", "CD", "C", "XC", "L", "XL", "X", "IX", "V", "IV", "I",
+]
+
+// Its parts go from large to small, unlike those of "CIVIL". Only capitals take M or D, so "Mix"
+// isn't one.
+fn is_roman(word: Str) -> Bool {
+  capitals = word.upper_ascii()
+  var rest = capitals[..]
+  for roman in roman_parts {
+    while rest.strip_prefix(roman) is some(shorter) { rest = shorter }
+  }
+
+  rest.is_empty()
+    and not word.is_empty()
+    and (word == capitals or capitals.find_in(ascii_set("MD")) is none)
+}
+
+// Whether a word begins with a number or a single letter, as "3a", "B:" and "Twenty-One" do, and
+// "Q&A" and "One-Liners" don't.
+fn is_number_or_letter(word: Str) -> Bool {
+  bare = word.trim_start_chars(ascii_set("*_#[")).cut_text("--").0
+  if bare.get(0) is some('0'..='9') { return true }
+  var name = ""
+  for char in bare.chars {
+    is_joiner = char is '-' | '&' | '\'' | '’' and not name.is_empty()
+    if not is_joiner and not unicode.is_letter(char) { break }
+    name.push_char(char)
+  }
+
+  name.trim_suffix("-").split('-').all(piece => {
+    piece.char_count() == 1 or is_roman(piece) or is_number_word(piece)
+  })
+}
+
+// "Chapter 3", "Chapter the First" or "CHAPTER III. The Storm", but not "Chapter summary" or
+// "Chapter 3 shows that".
 fn names_chapter(title: Str) -> Bool {
   words = title.words_n(3)
   if words.size < 2 or (words[0] != "Chapter" and words[0] != "CHAPTER") { return false }
-  words[1].bytes.last() is not some(',')
+  number = if words.size > 2 and words[1].equals_no_case_ascii("the") { words[2] } else { words[1] }
+  is_number_or_letter(number)
+    and words[1].bytes.last() is not some(',')
     and (words.size == 2 or words[1].ends_with(":") or words[2][0] is not 'a'..='z' | '(' | '[')
 }
 

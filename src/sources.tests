@@ -1,5 +1,5 @@
 // Checks that a work counts as a source even if it's cited without a page.
-import ./helpers { reordered, warnings }
+import ./helpers { expect_mended, reordered, warnings }
 import ./notes
 
 test "a second work with no page is a second source" {
@@ -40,4 +40,53 @@ test "an ibid. after an author and a year in its own note isn't given to the not
   message = notes.Doubt.inner_ibid.message
   expect warnings(old_notes, order)
     == ["note [^2], now [^3], {message}", "note [^6], now [^7], {message}"]
+}
+
+// In each of these, the @ is an author's name.
+const ways_to_cite: List<Text> = [
+  "@, *Owners*, disagrees;",
+  "@ (1985) disagrees;",
+  "@ (1985a) disagrees.",
+  "Roe v. @, 410 U.S. 113 (1973);",
+  "@ 1985;",
+  "@\u{a0}2019b;",
+  "@, 1985;",
+  "@'s *Owners* disagrees;",
+  "@’s _Owners_ disagrees:",
+  "@' <i>Owners</i> disagrees.",
+]
+
+test "however its own note cites a work before it, an ibid. is left alone, with a warning" {
+  name = each("Jones", "de Vries", "Özbek", "O'Neil", "Mayhew")
+  work = each(ways_to_cite).replace("@", name)
+  for rest in ["{work} see ibid., 9.", "Wages fell, but {work} *Ibid.* at 9."] {
+    old_notes: List<Text> = ["*A*, 4.", rest, rest, "Ibid., 5."]
+    new_notes = reordered(old_notes, [2, 3, 1, 4])
+    expect new_notes[..2] == [rest, rest] and new_notes[3].starts_with("[source unclear")
+    expect warnings(old_notes, [2, 3, 1, 4])[0]
+      == "note [^2], now [^1], {notes.Doubt.inner_ibid.message}"
+  }
+}
+
+test "a year or italics in a remark don't keep an ibid. from the note before" {
+  lead = each(
+    "Wages fell in 1850;",
+    "Wages fell in May 1850;",
+    "Wages fell in mid-Sept. 1850;",
+    "Wages fell (in 1850);",
+    "Wages fell (1850–60);",
+    "Wages fell in été 1850;",
+    "By Easter 1850 they fell;",
+    "Leeds had 12000;",
+    "“Jones (1985) lies,” he says;",
+    "The owner's *own* wages fell;",
+    "It's *very* low;",
+    "Jones's wages *fell*;",
+  )
+  expect_mended(["*A*, 4.", "{lead} see ibid., 9."], [2, 1], ["{lead} see *A*, 9.", "*A*, 4."])
+}
+
+test "however it's cited, a work that's in ibid. is part of the one before" {
+  lead = each("Jones (1985), in", "Jones's *Owners* is in", "Jones 1985; quoted in")
+  expect_mended(["*A*, 4.", "{lead} ibid., 9."], [2, 1], ["{lead} *A*, 9.", "*A*, 4."])
 }

@@ -118,6 +118,10 @@ Ibid.
 - A note has several sources if it has a second page or volume, goes straight on to a second date,
   or has a semicolon between citations or words such as "see also". A name and a title in italics,
   as in "Jones, *Owners*", count as a citation after a page or before an ibid.
+- Before an ibid. in its own note, these are citations too: a year alone in parentheses, a word with
+  a capital that isn't a month and then a year and a semicolon ("Jones 1985;" or "Jones, 1985a;"),
+  and a possessive name and a title in italics. An ibid. after "in" still leans on the note before
+  them, as in "Jones (1985), in ibid."
 - A note with no page is taken whole as its source, except for a remark after its date. In judging
   whether it may be only a remark, its markers, apostrophes and bold type don't count.
 - These are left as they are, with a warning: an ibid. in quotes or after a citation in its own

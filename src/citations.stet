@@ -214,14 +214,54 @@ pub fn lead_cites(mask: [u8]) -> Bool {
   has_before_capital(mask, ", ") or has_year_before(mask, ");.") or references.names_work(mask)
 }
 
+fn last_word(mask: [u8]) -> [u8] {
+  mask[(mask.find_last_where(byte => byte is ' ' | ';' | '(') else -1) + 1..]
+}
+
 // Whether these words have a name and then a title in italics, as in "Jones, *Owners*", or a
 // reference.
 pub fn names_work(mask: [u8]) -> Bool {
   if references.names_work(mask) { return true }
   pieces = mask.split_bytes(", UT")
+  pieces[..pieces.size - 1].any(
+    before => last_word(before).first() is some('A'..='Z' | 0x80..=0xff)
+  )
+}
+
+// Whether these words cite a work by its year, as in "Jones (1985)" or "Jones 1985a;". A month
+// isn't an author.
+pub fn cites_year(mask: [u8]) -> Bool {
+  for at, byte in mask {
+    if byte is not ')' | ';' { continue }
+    year = at - (if mask.get(at - 1) is some('a'..='z') { 5 } else { 4 })
+    if not dates.is_year_at(mask, year) { continue }
+    if byte == ')' and mask.get(year - 1) == '(' { return true }
+    before = mask[..year].trim_end()
+    if byte == ';' and before.size < year {
+      name = last_word(before)
+      months = dates.find_all(mask, before.size - name.size, before.size)
+      if masks.has_capital(name) and months.is_empty() { return true }
+    }
+  }
+
+  false
+}
+
+const possessives: List<Text> = ["'s", "’s", "'", "’"]
+
+// The "'s" after one of these isn't a possessive.
+const pronouns: List<Text> = ["It", "He", "She", "That", "There", "Here", "What", "Who", "Let"]
+
+// Whether these words have a possessive name and then a title in italics, as in "Jones's *Owners*".
+pub fn cites_by_possessive(mask: [u8]) -> Bool {
+  pieces = mask.split_bytes(" UT")
   pieces[..pieces.size - 1].any(before => {
-    name = before[(before.find_last_where(byte => byte is ' ' | ';' | '(') else -1) + 1..]
-    name.first() is some('A'..='Z' | 0x80..=0xff)
+    word = last_word(before.trim_end())
+    possessives.any(ending => {
+      word.strip_suffix(ending) is some(name)
+        and masks.has_capital(name)
+        and not pronouns.any(pronoun => pronoun.bytes == name)
+    })
   })
 }
 

@@ -2,6 +2,7 @@
 // a position in the other. Titles, quotations and code are filled with T, so that the punctuation
 // in them isn't taken for the note's own. Those in italics begin with U, as if underlined. Every
 // kind of space is a space, and every dash a hyphen.
+import unicode
 
 const stand_ins: List<(Text, Text)> = [
   ("\n", " "),
@@ -91,6 +92,10 @@ pub const letters = ascii_set_where(c => c is 'a'..='z' | 'A'..='Z')
 pub const word_bytes = ascii_set_where(c => c is 'a'..='z' | 'A'..='Z' | '0'..='9')
 
 pub fn is_word_byte(byte: u8?) -> Bool { byte is some(b) and (b.is_letter() or b.is_digit()) }
+
+pub fn has_capital(words: [u8]) -> Bool {
+  words.utf8_lossy().char_list().any(char => unicode.is_upper(char))
+}
 
 // Returns where the pair that opens at `start` closes. It can't close before a letter, since that's
 // an apostrophe. `unclosed` has the marks that nothing further on closes, to save looking again.

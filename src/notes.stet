@@ -79,7 +79,8 @@ fn unclear(quoted: Str) -> Cited {
 
 // In "Jones, *Owners*, in ibid.", the work is a part of the one in the note before.
 fn names_other_work(lead: [u8]) -> Bool {
-  citations.names_work(lead) and not lead.trim_end_chars(ascii_set(" *_")).ends_with(" in")
+  (citations.names_work(lead) or citations.cites_year(lead) or citations.cites_by_possessive(lead))
+    and not lead.trim_end_chars(ascii_set(" *_")).ends_with(" in")
 }
 
 // Returns how many of a note's ibids lean on the note before. One that comes after a citation in

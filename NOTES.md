@@ -68,7 +68,8 @@ Notes
 - Full stops and commas count inside a web address, and inside the label of a marker with no note.
 - A bare "Ibid." is combined with the note before it only once it has had to be spelled out.
 - Notes that are unused, are empty, or have an ibid., a source, a date, a page or a reference in
-  doubt are set aside, and never combined.
+  doubt are set aside, and never combined. So is an ibid. that leans on words after a place, such as
+  "Smith Papers", even if it stays.
 
 Ibid.
 - "Ibid.", "ibidem" and "ib." count in any case, in italics, and anywhere in a note, as words of
@@ -79,12 +80,22 @@ Ibid.
 - One with no single source before it becomes `[source unclear: …]`, which quotes the note that it
   followed, and is listed. A note that still has such a placeholder has no single source.
 - Sources are the same only if their words are, so a short title isn't matched to a full one.
+- If a full note's sentence goes on after its place with a capital or a year, as in "Diary, p. 45,
+  Smith Papers", an ibid. that leans on it stays only after a note that has or leaned on the same
+  words. Otherwise it's spelled out without them, and a warning quotes them. An ibid. that leaned on
+  no such words is spelled out after a note that has some, with no warning.
+- Those words are compared clause by clause, where a comma, colon, semicolon or bracket ends one.
+  Markers, web addresses and DOIs are left out, and so is each clause that includes "emphasis",
+  "italics" or "translation": "Smith Papers (my emphasis)" is "Smith Papers".
+- Their sentence ends with its paragraph, or at a full stop, "?" or "!" outside parentheses. A word's
+  full stop doesn't end it after an initial or a usual abbreviation, or before a small letter. Nor
+  does a short word's before a number or a parenthesis: "Sept. 1850".
 - A bare number from 1000 to 2099 is a year and part of the source. Write "p. 1503" for a page.
 - A bare number is a page only if it's set off, as in "Smith, 45" or "Smith (1990) 45".
 - "1,204", "52 & 54", "52 to 54" and "52 et seq." are pages, and "2: 45", "vol. 2:45" and "II. 345"
   have volumes. Any other number in the few words after a page or an ibid. puts the page in doubt,
   as does an ibid.'s year after a source that ends in one. There's a warning when that ibid., or one
-  that leans on it, is spelled out.
+  that leans on it, is spelled out. The numbers in a web address or a DOI don't count.
 - Words after "Ibid.," run to the end of their clause. If they begin with a quotation mark, or with
   "Preface", "Introduction", "Conclusion", "passim" or "s.v.", they're a place whatever else they
   include. The warning that such words dropped a page goes on to an ibid. that keeps them.

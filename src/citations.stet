@@ -6,6 +6,7 @@ import ./masks { is_word_byte }
 import ./pinpoints
 import ./places
 import ./references
+import ./sequels { Sequel }
 import ./units { Unit }
 
 // An empty volume, date or page is one that wasn't given.
@@ -19,6 +20,8 @@ pub data Citation {
   // The words after its page, or after an earlier ibid.'s, if they go on with a number. They
   // aren't written, but they put the page in doubt. So does a unit that an ibid. might have kept.
   unread: Text = "",
+  // The words after its full note's place that may be part of the source. They aren't written.
+  sequel: Sequel? = none,
   // An ibid. replaced its page with words, such as "Preface", that may have been only a remark.
   may_lack_page: Bool = false,
   // Its note has a date, but not where an ibid. could replace it.
@@ -34,6 +37,7 @@ pub fn Citation.is_page_in_doubt(self) -> Bool { not @unread.is_empty() or @may_
 
 pub fn Citation.leads_to_same(self, other: Citation) -> Bool {
   @source == other.source
+    and @sequel?.clauses == other.sequel?.clauses
     and @volume == other.volume
     and @date == other.date
     and @unsettled_date == other.unsettled_date
@@ -47,7 +51,10 @@ const signals: List<Text> = [
   "compare ", "quoted in ", "cited in ", "quoting ", "citing ",
 ]
 
-const abbreviations: List<Text> = ["al", "ed", "eds", "edn", "cit", "jr", "sr", "inc", "co", "ltd"]
+pub const abbreviations: List<Text> = [
+  "al", "ed", "eds", "edn", "cit", "jr", "sr", "inc", "co", "ltd",
+]
+
 const closers: List<Text> = ["", "”", "’", "\"", "'", "*", "_"]
 
 // The text without its spaces, full stops, commas and colons.
@@ -447,6 +454,7 @@ pub fn single_source(note: Str) -> Citation? {
     citation.page = units.split(one_line(note[place.page_start..place.page_end]))
     citation.before_page = place.before_page
     citation.unread = unread_after(note, mask, place.end())
+    citation.sequel = sequels.after(note, mask, place.end())
   }
 
   citation = citation.with_date_from_source()

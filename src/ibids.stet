@@ -44,7 +44,7 @@ fn Ibid.may_lose_page(self, previous: Citation) -> Bool {
 
 // What this ibid. means, if the note before it cites `previous`.
 pub fn Ibid.read_after(self, previous: Citation) -> Citation {
-  claim result.source == previous.source
+  claim result.source == previous.source and result.sequel == previous.sequel
   claim if not @gives_volume_or_date() and @page.is_empty() and @date_in_words.is_empty() {
     result
       == Citation { ..previous, unread: if @unread.is_empty() { previous.unread } else { @unread } }
@@ -286,18 +286,6 @@ fn read_at(note: Str, mask: [u8], start: Int, done: Int) -> Ibid? {
   ibid
 }
 
-// Returns where the paragraph that has `start` ends, which is before its last line's ending.
-fn paragraph_end(note: Str, start: Int) -> Int {
-  var at = start
-  while note.bytes[at..].find('\n') is some(offset) {
-    next = note.bytes.skip(at + offset + 1, ascii_set(" \t\r"))
-    if note.get(next) == '\n' { return at + offset }
-    at = next
-  }
-
-  note.size
-}
-
 // Whether `lead` ends with a word that isn't a signal, and then only spaces and marks of italics.
 fn ends_with_own_word(lead: Str) -> Bool {
   plain = masks.without_emphases(lead)
@@ -325,7 +313,7 @@ pub fn find_all(note: Str, mask: [u8]) -> Found {
   var found = Found {}, done = 0, end = 0
   for at in 0..mask.size {
     if at < done or mask[at] is not 'i' | 'I' { continue }
-    if at >= end { end = paragraph_end(note, at) }
+    if at >= end { end = masks.paragraph_end(note, at) }
     if may_be_name(note, mask[..end], at, done) {
       found.has_name = true
       done = at + "Ib".size

@@ -245,11 +245,15 @@ pub fn targets_in(linked: Str) -> List<Size> {
   targets
 }
 
-// Leaves out the links, and the markers that have no note.
+// Leaves out the markers, whether they're links or have no note.
 pub fn without_markers(linked: Str) -> Text {
   var text = ""
   for index, part in linked.split(0).list() {
-    if index % 2 == 1 { continue }
+    if index % 2 == 1 {
+      if is_reference(part) { text.add("\0{part}\0") }
+      continue
+    }
+
     for piece in markers.split(part) {
       if piece is :words(words) { text.add(words) }
     }

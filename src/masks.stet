@@ -188,6 +188,19 @@ pub fn mask_of(text: Str) -> List<u8> {
   mask
 }
 
+// Returns where the paragraph that has `start` ends, which is before its last line's ending. A mask
+// doesn't show that.
+pub fn paragraph_end(note: Str, start: Int) -> Int {
+  var at = start
+  while note.bytes[at..].find('\n') is some(offset) {
+    next = note.bytes.skip(at + offset + 1, ascii_set(" \t\r"))
+    if note.get(next) == '\n' { return at + offset }
+    at = next
+  }
+
+  note.size
+}
+
 // Whether the last of this pair's marks may be one that opens it.
 pub fn leaves_open(mask: [u8], pair: Pair) -> Bool {
   for at in reverse 0..mask.size {

@@ -31,6 +31,8 @@ pub data Note {
 
 pub fn Note.leans_on_remark(self) -> Bool { @lean is some(lean) and lean.meant.may_be_remark }
 
+pub fn Note.leans_on_sequel(self) -> Bool { @lean?.meant.citation.sequel is not none }
+
 // In "Smith 45" or "Apollo 13", the number is kept as part of the source, but it may be a page. It
 // isn't if a date or a legal pinpoint came after it, or if the new page is like "[47]".
 fn Lean.may_have_two_pages(self) -> Bool {
@@ -291,6 +293,7 @@ spec fn is_guarded(note: Note) -> Bool {
         and not note.has_unsettled_date
         and not note.has_doubtful_page
         and not note.leans_on_remark()
+        and not note.leans_on_sequel()
         and not note.written.is_blank())
     and if note.lean is some(lean) {
       (lean.meant.is_single or note.doubt == :unclear_source)
@@ -405,7 +408,7 @@ fn read(written: Str, previous: Cited, links_references: Bool) -> Note {
   may_combine = doubt is none
     and not has_unsettled_date
     and not has_doubtful_page
-    and not (lean is not none and previous.may_be_remark)
+    and not (lean is not none and (previous.may_be_remark or previous.citation.sequel is not none))
     and not written.is_blank()
   Note {
     written,

@@ -40,6 +40,7 @@ spec fn may_follow(note: Note, previous: Note) -> Bool {
   lean.meant.is_single
     and previous.cited.is_single
     and now.source == meant.source
+    and now.sequel?.clauses == meant.sequel?.clauses
     and (lean.ibid.volume != "" or now.volume == meant.volume)
     and (lean.ibid.volume != ""
       or now.date == meant.date

@@ -31,13 +31,12 @@ test page_to_check {
   ["A, p. 45.", "Ibid. (p. 52)."]                  => "A, p. 45 (p. 52)."
   ["A, p. 45.", "Ibid., esp. p. xii."]             => "A, p. 45, esp. p. xii."
   ["A, p. 45.", "Ibid., p. A4.", "Ibid."]          => "A, p. 45."
-  ["A, pp. 998, 1002.", "Ibid."]                   => "A, pp. 998."
   ["A, 1850, 4.", "Ibid., 1851, 7.", "Ibid., 9."]  => "A, 1850, 9."
   ["A, 998.", "Ibid., 1002."]                      => "none"
   ["A, p. 45.", "Ibid., n. 3."]                    => "none"
   ["A, p. 45. 40 people died.", "Ibid."]           => "none"
   ["A, p. 45, https://doi.org/10.1/2.", "Ibid."]   => "none"
-  ["A, p. 45 (on the 1850 strike).", "Ibid."]      => "none"
+  ["A, p. 45, doi:10.1000/2.", "Ibid."]            => "none"
   ["A, p. 45.", "Ibid., 5; B, 7."]                 => "none"
   ["A, p. 45.", "He says so (ibid.) 3 times."]     => "none"
   ["A, p. 45.", "Ibid., Preface."]                 => "A, Preface."
@@ -50,6 +49,17 @@ test page_to_check {
   ["A, p. 45.", "Ibid., passim."]                  => "none"
   ["A, p. 45.", "Ibid., 5 May 1850, Editorial."]   => "none"
   ["*A*.", "Ibid., Preface.", "Ibid., Epilogue."]  => "none"
+}
+
+test "a year after a page is quoted, and puts the page in doubt only if it's close" {
+  spelled = "note [^2], now [^1], is spelled out, but check"
+  expect warnings(["A, pp. 998, 1002.", "Ibid."], [2, 1])
+    == ["{spelled} its page and whether it needs \"1002\": A, pp. 998."]
+  expect warnings(["A, p. 45 (on the 1850 strike).", "Ibid."], [2, 1])
+    == ["{spelled} whether it needs \"(on the 1850 strike)\": A, p. 45."]
+  for note in ["A, pp. 998, 1002.", "A, p. 45 (on the 1850 strike)."] {
+    expect_mended([note, "Ibid."], [1, 2], [note, "Ibid."])
+  }
 }
 
 const labels: List<Text> = ["", "p. ", "pp. ", "at ", "esp. ", "p. A", "vol. ", "section "]

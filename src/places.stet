@@ -1,5 +1,6 @@
 // Finds the volume, date and page in a citation, such as "vol. 2, pp. 4-5". It reads masks
 // (masks.stet).
+import ./addresses
 import ./dates { Date, is_year_at }
 import ./links
 import ./masks { digits, is_word_byte, word_bytes }
@@ -477,9 +478,9 @@ pub fn goes_on(mask: [u8], place_end: Int) -> Bool {
     at = mask.skip(start, word_bytes)
     if begins_clause(gap, mask[start..at], is_first: index == 0) { return false }
 
-    // These are a closing bracket, a marker, a web address, a note on that page and a date.
+    // These are a closing bracket, a marker, an address, a note on that page and a date.
     if gap.find_in(ascii_set(")^\0")) is not none
-        or mask[at..].starts_with("://")
+        or addresses.begins_at(mask, start)
         or labeled_end(mask, start, note_labels) is not none
         or dates.read_at(mask, start) is not none {
       return false
@@ -496,6 +497,11 @@ pub fn goes_on(mask: [u8], place_end: Int) -> Bool {
 const named_parts: List<Text> = ["introduction", "preface", "conclusion", "passim", "s.v."]
 const remark_words: List<Text> = ["emphasis", "italics", "translation"]
 
+pub fn has_remark_word(words: Str) -> Bool {
+  lower = words.lower_ascii()
+  remark_words.any(word => lower.contains(word))
+}
+
 // Whether these words have a digit, or a page such as that of "Preface, xii".
 pub fn has_number(words: Str, mask: [u8]) -> Bool {
   has_digit(links.with_references(words, _ => "")) or find(mask, 0, mask.size) is not none
@@ -504,12 +510,11 @@ pub fn has_number(words: Str, mask: [u8]) -> Bool {
 // Such as "Smith's emphasis". But "Preface, my italics" and “Lost in Translation” begin with a
 // place.
 fn is_remark(words: Str, mask: [u8]) -> Bool {
-  lower = words.lower_ascii()
   is_quoted = mask[0] == 'T' and words[0] != 'T'
-  remark_words.any(word => lower.contains(word))
+  has_remark_word(words)
     and not has_number(words, mask)
     and not is_quoted
-    and not named_parts.any(name => lower.starts_with(name))
+    and not named_parts.any(name => words.bytes.starts_with_no_case_ascii(name))
 }
 
 // After "Ibid.," a place may be in words, such as "Preface", "entry 14" or "Jones to Brown". They

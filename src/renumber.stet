@@ -99,7 +99,10 @@ fn Draft.new_label(self, chapter: Int, label: Str, plan: Plan) -> Text {
 spec fn Draft.warns_of_doubt(self, entry: Entry, remarks: [Remark]) -> Bool {
   note = @notes.get(entry.note) else return false
   is_guess = note.lean is not none
-    and (note.has_unsettled_date or note.has_doubtful_page or note.leans_on_remark())
+    and (note.has_unsettled_date
+      or note.has_doubtful_page
+      or note.leans_on_remark()
+      or note.leans_on_sequel())
     and not entry.keeps_ibid
   (note.doubt is none and not is_guess) or any remark in remarks {
     remark.needs_attention and remark.line == @parts.notes[entry.note].line_number()
@@ -129,6 +132,14 @@ fn Draft.wording(self, entry: Entry, numbers: Numbers) -> Text {
   with_labels(if entry.keeps_ibid { note.written } else { note.spelled }, numbers, entry.note)
 }
 
+// Turns references' links back into the labels that they had in the file.
+fn Draft.with_old_labels(self, linked: Str) -> Text {
+  links.with_references(linked, target => match target {
+    :note(index) => "{@parts.notes[index].label}"
+    :missing(label) => "{label}"
+  })
+}
+
 // Returns the note as it's printed, and remarks on anything but its new number.
 fn Draft.print_note(self, entry: Entry, numbers: Numbers, edit remarks: List<Remark>) -> Text {
   claim (old remarks).is_prefix_of(remarks) and @warns_of_doubt(entry, remarks)
@@ -150,6 +161,10 @@ fn Draft.print_note(self, entry: Entry, numbers: Numbers, edit remarks: List<Rem
     }
 
     if note.leans_on_remark() { doubts.push("its source") }
+    if lean.meant.citation.sequel is some(sequel) {
+      doubts.push("whether it needs \"{@with_old_labels(sequel.quoted)}\"")
+    }
+
     advice: Text = if doubts.is_empty() { "" } else { ", but check {doubts.join(" and ")}" }
     message = "{name} is spelled out{advice}: {citations.one_line(text)}"
     remarks.push(Remark { line, message, needs_attention: not doubts.is_empty() })

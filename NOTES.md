@@ -91,6 +91,7 @@ Ibid.
   full stop doesn't end it after an initial or a usual abbreviation, or before a small letter. Nor
   does a short word's before a number or a parenthesis: "Sept. 1850".
 - A bare number from 1000 to 2099 is a year and part of the source. Write "p. 1503" for a page.
+  A single capital before a year is an initial, so "P. 1503", "F. 1503" and "L. 1503" aren't places.
 - A bare number is a page only if it's set off, as in "Smith, 45" or "Smith (1990) 45".
 - "1,204", "52 & 54", "52 to 54" and "52 et seq." are pages, and "2: 45", "vol. 2:45" and "II. 345"
   have volumes. Any other number in the few words after a page or an ibid. puts the page in doubt,

@@ -82,7 +82,8 @@ fn labeled_end(mask: [u8], at: Int, labels: [Text]) -> Int? {
   label = try labels.first_where(label => mask[at..].starts_with_no_case_ascii(label))
   number = mask.skip(at + label.size, " ")
 
-  // A short label could be an initial, as in P. L. Travers, so a capital can't follow it.
+  // A short label could be an initial, as in "P. L. Travers" or "Thompson, E. P. 1963".
+  if label.size <= 2 and mask[at] is 'A'..='Z' and is_year_at(mask, number) { return none }
   range_end(mask, number) else if label.size > 2 { roman_end(mask, number, "IVXL") } else { none }
 }
 

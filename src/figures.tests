@@ -1,5 +1,6 @@
 // Checks that a volume or a date in plain figures is kept.
-import ./helpers { expect_mended }
+import ./helpers { expect_mended, file_of, markers_of, reordered, warnings }
+import ./renumber { Settings, renumber }
 
 test "an ibid. keeps a volume or a date in plain figures" {
   (twelve, thirty) = ("*Annual Register*, 12, p. 45.", "*Annual Register*, 30, p. 7.")
@@ -9,4 +10,80 @@ test "an ibid. keeps a volume or a date in plain figures" {
     [1, 3, 2, 4, 6, 5],
     [twelve, thirty, "*Annual Register*, 12, p. 50.", may, august, "*The Times*, 4.5.1850, p. 5."],
   )
+}
+
+// Spells out the last of these, which are a place and then ibids.
+fn spelled(chain: [Text]) -> Text {
+  old_notes = ["*A*, {chain[0]}."] + chain[1..].map(place => "Ibid., {place}.")
+  order = [chain.size] + List.filled_by(chain.size - 1, at => at + 1)
+  advice = if warnings(old_notes, order).is_empty() { "" } else { " (check)" }
+  "{reordered(old_notes, order)[0].trim_prefix("*A*, ")}{advice}"
+}
+
+test spelled {
+  ["12, 45", "p. 50"]               => "p. 50."
+  ["12, pp. 45–67", "p. 50"]        => "12, p. 50."
+  ["12,\u{a0}p.45", "p. 50"]        => "12, p. 50."
+  ["12, p. 45", "50"]               => "12, p. 50."
+  ["12, p. 45", "50–52"]            => "12, pp. 50–52."
+  ["12, p. 45", "xii"]              => "12, p. xii."
+  ["12, p. 45", "n. 3"]             => "12, p. 45, n. 3."
+  ["12, p. 45, col. 1", "col. 2"]   => "12, p. 45, col. 2."
+  ["12, p. 45", "13, p. 7", "p. 9"] => "13, p. 9."
+  ["vol. 12, p. 45", "13, p. 7"]    => "13, p. 7."
+  ["12, p. 45", "vol. 13, 7"]       => "vol. 13, 7."
+  ["1850, p. 45", "p. 50"]          => "1850, p. 50."
+  ["no. 12, p. 45", "50"]           => "no. 12, 50."
+  ["ch. 12, p. 45", "p. 50"]        => "p. 50."
+  ["§§4, 7, p. 45", "§9"]           => "§9."
+  ["II, 3, p. 45", "50"]            => "II, 3, p. 50."
+  ["II, 3, p. 45", "III, 1, p. 7"]  => "III, 1, p. 7."
+  ["II, 3, p. 45", "4, p. 7"]       => "4, p. 7. (check)"
+  ["12, p. 45, 13, p. 7", "p. 9"]   => "[source unclear: *A*, 12, p. 45, 13, p. 7], p. 9. (check)"
+  ["1.5.20", "1.6.2"]               => "1.6.2."
+  ["§ 4.5.1850", "§ 4.6"]           => "§ 4.6."
+}
+
+test "what's spelled out still has its volume on the next run, and isn't two pages" {
+  volume = each("12", "vol. 2, 12", "xii, 3", "4, 12")
+  page = each("50", "50ff", "50, 52", "50 n. 3", "p. 50")
+  (full, ibid) = ("*A*, {volume}, p. 45.", "Ibid., {page}.")
+  first_run = reordered([full, ibid], [2, 1])[0]
+  expect reordered([first_run, "Ibid., p. 9."], [2, 1])[0] == "*A*, {volume}, p. 9."
+  expect markers_of([full, ibid, "*A*, {volume}, 50."], [3, 2]) == "[^1][^2]"
+}
+
+// In each of these, the @ is a date.
+const dated_notes: List<Text> = [
+  "*A*, @, p. 3.",
+  "*A*, @, 3.",
+  "*A*, @.",
+  "*A* (@), p. 3.",
+  "*A*, @, col. 3.",
+  "*A*, vol. 2, @, p. 3.",
+  "*A*, p. 3, @.",
+  "*A*, 3, @.",
+  "Letter of @, p. 3.",
+  "*A*, @ (n 4).",
+  "Ibid., @, p. 3.",
+  "Ibid. @, p. 3.",
+  "Ibid., @.",
+]
+
+// The new text and the remarks, with slashes in the dates.
+fn outcome_with(mark: Str, note: Str, ibid: Str, references: Bool) -> List<Text> {
+  dates = ["4/5/1850", "19/11/2001"].map(date => (date, date.replace("/", mark)))
+  (one, other) = (note.replace("@", dates[0].1), note.replace("@", dates[1].1))
+  old_notes: List<Text> = ["*A*, 4.", one, ibid, "*B*, 7.", other, ibid]
+  outcome = renumber(file_of(old_notes, [4, 2, 6, 5, 3, 1]), Settings { references })
+  ([outcome.text] + outcome.remarks.map(remark => remark.message)).map(text => {
+    text.replace(dates[0].1, dates[0].0).replace(dates[1].1, dates[1].0)
+  })
+}
+
+test "wherever it stands, a date with full stops is kept as one with slashes is" {
+  note = each(dated_notes)
+  ibid = each("Ibid.", "Ibid., p. 5.", "Ibid., 5.")
+  references = each(false, true)
+  expect outcome_with(".", note, ibid, references) == outcome_with("/", note, ibid, references)
 }

@@ -18,6 +18,8 @@ table Style        | parts: Str                      | pages: Str               
   roman_period     | ", ii|, iii"                    | ". 5|. 7–9"                      | ", 5|, 7–9"
   roman_comma      | ", iv|, xii"                    | ", 5|, 7–9"                      | ", 5|, 7–9"
   roman_and_p      | ", i|, v"                       | ", p. 5|, pp. 7–9"               | ", p. 5|, pp. 7–9"
+  figures_and_p    | ", 12|, 130"                    | ", p. 5|, pp. 7–9"               | ", p. 5|, pp. 7–9"
+  volume_and_issue | ", vol. 2, 3|, 12, 4"           | ", p. 5|, pp. 7–9"               | ", p. 5|, pp. 7–9"
   roman_space      | ", ii|, xciv"                   | " 5| 7–9"                        | ", 5|, 7–9"
   labeled_roman    | ", vol. ii|, vol. iii"          | ". p. 5|. pp. 7–9"               | ", p. 5|, pp. 7–9"
   day_first        | ", 4 May 1850|, 11 May 1850"    | ", p. 5|, pp. 7–9"               | ", p. 5|, pp. 7–9"

@@ -102,6 +102,12 @@ Ibid.
   include. The warning that such words dropped a page goes on to an ibid. that keeps them.
 - A small roman numeral before a page is a volume, and keeps its punctuation: "ii. 345", "ii, 345",
   "ii, p. 345". Alone or after "p." or "pp." it's a page, and "l. 45" is a line.
+- A bare number that isn't a year is a volume if it's set off just before "p." or "pp.": "12, p. 45",
+  or "Ibid., 13, p. 7". "12, 45" is two pages, so a bare page that's spelled out after such a volume
+  gains "p." or "pp.". After another unit, as in "§§4, 7, p. 45", the number is more of that unit.
+- In "vol. 2, 3, p. 45" or "12, 3, p. 45", the volume is both numbers. An ibid. that gives just one
+  bare number for it replaces both, and its page is in doubt.
+- A date in figures, "4/5/1850" or "4.5.1850", is part of the source, and an ibid. can't replace it.
 - A full date, "4 May 1850" or "May 4, 1850" with the month whole or shortened, works as a volume
   does if it comes last before the page or ends the citation. An ibid. that gives a date replaces
   the date and page, and keeps any volume. One that gives a volume replaces all three.

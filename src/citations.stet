@@ -110,11 +110,30 @@ pub fn Citation.shows_date(self) -> Bool {
     or has_date(@source, masks.mask_of(@source))
 }
 
+// Whether a bare page would come straight after a volume in plain figures. "12, 50" is two pages.
+fn Citation.needs_page_label(self) -> Bool {
+  first = @page.first() else return false
+  last_number = @volume.cut_last(',').1 else @volume
+  last_number.trim_start().parse_digits(10) is not none
+    and @before_page == ", "
+    and @date.is_empty()
+    and @unsettled_date.is_empty()
+    and first.kind == :page
+    and places.range_end(first.words, 0) is not none
+    and not dates.is_year_at(first.words, 0)
+    and not @is_page_in_doubt()
+}
+
 // Apart from punctuation, `words` are its volume, dates and page, in that order, and
-// nothing else. A volume such as "2:" may be written as "vol. 2".
+// nothing else. A volume such as "2:" may be written as "vol. 2", and a page after one such as "12"
+// may gain its label.
 pub spec fn Citation.has_place(self, words: [u8]) -> Bool {
   parts = bare(@volume) + bare(@date) + bare(@unsettled_date) + bare(units.text_of(@page))
-  words == parts or (@volume.ends_with(":") and words == "vol".bytes + parts)
+  words == parts
+    or (@volume.ends_with(":") and words == "vol".bytes + parts)
+    or (@needs_page_label() and any label in ["p", "pp"] {
+      words == bare(@volume) + label.bytes + bare(units.text_of(@page))
+    })
 }
 
 // The same, after its source.
@@ -137,6 +156,12 @@ fn Citation.place(self) -> Text {
 
   all_dates = with_comma(@date, @unsettled_date)
   page = units.text_of(@page)
+  if @needs_page_label() {
+    pages = @page[0].words
+    is_single = pages.bytes.all(byte => is_word_byte(byte)) and not pages.ends_with("f")
+    return if is_single { "{@volume}, p. {page}" } else { "{@volume}, pp. {page}" }
+  }
+
   var volume = copy @volume
   if @volume.strip_suffix(":") is some(number) {
     if all_dates.is_empty() and page.get(0) is some('0'..='9') { return "{@volume}{page}" }

@@ -21,6 +21,18 @@ pub fn is_year_at(mask: [u8], at: Int) -> Bool {
     and (mask[at] == '1' or mask[at..].starts_with("20"))
 }
 
+// Such as "4.5.1850". It isn't read as a Date, since its day can't be told from its month.
+pub fn has_full_stops_at(mask: [u8], start: Int) -> Bool {
+  var at = start
+  for _ in 0..2 {
+    end = mask.skip(at, digits)
+    if not at < end <= at + 2 or mask.get(end) != '.' { return false }
+    at = end + 1
+  }
+
+  is_year_at(mask, at)
+}
+
 fn day_end(mask: [u8], at: Int) -> Int? {
   number_end = mask.skip(at, digits)
   day = try mask[at..number_end].to_int()

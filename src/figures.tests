@@ -33,7 +33,7 @@ test spelled {
   ["vol. 12, p. 45", "13, p. 7"]    => "13, p. 7."
   ["12, p. 45", "vol. 13, 7"]       => "vol. 13, 7."
   ["1850, p. 45", "p. 50"]          => "1850, p. 50."
-  ["no. 12, p. 45", "50"]           => "no. 12, 50."
+  ["no. 12, p. 45", "50"]           => "no. 12, 50. (check)"
   ["ch. 12, p. 45", "p. 50"]        => "p. 50."
   ["§§4, 7, p. 45", "§9"]           => "§9."
   ["II, 3, p. 45", "50"]            => "II, 3, p. 50."

@@ -35,6 +35,11 @@ fn Ibid.may_give_year(self, previous: Citation) -> Bool {
     and dates.is_year_at(previous.source, previous.source.size - 4)
 }
 
+// After "vol. 2, 3, p. 45", "Ibid., 4, p. 7" may replace either number.
+fn Ibid.may_give_issue(self, previous: Citation) -> Bool {
+  previous.volume.has(',') and @volume.parse_digits(10) is not none
+}
+
 // Whether words such as "Preface" stand in place of a page, once it's read after `previous`.
 fn Ibid.may_lose_page(self, previous: Citation) -> Bool {
   if @gives_volume_or_date() { return false }
@@ -88,6 +93,8 @@ pub fn Ibid.read_after(self, previous: Citation) -> Citation {
     meant.unread = @unread
   } else if @may_give_year(previous) {
     meant.unread = @page[0].words
+  } else if @may_give_issue(previous) {
+    meant.unread = previous.volume
   } else if not @gives_volume_or_date() and units.rival(previous.page, @page) is some(unit) {
     meant.unread = unit.words
   }

@@ -78,6 +78,11 @@ pub fn range_end(mask: [u8], at: Int) -> Int? {
   numeral_end(mask, mask.skip(mask.skip(next, "-"), " ")) else end
 }
 
+// The same with no label. As with "4/5/1850", only the first number of "4.5.1850" could be a page.
+fn bare_end(mask: [u8], at: Int) -> Int? {
+  if dates.has_full_stops_at(mask, at) { mask.skip(at, digits) } else { range_end(mask, at) }
+}
+
 fn labeled_end(mask: [u8], at: Int, labels: [Text]) -> Int? {
   label = try labels.first_where(label => mask[at..].starts_with_no_case_ascii(label))
   number = mask.skip(at + label.size, " ")
@@ -89,6 +94,7 @@ fn labeled_end(mask: [u8], at: Int, labels: [Text]) -> Int? {
 
 // Tells a page from a number in a sentence, a date, or a journal's "12, no. 3" or "12 (1990)".
 fn can_end_page(mask: [u8], end: Int) -> Bool {
+  if dates.has_full_stops_at(mask, mask[..end].trim_end_chars(digits).size) { return false }
   rest = mask[end..].trim_start()
   match rest.first() {
     none | some('.' | ';' | ':' | ')' | ']' | '*' | '_' | '<' | '[' | '-' | 0) => true
@@ -109,8 +115,24 @@ pub fn next_item(mask: [u8], end: Int) -> Int {
   if mask[at..].starts_with("and ") { at + "and ".size } else { at }
 }
 
-// Returns where the item of a list that follows `reached` ends, and whether it has a label.
-fn item_after(mask: [u8], reached: Int, is_legal: Bool) -> (Int, Bool)? {
+// Such as the 12 of "12, p. 45". Without that label, it would be a page too.
+fn bare_volume_end(mask: [u8], at: Int) -> Int? {
+  end = mask.skip(at, digits)
+  is_volume = end > at
+    and mask.get(end) == ','
+    and not is_year_at(mask, at)
+    and labeled_end(mask, mask.skip(end + 1, " "), page_labels) is not none
+  if is_volume { end } else { none }
+}
+
+// The same for one that a comma joins to whatever ends at `reached`.
+fn bare_volume_after(mask: [u8], reached: Int) -> Int? {
+  if mask.get(reached) == ',' { bare_volume_end(mask, mask.skip(reached + 1, " ")) } else { none }
+}
+
+// Returns where the next item of a list ends, and whether it has a label.
+fn item_after(mask: [u8], tail: Tail) -> (Int, Bool)? {
+  Tail { reached, is_legal, .. } = tail
   next = next_item(mask, reached)
   labeled = pinpoints.end_of(mask, next)
     else labeled_end(mask, next, page_labels)
@@ -121,13 +143,14 @@ fn item_after(mask: [u8], reached: Int, is_legal: Bool) -> (Int, Bool)? {
 
   // In "ii. 345, iii. 12", iii is another volume. As a page it would have come before 345.
   if is_digit_at(mask, reached - 1) and small_volume_at(mask, next) is not none { return none }
+  if tail.is_of_pages and bare_volume_after(mask, reached) is not none { return none }
   if labeled is some(end) { return (end, true) }
-  bare = if is_legal { pinpoints.number_end(mask, next) } else { range_end(mask, next) }
+  bare = if is_legal { pinpoints.number_end(mask, next) } else { bare_end(mask, next) }
   (try bare, false)
 }
 
 // The rest of a list, after the item that ends at `reached`. How it's read depends on how it began.
-data Tail { reached: Int, is_legal: Bool, is_plural: Bool }
+data Tail { reached: Int, is_legal: Bool, is_plural: Bool, is_of_pages: Bool = false }
 
 // Where the last page ends in each tail that has been read, or 0 if it has none. A search starts
 // again at each item of a list, and without this it would read all the rest each time.
@@ -137,7 +160,7 @@ type KnownTails { ends: Map<Tail, Int> = Map() }
 fn list_end(mask: [u8], first: Tail, edit known: KnownTails) -> Int {
   var tail = first, end = first.reached, passed = List<Tail>()
   while not known.ends.has(tail) {
-    (reached, is_labeled) = item_after(mask, tail.reached, tail.is_legal) else break
+    (reached, is_labeled) = item_after(mask, tail) else break
     if is_labeled or tail.is_plural or can_end_page(mask, reached) { end = reached }
     passed.push(tail)
     tail.reached = reached
@@ -155,13 +178,11 @@ fn list_end(mask: [u8], first: Tail, edit known: KnownTails) -> Int {
 fn first_tail(mask: [u8], at: Int) -> Tail? {
   if dates.read_at(mask, at) is not none { return none }
   pinpoint = pinpoints.end_of(mask, at)
-  reached = try (pinpoint
-    else labeled_end(mask, at, page_labels)
-    else labeled_end(mask, at, other_labels)
-    else range_end(mask, at))
+  other_unit = pinpoint else labeled_end(mask, at, other_labels)
+  reached = try (other_unit else labeled_end(mask, at, page_labels) else bare_end(mask, at))
 
   is_plural = mask[at..].starts_with("pp") or mask[at..].starts_with("ss")
-  Tail { reached, is_legal: pinpoint is not none, is_plural }
+  Tail { reached, is_legal: pinpoint is not none, is_plural, is_of_pages: other_unit is none }
 }
 
 // Such as "pp. 4, 7-9 and 12" or "ch. 3, p. 45 n. 2".
@@ -184,11 +205,11 @@ pub fn read_note_at(mask: [u8], start: Int) -> Span? {
 
 // Returns where each item of a page begins and ends. A page in words has none.
 pub fn items_in(page: [u8]) -> List<(Int, Int)> {
-  first = first_tail(page, 0) else note_tail(page, 0) else return []
-  var items: List<(Int, Int)> = [(0, first.reached)], reached = first.reached
-  while item_after(page, reached, first.is_legal) is some((end, _)) {
-    items.push((next_item(page, reached), end))
-    reached = end
+  var tail = first_tail(page, 0) else note_tail(page, 0) else return []
+  var items: List<(Int, Int)> = [(0, tail.reached)]
+  while item_after(page, tail) is some((end, _)) {
+    items.push((next_item(page, tail.reached), end))
+    tail.reached = end
   }
 
   items
@@ -293,6 +314,17 @@ fn read_marked_volume(mask: [u8], start: Int, edit known: KnownTails) -> Span? {
   Span { start, volume_end, page_start, page_end, before_page }
 }
 
+// Such as "12, p. 45". In "vol. 2, 3, p. 45" or "12, 3, p. 45", the volume is both numbers.
+fn read_bare_volume(mask: [u8], start: Int, edit known: KnownTails) -> Span? {
+  first_end = labeled_end(mask, start, volume_labels)
+    else roman_end(mask, start, "IVXLivxl")
+    else mask.skip(start, digits)
+  if first_end == start or is_year_at(mask, start) { return none }
+  volume_end = try (bare_volume_end(mask, start) else bare_volume_after(mask, first_end))
+  page_start = mask.skip(volume_end + 1, " ")
+  Span { start, volume_end, page_start, page_end: try pages_end(mask, page_start, edit known) }
+}
+
 fn read_volume_and_page(mask: [u8], start: Int, edit known: KnownTails) -> Span? {
   colon = mask.skip(start, digits)
   if start < colon <= start + 3 and mask.get(colon) == ':' and is_digit_at(mask, colon + 1) {
@@ -300,6 +332,7 @@ fn read_volume_and_page(mask: [u8], start: Int, edit known: KnownTails) -> Span?
     return Span { start, volume_end: colon + 1, page_start: colon + 1, page_end }
   }
 
+  if read_bare_volume(mask, start, edit known) is some(span) { return span }
   if read_marked_volume(mask, start, edit known) is some(span) { return span }
   if read_small_volume(mask, start, edit known) is some(span) { return span }
 

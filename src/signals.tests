@@ -265,3 +265,12 @@ test "whatever follows an ibid., italics around it and its signal cost no warnin
     }
   }
 }
+
+test "a signal in italics before a full citation isn't copied with its source" {
+  (smith, jones) = ("*But see* Smith, *Mills*, 45.", "*See* Jones, *Owners*, 9.")
+  expect_mended(
+    [smith, "Ibid. at 52.", jones, "*Cf. ibid.* at 12."],
+    [1, 3, 2, 4],
+    [smith, jones, "Smith, *Mills*, at 52.", "*Cf.* Jones, *Owners*, at 12."],
+  )
+}

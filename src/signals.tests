@@ -274,3 +274,88 @@ test "a signal in italics before a full citation isn't copied with its source" {
     [smith, jones, "Smith, *Mills*, at 52.", "*Cf.* Jones, *Owners*, at 12."],
   )
 }
+
+// Italics open at each < and close at each >.
+const whole_signals: List<Text> = [
+  "<See>",
+  "<see also>",
+  "<See generally>",
+  "<But see>",
+  "<But cf.>",
+  "<Cf>.",
+  "<Compare>",
+  "<Accord>",
+  "<Contra>",
+  "<E.g.>,",
+  "<See, e.g.,>",
+  "<See, e.g.>,",
+  "<See>, <e.g.>,",
+  "<See>, e.g.,",
+  "<See> <also>",
+  "<See> also",
+  "See <also>",
+  "But <see>",
+  "<But> <see>",
+  "<See also>:",
+  "<Quoted in>",
+  "<But\u{a0}see>",
+]
+
+fn with_italics(words: Str, open: Str, close: Str) -> Text {
+  words.split('<').map(piece => piece.replace(">", close)).join(open)
+}
+
+test "whatever signal is in italics before a citation, an ibid. takes just the source" {
+  (open, close) = each(italics)
+  signal = with_italics(each(whole_signals), open, close)
+  for source in ["Smith, *Mills*", "*Mills*", "*Contra Celsum*", "“Wages” (1990)", "Émery 1990"] {
+    (full, other) = ("{signal} {source}, 45.", "{source}, 7.")
+    expect_mended([full, "Ibid., 52."], [2, 1], ["{source}, 52.", full])
+    expect_mended([full, "Ibid., 52.", other], [1, 3, 2], [full, other, "Ibid., 52."])
+    expect_mended([other, "Ibid., 52.", full], [1, 3, 2], [other, full, "Ibid., 52."])
+  }
+}
+
+// In each of these, the @ is a signal.
+const signal_settings: List<Text> = [
+  "@ de Vries, *Mills*, 45.",
+  "@ 42 U.S.C. § 1983.",
+  "@ Smith.",
+  "On wages, @ Smith, *Mills*, 45.",
+  "For this view @ Smith, *Mills*, 45.",
+  "It is disputed; @ Smith, *Mills*, 45.",
+  "Lee, *Looms*. @ Smith, *Mills*, 45.",
+  "Lee, *Looms*, 7. @ Smith.",
+  "Lee, *Looms*, 7, @ Smith.",
+  "Ibid., 7. @ Smith.",
+  "@ Lee, *Looms*; @ Smith, *Mills*, 45.",
+]
+
+test "wherever a signal stands, an ibid. after its note is the same with italics or without" {
+  setting = each(signal_settings)
+  signal = each("see", "see also", "but see", "cf.", "see, e.g.,", "quoted in", "citing")
+  plain: List<Text> = ["*A*, 4.", setting.replace("@", signal), "Ibid., 52."]
+  for (open, close) in italics {
+    italic = "{open}{signal}{close}"
+    old_notes: List<Text> = [plain[0], setting.replace("@", italic), plain[2]]
+    expect reordered(old_notes, [3, 1, 2])[0].replace(italic, signal)
+      == reordered(plain, [3, 1, 2])[0]
+    expect warned_lines(old_notes, [3, 1, 2], false) == warned_lines(plain, [3, 1, 2], false)
+  }
+}
+
+test "a title that's a signal's word, or begins with one, is still part of the source" {
+  source = each(
+    "*See No Evil*",
+    "*Accord*",
+    "*Accord* (London, 1990)",
+    "*Generally Speaking*",
+    "Smith, *See*",
+    "Smith, *Contra* (London, 1990)",
+    "Smith, “Wages,” *Compare* 12 (1990)",
+    "Smith, J. 1990. *Accord*. London: Penguin",
+  )
+  for full in ["{source}, 45.", "See {source}, 45.", "*See* {source}, 45."] {
+    expect_mended([full, "Ibid., 52."], [2, 1], ["{source}, 52.", full])
+  }
+}

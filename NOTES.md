@@ -149,6 +149,10 @@ Ibid.
   generally, but, cf., e.g., compare, accord and contra, with or without full stops. "Ib." is found
   there too. A note whose signal shares the italics of an ibid. or of other shorthand has several
   sources if it would without those italics.
+- Italics that hold only a signal, or "quoted in", "cited in", "quoting" or "citing", are read as a
+  plain "see" is. So they aren't part of the source, and after a citation they bring in a second
+  one. They're a title if a comma or a full stop follows, other than that of "cf." or "e.g.". So is
+  *Compare*, *Accord* or *Contra* after a word or a comma, or before a parenthesis.
 - An "Ib." is left as it is, with a warning, if it has a capital, has no page after it, and directly
   follows a word of its own sentence that isn't a signal such as "see": "Late Minoan Ib." Words such
   as "Preface" don't count as its page.

@@ -1,8 +1,10 @@
 // A note's mask is a copy that's easier to search. It has the same length, so a position in one is
 // a position in the other. Titles, quotations and code are filled with T, so that the punctuation
 // in them isn't taken for the note's own. Those in italics begin with U, as if underlined. Every
-// kind of space is a space, and every dash a hyphen.
+// kind of space is a space, and every dash a hyphen. Whatever signal is in italics of its own is a
+// plain "see".
 import unicode
+import ./signals
 
 const stand_ins: List<(Text, Text)> = [
   ("\n", " "),
@@ -167,6 +169,13 @@ pub fn with_plain_spaces(text: Str) -> Text {
   plain
 }
 
+// It keeps any capital, and is padded with spaces.
+fn write_see(edit signal: [u8]) {
+  word = if has_capital(signal) { "See" } else { "see" }
+  signal.fill(' ')
+  for at, byte in word.bytes { signal[at] = byte }
+}
+
 pub fn mask_of(text: Str) -> List<u8> {
   var mask = with_stand_ins(copy text.bytes), at = 0, unclosed = List<Text>()
   while at < mask.size {
@@ -177,6 +186,12 @@ pub fn mask_of(text: Str) -> List<u8> {
 
     last = mask[close - 1]
     is_italic = emphases.any(pair => mask[at..].starts_with(pair.open))
+    if is_italic and signals.in_italics_at(mask, at) is some((start, signal_end)) {
+      write_see(edit mask[start..signal_end])
+      at = signal_end
+      continue
+    }
+
     for index in at..end { mask[index] = 'T' }
     if is_italic { mask[at] = 'U' }
 

@@ -7,5 +7,6 @@ test masked {
   "p.\u{a0}4–5\nsnake_a_"   => "p.  4---5 snake_a_"
   "*See ibid.*, 2 * 3 *"    => "*See ibid.*, 2 * 3 *"
   "'90s **a *B* '80s \"C\"" => "'90s UTTTTTT '80s TTT"
+  "*But see* A; _cf_. *B*"  => "See       A; see   UTT"
   "“open"                   => "“open"
 }

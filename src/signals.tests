@@ -30,7 +30,7 @@ const italics: List<(Text, Text)> = [
 ]
 
 // It leaves out the warning that an ibid. was spelled out without the "cf." of "cf. note 1". A
-// signal in italics is copied with its source, so that reference isn't unmade.
+// signal in that reference's italics is copied with it, so the reference isn't unmade.
 fn warned_lines(old_notes: [Text], markers: [Int], references: Bool) -> Set<Int> {
   remarks = renumber(file_of(old_notes, markers), Settings { references }).remarks
   warned =

@@ -227,6 +227,15 @@ test "the punctuation around a web address doesn't" {
   expect_combined("Smith, [*Mills*]({address}),p.45.", "Smith [*Mills*]({address}) p. 45")
 }
 
+test "a decimal point with no digit before it counts, and so does a full stop in a DOI" {
+  rates: List<Text> = ["The rate was .5%.", "The rate was 5%."]
+  dois: List<Text> = ["Smith, doi:10.1000/a.bc", "Smith, doi:10.1000/ab.c"]
+  expect renumber(file_of(rates + dois + ["The rate was .5%"], [1, 2, 3, 4, 5])) == Outcome {
+    text: file_of(rates + dois, [1, 2, 3, 4, 1]),
+    remarks: [told(7, "combined [^5] with [^1], now [^1]")],
+  }
+}
+
 test "markers in notes are still compared exactly" {
   lost = file_of(["A, 4.[^a.b]", "A, 4.[^ab]", "A 4 [^a.b]"], [1, 2, 3])
   expect renumber(lost).text == file_of(["A, 4.[^a.b]", "A, 4.[^ab]"], [1, 2, 1])

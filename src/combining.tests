@@ -236,6 +236,44 @@ test "a decimal point with no digit before it counts, and so does a full stop in
   }
 }
 
+test "wherever a number begins with its point, it isn't the same number without one" {
+  (before, after) = each(
+    ("", ""),
+    ("It was ", "%."),
+    ("It was\u{a0}", " per cent."),
+    ("It was,\n  ", "."),
+    ("It fell. ", " is low."),
+    ("It fell (", "%)."),
+    ("It fell [", "]."),
+    ("It fell \{", "}."),
+    ("So p<", "."),
+    ("They were 4, ", "."),
+    ("They were 4 ", "."),
+  )
+
+  number = each("5", "05", "204")
+  note = "{before}.{number}{after}"
+  expect_apart(note, "{before}{number}{after}")
+  expect_apart(note, "{before}. {number}{after}")
+  expect_combined(note, "{before}.{number} {after.trim_suffix(".")}".trim_end() + ",")
+}
+
+test "wherever a full stop or a comma is in an address, it counts" {
+  prefix = each("https://doi.org/", "doi:", "DOI:", "doi: ", "(doi:", "doi.org/", "")
+  name = "10.1000/ab(1)cd-2x"
+  for at in "10.1000/".size..name.size {
+    (start, rest) = ("Smith, {prefix}{name[..at]}", name[at..])
+    expect_apart("{start}.{rest}", "{start}{rest}")
+    expect_apart("{start}.{rest}", "{start},{rest}")
+    expect_combined("{start}.{rest}, p.45.", "{start}.{rest} p. 45".replace("Smith,", "Smith"))
+  }
+}
+
+test "a space after doi: doesn't, and nor does the punctuation after a name such as Doi" {
+  expect_combined("Smith, doi:10.1000/a.bc.", "Smith doi: 10.1000/a.bc")
+  expect_combined("Doi,T.,*Mills*,45.", "Doi, T., *Mills*, 45.")
+}
+
 test "markers in notes are still compared exactly" {
   lost = file_of(["A, 4.[^a.b]", "A, 4.[^ab]", "A 4 [^a.b]"], [1, 2, 3])
   expect renumber(lost).text == file_of(["A, 4.[^a.b]", "A, 4.[^ab]"], [1, 2, 1])

@@ -135,6 +135,12 @@ fn Gap.meaning(self) -> [u8] {
   claim if parts_digits and @marks == ".".bytes { result == @marks }
   claim @marks.has('.') or not result.has('.')
 
+  // The point of a number such as .5 is never overlooked.
+  claim if @after.first() is some('0'..='9')
+      and (@marks.ends_with(" .") or (@marks == ".".bytes and @before.last() is some('(' | '['))) {
+    result.ends_with(".")
+  }
+
   // Outside a name, it's overlooked unless a digit, a parenthesis or a roman numeral may follow.
   claim @is_in_name
     or result.is_empty()

@@ -1,9 +1,7 @@
 # Notes
 
 ## Open questions about the spec
-- Full stops, commas and spaces are to be overlooked in combining notes, but some of them decide the
-  place or the source: "pp. 4, 5" isn't "pp. 45". Rules 1 and 4 come first, so those still count.
-  They're listed under "Notes" below. Is any of them one that you'd rather have overlooked?
+None.
 
 ## Rules that must always hold
 1. Every marker still leads to the same source and the whole of the same place: its volume or date,
@@ -65,7 +63,10 @@ Notes
   year without it, and has no word in small letters, §, ¶ or dash before it: "Smith, 1,204".
 - A comma counts between subsections, as in "s 3(1), (2)", and between a number and an "l", "c",
   "cc" or "cl" before it, since "l, 45" has a volume and "l. 45" is a line.
-- Full stops and commas count inside a web address, and inside the label of a marker with no note.
+- A full stop counts if a digit follows it and a space, an opening bracket or the start of the note
+  comes before it, so "was .5" isn't "was 5", and "p .45" isn't "p. 45".
+- Full stops and commas count inside a web address or a DOI, and inside the label of a marker with
+  no note. A DOI follows "doi:", or begins like "10.1000/".
 - A bare "Ibid." is combined with the note before it only once it has had to be spelled out.
 - Notes that are unused, are empty, or have an ibid., a source, a date, a page or a reference in
   doubt are set aside, and never combined. So is an ibid. that leans on words after a place, such as

@@ -2,7 +2,7 @@
 import ./masks { digits, is_word_byte, letters }
 
 // Such as "10.1000/a".
-fn is_doi_at(text: [u8], at: Int) -> Bool {
+pub fn is_doi_at(text: [u8], at: Int) -> Bool {
   number = text[at..].strip_prefix("10.") else return false
   slash = number.skip(0, digits)
   slash >= 4 and number.get(slash) == '/'

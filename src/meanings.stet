@@ -1,5 +1,6 @@
 // Decides which notes are identical. Full stops, commas and spaces are overlooked, except for those
 // that decide which place or source a note leads to.
+import ./addresses
 import ./dates
 import ./masks { digits, letters, word_bytes }
 import ./places
@@ -12,7 +13,7 @@ spec fn without_gaps(text: [u8]) -> [u8] {
 }
 
 // A run of full stops, commas and spaces, and all of the note on each side of it. A name is a web
-// address, or the label of a marker that has no note.
+// address, a DOI, or the label of a marker that has no note.
 data Gap { before: [u8], marks: [u8], after: [u8], is_in_name: Bool }
 
 fn first_run(text: [u8], set: AsciiSet) -> [u8] { text[..text.skip(0, set)] }
@@ -121,6 +122,13 @@ fn Gap.lists_subsections(self) -> Bool {
     and right.trim_start_chars(word_bytes).starts_with(")")
 }
 
+// As in "was .5" or "(.5".
+fn Gap.ends_with_decimal_point(self) -> Bool {
+  lead = @marks.strip_suffix(".") else return false
+  @after.first() is some('0'..='9')
+    and (lead.last() else @before.last()) is none | some(' ' | '(' | '[' | '{' | '<')
+}
+
 // Returns as much of it as counts.
 fn Gap.meaning(self) -> [u8] {
   claim without_gaps(result) == [] or result == @marks
@@ -147,6 +155,7 @@ fn Gap.meaning(self) -> [u8] {
     or (@after.first() is some(next) and "0123456789(ivxlcIVXLC".bytes.has(next))
 
   if @is_in_name { return @marks }
+  if @ends_with_decimal_point() { return " ." }
   if @lists_subsections() or @tells_volume_from_label() { return "," }
   if not @is_between_digits() and not @is_between_numerals() { return "" }
   if @groups_thousands() {
@@ -158,11 +167,25 @@ fn Gap.meaning(self) -> [u8] {
 
 // Whether these words, which have no gap, end inside a name.
 fn ends_in_name(words: [u8], begin_in_name: Bool) -> Bool {
-  if words.last() is some('>' | ')' | ']') { return false }
+  // A bracket ends it, unless that's one of the name's own pairs, as in "S0140(05)".
+  if words.last() is some('>' | ')' | ']') {
+    return begin_in_name
+      and words.count(byte => byte is '<' | '(' | '[')
+        >= words.count(byte => byte is '>' | ')' | ']')
+  }
+
   if begin_in_name or words.ends_with("www") { return true }
 
   // Nearly every word has neither mark, which is quicker to tell.
-  words.any(byte => byte is ':' | '^') and (words.contains("://") or words.contains("[^"))
+  words.any(byte => byte is ':' | '^')
+    and (words.contains("://") or words.contains("[^") or words.lower_ascii().contains("doi:"))
+}
+
+// Whether the words at `at` are in a DOI that's set off from its "doi:", or has none.
+fn is_in_doi(text: [u8], at: Int) -> Bool {
+  text.get(at) is some('0'..='9')
+    and (text[..at].trim_end().ends_with_no_case_ascii("doi:")
+      or (at >= "10.".size and addresses.is_doi_at(text, at - "10.".size)))
 }
 
 // Two notes are identical if this is the same for both.
@@ -179,8 +202,9 @@ pub fn meaning_of(note: Str) -> List<u8> {
     start = done + offset
     end = text.skip(start, gap_bytes)
     marks = text[start..end]
-    is_in_name =
-      ends_in_name(text[done..start], is_in_name) and not marks.has(' ') and end < text.size
+    is_in_name = ends_in_name(text[done..start], is_in_name or is_in_doi(text, done))
+      and not marks.has(' ')
+      and end < text.size
     gap = Gap { before: text[..start], marks, after: text[end..], is_in_name }
     prove without_gaps(marks) == []
     prove text[..end] == text[..done] + text[done..start] + marks

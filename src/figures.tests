@@ -21,27 +21,28 @@ fn spelled(chain: [Text]) -> Text {
 }
 
 test spelled {
-  ["12, 45", "p. 50"]               => "p. 50."
-  ["12, pp. 45–67", "p. 50"]        => "12, p. 50."
-  ["12,\u{a0}p.45", "p. 50"]        => "12, p. 50."
-  ["12, p. 45", "50"]               => "12, p. 50."
-  ["12, p. 45", "50–52"]            => "12, pp. 50–52."
-  ["12, p. 45", "xii"]              => "12, p. xii."
-  ["12, p. 45", "n. 3"]             => "12, p. 45, n. 3."
-  ["12, p. 45, col. 1", "col. 2"]   => "12, p. 45, col. 2."
-  ["12, p. 45", "13, p. 7", "p. 9"] => "13, p. 9."
-  ["vol. 12, p. 45", "13, p. 7"]    => "13, p. 7."
-  ["12, p. 45", "vol. 13, 7"]       => "vol. 13, 7."
-  ["1850, p. 45", "p. 50"]          => "1850, p. 50."
-  ["no. 12, p. 45", "50"]           => "no. 12, 50. (check)"
-  ["ch. 12, p. 45", "p. 50"]        => "p. 50."
-  ["§§4, 7, p. 45", "§9"]           => "§9."
-  ["II, 3, p. 45", "50"]            => "II, 3, p. 50."
-  ["II, 3, p. 45", "III, 1, p. 7"]  => "III, 1, p. 7."
-  ["II, 3, p. 45", "4, p. 7"]       => "4, p. 7. (check)"
-  ["12, p. 45, 13, p. 7", "p. 9"]   => "[source unclear: *A*, 12, p. 45, 13, p. 7], p. 9. (check)"
-  ["1.5.20", "1.6.2"]               => "1.6.2."
-  ["§ 4.5.1850", "§ 4.6"]           => "§ 4.6."
+  ["12, 45", "p. 50"]                => "p. 50."
+  ["12, pp. 45–67", "p. 50"]         => "12, p. 50."
+  ["12,\u{a0}p.45", "p. 50"]         => "12, p. 50."
+  ["12, p. 45", "50"]                => "12, p. 50."
+  ["12, p. 45", "50–52"]             => "12, pp. 50–52."
+  ["12, p. 45", "xii"]               => "12, p. xii."
+  ["12, p. 45, 4 May 1850", "p. 50"] => "12, 4 May 1850, p. 50."
+  ["12, p. 45", "n. 3"]              => "12, p. 45, n. 3."
+  ["12, p. 45, col. 1", "col. 2"]    => "12, p. 45, col. 2."
+  ["12, p. 45", "13, p. 7", "p. 9"]  => "13, p. 9."
+  ["vol. 12, p. 45", "13, p. 7"]     => "13, p. 7."
+  ["12, p. 45", "vol. 13, 7"]        => "vol. 13, 7."
+  ["1850, p. 45", "p. 50"]           => "1850, p. 50."
+  ["no. 12, p. 45", "50"]            => "no. 12, 50. (check)"
+  ["ch. 12, p. 45", "p. 50"]         => "p. 50."
+  ["§§4, 7, p. 45", "§9"]            => "§9."
+  ["II, 3, p. 45", "50"]             => "II, 3, p. 50."
+  ["II, 3, p. 45", "III, 1, p. 7"]   => "III, 1, p. 7."
+  ["II, 3, p. 45", "4, p. 7"]        => "4, p. 7. (check)"
+  ["12, p. 45, 13, p. 7", "p. 9"]    => "[source unclear: *A*, 12, p. 45, 13, p. 7], p. 9. (check)"
+  ["1.5.20", "1.6.2"]                => "1.6.2."
+  ["§ 4.5.1850", "§ 4.6"]            => "§ 4.6."
 }
 
 test "what's spelled out still has its volume on the next run, and isn't two pages" {

@@ -366,7 +366,7 @@ fn read_span(mask: [u8], start: Int, may_lack_year: Bool, edit known: KnownTails
 
   // The date may come last, as in "p. 3, 4 May 1850". But "3, 4 May 1850" is two days.
   if mask.get(span.page_end) == ','
-      and not is_digit_at(mask, start)
+      and not (is_digit_at(mask, start) and is_digit_at(mask, span.page_start))
       and dates.read_at(mask, next_item(mask, span.page_end)) is some(date)
       and date.is_full()
       and ends_citation(mask, date.end) {

@@ -152,8 +152,8 @@ Ibid.
   sources if it would without those italics.
 - Italics that hold only a signal, or "quoted in", "cited in", "quoting" or "citing", are read as a
   plain "see" is. So they aren't part of the source, and after a citation they bring in a second
-  one. They're a title if a comma or a full stop follows, other than that of "cf." or "e.g.". So is
-  *Compare*, *Accord* or *Contra* after a word or a comma, or before a parenthesis.
+  one. They're a title if they're punctuated as one, as in "*See*, 45" or "Smith, *See*, London". So
+  is *Compare*, *Accord* or *Contra* after a word or a comma, or before a comma or a parenthesis.
 - An "Ib." is left as it is, with a warning, if it has a capital, has no page after it, and directly
   follows a word of its own sentence that isn't a signal such as "see": "Late Minoan Ib." Words such
   as "Preface" don't count as its page.

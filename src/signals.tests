@@ -297,6 +297,9 @@ const whole_signals: List<Text> = [
   "But <see>",
   "<But> <see>",
   "<See also>:",
+  "<See also,>",
+  "<But see>,",
+  "<Also see>",
   "<Quoted in>",
   "<But\u{a0}see>",
 ]
@@ -350,7 +353,9 @@ test "a title that's a signal's word, or begins with one, is still part of the s
     "*Accord*",
     "*Accord* (London, 1990)",
     "*Generally Speaking*",
+    "*See*",
     "Smith, *See*",
+    "Smith, *See*, London",
     "Smith, *Contra* (London, 1990)",
     "Smith, “Wages,” *Compare* 12 (1990)",
     "Smith, J. 1990. *Accord*. London: Penguin",

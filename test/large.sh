@@ -52,6 +52,30 @@ awk -v count=$count 'BEGIN {
 "$PROGRAM" book > out 2> remarks
 cmp expected out
 
+# With a signal in italics, a volume in figures and words after the page, which are warned of.
+awk -v count=$count 'BEGIN {
+  for (n = count; n >= 1; n--) printf "A sentence.[^%d]\n\n", n
+  for (n = 1; n <= count; n += 2) {
+    printf "[^%d]: *But see* Smith, P. 1990, *Diary %d*, 12, p. 4, Smith Papers.\n", n, n
+    printf "[^%d]: Ibid., 5.\n", n + 1
+  }
+}' > book
+
+awk -v count=$count 'BEGIN {
+  for (n = 1; n <= count; n++) printf "A sentence.[^%d]\n\n", n
+  for (n = 1; n <= count; n += 2) {
+    source = "Smith, P. 1990, *Diary " (count - n) "*, 12"
+    printf "[^%d]: %s, p. 5.\n", n, source
+    printf "[^%d]: *But see* %s, p. 4, Smith Papers.\n", n + 1, source
+  }
+}' > expected
+
+code=0
+"$PROGRAM" book > out 2> remarks || code=$?
+test $code = 1
+cmp expected out
+test "$(grep -c 'whether it needs "Smith Papers"' remarks)" = $((count / 2))
+
 # With a reference in each sentence, and in two notes of every four.
 awk -v count=$count 'BEGIN {
   for (n = count; n >= 1; n--) printf "A sentence (see note %d).[^%d]\n\n", n, n

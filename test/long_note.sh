@@ -33,6 +33,20 @@ try_note 'Smith, p. 1' ',204' '.'
 try_note 'Act, s 3' '(1), ' '(2).'
 try_note 'Smith, https://' 'a.' 'example.'
 
+# A great many volumes, initials and dates in figures.
+try_note 'Smith, ' '12, p. 4, ' '12, p. 4.'
+try_note 'Smith, ' 'P. 1963, ' '4.'
+try_note 'Smith, ' '4.5.1850, ' '4 people died.'
+
+# A sentence that goes on and on after its page, and a long DOI.
+try_note 'Diary, p. 4, ' 'J. St. Ives (my emphasis), www.a.example ' 'too.'
+try_note 'Diary, p. 4, on' '.' ' Leeds.'
+try_note 'Smith, p. 4, doi:10.1000/' 'a(1).' 'b.'
+
+# A great many signals in italics, and one with a great many words.
+try_note 'Smith, 4. ' '*But see* Lee; *Accord*, ' 'too.'
+try_note '*See* ' '*also* ' 'Smith, 4.'
+
 # Quotes and italics that never close.
 try_note 'In the ' "'90s " 'pay fell.'
 try_note 'Smith ' '“a *b ' 'c.'
@@ -47,5 +61,6 @@ try_note 'Smith ' "“a *b 'c) " '(n 1).' --references
 expected_code=1
 try_note 'Smith, 4. ' '*See id.* at 5; ' 'too.'
 try_note 'Smith, 4. ' '<i>See ibid.</i> at 5; ibid.</em> ' 'too.'
+try_note 'So ' "in 1850; lee's *own* May 1850; " 'Jones 1985; ibid., 4.'
 try_note 'On pay, ' '*see supra* p. 4 n. 2; ' 'too.' --references
 try_note 'See above, pp. ' '4, ' '4 n. 1.' --references

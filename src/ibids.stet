@@ -37,7 +37,7 @@ fn Ibid.may_give_year(self, previous: Citation) -> Bool {
 
 // After "vol. 2, 3, p. 45", "Ibid., 4, p. 7" may replace either number.
 fn Ibid.may_give_issue(self, previous: Citation) -> Bool {
-  previous.volume.has(',') and @volume.parse_digits(10) is not none
+  not @page.is_empty() and previous.volume.has(',') and @volume.parse_digits(10) is not none
 }
 
 // Whether words such as "Preface" stand in place of a page, once it's read after `previous`.
@@ -79,6 +79,7 @@ pub fn Ibid.read_after(self, previous: Citation) -> Citation {
 
   // So is a doubt about the page, since the words that weren't read may have been a volume.
   claim if not @unread.is_empty() or not previous.unread.is_empty() { not result.unread.is_empty() }
+  claim if @unread.is_empty() and @page.is_empty() { result.unread == previous.unread }
 
   // And words that may be a remark never take the place of a number without leaving a doubt.
   claim if @may_be_remark

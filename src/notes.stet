@@ -408,7 +408,8 @@ fn read(written: Str, previous: Cited, links_references: Bool) -> Note {
   may_combine = doubt is none
     and not has_unsettled_date
     and not has_doubtful_page
-    and not (lean is not none and (previous.may_be_remark or previous.citation.sequel is not none))
+    and not (lean is not none and previous.may_be_remark)
+    and lean?.meant.citation.sequel is none
     and not written.is_blank()
   Note {
     written,

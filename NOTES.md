@@ -1,17 +1,23 @@
 # Notes
 
 ## Open questions about the spec
-None.
+- After "12, p. 45", "Ibid., 50" is spelled out with "12, p. 50". Treating 12 just as "xii" would
+  give "12, 50", which you say is two pages, so rules 1 and 4 come first. Would you rather have
+  "vol. 12, 50"?
+- When an ibid. is spelled out without "Smith Papers", the next ibid. of that diary stays after it,
+  with no warning of its own. It's right again once you've mended the note that you're warned of.
+  Would you rather have each one spelled out and listed?
 
 ## Rules that must always hold
 1. Every marker still leads to the same source and the whole of the same place: its volume or date,
-   and each unit, such as a chapter, page, section or column. One that had no note doesn't gain one.
+   and each unit, such as a chapter, page, section or column. Otherwise I'm warned, with its line.
+   One that had no note doesn't gain one.
 2. Ibid. survives only when the note now before it cites that same single source, and a reader would
    still take it to mean all of those.
 3. Numbers run from one without gaps, in the order that the markers first appear. References have
    no say in them.
 4. No note is lost: unused notes are kept, and only identical notes are combined. Those that lead to
-   different volumes, dates or pinpoints never are.
+   different works, volumes, dates or pinpoints never are.
 5. Every unused note, and every marker without a note, is listed.
 6. Nothing in my prose changes but the labels of markers and, with `--references`, of references. A
    failed run doesn't damage my file.
@@ -88,9 +94,9 @@ Ibid.
 - Those words are compared clause by clause, where a comma, colon, semicolon or bracket ends one.
   Markers, web addresses and DOIs are left out, and so is each clause that includes "emphasis",
   "italics" or "translation": "Smith Papers (my emphasis)" is "Smith Papers".
-- Their sentence ends with its paragraph, or at a full stop, "?" or "!" outside parentheses. A word's
-  full stop doesn't end it after an initial or a usual abbreviation, or before a small letter. Nor
-  does a short word's before a number or a parenthesis: "Sept. 1850".
+- Their sentence ends with its paragraph, or at a full stop, "?" or "!" outside parentheses. It goes
+  on after an initial or a usual abbreviation, after any word if a small letter comes next, and
+  after a short one if a number or a parenthesis does: "Sept. 1850".
 - A bare number from 1000 to 2099 is a year and part of the source. Write "p. 1503" for a page.
   A single capital before a year is an initial, so "P. 1503", "F. 1503" and "L. 1503" aren't places.
 - A bare number is a page only if it's set off, as in "Smith, 45" or "Smith (1990) 45".
@@ -103,9 +109,10 @@ Ibid.
   include. The warning that such words dropped a page goes on to an ibid. that keeps them.
 - A small roman numeral before a page is a volume, and keeps its punctuation: "ii. 345", "ii, 345",
   "ii, p. 345". Alone or after "p." or "pp." it's a page, and "l. 45" is a line.
-- A bare number that isn't a year is a volume if it's set off just before "p." or "pp.": "12, p. 45",
-  or "Ibid., 13, p. 7". "12, 45" is two pages, so a bare page that's spelled out after such a volume
-  gains "p." or "pp.". After another unit, as in "§§4, 7, p. 45", the number is more of that unit.
+- A bare number that isn't a year is a volume if it's set off just before "p." or "pp.", as in
+  "12, p. 45" or "Ibid., 13, p. 7". "12, 45" is two pages, so a bare page that's spelled out after
+  such a volume gains "p." or "pp.". After another unit, as in "§§4, 7, p. 45", the number is no
+  volume.
 - In "vol. 2, 3, p. 45" or "12, 3, p. 45", the volume is both numbers. An ibid. that gives just one
   bare number for it replaces both, and its page is in doubt.
 - A date in figures, "4/5/1850" or "4.5.1850", is part of the source, and an ibid. can't replace it.
@@ -194,7 +201,8 @@ Chapters
 - A chapter begins at a `#` or underlined heading up to `--chapter-level`, and at any heading or
   paragraph that reads like "Chapter 3" or "Chapter III. The Storm".
 - There, "Chapter" has to come before a single letter, or a number in figures, roman numerals or
-  English words: "Twenty-One", "the First". So "Chapter summary" and "Chapter One-Liners" aren't one.
+  English words: "Twenty-One", "the First". So "Chapter summary" and "Chapter One-Liners" don't
+  begin a chapter.
 - With `--per-chapter`, a chapter's notes go where its last one stood, or else at its end. A note
   that two chapters use is copied to both, and an unused one stays in its chapter. Any notes of
   other chapters that an unused one leads to are copied after it.

@@ -38,17 +38,35 @@ A file is refused, and left untouched, if a note would be unused while its label
 between backticks in the prose, as in `` `dark'[^1] and `damp' ``. If it really is code, give the
 note another label. A file that has a carriage return and no line feed is refused too.
 
+"Chapter" begins a chapter only before a single letter or a number, as in "Chapter 3", "Chapter IV",
+"Chapter Twenty-One" or "Chapter the First". So `## Chapter Notes` doesn't, unless
+`--chapter-level` takes it in.
+
 Notes are free text, so sources and pages are told apart by the usual conventions, and an unusual
 note can be misread. Each one that's spelled out is listed for you to check. An ibid. that had no
 single source before it becomes `[source unclear: …]`, for you to settle. NOTES.md has the details.
 
 A small roman numeral before a page is a volume, as in `ii. 345`. So `xii, 45` is taken as volume
-xii, page 45, though it could be two pages. For two pages, write `pp. xii, 45`.
+xii, page 45, though it could be two pages. For two pages, write `pp. xii, 45`. A number in
+figures is a volume only before "p." or "pp.", as in `12, p. 45`, and `12, 45` is two pages. So
+`Ibid., 50` after the first is spelled out with `12, p. 50`.
+
+A single capital before a year is an initial, as in `Thompson, E. P. 1963`. `P. 45` is a page.
 
 A full date, such as `4 May 1850` or `Sept. 4, 1850`, works as a volume does if it comes last before
 the page or ends the citation. The program doesn't guess what an ibid.'s date replaces if it has no
 year (`Ibid., 5 May`), or if the earlier date stands elsewhere in its note, as in
 `*The Times* (4 May 1850), p. 3`. When such an ibid. is spelled out, you're warned to check it.
+A date in figures, `4/5/1850` or `4.5.1850`, is kept as part of the source.
+
+A note's sentence may go on after its place with a capital or a year, as in
+`Diary, p. 45, Smith Papers`. An ibid. that leans on it stays only after a note that has or leaned
+on the same words, and is never combined. Otherwise it's spelled out without them, and a warning
+quotes them. Web addresses and DOIs don't count, nor does a clause that includes "emphasis",
+"italics" or "translation".
+
+An ibid. after a citation in its own note is left as it is, with a warning. `Jones, *Owners*`,
+`Jones's *Owners*`, `Jones (1985)` and `Jones 1985;` all count as citations there.
 
 Legal pinpoints count as pages: `s 3(1)(a)`, `ss 3–5`, `art 6`, `reg 4`, `para 2`, `sch 1`,
 `section 3(1)` and `[45]–[47]`.
@@ -74,6 +92,8 @@ to check the ibids that are spelled out from it.
 
 A signal may share its shorthand's italics, as in law journals. `*See id.* at 5` gets the warning
 that `See id. at 5` would, and `*See ibid.* at 52` is spelled out as `*See* Smith, *Mills*, at 52`.
+A signal in italics of its own isn't part of the source, so an ibid. after `*But see* Smith, 45`
+takes just `Smith`.
 
 ## Combining
 Notes are identical if they differ only in full stops, commas and spaces, so `Smith, *Mills*, p.45`
@@ -91,7 +111,9 @@ Punctuation still counts where it could decide the place or the source. None of 
 | `Smith, 1,850`, a page | `Smith, 1850`, a year |
 | `s 3(1), (2)` | `s 3(1)(2)` |
 | `l, 45`, a volume and a page | `l. 45`, a line |
+| `was .5%` or `(.5)` | `was 5%` or `(5)` |
 | `https://a.example/x.y` | `https://a.example/xy` |
+| `doi:10.1000/a.bc` | `doi:10.1000/ab.c` |
 
 ## References
 With `--references`, `Endicott (n 1) 52` and `Craig, *supra* note 2, at 11` take their notes' new
@@ -152,8 +174,28 @@ These can give a wrong or clumsy note with no warning.
 - Two works before the first page, as in `Smith, *Mills*, and Jones, *Owners*, 9`, count as one
   source.
 - Italics that go on past an ibid. and its place, as in `*See ibid., emphasis added.*`, stay around
-  its source. A signal in italics before a full citation is copied with it, so after
-  `*See* Smith, 4`, `*Cf. ibid.*` has both signals.
+  its source. A signal that shares its italics with other words is copied with them, as in
+  `*But see supra* note 1`. So are a plain `Accord`, `Contra`, `E.g.,` or `See,` before a citation,
+  and an italic one that may be a title, as in `*Accord*, Smith`.
+- Other citations before an ibid. in its own note aren't noticed, so it's given the source of the
+  note before: `Jones 1985 disagrees`, `Jones et al. 1985;`, `May 1985;` for an author named May, or
+  `Jones, "Wages," says otherwise`.
+- Words after a place are left out in silence if they have no capital or year, as in `p. 45, second
+  edition`, or begin a new sentence, as in `p. 45. Smith Papers`. An abbreviation that isn't known
+  ends the sentence, so only `Mass` counts in `p. 45, Mass. Archives`. Two sources that differ only
+  in a web address or a DOI after the place count as one.
+- Words in an ibid.'s own note are lost by the next ibid. that gives a page, as those of
+  `Ibid., p. 7, Jones Papers` and `Ibid., Minutes of Evidence, p. 7` are.
+- Other volumes and dates in figures are taken for pages, and are lost when an ibid. gives a page:
+  `12, 45–67`, `12–13, p. 45`, `3.2, p. 45`, `12, col. 4` or `4.5.50, p. 3`. So the next run takes
+  the volume for a page if `Ibid., ch. 3` or `Ibid. at 52` was spelled out after `12, p. 45`.
+- Some places after an ibid. aren't read, so the old page stays: `Ibid., app. B`, `Ibid., p. xc` or
+  `See ibid., Preface`. Some in a full note are kept beside the new one: `s.v. "mill"`, `514a` with
+  no comma before it, or `p. xciv`. And a remark that begins like a place is taken for one, as in
+  `Ibid. Table 2, by contrast, omits women`.
+- "Chapter" begins a chapter before anything that starts with a number or a single letter, as in
+  "Chapter Second Thoughts", even in a note's indented paragraph. It doesn't in "Chapter the Last",
+  "Chapter No. 3", "Chapter the first" or "Chapter Un".
 - In combining, punctuation between a number and a letter is overlooked, so `fol. 12, v` is
   `fol. 12v`, and so is that in code. A space doesn't group thousands, so `1 204` is `1, 204`.
   Single capitals before another word with a capital are initials, so `V. I. Smith agrees` is
@@ -165,8 +207,9 @@ The proofs begin once the file has been taken apart into markers, notes and chap
 the new labels and notes are handed over to be laid out. They say nothing of a run that crashes.
 
 Two jobs that the rules below rely on are only tested:
-- Reading a citation: finding its ibid., source, volume, date and page. The rules hold for what was
-  read, so a note that's misread can still send a marker to the wrong place, with no warning.
+- Reading a citation: finding its ibid., source, volume, date and page, and the words after those.
+  The rules hold for what was read, so a note that's misread can still send a marker to the wrong
+  place, with no warning.
 - Carrying each note's words from the file to its new place, with the markers and references in them
   rewritten.
 
@@ -200,8 +243,9 @@ Which full stops, commas and spaces count in combining. These rules are proved f
 between two words, taken alone. Applying them to a whole note is only tested.
 - Two numbers in figures never run together, so `4, 5` isn't `45`. The exception is a lone comma
   before just three digits, as in `1,204`. And `3.2` is never `3, 2` or `3 2`.
-- Outside web addresses and markers' labels, punctuation is overlooked before anything but a digit,
-  an opening parenthesis, or an i, v, x, l or c, capital or not. What happens before those is
+- A full stop straight before a digit is never overlooked if it comes after a space, `(` or `[`.
+- Outside web addresses, DOIs and markers' labels, punctuation is overlooked before anything but a
+  digit, an opening parenthesis, or an i, v, x, l or c, capital or not. What happens before those is
   otherwise only tested, even that `p.45` is `p. 45`.
 
 Ibid., where a unit is one part of a place, such as `ch. 2` or `p. 45`:
@@ -221,16 +265,18 @@ Ibid., where a unit is one part of a place, such as `ch. 2` or `p. 45`:
 - An ibid.'s date replaces the old one only if it has a year, and the earlier note has no date that
   stands elsewhere. Otherwise it's marked as unsettled.
 - An ibid. that leaned on the note before is kept only if the note now before it cites that same
-  single source, and gives the first ibid. the same volume, date and units as it had.
+  single source, and gives the first ibid. the same volume, date and units as it had. Any words that
+  were found after the place, such as `Smith Papers`, have to be the same too.
 - Otherwise each ibid. that was resolved is replaced by its source, volume, date and units, in that
-  order. No word is added but "vol.", and the rest of the note is unchanged. The italics and
-  punctuation of the new words are only tested. An unsettled date isn't repeated if the note already
-  has a date in words.
+  order. No word is added but "vol.", "p." or "pp.", and the rest of the note is unchanged. The
+  italics and punctuation of the new words are only tested, and so is when a page gains its label.
+  An unsettled date isn't repeated if the note already has a date in words.
 - There's a warning at a note's line if its first ibid. has no single source before it, or is
   spelled out with an unsettled date, or with a source or a page that was found to be in doubt. So
-  there is if an "Ib." in it was taken for part of a name. Such a note is never combined. This
-  leaves out a source that may have a page in its words, as `Smith 45` does: an ibid. after it can
-  be combined, and its "check its page" warning is only tested.
+  there is if it's spelled out without the words that were found after its source's place, or if an
+  "Ib." in it was taken for part of a name. Such a note is never combined. This leaves out a source
+  that may have a page in its words, as `Smith 45` does: an ibid. after it can be combined, and its
+  "check its page" warning is only tested.
 - A full note has no single source if another page or volume, or words such as "see also", come
   after its page. Nor has it if a semicolon and a space, outside parentheses, divide the source
   before its page. Noticing a second source that has no page of its own is otherwise only tested.
@@ -268,9 +314,11 @@ of notes, and its lines of prose and code are in step with the old ones.
   with no note or another chapter's, and the order of those inside unused notes.
 - Whether the words around a citation are another one, and that two notes which read the same really
   lead to the same place.
-- In combining: which punctuation counts in roman numerals, initials, subsections and web addresses.
-- Signals in italics: that they cost no warning, and that they close before an ibid. that's spelled
-  out.
+- In combining: which punctuation counts in roman numerals, initials, subsections, web addresses and
+  DOIs.
+- Signals in italics: that they cost no warning, that they close before an ibid. that's spelled out,
+  and that they aren't part of a source.
+- The words after a place: where they end, which of them count, and quoting them in the warning.
 - Dividing a place into units, matching a § to a section or a paragraph, and what's kept of a list
   of places. Telling a remark from a page or a source, and an "Ib." from part of a name.
 - References: finding them, telling which have to stay, refusing those that could lead to two notes,

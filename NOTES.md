@@ -1,12 +1,7 @@
 # Notes
 
 ## Open questions about the spec
-- After "12, p. 45", "Ibid., 50" is spelled out with "12, p. 50". Treating 12 just as "xii" would
-  give "12, 50", which you say is two pages, so rules 1 and 4 come first. Would you rather have
-  "vol. 12, 50"?
-- When an ibid. is spelled out without "Smith Papers", the next ibid. of that diary stays after it,
-  with no warning of its own. It's right again once you've mended the note that you're warned of.
-  Would you rather have each one spelled out and listed?
+None.
 
 ## Rules that must always hold
 1. Every marker still leads to the same source and the whole of the same place: its volume or date,
@@ -90,7 +85,8 @@ Ibid.
 - If a full note's sentence goes on after its place with a capital or a year, as in "Diary, p. 45,
   Smith Papers", an ibid. that leans on it stays only after a note that has or leaned on the same
   words. Otherwise it's spelled out without them, and a warning quotes them. An ibid. that leaned on
-  no such words is spelled out after a note that has some, with no warning.
+  no such words is spelled out after a note that has some, with no warning. One warning is enough
+  for a run of ibids: those after the one that's spelled out stay as they are.
 - Those words are compared clause by clause, where a comma, colon, semicolon or bracket ends one.
   Markers, web addresses and DOIs are left out, and so is each clause that includes "emphasis",
   "italics" or "translation": "Smith Papers (my emphasis)" is "Smith Papers".

@@ -12,6 +12,16 @@ test "an ibid. keeps a volume or a date in plain figures" {
   )
 }
 
+test "each ibid. that's parted from a volume in figures gains its own label" {
+  (register, lee, jones) =
+    ("*Annual Register*, 12, p. 45.", "Lee, *Looms*, 2.", "Jones, *Owners*, 9.")
+  expect_mended(
+    [register, "Ibid., 50.", "Ibid., 60–62.", lee, jones],
+    [1, 4, 2, 5, 3],
+    [register, lee, "*Annual Register*, 12, p. 50.", jones, "*Annual Register*, 12, pp. 60–62."],
+  )
+}
+
 // Spells out the last of these, which are a place and then ibids.
 fn spelled(chain: [Text]) -> Text {
   old_notes = ["*A*, {chain[0]}."] + chain[1..].map(place => "Ibid., {place}.")

@@ -21,6 +21,16 @@ test "a file with no final newline gains none when the notes that ended it move 
   expect renumber.renumber("A[^2]\n# B\n[^2]: a", settings).text == "A[^1]\n\n[^1]: a\n# B"
 }
 
+test "a note's second paragraph moves with it, and a marker in a block of code stays" {
+  (code, smith) = ("```\nType [^2] here.\n```\n", "Smith, *Mills*, 45.\n")
+  jones = "Jones, *Owners*, 9.\n\n    The figures are doubtful.\n"
+  expect renumber.renumber("A.[^2] B.[^1]\n\n{code}\n[^1]: {smith}\n[^2]: {jones}")
+    == renumber.Outcome {
+      text: "A.[^1] B.[^2]\n\n{code}\n[^1]: {jones}\n[^2]: {smith}",
+      remarks: [],
+    }
+}
+
 const fenced_note = "[^a]: a\n\n    ~~~\n    code\n    ~~~\n"
 
 test "a note's code moves with it, unless its fence would pair up with another" {

@@ -51,6 +51,14 @@ test "input that can't be used is refused, and nothing is written" with scenario
   })
 }
 
+test "nothing is printed if a marker could lead to two notes" with scenarios {
+  book = "A.[^1]\n\n[^1]: Smith, *Mills*, 45.\n[^1]: Jones, *Owners*, 9.\n"
+  with_tool(() => {
+    expect run_command("", input: book)
+      == refusal("stdin: marker [^1] could lead to the note on line 3 or the one on line 4")
+  })
+}
+
 test "a file is refused if backticks hide the marker of a note" with scenarios {
   book =
     "They were `dark'[^1] and `damp'.[^2]\n\n[^1]: Smith, *Mills*, 45.\n[^2]: Jones, *Owners*, 9.\n"
@@ -134,5 +142,19 @@ test "numbers restart at headings of the chosen level" with scenarios {
       "stdin:1: the markers are all in one chapter: if they shouldn't be, try --chapter-level\n"
     expect run_command("--per-chapter", input: book) == CommandResult { stdout: book, stderr: hint }
     expect run_command("--chapter-level 7", input: book).exit_code == 2
+  })
+}
+
+test "each of those chapters gets the notes that it uses, with no ibid. at its start"
+    with scenarios {
+  (smith, jones) = ("Smith, *Mills*", "Jones, *Owners*, 9.")
+  book = "## Wages\n\nA.[^1] B.[^3]\n\n## Hours\n\nC.[^2] D.[^3]\n\n"
+    + "[^1]: {smith}, 45.\n[^2]: Ibid., 52.\n[^3]: {jones}\n"
+  with_tool(() => {
+    expect run_command("--per-chapter --chapter-level 2", input: book) == CommandResult {
+      stdout: "## Wages\n\nA.[^1] B.[^2]\n\n[^1]: {smith}, 45.\n[^2]: {jones}\n\n"
+        + "## Hours\n\nC.[^1] D.[^2]\n\n[^1]: {smith}, 52.\n[^2]: {jones}\n",
+      stderr: "stdin:10: note [^2], now [^1], is spelled out: {smith}, 52.\n",
+    }
   })
 }

@@ -66,6 +66,18 @@ test "a reference with no note doesn't gain one, and is listed on every run" {
   expect warned(repointed(outcome.text))[0] == "1: the reference to note missing-1 has no note"
 }
 
+test "a note may have both a marker and a reference, and only the marker is an appearance" {
+  (jones, lee) = ("Jones, *Owners*, 9.", "Lee, *Looms*, 2.")
+  outcome = repointed(
+    "A.[^7] B.[^2] C.[^3a]\n\n"
+      + "[^1]: {jones}\n[^3a]: {lee}\n[^7]: The figure is disputed:[^1] cf. note 3a.\n"
+  )
+  expect outcome.text
+    == "A.[^1] B.[^missing-2] C.[^2]\n\n"
+      + "[^1]: The figure is disputed:[^3] cf. note 2.\n[^2]: {lee}\n[^3]: {jones}\n"
+  expect warned(outcome) == ["1: marker [^2] has no note, and is now [^missing-2]"]
+}
+
 test "one that has to stay is listed at its line" {
   prose = " (see note 1 to the accounts).\nHe wrote “see note 1”. Type `(n 1)`.\n\n"
   outcome = repointed("[^2][^1]{prose}[^1]: a\n[^2]: b\n")

@@ -12,6 +12,15 @@ test "an ibid. doesn't stay after the diary in another collection" {
     == ["note [^2], now [^3], is spelled out, {advice}: Diary, p. 50."]
 }
 
+test "one warning is enough for a run of ibids that lacks the collection" {
+  old_notes: List<Text> = [smith, "Ibid., p. 50.", "Ibid., p. 51.", "Lee, *Looms*, 2."]
+  expect reordered(old_notes, [1, 4, 2, 3])
+    == [smith, old_notes[3], "Diary, p. 50.", "Ibid., p. 51."]
+  advice = "but check whether it needs \"Smith Papers\""
+  expect warnings(old_notes, [1, 4, 2, 3])
+    == ["note [^2], now [^3], is spelled out, {advice}: Diary, p. 50."]
+}
+
 test "it stays after the same collection, and a remark on emphasis isn't one" {
   (same, lee) = ("Diary, p. 7, Smith Papers.", "Lee, *Looms*, 2 (Lee's emphasis).")
   expect_mended(

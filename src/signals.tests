@@ -275,6 +275,16 @@ test "a signal in italics before a full citation isn't copied with its source" {
   )
 }
 
+test "nor is a plain signal, or a remark that leads up to one" {
+  (smith, jones) = ("Quoted in Smith, *Mills*, 45.", "*Accord* Jones, *Owners*, 9.")
+  lee = "For another view, see also Lee, *Looms*, 2."
+  expect_mended(
+    [smith, "Ibid., 52.", jones, "Ibid., 10.", lee, "Ibid., 3."],
+    [1, 3, 5, 2, 4, 6],
+    [smith, jones, lee, "Smith, *Mills*, 52.", "Jones, *Owners*, 10.", "Lee, *Looms*, 3."],
+  )
+}
+
 // Italics open at each < and close at each >.
 const whole_signals: List<Text> = [
   "<See>",

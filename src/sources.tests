@@ -2,6 +2,14 @@
 import ./helpers { expect_mended, reordered, warnings }
 import ./notes
 
+test "an ibid. after two works quotes them both, and is warned of" {
+  (both, lee) = ("Smith, *Mills*, 45; Jones, *Owners*, 9", "Lee, *Looms*, 2.")
+  old_notes: List<Text> = ["{both}.", "Ibid., 12.", lee]
+  expect reordered(old_notes, [1, 3, 2]) == ["{both}.", lee, "[source unclear: {both}], 12."]
+  expect warnings(old_notes, [1, 3, 2])
+    == ["note [^2], now [^3], {notes.Doubt.unclear_source.message}"]
+}
+
 test "a second work with no page is a second source" {
   expect reordered(["A, 4.", "Ibid.", "A, 4. Jones, *Owners*."], [1, 3, 2]).last() != "Ibid."
   expect reordered(["A, 4.", "Jones, *Owners*; ibid., 5."], [2, 1])[0]

@@ -1,5 +1,5 @@
 // Finds web addresses and DOIs.
-import ./masks { digits, is_word_byte, letters }
+import ./scanning { digits, is_word_byte, letters }
 
 // Such as "10.1000/a".
 pub fn is_doi_at(text: [u8], at: Int) -> Bool {

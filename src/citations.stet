@@ -2,10 +2,11 @@
 // toward "more than one source" and toward keeping words as part of the source.
 import ./dates
 import ./links
-import ./masks { is_word_byte }
+import ./masks
 import ./pinpoints
 import ./places
 import ./references
+import ./scanning { bare, has_capital, is_mark, is_word_byte, one_line }
 import ./sequels { Sequel }
 import ./units { Unit }
 
@@ -56,28 +57,6 @@ pub const abbreviations: List<Text> = [
 ]
 
 const closers: List<Text> = ["", "”", "’", "\"", "'", "*", "_"]
-
-// The text without its spaces, full stops, commas and colons.
-pub spec fn bare(text: [u8]) -> [u8] { text.filter(byte => not places.is_mark(byte)) }
-
-pub fn one_line(text: Str) -> Text {
-  claim bare(result) == bare(text)
-
-  proof words_keep_all(text)
-  text.words().list().join(" ")
-}
-
-proof fn words_keep_all(text: [u8]) {
-  decreases text.size
-  claim text.word_list().flat_map(word => bare(word)) == bare(text)
-
-  start = text.word_start(0)
-  prove bare(text[..start]) == []
-  if start < text.size {
-    end = text.word_end(start + 1)
-    words_keep_all(text[end..])
-  }
-}
 
 // Returns the quotation mark, if any, that comes after `text`'s final `mark`. It's none if `text`
 // doesn't end with that mark.
@@ -143,7 +122,7 @@ pub spec fn Citation.is_worded_as(self, text: [u8]) -> Bool {
 
 // What to write between a volume or a date and this page.
 fn marks_before(page: Str, usual: places.Marks) -> Text {
-  claim result.bytes.all(byte => places.is_mark(byte))
+  claim result.bytes.all(byte => is_mark(byte))
 
   // "ii.345" has no space, but "ii. p. 345" needs one.
   if page[0].is_digit() { return usual }
@@ -272,7 +251,7 @@ pub fn cites_year(mask: [u8]) -> Bool {
     if byte == ';' and before.size < year {
       name = last_word(before)
       months = dates.find_all(mask, before.size - name.size, before.size)
-      if masks.has_capital(name) and months.is_empty() { return true }
+      if has_capital(name) and months.is_empty() { return true }
     }
   }
 
@@ -291,7 +270,7 @@ pub fn cites_by_possessive(mask: [u8]) -> Bool {
     word = last_word(before.trim_end())
     possessives.any(ending => {
       word.strip_suffix(ending) is some(name)
-        and masks.has_capital(name)
+        and has_capital(name)
         and not pronouns.any(pronoun => pronoun.bytes == name)
     })
   })

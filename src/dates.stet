@@ -1,5 +1,5 @@
 // Finds dates in a citation, such as "4 May 1850" or "Sept. 4, 1850". It reads masks (masks.stet).
-import ./masks { digits, is_word_byte, word_bytes }
+import ./scanning { digits, is_word_byte, word_bytes }
 
 // A month at `start..end`, with its day, its year or both.
 pub data Date { start: Int, end: Int, has_day: Bool, has_year: Bool }

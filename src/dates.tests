@@ -1,3 +1,5 @@
+import ./masks
+
 fn date_in(note: Str) -> Text {
   found = find_all(masks.mask_of(note), 0, note.size)
   date = found.first() else return "none"

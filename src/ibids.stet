@@ -1,10 +1,10 @@
 // Finds ibid. in a note, and spells it out.
-import unicode
-import ./citations { Citation, one_line }
+import ./citations { Citation }
 import ./dates
-import ./masks { Pair, is_word_byte }
+import ./masks { Pair }
 import ./pinpoints
 import ./places
+import ./scanning { is_word_char_at, is_word_char_before, one_line, starts_word, word_bytes }
 import ./units { Unit }
 
 // "Ibid., p. 5", at `start..end` in its note. Its volume, date and page are empty unless it gives
@@ -149,27 +149,6 @@ pub fn Ibid.spelled_as(self, citation: Citation) -> Text {
 
 const spellings: List<Text> = ["ibidem", "ibid", "ib."]
 
-// A letter in any alphabet, an accent on one, or a digit.
-pub fn is_word_char_at(mask: [u8], at: Int) -> Bool {
-  (char, _) = mask.decode_char(at) else return false
-  unicode.is_letter(char) or char.is_digit() or char is '\u{300}'..='\u{36f}'
-}
-
-fn is_word_char_before(mask: [u8], at: Int) -> Bool {
-  mask[..at].find_last_where(byte => byte is not 0x80..=0xbf) is some(last)
-    and is_word_char_at(mask, last)
-}
-
-// It doesn't if it's inside a name, a web address, a marker or a key such as [@ibid].
-pub fn starts_word(mask: [u8], at: Int) -> Bool {
-  before = mask[..at]
-  last = before.last() else return true
-  not is_word_char_before(mask, at)
-    and last is not '/' | '=' | '#' | '@' | '^'
-    and not (last == '-' and is_word_byte(mask.get(at - 2)))
-    and not before.ends_with("www.")
-}
-
 // Returns where the word ends, without its period.
 fn word_end(mask: [u8], at: Int) -> Int? {
   word = try spellings.first_where(word => mask[at..].starts_with_no_case_ascii(word))
@@ -225,7 +204,7 @@ fn read_place_or_words(note: Str, mask: [u8], start: Int) -> places.Span? {
 fn after_two_words(mask: [u8], start: Int) -> Int {
   gaps = ascii_set(" ,(")
   var at = mask.skip(start, gaps)
-  for _ in 0..2 { at = mask.skip(mask.skip(at, masks.word_bytes), gaps) }
+  for _ in 0..2 { at = mask.skip(mask.skip(at, word_bytes), gaps) }
   min(at + 1, mask.size)
 }
 

@@ -3,7 +3,7 @@
 // in them isn't taken for the note's own. Those in italics begin with U, as if underlined. Every
 // kind of space is a space, and every dash a hyphen. Whatever signal is in italics of its own is a
 // plain "see".
-import unicode
+import ./scanning { has_capital, is_word_byte, phrase_end }
 import ./signals
 
 const stand_ins: List<(Text, Text)> = [
@@ -49,24 +49,6 @@ const other_shorthand: List<Text> = [
   "id.", "id at", "idem", "eadem", "op cit", "loc cit", "supra", "infra",
 ]
 
-const between_words = ascii_set(" .,")
-
-// Returns where these words end if they're at `start`, in any case and however they're punctuated.
-pub fn phrase_end(mask: [u8], start: Int, phrase: Str) -> Int? {
-  // Nearly every search ends here.
-  if mask.get(start)?.lower_ascii() != phrase[0].lower_ascii() { return none }
-
-  var at = start
-  for word in phrase.words() {
-    if at > start { at = mask.skip(at, between_words) }
-    if not mask[at..].starts_with_no_case_ascii(word) { return none }
-    at += word.size
-    if is_word_byte(mask.get(at)) { return none }
-  }
-
-  at
-}
-
 pub fn is_other_shorthand_at(mask: [u8], at: Int) -> Bool {
   other_shorthand.any(phrase => phrase_end(mask, at, phrase) is not none)
 }
@@ -87,16 +69,6 @@ pub fn after_signal(words: [u8]) -> [u8]? {
   }
 
   if at == start { none } else { words[at..] }
-}
-
-pub const digits = ascii_set("0123456789")
-pub const letters = ascii_set_where(c => c is 'a'..='z' | 'A'..='Z')
-pub const word_bytes = ascii_set_where(c => c is 'a'..='z' | 'A'..='Z' | '0'..='9')
-
-pub fn is_word_byte(byte: u8?) -> Bool { byte is some(b) and (b.is_letter() or b.is_digit()) }
-
-pub fn has_capital(words: [u8]) -> Bool {
-  words.utf8_lossy().char_list().any(char => unicode.is_upper(char))
 }
 
 // Returns where the pair that opens at `start` closes. It can't close before a letter, since that's
@@ -124,8 +96,8 @@ fn find_close(mask: [u8], start: Int, pair: Pair, edit unclosed: List<Text>) -> 
 data Enclosed { close: Int, end: Int, is_title: Bool = true }
 
 inline fn enclosed_at(mask: [u8], start: Int, edit unclosed: List<Text>) -> Enclosed? {
-  starts_word = mask.get(start - 1) is none | some(' ' | '(' | '[' | '-')
-  if not starts_word or is_word_byte(mask[start]) { return none }
+  may_open = mask.get(start - 1) is none | some(' ' | '(' | '[' | '-')
+  if not may_open or is_word_byte(mask[start]) { return none }
   for pair in quotes {
     if find_close(mask, start, pair, edit unclosed) is some(close) {
       return Enclosed { close, end: close + pair.close.size }

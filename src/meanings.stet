@@ -2,8 +2,9 @@
 // that decide which place or source a note leads to.
 import ./addresses
 import ./dates
-import ./masks { digits, letters, word_bytes }
+import ./masks
 import ./places
+import ./scanning { digits, letters, word_bytes }
 import ./units
 
 const gap_bytes = ascii_set_where(c => c is '.' | ',' or c.is_space())

@@ -1,5 +1,5 @@
 // Works out what each note means, by reading the notes in their old order.
-import ./citations { Citation, one_line }
+import ./citations { Citation }
 import ./dates
 import ./ibids { Ibid }
 import ./links
@@ -8,6 +8,7 @@ import ./meanings { meaning_of }
 import ./pinpoints
 import ./places
 import ./references
+import ./scanning { has_digit, is_digit_at, is_word_byte, one_line, phrase_end, word_bytes }
 
 // What an ibid. after a note would refer to. If the note doesn't cite just one source, `citation`
 // is a placeholder that quotes it. `may_be_remark` is set if nothing in the full note shows that
@@ -157,7 +158,7 @@ fn spell_out(written: Str, leaning: [Ibid], meant: [Citation]) -> Text {
 }
 
 fn count_ibids(text: [u8]) -> Int {
-  text.lower_ascii().split_bytes("ibid")[1..].count(after => not masks.is_word_byte(after.first()))
+  text.lower_ascii().split_bytes("ibid")[1..].count(after => not is_word_byte(after.first()))
 }
 
 fn cites_only(ibid: Ibid, mask: [u8]) -> Bool {
@@ -168,7 +169,7 @@ fn cites_only(ibid: Ibid, mask: [u8]) -> Bool {
 fn begins_with_shorthand(words: [u8]) -> Bool {
   masks.is_other_shorthand_at(words, 0)
     or ibids.is_at(words, 0)
-    or (pointers + note_words).any(word => masks.phrase_end(words, 0, word) is not none)
+    or (pointers + note_words).any(word => phrase_end(words, 0, word) is not none)
 }
 
 // A mask hides "*See also supra*" as it does a title, so that a source is never cut off inside
@@ -193,7 +194,7 @@ fn hides_source(text: Str) -> Bool {
 fn may_be_remark(text: Str, citation: Citation) -> Bool {
   if not citation.page.is_empty() or links.has_reference(text) { return false }
   words = links.without_markers(with_plain_shorthand(text) else text)
-  words.find_in(masks.digits) is none and not masks.has_italics_or_quotes(words)
+  not has_digit(words) and not masks.has_italics_or_quotes(words)
 }
 
 fn cited_in_full(text: Str) -> Cited {
@@ -221,8 +222,8 @@ const pointers: List<Text> = ["see", "see also", "cf", "above", "below"]
 // Returns where words such as "note 3" end.
 fn note_number_end(mask: [u8], at: Int) -> Int? {
   for word in note_words {
-    number = mask.skip(masks.phrase_end(mask, at, word) else continue, ascii_set(". "))
-    if places.is_digit_at(mask, number) { return mask.skip(number, masks.word_bytes) }
+    number = mask.skip(phrase_end(mask, at, word) else continue, ascii_set(". "))
+    if is_digit_at(mask, number) { return mask.skip(number, word_bytes) }
   }
 
   none
@@ -236,7 +237,7 @@ fn points_to_note(mask: [u8], at: Int) -> Bool {
   }
 
   pointers.any(pointer => {
-    masks.phrase_end(mask, at, pointer) is some(end)
+    phrase_end(mask, at, pointer) is some(end)
       and note_number_end(mask, mask.skip(end, ascii_set("., "))) is not none
   })
 }
@@ -259,7 +260,7 @@ fn refers_to_note(note: Str, links_references: Bool) -> Bool {
   }
 
   for at in 0..mask.size {
-    if not mask[at].is_letter() or masks.is_word_byte(mask.get(at - 1)) { continue }
+    if not mask[at].is_letter() or is_word_byte(mask.get(at - 1)) { continue }
     if masks.is_other_shorthand_at(mask, at) or points_to_note(mask, at) { return true }
   }
 

@@ -3,7 +3,8 @@
 // aren't hidden here.
 import ./lines { Line }
 import ./markers
-import ./masks { Pair, is_word_byte }
+import ./masks { Pair }
+import ./scanning { is_word_byte }
 
 // Lines of one chapter that follow each other in the file. `breaks` has where their line feeds are.
 pub type Passage { pub text: Str, pub chapter: Int, first_line: Int, breaks: List<Int> }

@@ -1,8 +1,8 @@
 // Reads legal pinpoints, such as "s 3(1)(a)" or "[45]–[47]", which count as pages. It reads masks
 // (masks.stet).
 import ./dates { is_year_at }
-import ./masks { digits, letters, word_bytes }
-import ./places { is_digit_at, next_item }
+import ./places { next_item }
+import ./scanning { digits, is_digit_at, is_word_byte, letters, word_bytes }
 
 const labels: List<Text> = [
   "s", "ss", "art", "arts", "reg", "regs", "para", "paras", "section", "sections", "sch",
@@ -94,7 +94,7 @@ const linking_words: List<Text> = [
 pub fn follows_source(mask: [u8], start: Int) -> Bool {
   if mask.get(start - 1) is not some(' ' | '(') or not is_plain(mask, start) { return false }
   before = mask[..start].trim_end_chars(ascii_set(" ("))
-  if not masks.is_word_byte(before.last()) { return not before.is_empty() }
+  if not is_word_byte(before.last()) { return not before.is_empty() }
   word = before.cut_last(' ').1 else before
   not linking_words.any(linking => word.equals_no_case_ascii(linking))
     and (is_bracketed(mask, start) or word[0] is not 'a'..='z')

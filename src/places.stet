@@ -3,10 +3,9 @@
 import ./addresses
 import ./dates { Date, is_year_at }
 import ./links
-import ./masks { digits, is_word_byte, word_bytes }
+import ./masks
 import ./pinpoints
-
-pub fn is_mark(byte: u8) -> Bool { byte is '.' | ',' | ':' or byte.is_space() }
+import ./scanning { digits, has_digit, is_digit_at, is_mark, is_word_byte, word_bytes }
 
 // Punctuation that sets off the parts of a place.
 pub type Marks = Text where it.bytes.all(byte => is_mark(byte))
@@ -39,13 +38,11 @@ const note_labels: List<Text> = ["n.", "nn.", "note ", "fn."]
 
 const separators = ascii_set(".,: ")
 
-pub fn is_digit_at(mask: [u8], at: Int) -> Bool { mask.get(at) is some('0'..='9') }
-
 // Each of these `_end` functions returns where the thing that begins at `at` ends, if one does.
-pub fn roman_end(mask: [u8], at: Int, letters: Str) -> Int? {
+pub fn roman_end(mask: [u8], at: Int, numerals: Str) -> Int? {
   end = mask.skip(at, word_bytes)
   word = mask[at..end]
-  is_roman = word.all(byte => letters.has(byte)) and not word.lower_ascii().contains("ll")
+  is_roman = word.all(byte => numerals.has(byte)) and not word.lower_ascii().contains("ll")
   if end > at and is_roman { end } else { none }
 }
 
@@ -473,8 +470,6 @@ pub fn has_labeled_volume(mask: [u8]) -> Bool {
 
   false
 }
-
-fn has_digit(word: [u8]) -> Bool { word.find_in(digits) is not none }
 
 // `gap` is the punctuation before `word`. A number begins a sentence only if it's the first word
 // after a place, since later on it may follow a label, as in "esp. 52".

@@ -3,10 +3,11 @@
 import ./dates
 import ./ibids
 import ./links
-import ./masks { digits, word_bytes }
+import ./masks
 import ./passages
 import ./pinpoints
-import ./places { is_digit_at }
+import ./places
+import ./scanning { digits, is_digit_at, is_word_char_at, letters, starts_word, word_bytes }
 
 pub data Extent { start: Int, end: Int }
 
@@ -79,14 +80,14 @@ fn is_one_of(word: [u8], words: [Text]) -> Bool {
 fn word_from(mask: [u8], start: Int) -> [u8] {
   end = mask.skip(start, word_bytes)
   next = if mask.get(end) == '-' { end + 1 } else { end }
-  if ibids.is_word_char_at(mask, next) { [] } else { mask[start..end] }
+  if is_word_char_at(mask, next) { [] } else { mask[start..end] }
 }
 
 // Returns the last word, if only a gap follows it, and what comes before that word.
 fn last_word(mask: [u8]) -> ([u8], [u8]) {
   words = mask.trim_end_chars(gaps)
   before = words.trim_end_chars(word_bytes)
-  if ibids.starts_word(words, before.size) { (before, words[before.size..]) } else { (words, []) }
+  if starts_word(words, before.size) { (before, words[before.size..]) } else { (words, []) }
 }
 
 fn ends_with_pointer(mask: [u8]) -> Bool {
@@ -127,8 +128,7 @@ fn label_at(mask: [u8], start: Int) -> Extent? {
   var end = mask.skip(number, digits)
   if end == number { return none }
   if mask.get(end) is some('a'..='z') { end += 1 }
-  goes_on =
-    ibids.is_word_char_at(mask, end) or (mask.get(end) == '.' and is_digit_at(mask, end + 1))
+  goes_on = is_word_char_at(mask, end) or (mask.get(end) == '.' and is_digit_at(mask, end + 1))
   if goes_on { none } else { Extent { start, end } }
 }
 
@@ -160,7 +160,7 @@ fn item_after(text: Str, mask: [u8], end: Int) -> Item? {
 
 // Reads a word such as "note" and its labels, and looks at the words next to them.
 fn read_at(text: Str, mask: [u8], start: Int, is_quoted: Bool) -> Reference? {
-  word = mask[start..mask.skip(start, masks.letters)]
+  word = mask[start..mask.skip(start, letters)]
   is_plural = is_one_of(word, plurals)
   if not is_plural and not is_one_of(word, singulars) { return none }
   word_end = mask.skip(start + word.size, "*")
@@ -239,13 +239,13 @@ fn standing_after(written: Str, rest: [u8], ends_citation: Bool) -> Standing? {
     return none
   }
 
-  if not gap.has('(') and rest.skip(0, masks.letters) <= "nn".size { :cited_work } else { doubt }
+  if not gap.has('(') and rest.skip(0, letters) <= "nn".size { :cited_work } else { doubt }
 }
 
 // Whether the last words are a direction word and then a page, as in "see above, p. 45".
 fn ends_with_directed_page(mask: [u8]) -> Bool {
   for at in reverse 0..mask.size {
-    if not ibids.starts_word(mask, at) { continue }
+    if not starts_word(mask, at) { continue }
     direction = direction_named(word_from(mask, at)) else continue
     rest = mask[at + direction.name.size..].replace("*", " ")
     page = rest.trim_chars(ascii_set(" ,("))
@@ -263,7 +263,7 @@ pub fn find_all(text: Str) -> List<Reference> {
   var found = List<Reference>(), done = 0
   for at, byte in mask {
     if byte == '\n' { done = at + 1 }
-    if byte is not 'n' | 'N' | 'f' | 'F' or not ibids.starts_word(mask, at) { continue }
+    if byte is not 'n' | 'N' | 'f' | 'F' or not starts_word(mask, at) { continue }
     var reference = read_at(text, mask, at, is_quoted[at]) else continue
 
     // A page is set off by the parenthesis of "(n 1) 52", as it would be by a comma.

@@ -46,7 +46,7 @@ fn link_references<E>(
   var linked = "", done = 0
   for reference in references.find_all(text) {
     if reference.standing.warning is some(warning) {
-      words = citations.one_line(text[reference.start..reference.end()])
+      words = one_line(text[reference.start..reference.end()])
       line = passage.line_at(reference.start)
       remarks.push(Remark { line, message: "the reference \"{words}\" {warning}" })
     }

@@ -1,6 +1,5 @@
 // The whole job, from the text of a file to its new text and what the writer should be told.
 import ./chapters
-import ./citations
 import ./layout { Writer }
 import ./lines { Line }
 import ./links { Links, Target }
@@ -11,6 +10,7 @@ import ./passages { Passage }
 import ./plans { Plan }
 import ./references
 import ./repointing { Home, Numbers }
+import ./scanning { one_line }
 
 part sections, referring
 
@@ -166,7 +166,7 @@ fn Draft.print_note(self, entry: Entry, numbers: Numbers, edit remarks: List<Rem
     }
 
     advice: Text = if doubts.is_empty() { "" } else { ", but check {doubts.join(" and ")}" }
-    message = "{name} is spelled out{advice}: {citations.one_line(text)}"
+    message = "{name} is spelled out{advice}: {one_line(text)}"
     remarks.push(Remark { line, message, needs_attention: not doubts.is_empty() })
   }
 

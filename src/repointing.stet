@@ -1,8 +1,7 @@
 // Gives references their new labels, in text where each old one has been made a link (links.stet).
-import ./citations { one_line }
 import ./links { Target }
-import ./masks
 import ./references { Direction, DirectionWord, Extent, Item, Reference }
+import ./scanning { digits, one_line }
 
 // A note's number in the first chapter that prints it. Chapter 0 has no heading.
 pub data Home { number: Int, heading: Str? }
@@ -140,7 +139,7 @@ fn range_text(runs: [Run], joiner: Str) -> Text {
     .map(run => if run.low == run.high { "{run.low}" } else { "{run.low}{dash}{run.high}" })
     .join(", ")
   if is_plain { return text }
-  lead = text.trim_end_chars(masks.digits)
+  lead = text.trim_end_chars(digits)
   last = text[lead.size..]
   if lead.strip_suffix(", ") is some(others) {
     return "{others}{joiner.replace(dash, if is_wrapped { "," } else { ", " })}{last}"

@@ -4,8 +4,9 @@ import ./addresses
 import ./citations
 import ./dates
 import ./links
-import ./masks { letters }
+import ./masks
 import ./places
+import ./scanning { has_capital, letters, one_line }
 
 // `quoted` is for the writer. Only `clauses` are compared, which leave out addresses and remarks.
 pub data Sequel { quoted: Text, clauses: List<Text> }
@@ -57,14 +58,14 @@ fn has_capital_or_year(clause: Str) -> Bool {
     if dates.is_year_at(words, at) { return true }
   }
 
-  masks.has_capital(words)
+  has_capital(words)
 }
 
 // It's none unless the words have a capital or a year.
 pub fn after(note: Str, mask: [u8], place_end: Int) -> Sequel? {
   end = sentence_end(mask[..masks.paragraph_end(note, place_end)], place_end)
   if mask.skip(place_end, ".") >= end { return none }
-  line = citations.one_line(masks.with_plain_spaces(links.without_markers(note[place_end..end])))
+  line = one_line(masks.with_plain_spaces(links.without_markers(note[place_end..end])))
   clauses = addresses.left_out_of(line)
     .split_in(ascii_set(",;:()[]"))
     .map(clause => "{clause.trim_chars(ascii_set(" .<"))}")

@@ -1,6 +1,7 @@
 // Tells italics that hold only a signal, as in "*But see* Smith", from a title. It reads a mask
 // (masks.stet) that has only been filled in as far as those italics.
-import ./masks { is_word_byte, letters, phrase_end }
+import ./masks
+import ./scanning { is_word_byte, letters, phrase_end }
 
 // A signal is one of these, perhaps with one word before it and qualifiers after it.
 const heads: List<Text> = [

@@ -2,6 +2,7 @@
 import ./masks
 import ./pinpoints
 import ./places
+import ./scanning { letters }
 
 // `sign` is a §, which may be a section or a paragraph. `title` has no number, as in "Preface",
 // and `other` has no label that's known, as in "[47]" or "entry 14".
@@ -43,8 +44,6 @@ const labels_before_page: List<Text> = [
   "pt", "part", "ch", "chap", "chapter", "app", "appendix", "sec", "section", "§",
 ]
 
-const label_bytes = ascii_set_where(c => c is 'a'..='z' | 'A'..='Z')
-
 // Returns the label that an item begins with, in small letters.
 fn label_of(item: [u8]) -> Text {
   rest = item[pinpoints.skip_at(item, 0)..]
@@ -52,7 +51,7 @@ fn label_of(item: [u8]) -> Text {
     if rest.starts_with(sign) { return sign }
   }
 
-  rest[..rest.skip(0, label_bytes)].lower_ascii().utf8_lossy()
+  rest[..rest.skip(0, letters)].lower_ascii().utf8_lossy()
 }
 
 pub const kinds_by_label: Map<Text, Kind> =

@@ -8,6 +8,7 @@ import ./places
 import ./references
 import ./scanning { bare, has_capital, is_mark, is_word_byte, one_line }
 import ./sequels { Sequel }
+import ./signals
 import ./units { Unit }
 
 // An empty volume, date or page is one that wasn't given.
@@ -45,12 +46,6 @@ pub fn Citation.leads_to_same(self, other: Citation) -> Bool {
     and @page == other.page
     and @unread == other.unread
 }
-
-// Words that introduce a source. Where one begins another, the longer comes first.
-const signals: List<Text> = [
-  "see also ", "see generally ", "see, e.g., ", "see e.g. ", "but see ", "see ", "cf. ", "cf ",
-  "compare ", "quoted in ", "cited in ", "quoting ", "citing ",
-]
 
 pub const abbreviations: List<Text> = [
   "al", "ed", "eds", "edn", "cit", "jr", "sr", "inc", "co", "ltd",
@@ -175,39 +170,6 @@ pub fn Citation.text(self) -> Text {
   "{@source}, {place}"
 }
 
-spec fn is_signal_at(mask: [u8], at: Int) -> Bool {
-  0 <= at < mask.size
-    and not is_word_byte(mask.get(at - 1))
-    and any word in signals { mask[at..].starts_with_no_case_ascii(word) }
-}
-
-spec fn has_signal(mask: [u8]) -> Bool {
-  any at in 0..mask.size { is_signal_at(mask, at) }
-}
-
-// Returns where the first signal begins and ends.
-fn find_signal(mask: [u8]) -> (Int, Int)? {
-  claim (result is not none) == has_signal(mask)
-
-  for at in 0..mask.size {
-    if is_word_byte(mask.get(at - 1)) { continue }
-    if signals.first_where(word => mask[at..].starts_with_no_case_ascii(word)) is some(signal) {
-      // A wide space is several in a mask, and the source begins after all of them.
-      return (at, mask.skip(at + signal.size, " "))
-    }
-  }
-
-  none
-}
-
-// Whether the last words are a signal, such as "see also", however they're spaced.
-pub fn ends_with_signal(mask: [u8]) -> Bool {
-  line = "{one_line(mask.lower_ascii().utf8_lossy())} "
-  signals.any(signal => {
-    line.ends_with(signal) and not is_word_byte(line.get(line.size - signal.size - 1))
-  })
-}
-
 fn has_before_capital(mask: [u8], mark: Str) -> Bool {
   mask.split_bytes(mark)[1..].any(after => after.trim_start().first() is some('A'..='Z'))
 }
@@ -297,7 +259,7 @@ fn adds_volume(mask: [u8]) -> Bool {
 
 // These words have a page or a volume of their own, or words such as "see also".
 pub spec fn plainly_cites(mask: [u8]) -> Bool {
-  places.find(mask, 0, mask.size) is not none or adds_volume(mask) or has_signal(mask)
+  places.find(mask, 0, mask.size) is not none or adds_volume(mask) or signals.has_signal(mask)
 }
 
 // Whether the words that come after a citation seem to name another source or page.
@@ -307,7 +269,7 @@ pub fn remarks_cite(mask: [u8]) -> Bool {
   joined = mask.trim_start_chars(ascii_set(", "))
   places.find(mask, 0, mask.size) is not none
     or adds_volume(mask)
-    or find_signal(mask) is not none
+    or signals.find(mask) is not none
     or has_before_capital(mask, "; ")
     or names_work(mask)
     or has_year_before(mask, ")")
@@ -416,8 +378,9 @@ pub fn single_source(note: Str) -> Citation? {
 
   // Nor if a semicolon divides the words of its source, or a second signal does.
   claim if result is not none {
-    if find_signal(its_mask[..source_end]) is some((_, after)) {
-      not is_divided(its_mask[after..source_end]) and not has_signal(its_mask[after..source_end])
+    if signals.find(its_mask[..source_end]) is some((_, after)) {
+      not is_divided(its_mask[after..source_end])
+        and not signals.has_signal(its_mask[after..source_end])
     } else {
       not is_divided(its_mask[..source_end])
     }
@@ -426,7 +389,7 @@ pub fn single_source(note: Str) -> Citation? {
   // A note does have one if it's some words with neither, then a page, and then no citation.
   claim if first is some(place)
       and not remarks_cite(its_mask[place.end()..])
-      and not has_signal(its_mask[..place.start])
+      and not signals.has_signal(its_mask[..place.start])
       and not is_divided(its_mask[..place.start])
       and not tidy_source(note[..place.start]).is_empty() {
     result is not none
@@ -439,12 +402,12 @@ pub fn single_source(note: Str) -> Citation? {
 
   // In "For another view, see Smith", the source is what follows the signal.
   var start = 0
-  if find_signal(mask[..end]) is some((signal, after)) {
+  if signals.find(mask[..end]) is some((signal, after)) {
     if lead_cites(mask[..signal]) or may_be_in_title(mask, signal, after) { return none }
     start = after
   }
 
-  if is_list(mask[start..end]) or find_signal(mask[start..end]) is not none { return none }
+  if is_list(mask[start..end]) or signals.find(mask[start..end]) is not none { return none }
   source = tidy_source(note[start..end])
   if source.is_empty() { return none }
   var citation = Citation {

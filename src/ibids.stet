@@ -5,6 +5,7 @@ import ./masks { Pair }
 import ./pinpoints
 import ./places
 import ./scanning { is_word_char_at, is_word_char_before, one_line, starts_word, word_bytes }
+import ./signals
 import ./units { Unit }
 
 // "Ibid., p. 5", at `start..end` in its note. Its volume, date and page are empty unless it gives
@@ -280,7 +281,7 @@ fn ends_with_own_word(lead: Str) -> Bool {
   words = mask.trim_end()
   is_word_char_before(plain, words.size)
     and plain[words.size..].count("\n") < 2
-    and not citations.ends_with_signal(words)
+    and not signals.comes_last(words)
 }
 
 // Such as the "Ib." of "Late Minoan Ib.", which has a capital and no page, and goes on from a word.

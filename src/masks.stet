@@ -53,24 +53,6 @@ pub fn is_other_shorthand_at(mask: [u8], at: Int) -> Bool {
   other_shorthand.any(phrase => phrase_end(mask, at, phrase) is not none)
 }
 
-// Signals such as "but see, e.g.," are made of these.
-const signal_words: List<Text> = [
-  "see", "also", "generally", "but", "cf", "e g", "eg", "compare", "accord", "contra",
-]
-
-const around_signals = ascii_set(" .,:(*_")
-
-// Returns what follows the signal that these words begin with, or none if they don't.
-pub fn after_signal(words: [u8]) -> [u8]? {
-  start = words.skip(0, around_signals)
-  var at = start
-  while signal_words.filter_map(word => phrase_end(words, at, word)).first() is some(end) {
-    at = words.skip(end, around_signals)
-  }
-
-  if at == start { none } else { words[at..] }
-}
-
 // Returns where the pair that opens at `start` closes. It can't close before a letter, since that's
 // an apostrophe. `unclosed` has the marks that nothing further on closes, to save looking again.
 fn find_close(mask: [u8], start: Int, pair: Pair, edit unclosed: List<Text>) -> Int? {
@@ -110,7 +92,7 @@ inline fn enclosed_at(mask: [u8], start: Int, edit unclosed: List<Text>) -> Encl
     // Shorthand is often in italics, and isn't a title.
     words = mask[start + pair.open.size..close].lower_ascii()
     is_shorthand = words.contains("ibid")
-      or (after_signal(words) else words).starts_with("ib.")
+      or (signals.after(words) else words).starts_with("ib.")
       or is_other_shorthand_at(words, 0)
       or words == "ib".bytes
       or words == "id".bytes
@@ -215,7 +197,7 @@ pub fn with_plain_signals(text: Str, is_chosen: fn([u8]) -> Bool) -> Text? {
     Enclosed { end, is_title, .. } = enclosed_at(spaced, at, edit unclosed) else continue
     if is_title { title_end = end }
     pair = emphases.first_where(pair => spaced[at..end].starts_with(pair.open)) else continue
-    rest = after_signal(spaced[at + pair.open.size..end]) else continue
+    rest = signals.after(spaced[at + pair.open.size..end]) else continue
     if not is_chosen(without_emphases(rest.utf8_lossy())) { continue }
     plain.add(text[done..at] + without_emphases(text[at..end]))
     done = end

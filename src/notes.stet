@@ -9,6 +9,7 @@ import ./pinpoints
 import ./places
 import ./references
 import ./scanning { has_digit, is_digit_at, is_word_byte, one_line, phrase_end, word_bytes }
+import ./signals
 
 // What an ibid. after a note would refer to. If the note doesn't cite just one source, `citation`
 // is a placeholder that quotes it. `may_be_remark` is set if nothing in the full note shows that
@@ -169,7 +170,7 @@ fn cites_only(ibid: Ibid, mask: [u8]) -> Bool {
 fn begins_with_shorthand(words: [u8]) -> Bool {
   masks.is_other_shorthand_at(words, 0)
     or ibids.is_at(words, 0)
-    or (pointers + note_words).any(word => phrase_end(words, 0, word) is not none)
+    or (signals.warning_pointers + note_words).any(word => phrase_end(words, 0, word) is not none)
 }
 
 // A mask hides "*See also supra*" as it does a title, so that a source is never cut off inside
@@ -217,7 +218,6 @@ fn cited_in_full(text: Str) -> Cited {
 }
 
 const note_words: List<Text> = ["note", "notes", "footnote", "footnotes", "n", "nn", "fn"]
-const pointers: List<Text> = ["see", "see also", "cf", "above", "below"]
 
 // Returns where words such as "note 3" end.
 fn note_number_end(mask: [u8], at: Int) -> Int? {
@@ -236,7 +236,7 @@ fn points_to_note(mask: [u8], at: Int) -> Bool {
     return mask.get(at - 1) == '(' or next.starts_with("above") or next.starts_with("below")
   }
 
-  pointers.any(pointer => {
+  signals.warning_pointers.any(pointer => {
     phrase_end(mask, at, pointer) is some(end)
       and note_number_end(mask, mask.skip(end, ascii_set("., "))) is not none
   })

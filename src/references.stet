@@ -8,6 +8,7 @@ import ./passages
 import ./pinpoints
 import ./places
 import ./scanning { digits, is_digit_at, is_word_char_at, letters, starts_word, word_bytes }
+import ./signals
 
 pub data Extent { start: Int, end: Int }
 
@@ -90,15 +91,16 @@ fn last_word(mask: [u8]) -> ([u8], [u8]) {
   if starts_word(words, before.size) { (before, words[before.size..]) } else { (words, []) }
 }
 
-fn ends_with_pointer(mask: [u8]) -> Bool {
-  if mask.trim_end_chars(gaps).strip_suffix(".") is some(shorter) {
-    return last_word(shorter).1.equals_no_case_ascii("cf")
+// Whether these are the last words, with only gaps between and after them.
+fn ends_with_words(mask: [u8], words: Str) -> Bool {
+  if words.strip_suffix(".") is some(short) {
+    return mask.trim_end_chars(gaps).strip_suffix(".") is some(rest)
+      and ends_with_words(rest, short)
   }
 
   (before, word) = last_word(mask)
-  if word.equals_no_case_ascii("also") { return last_word(before).1.equals_no_case_ascii("see") }
-  if word.equals_no_case_ascii("to") { return last_word(before).1.equals_no_case_ascii("text") }
-  word.equals_no_case_ascii("see")
+  (earlier, some(last)) = words.cut_last(' ') else return word.equals_no_case_ascii(words)
+  word.equals_no_case_ascii(last) and ends_with_words(before, earlier)
 }
 
 fn direction_named(word: [u8]) -> Direction? {
@@ -180,7 +182,9 @@ fn read_at(text: Str, mask: [u8], start: Int, is_quoted: Bool) -> Reference? {
   var before = direction_before(mask, start), after = direction_after(mask, end)
   if after is not none and before?.is_set_off == true { before = none }
   if before is not none and after?.is_set_off == true { after = none }
-  is_pointed = before is not none or after is not none or ends_with_pointer(mask[..start])
+  is_pointed = before is not none
+    or after is not none
+    or signals.reference_pointers.any(pointer => ends_with_words(mask[..start], pointer))
   standing: Standing = if not is_plain and not is_pointed {
     :bare
   } else if is_quoted {

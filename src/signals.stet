@@ -1,16 +1,78 @@
-// Tells italics that hold only a signal, as in "*But see* Smith", from a title. It reads a mask
-// (masks.stet) that has only been filled in as far as those italics.
+// A signal is the words that introduce a citation, such as "see also" or "cf.". Which words count
+// depends on where they stand, and on what a mistake there would cost, so there's a list for each
+// setting. They're all here.
 import ./masks
-import ./scanning { is_word_byte, letters, phrase_end }
+import ./scanning { is_word_byte, letters, one_line, phrase_end }
 
-// A signal is one of these, perhaps with one word before it and qualifiers after it.
-const heads: List<Text> = [
-  "see", "cf", "e g", "eg", "compare", "accord", "contra", "quoted in", "cited in", "quoting",
-  "citing",
-]
+// These can be a whole signal. They're matched in any case and with any punctuation, so "e g" is
+// "e.g." too.
+const main_words: List<Text> = ["see", "cf", "e g", "eg", "compare", "accord", "contra"]
 
-const first_words: List<Text> = heads + ["but", "also"]
+// So can these, which bring in a source at second hand.
+const second_hand: List<Text> = ["quoted in", "cited in", "quoting", "citing"]
+
+// These come before a main word, as in "but see", and after one, as in "see also".
+const openers: List<Text> = ["but", "also"]
 const qualifiers: List<Text> = ["also", "generally", "e g", "eg"]
+
+// In plain type, a signal begins a source wherever it stands. So only these exact spellings count,
+// and not "accord", "contra" or a lone "e.g.", which may be words of a sentence or a title. Where
+// one begins another, the longer comes first.
+const plain_signals: List<Text> = [
+  "see also ", "see generally ", "see, e.g., ", "see e.g. ", "but see ", "see ", "cf. ", "cf ",
+  "compare ",
+] + second_hand.map(words => "{words} ")
+
+// In italics of its own, as in "*But see* Smith", any whole signal counts. But it has to be told
+// from a title, so it has just one head, with at most one opener before it and qualifiers after it.
+const heads: List<Text> = main_words + second_hand
+const first_words: List<Text> = heads + openers
+
+// In the italics of its shorthand, as in "*See id.*", the shorthand shows that it's no title. So
+// these may come in any order. Those at second hand aren't among them.
+const before_shorthand: List<Text> = Set.of(main_words + openers + qualifiers).keys()
+
+// Before words such as "note 3", these point to one of the writer's own notes. Those that only
+// bring a warning are matched with any punctuation, and include two directions.
+pub const warning_pointers: List<Text> = ["see", "see also", "cf", "above", "below"]
+
+// With --references, these have the number rewritten. So they're just the ones that README.md
+// promises, and "cf." needs its full stop. Directions are read by references.stet, to be swapped.
+pub const reference_pointers: List<Text> = ["see", "see also", "cf.", "text to"]
+
+spec fn is_signal_at(mask: [u8], at: Int) -> Bool {
+  0 <= at < mask.size
+    and not is_word_byte(mask.get(at - 1))
+    and any word in plain_signals { mask[at..].starts_with_no_case_ascii(word) }
+}
+
+pub spec fn has_signal(mask: [u8]) -> Bool {
+  any at in 0..mask.size { is_signal_at(mask, at) }
+}
+
+// Returns where the first plain signal begins and ends.
+pub fn find(mask: [u8]) -> (Int, Int)? {
+  claim (result is not none) == has_signal(mask)
+
+  for at in 0..mask.size {
+    if is_word_byte(mask.get(at - 1)) { continue }
+    if plain_signals.first_where(word => mask[at..].starts_with_no_case_ascii(word))
+        is some(signal) {
+      // A wide space is several in a mask, and the source begins after all of them.
+      return (at, mask.skip(at + signal.size, " "))
+    }
+  }
+
+  none
+}
+
+// Whether the last words are a plain signal, such as "see also", however they're spaced.
+pub fn comes_last(mask: [u8]) -> Bool {
+  line = "{one_line(mask.lower_ascii().utf8_lossy())} "
+  plain_signals.any(signal => {
+    line.ends_with(signal) and not is_word_byte(line.get(line.size - signal.size - 1))
+  })
+}
 
 const punctuation = ascii_set(".,:")
 
@@ -25,7 +87,7 @@ fn marks_end(mask: [u8], start: Int) -> Int {
 data SignalEnd { end: Int, pause: u8? }
 
 // Reads the signal that begins at `start`, which can't end inside italics.
-fn read_at(mask: [u8], start: Int) -> SignalEnd? {
+fn read_italic(mask: [u8], start: Int) -> SignalEnd? {
   var at = start, is_italic = false, has_head = false, found: SignalEnd? = none
   loop {
     word_start = marks_end(mask, at)
@@ -81,6 +143,19 @@ pub fn in_italics_at(mask: [u8], open: Int) -> (Int, Int)? {
   lead = mask[..open].trim_end_chars(ascii_set(" ,"))
   last_word = lead.trim_end_chars(letters).size
   start = if lead[last_word..].equals_no_case_ascii("see") { last_word } else { open }
-  ending = try read_at(mask, start)
+  ending = try read_italic(mask, start)
   if ending.end <= open or may_be_title(mask, start, ending) { none } else { (start, ending.end) }
+}
+
+const around_signals = ascii_set(" .,:(*_")
+
+// Returns what follows the signal that these words begin with, or none if they don't.
+pub fn after(words: [u8]) -> [u8]? {
+  start = words.skip(0, around_signals)
+  var at = start
+  while before_shorthand.filter_map(word => phrase_end(words, at, word)).first() is some(end) {
+    at = words.skip(end, around_signals)
+  }
+
+  if at == start { none } else { words[at..] }
 }

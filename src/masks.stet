@@ -2,8 +2,9 @@
 // a position in the other. Titles, quotations and code are filled with T, so that the punctuation
 // in them isn't taken for the note's own. Those in italics begin with U, as if underlined. Every
 // kind of space is a space, and every dash a hyphen. Whatever signal is in italics of its own is a
-// plain "see".
-import ./scanning { has_capital, is_word_byte, phrase_end }
+// plain "see" (signals.stet).
+import ./scanning { is_word_byte }
+import ./shorthand
 import ./signals
 
 const stand_ins: List<(Text, Text)> = [
@@ -44,15 +45,6 @@ const quotes: List<Pair> = [
   Pair { open: "`", close: "`" },
 ]
 
-// These refer to another note, and can't be repaired.
-const other_shorthand: List<Text> = [
-  "id.", "id at", "idem", "eadem", "op cit", "loc cit", "supra", "infra",
-]
-
-pub fn is_other_shorthand_at(mask: [u8], at: Int) -> Bool {
-  other_shorthand.any(phrase => phrase_end(mask, at, phrase) is not none)
-}
-
 // Returns where the pair that opens at `start` closes. It can't close before a letter, since that's
 // an apostrophe. `unclosed` has the marks that nothing further on closes, to save looking again.
 fn find_close(mask: [u8], start: Int, pair: Pair, edit unclosed: List<Text>) -> Int? {
@@ -75,9 +67,9 @@ fn find_close(mask: [u8], start: Int, pair: Pair, edit unclosed: List<Text>) -> 
 }
 
 // A quotation, or words in italics, whose closing mark is at `close..end`.
-data Enclosed { close: Int, end: Int, is_title: Bool = true }
+pub data Enclosed { close: Int, end: Int, is_title: Bool = true }
 
-inline fn enclosed_at(mask: [u8], start: Int, edit unclosed: List<Text>) -> Enclosed? {
+pub inline fn enclosed_at(mask: [u8], start: Int, edit unclosed: List<Text>) -> Enclosed? {
   may_open = mask.get(start - 1) is none | some(' ' | '(' | '[' | '-')
   if not may_open or is_word_byte(mask[start]) { return none }
   for pair in quotes {
@@ -93,7 +85,7 @@ inline fn enclosed_at(mask: [u8], start: Int, edit unclosed: List<Text>) -> Encl
     words = mask[start + pair.open.size..close].lower_ascii()
     is_shorthand = words.contains("ibid")
       or (signals.after(words) else words).starts_with("ib.")
-      or is_other_shorthand_at(words, 0)
+      or shorthand.is_latin_at(words, 0)
       or words == "ib".bytes
       or words == "id".bytes
     return Enclosed { close, end: close + pair.close.size, is_title: not is_shorthand }
@@ -123,13 +115,6 @@ pub fn with_plain_spaces(text: Str) -> Text {
   plain
 }
 
-// It keeps any capital, and is padded with spaces.
-fn write_see(edit signal: [u8]) {
-  word = if has_capital(signal) { "See" } else { "see" }
-  signal.fill(' ')
-  for at, byte in word.bytes { signal[at] = byte }
-}
-
 pub fn mask_of(text: Str) -> List<u8> {
   var mask = with_stand_ins(copy text.bytes), at = 0, unclosed = List<Text>()
   while at < mask.size {
@@ -140,8 +125,7 @@ pub fn mask_of(text: Str) -> List<u8> {
 
     last = mask[close - 1]
     is_italic = emphases.any(pair => mask[at..].starts_with(pair.open))
-    if is_italic and signals.in_italics_at(mask, at) is some((start, signal_end)) {
-      write_see(edit mask[start..signal_end])
+    if is_italic and signals.mask_as_see(edit mask, at) is some(signal_end) {
       at = signal_end
       continue
     }
@@ -184,26 +168,6 @@ pub fn without_emphases(text: Str) -> Text {
   var plain: Text = text
   for pair in emphases { plain = plain.replace(pair.open, "").replace(pair.close, "") }
   plain
-}
-
-// Returns the text without the italics that begin with a signal, if `is_chosen` accepts the rest of
-// their words. It's none if there are no such italics.
-pub fn with_plain_signals(text: Str, is_chosen: fn([u8]) -> Bool) -> Text? {
-  if text.find_in(ascii_set("*_<")) is none { return none }
-  spaced = with_stand_ins(copy text.bytes)
-  var plain = "", done = 0, title_end = 0, unclosed = List<Text>()
-  for at in 0..spaced.size {
-    if at < max(done, title_end) { continue }
-    Enclosed { end, is_title, .. } = enclosed_at(spaced, at, edit unclosed) else continue
-    if is_title { title_end = end }
-    pair = emphases.first_where(pair => spaced[at..end].starts_with(pair.open)) else continue
-    rest = signals.after(spaced[at + pair.open.size..end]) else continue
-    if not is_chosen(without_emphases(rest.utf8_lossy())) { continue }
-    plain.add(text[done..at] + without_emphases(text[at..end]))
-    done = end
-  }
-
-  if done == 0 { none } else { plain + text[done..] }
 }
 
 const quotation_marks: List<Text> = ["\"", "“", "”", "„", "‘", "«", "»"]

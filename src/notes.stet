@@ -7,8 +7,8 @@ import ./masks
 import ./meanings { meaning_of }
 import ./pinpoints
 import ./places
-import ./references
-import ./scanning { has_digit, is_digit_at, is_word_byte, one_line, phrase_end, word_bytes }
+import ./scanning { has_digit, is_word_byte, one_line }
+import ./shorthand
 import ./signals
 
 // What an ibid. after a note would refer to. If the note doesn't cite just one source, `citation`
@@ -38,7 +38,7 @@ pub fn Note.leans_on_sequel(self) -> Bool { @lean?.meant.citation.sequel is not 
 // In "Smith 45" or "Apollo 13", the number is kept as part of the source, but it may be a page. It
 // isn't if a date or a legal pinpoint came after it, or if the new page is like "[47]".
 fn Lean.may_have_two_pages(self) -> Bool {
-  words = with_plain_shorthand(@meant.citation.source) else @meant.citation.source
+  words = signals.with_plain_shorthand(@meant.citation.source) else @meant.citation.source
   source = words.bytes
   @ibid.page.first() is some(unit)
     and unit.kind != :note
@@ -166,23 +166,9 @@ fn cites_only(ibid: Ibid, mask: [u8]) -> Bool {
   not citations.lead_cites(mask[..ibid.start]) and not citations.remarks_cite(mask[ibid.end..])
 }
 
-// Whether the words after a signal begin with "ibid.", "id.", "supra", "note" or the like.
-fn begins_with_shorthand(words: [u8]) -> Bool {
-  masks.is_other_shorthand_at(words, 0)
-    or ibids.is_at(words, 0)
-    or (signals.warning_pointers + note_words).any(word => phrase_end(words, 0, word) is not none)
-}
-
-// A mask hides "*See also supra*" as it does a title, so that a source is never cut off inside
-// those italics, and the marks of "*See ibid.;*" part punctuation from the next word. Warnings go
-// by the same text without such italics, which is none if it has none.
-fn with_plain_shorthand(text: Str) -> Text? {
-  masks.with_plain_signals(text, begins_with_shorthand)
-}
-
-// Whether such italics bring in a second source.
+// Whether italics that a signal shares with its shorthand bring in a second source.
 fn hides_source(text: Str) -> Bool {
-  plain = with_plain_shorthand(text) else return false
+  plain = signals.with_plain_shorthand(text) else return false
   mask = masks.mask_of(plain)
   if ibids.find_all(plain, mask).ibids.first() is some(ibid) {
     return count_leaning(mask, [ibid]) == 0 or not cites_only(ibid, mask)
@@ -194,7 +180,7 @@ fn hides_source(text: Str) -> Bool {
 // Such as "The figure is disputed." A marker's number isn't one of the note's own digits.
 fn may_be_remark(text: Str, citation: Citation) -> Bool {
   if not citation.page.is_empty() or links.has_reference(text) { return false }
-  words = links.without_markers(with_plain_shorthand(text) else text)
+  words = links.without_markers(signals.with_plain_shorthand(text) else text)
   not has_digit(words) and not masks.has_italics_or_quotes(words)
 }
 
@@ -215,56 +201,6 @@ fn cited_in_full(text: Str) -> Cited {
   } else {
     unclear(text)
   }
-}
-
-const note_words: List<Text> = ["note", "notes", "footnote", "footnotes", "n", "nn", "fn"]
-
-// Returns where words such as "note 3" end.
-fn note_number_end(mask: [u8], at: Int) -> Int? {
-  for word in note_words {
-    number = mask.skip(phrase_end(mask, at, word) else continue, ascii_set(". "))
-    if is_digit_at(mask, number) { return mask.skip(number, word_bytes) }
-  }
-
-  none
-}
-
-// Such as "see note 3", "note 3 above" or "(n 3)", but not the "n. 3" of "p. 45 n. 3".
-fn points_to_note(mask: [u8], at: Int) -> Bool {
-  if note_number_end(mask, at) is some(end) {
-    next = mask[mask.skip(end, ascii_set(", "))..]
-    return mask.get(at - 1) == '(' or next.starts_with("above") or next.starts_with("below")
-  }
-
-  signals.warning_pointers.any(pointer => {
-    phrase_end(mask, at, pointer) is some(end)
-      and note_number_end(mask, mask.skip(end, ascii_set("., "))) is not none
-  })
-}
-
-// Finds wording that depends on where other notes are, and that this program can't repair.
-fn refers_to_note(note: Str, links_references: Bool) -> Bool {
-  text =
-    masks.with_plain_signals(note, rest => rest.is_empty() or begins_with_shorthand(rest)) else note
-  var mask = masks.mask_of(text).lower_ascii()
-  if links_references {
-    for reference in references.find_all(text) {
-      if reference.standing.warning is not none and not reference.standing.is_renumbered {
-        return true
-      }
-
-      if reference.standing == :bare { continue }
-      start = reference.before?.start else reference.start
-      mask[start..(reference.after?.end() else reference.end())].fill('t')
-    }
-  }
-
-  for at in 0..mask.size {
-    if not mask[at].is_letter() or is_word_byte(mask.get(at - 1)) { continue }
-    if masks.is_other_shorthand_at(mask, at) or points_to_note(mask, at) { return true }
-  }
-
-  false
 }
 
 // The note's ibid., if it has one, means what it would after a note that cites `previous`.
@@ -395,8 +331,8 @@ fn read(written: Str, previous: Cited, links_references: Bool) -> Note {
     :quoted_ibid
   } else if has_name {
     :name_or_ibid
-  } else if refers_to_note(spelled, links_references)
-      or (lean is not none and refers_to_note(written, links_references)) {
+  } else if shorthand.refers_to_note(spelled, links_references)
+      or (lean is not none and shorthand.refers_to_note(written, links_references)) {
     // Italics that an ibid. shares with other shorthand look like a title once it's spelled out.
     :cross_reference
   } else {

@@ -8,6 +8,7 @@ import ./passages
 import ./pinpoints
 import ./places
 import ./scanning { digits, is_digit_at, is_word_char_at, letters, starts_word, word_bytes }
+import ./shorthand
 import ./signals
 
 pub data Extent { start: Int, end: Int }
@@ -209,16 +210,16 @@ fn share_direction(edit first: Reference, edit second: Reference) {
   if after.is_set_off and not before.is_set_off { first.after = none } else { second.before = none }
 }
 
-fn begins_with_shorthand(words: [u8]) -> Bool {
-  masks.is_other_shorthand_at(words, 0) or direction_named(word_from(words, 0)) is not none
+// Whether the words after a signal begin with a direction word, or with "id." or the like.
+pub fn may_lead_to_page(words: [u8]) -> Bool {
+  shorthand.is_latin_at(words, 0) or direction_named(word_from(words, 0)) is not none
 }
 
 // A note that comes straight after a page or an ibid. is the cited work's. `written` is the text
 // before a reference, and `rest` is the mask from its word on. Returns none if that text makes no
 // difference.
 fn standing_after(written: Str, rest: [u8], ends_citation: Bool) -> Standing? {
-  // The page of "*See supra* 45" or "*See id. at 45*" isn't in or after a title.
-  lead = masks.with_plain_signals(written, begins_with_shorthand) else written
+  lead = signals.with_plain_pages(written) else written
   mask = masks.mask_of(lead)
   words = mask[..passages.with_stars(mask).trim_end_chars(ascii_set(" *,(>")).size]
   gap = mask[words.size..]

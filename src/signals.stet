@@ -1,8 +1,17 @@
 // A signal is the words that introduce a citation, such as "see also" or "cf.". Which words count
 // depends on where they stand, and on what a mistake there would cost, so there's a list for each
 // setting. They're all here.
+//
+// Italics usually mean a title, which a mask (masks.stet) hides, so a signal in them needs care:
+// - In italics of its own, it's masked as a plain "see" by `mask_as_see`. It then ends where a
+//   source begins, as a plain one does.
+// - In italics that it shares, as in "*See also supra* note 1", it has to stay hidden, or a source
+//   would be cut off inside them. And the marks of "*See ibid.;*" part punctuation from the next
+//   word. So warnings go by a second reading of the text, from the `with_plain_` functions.
 import ./masks
-import ./scanning { is_word_byte, letters, one_line, phrase_end }
+import ./references
+import ./scanning { has_capital, is_word_byte, letters, one_line, phrase_end }
+import ./shorthand
 
 // These can be a whole signal. They're matched in any case and with any punctuation, so "e g" is
 // "e.g." too.
@@ -137,14 +146,24 @@ fn may_be_title(mask: [u8], start: Int, ending: SignalEnd) -> Bool {
     or (ending.pause == ',' and (follows_name or next is some('0'..='9' | 'a'..='z')))
 }
 
-// Returns where a signal begins and ends, if the italics that open at `open` hold nothing else.
-pub fn in_italics_at(mask: [u8], open: Int) -> (Int, Int)? {
+// It keeps any capital, and is padded with spaces.
+fn write_see(edit signal: [u8]) {
+  word = if has_capital(signal) { "See" } else { "see" }
+  signal.fill(' ')
+  for at, byte in word.bytes { signal[at] = byte }
+}
+
+// If the italics that open at `open` hold only a signal, puts "see" in its place, and returns where
+// it ends. The mask has only been filled in as far as those italics.
+pub fn mask_as_see(edit mask: [u8], open: Int) -> Int? {
   // In "See *also*", it began before them.
   lead = mask[..open].trim_end_chars(ascii_set(" ,"))
   last_word = lead.trim_end_chars(letters).size
   start = if lead[last_word..].equals_no_case_ascii("see") { last_word } else { open }
   ending = try read_italic(mask, start)
-  if ending.end <= open or may_be_title(mask, start, ending) { none } else { (start, ending.end) }
+  if ending.end <= open or may_be_title(mask, start, ending) { return none }
+  write_see(edit mask[start..ending.end])
+  ending.end
 }
 
 const around_signals = ascii_set(" .,:(*_")
@@ -159,3 +178,36 @@ pub fn after(words: [u8]) -> [u8]? {
 
   if at == start { none } else { words[at..] }
 }
+
+// Returns the text without the italics that begin with a signal, if `is_chosen` accepts the rest of
+// their words. It's none if there are no such italics.
+fn without_italics(text: Str, is_chosen: fn([u8]) -> Bool) -> Text? {
+  if text.find_in(ascii_set("*_<")) is none { return none }
+  spaced = masks.with_stand_ins(copy text.bytes)
+  var plain = "", done = 0, title_end = 0, unclosed = List<Text>()
+  for at in 0..spaced.size {
+    if at < max(done, title_end) { continue }
+    masks.Enclosed { end, is_title, .. } =
+      masks.enclosed_at(spaced, at, edit unclosed) else continue
+    if is_title { title_end = end }
+    pair = masks.emphases.first_where(pair => spaced[at..end].starts_with(pair.open)) else continue
+    rest = after(spaced[at + pair.open.size..end]) else continue
+    if not is_chosen(masks.without_emphases(rest.utf8_lossy())) { continue }
+    plain.add(text[done..at] + masks.without_emphases(text[at..end]))
+    done = end
+  }
+
+  if done == 0 { none } else { plain + text[done..] }
+}
+
+// To judge what a note cites, this takes the italics off "*See id.*" or "*See ibid.;*".
+pub fn with_plain_shorthand(text: Str) -> Text? { without_italics(text, shorthand.begins) }
+
+// To warn of "*See* note 3", this takes them off a signal alone too, even one that may be a title.
+pub fn with_plain_pointers(text: Str) -> Text? {
+  without_italics(text, rest => rest.is_empty() or shorthand.begins(rest))
+}
+
+// To find the page before a reference, this takes them off "*See supra* 45" or "*See id. at 45*",
+// where it would seem to be after a title or inside one.
+pub fn with_plain_pages(text: Str) -> Text? { without_italics(text, references.may_lead_to_page) }

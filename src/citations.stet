@@ -19,9 +19,9 @@ pub data Citation {
   page: List<Unit> = [],
   // A date that an ibid. gave, and that may or may not replace the earlier one. Both are written.
   unsettled_date: Text = "",
-  // The words after its page, or after an earlier ibid.'s, if they go on with a number. They
-  // aren't written, but they put the page in doubt. So does a unit that an ibid. might have kept.
-  unread: Text = "",
+  // Whatever puts its page in doubt: words after the place that go on with a number, or a year, a
+  // volume or a unit that an ibid. leaves unclear. They're only compared, and never written.
+  doubtful_words: Text = "",
   // The words after its full note's place that may be part of the source. They aren't written.
   sequel: Sequel? = none,
   // An ibid. replaced its page with words, such as "Preface", that may have been only a remark.
@@ -35,7 +35,7 @@ pub data Citation {
   is_date_run_in: Bool = false,  // There's no comma, as in "Letter of 4 May 1850".
 }
 
-pub fn Citation.is_page_in_doubt(self) -> Bool { not @unread.is_empty() or @may_lack_page }
+pub fn Citation.is_page_in_doubt(self) -> Bool { not @doubtful_words.is_empty() or @may_lack_page }
 
 pub fn Citation.leads_to_same(self, other: Citation) -> Bool {
   @source == other.source
@@ -44,7 +44,7 @@ pub fn Citation.leads_to_same(self, other: Citation) -> Bool {
     and @date == other.date
     and @unsettled_date == other.unsettled_date
     and @page == other.page
-    and @unread == other.unread
+    and @doubtful_words == other.doubtful_words
 }
 
 pub const abbreviations: List<Text> = [
@@ -420,7 +420,7 @@ pub fn single_source(note: Str) -> Citation? {
     if place.date is some(date) { citation.date = one_line(note[date.start..date.end]) }
     citation.page = units.split(one_line(note[place.page_start..place.page_end]))
     citation.before_page = place.before_page
-    citation.unread = unread_after(note, mask, place.end())
+    citation.doubtful_words = unread_after(note, mask, place.end())
     citation.sequel = sequels.after(note, mask, place.end())
   }
 

@@ -20,7 +20,7 @@ pub data Ibid {
   // One that isn't read as its date, as in "Ibid., letter of 5 May 1850".
   date_in_words: Text = "",
   page: List<Unit> = [],
-  unread: Text = "",            // As in a Citation.
+  unread: Text = "",            // The words after it, if they go on with a number.
   may_be_remark: Bool = false,  // Its page is words with a capital and no number.
   before_page: places.Marks = ", ",
   prefix: Text = "",
@@ -41,6 +41,14 @@ fn Ibid.may_give_issue(self, previous: Citation) -> Bool {
   not @page.is_empty() and previous.volume.has(',') and @volume.parse_digits(10) is not none
 }
 
+// Returns the words that put its page in doubt, if it brings a doubt of its own.
+fn Ibid.doubtful_words(self, previous: Citation) -> Text? {
+  if not @unread.is_empty() { return @unread }
+  if @may_give_year(previous) { return @page[0].words }
+  if @may_give_issue(previous) { return previous.volume }
+  if @gives_volume_or_date() { none } else { units.rival(previous.page, @page)?.words }
+}
+
 // Whether words such as "Preface" stand in place of a page, once it's read after `previous`.
 fn Ibid.may_lose_page(self, previous: Citation) -> Bool {
   if @gives_volume_or_date() { return false }
@@ -52,8 +60,10 @@ fn Ibid.may_lose_page(self, previous: Citation) -> Bool {
 pub fn Ibid.read_after(self, previous: Citation) -> Citation {
   claim result.source == previous.source and result.sequel == previous.sequel
   claim if not @gives_volume_or_date() and @page.is_empty() and @date_in_words.is_empty() {
-    result
-      == Citation { ..previous, unread: if @unread.is_empty() { previous.unread } else { @unread } }
+    result == Citation {
+      ..previous,
+      doubtful_words: if @unread.is_empty() { previous.doubtful_words } else { @unread },
+    }
   }
 
   claim result.page
@@ -79,8 +89,13 @@ pub fn Ibid.read_after(self, previous: Citation) -> Citation {
   }
 
   // So is a doubt about the page, since the words that weren't read may have been a volume.
-  claim if not @unread.is_empty() or not previous.unread.is_empty() { not result.unread.is_empty() }
-  claim if @unread.is_empty() and @page.is_empty() { result.unread == previous.unread }
+  claim if not @unread.is_empty() or not previous.doubtful_words.is_empty() {
+    not result.doubtful_words.is_empty()
+  }
+
+  claim if @unread.is_empty() and @page.is_empty() {
+    result.doubtful_words == previous.doubtful_words
+  }
 
   // And words that may be a remark never take the place of a number without leaving a doubt.
   claim if @may_be_remark
@@ -91,16 +106,7 @@ pub fn Ibid.read_after(self, previous: Citation) -> Citation {
   }
 
   var meant = Citation { ..previous, may_lack_page: @may_lose_page(previous) }
-  if not @unread.is_empty() {
-    meant.unread = @unread
-  } else if @may_give_year(previous) {
-    meant.unread = @page[0].words
-  } else if @may_give_issue(previous) {
-    meant.unread = previous.volume
-  } else if not @gives_volume_or_date() and units.rival(previous.page, @page) is some(unit) {
-    meant.unread = unit.words
-  }
-
+  if @doubtful_words(previous) is some(words) { meant.doubtful_words = words }
   if @gives_volume_or_date() {
     meant = Citation { ..meant, page: @page, unsettled_date: "", before_page: @before_page }
   } else {

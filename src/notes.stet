@@ -235,7 +235,7 @@ spec fn is_guarded(note: Note) -> Bool {
     and if note.lean is some(lean) {
       (lean.meant.is_single or note.doubt == :unclear_source)
         and (lean.meant.citation.unsettled_date == "" or note.has_unsettled_date)
-        and (lean.meant.citation.unread == "" or note.has_doubtful_page)
+        and (lean.meant.citation.doubtful_words == "" or note.has_doubtful_page)
         and (not lean.meant.citation.may_lack_page or note.has_doubtful_page)
     }
 }

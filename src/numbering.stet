@@ -47,7 +47,9 @@ spec fn may_follow(note: Note, previous: Note) -> Bool {
       or (lean.ibid.date != "" and lean.ibid.date == meant.date))
     and (gives_part or lean.ibid.date_in_words != "" or now.unsettled_date == meant.unsettled_date)
     and (gives_part or units.within(now.page, lean.ibid.page) == meant.page)
-    and (lean.ibid.unread != "" or not lean.ibid.page.is_empty() or now.unread == meant.unread)
+    and (lean.ibid.unread != ""
+      or not lean.ibid.page.is_empty()
+      or now.doubtful_words == meant.doubtful_words)
 }
 
 pub spec fn ibids_are_safe(notes: [Note], entries: [Entry]) -> Bool {

@@ -3,8 +3,8 @@
 // setting. They're all here.
 //
 // Italics usually mean a title, which a mask (masks.stet) hides, so a signal in them needs care:
-// - In italics of its own, it's masked as a plain "see" by `mask_as_see`. It then ends where a
-//   source begins, as a plain one does.
+// - In italics of its own, it's masked as a plain "see" by `mask_as_see`. So it's left out of
+//   the source that follows it, as a plain one is.
 // - In italics that it shares, as in "*See also supra* note 1", it has to stay hidden, or a source
 //   would be cut off inside them. And the marks of "*See ibid.;*" part punctuation from the next
 //   word. So warnings go by a second reading of the text, from the `with_plain_` functions.
@@ -38,7 +38,7 @@ const heads: List<Text> = main_words + second_hand
 const first_words: List<Text> = heads + openers
 
 // In the italics of its shorthand, as in "*See id.*", the shorthand shows that it's no title. So
-// these may come in any order. Those at second hand aren't among them.
+// these may come in any order. They leave out those at second hand, so "*citing id.*" is a title.
 const before_shorthand: List<Text> = Set.of(main_words + openers + qualifiers).keys()
 
 // Before words such as "note 3", these point to one of the writer's own notes. Those that only

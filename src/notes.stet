@@ -11,6 +11,8 @@ import ./scanning { has_digit, is_word_byte, one_line }
 import ./shorthand
 import ./signals
 
+part doubts
+
 // What an ibid. after a note would refer to. If the note doesn't cite just one source, `citation`
 // is a placeholder that quotes it. `may_be_remark` is set if nothing in the full note shows that
 // it's a citation.
@@ -19,6 +21,7 @@ pub data Cited { citation: Citation, is_single: Bool, may_be_remark: Bool = fals
 // A note's first ibid., and what it meant in the old order.
 pub data Lean { ibid: Ibid, meant: Cited, follows_pinpoint: Bool }
 
+// doubts.stet explains the last three fields.
 pub data Note {
   written: Text,
   spelled: Text,      // The same with ibid. spelled out, which can stand anywhere.
@@ -26,52 +29,8 @@ pub data Note {
   lean: Lean?,
   cited: Cited,
   doubt: Doubt?,
-  has_unsettled_date: Bool,  // It can't be spelled out without a guess.
-  has_doubtful_page: Bool,   // Nor can this.
+  guesses: List<Guess>,
   may_combine: Bool,
-}
-
-pub fn Note.leans_on_remark(self) -> Bool { @lean is some(lean) and lean.meant.may_be_remark }
-
-pub fn Note.leans_on_sequel(self) -> Bool { @lean?.meant.citation.sequel is not none }
-
-// In "Smith 45" or "Apollo 13", the number is kept as part of the source, but it may be a page. It
-// isn't if a date or a legal pinpoint came after it, or if the new page is like "[47]".
-fn Lean.may_have_two_pages(self) -> Bool {
-  words = signals.with_plain_shorthand(@meant.citation.source) else @meant.citation.source
-  source = words.bytes
-  @ibid.page.first() is some(unit)
-    and unit.kind != :note
-    and @meant.citation.date.is_empty()
-    and not @follows_pinpoint
-    and not pinpoints.is_bracketed(unit.words, 0)
-    and source.last() is some('0'..='9')
-    and not dates.is_year_at(source, source.size - 4)
-}
-
-// Spelled out, it has a page or a volume, and its source may have one already.
-pub fn Lean.may_have_two_places(self) -> Bool {
-  citation = @meant.citation
-  @may_have_two_pages()
-    or (citation.may_hide_page and not citation.page.is_empty())
-    or (not citation.volume.is_empty()
-      and places.has_labeled_volume(masks.mask_of(citation.source)))
-}
-
-// "Ibid., 52" after "Smith 45" is identical to "Smith, 45, 52", in which the 45 is a page.
-pub fn Note.may_gain_page(self, twin: Note) -> Bool {
-  @lean is some(lean)
-    and lean.may_have_two_places()
-    and meaning_of(twin.cited.citation.source).size < meaning_of(@cited.citation.source).size
-}
-
-// Why the writer has to look at a note.
-pub table Doubt   | message: Str {
-  unclear_source  | "has an ibid. with no single source before it: look for \"[source unclear\""
-  inner_ibid      | "has an ibid. after a citation of its own, which is left as it is"
-  quoted_ibid     | "has an ibid. inside quotes, which is left as it is"
-  name_or_ibid    | "has an \"Ib.\" that may be part of a name, which is left as it is"
-  cross_reference | "refers to another note in words, which are left as they are"
 }
 
 const placeholder_start = "[source unclear: "
@@ -158,10 +117,6 @@ fn spell_out(written: Str, leaning: [Ibid], meant: [Citation]) -> Text {
   text + written[done..]
 }
 
-fn count_ibids(text: [u8]) -> Int {
-  text.lower_ascii().split_bytes("ibid")[1..].count(after => not is_word_byte(after.first()))
-}
-
 fn cites_only(ibid: Ibid, mask: [u8]) -> Bool {
   not citations.lead_cites(mask[..ibid.start]) and not citations.remarks_cite(mask[ibid.end..])
 }
@@ -203,6 +158,44 @@ fn cited_in_full(text: Str) -> Cited {
   }
 }
 
+// What has been found in a note. `leaning` is those of its `ibids` that lean on the note before,
+// and `has_name` is as in ibids.Found.
+data Reading {
+  written: Str,
+  spelled: Str,
+  mask: [u8],
+  ibids: [Ibid],
+  leaning: [Ibid],
+  has_name: Bool,
+}
+
+fn lean_of(ibid: Ibid, meant: Citation, previous: Cited) -> Lean {
+  follows_pinpoint = previous.citation.page.any(unit => {
+    pinpoints.end_of(masks.mask_of(unit.words), 0) is not none
+  })
+
+  Lean { ibid, meant: Cited { ..previous, citation: meant }, follows_pinpoint }
+}
+
+// Returns what an ibid. in the next note would refer to.
+fn Reading.cited(self, lean: Lean?, previous: Cited) -> Cited {
+  if @ibids.is_empty() {
+    return if hides_source(@written) { unclear(@written) } else { cited_in_full(@written) }
+  }
+
+  if @ibids.size == 1
+      and lean is some(only)
+      and cites_only(only.ibid, @mask)
+      and not hides_source(@written) {
+    return only.meant
+  }
+
+  if previous.is_single { return unclear(@spelled) }
+
+  // Placeholders that quoted placeholders could double in size with every note.
+  unclear(spell_out(@written, @leaning, resolve(@leaning, Citation { source: "…" })))
+}
+
 // The note's ibid., if it has one, means what it would after a note that cites `previous`.
 spec fn leans_on(note: Note, previous: Cited) -> Bool {
   lean = note.lean else return true
@@ -219,24 +212,6 @@ spec fn is_spelled_out(note: Note) -> Bool {
     and if note.cited.is_single {
       note.cited == lean.meant
         and is_all_spelled(note.written, lean.ibid, lean.meant.citation, note.spelled)
-    }
-}
-
-// A note whose ibid. has no single source, or a source, a date or a page in doubt, is marked and is
-// set aside.
-spec fn is_guarded(note: Note) -> Bool {
-  note.may_combine
-      == (note.doubt is none
-        and not note.has_unsettled_date
-        and not note.has_doubtful_page
-        and not note.leans_on_remark()
-        and not note.leans_on_sequel()
-        and not note.written.is_blank())
-    and if note.lean is some(lean) {
-      (lean.meant.is_single or note.doubt == :unclear_source)
-        and (lean.meant.citation.unsettled_date == "" or note.has_unsettled_date)
-        and (lean.meant.citation.doubtful_words == "" or note.has_doubtful_page)
-        and (not lean.meant.citation.may_lack_page or note.has_doubtful_page)
     }
 }
 
@@ -297,68 +272,13 @@ fn read(written: Str, previous: Cited, links_references: Bool) -> Note {
   leaning = found[..count_leaning(mask, found)]
   meant = resolve(leaning, previous.citation)
   spelled = spell_out(written, leaning, meant)
-  lean = leaning.first().map(ibid => {
-    Lean {
-      ibid,
-      meant: Cited { ..previous, citation: meant[0] },
-      follows_pinpoint: previous.citation.page.any(unit => {
-        pinpoints.end_of(masks.mask_of(unit.words), 0) is not none
-      }),
-    }
-  })
-
-  cited = if found.is_empty() {
-    if hides_source(written) { unclear(written) } else { cited_in_full(written) }
-  } else if found.size == 1
-      and lean is some(only)
-      and cites_only(only.ibid, mask)
-      and not hides_source(written) {
-    only.meant
-  } else if previous.is_single {
-    unclear(spelled)
-  } else {
-    // Placeholders that quoted placeholders could double in size with every note.
-    unclear(spell_out(written, leaning, resolve(leaning, Citation { source: "…" })))
-  }
-
-  lacks_source =
-    (lean is not none and not previous.is_single) or spelled.contains(placeholder_start)
-  doubt: Doubt? = if lacks_source {
-    :unclear_source
-  } else if leaning.size < found.size {
-    :inner_ibid
-  } else if count_ibids(written) > count_ibids(mask) {
-    :quoted_ibid
-  } else if has_name {
-    :name_or_ibid
-  } else if shorthand.refers_to_note(spelled, links_references)
-      or (lean is not none and shorthand.refers_to_note(written, links_references)) {
-    // Italics that an ibid. shares with other shorthand look like a title once it's spelled out.
-    :cross_reference
-  } else {
-    none
-  }
-
-  // Notes that are in doubt, or are still to be written, needn't turn out to be the same.
-  has_unsettled_date = meant.any(citation => not citation.unsettled_date.is_empty())
-  has_doubtful_page = meant.any(citation => citation.is_page_in_doubt())
-  may_combine = doubt is none
-    and not has_unsettled_date
-    and not has_doubtful_page
-    and not (lean is not none and previous.may_be_remark)
-    and lean?.meant.citation.sequel is none
-    and not written.is_blank()
-  Note {
-    written,
-    spelled,
-    meaning: meaning_of(spelled),
-    lean,
-    cited,
-    doubt,
-    has_unsettled_date,
-    has_doubtful_page,
-    may_combine,
-  }
+  lean = leaning.first().map(ibid => lean_of(ibid, meant[0], previous))
+  reading = Reading { written, spelled, mask, ibids: found, leaning, has_name }
+  cited = reading.cited(lean, previous)
+  doubt = reading.doubt(previous, links_references)
+  guesses = guesses_in(meant, previous)
+  may_combine = not is_set_aside(written, doubt, guesses)
+  Note { written, spelled, meaning: meaning_of(spelled), lean, cited, doubt, guesses, may_combine }
 }
 
 pub fn read_all(texts: [Text], links_references: Bool) -> List<Note> {

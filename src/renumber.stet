@@ -98,12 +98,7 @@ fn Draft.new_label(self, chapter: Int, label: Str, plan: Plan) -> Text {
 // a page that is.
 spec fn Draft.warns_of_doubt(self, entry: Entry, remarks: [Remark]) -> Bool {
   note = @notes.get(entry.note) else return false
-  is_guess = note.lean is not none
-    and (note.has_unsettled_date
-      or note.has_doubtful_page
-      or note.leans_on_remark()
-      or note.leans_on_sequel())
-    and not entry.keeps_ibid
+  is_guess = note.lean is not none and not note.guesses.is_empty() and not entry.keeps_ibid
   (note.doubt is none and not is_guess) or any remark in remarks {
     remark.needs_attention and remark.line == @parts.notes[entry.note].line_number()
   }
@@ -152,22 +147,11 @@ fn Draft.print_note(self, entry: Entry, numbers: Numbers, edit remarks: List<Rem
   line = original.line_number()
   name = "note [^{original.label}], now [^{numbers.here[index]}],"
   text = @wording(entry, numbers)
-  if note.lean is some(lean) and not keeps_ibid {
-    var doubts = List<Text>()
-    if note.has_unsettled_date {
-      doubts.push("its date")
-    } else if note.has_doubtful_page or lean.may_have_two_places() {
-      doubts.push("its page")
-    }
-
-    if note.leans_on_remark() { doubts.push("its source") }
-    if lean.meant.citation.sequel is some(sequel) {
-      doubts.push("whether it needs \"{@with_old_labels(sequel.quoted)}\"")
-    }
-
-    advice: Text = if doubts.is_empty() { "" } else { ", but check {doubts.join(" and ")}" }
+  if note.lean is not none and not keeps_ibid {
+    checks = note.to_check().map(guess => @with_old_labels(guess.subject()))
+    advice: Text = if checks.is_empty() { "" } else { ", but check {checks.join(" and ")}" }
     message = "{name} is spelled out{advice}: {one_line(text)}"
-    remarks.push(Remark { line, message, needs_attention: not doubts.is_empty() })
+    remarks.push(Remark { line, message, needs_attention: not checks.is_empty() })
   }
 
   if note.doubt is some(doubt) {

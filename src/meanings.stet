@@ -3,9 +3,8 @@
 import ./addresses
 import ./dates
 import ./masks
-import ./places
 import ./scanning { digits, letters, word_bytes }
-import ./units
+import ./unit_labels
 
 const gap_bytes = ascii_set_where(c => c is '.' | ',' or c.is_space())
 
@@ -29,7 +28,7 @@ fn Gap.before_number(self) -> [u8] {
 
 // Such as the "l" of a line, which could be a roman numeral.
 fn Gap.follows_label(self) -> Bool {
-  places.roman_labels.any(label => label.trim_suffix(".").bytes == last_run(@before, letters))
+  unit_labels.like_numerals.any(label => label.trim_suffix(".").bytes == last_run(@before, letters))
 }
 
 // As in "1,204".
@@ -80,10 +79,9 @@ fn Gap.is_between_initials(self, left: [u8], right: [u8]) -> Bool {
     or (later is ['A'..='Z', ..] and not is_numeral(later, capital_numerals))
 }
 
-const labels: List<Text> = units.kinds_by_label.keys() + ["vol", "vols", "bk"]
-
 // It may be typed straight after its label, as in "ppxi". But "pl" is only a label.
 fn is_small_numeral(word: [u8]) -> Bool {
+  labels = unit_labels.before_numeral
   is_numeral(word, small_numerals)
     or (labels.all(label => not word.equals_no_case_ascii(label)) and labels.any(label => {
       word.starts_with_no_case_ascii(label) and is_numeral(word[label.size..], small_numerals)

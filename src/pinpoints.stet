@@ -3,11 +3,7 @@
 import ./dates { is_year_at }
 import ./places { next_item }
 import ./scanning { digits, is_digit_at, is_word_byte, letters, word_bytes }
-
-const labels: List<Text> = [
-  "s", "ss", "art", "arts", "reg", "regs", "para", "paras", "section", "sections", "sch",
-  "schedule",
-]
+import ./unit_labels
 
 // Takes in "(1)(a)", "(1)-(3)" or "(1) and (2)", but not a remark such as "(HL)".
 fn subsections_end(mask: [u8], start: Int) -> Int {
@@ -50,7 +46,8 @@ pub fn skip_at(mask: [u8], start: Int) -> Int {
 fn after_label(mask: [u8], at: Int) -> Int? {
   end = mask.skip(at, letters)
   is_initial = mask.get(at) == 'S' and end <= at + 2
-  is_label = not is_initial and labels.any(label => mask[at..end].equals_no_case_ascii(label))
+  is_label =
+    not is_initial and unit_labels.legal.any(label => mask[at..end].equals_no_case_ascii(label))
   if not is_label { return none }
   mask.skip(if mask.get(end) == '.' { end + 1 } else { end }, " ")
 }

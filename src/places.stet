@@ -6,6 +6,7 @@ import ./links
 import ./masks
 import ./pinpoints
 import ./scanning { digits, has_digit, is_digit_at, is_mark, is_word_byte, word_bytes }
+import ./unit_labels
 
 // Punctuation that sets off the parts of a place.
 pub type Marks = Text where it.bytes.all(byte => is_mark(byte))
@@ -22,19 +23,6 @@ pub data Span {
 }
 
 pub fn Span.end(self) -> Int { max(@page_end, @date?.end else 0) }
-
-const volume_labels: List<Text> = ["vol.", "vol ", "vols.", "volume ", "bk.", "book "]
-const page_labels: List<Text> = ["pp.", "pp ", "p.", "p ", "pg."]
-
-const other_labels: List<Text> = [
-  "at ", "page ", "pages ", "ch.", "chap.", "chaps.", "chapter ", "sec.", "section ", "§§", "§",
-  "¶", "para.", "paras.", "paragraph ", "part ", "pt.", "fol.", "fols.", "f.", "ff.", "col.",
-  "cols.", "line ", "lines ", "l.", "ll.", "fig.", "figure ", "table ", "pl.", "plate ", "app.",
-  "appendix ", "loc.",
-]
-
-// These only narrow down a page that has already been given.
-const note_labels: List<Text> = ["n.", "nn.", "note ", "fn."]
 
 const separators = ascii_set(".,: ")
 
@@ -118,7 +106,7 @@ fn bare_volume_end(mask: [u8], at: Int) -> Int? {
   is_volume = end > at
     and mask.get(end) == ','
     and not is_year_at(mask, at)
-    and labeled_end(mask, mask.skip(end + 1, " "), page_labels) is not none
+    and labeled_end(mask, mask.skip(end + 1, " "), unit_labels.pages) is not none
   if is_volume { end } else { none }
 }
 
@@ -132,9 +120,9 @@ fn item_after(mask: [u8], tail: Tail) -> (Int, Bool)? {
   Tail { reached, is_legal, .. } = tail
   next = next_item(mask, reached)
   labeled = pinpoints.end_of(mask, next)
-    else labeled_end(mask, next, page_labels)
-    else labeled_end(mask, next, other_labels)
-    else labeled_end(mask, next, note_labels)
+    else labeled_end(mask, next, unit_labels.pages)
+    else labeled_end(mask, next, unit_labels.others)
+    else labeled_end(mask, next, unit_labels.notes)
   if labeled is none and is_year_at(mask, next) { return none }
   if dates.read_at(mask, next) is not none { return none }
 
@@ -175,8 +163,8 @@ fn list_end(mask: [u8], first: Tail, edit known: KnownTails) -> Int {
 fn first_tail(mask: [u8], at: Int) -> Tail? {
   if dates.read_at(mask, at) is not none { return none }
   pinpoint = pinpoints.end_of(mask, at)
-  other_unit = pinpoint else labeled_end(mask, at, other_labels)
-  reached = try (other_unit else labeled_end(mask, at, page_labels) else bare_end(mask, at))
+  other_unit = pinpoint else labeled_end(mask, at, unit_labels.others)
+  reached = try (other_unit else labeled_end(mask, at, unit_labels.pages) else bare_end(mask, at))
 
   is_plural = mask[at..].starts_with("pp") or mask[at..].starts_with("ss")
   Tail { reached, is_legal: pinpoint is not none, is_plural, is_of_pages: other_unit is none }
@@ -189,7 +177,7 @@ fn pages_end(mask: [u8], at: Int, edit known: KnownTails) -> Int? {
 
 // The same for a list that begins with a note, which only an ibid.'s may.
 fn note_tail(mask: [u8], at: Int) -> Tail? {
-  Tail { reached: try labeled_end(mask, at, note_labels), is_legal: false, is_plural: false }
+  Tail { reached: try labeled_end(mask, at, unit_labels.notes), is_legal: false, is_plural: false }
 }
 
 // Reads the "n. 3" of "Ibid., n. 3".
@@ -212,9 +200,6 @@ pub fn items_in(page: [u8]) -> List<(Int, Int)> {
   items
 }
 
-// Labels that look like roman numerals: a line, a chapter or circa, and a clause.
-pub const roman_labels: List<Text> = ["l.", "c.", "cc.", "cl."]
-
 const after_page: List<Text> = [
   "and", "as", "at", "et", "etc", "f", "for", "in", "on", "passim", "per", "where",
 ]
@@ -228,22 +213,22 @@ fn is_in_sentence(mask: [u8], number_end: Int) -> Bool {
 
 // Returns where a volume's number begins, after its label if it has one.
 fn after_volume_label(mask: [u8], start: Int) -> Int {
-  label = volume_labels.first_where(label => mask[start..].starts_with_no_case_ascii(label))
+  label = unit_labels.volumes.first_where(label => mask[start..].starts_with_no_case_ascii(label))
   mask.skip(start + (label?.size else 0), " ")
 }
 
 // Returns where a volume in small roman numerals ends, and where what may be its page begins.
 fn small_volume_at(mask: [u8], start: Int) -> (Int, Int)? {
   end = try roman_end(mask, after_volume_label(mask, start), "ivxlc")
-  if roman_labels.any(word => mask[start..].starts_with(word)) { return none }
+  if unit_labels.like_numerals.any(word => mask[start..].starts_with(word)) { return none }
 
   page = mask.skip(end, separators)
   has_period = mask.get(end) == '.'
   is_page = match mask.get(page) {
     some('0'..='9') => has_period or not is_year_at(mask, page)
     some('A'..='Z') => false  // It begins a sentence, as in "xii. Table 3 has more".
-    else => labeled_end(mask, page, page_labels) is not none
-      or labeled_end(mask, page, other_labels) is not none
+    else => labeled_end(mask, page, unit_labels.pages) is not none
+      or labeled_end(mask, page, unit_labels.others) is not none
       or (has_period and roman_end(mask, page, "ivxl") is not none)
   }
 
@@ -266,7 +251,7 @@ fn read_small_volume(mask: [u8], start: Int, edit known: KnownTails) -> Span? {
 
 // Such as "4 May 1850, p. 3" or "vol. 2, 4 May 1850".
 fn read_dated(mask: [u8], start: Int, may_lack_year: Bool, edit known: KnownTails) -> Span? {
-  volume = labeled_end(mask, start, volume_labels) else roman_end(mask, start, "IVXLCivxlc")
+  volume = labeled_end(mask, start, unit_labels.volumes) else roman_end(mask, start, "IVXLCivxlc")
   date = try dates.read_at(mask, volume.map(end => mask.skip(end, separators)) else start)
   if not date.has_day or (not date.has_year and not may_lack_year) { return none }
   span = Span {
@@ -313,7 +298,7 @@ fn read_marked_volume(mask: [u8], start: Int, edit known: KnownTails) -> Span? {
 
 // Such as "12, p. 45". In "vol. 2, 3, p. 45" or "12, 3, p. 45", the volume is both numbers.
 fn read_bare_volume(mask: [u8], start: Int, edit known: KnownTails) -> Span? {
-  first_end = labeled_end(mask, start, volume_labels)
+  first_end = labeled_end(mask, start, unit_labels.volumes)
     else roman_end(mask, start, "IVXLivxl")
     else mask.skip(start, digits)
   if first_end == start or is_year_at(mask, start) { return none }
@@ -333,7 +318,7 @@ fn read_volume_and_page(mask: [u8], start: Int, edit known: KnownTails) -> Span?
   if read_marked_volume(mask, start, edit known) is some(span) { return span }
   if read_small_volume(mask, start, edit known) is some(span) { return span }
 
-  labeled = labeled_end(mask, start, volume_labels)
+  labeled = labeled_end(mask, start, unit_labels.volumes)
   if (labeled else roman_end(mask, start, "IVXL")) is some(volume_end) {
     page_start = next_item(mask, volume_end)
     if not is_year_at(mask, page_start)
@@ -383,7 +368,7 @@ pub fn read_at(mask: [u8], start: Int, may_lack_year: Bool = false) -> Span? {
 // source.
 pub fn Span.is_complete(self, mask: [u8]) -> Bool {
   if @date?.end == @end() { return ends_citation(mask, @end()) }
-  labeled_end(mask, @page_start, page_labels) is not none
+  labeled_end(mask, @page_start, unit_labels.pages) is not none
     or (pinpoints.is_plain(mask, @page_start) and not is_in_sentence(mask, @page_end))
     or @before_page.starts_with(".")
     or can_end_page(mask, @page_end)
@@ -396,7 +381,8 @@ fn can_start_place(mask: [u8], at: Int) -> Bool {
   before = mask[..at].trim_end()
   if before.size < at and links.ends_with_reference(before) { return true }
   if is_year_at(mask, at) { return false }
-  if mask.get(at - 1) is none | some(' ' | '(') and labeled_end(mask, at, page_labels) is not none {
+  if mask.get(at - 1) is none | some(' ' | '(')
+      and labeled_end(mask, at, unit_labels.pages) is not none {
     return true
   }
 
@@ -404,7 +390,7 @@ fn can_start_place(mask: [u8], at: Int) -> Bool {
 
   match before.last() {
     some(',') => before.size < at
-    some('.') => before.size < at and labeled_end(mask, at, other_labels) is not none
+    some('.') => before.size < at and labeled_end(mask, at, unit_labels.others) is not none
     some(')') => before.size < at and is_year_at(mask, before.size - 5)
     some(':') => before.ends_with("):") or is_year_at(mask, before.size - 5)
     else => false
@@ -431,7 +417,7 @@ pub fn may_have_page(mask: [u8]) -> Bool {
     if not can_start_place(mask, at) or dates.read_at(mask, at) is not none { continue }
     is_number = is_digit_at(mask, at) and mask.skip(at, digits) == mask.skip(at, word_bytes)
     if is_number
-        or labeled_end(mask, at, other_labels) is not none
+        or labeled_end(mask, at, unit_labels.others) is not none
         or pinpoints.end_of(mask, at) is not none {
       return true
     }
@@ -439,8 +425,6 @@ pub fn may_have_page(mask: [u8]) -> Bool {
 
   false
 }
-
-const page_words: List<Text> = ["page ", "pages ", "at "]
 
 // Whether it has a page, which ends the mask.
 pub fn Span.is_last_page(self, mask: [u8]) -> Bool {
@@ -452,7 +436,7 @@ pub fn ends_with_page(mask: [u8]) -> Bool {
   var known = KnownTails {}
   for at in 0..mask.size {
     if is_word_byte(mask.get(at - 1)) or dates.read_at(mask, at) is not none { continue }
-    if (can_start_place(mask, at) or labeled_end(mask, at, page_words) is not none)
+    if (can_start_place(mask, at) or labeled_end(mask, at, unit_labels.page_words) is not none)
         and read_span(mask, at, false, edit known) is some(span)
         and span.is_last_page(mask) {
       return true
@@ -465,7 +449,7 @@ pub fn ends_with_page(mask: [u8]) -> Bool {
 pub fn has_labeled_volume(mask: [u8]) -> Bool {
   for at in 0..mask.size {
     if is_word_byte(mask.get(at - 1)) { continue }
-    if labeled_end(mask, at, volume_labels) is not none { return true }
+    if labeled_end(mask, at, unit_labels.volumes) is not none { return true }
   }
 
   false
@@ -510,14 +494,14 @@ pub fn goes_on(mask: [u8], place_end: Int) -> Bool {
     // These are a closing bracket, a marker, an address, a note on that page and a date.
     if gap.find_in(ascii_set(")^\0")) is not none
         or addresses.begins_at(mask, start)
-        or labeled_end(mask, start, note_labels) is not none
+        or labeled_end(mask, start, unit_labels.notes) is not none
         or dates.read_at(mask, start) is not none {
       return false
     }
 
     // Further on, a year is likelier to be in a remark.
     is_number = has_digit(mask[start..at]) and (index < 2 or not is_year_at(mask, start))
-    if is_number or labeled_end(mask, start, page_labels) is not none { return true }
+    if is_number or labeled_end(mask, start, unit_labels.pages) is not none { return true }
   }
 
   false
@@ -552,7 +536,7 @@ pub fn read_words_at(text: Str, mask: [u8], start: Int) -> Span? {
   first_word = mask.skip(start, word_bytes)
   is_numbered = first_word > start
     and is_digit_at(mask, mask.skip(first_word, ascii_set(". ")))
-    and labeled_end(mask, start, note_labels) is none
+    and labeled_end(mask, start, unit_labels.notes) is none
   is_named = named_parts.any(name => mask[start..].starts_with(name))
   if not (is_numbered or is_named or mask.get(start) is some('A'..='Z')) { return none }
 

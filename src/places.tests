@@ -112,8 +112,8 @@ test "what a search remembers of a list doesn't change what it finds" (picks: Li
 }
 
 test "every label that's read is a kind of unit" {
-  for label in page_labels + other_labels + note_labels {
+  for label in unit_labels.pages + unit_labels.others + unit_labels.notes {
     expect (units.split("{label}4")[0].kind == :page)
-      == (page_labels.has(label) or label is "at " | "page " | "pages ")
+      == (unit_labels.pages.has(label) or label is "at " | "page " | "pages ")
   }
 }

@@ -3,31 +3,7 @@ import ./masks
 import ./pinpoints
 import ./places
 import ./scanning { letters }
-
-// `sign` is a §, which may be a section or a paragraph. `title` has no number, as in "Preface",
-// and `other` has no label that's known, as in "[47]" or "entry 14".
-pub table Kind   | labels: Str {
-  page           | "p pp pg page pages"
-  part           | "pt part"
-  chapter        | "ch chap chaps chapter"
-  appendix       | "app appendix"
-  schedule       | "sch schedule"
-  article        | "art arts"
-  regulation     | "reg regs"
-  section        | "s ss sec section sections"
-  sign           | "§ §§"
-  paragraph      | "¶ para paras paragraph"
-  folio          | "f ff fol fols"
-  column         | "col cols"
-  line           | "l ll line lines"
-  note           | "n nn fn note"
-  figure         | "fig figure"
-  numbered_table | "table"
-  plate          | "pl plate"
-  location       | "loc"
-  title          | ""
-  other          | ""
-}
+import ./unit_labels { Kind }
 
 // `joiner` is what stands between it and the next unit, such as ", ".
 pub data Unit { kind: Kind, words: Text, joiner: Text = "" } where not words.is_empty()
@@ -38,28 +14,19 @@ pub fn text_of(units: [Unit]) -> Text {
   units.map(unit => unit.words + unit.joiner).join("")
 }
 
-// A bare number after one of these and a comma is a page, as in "pt. 2, 45". After any other label
-// it's more of the same, as in "§§4, 7".
-const labels_before_page: List<Text> = [
-  "pt", "part", "ch", "chap", "chapter", "app", "appendix", "sec", "section", "§",
-]
-
 // Returns the label that an item begins with, in small letters.
 fn label_of(item: [u8]) -> Text {
   rest = item[pinpoints.skip_at(item, 0)..]
-  for sign in ["§§", "§", "¶"] {
+  for sign in unit_labels.signs {
     if rest.starts_with(sign) { return sign }
   }
 
   rest[..rest.skip(0, letters)].lower_ascii().utf8_lossy()
 }
 
-pub const kinds_by_label: Map<Text, Kind> =
-  Map.of_pairs(Kind.all.flat_map(kind => kind.labels.words().map(label => ("{label}", kind))))
-
 // Returns the kind of unit that an item begins, or none if it's more of the unit before.
 fn kind_begun(item: [u8], may_be_page: Bool) -> Kind? {
-  if kinds_by_label.get(label_of(item)) is some(kind) { return kind }
+  if unit_labels.kinds.get(label_of(item)) is some(kind) { return kind }
   if pinpoints.is_bracketed(item, 0) { return :other }
   if may_be_page { :page } else { none }
 }
@@ -85,7 +52,7 @@ pub fn split(page: Str) -> List<Unit> {
       units[units.size - 1].words.add(page[done..end])
     }
 
-    may_be_page = not has_page and labels_before_page.has(label_of(item))
+    may_be_page = not has_page and unit_labels.before_page.has(label_of(item))
     done = end
   }
 

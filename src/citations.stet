@@ -3,6 +3,7 @@
 import ./dates
 import ./links
 import ./masks
+import ./numerals
 import ./pinpoints
 import ./places
 import ./references
@@ -93,7 +94,7 @@ fn Citation.needs_page_label(self) -> Bool {
     and @date.is_empty()
     and @unsettled_date.is_empty()
     and first.kind == :page
-    and places.range_end(first.words, 0) is not none
+    and numerals.range_end(first.words, 0) is not none
     and not dates.is_year_at(first.words, 0)
     and not @is_page_in_doubt()
 }

@@ -1,7 +1,8 @@
 // Reads legal pinpoints, such as "s 3(1)(a)" or "[45]–[47]", which count as pages. It reads masks
 // (masks.stet).
 import ./dates { is_year_at }
-import ./places { next_item }
+import ./numerals
+import ./page_lists { next_item }
 import ./scanning { digits, is_digit_at, is_word_byte, letters, word_bytes }
 import ./unit_labels
 
@@ -14,7 +15,7 @@ fn subsections_end(mask: [u8], start: Int) -> Int {
     close = mask.skip(open + 1, word_bytes)
     is_subsection = is_digit_at(mask, open + 1)
       or close == open + 2
-      or places.roman_end(mask, open + 1, "ivx") == close
+      or numerals.roman_end(mask, open + 1, "ivx") == close
       or (open == end and close == open + 3)
     if mask.get(close) != ')' or not is_subsection { return end }
     end = close + 1
@@ -23,10 +24,10 @@ fn subsections_end(mask: [u8], start: Int) -> Int {
 
 // Such as 3A, 3(1)(a) or 3(1)-4(2).
 pub fn number_end(mask: [u8], at: Int) -> Int? {
-  end = subsections_end(mask, try places.range_end(mask, at))
+  end = subsections_end(mask, try numerals.range_end(mask, at))
   next = mask.skip(end, "-")
   if next == end or not is_digit_at(mask, next) { return end }
-  subsections_end(mask, try places.range_end(mask, next))
+  subsections_end(mask, try numerals.range_end(mask, next))
 }
 
 fn bracket_end(mask: [u8], at: Int) -> Int? {
@@ -69,7 +70,7 @@ pub fn end_of(mask: [u8], start: Int) -> Int? {
 
   // Such as "art. IV".
   if mask[number - 1] != ' ' or mask[at] == 's' { return none }
-  subsections_end(mask, try places.roman_end(mask, number, "IVXL"))
+  subsections_end(mask, try numerals.roman_end(mask, number, "IVXL"))
 }
 
 pub fn is_bracketed(mask: [u8], start: Int) -> Bool { mask.get(skip_at(mask, start)) == '[' }

@@ -4,6 +4,8 @@ import ./addresses
 import ./dates { Date, is_year_at }
 import ./links
 import ./masks
+import ./numerals { labeled_end, roman_end }
+import ./page_lists { KnownTails, can_end_page, next_item, pages_end }
 import ./pinpoints
 import ./scanning { digits, has_digit, is_digit_at, is_mark, is_word_byte, word_bytes }
 import ./unit_labels
@@ -26,80 +28,6 @@ pub fn Span.end(self) -> Int { max(@page_end, @date?.end else 0) }
 
 const separators = ascii_set(".,: ")
 
-// Each of these `_end` functions returns where the thing that begins at `at` ends, if one does.
-pub fn roman_end(mask: [u8], at: Int, numerals: Str) -> Int? {
-  end = mask.skip(at, word_bytes)
-  word = mask[at..end]
-  is_roman = word.all(byte => numerals.has(byte)) and not word.lower_ascii().contains("ll")
-  if end > at and is_roman { end } else { none }
-}
-
-// Such as 45, 45n3, 12v, 3.2, 1,204 or xii.
-fn numeral_end(mask: [u8], at: Int) -> Int? {
-  if not is_digit_at(mask, at) { return roman_end(mask, at, "ivxl") }
-  var end = mask.skip(at, word_bytes)
-  while mask.get(end) is some('.' | ':' | ',') and is_digit_at(mask, end + 1) {
-    end = mask.skip(end + 1, word_bytes)
-  }
-
-  end
-}
-
-const and_following: List<Text> = ["ff.", "et seq."]
-
-// A numeral, a range of them, or one with "ff" after it.
-pub fn range_end(mask: [u8], at: Int) -> Int? {
-  end = try numeral_end(mask, at)
-  next = mask.skip(end, " ")
-  if and_following.first_where(words => mask[next..].starts_with(words)) is some(words) {
-    return next + words.size - ".".size
-  }
-
-  if mask[next..].starts_with("to ") and is_digit_at(mask, next + "to ".size) {
-    return numeral_end(mask, next + "to ".size)
-  }
-
-  if mask.get(next) != '-' { return end }
-  numeral_end(mask, mask.skip(mask.skip(next, "-"), " ")) else end
-}
-
-// The same with no label. As with "4/5/1850", only the first number of "4.5.1850" could be a page.
-fn bare_end(mask: [u8], at: Int) -> Int? {
-  if dates.has_full_stops_at(mask, at) { mask.skip(at, digits) } else { range_end(mask, at) }
-}
-
-fn labeled_end(mask: [u8], at: Int, labels: [Text]) -> Int? {
-  label = try labels.first_where(label => mask[at..].starts_with_no_case_ascii(label))
-  number = mask.skip(at + label.size, " ")
-
-  // A short label could be an initial, as in "P. L. Travers" or "Thompson, E. P. 1963".
-  if label.size <= 2 and mask[at] is 'A'..='Z' and is_year_at(mask, number) { return none }
-  range_end(mask, number) else if label.size > 2 { roman_end(mask, number, "IVXL") } else { none }
-}
-
-// Tells a page from a number in a sentence, a date, or a journal's "12, no. 3" or "12 (1990)".
-fn can_end_page(mask: [u8], end: Int) -> Bool {
-  if dates.has_full_stops_at(mask, mask[..end].trim_end_chars(digits).size) { return false }
-  rest = mask[end..].trim_start()
-  match rest.first() {
-    none | some('.' | ';' | ':' | ')' | ']' | '*' | '_' | '<' | '[' | '-' | 0) => true
-    some('(') => mask[end] == ' ' and not is_year_at(rest, rest.find_or_end(')') - 4)
-    some(',') => {
-      closed = masks.emphases.first_where(pair => rest[1..].starts_with(pair.close))
-      next = rest[1 + (closed?.close.size else 0)..].trim_start()
-      next.first() is some('a'..='z') and not next.starts_with("no.")
-    }
-    else => rest.starts_with("and ")
-  }
-}
-
-// Returns where the next item of a list begins, after any comma, "and" or "&".
-pub fn next_item(mask: [u8], end: Int) -> Int {
-  at = mask.skip(if mask[end..].starts_with(", ") { end + 1 } else { end }, " ")
-  if mask[at..].starts_with("& ") { return at + "& ".size }
-  if mask[at..].starts_with("and ") { at + "and ".size } else { at }
-}
-
 // Such as the 12 of "12, p. 45". Without that label, it would be a page too.
 fn bare_volume_end(mask: [u8], at: Int) -> Int? {
   end = mask.skip(at, digits)
@@ -111,93 +39,15 @@ fn bare_volume_end(mask: [u8], at: Int) -> Int? {
 }
 
 // The same for one that a comma joins to whatever ends at `reached`.
-fn bare_volume_after(mask: [u8], reached: Int) -> Int? {
+pub fn bare_volume_after(mask: [u8], reached: Int) -> Int? {
   if mask.get(reached) == ',' { bare_volume_end(mask, mask.skip(reached + 1, " ")) } else { none }
-}
-
-// Returns where the next item of a list ends, and whether it has a label.
-fn item_after(mask: [u8], tail: Tail) -> (Int, Bool)? {
-  Tail { reached, is_legal, .. } = tail
-  next = next_item(mask, reached)
-  labeled = pinpoints.end_of(mask, next)
-    else labeled_end(mask, next, unit_labels.pages)
-    else labeled_end(mask, next, unit_labels.others)
-    else labeled_end(mask, next, unit_labels.notes)
-  if labeled is none and is_year_at(mask, next) { return none }
-  if dates.read_at(mask, next) is not none { return none }
-
-  // In "ii. 345, iii. 12", iii is another volume. As a page it would have come before 345.
-  if is_digit_at(mask, reached - 1) and small_volume_at(mask, next) is not none { return none }
-  if tail.is_of_pages and bare_volume_after(mask, reached) is not none { return none }
-  if labeled is some(end) { return (end, true) }
-  bare = if is_legal { pinpoints.number_end(mask, next) } else { bare_end(mask, next) }
-  (try bare, false)
-}
-
-// The rest of a list, after the item that ends at `reached`. How it's read depends on how it began.
-data Tail { reached: Int, is_legal: Bool, is_plural: Bool, is_of_pages: Bool = false }
-
-// Where the last page ends in each tail that has been read, or 0 if it has none. A search starts
-// again at each item of a list, and without this it would read all the rest each time.
-type KnownTails { ends: Map<Tail, Int> = Map() }
-
-// Returns where the last page of a list ends, which is `first.reached` if its tail has none.
-fn list_end(mask: [u8], first: Tail, edit known: KnownTails) -> Int {
-  var tail = first, end = first.reached, passed = List<Tail>()
-  while not known.ends.has(tail) {
-    (reached, is_labeled) = item_after(mask, tail) else break
-    if is_labeled or tail.is_plural or can_end_page(mask, reached) { end = reached }
-    passed.push(tail)
-    tail.reached = reached
-  }
-
-  if known.ends.get(tail) is some(later_end) { end = max(end, later_end) }
-  for each_tail in passed {
-    known.ends[each_tail] = if end > each_tail.reached { end } else { 0 }
-  }
-
-  end
-}
-
-// Reads the first item of a list.
-fn first_tail(mask: [u8], at: Int) -> Tail? {
-  if dates.read_at(mask, at) is not none { return none }
-  pinpoint = pinpoints.end_of(mask, at)
-  other_unit = pinpoint else labeled_end(mask, at, unit_labels.others)
-  reached = try (other_unit else labeled_end(mask, at, unit_labels.pages) else bare_end(mask, at))
-
-  is_plural = mask[at..].starts_with("pp") or mask[at..].starts_with("ss")
-  Tail { reached, is_legal: pinpoint is not none, is_plural, is_of_pages: other_unit is none }
-}
-
-// Such as "pp. 4, 7-9 and 12" or "ch. 3, p. 45 n. 2".
-fn pages_end(mask: [u8], at: Int, edit known: KnownTails) -> Int? {
-  list_end(mask, try first_tail(mask, at), edit known)
-}
-
-// The same for a list that begins with a note, which only an ibid.'s may.
-fn note_tail(mask: [u8], at: Int) -> Tail? {
-  Tail { reached: try labeled_end(mask, at, unit_labels.notes), is_legal: false, is_plural: false }
 }
 
 // Reads the "n. 3" of "Ibid., n. 3".
 pub fn read_note_at(mask: [u8], start: Int) -> Span? {
-  var known = KnownTails {}
-  page_end = list_end(mask, try note_tail(mask, start), edit known)
+  page_end = try page_lists.notes_end(mask, start)
   if not can_end_page(mask, page_end) { return none }
   Span { start, volume_end: start, page_start: start, page_end }
-}
-
-// Returns where each item of a page begins and ends. A page in words has none.
-pub fn items_in(page: [u8]) -> List<(Int, Int)> {
-  var tail = first_tail(page, 0) else note_tail(page, 0) else return []
-  var items: List<(Int, Int)> = [(0, tail.reached)]
-  while item_after(page, tail) is some((end, _)) {
-    items.push((next_item(page, tail.reached), end))
-    tail.reached = end
-  }
-
-  items
 }
 
 const after_page: List<Text> = [
@@ -218,7 +68,7 @@ fn after_volume_label(mask: [u8], start: Int) -> Int {
 }
 
 // Returns where a volume in small roman numerals ends, and where what may be its page begins.
-fn small_volume_at(mask: [u8], start: Int) -> (Int, Int)? {
+pub fn small_volume_at(mask: [u8], start: Int) -> (Int, Int)? {
   end = try roman_end(mask, after_volume_label(mask, start), "ivxlc")
   if unit_labels.like_numerals.any(word => mask[start..].starts_with(word)) { return none }
 
@@ -360,7 +210,7 @@ fn read_span(mask: [u8], start: Int, may_lack_year: Bool, edit known: KnownTails
 
 // Reads a volume, a date, a page or several of them, starting exactly at `start`.
 pub fn read_at(mask: [u8], start: Int, may_lack_year: Bool = false) -> Span? {
-  var known = KnownTails {}
+  var known = KnownTails()
   read_span(mask, start, may_lack_year, edit known)
 }
 
@@ -400,7 +250,7 @@ fn can_start_place(mask: [u8], at: Int) -> Bool {
 // Returns the first place that begins in `from..to`. None begins with a date, since those are
 // common in remarks too.
 pub fn find(mask: [u8], from: Int, to: Int) -> Span? {
-  var known = KnownTails {}
+  var known = KnownTails()
   for at in from..to {
     if not can_start_place(mask, at) or dates.read_at(mask, at) is not none { continue }
     if read_span(mask, at, false, edit known) is some(span) and span.is_complete(mask) {
@@ -433,7 +283,7 @@ pub fn Span.is_last_page(self, mask: [u8]) -> Bool {
 
 // Whether a page comes last. One such as "page 45" needn't be set off from the words before it.
 pub fn ends_with_page(mask: [u8]) -> Bool {
-  var known = KnownTails {}
+  var known = KnownTails()
   for at in 0..mask.size {
     if is_word_byte(mask.get(at - 1)) or dates.read_at(mask, at) is not none { continue }
     if (can_start_place(mask, at) or labeled_end(mask, at, unit_labels.page_words) is not none)

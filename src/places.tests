@@ -105,7 +105,7 @@ test "what a search remembers of a list doesn't change what it finds" (picks: Li
   expect find(mask, 0, mask.size) == plain_find(mask)
 
   // A search stops at its first find, so try the later starts too.
-  var known = KnownTails {}
+  var known = KnownTails()
   for at in 0..mask.size {
     expect read_span(mask, at, false, edit known) == read_at(mask, at)
   }

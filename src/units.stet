@@ -1,5 +1,6 @@
 // Divides a page such as "ch. 2, §4" into its units, and decides which of them an ibid. keeps.
 import ./masks
+import ./page_lists
 import ./pinpoints
 import ./places
 import ./scanning { letters }
@@ -35,7 +36,7 @@ fn kind_begun(item: [u8], may_be_page: Bool) -> Kind? {
 pub fn split(page: Str) -> List<Unit> {
   if page.is_empty() { return [] }
   mask = masks.mask_of(page)
-  items = places.items_in(mask)
+  items = page_lists.items_in(mask)
   if items.is_empty() {
     return [Unit { kind: if places.has_number(page, mask) { :other } else { :title }, words: page }]
   }

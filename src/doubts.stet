@@ -98,8 +98,7 @@ fn Lean.may_have_two_places(self) -> Bool {
   citation = @meant.citation
   @may_have_two_pages()
     or (citation.may_hide_page and not citation.page.is_empty())
-    or (not citation.volume.is_empty()
-      and places.has_labeled_volume(masks.mask_of(citation.source)))
+    or (not citation.volume.is_empty() and volumes.has_labeled(masks.mask_of(citation.source)))
 }
 
 // "Ibid., 52" after "Smith 45" is identical to "Smith, 45, 52", in which the 45 is a page.

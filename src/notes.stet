@@ -10,6 +10,7 @@ import ./places
 import ./scanning { has_digit, is_word_byte, one_line }
 import ./shorthand
 import ./signals
+import ./volumes
 
 part doubts
 

@@ -3,9 +3,9 @@ import ./dates { is_year_at }
 import ./masks
 import ./numerals { bare_end, labeled_end }
 import ./pinpoints
-import ./places
-import ./scanning { digits, is_digit_at }
+import ./scanning { digits, is_digit_at, word_bytes }
 import ./unit_labels
+import ./volumes
 
 // Tells a page from a number in a sentence, a date, or a journal's "12, no. 3" or "12 (1990)".
 pub fn can_end_page(mask: [u8], end: Int) -> Bool {
@@ -21,6 +21,17 @@ pub fn can_end_page(mask: [u8], end: Int) -> Bool {
     }
     else => rest.starts_with("and ")
   }
+}
+
+const after_page: List<Text> = [
+  "and", "as", "at", "et", "etc", "f", "for", "in", "on", "passim", "per", "where",
+]
+
+// Tells "xii. 40 people died" and "s 3 applies" from "ii. 345 for the rest" and "s 3 as amended".
+pub fn is_in_sentence(mask: [u8], number_end: Int) -> Bool {
+  at = mask.skip(number_end, " ")
+  word = mask[at..mask.skip(at, word_bytes)]
+  mask.get(at) == '%' or (not word.is_empty() and not after_page.any(known => known.bytes == word))
 }
 
 // Returns where the next item of a list begins, after any comma, "and" or "&".
@@ -45,11 +56,11 @@ fn item_after(mask: [u8], tail: Tail) -> (Int, Bool)? {
   if dates.read_at(mask, next) is not none { return none }
 
   // In "ii. 345, iii. 12", iii is another volume. As a page it would have come before 345.
-  if is_digit_at(mask, reached - 1) and places.small_volume_at(mask, next) is not none {
+  if is_digit_at(mask, reached - 1) and volumes.small_volume_at(mask, next) is not none {
     return none
   }
 
-  if tail.is_of_pages and places.bare_volume_after(mask, reached) is not none { return none }
+  if tail.is_of_pages and volumes.bare_volume_after(mask, reached) is not none { return none }
   if labeled is some(end) { return (end, true) }
   bare = if is_legal { pinpoints.number_end(mask, next) } else { bare_end(mask, next) }
   (try bare, false)

@@ -5,10 +5,11 @@ import ./dates { Date, is_year_at }
 import ./links
 import ./masks
 import ./numerals { labeled_end, roman_end }
-import ./page_lists { KnownTails, can_end_page, next_item, pages_end }
+import ./page_lists { KnownTails, can_end_page, is_in_sentence, next_item, pages_end }
 import ./pinpoints
 import ./scanning { digits, has_digit, is_digit_at, is_mark, is_word_byte, word_bytes }
 import ./unit_labels
+import ./volumes
 
 // Punctuation that sets off the parts of a place.
 pub type Marks = Text where it.bytes.all(byte => is_mark(byte))
@@ -26,23 +27,6 @@ pub data Span {
 
 pub fn Span.end(self) -> Int { max(@page_end, @date?.end else 0) }
 
-const separators = ascii_set(".,: ")
-
-// Such as the 12 of "12, p. 45". Without that label, it would be a page too.
-fn bare_volume_end(mask: [u8], at: Int) -> Int? {
-  end = mask.skip(at, digits)
-  is_volume = end > at
-    and mask.get(end) == ','
-    and not is_year_at(mask, at)
-    and labeled_end(mask, mask.skip(end + 1, " "), unit_labels.pages) is not none
-  if is_volume { end } else { none }
-}
-
-// The same for one that a comma joins to whatever ends at `reached`.
-pub fn bare_volume_after(mask: [u8], reached: Int) -> Int? {
-  if mask.get(reached) == ',' { bare_volume_end(mask, mask.skip(reached + 1, " ")) } else { none }
-}
-
 // Reads the "n. 3" of "Ibid., n. 3".
 pub fn read_note_at(mask: [u8], start: Int) -> Span? {
   page_end = try page_lists.notes_end(mask, start)
@@ -50,59 +34,10 @@ pub fn read_note_at(mask: [u8], start: Int) -> Span? {
   Span { start, volume_end: start, page_start: start, page_end }
 }
 
-const after_page: List<Text> = [
-  "and", "as", "at", "et", "etc", "f", "for", "in", "on", "passim", "per", "where",
-]
-
-// Tells "xii. 40 people died" and "s 3 applies" from "ii. 345 for the rest" and "s 3 as amended".
-fn is_in_sentence(mask: [u8], number_end: Int) -> Bool {
-  at = mask.skip(number_end, " ")
-  word = mask[at..mask.skip(at, word_bytes)]
-  mask.get(at) == '%' or (not word.is_empty() and not after_page.any(known => known.bytes == word))
-}
-
-// Returns where a volume's number begins, after its label if it has one.
-fn after_volume_label(mask: [u8], start: Int) -> Int {
-  label = unit_labels.volumes.first_where(label => mask[start..].starts_with_no_case_ascii(label))
-  mask.skip(start + (label?.size else 0), " ")
-}
-
-// Returns where a volume in small roman numerals ends, and where what may be its page begins.
-pub fn small_volume_at(mask: [u8], start: Int) -> (Int, Int)? {
-  end = try roman_end(mask, after_volume_label(mask, start), "ivxlc")
-  if unit_labels.like_numerals.any(word => mask[start..].starts_with(word)) { return none }
-
-  page = mask.skip(end, separators)
-  has_period = mask.get(end) == '.'
-  is_page = match mask.get(page) {
-    some('0'..='9') => has_period or not is_year_at(mask, page)
-    some('A'..='Z') => false  // It begins a sentence, as in "xii. Table 3 has more".
-    else => labeled_end(mask, page, unit_labels.pages) is not none
-      or labeled_end(mask, page, unit_labels.others) is not none
-      or (has_period and roman_end(mask, page, "ivxl") is not none)
-  }
-
-  if is_page { (end, page) } else { none }
-}
-
-// Such as "ii. 345", "ii, 345" or "ii, p. 345", whose punctuation is kept.
-fn read_small_volume(mask: [u8], start: Int, edit known: KnownTails) -> Span? {
-  (volume_end, page_start) = try small_volume_at(mask, start)
-  end = try pages_end(mask, page_start, edit known)
-  if is_digit_at(mask, page_start) and is_in_sentence(mask, end) { return none }
-
-  // As in "v. 2, p. 4".
-  if mask[mask.skip(page_start, digits)..].starts_with(", p.") { return none }
-
-  marks = mask[volume_end..page_start].utf8_lossy()
-  before_page: Text = if marks.ends_with(" ") { "{marks.trim()} " } else { marks }
-  Span { start, volume_end, page_start, page_end: end, before_page }
-}
-
 // Such as "4 May 1850, p. 3" or "vol. 2, 4 May 1850".
 fn read_dated(mask: [u8], start: Int, may_lack_year: Bool, edit known: KnownTails) -> Span? {
   volume = labeled_end(mask, start, unit_labels.volumes) else roman_end(mask, start, "IVXLCivxlc")
-  date = try dates.read_at(mask, volume.map(end => mask.skip(end, separators)) else start)
+  date = try dates.read_at(mask, volume.map(end => mask.skip(end, volumes.separators)) else start)
   if not date.has_day or (not date.has_year and not may_lack_year) { return none }
   span = Span {
     start,
@@ -123,78 +58,13 @@ fn read_dated(mask: [u8], start: Int, may_lack_year: Bool, edit known: KnownTail
   if volume is none or can_end_page(mask, date.end) { span } else { none }
 }
 
-// Such as "2: 45", "vol. 2:45" or "II. 345", whose punctuation is kept.
-fn read_marked_volume(mask: [u8], start: Int, edit known: KnownTails) -> Span? {
-  number = after_volume_label(mask, start)
-  volume_end = roman_end(mask, number, "IVXL") else mask.skip(number, digits)
-  page_start = mask.skip(min(volume_end + 1, mask.size), " ")
-  has_space = page_start > volume_end + 1
-  before_page: Marks = match mask.get(volume_end) {
-    some(':') => if has_space { ": " } else { ":" }
-    // With neither a label nor a roman numeral, "45. 40" is a page and a sentence.
-    some('.') if has_space and not is_digit_at(mask, start) => ". "
-    else => return none
-  }
-
-  if volume_end == number or is_year_at(mask, number) or not is_digit_at(mask, page_start) {
-    return none
-  }
-
-  if before_page == ". " and is_year_at(mask, page_start) { return none }
-  page_end = try pages_end(mask, page_start, edit known)
-  if has_space and is_in_sentence(mask, page_end) { return none }
-  Span { start, volume_end, page_start, page_end, before_page }
-}
-
-// Such as "12, p. 45". In "vol. 2, 3, p. 45" or "12, 3, p. 45", the volume is both numbers.
-fn read_bare_volume(mask: [u8], start: Int, edit known: KnownTails) -> Span? {
-  first_end = labeled_end(mask, start, unit_labels.volumes)
-    else roman_end(mask, start, "IVXLivxl")
-    else mask.skip(start, digits)
-  if first_end == start or is_year_at(mask, start) { return none }
-  volume_end = try (bare_volume_end(mask, start) else bare_volume_after(mask, first_end))
-  page_start = mask.skip(volume_end + 1, " ")
-  Span { start, volume_end, page_start, page_end: try pages_end(mask, page_start, edit known) }
-}
-
-fn read_volume_and_page(mask: [u8], start: Int, edit known: KnownTails) -> Span? {
-  colon = mask.skip(start, digits)
-  if start < colon <= start + 3 and mask.get(colon) == ':' and is_digit_at(mask, colon + 1) {
-    page_end = try pages_end(mask, colon + 1, edit known)
-    return Span { start, volume_end: colon + 1, page_start: colon + 1, page_end }
-  }
-
-  if read_bare_volume(mask, start, edit known) is some(span) { return span }
-  if read_marked_volume(mask, start, edit known) is some(span) { return span }
-  if read_small_volume(mask, start, edit known) is some(span) { return span }
-
-  labeled = labeled_end(mask, start, unit_labels.volumes)
-  if (labeled else roman_end(mask, start, "IVXL")) is some(volume_end) {
-    page_start = next_item(mask, volume_end)
-    if not is_year_at(mask, page_start)
-        and pages_end(mask, page_start, edit known) is some(page_end) {
-      return Span { start, volume_end, page_start, page_end }
-    }
-
-    if labeled is none { return none }
-    return Span { start, volume_end, page_start: volume_end, page_end: volume_end }
-  }
-
-  Span {
-    start,
-    volume_end: start,
-    page_start: start,
-    page_end: try pages_end(mask, start, edit known),
-  }
-}
-
 pub fn ends_citation(mask: [u8], end: Int) -> Bool {
   mask[end..].trim_start().first() is none | some('.' | ';' | ')' | '*' | '_' | '<' | 0)
 }
 
 fn read_span(mask: [u8], start: Int, may_lack_year: Bool, edit known: KnownTails) -> Span? {
   if read_dated(mask, start, may_lack_year, edit known) is some(dated) { return dated }
-  span = try read_volume_and_page(mask, start, edit known)
+  span = try volumes.read_with_page(mask, start, edit known)
 
   // The date may come last, as in "p. 3, 4 May 1850". But "3, 4 May 1850" is two days.
   if mask.get(span.page_end) == ','
@@ -291,15 +161,6 @@ pub fn ends_with_page(mask: [u8]) -> Bool {
         and span.is_last_page(mask) {
       return true
     }
-  }
-
-  false
-}
-
-pub fn has_labeled_volume(mask: [u8]) -> Bool {
-  for at in 0..mask.size {
-    if is_word_byte(mask.get(at - 1)) { continue }
-    if labeled_end(mask, at, unit_labels.volumes) is not none { return true }
   }
 
   false

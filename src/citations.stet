@@ -11,6 +11,7 @@ import ./scanning { bare, has_capital, is_mark, is_word_byte, one_line }
 import ./sequels { Sequel }
 import ./signals
 import ./units { Unit }
+import ./unread
 
 // An empty volume, date or page is one that wasn't given.
 pub data Citation {
@@ -360,14 +361,6 @@ fn Citation.with_date_from_source(take self) -> Citation {
   }
 }
 
-// These words are only compared, and a note with many ibids mustn't be copied for each.
-const max_unread_bytes = 200
-
-pub fn unread_after(note: Str, mask: [u8], place_end: Int) -> Text {
-  if not places.goes_on(mask, place_end) { return "" }
-  one_line(note[place_end..].first_bytes(max_unread_bytes))
-}
-
 // Returns the source that a note cites, unless it has none or several.
 pub fn single_source(note: Str) -> Citation? {
   spec its_mask = masks.mask_of(note)
@@ -421,7 +414,7 @@ pub fn single_source(note: Str) -> Citation? {
     if place.date is some(date) { citation.date = one_line(note[date.start..date.end]) }
     citation.page = units.split(one_line(note[place.page_start..place.page_end]))
     citation.before_page = place.before_page
-    citation.doubtful_words = unread_after(note, mask, place.end())
+    citation.doubtful_words = unread.after(note, mask, place.end())
     citation.sequel = sequels.after(note, mask, place.end())
   }
 

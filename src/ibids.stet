@@ -7,6 +7,8 @@ import ./places
 import ./scanning { is_word_char_at, is_word_char_before, one_line, starts_word, word_bytes }
 import ./signals
 import ./units { Unit }
+import ./unread
+import ./worded_places
 
 // "Ibid., p. 5", at `start..end` in its note. Its volume, date and page are empty unless it gives
 // them. When it's spelled out, `prefix` closes any italics that began at an earlier word, and
@@ -200,10 +202,10 @@ fn ends_sentence(rest: [u8]) -> Bool {
 // Reads a place at `start` that may be in words, or be a date and then words: "May 5, 1950, A2".
 fn read_place_or_words(note: Str, mask: [u8], start: Int) -> places.Span? {
   span = places.read_at(mask, start, may_lack_year: true)
-    else return places.read_words_at(note, mask, start)
+    else return worded_places.read_at(note, mask, start)
   end = span.end()
   if span.date is none or span.page_start < span.page_end or mask.get(end) != ',' { return span }
-  words = places.read_words_at(note, mask, mask.skip(end + 1, " ")) else return span
+  words = worded_places.read_at(note, mask, mask.skip(end + 1, " ")) else return span
   places.Span { ..span, page_start: words.page_start, page_end: words.page_end }
 }
 
@@ -262,7 +264,7 @@ fn read_at(note: Str, mask: [u8], start: Int, done: Int) -> Ibid? {
     take_closer(mask, edit ibid.end, edit closed)
   }
 
-  ibid.unread = citations.unread_after(note, mask, last_word)
+  ibid.unread = unread.after(note, mask, last_word)
   marks = mask[last_word..ibid.end]
   ibid.suffix = marks.filter(mark => pauses.has(mark)).utf8_lossy()
   is_last = ibid.suffix.is_empty() and ends_sentence(mask[ibid.end..])

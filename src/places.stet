@@ -1,13 +1,11 @@
 // Finds the volume, date and page in a citation, such as "vol. 2, pp. 4-5". It reads masks
-// (masks.stet).
-import ./addresses
+// (masks.stet), and leaves the parts of a place to volumes.stet, dates.stet and page_lists.stet.
 import ./dates { Date, is_year_at }
 import ./links
-import ./masks
 import ./numerals { labeled_end, roman_end }
 import ./page_lists { KnownTails, can_end_page, is_in_sentence, next_item, pages_end }
 import ./pinpoints
-import ./scanning { digits, has_digit, is_digit_at, is_mark, is_word_byte, word_bytes }
+import ./scanning { digits, is_digit_at, is_mark, is_word_byte, word_bytes }
 import ./unit_labels
 import ./volumes
 
@@ -164,106 +162,4 @@ pub fn ends_with_page(mask: [u8]) -> Bool {
   }
 
   false
-}
-
-// `gap` is the punctuation before `word`. A number begins a sentence only if it's the first word
-// after a place, since later on it may follow a label, as in "esp. 52".
-fn begins_clause(gap: [u8], word: [u8], is_first: Bool) -> Bool {
-  if has_digit(word) {
-    return is_first and gap.trim_end() == ".".bytes and gap.size > 1
-  }
-
-  gap.has(';') or (gap.contains(". ") and word[0] is 'A'..='Z')
-}
-
-// Returns where the next word begins. The letters of a tag such as </i> aren't one.
-fn next_word(mask: [u8], from: Int) -> Int? {
-  var at = from
-  while not is_word_byte(try mask.get(at)) {
-    tag = if mask[at] == '<' {
-      masks.tags.first_where(tag => mask[at..].starts_with(tag))
-    } else {
-      none
-    }
-
-    at += tag?.size else 1
-  }
-
-  at
-}
-
-// Looks at the few words after a place, or after an ibid., for more of a page than was read, as in
-// "52/53" or "Ibid., esp. p. A4".
-pub fn goes_on(mask: [u8], place_end: Int) -> Bool {
-  var at = place_end
-  for index in 0..4 {
-    start = next_word(mask, at) else return false
-    gap = mask[at..start]
-    at = mask.skip(start, word_bytes)
-    if begins_clause(gap, mask[start..at], is_first: index == 0) { return false }
-
-    // These are a closing bracket, a marker, an address, a note on that page and a date.
-    if gap.find_in(ascii_set(")^\0")) is not none
-        or addresses.begins_at(mask, start)
-        or labeled_end(mask, start, unit_labels.notes) is not none
-        or dates.read_at(mask, start) is not none {
-      return false
-    }
-
-    // Further on, a year is likelier to be in a remark.
-    is_number = has_digit(mask[start..at]) and (index < 2 or not is_year_at(mask, start))
-    if is_number or labeled_end(mask, start, unit_labels.pages) is not none { return true }
-  }
-
-  false
-}
-
-const named_parts: List<Text> = ["introduction", "preface", "conclusion", "passim", "s.v."]
-const remark_words: List<Text> = ["emphasis", "italics", "translation"]
-
-pub fn has_remark_word(words: Str) -> Bool {
-  lower = words.lower_ascii()
-  remark_words.any(word => lower.contains(word))
-}
-
-// Whether these words have a digit, or a page such as that of "Preface, xii".
-pub fn has_number(words: Str, mask: [u8]) -> Bool {
-  has_digit(links.with_references(words, _ => "")) or find(mask, 0, mask.size) is not none
-}
-
-// Such as "Smith's emphasis". But "Preface, my italics" and “Lost in Translation” begin with a
-// place.
-fn is_remark(words: Str, mask: [u8]) -> Bool {
-  is_quoted = mask[0] == 'T' and words[0] != 'T'
-  has_remark_word(words)
-    and not has_number(words, mask)
-    and not is_quoted
-    and not named_parts.any(name => words.bytes.starts_with_no_case_ascii(name))
-}
-
-// After "Ibid.," a place may be in words, such as "Preface", "entry 14" or "Jones to Brown". They
-// run to the end of the clause. A remark, such as "emphasis added" or "n. 3", isn't a place.
-pub fn read_words_at(text: Str, mask: [u8], start: Int) -> Span? {
-  first_word = mask.skip(start, word_bytes)
-  is_numbered = first_word > start
-    and is_digit_at(mask, mask.skip(first_word, ascii_set(". ")))
-    and labeled_end(mask, start, unit_labels.notes) is none
-  is_named = named_parts.any(name => mask[start..].starts_with(name))
-  if not (is_numbered or is_named or mask.get(start) is some('A'..='Z')) { return none }
-
-  var end = start + 1
-  while end < mask.size {
-    end = links.reference_end(mask, end) else if ends_clause(mask, end) { break } else { end + 1 }
-  }
-
-  if end < text.size and text[end] != mask[end] { end += 1 }  // The period is inside a quote.
-  if is_remark(text[start..end], mask[start..end]) { return none }
-  Span { start, volume_end: start, page_start: start, page_end: mask[..end].trim_end().size }
-}
-
-// A period doesn't, if it ends an initial or comes before a number.
-fn ends_clause(mask: [u8], at: Int) -> Bool {
-  if mask[at] != '.' { return mask[at] is ';' | '(' | ')' | '*' | '_' | '<' | 0 }
-  is_initial = mask[at - 1].is_letter() and not is_word_byte(mask.get(at - 2))
-  not is_initial and not is_digit_at(mask, mask.skip(at + 1, " "))
 }

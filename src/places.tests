@@ -1,4 +1,5 @@
 import ./units
+import ./masks
 
 // Shows the volume and the page, with a bar between them.
 fn place_in(note: Str) -> Text {

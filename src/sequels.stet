@@ -5,8 +5,8 @@ import ./citations
 import ./dates
 import ./links
 import ./masks
-import ./places
 import ./scanning { has_capital, letters, one_line }
+import ./worded_places
 
 // `quoted` is for the writer. Only `clauses` are compared, which leave out addresses and remarks.
 pub data Sequel { quoted: Text, clauses: List<Text> }
@@ -69,7 +69,7 @@ pub fn after(note: Str, mask: [u8], place_end: Int) -> Sequel? {
   clauses = addresses.left_out_of(line)
     .split_in(ascii_set(",;:()[]"))
     .map(clause => "{clause.trim_chars(ascii_set(" .<"))}")
-    .filter(clause => not clause.is_empty() and not places.has_remark_word(clause))
+    .filter(clause => not clause.is_empty() and not worded_places.has_remark_word(clause))
   if not clauses.any(clause => has_capital_or_year(clause)) { return none }
   Sequel { quoted: line.trim_start_chars(ascii_set(" ,;:.)]")).trim_suffix("."), clauses }
 }

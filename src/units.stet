@@ -2,9 +2,9 @@
 import ./masks
 import ./page_lists
 import ./pinpoints
-import ./places
 import ./scanning { letters }
 import ./unit_labels { Kind }
+import ./worded_places
 
 // `joiner` is what stands between it and the next unit, such as ", ".
 pub data Unit { kind: Kind, words: Text, joiner: Text = "" } where not words.is_empty()
@@ -38,7 +38,12 @@ pub fn split(page: Str) -> List<Unit> {
   mask = masks.mask_of(page)
   items = page_lists.items_in(mask)
   if items.is_empty() {
-    return [Unit { kind: if places.has_number(page, mask) { :other } else { :title }, words: page }]
+    return [
+      Unit {
+        kind: if worded_places.has_number(page, mask) { :other } else { :title },
+        words: page,
+      },
+    ]
   }
 
   var units = List<Unit>(), done = 0, may_be_page = true, has_page = false

@@ -1,13 +1,13 @@
 // Reads what a note cites. A note is free text, so this goes by the usual conventions, and leans
 // toward "more than one source" and toward keeping words as part of the source.
+import ./clues
 import ./dates
 import ./links
 import ./masks
 import ./numerals
 import ./pinpoints
 import ./places
-import ./references
-import ./scanning { bare, has_capital, is_mark, is_word_byte, one_line }
+import ./scanning { bare, is_mark, is_word_byte, one_line }
 import ./sequels { Sequel }
 import ./signals
 import ./units { Unit }
@@ -172,112 +172,6 @@ pub fn Citation.text(self) -> Text {
   "{@source}, {place}"
 }
 
-fn has_before_capital(mask: [u8], mark: Str) -> Bool {
-  mask.split_bytes(mark)[1..].any(after => after.trim_start().first() is some('A'..='Z'))
-}
-
-fn has_year_before(mask: [u8], marks: Str) -> Bool {
-  for at, byte in mask {
-    if marks.has(byte) and dates.is_year_at(mask, at - 4) { return true }
-  }
-
-  false
-}
-
-// Whether the words that lead up to a citation seem to name a source of their own.
-pub fn lead_cites(mask: [u8]) -> Bool {
-  has_before_capital(mask, ", ") or has_year_before(mask, ");.") or references.names_work(mask)
-}
-
-fn last_word(mask: [u8]) -> [u8] {
-  mask[(mask.find_last_where(byte => byte is ' ' | ';' | '(') else -1) + 1..]
-}
-
-// Whether these words have a name and then a title in italics, as in "Jones, *Owners*", or a
-// reference.
-pub fn names_work(mask: [u8]) -> Bool {
-  if references.names_work(mask) { return true }
-  pieces = mask.split_bytes(", UT")
-  pieces[..pieces.size - 1].any(
-    before => last_word(before).first() is some('A'..='Z' | 0x80..=0xff)
-  )
-}
-
-// Whether these words cite a work by its year, as in "Jones (1985)" or "Jones 1985a;". A month
-// isn't an author.
-pub fn cites_year(mask: [u8]) -> Bool {
-  for at, byte in mask {
-    if byte is not ')' | ';' { continue }
-    year = at - (if mask.get(at - 1) is some('a'..='z') { 5 } else { 4 })
-    if not dates.is_year_at(mask, year) { continue }
-    if byte == ')' and mask.get(year - 1) == '(' { return true }
-    before = mask[..year].trim_end()
-    if byte == ';' and before.size < year {
-      name = last_word(before)
-      months = dates.find_all(mask, before.size - name.size, before.size)
-      if has_capital(name) and months.is_empty() { return true }
-    }
-  }
-
-  false
-}
-
-const possessives: List<Text> = ["'s", "’s", "'", "’"]
-
-// The "'s" after one of these isn't a possessive.
-const pronouns: List<Text> = ["It", "He", "She", "That", "There", "Here", "What", "Who", "Let"]
-
-// Whether these words have a possessive name and then a title in italics, as in "Jones's *Owners*".
-pub fn cites_by_possessive(mask: [u8]) -> Bool {
-  pieces = mask.split_bytes(" UT")
-  pieces[..pieces.size - 1].any(before => {
-    word = last_word(before.trim_end())
-    possessives.any(ending => {
-      word.strip_suffix(ending) is some(name)
-        and has_capital(name)
-        and not pronouns.any(pronoun => pronoun.bytes == name)
-    })
-  })
-}
-
-// Whether these words cite a paper by its date alone, as in "*The Times*, 4 May 1850; but".
-pub fn cites_issue(mask: [u8]) -> Bool {
-  dates.find_all(mask, 0, mask.size).any(date => {
-    before = mask[..date.start].trim_end()
-    follows_title = before.ends_with("TT,")
-    date.is_full()
-      and before.ends_with(",")
-      and (mask.get(date.end) == ';' or (follows_title and mask.get(date.end) == '.'))
-  })
-}
-
-// Whether these words go straight on to another volume or date, as in "ii. 345; iii. 12".
-fn adds_volume(mask: [u8]) -> Bool {
-  at = mask.skip(0, ascii_set(",; "))
-  start = if mask[at..].starts_with("and ") { at + "and ".size } else { at }
-  span = places.read_at(mask, start) else return false
-  (span.volume_end > start or span.date is not none) and span.is_complete(mask)
-}
-
-// These words have a page or a volume of their own, or words such as "see also".
-pub spec fn plainly_cites(mask: [u8]) -> Bool {
-  places.find(mask, 0, mask.size) is not none or adds_volume(mask) or signals.has_signal(mask)
-}
-
-// Whether the words that come after a citation seem to name another source or page.
-pub fn remarks_cite(mask: [u8]) -> Bool {
-  claim if plainly_cites(mask) { result }
-
-  joined = mask.trim_start_chars(ascii_set(", "))
-  places.find(mask, 0, mask.size) is not none
-    or adds_volume(mask)
-    or signals.find(mask) is not none
-    or has_before_capital(mask, "; ")
-    or names_work(mask)
-    or has_year_before(mask, ")")
-    or (joined.starts_with("and ") and joined.get("and ".size) is some('A'..='Z'))
-}
-
 // A semicolon in parentheses, as in "(1859; repr., 1990)", doesn't start another source.
 spec fn divides_at(mask: [u8], at: Int) -> Bool {
   mask.get(at) == ';'
@@ -334,7 +228,11 @@ fn end_without_page(mask: [u8]) -> Int {
   }) else return mask.size
 
   rest = mask[date.end..]
-  if lead_cites(rest) or remarks_cite(rest) or rest.contains("://") { mask.size } else { date.end }
+  if clues.cites_before(rest) or clues.cites_after(rest) or rest.contains("://") {
+    mask.size
+  } else {
+    date.end
+  }
 }
 
 // Takes a full date off the end of the source.
@@ -368,7 +266,7 @@ pub fn single_source(note: Str) -> Citation? {
   spec source_end = first?.start else end_without_page(its_mask)
 
   // There's no single source if another citation follows its page.
-  claim if first is some(place) and plainly_cites(its_mask[place.end()..]) { result is none }
+  claim if first is some(place) and clues.plainly_cites(its_mask[place.end()..]) { result is none }
 
   // Nor if a semicolon divides the words of its source, or a second signal does.
   claim if result is not none {
@@ -382,7 +280,7 @@ pub fn single_source(note: Str) -> Citation? {
 
   // A note does have one if it's some words with neither, then a page, and then no citation.
   claim if first is some(place)
-      and not remarks_cite(its_mask[place.end()..])
+      and not clues.cites_after(its_mask[place.end()..])
       and not signals.has_signal(its_mask[..place.start])
       and not is_divided(its_mask[..place.start])
       and not tidy_source(note[..place.start]).is_empty() {
@@ -392,12 +290,12 @@ pub fn single_source(note: Str) -> Citation? {
   mask = masks.mask_of(note)
   span = places.find(mask, 0, mask.size)
   end = span?.start else end_without_page(mask)
-  if span is some(place) and remarks_cite(mask[place.end()..]) { return none }
+  if span is some(place) and clues.cites_after(mask[place.end()..]) { return none }
 
   // In "For another view, see Smith", the source is what follows the signal.
   var start = 0
   if signals.find(mask[..end]) is some((signal, after)) {
-    if lead_cites(mask[..signal]) or may_be_in_title(mask, signal, after) { return none }
+    if clues.cites_before(mask[..signal]) or may_be_in_title(mask, signal, after) { return none }
     start = after
   }
 

@@ -1,5 +1,6 @@
 // Works out what each note means, by reading the notes in their old order.
 import ./citations { Citation }
+import ./clues
 import ./dates
 import ./ibids { Ibid }
 import ./links
@@ -41,12 +42,6 @@ fn unclear(quoted: Str) -> Cited {
   Cited { citation: Citation { source }, is_single: false }
 }
 
-// In "Jones, *Owners*, in ibid.", the work is a part of the one in the note before.
-fn names_other_work(lead: [u8]) -> Bool {
-  (citations.names_work(lead) or citations.cites_year(lead) or citations.cites_by_possessive(lead))
-    and not lead.trim_end_chars(ascii_set(" *_")).ends_with(" in")
-}
-
 // Returns how many of a note's ibids lean on the note before. One that comes after a citation in
 // its own note, as in "Jones, 7; but see ibid., 9", doesn't.
 fn count_leaning(mask: [u8], found: [Ibid]) -> Size {
@@ -55,11 +50,7 @@ fn count_leaning(mask: [u8], found: [Ibid]) -> Size {
 
   var done = 0
   for index, ibid in found {
-    lead = mask[done..ibid.start]
-    names_source = (index > 0 and citations.lead_cites(lead))
-      or citations.cites_issue(lead)
-      or names_other_work(lead)
-    if names_source or places.find(mask, done, ibid.start) is not none { return index }
+    if clues.is_own_source(mask, done, ibid.start, follows_ibid: index > 0) { return index }
     done = ibid.end
   }
 
@@ -118,16 +109,12 @@ fn spell_out(written: Str, leaning: [Ibid], meant: [Citation]) -> Text {
   text + written[done..]
 }
 
-fn cites_only(ibid: Ibid, mask: [u8]) -> Bool {
-  not citations.lead_cites(mask[..ibid.start]) and not citations.remarks_cite(mask[ibid.end..])
-}
-
 // Whether italics that a signal shares with its shorthand bring in a second source.
 fn hides_source(text: Str) -> Bool {
   plain = signals.with_plain_shorthand(text) else return false
   mask = masks.mask_of(plain)
   if ibids.find_all(plain, mask).ibids.first() is some(ibid) {
-    return count_leaning(mask, [ibid]) == 0 or not cites_only(ibid, mask)
+    return count_leaning(mask, [ibid]) == 0 or clues.cites_around(mask, ibid.start, ibid.end)
   }
 
   citations.single_source(plain) is none
@@ -186,7 +173,7 @@ fn Reading.cited(self, lean: Lean?, previous: Cited) -> Cited {
 
   if @ibids.size == 1
       and lean is some(only)
-      and cites_only(only.ibid, @mask)
+      and not clues.cites_around(@mask, only.ibid.start, only.ibid.end)
       and not hides_source(@written) {
     return only.meant
   }
@@ -257,15 +244,14 @@ fn read(written: Str, previous: Cited, links_references: Bool) -> Note {
       == (its_ibids.size == 1
         and leaners.size == 1
         and previous.is_single
-        and not citations.lead_cites(its_mask[..ibid.start])
-        and not citations.remarks_cite(its_mask[ibid.end..])
+        and not clues.cites_before(its_mask[..ibid.start])
+        and not clues.cites_after(its_mask[ibid.end..])
         and not hides_source(written))
   }
 
   // So it hasn't if there's a page before its ibid., or another citation after.
   claim if its_ibids.first() is some(ibid) and result.cited.is_single {
-    places.find(its_mask, 0, ibid.start) is none
-      and not citations.plainly_cites(its_mask[ibid.end..])
+    places.find(its_mask, 0, ibid.start) is none and not clues.plainly_cites(its_mask[ibid.end..])
   }
 
   mask = masks.mask_of(written)

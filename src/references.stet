@@ -295,7 +295,7 @@ pub fn find_all(text: Str) -> List<Reference> {
 
 // Whether a linked reference is set off from a word before it, as in "Jones (n 2)" or "Jones, above
 // n 2". It isn't in "As note 2 above shows". This mask is one of masks.stet.
-pub fn names_work(mask: [u8]) -> Bool {
+pub fn follows_name(mask: [u8]) -> Bool {
   if not mask.has(0) { return false }
   parts = passages.with_stars(copy mask).split(0).map(part => copy part)
   for index in 1..parts.size by 2 {

@@ -81,3 +81,8 @@ pub fn find_all(mask: [u8], from: Int, to: Int) -> List<Date> {
 
   found
 }
+
+// Whether a text has any date. One in a title counts too, and that's hidden in the mask.
+pub fn are_in(text: Str, mask: [u8]) -> Bool {
+  not find_all(mask, 0, mask.size).is_empty() or not find_all(text, 0, text.size).is_empty()
+}

@@ -2,6 +2,7 @@
 import ./citations { Citation }
 import ./clues
 import ./dates
+import ./full_notes
 import ./ibids { Ibid }
 import ./links
 import ./masks
@@ -117,7 +118,7 @@ fn hides_source(text: Str) -> Bool {
     return count_leaning(mask, [ibid]) == 0 or clues.cites_around(mask, ibid.start, ibid.end)
   }
 
-  citations.single_source(plain) is none
+  full_notes.single_source(plain) is none
 }
 
 // Such as "The figure is disputed." A marker's number isn't one of the note's own digits.
@@ -130,10 +131,10 @@ fn may_be_remark(text: Str, citation: Citation) -> Bool {
 fn cited_in_full(text: Str) -> Cited {
   claim result.is_single or result.citation.source.contains(placeholder_start)
   claim result.is_single
-    == (citations.single_source(text) is not none and not text.contains(placeholder_start))
-  claim if result.is_single { citations.single_source(text) == result.citation }
+    == (full_notes.single_source(text) is not none and not text.contains(placeholder_start))
+  claim if result.is_single { full_notes.single_source(text) == result.citation }
 
-  citation = citations.single_source(text) else return unclear(text)
+  citation = full_notes.single_source(text) else return unclear(text)
   if not text.contains(placeholder_start) {
     return Cited { citation, is_single: true, may_be_remark: may_be_remark(text, citation) }
   }
@@ -231,10 +232,10 @@ fn read(written: Str, previous: Cited, links_references: Bool) -> Note {
   // signal's italics hide no other.
   claim if its_ibids.is_empty() {
     (result.cited.is_single
-        == (citations.single_source(written) is not none
+        == (full_notes.single_source(written) is not none
           and not written.contains(placeholder_start)
           and not hides_source(written)))
-      and if result.cited.is_single { citations.single_source(written) == result.cited.citation }
+      and if result.cited.is_single { full_notes.single_source(written) == result.cited.citation }
   }
 
   // One with an ibid. has, if it has no other ibid., the note before has a single source, and the

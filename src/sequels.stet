@@ -1,8 +1,8 @@
 // Reads the words with which a full note's sentence goes on after its place. They aren't written
 // when an ibid. is spelled out, but they may be part of its source: "Diary, p. 45, Smith Papers".
 import ./addresses
-import ./citations
 import ./dates
+import ./full_notes
 import ./links
 import ./masks
 import ./scanning { has_capital, letters, one_line }
@@ -11,7 +11,7 @@ import ./worded_places
 // `quoted` is for the writer. Only `clauses` are compared, which leave out addresses and remarks.
 pub data Sequel { quoted: Text, clauses: List<Text> }
 
-// Besides those of citations.stet, these come before a name or inside one.
+// Besides those of full_notes.stet, these come before a name or inside one.
 const abbreviations: List<Text> = [
   "v", "tr", "trans", "rev", "repr", "esp", "st", "mr", "mrs", "dr", "prof", "ms", "mss", "add",
   "univ", "coll", "lib", "hist", "soc", "dept",
@@ -30,7 +30,7 @@ fn ends_sentence(mask: [u8], at: Int, place_end: Int) -> Bool {
   // As in "J. Smith" or "e.g. Smith", but not "45 f."
   is_initial = word.size == 1
     and (before.ends_with(".") or (mask[at - 1] is 'A'..='Z' and not before.ends_with("/")))
-  if is_initial or abbreviations.has(word) or citations.abbreviations.has(word) { return false }
+  if is_initial or abbreviations.has(word) or full_notes.abbreviations.has(word) { return false }
   match mask.get(mask.skip(after, " ")) {
     some('a'..='z') => false
     some('0'..='9' | '(') => word.size > "Sept".size

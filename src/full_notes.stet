@@ -1,5 +1,6 @@
 // Reads what a full note, one with no ibid., cites. A note is free text, so this goes by the usual
 // conventions, and leans toward "more than one source" and toward keeping words in the source.
+import ./addresses
 import ./citations { Citation }
 import ./clues
 import ./dates
@@ -72,7 +73,7 @@ fn end_without_page(mask: [u8]) -> Int {
   }) else return mask.size
 
   rest = mask[date.end..]
-  if clues.cites_before(rest) or clues.cites_after(rest) or rest.contains("://") {
+  if clues.cites_before(rest) or clues.cites_after(rest) or addresses.has_scheme(rest) {
     mask.size
   } else {
     date.end

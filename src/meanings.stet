@@ -173,18 +173,7 @@ fn ends_in_name(words: [u8], begin_in_name: Bool) -> Bool {
         >= words.count(byte => byte is '>' | ')' | ']')
   }
 
-  if begin_in_name or words.ends_with("www") { return true }
-
-  // Nearly every word has neither mark, which is quicker to tell.
-  words.any(byte => byte is ':' | '^')
-    and (words.contains("://") or words.contains("[^") or words.lower_ascii().contains("doi:"))
-}
-
-// Whether the words at `at` are in a DOI that's set off from its "doi:", or has none.
-fn is_in_doi(text: [u8], at: Int) -> Bool {
-  text.get(at) is some('0'..='9')
-    and (text[..at].trim_end().ends_with_no_case_ascii("doi:")
-      or (at >= "10.".size and addresses.is_doi_at(text, at - "10.".size)))
+  begin_in_name or addresses.begins_in(words) or (words.has('^') and words.contains("[^"))
 }
 
 // Two notes are identical if this is the same for both.
@@ -201,7 +190,7 @@ pub fn meaning_of(note: Str) -> List<u8> {
     start = done + offset
     end = text.skip(start, gap_bytes)
     marks = text[start..end]
-    is_in_name = ends_in_name(text[done..start], is_in_name or is_in_doi(text, done))
+    is_in_name = ends_in_name(text[done..start], is_in_name or addresses.is_in_doi(text, done))
       and not marks.has(' ')
       and end < text.size
     gap = Gap { before: text[..start], marks, after: text[end..], is_in_name }

@@ -163,24 +163,24 @@ fn Book.check_list(self, chapter: Int, unused_count: Int) -> List<ReadNote> {
   notes[used_count..used_count + unused_count]
 }
 
-fn lines_with(words: Str, remarks: [renumber.Remark]) -> List<Int> {
-  remarks
-    .filter(remark => remark.needs_attention and remark.message.contains(words))
-    .map(remark => remark.line)
+fn lines_with(words: Str, notices: [renumber.Notice]) -> List<Int> {
+  notices
+    .filter(notice => notice.needs_attention and notice.message.contains(words))
+    .map(notice => notice.line)
 }
 
 // If labels start again, the writer is told of each marker that leaves its chapter, and where for.
-fn Book.check_crossings(self, remarks: [renumber.Remark]) {
+fn Book.check_crossings(self, notices: [renumber.Notice]) {
   var count = 0
   for marker in @markers + @inner_markers() {
     note = @notes_for(marker).first() else continue
     if note.at.chapter == marker.chapter or not @restarts() { continue }
     words = "marker [^{marker.label}] leads to the note on line {note.at.line},"
-    expect lines_with(words, remarks).has(marker.line)
+    expect lines_with(words, notices).has(marker.line)
     count += 1
   }
 
-  expect lines_with("another chapter", remarks).size == count
+  expect lines_with("another chapter", notices).size == count
 }
 
 fn check_book(text: Str, per_chapter: Bool) {
@@ -205,12 +205,12 @@ fn check_book(text: Str, per_chapter: Bool) {
 
   missing =
     (before.markers + before.inner_markers()).filter(marker => before.notes_for(marker).is_empty())
-  expect lines_with("has no note", outcome.remarks) == missing.map(marker => marker.line).sorted()
-  expect lines_with("is unused", outcome.remarks) == unused.map(note => note.at.line)
-  before.check_crossings(outcome.remarks)
+  expect lines_with("has no note", outcome.notices) == missing.map(marker => marker.line).sorted()
+  expect lines_with("is unused", outcome.notices) == unused.map(note => note.at.line)
+  before.check_crossings(outcome.notices)
 
   // Once two notes are combined, others that led to them may read the same, and be combined next.
-  if outcome.remarks.all(remark => not remark.message.starts_with("combined")) {
+  if outcome.notices.all(notice => not notice.message.starts_with("combined")) {
     expect renumber(outcome.text, Settings { per_chapter }).text == outcome.text
   }
 }

@@ -27,7 +27,7 @@ test "a heading such as Chapter summary doesn't part markers from their notes" {
   notes = "## Chapter Notes\n\n[^1]: Green, *Hands*, 7.\n[^2]: Lee, *Looms*, 2.\n"
   two = "\n## Chapter Twenty-One\n\nD.[^1] E.[^2]\n\n{notes}"
   expect renumber(old_one + two, Settings { per_chapter: true })
-    == Outcome { text: new_one + two, remarks: [] }
+    == Outcome { text: new_one + two, notices: [] }
 }
 
 // Whether the title begins a chapter. That's the same wherever it's below the chapter level.

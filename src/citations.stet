@@ -58,7 +58,7 @@ fn closer_after(text: Str, mark: Str) -> Str? {
   none
 }
 
-pub fn ends_sentence(text: Str) -> Bool { closer_after(text, ".") is not none }
+pub fn ends_with_full_stop(text: Str) -> Bool { closer_after(text, ".") is not none }
 
 fn with_comma(first: Str, second: Str) -> Text {
   claim bare(result) == bare(first) + bare(second)

@@ -1,26 +1,26 @@
 // Checks which notes are combined when they differ in full stops, commas and spaces.
 import ./helpers { expect_mended, file_of, warnings }
 import ./links
-import ./renumber { Outcome, Remark, Settings, renumber }
+import ./renumber { Outcome, Notice, Settings, renumber }
 
-fn told(line: Int, message: Str) -> Remark { Remark { line, message, needs_attention: false } }
+fn told(line: Int, message: Str) -> Notice { Notice { line, message, needs_attention: false } }
 
 // Whichever comes first stays as it was typed, and the writer is told of the other.
 fn expect_combined(one: Str, other: Str) {
   expect renumber(file_of([one, other], [1, 2])) == Outcome {
     text: file_of([one], [1, 1]),
-    remarks: [told(4 + one.count("\n"), "combined [^2] with [^1], now [^1]")],
+    notices: [told(4 + one.count("\n"), "combined [^2] with [^1], now [^1]")],
   }
 
   expect renumber(file_of([one, other], [2, 1])) == Outcome {
     text: file_of([other], [1, 1]),
-    remarks: [told(3, "combined [^1] with [^2], now [^1]")],
+    notices: [told(3, "combined [^1] with [^2], now [^1]")],
   }
 }
 
 fn expect_apart(one: Str, other: Str) {
   file = file_of([one, other], [1, 2])
-  expect renumber(file) == Outcome { text: file, remarks: [] }
+  expect renumber(file) == Outcome { text: file, notices: [] }
 }
 
 const smith = "Smith, *Mills*, p. 45."
@@ -29,7 +29,7 @@ const jones = "Jones, *Owners*, p. 9."
 test "full stops, commas and spaces are overlooked" {
   expect renumber(file_of([smith, jones, "Smith, *Mills*, p.45"], [1, 2, 3])) == Outcome {
     text: file_of([smith, jones], [1, 2, 1]),
-    remarks: [told(5, "combined [^3] with [^1], now [^1]")],
+    notices: [told(5, "combined [^3] with [^1], now [^1]")],
   }
 }
 
@@ -38,7 +38,7 @@ test "the note that comes first in the new order stays, with its own punctuation
   spare = "EP Thompson, *The Making* (London 1963) 45"
   expect renumber(file_of([full, jones, spare], [3, 2, 1])) == Outcome {
     text: file_of([spare, jones], [1, 2, 1]),
-    remarks: [told(3, "combined [^1] with [^3], now [^1]")],
+    notices: [told(3, "combined [^1] with [^3], now [^1]")],
   }
 }
 
@@ -60,7 +60,7 @@ test "an ibid. is compared as it would be spelled out" {
   old_notes: List<Text> = ["{work} 45.", "ibid 52.", jones, "{work} 52."]
   expect renumber(file_of(old_notes, [1, 4, 3, 2])) == Outcome {
     text: file_of(["{work} 45.", "{work} 52.", jones], [1, 2, 3, 2]),
-    remarks: [told(4, "combined [^2] with [^4], now [^2]")],
+    notices: [told(4, "combined [^2] with [^4], now [^2]")],
   }
 
   expect_mended(old_notes, [1, 3, 2, 4], ["{work} 45.", jones, "{work}, 52."])
@@ -80,9 +80,9 @@ test "an unused note is still set aside" {
   old_notes: List<Text> = [smith, "Smith, *Mills*, p.45", "Ibid., p. 52.", unused]
   expect renumber(file_of(old_notes, [1, 2, 3])) == Outcome {
     text: file_of([smith, "Ibid., p. 52.", unused], [1, 1, 2]),
-    remarks: [
+    notices: [
       told(4, "combined [^2] with [^1], now [^1]"),
-      Remark { line: 6, message: "note [^4] is unused, and is kept as [^3]" },
+      Notice { line: 6, message: "note [^4] is unused, and is kept as [^3]" },
     ],
   }
 }
@@ -103,7 +103,7 @@ test "a reference takes the number of the note that stays" {
   ]
   expect renumber(file_of(old_notes, [1, 2, 3, 4]), Settings { references: true }) == Outcome {
     text: file_of([act, jones, "On this duty, see note 1 above."], [1, 2, 1, 3]),
-    remarks: [told(5, "combined [^3] with [^1], now [^1]")],
+    notices: [told(5, "combined [^3] with [^1], now [^1]")],
   }
 }
 
@@ -112,7 +112,7 @@ test "notes are only combined within a chapter, if each is numbered from 1" {
   hours = "# Hours\n\nC.[^3]\n\n[^3]: Smith, *Mills*, p 45.\n"
   expect renumber(wages + hours, Settings { per_chapter: true }) == Outcome {
     text: "# Wages\n\nA.[^1] B.[^1]\n\n[^1]: {smith}\n\n{hours.replace("3", "1")}",
-    remarks: [told(6, "combined [^2] with [^1], now [^1]")],
+    notices: [told(6, "combined [^2] with [^1], now [^1]")],
   }
 }
 
@@ -232,7 +232,7 @@ test "a decimal point with no digit before it counts, and so does a full stop in
   dois: List<Text> = ["Smith, doi:10.1000/a.bc", "Smith, doi:10.1000/ab.c"]
   expect renumber(file_of(rates + dois + ["The rate was .5%"], [1, 2, 3, 4, 5])) == Outcome {
     text: file_of(rates + dois, [1, 2, 3, 4, 1]),
-    remarks: [told(7, "combined [^5] with [^1], now [^1]")],
+    notices: [told(7, "combined [^5] with [^1], now [^1]")],
   }
 }
 
@@ -345,8 +345,8 @@ test "however they're typed, notes are combined just if they cite the same place
 
   outcome = renumber(file_of(book.map(note => note.wording()), labels))
   expect outcome.text == file_of(staying.map(note => note.wording()), numbers)
-  expect outcome.remarks.map(remark => remark.line) == combined_lines.sorted()
-  expect outcome.remarks.all(remark => {
-    remark.message.starts_with("combined") and not remark.needs_attention
+  expect outcome.notices.map(notice => notice.line) == combined_lines.sorted()
+  expect outcome.notices.all(notice => {
+    notice.message.starts_with("combined") and not notice.needs_attention
   })
 }

@@ -81,13 +81,13 @@ const dated_notes: List<Text> = [
   "Ibid., @.",
 ]
 
-// The new text and the remarks, with slashes in the dates.
+// The new text and the notices, with slashes in the dates.
 fn outcome_with(mark: Str, note: Str, ibid: Str, references: Bool) -> List<Text> {
   dates = ["4/5/1850", "19/11/2001"].map(date => (date, date.replace("/", mark)))
   (one, other) = (note.replace("@", dates[0].1), note.replace("@", dates[1].1))
   old_notes: List<Text> = ["*A*, 4.", one, ibid, "*B*, 7.", other, ibid]
   outcome = renumber(file_of(old_notes, [4, 2, 6, 5, 3, 1]), Settings { references })
-  ([outcome.text] + outcome.remarks.map(remark => remark.message)).map(text => {
+  ([outcome.text] + outcome.notices.map(notice => notice.message)).map(text => {
     text.replace(dates[0].1, dates[0].0).replace(dates[1].1, dates[1].0)
   })
 }

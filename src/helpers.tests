@@ -21,8 +21,8 @@ pub fn markers_of(old_notes: [Text], markers: [Int]) -> Text {
 }
 
 pub fn warnings(old_notes: [Text], markers: [Int]) -> List<Text> {
-  remarks = renumber(file_of(old_notes, markers)).remarks
-  remarks.filter(remark => remark.needs_attention).map(remark => remark.message)
+  notices = renumber(file_of(old_notes, markers)).notices
+  notices.filter(notice => notice.needs_attention).map(notice => notice.message)
 }
 
 pub fn expect_mended(old_notes: [Text], markers: [Int], new_notes: [Text]) {

@@ -147,7 +147,7 @@ fn Ibid.words_for(self, citation: Citation) -> Text {
     Citation { ..citation, unsettled_date: "" }.text()
   }
 
-  if @suffix == "." and citations.ends_sentence(text) { text } else { text + @suffix }
+  if @suffix == "." and citations.ends_with_full_stop(text) { text } else { text + @suffix }
 }
 
 pub fn Ibid.spelled_as(self, citation: Citation) -> Text {
@@ -194,8 +194,8 @@ fn place_start(mask: [u8], edit end: Int, edit closed: Pair?) -> Int {
   mask.skip(skip_one(mask, skip_one(mask, end, ','), ':'), " ")
 }
 
-// The period of "Ibid." may also be the one that ends its sentence.
-fn ends_sentence(rest: [u8]) -> Bool {
+// If the words after "Ibid." do, its period is also the one that ends its sentence.
+fn may_begin_sentence(rest: [u8]) -> Bool {
   rest.trim_start().first() is not some('a'..='z' | ',' | ';' | ':' | '(' | ')' | ']' | '-')
 }
 
@@ -267,7 +267,7 @@ fn read_at(note: Str, mask: [u8], start: Int, done: Int) -> Ibid? {
   ibid.unread = unread.after(note, mask, last_word)
   marks = mask[last_word..ibid.end]
   ibid.suffix = marks.filter(mark => pauses.has(mark)).utf8_lossy()
-  is_last = ibid.suffix.is_empty() and ends_sentence(mask[ibid.end..])
+  is_last = ibid.suffix.is_empty() and may_begin_sentence(mask[ibid.end..])
 
   // A period after a place, as in "52ff.", never belongs to the ibid.
   if marks.has('.') and (is_last or last_word > next) { ibid.suffix.insert(0, ".") }

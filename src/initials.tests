@@ -27,12 +27,12 @@ const notes_with_initials: List<Text> = [
   "Ibid., @. 1963, 45.",
 ]
 
-// The new text and the remarks, with a J for the initial.
+// The new text and the notices, with a J for the initial.
 fn outcome_with(initial: Char, note: Str, references: Bool) -> List<Text> {
   first = note.replace("@", "{initial}")
   old_notes: List<Text> = ["*A*, 4.", first, "Ibid., 50.", "*B*, 7.", first.replace("63", "91")]
   outcome = renumber(file_of(old_notes, [4, 2, 5, 3, 1]), Settings { references })
-  ([outcome.text] + outcome.remarks.map(remark => remark.message)).map(text => {
+  ([outcome.text] + outcome.notices.map(notice => notice.message)).map(text => {
     var same = copy text
     for gap in [". ", ".\u{a0}", ".", " "] {
       for year in ["19", "20"] { same = same.replace("{initial}{gap}{year}", "J{gap}{year}") }

@@ -27,7 +27,7 @@ test "a note's second paragraph moves with it, and a marker in a block of code s
   expect renumber.renumber("A.[^2] B.[^1]\n\n{code}\n[^1]: {smith}\n[^2]: {jones}")
     == renumber.Outcome {
       text: "A.[^1] B.[^2]\n\n{code}\n[^1]: {jones}\n[^2]: {smith}",
-      remarks: [],
+      notices: [],
     }
 }
 

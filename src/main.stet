@@ -1,4 +1,4 @@
-// The command: reads a file, writes it renumbered, and lists its remarks on standard error.
+// The command: reads a file, writes it renumbered, and lists its notices on standard error.
 import cli
 import io
 import printf
@@ -6,7 +6,7 @@ import system
 import ./chapters
 import ./layout
 import ./links
-import ./renumber { Remark, Settings }
+import ./renumber { Notice, Settings }
 
 // Puts the footnotes of a text file back in reading order.
 // A marker looks like [^3a], and its note is a line that begins with [^3a]:
@@ -53,20 +53,20 @@ fn read_input(file: cli.FileOrDash?, name: Str) -> Text {
   text
 }
 
-fn print_remarks(name: Str, remarks: [Remark]) {
-  for remark in remarks {
-    kind = if remark.needs_attention { "warning: " } else { "" }
-    io.print_error(printf.replace_control_chars("{name}:{remark.line}: {kind}{remark.message}"))
+fn print_notices(name: Str, notices: [Notice]) {
+  for notice in notices {
+    kind = if notice.needs_attention { "warning: " } else { "" }
+    io.print_error(printf.replace_control_chars("{name}:{notice.line}: {kind}{notice.message}"))
   }
 }
 
 fn run(options: Options) -> Exit {
-  // The result is written, its remarks are passed on, and the exit code says if any is a warning.
+  // The result is written, its notices are passed on, and the exit code says if any is a warning.
   claim if succeeds {
     io.save_or_print returned _ and any renumber.renumber(_, _) returned outcome {
-      print_remarks(remarks: outcome.remarks) called
+      print_notices(notices: outcome.notices) called
         and result
-          == if outcome.remarks.any(remark => remark.needs_attention) {
+          == if outcome.notices.any(notice => notice.needs_attention) {
             :needs_attention
           } else {
             :done
@@ -110,8 +110,8 @@ fn run(options: Options) -> Exit {
     fail Failure { exit: :write_failed, message: "couldn't write the output: {e}" }
   }
 
-  print_remarks(name, outcome.remarks)
-  if outcome.remarks.any(remark => remark.needs_attention) { :needs_attention } else { :done }
+  print_notices(name, outcome.notices)
+  if outcome.notices.any(notice => notice.needs_attention) { :needs_attention } else { :done }
 }
 
 fn main() -> u8 {

@@ -12,7 +12,7 @@ fn warned_lines(words: Str, is_prose: Bool) -> Set<Int> {
 
   outcome = renumber(file, Settings { references: true })
   expect outcome.text.contains(words)
-  Set.of(outcome.remarks.filter(remark => remark.needs_attention).map(remark => remark.line))
+  Set.of(outcome.notices.filter(notice => notice.needs_attention).map(notice => notice.line))
 }
 
 test "a reference after a page stays, with a warning if it has a direction" {

@@ -159,12 +159,12 @@ test "every reference leads to the same notes, or there's a warning at its line"
     }
   }
 
-  warnings = outcome.remarks.filter(
-    remark => remark.needs_attention
-      and not remark.message.contains("is unused")
-      and not remark.message.starts_with("marker")
+  warnings = outcome.notices.filter(
+    notice => notice.needs_attention
+      and not notice.message.contains("is unused")
+      and not notice.message.starts_with("marker")
   )
-  expect Set.of(warnings.map(remark => remark.line)) == to_check
+  expect Set.of(warnings.map(notice => notice.line)) == to_check
 }
 
 const scraps: List<Text> = [
@@ -237,6 +237,6 @@ test "no jumble of references crashes it, or changes the words of the prose" (pi
   book = "{prose}\n\n[^1]: {jumble_of(picks[1])}.\n[^2]: {jumble_of(picks[2])}.\n"
     + "[^3]: Ibid.{jumble_of(picks[3])}.\n[^4]: Ibid.\n"
   outcome = renumber(book, Settings { references: true })
-  expect not outcome.text.has(0) and outcome.remarks.all(remark => not remark.message.has(0))
+  expect not outcome.text.has(0) and outcome.notices.all(notice => not notice.message.has(0))
   expect without_labels(outcome.text).starts_with(without_labels(prose))
 }

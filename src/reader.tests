@@ -110,7 +110,7 @@ test "every rule holds for a reader" (kinds: Kinds, events: List<Event>, per_cha
   kept = after.flat_map(section => check_section(section))
   expect kept.map(note => note.cites) == unused.map(note => note.cites)
 
-  messages = outcome.remarks.map(remark => remark.message)
+  messages = outcome.notices.map(notice => notice.message)
   expect messages
       .filter(message => message.contains("is unused"))
       .map(message => copy message.cut(']').0)

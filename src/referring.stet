@@ -2,7 +2,7 @@
 part of renumber
 
 // Returns the note that a reference's label leads to, which is found as a marker's would be.
-fn referred_note(marker: Marker, targets: Links, edit remarks: List<Remark>) -> Target {
+fn referred_note(marker: Marker, targets: Links, edit notices: List<Notice>) -> Target {
   claim if targets.candidates(marker.chapter, marker.label).first() is some(first) {
     result == :note(first)
   } else {
@@ -11,25 +11,25 @@ fn referred_note(marker: Marker, targets: Links, edit remarks: List<Remark>) -> 
 
   // There's a warning at its line just if a marker there would get one.
   claim if warning_for(marker, targets) is none {
-    remarks == old remarks
+    notices == old notices
   } else {
-    remarks.size == old remarks.size + 1
-      and remarks.last() is some(remark)
-      and remark.needs_attention
-      and remark.line == marker.line
+    notices.size == old notices.size + 1
+      and notices.last() is some(notice)
+      and notice.needs_attention
+      and notice.line == marker.line
   }
 
   name = "the reference to note {marker.label}"
   index = targets.candidates(marker.chapter, marker.label).first() else {
     new_label = links.missing_label(marker.label)
     change = if new_label == marker.label { "" } else { ", and is now to {new_label}" }
-    remarks.push(Remark { line: marker.line, message: "{name} has no note{change}" })
+    notices.push(Notice { line: marker.line, message: "{name} has no note{change}" })
     return :missing(marker.label)
   }
 
   note = targets.notes[index]
   if targets.restarts and note.chapter() != marker.chapter {
-    remarks.push(other_chapter(name, marker.line, note))
+    notices.push(other_chapter(name, marker.line, note))
   }
 
   :note(index)
@@ -39,7 +39,7 @@ fn referred_note(marker: Marker, targets: Links, edit remarks: List<Remark>) -> 
 fn link_references<E>(
   passage: Passage,
   targets: Links,
-  edit remarks: List<Remark>,
+  edit notices: List<Notice>,
   check: fn(Marker) fails E,
 ) -> Text {
   text = passage.text
@@ -48,7 +48,7 @@ fn link_references<E>(
     if reference.standing.warning is some(warning) {
       words = one_line(text[reference.start..reference.end()])
       line = passage.line_at(reference.start)
-      remarks.push(Remark { line, message: "the reference \"{words}\" {warning}" })
+      notices.push(Notice { line, message: "the reference \"{words}\" {warning}" })
     }
 
     if not reference.standing.is_renumbered { continue }
@@ -57,7 +57,7 @@ fn link_references<E>(
       marker = Marker { line: passage.line_at(extent.start), chapter: passage.chapter, label }
       check(marker)
       linked.add(text[done..extent.start])
-      linked.add(links.reference_link(referred_note(marker, targets, edit remarks)))
+      linked.add(links.reference_link(referred_note(marker, targets, edit notices)))
       done = extent.end
     }
   }
@@ -66,8 +66,8 @@ fn link_references<E>(
 }
 
 // `text` is the note's, with its markers linked.
-fn link_note(note: manuscript.Note, text: Str, targets: Links, edit remarks: List<Remark>) -> Text {
-  link_references(Passage(text, note.lines[0]), targets, edit remarks, marker => {
+fn link_note(note: manuscript.Note, text: Str, targets: Links, edit notices: List<Notice>) -> Text {
+  link_references(Passage(text, note.lines[0]), targets, edit notices, marker => {
     _ = targets.find(marker.chapter, marker.label)
   }) catch e {
     fail links.Ambiguous { ..e, is_reference: true }
@@ -100,19 +100,19 @@ fn Draft.repoint_prose(
   self,
   blocks: [Block],
   numbers: Numbers,
-  edit remarks: List<Remark>,
+  edit notices: List<Notice>,
 ) -> Map<Int, Text> {
   var changed = Map<Int, Text>()
   for run in runs_of_prose(blocks) {
     text = run.map(line => line.text).join("")
-    linked = link_references(Passage(text, run[0]), @links, edit remarks, marker => {
+    linked = link_references(Passage(text, run[0]), @links, edit notices, marker => {
       _ = @follow(marker)
     }) catch e {
       fail links.Ambiguous { ..e, is_reference: true }
     }
 
     rewritten = repointing.rewrite(linked, numbers, own: none)
-    remarks.append(at_lines(rewritten.warnings, Passage(linked, run[0])))
+    notices.append(at_lines(rewritten.warnings, Passage(linked, run[0])))
     for at, line in rewritten.text.split_inclusive('\n') {
       if line != run[at].text { changed[run[at].number] = line }
     }
@@ -121,46 +121,46 @@ fn Draft.repoint_prose(
   changed
 }
 
-fn at_lines(warnings: [repointing.Warning], passage: Passage) -> List<Remark> {
-  warnings.map(warning => Remark { line: passage.line_at(warning.at), message: warning.message })
+fn at_lines(warnings: [repointing.Warning], passage: Passage) -> List<Notice> {
+  warnings.map(warning => Notice { line: passage.line_at(warning.at), message: warning.message })
 }
 
 // `linked` is a note as it's written, or as it's spelled out.
-fn Draft.reference_warnings(self, note: Size, linked: Str, numbers: Numbers) -> List<Remark> {
+fn Draft.reference_warnings(self, note: Size, linked: Str, numbers: Numbers) -> List<Notice> {
   warnings = repointing.rewrite(linked, numbers, note).warnings
   at_lines(warnings, Passage(linked, @parts.notes[note].lines[0]))
 }
 
 // A reference is listed at the line where it was written, even if its note has been combined. One
 // that came with an ibid.'s source is listed at that ibid. too.
-fn Draft.list_references(self, plan: Plan, numbers: Numbers, edit remarks: List<Remark>) {
+fn Draft.list_references(self, plan: Plan, numbers: Numbers, edit notices: List<Notice>) {
   for index, number in plan.numbers {
     note = @notes[index]
     written = @reference_warnings(index, note.written, numbers)
-    remarks.extend(written)
+    notices.extend(written)
     if note.lean is none or plan.printed[number - 1] != (Entry { note: index, keeps_ibid: false }) {
       continue
     }
 
-    said = Set.of(written.map(remark => remark.message))
+    said = Set.of(written.map(notice => notice.message))
     spelled = @reference_warnings(index, note.spelled, numbers)
-    remarks.append(spelled.filter(remark => not said.has(remark.message)))
+    notices.append(spelled.filter(notice => not said.has(notice.message)))
   }
 }
 
 // What the sections need to write their references. `prose` has the lines that change, by number.
 data Repointed { homes: Map<Size, Home> = Map(), prose: Map<Int, Text> = Map() }
 
-fn Draft.repoint(self, sections: [Section], edit remarks: List<Remark>) -> Repointed {
+fn Draft.repoint(self, sections: [Section], edit notices: List<Notice>) -> Repointed {
   homes = homes_in(sections)
   var prose = Map<Int, Text>()
   for section in sections {
     numbers = Numbers { here: section.plan.numbers, homes }
-    for number, line in @repoint_prose(section.blocks, numbers, edit remarks) {
+    for number, line in @repoint_prose(section.blocks, numbers, edit notices) {
       prose[number] = line
     }
 
-    @list_references(section.plan, numbers, edit remarks)
+    @list_references(section.plan, numbers, edit notices)
   }
 
   Repointed { homes, prose }

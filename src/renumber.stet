@@ -20,9 +20,9 @@ pub data Settings {
   references: Bool = false,
 }
 
-// `line` is a line of the input.
-pub data Remark { line: Int, message: Text, needs_attention: Bool = true }
-pub data Outcome { text: Text, remarks: List<Remark> }
+// A message to the writer about a `line` of the input. It's a warning if it needs attention.
+pub data Notice { line: Int, message: Text, needs_attention: Bool = true }
+pub data Outcome { text: Text, notices: List<Notice> }
 
 // A note is known by its position in the old order, which is the same in `parts` and in `notes`.
 // `inner` has, for each note, the notes that its own markers lead to.
@@ -30,24 +30,24 @@ type Draft { parts: read Manuscript, links: Links, notes: List<Note>, inner: Lis
   claim @links.notes == @parts.notes
   claim @notes.size == @parts.notes.size and @inner.size == @notes.size
 
-fn missing_note(line: Int, label: Str) -> Remark {
+fn missing_note(line: Int, label: Str) -> Notice {
   claim result.needs_attention
     and result.line == line
     and result.message.starts_with("marker [^{label}] has no note")
 
   new_label = links.missing_label(label)
   change = if new_label == label { "" } else { ", and is now [^{new_label}]" }
-  Remark { line, message: "marker [^{label}] has no note{change}" }
+  Notice { line, message: "marker [^{label}] has no note{change}" }
 }
 
-fn other_chapter(name: Str, line: Int, note: manuscript.Note) -> Remark {
+fn other_chapter(name: Str, line: Int, note: manuscript.Note) -> Notice {
   link = "{name} leads to the note on line {note.line_number()},"
-  Remark { line, message: "{link} in another chapter: check that it's its own" }
+  Notice { line, message: "{link} in another chapter: check that it's its own" }
 }
 
 // If labels start again, another chapter's note may be one whose text has moved, or may only share
 // its label with one that's lost.
-fn warning_for(marker: Marker, targets: Links) -> Remark? {
+fn warning_for(marker: Marker, targets: Links) -> Notice? {
   index = targets.candidates(marker.chapter, marker.label).first()
     else return missing_note(marker.line, marker.label)
   note = targets.notes[index]
@@ -58,7 +58,7 @@ fn warning_for(marker: Marker, targets: Links) -> Remark? {
   }
 }
 
-fn Draft.new(parts: Manuscript, links_references: Bool, edit remarks: List<Remark>) -> Draft {
+fn Draft.new(parts: Manuscript, links_references: Bool, edit notices: List<Notice>) -> Draft {
   claim if succeeds {
     identical(result.parts, parts) and notes.are_resolved(result.notes)
   }
@@ -72,10 +72,10 @@ fn Draft.new(parts: Manuscript, links_references: Bool, edit remarks: List<Remar
   for note in parts.notes {
     text = targets.linked_text(note, (line, label) => {
       marker = Marker { line: line.number, chapter: line.chapter, label }
-      if warning_for(marker, targets) is some(warning) { remarks.push(warning) }
+      if warning_for(marker, targets) is some(warning) { notices.push(warning) }
     })
 
-    texts.push(if links_references { link_note(note, text, targets, edit remarks) } else { text })
+    texts.push(if links_references { link_note(note, text, targets, edit notices) } else { text })
   }
 
   all = notes.read_all(texts, links_references)
@@ -96,16 +96,16 @@ fn Draft.new_label(self, chapter: Int, label: Str, plan: Plan) -> Text {
 
 // There's a warning at the note's line if it's in doubt, or is spelled out with a source, a date or
 // a page that is.
-spec fn Draft.warns_of_doubt(self, entry: Entry, remarks: [Remark]) -> Bool {
+spec fn Draft.warns_of_doubt(self, entry: Entry, notices: [Notice]) -> Bool {
   note = @notes.get(entry.note) else return false
   is_guess = note.lean is not none and not note.guesses.is_empty() and not entry.keeps_ibid
-  (note.doubt is none and not is_guess) or any remark in remarks {
-    remark.needs_attention and remark.line == @parts.notes[entry.note].line_number()
+  (note.doubt is none and not is_guess) or any notice in notices {
+    notice.needs_attention and notice.line == @parts.notes[entry.note].line_number()
   }
 }
 
-spec fn Draft.warns_of_doubts(self, section: Section, remarks: [Remark]) -> Bool {
-  every entry in section.plan.printed { @warns_of_doubt(entry, remarks) }
+spec fn Draft.warns_of_doubts(self, section: Section, notices: [Notice]) -> Bool {
+  every entry in section.plan.printed { @warns_of_doubt(entry, notices) }
 }
 
 // Turns a note's links back into references and markers.
@@ -135,9 +135,9 @@ fn Draft.with_old_labels(self, linked: Str) -> Text {
   })
 }
 
-// Returns the note as it's printed, and remarks on anything but its new number.
-fn Draft.print_note(self, entry: Entry, numbers: Numbers, edit remarks: List<Remark>) -> Text {
-  claim (old remarks).is_prefix_of(remarks) and @warns_of_doubt(entry, remarks)
+// Returns the note as it's printed, and adds a notice of anything but its new number.
+fn Draft.print_note(self, entry: Entry, numbers: Numbers, edit notices: List<Notice>) -> Text {
+  claim (old notices).is_prefix_of(notices) and @warns_of_doubt(entry, notices)
   claim result
     == "{@parts.notes[entry.note].indent}[^{numbers.here[entry.note]}]:{@wording(entry, numbers)}"
 
@@ -151,74 +151,74 @@ fn Draft.print_note(self, entry: Entry, numbers: Numbers, edit remarks: List<Rem
     checks = note.to_check().map(guess => @with_old_labels(guess.subject()))
     advice: Text = if checks.is_empty() { "" } else { ", but check {checks.join(" and ")}" }
     message = "{name} is spelled out{advice}: {one_line(text)}"
-    remarks.push(Remark { line, message, needs_attention: not checks.is_empty() })
+    notices.push(Notice { line, message, needs_attention: not checks.is_empty() })
   }
 
   if note.doubt is some(doubt) {
-    remarks.push(Remark { line, message: "{name} {doubt.message}" })
+    notices.push(Notice { line, message: "{name} {doubt.message}" })
   }
 
   "{original.indent}[^{numbers.here[index]}]:{text}"
 }
 
-fn unused_note(note: manuscript.Note, number: Int) -> Remark {
+fn unused_note(note: manuscript.Note, number: Int) -> Notice {
   claim result.needs_attention
     and result.line == note.line_number()
     and result.message.starts_with("note [^{note.label}] is unused")
 
   message = "note [^{note.label}] is unused, and is kept as [^{number}]"
-  Remark { line: note.line_number(), message }
+  Notice { line: note.line_number(), message }
 }
 
-spec fn warns(remarks: [Remark], line: Int, words: [u8]) -> Bool {
-  any remark in remarks {
-    remark.needs_attention and remark.line == line and remark.message.bytes.starts_with(words)
+spec fn warns(notices: [Notice], line: Int, words: [u8]) -> Bool {
+  any notice in notices {
+    notice.needs_attention and notice.line == line and notice.message.bytes.starts_with(words)
   }
 }
 
 // Each note that has another's number is listed at its line, with its label, and not as a warning.
-spec fn Draft.tells_of_combined(self, plan: Plan, remarks: [Remark]) -> Bool {
+spec fn Draft.tells_of_combined(self, plan: Plan, notices: [Notice]) -> Bool {
   every index, number in plan.numbers {
     plan.printed.get(number - 1)?.note == index
-      or (@parts.notes.get(index) is some(note) and any remark in remarks {
-        not remark.needs_attention
-          and remark.line == note.line_number()
-          and remark.message.bytes.starts_with("combined [^{note.label}] with".bytes)
+      or (@parts.notes.get(index) is some(note) and any notice in notices {
+        not notice.needs_attention
+          and notice.line == note.line_number()
+          and notice.message.bytes.starts_with("combined [^{note.label}] with".bytes)
       })
   }
 }
 
 // There's a warning, at its line and with its label, for each marker without a note and each unused
 // note. If labels start again, there's one for each marker whose note is in another chapter.
-spec fn Draft.is_listed(self, section: Section, remarks: [Remark]) -> Bool {
+spec fn Draft.is_listed(self, section: Section, notices: [Notice]) -> Bool {
   (every marker in section.markers {
     if @note_for(marker) is some(index) {
       @parts.notes.get(index) is some(note)
         and if links.labels_restart(@parts.notes) and note.chapter() != marker.chapter {
           warns(
-            remarks,
+            notices,
             marker.line,
             "marker [^{marker.label}] leads to the note on line {note.line_number()},".bytes,
           )
         }
     } else {
-      warns(remarks, marker.line, "marker [^{marker.label}] has no note".bytes)
+      warns(notices, marker.line, "marker [^{marker.label}] has no note".bytes)
     }
   })
     and every index in section.plan.unused {
       @parts.notes.get(index) is some(note)
-        and warns(remarks, note.line_number(), "note [^{note.label}] is unused".bytes)
+        and warns(notices, note.line_number(), "note [^{note.label}] is unused".bytes)
     }
 }
 
 // Lists the markers that may have lost their notes, and the notes that were combined or are unused.
-fn Draft.list_section(self, section: Section, edit remarks: List<Remark>) {
-  claim (old remarks).is_prefix_of(remarks)
-  claim @is_listed(section, remarks)
-  claim @tells_of_combined(section.plan, remarks)
+fn Draft.list_section(self, section: Section, edit notices: List<Notice>) {
+  claim (old notices).is_prefix_of(notices)
+  claim @is_listed(section, notices)
+  claim @tells_of_combined(section.plan, notices)
 
   for marker in section.markers {
-    if warning_for(marker, @links) is some(warning) { remarks.push(warning) }
+    if warning_for(marker, @links) is some(warning) { notices.push(warning) }
   }
 
   plan = section.plan
@@ -227,15 +227,15 @@ fn Draft.list_section(self, section: Section, edit remarks: List<Remark>) {
     if twin == index { continue }
     note = @parts.notes[index]
     message = "combined [^{note.label}] with [^{@parts.notes[twin].label}], now [^{number}]"
-    remarks.push(Remark { line: note.line_number(), message, needs_attention: false })
+    notices.push(Notice { line: note.line_number(), message, needs_attention: false })
     if @notes[index].may_gain_page(@notes[twin]) {
       doubt = "note [^{note.label}], now [^{number}], is combined, but check its page"
-      remarks.push(Remark { line: note.line_number(), message: doubt })
+      notices.push(Notice { line: note.line_number(), message: doubt })
     }
   }
 
   for index in plan.unused {
-    remarks.push(unused_note(@parts.notes[index], plan.numbers[index]))
+    notices.push(unused_note(@parts.notes[index], plan.numbers[index]))
   }
 }
 
@@ -244,11 +244,11 @@ fn Draft.write_section(
   edit writer: Writer,
   section: Section,
   repointed: Repointed,
-  edit remarks: List<Remark>,
+  edit notices: List<Notice>,
 ) {
   proved require section.plan.has_no_gaps()
-  claim (old remarks).is_prefix_of(remarks)
-  claim @warns_of_doubts(section, remarks)
+  claim (old notices).is_prefix_of(notices)
+  claim @warns_of_doubts(section, notices)
 
   // The writer gets this section's blocks, and its notes labeled from 1. A note keeps its words,
   // but for an ibid. that the plan doesn't keep.
@@ -265,7 +265,7 @@ fn Draft.write_section(
   plan = section.plan
   numbers = Numbers { here: plan.numbers, homes: repointed.homes }
   var printed = List<Text>()
-  for entry in plan.printed { printed.push(@print_note(entry, numbers, edit remarks)) }
+  for entry in plan.printed { printed.push(@print_note(entry, numbers, edit notices)) }
 
   writer.add_section(section.blocks, printed, line => {
     text = if repointed.prose.get(line.number) is some(changed) { changed[..] } else { line.text }
@@ -279,9 +279,9 @@ pub fn renumber(file: Str, settings: Settings = Settings {}) -> Outcome {
     any Draft.sections(draft, per_chapter) returned sections {
       per_chapter == settings.per_chapter
         and every section in sections {
-          draft.is_listed(section, result.remarks)
-            and draft.warns_of_doubts(section, result.remarks)
-            and draft.tells_of_combined(section.plan, result.remarks)
+          draft.is_listed(section, result.notices)
+            and draft.warns_of_doubts(section, result.notices)
+            and draft.tells_of_combined(section.plan, result.notices)
         }
         and Draft.write_section.calls.size == sections.size
     }
@@ -302,32 +302,32 @@ pub fn renumber(file: Str, settings: Settings = Settings {}) -> Outcome {
   }
 
   parts = manuscript.read(file, settings.chapter_level)
-  var remarks = List<Remark>(), writer = Writer(parts.style)
-  draft = Draft(parts, settings.references, edit remarks)
+  var notices = List<Notice>(), writer = Writer(parts.style)
+  draft = Draft(parts, settings.references, edit notices)
   sections = draft.sections(settings.per_chapter)
   draft.check_hidden_markers(sections)
-  repointed = if settings.references { draft.repoint(sections, edit remarks) } else { Repointed {} }
+  repointed = if settings.references { draft.repoint(sections, edit notices) } else { Repointed {} }
   for at, section in sections {
     invariant every done in sections[..at] {
-      draft.is_listed(done, remarks)
-        and draft.warns_of_doubts(done, remarks)
-        and draft.tells_of_combined(done.plan, remarks)
+      draft.is_listed(done, notices)
+        and draft.warns_of_doubts(done, notices)
+        and draft.tells_of_combined(done.plan, notices)
     }
 
     invariant Draft.write_section.calls.size == at
 
-    draft.write_section(edit writer, section, repointed, edit remarks)
-    draft.list_section(section, edit remarks)
+    draft.write_section(edit writer, section, repointed, edit notices)
+    draft.list_section(section, edit notices)
   }
 
   if settings.per_chapter and sections.count(section => not section.plan.used.is_empty()) == 1 {
     message = "the markers are all in one chapter: if they shouldn't be, try --chapter-level"
-    remarks.push(Remark { line: 1, message, needs_attention: false })
+    notices.push(Notice { line: 1, message, needs_attention: false })
   }
 
   text = writer.finish()
   note_count = sections.sum(section => section.plan.printed.size)
   layout.check_fences(parts, text, note_count, settings.chapter_level)
-  remarks.sort_by(remark => remark.line)
-  Outcome { text, remarks }
+  notices.sort_by(notice => notice.line)
+  Outcome { text, notices }
 }

@@ -3,7 +3,7 @@ import ./helpers { expect_mended, reordered, warnings }
 fn renumbered(file: Str) -> Text { renumber(file).text }
 
 fn listed(file: Str) -> List<Text> {
-  renumber(file).remarks.map(remark => "{remark.line}: {remark.message}")
+  renumber(file).notices.map(notice => "{notice.line}: {notice.message}")
 }
 
 test "markers are numbered by first appearance, and their notes follow" {
@@ -13,7 +13,7 @@ test "markers are numbered by first appearance, and their notes follow" {
 
 test "a file with nothing to mend comes back as it was" {
   file = each("", "\n\n", "No notes", "\u{feff}A[^1][^2]\r\n\r\n[^1]: a\r\n\r\n[^2]: b\r\n\r\nEnd")
-  expect renumber(file) == Outcome { text: file, remarks: [] }
+  expect renumber(file) == Outcome { text: file, notices: [] }
 }
 
 test "unused notes are kept after the others, and listed" {
@@ -120,7 +120,7 @@ test "an ibid. with no single source before it is flagged, and not guessed" {
   ]
 
   first = renumber("[^1]\n\n[^1]: Ibid.\n")
-  expect first.remarks.any(remark => remark.needs_attention)
+  expect first.notices.any(notice => notice.needs_attention)
   expect listed(first.text) == ["3: note [^1], now [^1], {notes.Doubt.unclear_source.message}"]
 }
 
@@ -174,7 +174,7 @@ test "a marker that takes another chapter's unused note keeps it, with a warning
   moved = "[^2]: Lee, *Looms*, 2.\n"
   message = "marker [^2] leads to the note on line 12, in another chapter: check that it's its own"
   expect renumber("{one}{two}{moved}", Settings { per_chapter: true })
-    == Outcome { text: "{one}{moved}{two}", remarks: [Remark { line: 3, message }] }
+    == Outcome { text: "{one}{moved}{two}", notices: [Notice { line: 3, message }] }
 }
 
 test "notes with the same words aren't combined if their markers lead to different notes" {

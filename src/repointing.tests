@@ -7,9 +7,9 @@ fn repointed(file: Str, per_chapter: Bool = false) -> Outcome {
 }
 
 fn warned(outcome: Outcome) -> List<Text> {
-  outcome.remarks
-    .filter(remark => remark.needs_attention)
-    .map(remark => "{remark.line}: {remark.message}")
+  outcome.notices
+    .filter(notice => notice.needs_attention)
+    .map(notice => "{notice.line}: {notice.message}")
 }
 
 fn expect_notes(old_notes: [Text], markers: [Int], new_notes: [Text], warnings: [Text] = []) {
@@ -30,7 +30,7 @@ test "references are renumbered in notes and in prose" {
     [^5]: Craig, *supra* note 2, at 11.
     [^6]: Kavanagh (n 4a) 170.
     """)
-  expect outcome.remarks == []
+  expect outcome.notices == []
   expect outcome.text == """
     Courts defer.[^1] The classic account[^2] was doubted,[^3] and then restated.[^4]
     As note 3 above shows,[^5] it is unsettled (see note 2).[^6]

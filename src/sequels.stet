@@ -20,7 +20,7 @@ const abbreviations: List<Text> = [
 const closers = ascii_set(")]*_\"'")
 
 // Whether the full stop or other mark at `at` ends the sentence that has a place up to `place_end`.
-fn ends_sentence(mask: [u8], at: Int, place_end: Int) -> Bool {
+fn is_sentence_end(mask: [u8], at: Int, place_end: Int) -> Bool {
   after = mask.skip(at + 1, closers)
   if mask.get(after) is not none | some(' ' | '[' | '<' | 0) { return false }
   before = mask[..at].trim_end_chars(letters)
@@ -44,7 +44,7 @@ fn sentence_end(mask: [u8], place_end: Int) -> Int {
     match mask[at] {
       '(' => depth += 1
       ')' if depth > 0 => depth -= 1
-      '.' | '?' | '!' if depth == 0 and ends_sentence(mask, at, place_end) => return at + 1
+      '.' | '?' | '!' if depth == 0 and is_sentence_end(mask, at, place_end) => return at + 1
       else => {}
     }
   }

@@ -88,9 +88,9 @@ test "an ibid. stays just after its own words, and is otherwise listed with them
     quoted.sort()
     outcome = renumber(file_of(old_notes, order))
     expect outcome.text == file_of(new_notes, order.sorted())
-    found = outcome.remarks.filter(remark => remark.needs_attention)
-    expect found.map(remark => remark.line) == quoted.map(pair => pair.0)
-    for at, remark in found { expect remark.message.contains(quoted[at].1) }
+    found = outcome.notices.filter(notice => notice.needs_attention)
+    expect found.map(notice => notice.line) == quoted.map(pair => pair.0)
+    for at, notice in found { expect notice.message.contains(quoted[at].1) }
   }
 }
 
@@ -151,6 +151,6 @@ test "a reference among the words is compared by its note, and quoted by its old
   ]
   outcome = renumber(file_of(old_notes, [1, 3, 2, 5, 4]), Settings { references: true })
   advice = "but check whether it needs \"as Lee's note 4 below has it\""
-  expect outcome.remarks.map(remark => remark.message)
+  expect outcome.notices.map(notice => notice.message)
     == ["note [^2], now [^3], is spelled out, {advice}: Diary, p. 50."]
 }

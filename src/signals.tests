@@ -18,7 +18,7 @@ test "with --references, a supra in its signal's italics is warned of unless it'
   freud = "Freud, *The Ego and the Id.*"
   file = file_of([smith, "*But see supra* note 1.", freud], [3, 1, 2])
   expect renumber(file, Settings { references: true })
-    == Outcome { text: file_of([freud, smith, "*But see supra* note 2."], [1, 2, 3]), remarks: [] }
+    == Outcome { text: file_of([freud, smith, "*But see supra* note 2."], [1, 2, 3]), notices: [] }
 }
 
 const italics: List<(Text, Text)> = [
@@ -32,10 +32,10 @@ const italics: List<(Text, Text)> = [
 // It leaves out the warning that an ibid. was spelled out without the "cf." of "cf. note 1". A
 // signal in that reference's italics is copied with it, so the reference isn't unmade.
 fn warned_lines(old_notes: [Text], markers: [Int], references: Bool) -> Set<Int> {
-  remarks = renumber(file_of(old_notes, markers), Settings { references }).remarks
+  notices = renumber(file_of(old_notes, markers), Settings { references }).notices
   warned =
-    remarks.filter(remark => remark.needs_attention and not remark.message.contains("misread"))
-  Set.of(warned.map(remark => remark.line))
+    notices.filter(notice => notice.needs_attention and not notice.message.contains("misread"))
+  Set.of(warned.map(notice => notice.line))
 }
 
 table Signal | words: Str {
@@ -128,7 +128,7 @@ test "a reference that's settled gets no warning, and its source is copied with 
     file = file_of(["*A*, 4.", "{signal} note 1, at 5.", "Ibid. at 6.", "*B*, 7."], [4, 1, 3, 2])
     outcome = renumber(file, Settings { references: true })
     expect outcome.text.ends_with("[^3]: {signal} note 2, at 6.\n[^4]: {signal} note 2, at 5.\n")
-    expect outcome.remarks.all(remark => not remark.needs_attention)
+    expect outcome.notices.all(notice => not notice.needs_attention)
   }
 }
 

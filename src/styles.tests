@@ -110,10 +110,10 @@ test "in every style, each marker leads to the same place" (
     before = style.places_of(old_notes)
     after = style.places_of(lines[2..].map(line => "{line.cut(' ').1 else panic("no label")}"))
     expect numbers.map(number => after[number - 1]) == order.map(index => before[index])
-    expect outcome.remarks.all(remark => not remark.needs_attention)
+    expect outcome.notices.all(notice => not notice.needs_attention)
 
     // An ibid. is only spelled out if the note before it has moved, or has been combined.
-    if order.is_sorted() and after.size == before.size { expect outcome.remarks == [] }
+    if order.is_sorted() and after.size == before.size { expect outcome.notices == [] }
   }
 }
 
@@ -291,8 +291,8 @@ test "with mixed styles, chapters, unused notes and unsettled dates, markers lea
   expect kept == unused.map(index => before[index])
 
   // There's a warning for each note that's unused or has two dates, and for nothing else.
-  warnings = outcome.remarks.filter(remark => remark.needs_attention)
-  expect warnings.count(remark => remark.message.contains("is unused")) == unused.size
-  expect warnings.count(remark => remark.message.contains("check its date")) == guesses
+  warnings = outcome.notices.filter(notice => notice.needs_attention)
+  expect warnings.count(notice => notice.message.contains("is unused")) == unused.size
+  expect warnings.count(notice => notice.message.contains("check its date")) == guesses
   expect warnings.size == unused.size + guesses
 }

@@ -21,9 +21,9 @@ awk -v count=$count 'BEGIN {
   }
 }' > expected
 
-"$PROGRAM" book > out 2> remarks
+"$PROGRAM" book > out 2> notices
 cmp expected out
-test "$(grep -c 'is spelled out' remarks)" = $((count / 2))
+test "$(grep -c 'is spelled out' notices)" = $((count / 2))
 
 # The same again, with volumes, dates and sections.
 awk -v count=$count 'BEGIN {
@@ -49,7 +49,7 @@ awk -v count=$count 'BEGIN {
   }
 }' > expected
 
-"$PROGRAM" book > out 2> remarks
+"$PROGRAM" book > out 2> notices
 cmp expected out
 
 # With a signal in italics, a volume in figures and words after the page, which are warned of.
@@ -71,10 +71,10 @@ awk -v count=$count 'BEGIN {
 }' > expected
 
 code=0
-"$PROGRAM" book > out 2> remarks || code=$?
+"$PROGRAM" book > out 2> notices || code=$?
 test $code = 1
 cmp expected out
-test "$(grep -c 'whether it needs "Smith Papers"' remarks)" = $((count / 2))
+test "$(grep -c 'whether it needs "Smith Papers"' notices)" = $((count / 2))
 
 # With a reference in each sentence, and in two notes of every four.
 awk -v count=$count 'BEGIN {
@@ -97,7 +97,7 @@ awk -v count=$count 'BEGIN {
   }
 }' > expected
 
-"$PROGRAM" --references book > out 2> remarks
+"$PROGRAM" --references book > out 2> notices
 cmp expected out
 
 # The second half of the notes are the first half again, with other punctuation.
@@ -114,6 +114,6 @@ awk -v count=$count 'BEGIN {
   for (n = 1; n <= half; n++) printf "[^%d]: AB Author, *A Title* (London 1990) p %d\n", n, half + 1 - n
 }' > expected
 
-"$PROGRAM" book > out 2> remarks
+"$PROGRAM" book > out 2> notices
 cmp expected out
-test "$(grep -c ': combined ' remarks)" = $((count / 2))
+test "$(grep -c ': combined ' notices)" = $((count / 2))

@@ -11,7 +11,7 @@ try_note() {
   awk -v item="$2" 'BEGIN { for (n = 0; n < 200000; n++) printf "%s", item }' >> book
   printf '%s\n' "$3" >> book
   code=0
-  timeout 60 "$PROGRAM" ${4-} book > out 2> remarks || code=$?
+  timeout 60 "$PROGRAM" ${4-} book > out 2> notices || code=$?
   [ $code = $expected_code ] || { echo "exited with $code, or was too slow, on: $1$2$2...$3"; exit 1; }
   cmp book out
 }

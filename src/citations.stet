@@ -1,7 +1,7 @@
 // What a note cites, and how that's written when an ibid. is spelled out. full_notes.stet and
 // ibids.stet do the reading.
 import ./dates
-import ./links
+import ./linked_text
 import ./masks
 import ./numerals
 import ./pinpoints
@@ -146,7 +146,7 @@ pub fn Citation.text(self) -> Text {
   if place.is_empty() { return @source }
   if @is_date_run_in
       or pinpoints.is_bracketed(place, 0)
-      or (@date.is_empty() and links.ends_with_reference(@source))
+      or (@date.is_empty() and linked_text.ends_with_reference(@source))
       or @source.ends_with(":")
       or closer_after(@source, ",") is not none {
     return "{@source} {place}"

@@ -1,7 +1,7 @@
 // Works out which note a marker or a reference leads to.
 import ./lines { Line }
+import ./linked_text
 import ./manuscript { Manuscript, Note }
-import ./markers
 
 // A marker that could lead to either of two notes. To pick one might credit the wrong source.
 pub data Ambiguous { label: Text, first_line: Int, second_line: Int, is_reference: Bool = false }
@@ -149,10 +149,8 @@ pub fn missing_label(label: Str) -> Text {
   if label.bytes.all(byte => byte.is_digit()) { "missing-{label}" } else { label }
 }
 
-// Notes can have markers in them too. Notes are compared and copied, so while they're worked on,
-// each such marker is a link that doesn't depend on labels: the position of its note, between two
-// zero bytes. A file has no zero bytes of its own.
-pub fn Links.linked_text(self, note: Note, on_marker: fn(Line, Str)) -> Text {
+// Returns a note's text, with a link (linked_text.stet) for each marker in it that has a note.
+pub fn Links.link_markers(self, note: Note, on_marker: fn(Line, Str)) -> Text {
   var text = ""
   for line in note.lines {
     for piece in line.pieces() {
@@ -161,112 +159,13 @@ pub fn Links.linked_text(self, note: Note, on_marker: fn(Line, Str)) -> Text {
         :marker(label) => {
           on_marker(line, label)
           if @find(line.chapter, label) is some(target) {
-            text.add("\0{target}\0")
+            text.add(linked_text.marker_link(target))
           } else {
             text.add("[^{missing_label(label)}]")
           }
         }
       }
     }
-  }
-
-  text
-}
-
-// Where a reference's label leads. One that has no note holds its old label.
-pub type Target = note(Size) | missing(Str)
-
-// A reference's label is a link too, which begins with a letter.
-pub fn reference_link(target: Target) -> Text {
-  match target {
-    :note(note) => "\0r{note}\0"
-    :missing(label) => "\0m{label}\0"
-  }
-}
-
-// `link` is what stands between two zero bytes.
-pub fn is_reference(link: [u8]) -> Bool { link.first() is some('r' | 'm') }
-
-// Returns where a reference's link ends. `start` mustn't be inside a link.
-pub fn reference_end(linked: [u8], start: Int) -> Int? {
-  if linked.get(start) != 0 or not is_reference(linked[start + 1..]) { return none }
-  start + (try linked[start + 1..].find(0)) + 2
-}
-
-// Returns none for a label that isn't a link.
-pub fn referred_to(label: Str) -> Target? {
-  target_in((try label.strip_prefix("\0")).trim_suffix("\0"))
-}
-
-fn target_in(link: Str) -> Target {
-  if link[0] == 'r' { :note(target_of(link[1..])) } else { :missing(link[1..]) }
-}
-
-pub fn has_reference(linked: [u8]) -> Bool {
-  var is_link = false
-  for part in linked.split(0) {
-    if is_link and is_reference(part) { return true }
-    is_link = not is_link
-  }
-
-  false
-}
-
-// Whether it ends with parentheses that have a reference, as "Smith (n 1)" does.
-pub fn ends_with_reference(linked: [u8]) -> Bool {
-  inside = linked.strip_suffix(")") else return false
-  open = inside.find_last_where(byte => byte is '(' | ')') else return false
-  has_reference(inside[open..])
-}
-
-// Turns references' links back into labels.
-pub fn with_references(linked: Str, label: fn(Target) -> Text) -> Text {
-  var text = ""
-  for index, part in linked.split(0).list() {
-    if index % 2 == 0 {
-      text.add(part)
-    } else {
-      text.add(if is_reference(part) { label(target_in(part)) } else { "\0{part}\0" })
-    }
-  }
-
-  text
-}
-
-fn target_of(link: Str) -> Size { Size(link.to_int() else panic("a link holds a position")) }
-
-// Returns where the markers lead. A reference isn't an appearance.
-pub fn targets_in(linked: Str) -> List<Size> {
-  var targets = List<Size>()
-  for index, part in linked.split(0).list() {
-    if index % 2 == 1 and not is_reference(part) { targets.push(target_of(part)) }
-  }
-
-  targets
-}
-
-// Leaves out the markers, whether they're links or have no note.
-pub fn without_markers(linked: Str) -> Text {
-  var text = ""
-  for index, part in linked.split(0).list() {
-    if index % 2 == 1 {
-      if is_reference(part) { text.add("\0{part}\0") }
-      continue
-    }
-
-    for piece in markers.split(part) {
-      if piece is :words(words) { text.add(words) }
-    }
-  }
-
-  text
-}
-
-// Turns links back into markers, given the new number of each note.
-pub fn with_markers(linked: Str, numbers: Map<Size, Int>) -> Text {
-  var text = ""
-  for index, part in linked.split(0).list() {
-    if index % 2 == 1 { text.add("[^{numbers[target_of(part)]}]") } else { text.add(part) }
   }
 
   text

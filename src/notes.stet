@@ -4,7 +4,7 @@ import ./clues
 import ./dates
 import ./full_notes
 import ./ibids { Ibid }
-import ./links
+import ./linked_text
 import ./masks
 import ./meanings { meaning_of }
 import ./pinpoints
@@ -123,8 +123,8 @@ fn hides_source(text: Str) -> Bool {
 
 // Such as "The figure is disputed." A marker's number isn't one of the note's own digits.
 fn may_be_remark(text: Str, citation: Citation) -> Bool {
-  if not citation.page.is_empty() or links.has_reference(text) { return false }
-  words = links.without_markers(signals.with_plain_shorthand(text) else text)
+  if not citation.page.is_empty() or linked_text.has_reference(text) { return false }
+  words = linked_text.without_markers(signals.with_plain_shorthand(text) else text)
   not has_digit(words) and not masks.has_italics_or_quotes(words)
 }
 

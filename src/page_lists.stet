@@ -1,5 +1,6 @@
 // Reads a list of pages or other units, such as "pp. 4, 7-9 and 12", from a mask (masks.stet).
 import ./dates { is_year_at }
+import ./linked_text
 import ./masks
 import ./numerals { bare_end, labeled_end }
 import ./pinpoints
@@ -12,14 +13,14 @@ pub fn can_end_page(mask: [u8], end: Int) -> Bool {
   if dates.has_full_stops_at(mask, mask[..end].trim_end_chars(digits).size) { return false }
   rest = mask[end..].trim_start()
   match rest.first() {
-    none | some('.' | ';' | ':' | ')' | ']' | '*' | '_' | '<' | '[' | '-' | 0) => true
+    none | some('.' | ';' | ':' | ')' | ']' | '*' | '_' | '<' | '[' | '-') => true
     some('(') => mask[end] == ' ' and not is_year_at(rest, rest.find_or_end(')') - 4)
     some(',') => {
       closed = masks.emphases.first_where(pair => rest[1..].starts_with(pair.close))
       next = rest[1 + (closed?.close.size else 0)..].trim_start()
       next.first() is some('a'..='z') and not next.starts_with("no.")
     }
-    else => rest.starts_with("and ")
+    else => linked_text.is_edge(rest.first()) or rest.starts_with("and ")
   }
 }
 

@@ -1,7 +1,7 @@
 // Finds the volume, date and page in a citation, such as "vol. 2, pp. 4-5". It reads masks
 // (masks.stet), and leaves the parts of a place to volumes.stet, dates.stet and page_lists.stet.
 import ./dates { Date, is_year_at }
-import ./links
+import ./linked_text
 import ./numerals { labeled_end, roman_end }
 import ./page_lists { KnownTails, can_end_page, is_in_sentence, next_item, pages_end }
 import ./pinpoints
@@ -57,7 +57,8 @@ fn read_dated(mask: [u8], start: Int, may_lack_year: Bool, edit known: KnownTail
 }
 
 pub fn ends_citation(mask: [u8], end: Int) -> Bool {
-  mask[end..].trim_start().first() is none | some('.' | ';' | ')' | '*' | '_' | '<' | 0)
+  next = mask[end..].trim_start().first()
+  next is none | some('.' | ';' | ')' | '*' | '_' | '<') or linked_text.is_edge(next)
 }
 
 fn read_span(mask: [u8], start: Int, may_lack_year: Bool, edit known: KnownTails) -> Span? {
@@ -97,7 +98,7 @@ pub fn Span.is_complete(self, mask: [u8]) -> Bool {
 fn can_start_place(mask: [u8], at: Int) -> Bool {
   if mask[at] == ' ' or is_word_byte(mask.get(at - 1)) { return false }
   before = mask[..at].trim_end()
-  if before.size < at and links.ends_with_reference(before) { return true }
+  if before.size < at and linked_text.ends_with_reference(before) { return true }
   if is_year_at(mask, at) { return false }
   if mask.get(at - 1) is none | some(' ' | '(')
       and labeled_end(mask, at, unit_labels.pages) is not none {

@@ -2,7 +2,7 @@
 // masks are those of passages.stet.
 import ./dates
 import ./ibids
-import ./links
+import ./linked_text
 import ./masks
 import ./passages
 import ./pinpoints
@@ -125,7 +125,7 @@ const label_prefixes: List<Text> = ["missing-", "elsewhere-"]
 
 // Such as 3 or 3a, but not 3rd or 3.2. It may have been made a link already.
 fn label_at(mask: [u8], start: Int) -> Extent? {
-  if links.reference_end(mask, start) is some(end) { return Extent { start, end } }
+  if linked_text.reference_end(mask, start) is some(end) { return Extent { start, end } }
   prefix = label_prefixes.first_where(prefix => mask[start..].starts_with(prefix))
   number = start + (prefix?.size else 0)
   var end = mask.skip(number, digits)
@@ -296,19 +296,12 @@ pub fn find_all(text: Str) -> List<Reference> {
 // Whether a linked reference is set off from a word before it, as in "Jones (n 2)" or "Jones, above
 // n 2". It isn't in "As note 2 above shows". This mask is one of masks.stet.
 pub fn follows_name(mask: [u8]) -> Bool {
-  if not mask.has(0) { return false }
-  parts = passages.with_stars(copy mask).split(0).map(part => copy part)
-  for index in 1..parts.size by 2 {
-    if not links.is_reference(parts[index]) { continue }
-    (before_word, word) = last_word(parts[index - 1].trim_end_chars(ascii_set(" *.")))
-    if not is_one_of(word, singulars) and not is_one_of(word, plurals) { continue }
+  linked_text.before_references(mask).any(words => {
+    starred = passages.with_stars(copy words)
+    (before_word, word) = last_word(starred.trim_end_chars(ascii_set(" *.")))
+    if not is_one_of(word, singulars) and not is_one_of(word, plurals) { return false }
     lead =
       before_word[..(direction_before(before_word, before_word.size)?.start else before_word.size)]
-    if lead.trim_end_chars(spaces).last() is some('(' | ',')
-        and lead.find_in(word_bytes) is not none {
-      return true
-    }
-  }
-
-  false
+    lead.trim_end_chars(spaces).last() is some('(' | ',') and lead.find_in(word_bytes) is not none
+  })
 }

@@ -57,7 +57,7 @@ fn link_references<E>(
       marker = Marker { line: passage.line_at(extent.start), chapter: passage.chapter, label }
       check(marker)
       linked.add(text[done..extent.start])
-      linked.add(links.reference_link(referred_note(marker, targets, edit notices)))
+      linked.add(linked_text.reference_link(referred_note(marker, targets, edit notices)))
       done = extent.end
     }
   }

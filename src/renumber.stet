@@ -2,7 +2,8 @@
 import ./chapters
 import ./layout { Writer }
 import ./lines { Line }
-import ./links { Links, Target }
+import ./linked_text { Target }
+import ./links { Links }
 import ./manuscript { Block, Manuscript }
 import ./notes { Note }
 import ./numbering { Entry }
@@ -64,13 +65,13 @@ fn Draft.new(parts: Manuscript, links_references: Bool, edit notices: List<Notic
   }
 
   claim if succeeds {
-    every at, note in result.notes { result.inner[at] == links.targets_in(note.spelled) }
+    every at, note in result.notes { result.inner[at] == linked_text.targets_in(note.spelled) }
   }
 
   targets = Links(parts)
   var texts = List<Text>()
   for note in parts.notes {
-    text = targets.linked_text(note, (line, label) => {
+    text = targets.link_markers(note, (line, label) => {
       marker = Marker { line: line.number, chapter: line.chapter, label }
       if warning_for(marker, targets) is some(warning) { notices.push(warning) }
     })
@@ -79,7 +80,7 @@ fn Draft.new(parts: Manuscript, links_references: Bool, edit notices: List<Notic
   }
 
   all = notes.read_all(texts, links_references)
-  inner = all.map(note => links.targets_in(note.spelled))
+  inner = all.map(note => linked_text.targets_in(note.spelled))
   Draft { parts, links: targets, notes: all, inner }
 }
 
@@ -110,10 +111,11 @@ spec fn Draft.warns_of_doubts(self, section: Section, notices: [Notice]) -> Bool
 
 // Turns a note's links back into references and markers.
 fn with_labels(linked: Str, numbers: Numbers, own: Size) -> Text {
-  claim links.has_reference(linked) or result == links.with_markers(linked, numbers.here)
+  claim linked_text.has_reference(linked)
+    or result == linked_text.with_markers(linked, numbers.here)
 
-  if not links.has_reference(linked) { return links.with_markers(linked, numbers.here) }
-  links.with_markers(repointing.rewrite(linked, numbers, own).text, numbers.here)
+  if not linked_text.has_reference(linked) { return linked_text.with_markers(linked, numbers.here) }
+  linked_text.with_markers(repointing.rewrite(linked, numbers, own).text, numbers.here)
 }
 
 fn Draft.wording(self, entry: Entry, numbers: Numbers) -> Text {
@@ -129,7 +131,7 @@ fn Draft.wording(self, entry: Entry, numbers: Numbers) -> Text {
 
 // Turns references' links back into the labels that they had in the file.
 fn Draft.with_old_labels(self, linked: Str) -> Text {
-  links.with_references(linked, target => match target {
+  linked_text.with_references(linked, target => match target {
     :note(index) => "{@parts.notes[index].label}"
     :missing(label) => "{label}"
   })
@@ -274,7 +276,7 @@ fn Draft.write_section(
 }
 
 pub fn renumber(file: Str, settings: Settings = Settings {}) -> Outcome {
-  require not file.has(0)
+  require not file.has(0)  // linked_text.stet needs those for itself.
   claim if succeeds {
     any Draft.sections(draft, per_chapter) returned sections {
       per_chapter == settings.per_chapter

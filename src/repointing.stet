@@ -1,5 +1,7 @@
-// Gives references their new labels, in text where each old one has been made a link (links.stet).
-import ./links { Target }
+// Gives references their new labels, in text where each old one has been made a link
+// (linked_text.stet).
+import ./linked_text { Target }
+import ./links
 import ./references { Direction, DirectionWord, Extent, Item, Reference }
 import ./scanning { digits, one_line }
 
@@ -26,7 +28,7 @@ fn Numbers.label(self, target: Target) -> Text {
 
 // Relabels any links that are left, each by itself.
 fn Numbers.relabeled(self, linked: Str) -> Text {
-  links.with_references(linked, target => @label(target))
+  linked_text.with_references(linked, target => @label(target))
 }
 
 // The numbers from `low` to `high`, which may be just one.
@@ -177,7 +179,7 @@ fn changed(linked: Str, start: Int, end: Int, changes: [Change]) -> Text {
 }
 
 fn target_at(linked: Str, label: Extent) -> Target? {
-  links.referred_to(linked[label.start..label.end])
+  linked_text.referred_to(linked[label.start..label.end])
 }
 
 fn item_change(linked: Str, item: Item, numbers: Numbers, edit problems: List<Problem>) -> Change? {
@@ -297,7 +299,7 @@ pub fn rewrite(linked: Str, numbers: Numbers, own: Size?) -> Rewritten {
   var text = changed(linked, 0, linked.size, changes)
 
   // A source is spelled out on one line, where backticks may pair up around its reference.
-  if links.has_reference(text) {
+  if linked_text.has_reference(text) {
     text = numbers.relabeled(text)
     warnings.push(Warning { at: 0, message: "a reference {Problem.misread.message()}" })
   }

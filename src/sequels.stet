@@ -3,7 +3,7 @@
 import ./addresses
 import ./dates
 import ./full_notes
-import ./links
+import ./linked_text
 import ./masks
 import ./scanning { has_capital, letters, one_line }
 import ./worded_places
@@ -22,7 +22,8 @@ const closers = ascii_set(")]*_\"'")
 // Whether the full stop or other mark at `at` ends the sentence that has a place up to `place_end`.
 fn is_sentence_end(mask: [u8], at: Int, place_end: Int) -> Bool {
   after = mask.skip(at + 1, closers)
-  if mask.get(after) is not none | some(' ' | '[' | '<' | 0) { return false }
+  next = mask.get(after)
+  if next is not none | some(' ' | '[' | '<') and not linked_text.is_edge(next) { return false }
   before = mask[..at].trim_end_chars(letters)
   word = mask[before.size..at].lower_ascii().utf8_lossy()
   if word.is_empty() or (at == place_end and word is not "ff" | "seq") { return true }
@@ -53,7 +54,7 @@ fn sentence_end(mask: [u8], place_end: Int) -> Int {
 }
 
 fn has_capital_or_year(clause: Str) -> Bool {
-  words = links.with_references(clause, _ => "")
+  words = linked_text.with_references(clause, _ => "")
   for at in 0..words.size {
     if dates.is_year_at(words, at) { return true }
   }
@@ -65,7 +66,7 @@ fn has_capital_or_year(clause: Str) -> Bool {
 pub fn after(note: Str, mask: [u8], place_end: Int) -> Sequel? {
   end = sentence_end(mask[..masks.paragraph_end(note, place_end)], place_end)
   if mask.skip(place_end, ".") >= end { return none }
-  line = one_line(masks.with_plain_spaces(links.without_markers(note[place_end..end])))
+  line = one_line(masks.with_plain_spaces(linked_text.without_markers(note[place_end..end])))
   clauses = addresses.left_out_of(line)
     .split_in(ascii_set(",;:()[]"))
     .map(clause => "{clause.trim_chars(ascii_set(" .<"))}")

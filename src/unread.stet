@@ -1,6 +1,7 @@
 // Notices when a page goes on in a way that places.stet doesn't read, which puts it in doubt.
 import ./addresses
 import ./dates { is_year_at }
+import ./linked_text
 import ./masks
 import ./numerals { labeled_end }
 import ./scanning { has_digit, is_word_byte, one_line, word_bytes }
@@ -43,7 +44,7 @@ fn goes_on(mask: [u8], place_end: Int) -> Bool {
     if begins_clause(gap, mask[start..at], is_first: index == 0) { return false }
 
     // These are a closing bracket, a marker, an address, a note on that page and a date.
-    if gap.find_in(ascii_set(")^\0")) is not none
+    if gap.any(byte => byte is ')' | '^' or linked_text.is_edge(byte))
         or addresses.begins_at(mask, start)
         or labeled_end(mask, start, unit_labels.notes) is not none
         or dates.read_at(mask, start) is not none {

@@ -1,5 +1,5 @@
 // Reads a place that an ibid. gives in words, such as "Preface", and tells it from a remark.
-import ./links
+import ./linked_text
 import ./numerals { labeled_end }
 import ./places { Span }
 import ./scanning { has_digit, is_digit_at, is_word_byte, word_bytes }
@@ -15,7 +15,8 @@ pub fn has_remark_word(words: Str) -> Bool {
 
 // Whether these words have a digit, or a page such as that of "Preface, xii".
 pub fn has_number(words: Str, mask: [u8]) -> Bool {
-  has_digit(links.with_references(words, _ => "")) or places.find(mask, 0, mask.size) is not none
+  has_digit(linked_text.with_references(words, _ => ""))
+    or places.find(mask, 0, mask.size) is not none
 }
 
 // Such as "Smith's emphasis". But "Preface, my italics" and “Lost in Translation” begin with a
@@ -30,7 +31,8 @@ fn is_remark(words: Str, mask: [u8]) -> Bool {
 
 // A period doesn't end one if it ends an initial or comes before a number.
 fn ends_clause(mask: [u8], at: Int) -> Bool {
-  if mask[at] != '.' { return mask[at] is ';' | '(' | ')' | '*' | '_' | '<' | 0 }
+  if linked_text.is_edge(mask[at]) { return true }
+  if mask[at] != '.' { return mask[at] is ';' | '(' | ')' | '*' | '_' | '<' }
   is_initial = mask[at - 1].is_letter() and not is_word_byte(mask.get(at - 2))
   not is_initial and not is_digit_at(mask, mask.skip(at + 1, " "))
 }
@@ -47,7 +49,8 @@ pub fn read_at(text: Str, mask: [u8], start: Int) -> Span? {
 
   var end = start + 1
   while end < mask.size {
-    end = links.reference_end(mask, end) else if ends_clause(mask, end) { break } else { end + 1 }
+    end = linked_text.reference_end(mask, end)
+      else if ends_clause(mask, end) { break } else { end + 1 }
   }
 
   if end < text.size and text[end] != mask[end] { end += 1 }  // The period is inside a quote.

@@ -19,19 +19,9 @@ fn referred_note(marker: Marker, targets: Links, edit notices: List<Notice>) -> 
       and notice.line == marker.line
   }
 
-  name = "the reference to note {marker.label}"
-  index = targets.candidates(marker.chapter, marker.label).first() else {
-    new_label = links.missing_label(marker.label)
-    change = if new_label == marker.label { "" } else { ", and is now to {new_label}" }
-    notices.push(Notice { line: marker.line, message: "{name} has no note{change}" })
-    return :missing(marker.label)
-  }
-
-  note = targets.notes[index]
-  if targets.restarts and note.chapter() != marker.chapter {
-    notices.push(other_chapter(name, marker.line, note))
-  }
-
+  if warning_for(marker, targets, :reference) is some(warning) { notices.push(warning) }
+  index =
+    targets.candidates(marker.chapter, marker.label).first() else return :missing(marker.label)
   :note(index)
 }
 

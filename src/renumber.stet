@@ -31,14 +31,28 @@ type Draft { parts: read Manuscript, links: Links, notes: List<Note>, inner: Lis
   claim @links.notes == @parts.notes
   claim @notes.size == @parts.notes.size and @inner.size == @notes.size
 
-fn missing_note(line: Int, label: Str) -> Notice {
-  claim result.needs_attention
-    and result.line == line
-    and result.message.starts_with("marker [^{label}] has no note")
+// What has a label, which only decides how a warning is worded.
+type Pointer = marker | reference
+
+fn Pointer.named(self, label: Str) -> Text {
+  match self {
+    :marker => "marker [^{label}]"
+    :reference => "the reference to note {label}"
+  }
+}
+
+fn missing_note(pointer: Pointer, line: Int, label: Str) -> Notice {
+  claim result.needs_attention and result.line == line
+  claim if pointer == :marker { result.message.starts_with("marker [^{label}] has no note") }
 
   new_label = links.missing_label(label)
-  change = if new_label == label { "" } else { ", and is now [^{new_label}]" }
-  Notice { line, message: "marker [^{label}] has no note{change}" }
+  change: Text = match pointer {
+    _ if new_label == label => ""
+    :marker => ", and is now [^{new_label}]"
+    :reference => ", and is now to {new_label}"
+  }
+
+  Notice { line, message: "{pointer.named(label)} has no note{change}" }
 }
 
 fn other_chapter(name: Str, line: Int, note: manuscript.Note) -> Notice {
@@ -48,12 +62,12 @@ fn other_chapter(name: Str, line: Int, note: manuscript.Note) -> Notice {
 
 // If labels start again, another chapter's note may be one whose text has moved, or may only share
 // its label with one that's lost.
-fn warning_for(marker: Marker, targets: Links) -> Notice? {
+fn warning_for(marker: Marker, targets: Links, pointer: Pointer = :marker) -> Notice? {
   index = targets.candidates(marker.chapter, marker.label).first()
-    else return missing_note(marker.line, marker.label)
+    else return missing_note(pointer, marker.line, marker.label)
   note = targets.notes[index]
   if targets.restarts and note.chapter() != marker.chapter {
-    other_chapter("marker [^{marker.label}]", marker.line, note)
+    other_chapter(pointer.named(marker.label), marker.line, note)
   } else {
     none
   }

@@ -6,11 +6,13 @@ data Marker { line: Int, chapter: Int, label: Str }
 // Each section is numbered from 1, and has its own list of notes.
 data Section { blocks: [Block], markers: List<Marker>, plan: Plan }
 
-fn markers_in(blocks: [Block]) -> List<Marker> {
+// With `are_hidden`, it returns those that would be markers if they weren't between backticks.
+fn markers_in(blocks: [Block], are_hidden: Bool = false) -> List<Marker> {
   var found = List<Marker>()
   for block in blocks {
     :prose(line) = block else continue
-    for label in line.labels() {
+    labels = if are_hidden { line.hidden_labels() } else { line.labels() }
+    for label in labels {
       found.push(Marker { line: line.number, chapter: line.chapter, label })
     }
   }
@@ -21,23 +23,11 @@ fn markers_in(blocks: [Block]) -> List<Marker> {
 // A marker that's taken for code keeps its label, which another note would then be given.
 pub data HiddenMarker { label: Text, line: Int }
 
-fn hidden_markers_in(blocks: [Block]) -> List<Marker> {
-  var found = List<Marker>()
-  for block in blocks {
-    :prose(line) = block else continue
-    for label in line.hidden_labels() {
-      found.push(Marker { line: line.number, chapter: line.chapter, label })
-    }
-  }
-
-  found
-}
-
 // Backticks in the prose hide a marker that has the label of one of this section's unused notes.
 spec fn Draft.hides_marker(self, section: Section) -> Bool {
   any index in section.plan.unused {
     @parts.notes.get(index) is some(note)
-      and any marker in hidden_markers_in(@parts.blocks) { marker.label == note.label }
+      and any marker in markers_in(@parts.blocks, are_hidden: true) { marker.label == note.label }
   }
 }
 
@@ -46,7 +36,7 @@ fn Draft.check_hidden_markers(self, sections: [Section]) {
 
   unused = sections.flat_map(section => section.plan.unused)
   labels = Set.of(unused.map(index => "{@parts.notes[index].label}"))
-  hidden = hidden_markers_in(@parts.blocks)
+  hidden = markers_in(@parts.blocks, are_hidden: true)
   first = hidden.first_where(marker => labels.has(marker.label)) else return
 
   // If labels start again, the one to name is in the note's own chapter.

@@ -10,7 +10,7 @@ fn referred_note(marker: Marker, targets: Links, edit notices: List<Notice>) -> 
   }
 
   // There's a warning at its line just if a marker there would get one.
-  claim if warning_for(marker, targets) is none {
+  claim if finds_own_note(marker, targets) {
     notices == old notices
   } else {
     notices.size == old notices.size + 1

@@ -60,9 +60,27 @@ fn other_chapter(name: Str, line: Int, note: manuscript.Note) -> Notice {
   Notice { line, message: "{link} in another chapter: check that it's its own" }
 }
 
+// It has a note, which is in its own chapter if labels start again.
+spec fn finds_own_note(marker: Marker, targets: Links) -> Bool {
+  targets.candidates(marker.chapter, marker.label).first() is some(index)
+    and targets.notes.get(index) is some(note)
+    and (not targets.restarts or note.chapter() == marker.chapter)
+}
+
 // If labels start again, another chapter's note may be one whose text has moved, or may only share
 // its label with one that's lost.
 fn warning_for(marker: Marker, targets: Links, pointer: Pointer = :marker) -> Notice? {
+  claim (result is none) == finds_own_note(marker, targets)
+  claim if result is some(warning) { warning.needs_attention and warning.line == marker.line }
+  claim if pointer == :marker and result is some(warning) {
+    if targets.candidates(marker.chapter, marker.label).first() is some(index) {
+      line = targets.notes[index].line_number()
+      warning.message.starts_with("marker [^{marker.label}] leads to the note on line {line},")
+    } else {
+      warning.message.starts_with("marker [^{marker.label}] has no note")
+    }
+  }
+
   index = targets.candidates(marker.chapter, marker.label).first()
     else return missing_note(pointer, marker.line, marker.label)
   note = targets.notes[index]

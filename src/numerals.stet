@@ -1,7 +1,7 @@
 // Reads the numbers in a place, such as "45", "xii", "4-5" or "ch. 3", from a mask (masks.stet).
 // Each function returns where the thing that begins at `at` ends, if one does.
 import ./dates { is_year_at }
-import ./scanning { digits, is_digit_at, word_bytes }
+import ./scanning { digits, is_digit_at, prefix_at, word_bytes }
 
 // A word that has only these letters. No numeral has "ll", and refusing it rules out the "ll." of
 // lines, and words such as "ill." or "vill".
@@ -48,7 +48,7 @@ pub fn bare_end(mask: [u8], at: Int) -> Int? {
 
 // One of these labels, and then a numeral or a range.
 pub fn labeled_end(mask: [u8], at: Int, labels: [Text]) -> Int? {
-  label = try labels.first_where(label => mask[at..].starts_with_no_case_ascii(label))
+  label = try prefix_at(mask, at, labels)
   number = mask.skip(at + label.size, " ")
 
   // A short label could be an initial, as in "P. L. Travers" or "Thompson, E. P. 1963".

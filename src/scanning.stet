@@ -37,6 +37,15 @@ pub fn starts_word(mask: [u8], at: Int) -> Bool {
     and not before.ends_with("www.")
 }
 
+// Returns the first of these that's at `at`, in any case. None of them may be empty.
+pub fn prefix_at(mask: [u8], at: Int, prefixes: [Text]) -> read Text? {
+  // Nearly every one is ruled out by its first letter, which is quicker to tell.
+  first = (try mask.get(at)).lower_ascii()
+  prefixes.first_where(prefix => {
+    prefix[0].lower_ascii() == first and mask[at..].starts_with_no_case_ascii(prefix)
+  })
+}
+
 const between_words = ascii_set(" .,")
 
 // Returns where these words end if they're at `start`, in any case and however they're punctuated.

@@ -10,7 +10,7 @@
 //   word. So warnings go by a second reading of the text, from the `with_plain_` functions.
 import ./masks
 import ./references
-import ./scanning { has_capital, is_word_byte, letters, one_line, phrase_end }
+import ./scanning { has_capital, is_word_byte, letters, one_line, phrase_end, prefix_at }
 import ./shorthand
 
 // These can be a whole signal. They're matched in any case and with any punctuation, so "e g" is
@@ -65,8 +65,7 @@ pub fn find(mask: [u8]) -> (Int, Int)? {
 
   for at in 0..mask.size {
     if is_word_byte(mask.get(at - 1)) { continue }
-    if plain_signals.first_where(word => mask[at..].starts_with_no_case_ascii(word))
-        is some(signal) {
+    if prefix_at(mask, at, plain_signals) is some(signal) {
       // A wide space is several in a mask, and the source begins after all of them.
       return (at, mask.skip(at + signal.size, " "))
     }

@@ -3,7 +3,7 @@ import ./dates { is_year_at }
 import ./numerals { labeled_end, roman_end }
 import ./page_lists { KnownTails, is_in_sentence, next_item, pages_end }
 import ./places { Span }
-import ./scanning { digits, is_digit_at, is_mark, is_word_byte }
+import ./scanning { digits, is_digit_at, is_mark, is_word_byte, prefix_at }
 import ./unit_labels
 
 // What may come between a volume and its page or date.
@@ -11,7 +11,7 @@ pub const separators = ascii_set(".,: ")
 
 // Returns where a volume's number begins, after its label if it has one.
 fn after_volume_label(mask: [u8], start: Int) -> Int {
-  label = unit_labels.volumes.first_where(label => mask[start..].starts_with_no_case_ascii(label))
+  label = prefix_at(mask, start, unit_labels.volumes)
   mask.skip(start + (label?.size else 0), " ")
 }
 

@@ -1,6 +1,5 @@
 // Checks that a volume or a date in plain figures is kept.
-import ./helpers { expect_mended, file_of, markers_of, reordered, warnings }
-import ./renumber { Settings, renumber }
+import ./helpers { expect_mended, last_spelled, markers_of, outcome_with, reordered }
 
 test "an ibid. keeps a volume or a date in plain figures" {
   (twelve, thirty) = ("*Annual Register*, 12, p. 45.", "*Annual Register*, 30, p. 7.")
@@ -22,37 +21,29 @@ test "each ibid. that's parted from a volume in figures gains its own label" {
   )
 }
 
-// Spells out the last of these, which are a place and then ibids.
-fn spelled(chain: [Text]) -> Text {
-  old_notes = ["*A*, {chain[0]}."] + chain[1..].map(place => "Ibid., {place}.")
-  order = [chain.size] + List.filled_by(chain.size - 1, at => at + 1)
-  advice = if warnings(old_notes, order).is_empty() { "" } else { " (check)" }
-  "{reordered(old_notes, order)[0].trim_prefix("*A*, ")}{advice}"
-}
-
-test spelled {
-  ["12, 45", "p. 50"]                => "p. 50."
-  ["12, pp. 45–67", "p. 50"]         => "12, p. 50."
-  ["12,\u{a0}p.45", "p. 50"]         => "12, p. 50."
-  ["12, p. 45", "50"]                => "12, p. 50."
-  ["12, p. 45", "50–52"]             => "12, pp. 50–52."
-  ["12, p. 45", "xii"]               => "12, p. xii."
-  ["12, p. 45, 4 May 1850", "p. 50"] => "12, 4 May 1850, p. 50."
-  ["12, p. 45", "n. 3"]              => "12, p. 45, n. 3."
-  ["12, p. 45, col. 1", "col. 2"]    => "12, p. 45, col. 2."
-  ["12, p. 45", "13, p. 7", "p. 9"]  => "13, p. 9."
-  ["vol. 12, p. 45", "13, p. 7"]     => "13, p. 7."
-  ["12, p. 45", "vol. 13, 7"]        => "vol. 13, 7."
-  ["1850, p. 45", "p. 50"]           => "1850, p. 50."
-  ["no. 12, p. 45", "50"]            => "no. 12, 50. (check)"
-  ["ch. 12, p. 45", "p. 50"]         => "p. 50."
-  ["§§4, 7, p. 45", "§9"]            => "§9."
-  ["II, 3, p. 45", "50"]             => "II, 3, p. 50."
-  ["II, 3, p. 45", "III, 1, p. 7"]   => "III, 1, p. 7."
-  ["II, 3, p. 45", "4, p. 7"]        => "4, p. 7. (check)"
-  ["12, p. 45, 13, p. 7", "p. 9"]    => "[source unclear: *A*, 12, p. 45, 13, p. 7], p. 9. (check)"
-  ["1.5.20", "1.6.2"]                => "1.6.2."
-  ["§ 4.5.1850", "§ 4.6"]            => "§ 4.6."
+test last_spelled {
+  "12, 45|, p. 50"                => "p. 50."
+  "12, pp. 45–67|, p. 50"         => "12, p. 50."
+  "12,\u{a0}p.45|, p. 50"         => "12, p. 50."
+  "12, p. 45|, 50"                => "12, p. 50."
+  "12, p. 45|, 50–52"             => "12, pp. 50–52."
+  "12, p. 45|, xii"               => "12, p. xii."
+  "12, p. 45, 4 May 1850|, p. 50" => "12, 4 May 1850, p. 50."
+  "12, p. 45|, n. 3"              => "12, p. 45, n. 3."
+  "12, p. 45, col. 1|, col. 2"    => "12, p. 45, col. 2."
+  "12, p. 45|, 13, p. 7|, p. 9"   => "13, p. 9."
+  "vol. 12, p. 45|, 13, p. 7"     => "13, p. 7."
+  "12, p. 45|, vol. 13, 7"        => "vol. 13, 7."
+  "1850, p. 45|, p. 50"           => "1850, p. 50."
+  "no. 12, p. 45|, 50"            => "no. 12, 50. (check)"
+  "ch. 12, p. 45|, p. 50"         => "p. 50."
+  "§§4, 7, p. 45|, §9"            => "§9."
+  "II, 3, p. 45|, 50"             => "II, 3, p. 50."
+  "II, 3, p. 45|, III, 1, p. 7"   => "III, 1, p. 7."
+  "II, 3, p. 45|, 4, p. 7"        => "4, p. 7. (check)"
+  "12, p. 45, 13, p. 7|, p. 9"    => "[source unclear: *A*, 12, p. 45, 13, p. 7], p. 9. (check)"
+  "1.5.20|, 1.6.2"                => "1.6.2."
+  "§ 4.5.1850|, § 4.6"            => "§ 4.6."
 }
 
 test "what's spelled out still has its volume on the next run, and isn't two pages" {
@@ -82,19 +73,20 @@ const dated_notes: List<Text> = [
 ]
 
 // The new text and the notices, with slashes in the dates.
-fn outcome_with(mark: Str, note: Str, ibid: Str, references: Bool) -> List<Text> {
-  dates = ["4/5/1850", "19/11/2001"].map(date => (date, date.replace("/", mark)))
-  (one, other) = (note.replace("@", dates[0].1), note.replace("@", dates[1].1))
-  old_notes: List<Text> = ["*A*, 4.", one, ibid, "*B*, 7.", other, ibid]
-  outcome = renumber(file_of(old_notes, [4, 2, 6, 5, 3, 1]), Settings { references })
-  ([outcome.text] + outcome.notices.map(notice => notice.message)).map(text => {
-    text.replace(dates[0].1, dates[0].0).replace(dates[1].1, dates[1].0)
-  })
+fn with_dates(mark: Str, note: Str, ibid: Str, references: Bool) -> List<Text> {
+  pairs = ["4/5/1850", "19/11/2001"].map(date => (date.replace("/", mark), "{date}"))
+  (one, other) = (note.replace("@", pairs[0].0), note.replace("@", pairs[1].0))
+  outcome_with(
+    pairs,
+    ["*A*, 4.", one, ibid, "*B*, 7.", other, ibid],
+    [4, 2, 6, 5, 3, 1],
+    references,
+  )
 }
 
 test "wherever it stands, a date with full stops is kept as one with slashes is" {
   note = each(dated_notes)
   ibid = each("Ibid.", "Ibid., p. 5.", "Ibid., 5.")
   references = each(false, true)
-  expect outcome_with(".", note, ibid, references) == outcome_with("/", note, ibid, references)
+  expect with_dates(".", note, ibid, references) == with_dates("/", note, ibid, references)
 }

@@ -1,6 +1,5 @@
 // Checks that an author's initial before a year isn't taken for the label of a page.
-import ./helpers { expect_mended, file_of }
-import ./renumber { Settings, renumber }
+import ./helpers { expect_mended, outcome_with }
 
 test "an initial P. or F. before a year doesn't make two works one" {
   (making, customs) = ("Thompson, E. P. 1963, 45.", "Thompson, E. P. 1991, 7.")
@@ -28,27 +27,23 @@ const notes_with_initials: List<Text> = [
 ]
 
 // The new text and the notices, with a J for the initial.
-fn outcome_with(initial: Char, note: Str, references: Bool) -> List<Text> {
+fn with_initial(initial: Char, note: Str, references: Bool) -> List<Text> {
   first = note.replace("@", "{initial}")
   old_notes: List<Text> = ["*A*, 4.", first, "Ibid., 50.", "*B*, 7.", first.replace("63", "91")]
-  outcome = renumber(file_of(old_notes, [4, 2, 5, 3, 1]), Settings { references })
-  ([outcome.text] + outcome.notices.map(notice => notice.message)).map(text => {
-    var same = copy text
-    for gap in [". ", ".\u{a0}", ".", " "] {
-      for year in ["19", "20"] { same = same.replace("{initial}{gap}{year}", "J{gap}{year}") }
-    }
-
-    same
+  pairs = [". ", ".\u{a0}", ".", " "].flat_map(gap => {
+    ["19", "20"].map(year => ("{initial}{gap}{year}", "J{gap}{year}"))
   })
+
+  outcome_with(pairs, old_notes, [4, 2, 5, 3, 1], references)
 }
 
 test "before a year, every initial is treated as J. is" {
   note = each(notes_with_initials)
   references = each(false, true)
-  expected = outcome_with('J', note, references)
+  expected = with_initial('J', note, references)
   for initial in "ABCDEFGHIKLMNOPQRSTUVWXYZ".chars {
     if initial == 'N' and note.contains("(@") { continue }  // That's a reference to note 1963.
-    expect outcome_with(initial, note, references) == expected
+    expect with_initial(initial, note, references) == expected
   }
 }
 

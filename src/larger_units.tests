@@ -1,5 +1,5 @@
 // Checks that an ibid. keeps the larger units of a place such as "ch. 2, §4".
-import ./helpers { expect_mended, markers_of, reordered, warnings }
+import ./helpers { expect_mended, last_spelled, markers_of, reordered, warnings }
 
 test "an ibid. that gives a section doesn't stay after another chapter" {
   chapter_2 = "Locke, *Essay*, bk. 2, ch. 2, §4."
@@ -149,20 +149,7 @@ test "whatever units a place has, each marker leads to the whole of it" (book: B
   }
 }
 
-// Spells out the last of these, which are a place and then ibids.
-fn spelled(chain: Str) -> Text {
-  (place, ibids) = chain.cut('|')
-  later = (ibids else panic("it has an ibid.")).split('|').map(words => {
-    if words.is_empty() { "Ibid." } else { "Ibid.{words}." }
-  })
-
-  old_notes = ["*A*, {place}."] + later
-  order = [old_notes.size] + List.filled_by(later.size, at => at + 1)
-  advice = if warnings(old_notes, order).is_empty() { "" } else { " (check)" }
-  "{reordered(old_notes, order)[0].trim_prefix("*A*, ")}{advice}"
-}
-
-test spelled {
+test last_spelled {
   "pt. 2, p. 45|, 46|, 47"                 => "pt. 2, 47."
   "pt. 2 p. 45|, 46"                       => "pt. 2, 46."
   "pt. 2, p. 45|, xii"                     => "pt. 2, xii."

@@ -1,5 +1,5 @@
 // Checks that a page which is written in a less usual way is carried over whole, or warned of.
-import ./helpers { expect_mended, markers_of, reordered, warnings }
+import ./helpers { expect_mended, markers_of, reordered, to_check, warnings }
 
 test "a bare ibid. takes the whole of the page before it" {
   place = each("p. 1,204", "pp. 52 & 54", "pp. 52 to 54", "pp. 52 et seq", "vol. 2: 45", "II. 45")
@@ -17,15 +17,7 @@ test "an ibid. keeps a volume that has a colon or a full stop after it" {
   expect reordered(["A, II, 45.", "Ibid., III. 12.", "Ibid., 14."], [3, 2, 1])[0] == "A, III. 14."
 }
 
-// Returns the last note, once it's been moved to the front, if there's a warning about its page.
-fn page_to_check(old_notes: [Text]) -> Text {
-  in_order = List.filled_by(old_notes.size, index => index + 1)
-  expect_mended(old_notes, in_order, old_notes)
-  found = warnings(old_notes, [old_notes.size] + in_order)
-  if found.is_empty() { return "none" }
-  expect found.size == 1
-  found[0].cut_text("is spelled out, but check its page: ").1 else "another warning"
-}
+fn page_to_check(old_notes: [Text]) -> Text { to_check("page", old_notes) }
 
 test page_to_check {
   ["A, p. 45.", "Ibid. (p. 52)."]                  => "A, p. 45 (p. 52)."

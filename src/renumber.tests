@@ -1,4 +1,4 @@
-import ./helpers { expect_mended, reordered, warnings }
+import ./helpers { expect_mended, reordered, to_check, warnings }
 
 fn renumbered(file: Str) -> Text { renumber(file).text }
 
@@ -348,15 +348,7 @@ test "a date before an ibid. in its own note is a citation, unless it's in a rem
   )
 }
 
-// Returns the last note, once it's been moved to the front, if there's a warning about its date.
-fn date_to_check(old_notes: [Text]) -> Text {
-  in_order = List.filled_by(old_notes.size, index => index + 1)
-  expect_mended(old_notes, in_order, old_notes)
-  found = warnings(old_notes, [old_notes.size] + in_order)
-  if found.is_empty() { return "none" }
-  expect found.size == 1
-  found[0].cut_text("is spelled out, but check its date: ").1 else "another warning"
-}
+fn date_to_check(old_notes: [Text]) -> Text { to_check("date", old_notes) }
 
 test date_to_check {
   ["A, 4 May 1850, 3.", "Ibid., 5 May, 2."]                     => "A, 4 May 1850, 5 May, 2."

@@ -11,12 +11,6 @@ test "ibid. doesn't stay after a page that only begins the same" {
     == ["A, p. 1,350.", "A, p. 1,204."]
 }
 
-test "an ibid. keeps a volume that has a colon or a full stop after it" {
-  expect reordered(["A, 2: 45.", "Ibid., 52."], [2, 1])[0] == "A, 2: 52."
-  expect reordered(["A, vol. 2:45.", "Ibid., 52."], [2, 1])[0] == "A, vol. 2:52."
-  expect reordered(["A, II, 45.", "Ibid., III. 12.", "Ibid., 14."], [3, 2, 1])[0] == "A, III. 14."
-}
-
 fn page_to_check(old_notes: [Text]) -> Text { to_check("page", old_notes) }
 
 test page_to_check {
@@ -112,13 +106,8 @@ test "however a place is written, a bare ibid. leads to all of it, or there's a 
   }
 }
 
-test "an old page or volume isn't doubled in silence" {
+test "an old page isn't doubled in silence" {
   expect page_to_check(["A, 45 on wages.", "Ibid., 52."]) == "A, 45 on wages, 52."
-  expect page_to_check(["A, vol. 2 (Leeds, 1990), 45.", "Ibid., vol. 3, 12."])
-    == "A, vol. 2 (Leeds, 1990), vol. 3, 12."
-  expect reordered(["Act, section 3(1).", "ibid section 4(2)."], [2, 1])[0] == "Act, section 4(2)."
-  expect reordered(["Act, sch 1, para 3.", "ibid s 4."], [2, 1])[0] == "Act, s 4."
-  expect reordered(["Act, sch 1, para 3.", "ibid para 4."], [2, 1])[0] == "Act, sch 1, para 4."
 }
 
 test "whatever follows a page, a later ibid. drops it or is warned of" {

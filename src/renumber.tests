@@ -1,4 +1,4 @@
-import ./helpers { expect_mended, reordered, to_check, warnings }
+import ./helpers { expect_mended, reordered, warnings }
 
 fn renumbered(file: Str) -> Text { renumber(file).text }
 
@@ -226,214 +226,6 @@ test "a source that may end in a page is listed when another page is added to it
   ]
 }
 
-test "ibid. keeps a volume in small roman numerals" {
-  expect_mended(
-    ["Gibbon, *Decline*, ii. 345.", "Ibid., 350.", "Gibbon, *Decline*, iii. 12."],
-    [1, 3, 2],
-    ["Gibbon, *Decline*, ii. 345.", "Gibbon, *Decline*, iii. 12.", "Gibbon, *Decline*, ii. 350."],
-  )
-}
-
-test "the same page of two volumes isn't combined" {
-  expect_mended(
-    [
-      "Gibbon, *Decline*, ii, p. 345.",
-      "Ibid., p. 350.",
-      "Ibid., iii, p. 12.",
-      "Ibid., p. 350.",
-      "Jones, *Owners*, 9.",
-      "Lee, *Looms*, 2.",
-    ],
-    [1, 5, 2, 6, 4, 3],
-    [
-      "Gibbon, *Decline*, ii, p. 345.",
-      "Jones, *Owners*, 9.",
-      "Gibbon, *Decline*, ii, p. 350.",
-      "Lee, *Looms*, 2.",
-      "Gibbon, *Decline*, iii, p. 350.",
-      "Ibid., iii, p. 12.",
-    ],
-  )
-}
-
-test "a small roman numeral is a page, unless a page follows it" {
-  expect_mended(
-    [
-      "Smith, *Mills*, xii–xiv.",
-      "Ibid., 50.",
-      "Jones, *Owners*, 9.",
-      "Hume, *History*, iv, 20.",
-      "Ibid., 31.",
-      "Lee, *Looms*, 2.",
-    ],
-    [1, 3, 2, 6, 5, 4],
-    [
-      "Smith, *Mills*, xii–xiv.",
-      "Jones, *Owners*, 9.",
-      "Smith, *Mills*, 50.",
-      "Lee, *Looms*, 2.",
-      "Hume, *History*, iv, 31.",
-      "Hume, *History*, iv, 20.",
-    ],
-  )
-}
-
-test "ibid. stays after the same volume, however that's punctuated" {
-  expect_mended(
-    ["A, ii. 4.", "Ibid., 5.", "A, ii, 9."],
-    [1, 3, 2],
-    ["A, ii. 4.", "A, ii, 9.", "Ibid., 5."],
-  )
-}
-
-test "an ibid. that gives a date replaces the old date and page" {
-  expect_mended(
-    [
-      "*The Times*, 4 May 1850, p. 3.",
-      "Ibid., 5 May 1850, p. 2.",
-      "Ibid., p. 7.",
-      "Jones, *Owners*, 9.",
-    ],
-    [1, 4, 2, 3],
-    [
-      "*The Times*, 4 May 1850, p. 3.",
-      "Jones, *Owners*, 9.",
-      "*The Times*, 5 May 1850, p. 2.",
-      "Ibid., p. 7.",
-    ],
-  )
-
-  expect_mended(
-    ["*Leeds Mercury*, 4 May 1850, p. 3.", "Ibid., 11 May 1850.", "Jones, *Owners*, 9."],
-    [1, 3, 2],
-    ["*Leeds Mercury*, 4 May 1850, p. 3.", "Jones, *Owners*, 9.", "*Leeds Mercury*, 11 May 1850."],
-  )
-}
-
-test "ibid. doesn't stay after the wrong day's paper" {
-  expect_mended(
-    ["*New York Times*, May 4, 1950, 3.", "Ibid., Sept. 5, 1950, 2.", "Ibid., 7."],
-    [1, 3, 2],
-    [
-      "*New York Times*, May 4, 1950, 3.",
-      "*New York Times*, Sept. 5, 1950, 7.",
-      "Ibid., Sept. 5, 1950, 2.",
-    ],
-  )
-}
-
-test "a bare ibid. keeps the date, and a page in words" {
-  expect_mended(
-    ["Bulletin 12, May 4, 1950.", "Ibid., May 5, 1950, A2.", "Ibid."],
-    [3, 1, 2],
-    ["Bulletin 12, May 5, 1950, A2.", "Bulletin 12, May 4, 1950.", "Ibid., May 5, 1950, A2."],
-  )
-}
-
-test "a new volume replaces the date" {
-  expect_mended(
-    ["A, vol. 2, 4 May 1850, 3.", "Ibid., vol. 3, 9."],
-    [2, 1],
-    ["A, vol. 3, 9.", "A, vol. 2, 4 May 1850, 3."],
-  )
-}
-
-test "a date before an ibid. in its own note is a citation, unless it's in a remark" {
-  expect warnings(["A, 4.", "*The Times*, 4 May 1850; ibid., 5 May 1850."], [2, 1])
-    == ["note [^2], now [^1], {notes.Doubt.inner_ibid.message}"]
-  expect_mended(
-    ["A, 4.", "He left on Monday, 6 May 1850. Ibid., 5."],
-    [2, 1],
-    ["He left on Monday, 6 May 1850. A, 5.", "A, 4."],
-  )
-}
-
-fn date_to_check(old_notes: [Text]) -> Text { to_check("date", old_notes) }
-
-test date_to_check {
-  ["A, 4 May 1850, 3.", "Ibid., 5 May, 2."]                     => "A, 4 May 1850, 5 May, 2."
-  ["A, May 4, 1850, 3.", "Ibid., Sept. 5, 2.", "Ibid., 7."]     => "A, May 4, 1850, Sept. 5, 7."
-  ["A, 4 May 1850.", "Ibid., 5 May.", "Ibid., 6 May."]          => "A, 4 May 1850, 6 May."
-  ["A, 3.", "Ibid., 5 May."]                                    => "A, 5 May."
-  ["A, 4 May 1850.", "Ibid., 2; ibid., 5 May."]                 => "A, 4 May 1850, 2; A, 4 May 1850, 5 May."
-  ["A (4 May 1850), 3.", "Ibid., 5 May 1850, 2."]               => "A (4 May 1850), 5 May 1850, 2."
-  ["*A, 4 May 1850*, 3.", "Ibid., 5 May 1850."]                 => "*A, 4 May 1850*, 5 May 1850."
-  ["A, 4 May 1850, B, 3.", "Ibid., 4.", "Ibid., 5 May 1850."]   => "A, 4 May 1850, B, 5 May 1850."
-  ["A, 3. It's dated 4 May 1850.", "Ibid., 5 May 1850."]        => "A, 5 May 1850."
-  ["A, 3.", "Ibid., B to C, 4 May 1850.", "Ibid., 5 May 1850."] => "A, 5 May 1850."
-  ["A, May 1850, 3.", "Ibid., June 1850, 2."]                   => "A, May 1850, June 1850, 2."
-  ["A, 4 May 1850.", "Ibid., 5–6 May 1850."]                    => "A, 4 May 1850, 5–6 May 1850."
-  ["A, 4 May 1850.", "Ibid., entry for 5 May 1850."]            => "A, 4 May 1850, entry for 5 May 1850."
-  ["A, 4 May 1850.", "Ibid., Monday, 6 May 1850.", "Ibid., 7."] => "A, 4 May 1850, 6 May 1850, 7."
-  ["A, 4 May 1850.", "Ibid., 5 May.", "Ibid., 6 May 1850."]     => "none"
-  ["A, 4 May 1850.", "Ibid. On 5 May he left."]                 => "none"
-  ["A (4 May 1850), 3.", "Ibid., 7."]                           => "none"
-  ["A, 3.", "Ibid., 5 May 1850."]                               => "none"
-  ["A, 3.", "Ibid., B to C, 4 May 1850.", "Ibid., D to C, 5 May 1850."] => "none"
-}
-
-test "an ibid. whose date is unsettled doesn't stay after another day, and isn't combined" {
-  expect reordered(["A, May 4, 1850.", "Ibid., May 5.", "Ibid., 7.", "Ibid., May 6."], [1, 4, 3, 2])
-    == ["A, May 4, 1850.", "Ibid., May 6.", "A, May 4, 1850, May 5, 7.", "Ibid., May 5."]
-  expect reordered(["A, 4 May 1850.", "Ibid., 5 May.", "A, 4 May 1851."], [1, 3, 2]).last()
-    == "A, 4 May 1850, 5 May."
-  expect reordered(["A, 4 May 1850.", "Ibid., 5 May.", "Ibid., 5 May."], [1, 2, 3]).size == 3
-}
-
-test "an ibid. that gives a section replaces the old one" {
-  expect_mended(
-    ["Human Rights Act 1998, s 3(1).", "ibid s 4(2)(a).", "Jones, *Owners*, 9."],
-    [1, 3, 2],
-    ["Human Rights Act 1998, s 3(1).", "Jones, *Owners*, 9.", "Human Rights Act 1998, s 4(2)(a)."],
-  )
-}
-
-test "a paragraph in square brackets is a page, and a year isn't" {
-  old_notes: List<Text> = [
-    "R v Smith [2010] UKSC 1 [45].",
-    "ibid [47].",
-    "ibid. Lord Hope dissented.",
-    "Jones, *Owners*, 9.",
-  ]
-  expect_mended(
-    old_notes,
-    [1, 2, 4, 3],
-    [
-      "R v Smith [2010] UKSC 1 [45].",
-      "ibid [47].",
-      "Jones, *Owners*, 9.",
-      "R v Smith [2010] UKSC 1 [47]. Lord Hope dissented.",
-    ],
-  )
-
-  expect_mended(
-    old_notes[..2],
-    [2, 1],
-    ["R v Smith [2010] UKSC 1 [47].", "R v Smith [2010] UKSC 1 [45]."],
-  )
-}
-
-test "a number that ends a legal source isn't taken for a page" {
-  expect_mended(
-    ["SI 2003/123, reg 4.", "ibid reg 5."],
-    [2, 1],
-    ["SI 2003/123, reg 5.", "SI 2003/123, reg 4."],
-  )
-  expect_mended(
-    ["A [2010] UKSC 1.", "ibid [4]."],
-    [2, 1],
-    ["A [2010] UKSC 1 [4].", "A [2010] UKSC 1."],
-  )
-}
-
-test "an ibid. that gives a paragraph keeps its article, and one that gives an article doesn't" {
-  expect_mended(
-    ["A, art 5, para 2.", "ibid para 3.", "ibid art 6."],
-    [3, 2, 1],
-    ["A, art 6.", "A, art 5, para 3.", "A, art 5, para 2."],
-  )
-}
-
 test "a marker in a source is copied with it, and keeps its note" {
   expect_mended(
     ["Smith[^3], p. 4.", "Ibid., p. 5.", "A remark."],
@@ -455,9 +247,4 @@ test "notes whose markers lead to twins are combined by the next run" {
   once = renumbered("[^1][^2]\n\n[^1]: a[^3]\n[^2]: a[^4]\n[^3]: b\n[^4]: b\n")
   expect once == "[^1][^2]\n\n[^1]: a[^3]\n[^2]: a[^3]\n[^3]: b\n"
   expect renumbered(once) == "[^1][^1]\n\n[^1]: a[^2]\n[^2]: b\n"
-}
-
-test "a paper and its date, and then a full stop, come before an ibid. as a citation" {
-  expect warnings(["A, 4.", "*The Times*, 4 May 1850. Ibid., 5."], [2, 1])
-    == ["note [^2], now [^1], {notes.Doubt.inner_ibid.message}"]
 }

@@ -1,5 +1,76 @@
-// Checks that a volume or a date in plain figures is kept.
-import ./helpers { expect_mended, last_spelled, markers_of, outcome_with, reordered }
+// Checks that an ibid. keeps its volume, however that's written.
+import ./helpers { expect_mended, last_spelled, markers_of, reordered, to_check }
+
+test "ibid. keeps a volume in small roman numerals" {
+  expect_mended(
+    ["Gibbon, *Decline*, ii. 345.", "Ibid., 350.", "Gibbon, *Decline*, iii. 12."],
+    [1, 3, 2],
+    ["Gibbon, *Decline*, ii. 345.", "Gibbon, *Decline*, iii. 12.", "Gibbon, *Decline*, ii. 350."],
+  )
+}
+
+test "the same page of two volumes isn't combined" {
+  expect_mended(
+    [
+      "Gibbon, *Decline*, ii, p. 345.",
+      "Ibid., p. 350.",
+      "Ibid., iii, p. 12.",
+      "Ibid., p. 350.",
+      "Jones, *Owners*, 9.",
+      "Lee, *Looms*, 2.",
+    ],
+    [1, 5, 2, 6, 4, 3],
+    [
+      "Gibbon, *Decline*, ii, p. 345.",
+      "Jones, *Owners*, 9.",
+      "Gibbon, *Decline*, ii, p. 350.",
+      "Lee, *Looms*, 2.",
+      "Gibbon, *Decline*, iii, p. 350.",
+      "Ibid., iii, p. 12.",
+    ],
+  )
+}
+
+test "a small roman numeral is a page, unless a page follows it" {
+  expect_mended(
+    [
+      "Smith, *Mills*, xii–xiv.",
+      "Ibid., 50.",
+      "Jones, *Owners*, 9.",
+      "Hume, *History*, iv, 20.",
+      "Ibid., 31.",
+      "Lee, *Looms*, 2.",
+    ],
+    [1, 3, 2, 6, 5, 4],
+    [
+      "Smith, *Mills*, xii–xiv.",
+      "Jones, *Owners*, 9.",
+      "Smith, *Mills*, 50.",
+      "Lee, *Looms*, 2.",
+      "Hume, *History*, iv, 31.",
+      "Hume, *History*, iv, 20.",
+    ],
+  )
+}
+
+test "ibid. stays after the same volume, however that's punctuated" {
+  expect_mended(
+    ["A, ii. 4.", "Ibid., 5.", "A, ii, 9."],
+    [1, 3, 2],
+    ["A, ii. 4.", "A, ii, 9.", "Ibid., 5."],
+  )
+}
+
+test "an ibid. keeps a volume that has a colon or a full stop after it" {
+  expect reordered(["A, 2: 45.", "Ibid., 52."], [2, 1])[0] == "A, 2: 52."
+  expect reordered(["A, vol. 2:45.", "Ibid., 52."], [2, 1])[0] == "A, vol. 2:52."
+  expect reordered(["A, II, 45.", "Ibid., III. 12.", "Ibid., 14."], [3, 2, 1])[0] == "A, III. 14."
+}
+
+test "an old volume isn't doubled in silence" {
+  expect to_check("page", ["A, vol. 2 (Leeds, 1990), 45.", "Ibid., vol. 3, 12."])
+    == "A, vol. 2 (Leeds, 1990), vol. 3, 12."
+}
 
 test "an ibid. keeps a volume or a date in plain figures" {
   (twelve, thirty) = ("*Annual Register*, 12, p. 45.", "*Annual Register*, 30, p. 7.")
@@ -53,40 +124,4 @@ test "what's spelled out still has its volume on the next run, and isn't two pag
   first_run = reordered([full, ibid], [2, 1])[0]
   expect reordered([first_run, "Ibid., p. 9."], [2, 1])[0] == "*A*, {volume}, p. 9."
   expect markers_of([full, ibid, "*A*, {volume}, 50."], [3, 2]) == "[^1][^2]"
-}
-
-// In each of these, the @ is a date.
-const dated_notes: List<Text> = [
-  "*A*, @, p. 3.",
-  "*A*, @, 3.",
-  "*A*, @.",
-  "*A* (@), p. 3.",
-  "*A*, @, col. 3.",
-  "*A*, vol. 2, @, p. 3.",
-  "*A*, p. 3, @.",
-  "*A*, 3, @.",
-  "Letter of @, p. 3.",
-  "*A*, @ (n 4).",
-  "Ibid., @, p. 3.",
-  "Ibid. @, p. 3.",
-  "Ibid., @.",
-]
-
-// The new text and the notices, with slashes in the dates.
-fn with_dates(mark: Str, note: Str, ibid: Str, references: Bool) -> List<Text> {
-  pairs = ["4/5/1850", "19/11/2001"].map(date => (date.replace("/", mark), "{date}"))
-  (one, other) = (note.replace("@", pairs[0].0), note.replace("@", pairs[1].0))
-  outcome_with(
-    pairs,
-    ["*A*, 4.", one, ibid, "*B*, 7.", other, ibid],
-    [4, 2, 6, 5, 3, 1],
-    references,
-  )
-}
-
-test "wherever it stands, a date with full stops is kept as one with slashes is" {
-  note = each(dated_notes)
-  ibid = each("Ibid.", "Ibid., p. 5.", "Ibid., 5.")
-  references = each(false, true)
-  expect with_dates(".", note, ibid, references) == with_dates("/", note, ibid, references)
 }

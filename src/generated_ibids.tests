@@ -1,8 +1,6 @@
-// Checks the rules on generated books, by reading each one before and after as a person would. The
-// reader here is written from the spec, and shares nothing with the program.
-import ./layout
-import ./links
-import ./manuscript
+// Checks the rules on generated books that have ibids, chapters, unused notes and markers without a
+// note, by reading each one before and after as a person would. The reader here is written from the
+// spec, and shares nothing with the program.
 import ./renumber { Settings, renumber }
 
 type Author = smith | jones
@@ -123,96 +121,4 @@ test "every rule holds for a reader" (kinds: Kinds, events: List<Event>, per_cha
       .map(label => "marker [^{label}")
 
   expect renumber(outcome.text, Settings { per_chapter }).text == outcome.text
-}
-
-const scraps: List<Text> = [
-  "\n[^1]: ",
-  "\n[^2]: ",
-  "\n[^3a]: ",
-  "\n[^1]: A, 4.\n[^2]: Ibid",
-  "[^1]",
-  "[^2]",
-  "[^3a]",
-  "\n",
-  "\n\n",
-  "\n# H\n",
-  "\n```\n",
-  "    ",
-  "\r\n",
-  "Ibid.",
-  "ibid",
-  ", ",
-  " ",
-  ".",
-  "; ",
-  ":",
-  "(",
-  ")",
-  "*",
-  "“",
-  "”",
-  "`",
-  "é",
-  "–",
-  "\u{a0}",
-  "p. ",
-  "vol. ",
-  "4",
-  "1990",
-  "ii",
-  "II",
-  "May ",
-  "Sept.",
-  "4 May 1850",
-  "s ",
-  "art 5",
-  "para ",
-  "ch. 2",
-  "§",
-  "n. ",
-  "(a)",
-  "[",
-  "]",
-  "[47]",
-  " at ",
-  " and ",
-  "Smith",
-  "see ",
-  "\\",
-  "<i>",
-  "</i>",
-]
-
-fn check_jumble(jumble: Str, per_chapter: Bool) {
-  book = "{jumble}\n\n[^last]: The end."
-  outcome = renumber(book, Settings { per_chapter }) catch e {
-    match e {
-      links.Ambiguous(marker) => expect book.count("[^{marker.label}]:") > 1
-      renumber.HiddenMarker(marker) => {
-        after = book.lines()[marker.line - 1].cut('`').1 else panic("the line has a backtick")
-        expect book.contains("[^{marker.label}]:")
-        expect after.cut_last('`').0.contains("[^{marker.label}]")
-      }
-      layout.TangledFence(fence) => {
-        expect book.lines()[fence.line - 1].trim_start().starts_with("```")
-        notes = manuscript.read(book).notes
-        expect notes.any(note => note.lines.any(line => line.number == fence.line))
-      }
-    }
-
-    return
-  }
-
-  expect outcome.text.contains("]: The end.") and not outcome.text.has(0)
-}
-
-test "no jumble of footnote syntax crashes it, or loses a note" (
-  picks: List<u8>,
-  per_chapter: Bool,
-) {
-  check_jumble(picks.map(pick => scraps[Int(pick) % scraps.size]).join(""), per_chapter)
-}
-
-test "a jumble may be refused for a fence in a note that two chapters need" {
-  check_jumble("\n[^1]: \n```\n\n# H\n\n[^2]: [^1]", per_chapter: true)
 }

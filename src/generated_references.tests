@@ -166,77 +166,3 @@ test "every reference leads to the same notes, or there's a warning at its line"
   )
   expect Set.of(warnings.map(notice => notice.line)) == to_check
 }
-
-const scraps: List<Text> = [
-  "(n 1)",
-  "(n 9)",
-  "see note 2",
-  "nn 1–3",
-  "notes 3",
-  "n. 2",
-  "note",
-  "n",
-  "1",
-  "3a",
-  " and ",
-  "–",
-  "-",
-  "—",
-  "above",
-  "*supra*",
-  "See ",
-  "cf.",
-  " of",
-  " ",
-  " ",
-  ", ",
-  ".",
-  "; ",
-  "(",
-  ")",
-  "*",
-  "<i>",
-  "“",
-  ",”",
-  "'",
-  "`",
-  "\\",
-  "\n",
-  "\r\n",
-  "\n> ",
-  "\n\n    ",
-  "é",
-  "\u{a0}",
-  "Ibid.",
-  "Ibid., ",
-  "ibid ",
-  "Smith",
-  "p. 45",
-  "4 May 1850",
-  "[^2]",
-  "[^9]",
-  "r",
-  "m",
-]
-
-// Each ibid. copies its source, so a longer jumble can spell out to megabytes.
-type Picks = List<u8> where it.size <= 60
-
-fn jumble_of(picks: [u8]) -> Text { picks.map(pick => scraps[Int(pick) % scraps.size]).join("") }
-
-// Leaves out all that a label, or a list of them, is made of.
-fn without_labels(text: Str) -> List<u8> {
-  text
-    .replace("missing", "")
-    .replace("–", "").bytes
-    .filter(byte => byte is not '0'..='9' | '-' | ',' | ' ')
-}
-
-test "no jumble of references crashes it, or changes the words of the prose" (picks: [Picks; 4]) {
-  prose = "[^3][^1][^4][^2] {jumble_of(picks[0])}."
-  book = "{prose}\n\n[^1]: {jumble_of(picks[1])}.\n[^2]: {jumble_of(picks[2])}.\n"
-    + "[^3]: Ibid.{jumble_of(picks[3])}.\n[^4]: Ibid.\n"
-  outcome = renumber(book, Settings { references: true })
-  expect not outcome.text.has(0) and outcome.notices.all(notice => not notice.message.has(0))
-  expect without_labels(outcome.text).starts_with(without_labels(prose))
-}

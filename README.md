@@ -146,61 +146,119 @@ A reference in a source is part of that source, and a number after `(n 1)` is a 
 is spelled out as `Endicott (n 2) 53`.
 
 ## Limits
-These can give a wrong or clumsy note with no warning.
-- Other wording isn't a reference, and keeps its old number: `as note 3 shows`, `see, e.g., note 3`,
-  `see fn 3`, `cf n 3` or `(n 3, 45)`. Only the last three are warned of, and only in a note. Nor is
-  the 4 renumbered in `see note 2 and 4`, `see note 2 and note 4`, `see notes 2 or 4` or
-  `see notes 2 through 4`.
-- All that fits the wording is a reference, so `as above, note 3 things` has one, the 45 of
-  `above nn 1–3, 45` is a label, and `see note 3, above all` has a direction.
-- A reference between backticks is in code, even if they're TeX quotes. A quotation in single marks
-  ends at the first apostrophe that ends a word, and a `>` block isn't in quotation marks.
-- An ibid. that begins with a unit that the place doesn't have replaces the whole place, unless it's
-  a note or is added as above. So after `art 6`, `Ibid., s 1` has no article, and after `ch. 2, §4`,
-  `Ibid., 5` has no chapter. Units are taken to run from large to small, so `Ibid., table 4` keeps
-  the page of `p. 45, table 3`.
-- Only these units are known, by their usual labels: part, chapter, appendix, schedule, article,
-  regulation, section, paragraph, page, folio, column, line, note, figure, table, plate and `loc.`
-  Others, such as `act 3, scene 2`, are taken for words of the source.
-- A marker between backticks keeps its old label if its note is used elsewhere too, or if it's
-  inside a note. Backticks pair up within a line, and indented text isn't code, so a marker there is
-  renumbered.
-- Words with a capital are a remark only if they include one of those three. With a number, as in
-  `Ibid., Smith's translation of 1850`, they replace the page, and a place such as `Ibid., Notes on
-  the translation` is taken for a remark. `Ibid., Smith's view` stays an ibid. after any page of the
-  same source.
-- A remark that has a digit, italics or quotation marks is taken for a source. One before a
-  citation, as in `Wages fell. Smith, 52`, is copied with it.
-- Two works before the first page, as in `Smith, *Mills*, and Jones, *Owners*, 9`, count as one
-  source.
-- Italics that go on past an ibid. and its place, as in `*See ibid., emphasis added.*`, stay around
-  its source. A signal that shares its italics with other words is copied with them, as in
-  `*But see supra* note 1`. So are a plain `Accord`, `Contra`, `E.g.,` or `See,` before a citation,
-  and an italic one that may be a title, as in `*Accord*, Smith`.
-- Other citations before an ibid. in its own note aren't noticed, so it's given the source of the
-  note before: `Jones 1985 disagrees`, `Jones et al. 1985;`, `May 1985;` for an author named May, or
-  `Jones, "Wages," says otherwise`.
+Each of these can give you a wrong or clumsy result. There's no warning unless it says so.
+
+### Limits on files and markers
+- Only `[^1]` is read as a marker, so a file that uses `[1]` comes back unchanged, without a word.
+- A marker between backticks, even TeX quotes, keeps its old label if its note is used elsewhere
+  too, or if it's inside a note. Backticks pair up within a line, and indented text isn't code, so a
+  marker there is renumbered.
+- Two lines of `~~~` between scenes make a block of code, so the markers between them keep their old
+  labels and lead to other notes. You're only warned if a note becomes unused.
+- A marker in a `<!-- comment -->` counts, so an ibid. may stay after a note that no reader sees.
+- A paragraph of prose that begins with a tab becomes part of a note that it follows, and moves with
+  it. So does a list, a `>` quotation, an underlined heading, `</details>` or `:::` on the line
+  straight after a note. A note's second paragraph is left behind if it's indented by two spaces.
+
+### Limits on chapters
+- A book whose labels start again is refused if its notes are at the back, under "Chapter 1" and so
+  on.
+- "Chapter" begins a chapter before anything that starts with a number or a single letter, as in
+  "Chapter Second Thoughts" or "Chapter 3 I leave for later". It doesn't in "Chapter the Last",
+  "Chapter No. 3", "Chapter the first" or "Chapter Un".
+- It does so even in a note's indented paragraph, as in "Chapter 4: the figures are all there". That
+  paragraph stays behind when its note moves, and ends up in the prose or in another note.
+
+### Limits on finding an ibid.
+- Shorthand with no full stop, as in `ib 52`, `id 52` or `Id, 52`, isn't noticed, and nor is `Ibíd.`
+  or `*Citing id.*` Such a note can move away from its source, or be combined with one that meant
+  another.
+- Nor are other words that lean on the note before, as in `See previous note.`, `Same source, p. 5.`
+  or `P. 5.` Two of those are combined, even after different sources.
+- A title such as *Ibid: A Life* is taken for an ibid.
+- Some citations before an ibid. in its own note aren't noticed, so it's given the source of the
+  note before. They include `Jones 1985 disagrees`, `Jones et al. 1985;`, `May 1985;` for an author
+  named May, and `Jones, "Wages," says otherwise`.
+
+### Limits on sources
+- Two works before the first page count as one source, as in `Smith, *Mills*, and Jones, *Owners*, 9`.
+  So do `Many agree (Smith 1990; Jones 1985).` and `Smith 1990, 45, Jones 1985, 7.`
+- A second source after a semicolon is missed if it has no page and doesn't begin with A to Z, as in
+  `; de Vries 1985` or `; Özbek 2008`. An ibid. is credited to the first source, with a warning that
+  quotes those words if it's spelled out. There's none if they're just a web address.
+- A remark that has a digit, italics or quotation marks is taken for a source, as `Wages fell by 5
+  per cent.` is. One before a citation, as in `Wages fell. Smith, 52`, is copied with it.
+- An ibid. for a collection copies the earlier item too. After `Smith, "Wages," in *Essays*, 45`, an
+  essay by Jones "in ibid." is placed inside Smith's.
+- An ibid. with a new date keeps the earlier article's headline.
 - Words after a place are left out in silence if they have no capital or year, as in `p. 45, second
   edition`, or begin a new sentence, as in `p. 45. Smith Papers`. An abbreviation that isn't known
   ends the sentence, so only `Mass` counts in `p. 45, Mass. Archives`. Two sources that differ only
   in a web address or a DOI after the place count as one.
 - Words in an ibid.'s own note are lost by the next ibid. that gives a page, as those of
-  `Ibid., p. 7, Jones Papers` and `Ibid., Minutes of Evidence, p. 7` are.
-- Other volumes and dates in figures are taken for pages, and are lost when an ibid. gives a page:
-  `12, 45–67`, `12–13, p. 45`, `3.2, p. 45`, `12, col. 4` or `4.5.50, p. 3`. So the next run takes
-  the volume for a page if `Ibid., ch. 3` or `Ibid. at 52` was spelled out after `12, p. 45`.
-- Some places after an ibid. aren't read, so the old page stays: `Ibid., app. B`, `Ibid., p. xc` or
-  `See ibid., Preface`. Some in a full note are kept beside the new one: `s.v. "mill"`, `514a` with
-  no comma before it, or `p. xciv`. And a remark that begins like a place is taken for one, as in
-  `Ibid. Table 2, by contrast, omits women`.
-- "Chapter" begins a chapter before anything that starts with a number or a single letter, as in
-  "Chapter Second Thoughts", even in a note's indented paragraph. It doesn't in "Chapter the Last",
-  "Chapter No. 3", "Chapter the first" or "Chapter Un".
-- In combining, punctuation between a number and a letter is overlooked, so `fol. 12, v` is
-  `fol. 12v`, and so is that in code. A space doesn't group thousands, so `1 204` is `1, 204`.
-  Single capitals before another word with a capital are initials, so `V. I. Smith agrees` is
+  `Ibid., p. 7, Jones Papers`, `Ibid., Minutes of Evidence, p. 7` and `Ibid., Appendix B, p. 7` are.
+  So after `Ibid., Brown to Lee, p. 7`, the next one goes back to the full note's letter.
+- A signal that shares its italics with other words is copied with them, as in `*But see supra* note
+  1`. So are a plain `Accord`, `Contra`, `E.g.,` or `See,` before a citation, and an italic one that
+  may be a title, as in `*Accord*, Smith`.
+
+### Limits on pages, volumes and units
+- Some places after an ibid. aren't read, so the old page stays, and a bare ibid. after it leads to
+  that page. They include `Ibid., app. B`, `Ibid., table A`, `Ibid., p. xc`, `Ibid., chapter two`,
+  `Ibid., title page`, `Ibid., n.p.`, `ibid., Preface` and `See ibid., Preface`.
+- Some places in a full note aren't read, so they're kept beside the new one. They include
+  `s.v. "mill"`, `514a` with no comma before it, `p. xciv`, and a bare `1205`, which is taken for a
+  year. After `Ely, Democracy and Distrust 73 (1980)`, `Ibid. at 75` keeps both pages.
+- A remark that begins like a place is taken for one, and the page is lost, as in `Ibid. Table 2, by
+  contrast, omits women` or `Ibid., 12 per cent were women`. `Ibid., i.e. the second edition` is
+  taken for page i.
+- Words with a capital are a remark only if they include "emphasis", "italics" or "translation".
+  With a number, as in `Ibid., Smith's translation of 1850`, they replace the page, and a place such
+  as `Ibid., Notes on the translation` is taken for a remark. `Ibid., Smith's view` stays an ibid.
+  after any page of the same source.
+- Some volumes and dates in figures are taken for pages, and are lost when an ibid. gives a page.
+  They include `12, 45–67`, `12–13, p. 45`, `3.2, p. 45`, `12, col. 4` and `4.5.50, p. 3`. So the
+  next run takes the volume for a page if `Ibid., ch. 3` or `Ibid. at 52` was spelled out after
+  `12, p. 45`.
+- An ibid. that begins with a unit that the place doesn't have replaces the whole place, unless it's
+  a note or one of the units that are added. So after `art 6`, `Ibid., s 1` has no article, and
+  after `ch. 2, §4`, `Ibid., 5` has no chapter. Units are taken to run from large to small, so
+  `Ibid., table 4` keeps the page of `p. 45, table 3`.
+- Only these units are known, by their usual labels: part, chapter, appendix, schedule, article,
+  regulation, section, paragraph, page, folio, column, line, note, figure, table, plate and `loc.`
+  Others, such as `act 3, scene 2`, are taken for words of the source. After `*Hamlet*, iii. i. 56`,
+  `Ibid., 60` loses the scene.
+
+### Limits on spelling out
+- A page inside brackets or italics gives a broken note. `Ibid., p. 50` becomes `[@smith1990, p. 50`
+  after `[@smith1990, p. 45]`, and `*Smith, Mills, p. 45,* p. 50` after `*Smith, Mills, p. 45.*` A
+  link such as `[Report, p. 45](https://a.example)` loses its end in the same way.
+- Italics that go on past an ibid. and its place, as in `*See ibid., emphasis added.*`, stay around
+  its source.
+
+### Limits on combining
+- Punctuation beside a letter is mostly overlooked, so `fol. 12, v` is combined with `fol. 12v`,
+  `45n., 47` with `45n47`, and `p. lx` with `pl. x`. So is punctuation in code.
+- A space doesn't group thousands, so `1 204` is `1, 204`.
+- Single capitals before another word with a capital are initials, so `V. I. Smith agrees` is
   `VI. Smith agrees`.
-- A title such as *Ibid: A Life* is taken for an ibid.
+
+### Limits on references
+- Other wording isn't a reference, and keeps its old number. That includes `as note 3 shows`,
+  `see, e.g., note 3`, `See further n 1`, `See below, at n 1`, `text accompanying note 2`,
+  `Smith, n 1, 45` and `Smith (cited in n. 1)`. It also includes `see fn 3`, `cf n 3` and
+  `(n 3, 45)`, but you're warned of those three in a note.
+- A reference can be half renumbered. The 4 keeps its old number in `see note 2 and 4`,
+  `see note 2 and note 4`, `see notes 2 or 4`, `see notes 2 through 4`, `see notes 2 & 4`,
+  `see notes 2—4` with an em dash, and `Compare note 4 with note 2 above`.
+- Your own reference is taken for the cited work's if it follows what looks like a page, so it keeps
+  its old number in `Smith (1990) 45 (n 1)`, `Smith, *Mills*, pt. 2 (n 1) 4` and
+  `Brown, *Mills*, ii (n 1) 45`.
+- All that fits the wording is a reference, so `as above, note 3 things` has one, the 45 of
+  `above nn 1–3, 45` is a label, and `see note 3, above all` has a direction. But `See below
+  (note 1)` has none, so it keeps "below" even when that's untrue.
+- A reference between backticks is in code, even if they're TeX quotes. A quotation in single marks
+  ends at the first apostrophe that ends a word, and a `>` block isn't in quotation marks.
 
 ## What's proved, and what's tested
 The proofs begin once the file has been taken apart into markers, notes and chapters, and end where

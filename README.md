@@ -1,105 +1,165 @@
 # Footnote Renumberer
 
-Puts the footnotes of a text file back in reading order. It renumbers the markers by first
-appearance, reorders the notes to match, combines identical notes, and spells out an "Ibid." that's
-no longer next to its source. Unused notes, and markers without a note, are listed. It can also keep
-references such as `(n 3)` and "see note 3" pointing at their notes.
+This command puts the footnotes of a Markdown file back in reading order. It's for writers who have
+added and moved notes until the numbers run 1, 7, 3a.
+
+It renumbers the markers in the order that they first appear, and reorders the notes to match. It
+combines notes that are identical. If an "Ibid." no longer comes after its source, it spells that
+source out. It also lists the notes that are unused, and the markers that have no note.
 
 ## Running it
-Build it with `stet build`, which writes tmp/main. Footnotes are written as in Markdown. Given
-draft.md:
+Build the program with `stet build`, which writes it to tmp/main. Then save this as draft.md:
 
     Wages fell.[^1] The owners denied it,[^7] but the inspectors agreed.[^3a]
 
     [^1]: Smith, *Mills*, p. 45.
     [^3a]: Ibid., p. 52.
+    [^5]: Lee, *Looms*, p. 2.
     [^7]: Jones, *Owners*, p. 9.
 
-`tmp/main draft.md` prints this, and says on standard error what it spelled out or combined:
+Run `tmp/main draft.md`. It leaves your file alone, and prints the new text:
 
     Wages fell.[^1] The owners denied it,[^2] but the inspectors agreed.[^3]
 
     [^1]: Smith, *Mills*, p. 45.
     [^2]: Jones, *Owners*, p. 9.
     [^3]: Smith, *Mills*, p. 52.
+    [^4]: Lee, *Looms*, p. 2.
+
+The ibid. would have come after Jones, so it now names Smith. The program tells you that on standard
+error, and warns you that nothing cites Lee. Each message gives a line of your original file:
+
+    draft.md:4: note [^3a], now [^3], is spelled out: Smith, *Mills*, p. 52.
+    draft.md:5: warning: note [^5] is unused, and is kept as [^4]
+
+Read these messages. Notes are free text, so the program goes by the usual conventions of citation,
+and it can misread an unusual note. [Limits](#limits) lists the cases that are known.
 
 | Command | What it does |
 |-|-|
-| `tmp/main < draft.md` | Reads standard input |
-| `tmp/main draft.md -o draft.md` | Saves the result, all or nothing. Here it replaces the input |
-| `tmp/main draft.md --per-chapter` | Starts again from 1 at each `# Heading` or "Chapter 3" line |
-| `tmp/main draft.md --per-chapter --chapter-level 2` | The same, and at each `## Heading` too |
-| `tmp/main draft.md --references` | Renumbers references by note number too, as described below |
+| `tmp/main < draft.md` | It reads standard input. |
+| `tmp/main draft.md -o draft.md` | It saves the result, all or nothing. Here it replaces the input. |
+| `tmp/main draft.md --per-chapter` | It starts again from 1 at each `# Heading` or "Chapter 3" line. |
+| `tmp/main draft.md --per-chapter --chapter-level 2` | It starts again at each `## Heading` too. |
+| `tmp/main draft.md --references` | It also renumbers references such as `(n 3)` and "see note 3". |
 
-The exit code is 0 if all is well, 1 if the result was written but there are warnings, 2 if the
-input or an option was refused, and 3 if the result couldn't be written.
+The exit code is 0 if all is well. It's 1 if the result was written but there are warnings, as in
+the example. It's 2 if the input or an option was refused, and 3 if the result couldn't be written.
 
-A file is refused, and left untouched, if a note would be unused while its label stands as a marker
-between backticks in the prose, as in `` `dark'[^1] and `damp' ``. If it really is code, give the
-note another label. A file that has a carriage return and no line feed is refused too.
+## What's proved, and what's only tested
+The compiler proves these rules for every input, once the file has been taken apart and its
+citations have been read:
+- Each marker in the prose still leads to its own note, or to one that reads the same.
+- The numbers run from 1 without gaps, in the order that the markers first appear.
+- No note is lost. Each unused note, and each marker in the prose that has no note, gets a warning.
+- Notes are combined only if they differ in nothing but full stops, commas and spaces, once any
+  ibid. is spelled out.
+- An ibid. that leaned on the note before it stays only if the note now before it gives it the same
+  single source and the same place. Otherwise it's spelled out.
 
-"Chapter" begins a chapter only before a single letter or a number, as in "Chapter 3", "Chapter IV",
-"Chapter Twenty-One" or "Chapter the First". So `## Chapter Notes` doesn't, unless
-`--chapter-level` takes it in.
+The rest is only tested. That includes finding the markers, notes and chapters in a file, reading
+the source and page from a note's words, finding and rewriting references, and laying out and saving
+the new file. So a note that's misread can still send a marker to the wrong place, with no warning.
+[The proofs and tests in detail](#the-proofs-and-tests-in-detail) says just where the line falls.
 
-Notes are free text, so sources and pages are told apart by the usual conventions, and an unusual
-note can be misread. Each one that's spelled out is listed for you to check. An ibid. that had no
-single source before it becomes `[source unclear: …]`, for you to settle. NOTES.md has the details.
+## How your file is read
+You don't need the rest of this page to start. NOTES.md has the finer rules that it leaves out.
 
-A small roman numeral before a page is a volume, as in `ii. 345`. So `xii, 45` is taken as volume
-xii, page 45, though it could be two pages. For two pages, write `pp. xii, 45`. A number in
-figures is a volume only before "p." or "pp.", as in `12, p. 45`, and `12, 45` is two pages. So
-`Ibid., 50` after the first is spelled out with `12, p. 50`.
+### Markers and notes
+A marker looks like `[^3a]`, and its note is a line that begins with `[^3a]:`. A note runs to the
+end of its paragraph, and takes in the indented paragraphs after it. A marker doesn't count between
+backticks, in a fenced block or after a backslash.
 
-A single capital before a year is an initial, as in `Thompson, E. P. 1963`. `P. 45` is a page.
+Markers inside notes are renumbered too, and count as appearing after those in the prose. Unused
+notes take the numbers after the used ones, in their old order. A marker without a note takes no
+number. If its label is one, `[^9]` becomes `[^missing-9]`, so that it can't pick up the new note 9.
 
-A full date, such as `4 May 1850` or `Sept. 4, 1850`, works as a volume does if it comes last before
-the page or ends the citation. The program doesn't guess what an ibid.'s date replaces if it has no
-year (`Ibid., 5 May`), or if the earlier date stands elsewhere in its note, as in
-`*The Times* (4 May 1850), p. 3`. When such an ibid. is spelled out, you're warned to check it.
-A date in figures, `4/5/1850` or `4.5.1850`, is kept as part of the source.
+The file keeps its line endings, its byte-order mark and its final newline. It's refused, and
+nothing is written, in these cases:
+- It isn't UTF-8, or it has a carriage return and no line feed.
+- A marker could lead to two different notes.
+- A note would be unused while its label stands as a marker between backticks in the prose, as in
+  `` `dark'[^1] and `damp' ``. If that really is code, give the note another label.
+- Moving the notes would make a code fence in one pair up with another, or run into a block of code.
 
-A note's sentence may go on after its place with a capital or a year, as in
-`Diary, p. 45, Smith Papers`. An ibid. that leans on it stays only after a note that has or leaned
-on the same words, and is never combined. Otherwise it's spelled out without them, and a warning
-quotes them. Web addresses and DOIs don't count, nor does a clause that includes "emphasis",
-"italics" or "translation".
+### Chapters
+A chapter begins at a `#` or underlined heading, down to the level that `--chapter-level` gives. It
+also begins at any heading or paragraph that has "Chapter" before a single letter or a number, as in
+"Chapter 3", "Chapter IV. The Storm", "Chapter Twenty-One" or "Chapter the First". So
+`## Chapter Notes` doesn't begin one, unless `--chapter-level` takes it in.
+
+### Ibid. and its source
+An ibid. means the source of the note that stood before it in your file. It stays if the note now
+before it gives it the same meaning. Otherwise it's spelled out, and is listed for you to check. One
+that had no single source before it becomes `[source unclear: …]`, which quotes the note that it
+followed, and you're warned to settle it.
 
 An ibid. after a citation in its own note is left as it is, with a warning. `Jones, *Owners*`,
 `Jones's *Owners*`, `Jones (1985)` and `Jones 1985;` all count as citations there.
 
-Legal pinpoints count as pages: `s 3(1)(a)`, `ss 3–5`, `art 6`, `reg 4`, `para 2`, `sch 1`,
-`section 3(1)` and `[45]–[47]`.
+A note's sentence may go on after its place with a capital or a year, as in
+`Diary, p. 45, Smith Papers`. An ibid. that leans on it stays only after a note that has or leaned
+on the same words. Otherwise it's spelled out without them, and a warning quotes them. Web addresses
+and DOIs don't count, nor does a clause that includes "emphasis", "italics" or "translation".
+
+If the full note that an ibid. goes back to has no digit, page, italics or quotation marks, it may
+be only a remark. When the ibid. is spelled out, you're warned to check its source.
+
+### Signals
+A signal, such as "see" or "cf.", introduces a source and isn't part of it. That holds in italics
+too, so an ibid. after `*But see* Smith, 45` takes just `Smith`.
+
+A signal may share its shorthand's italics, as in law journals. `*See id.* at 5` gets the warning
+that `See id. at 5` would, and `*See ibid.* at 52` is spelled out as `*See* Smith, *Mills*, at 52`.
+
+### Pages and other units
+Legal pinpoints count as pages. They include `s 3(1)(a)`, `ss 3–5`, `art 6`, `reg 4`, `para 2`,
+`sch 1`, `section 3(1)` and `[45]–[47]`. `P. 45` is a page too, but a single capital before a year
+is an initial, as in `Thompson, E. P. 1963`.
 
 Where a place has several labeled units, an ibid. that begins with one of them keeps all that stand
 before that one. After `ch. 2, §4`, `Ibid., §5` is `ch. 2, §5`. A bare number counts as a page if
-the place has a page, and a new page drops a chapter, with its section and paragraph: after
-`pt. 2, ch. 3, §2, p. 9`, `Ibid., 80` is `pt. 2, 80`. A column or line is added to a place that ends
-in a page, a § or section to one that ends in a chapter, a § to one that ends in an article, and a
-paragraph to one that ends in a schedule or article. A book is a volume, so a place such as
-`vol. 1, bk. 2` has two, and an ibid. after it is marked as unclear.
+the place has a page. A new page drops a chapter, with its section and paragraph, so after
+`pt. 2, ch. 3, §2, p. 9`, `Ibid., 80` is `pt. 2, 80`.
+
+Some units are added to a place that lacks them. A column or line is added to a place that ends in a
+page, a § or section to one that ends in a chapter, a § to one that ends in an article, and a
+paragraph to one that ends in a schedule or article.
 
 Words after an ibid. that have no number, and include "emphasis", "italics" or "translation", are a
 remark, so the page stays. Other words with a capital and no number, as in `Ibid., Preface`, replace
 the page. If that drops one, you're warned to check the note when it's spelled out.
 
-If the full note that an ibid. goes back to has no digit, page, italics or quotation marks, it may
-be only a remark. When the ibid. is spelled out you're warned to check its source, and it's never
-combined.
-
 If a page goes on in a way that isn't read, as in `p. 52/53` or `Ibid., esp. p. A4`, you're warned
 to check the ibids that are spelled out from it.
 
-A signal may share its shorthand's italics, as in law journals. `*See id.* at 5` gets the warning
-that `See id. at 5` would, and `*See ibid.* at 52` is spelled out as `*See* Smith, *Mills*, at 52`.
-A signal in italics of its own isn't part of the source, so an ibid. after `*But see* Smith, 45`
-takes just `Smith`.
+### Volumes and dates
+An ibid. keeps its volume and date unless it gives its own. A new date drops the old page, and a new
+volume drops the old date and page.
 
-## Combining
+A small roman numeral before a page is a volume, as in `ii. 345`. So `xii, 45` is taken as volume
+xii, page 45, though it could be two pages. For two pages, write `pp. xii, 45`. A number in figures
+is a volume only before "p." or "pp.", as in `12, p. 45`, and `12, 45` is two pages. So `Ibid., 50`
+after the first is spelled out with `12, p. 50`. A book is a volume, so a place such as
+`vol. 1, bk. 2` has two, and an ibid. after it is marked as unclear.
+
+A full date, such as `4 May 1850` or `Sept. 4, 1850`, works as a volume does if it comes last before
+the page or ends the citation. A date in figures, `4/5/1850` or `4.5.1850`, is kept as part of the
+source, and an ibid. can't replace it.
+
+An ibid.'s date is unsettled if it has no year, as in `Ibid., 5 May`, or if the earlier date stands
+elsewhere in its note, as in `*The Times* (4 May 1850), p. 3`. The program doesn't guess what it
+replaces. When such an ibid. is spelled out, both dates are written, and you're warned to check it.
+
+### Combining
 Notes are identical if they differ only in full stops, commas and spaces, so `Smith, *Mills*, p.45`
-is combined with `Smith, *Mills*, p. 45.` Capitals, italics and all other punctuation count. The
-note that comes first in the new order stays, as you typed it. Each of the others is listed with its
-line, which isn't a warning.
+is combined with `Smith, *Mills*, p. 45.` Capitals, italics and all other punctuation count. An
+ibid. is compared as it would be spelled out. The note that comes first in the new order stays, as
+you typed it. Each of the others is listed with its line, which isn't a warning.
+
+A note is set aside, and never combined, if it's unused or empty, or if it has an ibid., a source, a
+date, a page or a reference in doubt. So is an ibid. that leans on a possible remark, or on words
+such as "Smith Papers", even if it stays.
 
 Punctuation still counts where it could decide the place or the source. None of these is combined:
 
@@ -115,7 +175,7 @@ Punctuation still counts where it could decide the place or the source. None of 
 | `https://a.example/x.y` | `https://a.example/xy` |
 | `doi:10.1000/a.bc` | `doi:10.1000/ab.c` |
 
-## References
+### References
 With `--references`, `Endicott (n 1) 52` and `Craig, *supra* note 2, at 11` take their notes' new
 numbers, in notes and in prose, outside code. A reference doesn't affect the order, or make a note
 used.
@@ -260,7 +320,7 @@ Each of these can give you a wrong or clumsy result. There's no warning unless i
 - A reference between backticks is in code, even if they're TeX quotes. A quotation in single marks
   ends at the first apostrophe that ends a word, and a `>` block isn't in quotation marks.
 
-## What's proved, and what's tested
+## The proofs and tests in detail
 The proofs begin once the file has been taken apart into markers, notes and chapters, and end where
 the new labels and notes are handed over to be laid out. They say nothing of a run that crashes.
 
@@ -391,3 +451,22 @@ of notes, and its lines of prose and code are in step with the old ones.
   citation, places of several units, unused notes, unsettled dates, references, and notes that are
   punctuated differently.
 - Speed, on books of 100,000 notes, and on one note with a list of 200,000 numbers.
+
+## Working on it
+`stet test` runs the tests, and `stet prove` proves the claims. A change has to pass .ci/run. Each
+module in src/ begins by saying what it's for, and renumber.stet is the place to start.
+
+| To change | Look in |
+|-|-|
+| How a file is taken apart and put back | lines, markers, chapters, manuscript and layout |
+| Which note a marker leads to | links, sections and linked_text |
+| How a citation is read | masks, full_notes, ibids, signals, clues, sequels and addresses |
+| How its place is read | places, volumes, dates, page_lists, numerals, pinpoints, unit_labels, worded_places and unread |
+| What an ibid. means, and how it's spelled out | notes, ibids, units and citations |
+| Why a note is warned of or set aside | doubts and shorthand |
+| The new order, and which notes are combined | ordering, meanings, numbering and plans |
+| References | passages, references, referring and repointing |
+
+Tests are filed by module or by subject, and those on generated books are in src/generated_*.tests.
+Their readers, like the claims' spec functions, may look like copies of the code that they check.
+Keep them apart, so that one slip can't change both.

@@ -25,6 +25,36 @@ test "reads a file or standard input, and prints or saves" with scenarios {
   })
 }
 
+test "the example in README.md runs as shown" with scenarios {
+  book = """
+    Wages fell.[^1] The owners denied it,[^7] but the inspectors agreed.[^3a]
+
+    [^1]: Smith, *Mills*, p. 45.
+    [^3a]: Ibid., p. 52.
+    [^5]: Lee, *Looms*, p. 2.
+    [^7]: Jones, *Owners*, p. 9.
+
+    """
+  stdout = """
+    Wages fell.[^1] The owners denied it,[^2] but the inspectors agreed.[^3]
+
+    [^1]: Smith, *Mills*, p. 45.
+    [^2]: Jones, *Owners*, p. 9.
+    [^3]: Smith, *Mills*, p. 52.
+    [^4]: Lee, *Looms*, p. 2.
+
+    """
+  stderr = """
+    draft.md:4: note [^3a], now [^3], is spelled out: Smith, *Mills*, p. 52.
+    draft.md:5: warning: note [^5] is unused, and is kept as [^4]
+
+    """
+  with_tool(() => {
+    write_file("draft.md", book)
+    expect run_command("draft.md") == CommandResult { exit_code: 1, stdout, stderr }
+  })
+}
+
 test "warnings go to standard error, and the exit code is 1" with scenarios {
   with_tool(() => {
     expect run_command("", input: "A[^x]\n") == CommandResult {

@@ -49,13 +49,14 @@ the example. It's 2 if the input or an option was refused, and 3 if the result c
 ## What's proved, and what's only tested
 The compiler proves these rules for every input, once the file has been taken apart and its
 citations have been read:
-- Each marker in the prose still leads to its own note, or to one that reads the same.
+- Each marker in the prose is given the number of its own note, or of one that reads the same.
 - The numbers run from 1 without gaps, in the order that the markers first appear.
 - No note is lost. Each unused note, and each marker in the prose that has no note, gets a warning.
 - Notes are combined only if they differ in nothing but full stops, commas and spaces, once any
   ibid. is spelled out.
-- An ibid. that leaned on the note before it stays only if the note now before it gives it the same
-  single source and the same place. Otherwise it's spelled out.
+- A note that leaned on the one before it keeps its ibid. only if the note now before it cites the
+  same single source, and gives its first ibid. the same volume, date and page. Otherwise it's
+  spelled out.
 
 The rest is only tested. That includes finding the markers, notes and chapters in a file, reading
 the source and page from a note's words, finding and rewriting references, and laying out and saving
@@ -68,7 +69,8 @@ You don't need the rest of this page to start. NOTES.md has the finer rules that
 ### Markers and notes
 A marker looks like `[^3a]`, and its note is a line that begins with `[^3a]:`. A note runs to the
 end of its paragraph, and takes in the indented paragraphs after it. A marker doesn't count between
-backticks, in a fenced block or after a backslash.
+backticks, in a fenced block or after a backslash. Its note is looked for in its own chapter, and
+then in the others.
 
 Markers inside notes are renumbered too, and count as appearing after those in the prose. Unused
 notes take the numbers after the used ones, in their old order. A marker without a note takes no
@@ -92,7 +94,7 @@ also begins at any heading or paragraph that has "Chapter" before a single lette
 An ibid. means the source of the note that stood before it in your file. It stays if the note now
 before it gives it the same meaning. Otherwise it's spelled out, and is listed for you to check. One
 that had no single source before it becomes `[source unclear: …]`, which quotes the note that it
-followed, and you're warned to settle it.
+followed. You're warned to settle it, and until you do, that note has no single source.
 
 An ibid. after a citation in its own note is left as it is, with a warning. `Jones, *Owners*`,
 `Jones's *Owners*`, `Jones (1985)` and `Jones 1985;` all count as citations there.
@@ -241,8 +243,8 @@ Each of these can give you a wrong or clumsy result. There's no warning unless i
   named May, and `Jones, "Wages," says otherwise`.
 
 ### Limits on sources
-- Two works before the first page count as one source, as in `Smith, *Mills*, and Jones, *Owners*, 9`.
-  So do `Many agree (Smith 1990; Jones 1985).` and `Smith 1990, 45, Jones 1985, 7.`
+- Two works before the first page, as in `Smith, *Mills*, and Jones, *Owners*, 9`, count as one
+  source. So do `Many agree (Smith 1990; Jones 1985).` and `Smith 1990, 45, Jones 1985, 7.`
 - A second source after a semicolon is missed if it has no page and doesn't begin with A to Z, as in
   `; de Vries 1985` or `; Özbek 2008`. An ibid. is credited to the first source, with a warning that
   quotes those words if it's spelled out. There's none if they're just a web address.

@@ -1,6 +1,6 @@
 // Checks the rules on generated books that have markers inside notes, and labels that may start
-// again in each chapter. The reader here is written from NOTES.md, and shares nothing with the
-// program.
+// again in each chapter. The reader here is written from README.md and NOTES.md, and shares nothing
+// with the program.
 import ./renumber { Settings, renumber }
 
 type Label = Int where 1 <= it <= 5

@@ -31,7 +31,7 @@ The file
 Markers
 - Labels are compared exactly, so `[^3a]` isn't `[^3A]`.
 - Labels start again if two chapters have a note with one label. Then a marker whose own chapter has
-  no note for it can't take one that another chapter uses.
+  no note for it can't take one that's used in the chapter where that note stands.
 - A marker inside a note is refused if its label has two notes, even if one was just pasted twice.
 - A marker that's in a source is copied with it when an ibid. is spelled out.
 

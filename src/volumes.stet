@@ -82,15 +82,17 @@ pub fn small_volume_at(mask: [u8], start: Int) -> (Int, Int)? {
   if is_page { (end, page) } else { none }
 }
 
-// Returns a run of separators with no space at its start, and at most one at its end.
+// Returns a run of separators. If it ends in a space, that's the only space at either end.
 fn marks_of(gap: [u8]) -> places.Marks {
+  is_spaced = gap.ends_with(" ")
+  kept = if is_spaced { gap.trim() } else { gap }
   var marks: places.Marks = ""
-  for byte in gap.trim() {
+  for byte in kept {
     if not is_mark(byte) { panic("every separator is a mark") }
     marks.push(byte)
   }
 
-  if gap.ends_with(" ") { marks.push(' ') }
+  if is_spaced { marks.push(' ') }
   marks
 }
 

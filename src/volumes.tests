@@ -53,6 +53,11 @@ test "a small roman numeral is a page, unless a page follows it" {
   )
 }
 
+test "the marks after such a volume are kept, and only tidied if they end in a space" {
+  (typed, kept) = each((".", "."), (" ,.", " ,."), (" ,  ", ", "), (". , ", ". , "), ("  ", " "))
+  expect last_spelled("xii{typed}45|, 46") == "xii{kept}46."
+}
+
 test "ibid. stays after the same volume, however that's punctuated" {
   expect_mended(
     ["A, ii. 4.", "Ibid., 5.", "A, ii, 9."],
